@@ -1,0 +1,37 @@
+# Notes
+
+## Open questions
+The brief doesn't settle these. Each says what the app does today.
+- **Does a price come back if its wording does?** Yes. If a line is reworded and then put back word for word, a price that was given for those words counts again, unless its tradesperson has replaced or withdrawn it.
+- **May a homeowner remove a line that has prices?** Yes. The other prices stand, so a quote can be accepted for less work than was first priced. Tradespeople are told to price each line so that it stands alone.
+- **May one person be both a homeowner and a tradesperson?** Not with one account, since a tradesperson could then post a job to collect their rivals' prices. Nothing stops someone from joining twice with two email addresses, and nobody checks a tradesperson's license.
+- **Does a price expire?** No. It stands until it's changed or withdrawn, or its line is reworded.
+
+## Rules that always hold
+### Who may see and do what
+- A visitor can only join or sign in.
+- Each account is a homeowner's or a tradesperson's. Its owner chooses once.
+- A homeowner sees their own jobs and every quote for them, and nobody else's jobs.
+- Only its homeowner can write or change a job, or accept a quote for it.
+- A tradesperson sees the jobs that have been posted, and never a draft.
+- Only its tradesperson can write or change a quote, and only while the job is open.
+- Tradespeople never see one another's prices. Nor can they tell who else has quoted, or how many have.
+- Only the homeowner and the tradesperson they hired see an agreement.
+- Staff and admins look after accounts. Their rank shows them no job, price or agreement.
+
+### Prices and wording
+- A price counts only for the exact wording that it was given against.
+- Nobody prices wording that they haven't been shown.
+- Rewording or adding a line reopens that line alone. Every other price is kept.
+- A tradesperson whose price is outdated sees the wording that they priced beside the new one.
+- Once a job is posted, only its lines can be edited, so nothing else can change what a price was for.
+
+### Accepting
+- A quote with an outdated or unpriced line can't be accepted.
+- Nobody accepts wording or prices other than those that they were shown.
+- A job has at most one accepted quote.
+- An agreement has exactly the job's wording and that tradesperson's prices, and its total is their sum.
+- Acceptance freezes both the wording and the total. Nobody can change or remove either afterward.
+
+## Other rules
+- Prices are in US dollars, from $0 to $1,000,000 for a line. The app adds no tax or fee.
