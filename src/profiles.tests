@@ -1,0 +1,68 @@
+// Scenes get their people from `homeowner` and `tradesperson`.
+import test_tabs { css, open_tab }
+import server/scenarios { TestClient }
+import ./account { join_by_form, joined }
+import ./main { play }
+
+pub fn homeowner(name: Str) -> TestClient {
+  person = joined(name)
+  person.send(Server.profiles.choose(:homeowner))
+  person
+}
+
+// Bo's business is called "Bo & Co".
+pub fn tradesperson(name: Str) -> TestClient {
+  person = joined(name)
+  person.send(Server.profiles.choose(:tradesperson(business_of(name))))
+  person
+}
+
+fn business_of(name: Str) -> Business {
+  Business { name: "{name} & Co", trade: :plumbing, phone: "555-0100", about: "" }
+}
+
+test "a tradesperson joins, describes their business, and later renames it"
+    with scenarios, test_tabs {
+  play(() => {
+    tab = open_tab("/")
+    join_by_form(tab, "Bo")
+    tab.click("I'm a tradesperson")
+    tab.type("Business name", " ")
+    tab.click("Continue as a tradesperson")
+    expect tab.is_visible("Enter a name of up to 60 characters.")
+    tab.type("Business name", "Bo's Drains")
+    tab.type("Main trade", "Plumbing")
+    tab.click("Continue as a tradesperson")
+
+    tab.visit("/account")
+    expect tab.value("Business name") == "Bo's Drains" and tab.value("Main trade") == "plumbing"
+    tab.type("Business name", "Bo & Sons")
+    tab.click("Save details")
+    tab.reload()
+    expect tab.value("Business name") == "Bo & Sons"
+  })
+}
+
+test "a homeowner has no business to edit, and a sign-out clears every tab"
+    with scenarios, test_tabs {
+  play(() => {
+    tab = open_tab("/")
+    join_by_form(tab, "Ann")
+    tab.click("I'm a homeowner")
+    tab.click("Continue as a homeowner")
+    tab.visit("/account")
+    expect tab.texts(css("main h2")) == ["Password"]
+    open_tab("/").click("Sign out")
+    expect tab.is_visible("Sign in") and not tab.is_visible("Your account")
+  })
+}
+
+test "nobody changes sides" with scenarios {
+  play(() => {
+    (ann, bo) = (homeowner("Ann"), tradesperson("Bo"))
+    expect bo.send(Server.profiles.choose(:homeowner)) fails e
+      and e.message.contains("already a tradesperson's account")
+    change = Edit.of(business_of("Ann"), business_of("Ann"))
+    expect ann.send(Server.profiles.edit_business(change)) fails e and e.kind is :forbidden
+  })
+}
