@@ -1,10 +1,13 @@
+import calls { Edit }
 import server/access_test { Customer }
-import server/scenarios { anonymous }
+import server/scenarios { TestClient, anonymous }
 import server/two_worlds
 import ./account { joined, signed_in }
+import ./jobs { drafted, posted, seen_job }
+import ./lines { remove_line, reword_line }
 import ./main { play }
 import ./people { invited }
-import ./profiles { homeowner, tradesperson }
+import ./profiles { business_of, homeowner, tradesperson }
 
 // This fails if a user can see or change what's another's, or use what's only for staff. It finds
 // each export by itself. What the app is meant to share is listed here.
@@ -44,11 +47,25 @@ fn set_up_users(name: Str) -> Customer {
   expect signed_out.post("/_calls/sign_out", "").status() == 204
   ((clerk, _), (leaver, leaver_id)) =
     (invited("clerk-{name}", :staff), invited("left-{name}", :staff))
+  trade = tradesperson("trade-{name}")
+  business = business_of("trade-{name}")
+  _ = trade.send(Server.profiles.edit_business(Edit.of(business, business)))
+  set_up_jobs(name, user)
   Customer {
-    people: [user, tradesperson("trade-{name}")],
+    people: [user, trade],
     staff: [copy admin, copy clerk],  // They may see every user's data.
     staff_only: ["/_calls/people/*"],
     refused: [(signed_out, "/_calls/account/my_name"), (clerk, only_for_admins)],
     leavers: [(leaver, admin.new_call(Server.people.set_disabled(leaver_id, true)))],
   }
+}
+
+fn set_up_jobs(name: Str, owner: TestClient) {
+  wordings: [Str] = ["{name} tile", "{name} drain", "{name} paint"]
+  _ = drafted(owner, "{name} draft", wordings)
+  owner.send(Server.jobs.close(seen_job(owner, posted(owner, "{name} closed", wordings))))
+
+  open = posted(owner, "{name} open", wordings)
+  reword_line(owner, open, 1, "{name} grout")
+  remove_line(owner, open, 3)
 }

@@ -17,7 +17,7 @@ pub fn tradesperson(name: Str) -> TestClient {
   person
 }
 
-fn business_of(name: Str) -> Business {
+pub fn business_of(name: Str) -> Business {
   Business { name: "{name} & Co", trade: :plumbing, phone: "555-0100", about: "" }
 }
 

@@ -1,8 +1,12 @@
 // What the server saves, and the rules that it follows. Rows are held in memory, and each change is
 // synced to a log on disk before the reply is sent.
+part rules
+
 import server/members
 import server/saved_state
 import server/store
+import ../share/job { Heading, Stage }
+import ../share/pricing { Line }
 import ../share/profile { Profile, Side }
 import ./roles { Role }
 
@@ -10,10 +14,29 @@ import ./roles { Role }
 pub type UserName = Text
   where not it.is_blank() and it.char_count() <= 100, "Enter a name of up to 100 characters."
 
+pub data Job {
+  owner_id: Text,
+  heading: Heading,
+  lines: List<Line> = [],
+  stage: Stage = :draft,
+  since: Moment,  // when it reached that stage
+}
+
+// `posted` has just the open jobs.
+pub data JobIndexes { owner: store.Index<Text>, posted: store.Index<Moment> }
+
+pub JobIndexes is store.Indexes<Text, Job> {
+  fn add_keys(edit self, _id: Text, job: Job) {
+    @owner.add(job.owner_id)
+    if job.stage is :open { @posted.add(job.since) }
+  }
+}
+
 pub type State {
   // By user id. Show these to others, and not email addresses.
   pub names: store.Table<Text, UserName> = store.Table(),
-  pub profiles: store.Table<Text, Profile> = store.Table(),  // by user id
+  pub profiles: store.Table<Text, Profile> = store.Table(),                      // by user id
+  pub jobs: store.Table<Text, Job, store.InMemory, JobIndexes> = store.Table(),  // by id
 }
 
 pub State is store.Tables
@@ -39,8 +62,8 @@ pub State is saved_state.Stored {
   // This runs after every change, whichever mutation, job or sign-up made it. If a rule is broken,
   // nothing is saved. Each `proved require` has `stet prove` show that no mutation can break one.
   fn rules(before: State, after: State, edit tx: saved_state.Tx) {
-    // A new table won't compile until it's listed here. Give it a rule, or write `name: _`.
-    State { names, profiles } = after
+    // A new table won't compile until it's listed here. Give it a rule in rules.stet.
+    State { names, profiles: _, jobs: _ } = after
 
     only_own_name = names.all_changes(before.names, (member_id, _, _) => member_id == tx.user_id)
     tx.guard_rule(
@@ -48,12 +71,31 @@ pub State is saved_state.Stored {
       only_own_name or tx.role >= Role.staff.rank(),
     )
 
-    keeps_side = profiles.all_changes(before.profiles, (id, old_profile, new_profile) => {
-      id == tx.user_id and (old_profile is none or old_profile?.side() == new_profile?.side())
-    })
-
-    kept_side = tx.keeps_rule("each person chooses their own side, once", keeps_side)
+    kept_side = tx.keeps_rule(
+      "each person chooses their own side, once",
+      sides_are_chosen_once(before, after, tx.user_id),
+    )
     proved require kept_side
+
+    kept_owner = tx.keeps_rule(
+      "only its homeowner can write or change a job",
+      only_own_jobs(before, after, tx.user_id),
+    )
+    proved require kept_owner
+
+    kept_heading =
+      tx.keeps_rule("a posted job keeps its heading", posted_jobs_keep_heading(before, after))
+    proved require kept_heading
+
+    kept_lines =
+      tx.keeps_rule("an open job has at least one line", open_jobs_have_lines(before, after))
+    proved require kept_lines
+
+    kept_frozen = tx.keeps_rule(
+      "an accepted or closed job never changes",
+      finished_jobs_are_frozen(before, after),
+    )
+    proved require kept_frozen
   }
 }
 

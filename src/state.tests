@@ -4,11 +4,27 @@ import ../share/profile { Business }
 
 fn tradesperson(name: Str) -> Profile { :tradesperson(Business { name, phone: "", about: "" }) }
 
-// Ann and Di are homeowners, and Bo and Cy are tradespeople.
-fn sample_state() -> State {
+fn bathroom(stage: Stage, owner_id: Str = "ann") -> Job {
+  Job {
+    owner_id,
+    heading: Heading { title: "Bathroom", area: "Maplewood" },
+    lines: [
+      Line { id: "tile", wording: "Remove tile" },
+      Line { id: "drain", wording: "Move drain" },
+    ],
+    stage,
+    since: Moment.epoch(),
+  }
+}
+
+fn edit_job(edit db: State, make_edit: fn(edit Job)) { _ = db.jobs.update("job", make_edit) }
+
+// Ann and Di are homeowners, and Bo and Cy are tradespeople. Ann has a job.
+fn sample_state(stage: Stage = :open) -> State {
   var db = State {}
   for id in ["ann", "di"] { db.profiles.insert(id, :homeowner) }
   for id in ["bo", "cy"] { db.profiles.insert(id, tradesperson(id)) }
+  db.jobs.insert("job", bathroom(stage))
   db
 }
 
@@ -39,4 +55,37 @@ test "each person chooses their own side, once" {
   expect broken_rule("ann", db => db.profiles.put("ed", :homeowner)) == rule
   expect broken_rule("bo", db => db.profiles.put("bo", :homeowner)) == rule
   expect broken_rule("bo", db => db.profiles.remove("bo")) == rule
+}
+
+// ## Jobs
+
+test "only its homeowner can write or change a job" {
+  rule = "only its homeowner can write or change a job"
+  expect broken_rule("di", db => db.jobs.put("new", bathroom(:draft, "di"))) is none
+  expect broken_rule("bo", db => db.jobs.put("new", bathroom(:draft, "bo"))) == rule
+  expect broken_rule("di", db => db.jobs.put("new", bathroom(:draft, "ann"))) == rule
+  expect broken_rule("di", db => db.jobs.put("job", bathroom(:open, "di"))) == rule
+  expect broken_rule("di", db => db.jobs.put("job", bathroom(:closed))) == rule
+}
+
+test "a posted job keeps its heading" {
+  rule = "a posted job keeps its heading"
+  expect broken_rule("ann", db => edit_job(edit db, job => job.lines[0].wording = "Other")) is none
+  expect broken_rule("ann", db => edit_job(edit db, job => job.heading.area = "Far away")) == rule
+  expect broken_rule("ann", db => db.jobs.put("job", bathroom(:draft))) == rule
+  expect broken_rule("ann", db => db.jobs.remove("job")) == rule
+}
+
+test "an open job has at least one line" {
+  rule = "an open job has at least one line"
+  expect broken_rule("ann", db => edit_job(edit db, job => job.lines.clear())) == rule
+}
+
+test "an accepted or closed job never changes" {
+  rule = "an accepted or closed job never changes"
+  before = sample_state(each(Stage.accepted, Stage.closed))
+  expect broken_rule("ann", before: before, db => db.jobs.put("job", bathroom(:open))) == rule
+  expect rule == broken_rule("ann", before: before, db => {
+    edit_job(edit db, job => job.lines[0].wording = "Other")
+  })
 }

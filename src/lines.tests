@@ -1,0 +1,61 @@
+import server/scenarios { TestClient }
+import ./jobs { drafted, posted }
+import ./main { play }
+import ./profiles { homeowner }
+
+// Lines are numbered from 1, as they are on the page.
+pub fn line_at(owner: TestClient, id: Str, number: Int) -> Line {
+  copy owner.send(Server.jobs.one(id)).lines[number - 1]
+}
+
+pub fn reword_line(owner: TestClient, id: Str, number: Int, wording: Wording) {
+  line = line_at(owner, id, number)
+  _ = owner.send(Server.lines.reword(id, line.id, Edit.of(line.wording, wording)))
+}
+
+pub fn remove_line(owner: TestClient, id: Str, number: Int) {
+  owner.send(Server.lines.remove(id, Seen.of(line_at(owner, id, number))))
+}
+
+pub fn wordings_of(owner: TestClient, id: Str) -> List<Text> {
+  owner.send(Server.jobs.one(id)).lines.map(line => "{line.wording}")
+}
+
+test "lines are trimmed, reworded, moved and removed" with scenarios {
+  play(() => {
+    ann = homeowner("Ann")
+    id = posted(ann, wordings: [" A\n", "B", "C"])
+    reword_line(ann, id, 2, "D ")
+    ann.send(Server.lines.move(id, line_at(ann, id, 1).id, line_at(ann, id, 3).id))
+    expect wordings_of(ann, id) == ["D", "A", "C"]
+    ann.send(Server.lines.move(id, line_at(ann, id, 1).id, none))
+    remove_line(ann, id, 2)
+    expect wordings_of(ann, id) == ["A", "D"]
+  })
+}
+
+test "a screen that's behind can't overwrite or remove newer wording" with scenarios {
+  play(() => {
+    ann = homeowner("Ann")
+    id = posted(ann)
+    shown = line_at(ann, id, 1)
+    rewording = Server.lines.reword(id, shown.id, Edit.of(shown.wording, "Keep the tile"))
+    reword_line(ann, id, 1, "Remove all the tile")
+    expect ann.send(rewording) fails e and e.code == "changed_elsewhere"
+    expect ann.send(Server.lines.remove(id, Seen.of(shown))) fails e
+      and e.code == "changed_elsewhere"
+    remove_line(ann, id, 1)
+    expect ann.send(rewording) fails e and e.message == "That line has been removed from the job."
+  })
+}
+
+test "a posted job has from 1 to 40 lines" with scenarios {
+  play(() => {
+    ann = homeowner("Ann")
+    remove_line(ann, drafted(ann, wordings: ["A"]), 1)
+    id = posted(ann, wordings: ["A"])
+    expect remove_line(ann, id, 1) fails e and e.message.contains("needs at least one line")
+    for number in 2..=40 { _ = ann.send(Server.lines.add(id, "Line {number}")) }
+    expect ann.send(Server.lines.add(id, "More")) fails e and e.message.contains("up to 40 lines")
+  })
+}
