@@ -34,12 +34,17 @@ pub fn answer_to(line: Line, prices: Map<Text, Price>) -> Answer {
   if price.wording == line.wording { :current(price) } else { :outdated(price) }
 }
 
+pub fn QuotedLine.new(line: Line, prices: Map<Text, Price>) -> QuotedLine {
+  QuotedLine { id: line.id, wording: line.wording, answer: answer_to(line, prices) }
+}
+
 pub fn quoted_lines(lines: [Line], prices: Map<Text, Price>) -> List<QuotedLine> {
-  lines.map(line => QuotedLine {
-    id: line.id,
-    wording: line.wording,
-    answer: answer_to(line, prices),
-  })
+  lines.map(line => QuotedLine(line, prices))
+}
+
+// The prices whose lines are no longer in the job.
+pub fn removed_prices(lines: [Line], prices: Map<Text, Price>) -> List<Price> {
+  prices.filter((line_id, _) => not lines.any(line => line.id == line_id)).values()
 }
 
 // Returns the price, if it counts.

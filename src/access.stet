@@ -2,8 +2,9 @@
 // test the user themselves.
 import calls
 import server/backend { User }
+import server/private_rows
 import ../share/profile { Business }
-import ./state { Job, State }
+import ./state { Job, Quote, State }
 
 pub fn own_business(db: State, user: User) -> Business {
   if db.profiles.get(user.id) is some(:tradesperson(business)) { return business }
@@ -36,4 +37,41 @@ pub fn job_to_change(db: State, user: User, id: Str) -> Job {
   }
 
   job
+}
+
+// A job as a tradesperson may see it. They can't tell a draft from a job that doesn't exist.
+pub fn posted_job(db: State, user: User, id: Str) -> Job {
+  claim if succeeds { result.stage is not :draft }
+  claim if succeeds { db.profiles.row(user.id) is some(:tradesperson(_)) }
+
+  _ = own_business(db, user)
+  if db.jobs.get(id) is some(job) and job.stage is not :draft { return job }
+  fail calls.not_found(no_such_job)
+}
+
+pub fn job_to_quote(db: State, user: User, id: Str) -> Job {
+  job = posted_job(db, user, id)
+  if job.stage is :accepted {
+    fail calls.invalid("A quote has been accepted for this job, so prices can't be changed.")
+  }
+
+  if job.stage is :closed { fail calls.invalid("This job has been taken off the board.") }
+  job
+}
+
+// ## What's between a homeowner and one tradesperson
+
+fn is_party(db: State, user: User, job_id: Str, tradesperson_id: Str) -> Bool {
+  user.id == tradesperson_id or db.jobs.read(job_id, job => job.owner_id == user.id) == true
+}
+
+// Returns none if there's no such quote, or if the user may not see it.
+pub fn quote(db: State, user: User, job_id: Str, tradesperson_id: Str) -> Quote? {
+  claim if result is not none {
+    user.id == tradesperson_id or db.jobs.row(job_id)?.owner_id == user.id
+  }
+
+  if not is_party(db, user, job_id, tradesperson_id) { return none }
+  stored = try db.quotes.get((job_id, tradesperson_id))
+  stored.read(private_rows.read_as(tradesperson_id))
 }

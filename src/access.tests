@@ -4,10 +4,11 @@ import server/scenarios { TestClient, anonymous }
 import server/two_worlds
 import ./account { joined, signed_in }
 import ./jobs { drafted, posted, seen_job }
-import ./lines { remove_line, reword_line }
+import ./lines { line_at, remove_line, reword_line }
 import ./main { play }
 import ./people { invited }
 import ./profiles { business_of, homeowner, tradesperson }
+import ./quotes { price_line, withdraw_quote }
 
 // This fails if a user can see or change what's another's, or use what's only for staff. It finds
 // each export by itself. What the app is meant to share is listed here.
@@ -16,6 +17,9 @@ test "each route keeps users apart" with scenarios {
   access_test.run(play, set_up_users, [
     :shared("/_calls/account/join"),
     :shared("/_calls/reset/*"),
+
+    // Any tradesperson may read and price any posted job. secrecy.tests covers their prices.
+    :shared("/_calls/quotes/*"),
   ])
 }
 
@@ -50,7 +54,7 @@ fn set_up_users(name: Str) -> Customer {
   trade = tradesperson("trade-{name}")
   business = business_of("trade-{name}")
   _ = trade.send(Server.profiles.edit_business(Edit.of(business, business)))
-  set_up_jobs(name, user)
+  set_up_jobs(name, user, trade)
   Customer {
     people: [user, trade],
     staff: [copy admin, copy clerk],  // They may see every user's data.
@@ -60,7 +64,7 @@ fn set_up_users(name: Str) -> Customer {
   }
 }
 
-fn set_up_jobs(name: Str, owner: TestClient) {
+fn set_up_jobs(name: Str, owner: TestClient, trade: TestClient) {
   wordings: [Str] = ["{name} tile", "{name} drain", "{name} paint"]
   _ = drafted(owner, "{name} draft", wordings)
   owner.send(Server.jobs.close(seen_job(owner, posted(owner, "{name} closed", wordings))))
@@ -68,4 +72,8 @@ fn set_up_jobs(name: Str, owner: TestClient) {
   open = posted(owner, "{name} open", wordings)
   reword_line(owner, open, 1, "{name} grout")
   remove_line(owner, open, 3)
+  owner.send(Server.lines.move(open, line_at(owner, open, 2).id, line_at(owner, open, 1).id))
+  price_line(trade, open, 1, 100, "{name} note")
+  withdraw_quote(trade, open)
+  price_line(trade, open, 1, 200, "{name} note")
 }

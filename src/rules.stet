@@ -39,3 +39,36 @@ fn open_jobs_have_lines(before: State, after: State) -> Bool {
 fn finished_jobs_are_frozen(before: State, after: State) -> Bool {
   after.jobs.all_old_rows(before.jobs, job => job.stage is :draft | :open)
 }
+
+// ## Quotes
+
+// The rules look inside everyone's rows. The claim in main.stet keeps any other code from calling
+// this.
+fn contents<T: Copy + Owned>(stored: Private<T>?) -> T? {
+  row = try stored
+  row.read(private_rows.read_as(row.owner))
+}
+
+fn only_own_quotes(before: State, after: State, user_id: Str) -> Bool {
+  is_tradesperson = before.profiles.get(user_id) is some(:tradesperson(_))
+  after.quotes.all_changes(before.quotes, (key, _, new_quote) => {
+    is_tradesperson and key.1 == user_id and (new_quote is none or new_quote?.owner == user_id)
+  })
+}
+
+fn only_open_jobs_are_quoted(before: State, after: State) -> Bool {
+  after.quotes.all_changes(before.quotes, (key, _, _) => after.jobs.get(key.0)?.stage == :open)
+}
+
+// Each price is either as it was, or is for a line as that's now worded.
+fn prices_match_wording(before: State, after: State) -> Bool {
+  after.quotes.all_changes(before.quotes, (key, old_row, new_row) => {
+    quote = contents(new_row) else return true
+    job = after.jobs.get(key.0) else return false
+    earlier = contents(old_row)
+    quote.prices.all((line_id, price) => {
+      earlier?.prices.get(line_id) == price
+        or job.lines.any(line => line.id == line_id and line.wording == price.wording)
+    })
+  })
+}

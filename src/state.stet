@@ -3,10 +3,11 @@
 part rules
 
 import server/members
+import server/private_rows { Private }
 import server/saved_state
 import server/store
 import ../share/job { Heading, Stage }
-import ../share/pricing { Line }
+import ../share/pricing { Line, Price }
 import ../share/profile { Profile, Side }
 import ./roles { Role }
 
@@ -32,11 +33,26 @@ pub JobIndexes is store.Indexes<Text, Job> {
   }
 }
 
+// A tradesperson's latest price for each line, by the line's id.
+pub data Quote { prices: Map<Text, Price>, updated_at: Moment }
+
+// A job's id and a tradesperson's id.
+pub type Pairing = (Text, Text)
+
+pub data QuoteIndexes { tradesperson: store.Index<Text> }
+
+pub QuoteIndexes is store.Indexes<Pairing, Private<Quote>> {
+  fn add_keys(edit self, key: Pairing, _quote: Private<Quote>) { @tradesperson.add(key.1) }
+}
+
 pub type State {
   // By user id. Show these to others, and not email addresses.
   pub names: store.Table<Text, UserName> = store.Table(),
   pub profiles: store.Table<Text, Profile> = store.Table(),                      // by user id
   pub jobs: store.Table<Text, Job, store.InMemory, JobIndexes> = store.Table(),  // by id
+
+  // A private row's owner is its tradesperson. access.stet also shows it to the job's homeowner.
+  pub quotes: store.Table<Pairing, Private<Quote>, store.InMemory, QuoteIndexes> = store.Table(),
 }
 
 pub State is store.Tables
@@ -63,7 +79,7 @@ pub State is saved_state.Stored {
   // nothing is saved. Each `proved require` has `stet prove` show that no mutation can break one.
   fn rules(before: State, after: State, edit tx: saved_state.Tx) {
     // A new table won't compile until it's listed here. Give it a rule in rules.stet.
-    State { names, profiles: _, jobs: _ } = after
+    State { names, profiles: _, jobs: _, quotes: _ } = after
 
     only_own_name = names.all_changes(before.names, (member_id, _, _) => member_id == tx.user_id)
     tx.guard_rule(
@@ -96,6 +112,24 @@ pub State is saved_state.Stored {
       finished_jobs_are_frozen(before, after),
     )
     proved require kept_frozen
+
+    kept_quotes = tx.keeps_rule(
+      "only its tradesperson can write or change a quote",
+      only_own_quotes(before, after, tx.user_id),
+    )
+    proved require kept_quotes
+
+    kept_open = tx.keeps_rule(
+      "a quote only changes while its job is open",
+      only_open_jobs_are_quoted(before, after),
+    )
+    proved require kept_open
+
+    kept_wording = tx.keeps_rule(
+      "a price is given against its line's wording",
+      prices_match_wording(before, after),
+    )
+    proved require kept_wording
   }
 }
 

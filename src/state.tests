@@ -19,12 +19,23 @@ fn bathroom(stage: Stage, owner_id: Str = "ann") -> Job {
 
 fn edit_job(edit db: State, make_edit: fn(edit Job)) { _ = db.jobs.update("job", make_edit) }
 
-// Ann and Di are homeowners, and Bo and Cy are tradespeople. Ann has a job.
+const tile_price = Price { wording: "Remove tile", amount: 400 }
+const drain_price = Price { wording: "Move drain", amount: 650 }
+
+fn put_quote(edit db: State, id: Str, drain: Price? = drain_price, owner: Str? = none) {
+  var prices = Map<Text, Price>()
+  prices["tile"] = tile_price
+  if drain is some(price) { prices["drain"] = price }
+  db.quotes.put(("job", id), Private(owner else id, Quote { prices, updated_at: Moment.epoch() }))
+}
+
+// Ann and Di are homeowners, and Bo and Cy are tradespeople. Bo has priced all of Ann's job.
 fn sample_state(stage: Stage = :open) -> State {
   var db = State {}
   for id in ["ann", "di"] { db.profiles.insert(id, :homeowner) }
   for id in ["bo", "cy"] { db.profiles.insert(id, tradesperson(id)) }
   db.jobs.insert("job", bathroom(stage))
+  put_quote(edit db, "bo")
   db
 }
 
@@ -88,4 +99,30 @@ test "an accepted or closed job never changes" {
   expect rule == broken_rule("ann", before: before, db => {
     edit_job(edit db, job => job.lines[0].wording = "Other")
   })
+}
+
+// ## Quotes
+
+const outdated_price = Price { wording: "Move drain a little", amount: 650 }
+
+test "only its tradesperson can write or change a quote" {
+  rule = "only its tradesperson can write or change a quote"
+  expect broken_rule("cy", db => put_quote(edit db, "cy")) is none
+  expect broken_rule("ann", db => put_quote(edit db, "ann")) == rule
+  expect broken_rule("cy", db => put_quote(edit db, "cy", owner: "bo")) == rule
+  expect broken_rule(each("ann", "cy"), db => put_quote(edit db, "bo", drain: none)) == rule
+  expect broken_rule("cy", db => db.quotes.remove(("job", "bo"))) == rule
+}
+
+test "a quote only changes while its job is open" {
+  rule = "a quote only changes while its job is open"
+  before = sample_state(each(Stage.draft, Stage.accepted, Stage.closed))
+  expect broken_rule("cy", before: before, db => put_quote(edit db, "cy")) == rule
+  expect broken_rule("bo", before: before, db => db.quotes.remove(("job", "bo"))) == rule
+}
+
+test "a price is given against its line's wording" {
+  rule = "a price is given against its line's wording"
+  (id, price) = (each("bo", "cy"), each(outdated_price, tile_price))
+  expect broken_rule(id, db => put_quote(edit db, id, drain: price)) == rule
 }

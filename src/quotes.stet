@@ -1,0 +1,74 @@
+// A tradesperson's side of a job: reading its lines and pricing them.
+import calls { Seen }
+import server/backend { Now, User }
+import server/private_rows { Private }
+import ../share/job { Heading, Stage }
+import ../share/money { Amount }
+import ../share/pricing { Note, Price, QuotedLine }
+import ./access
+import ./account
+import ./lines
+import ./state { Quote, State }
+
+// A job with the user's own answers. `removed` has their prices for lines that are no longer in it.
+pub data Sheet {
+  id: Text,
+  heading: Heading,
+  homeowner: Text,
+  stage: Stage,
+  since: Moment,
+  lines: List<QuotedLine>,
+  removed: List<Price>,
+}
+
+pub fn own_prices(db: State, user: User, id: Str) -> Map<Text, Price> {
+  access.quote(db, user, id, user.id)?.prices else Map()
+}
+
+export query sheet(user: User, db: State, id: Text) -> Sheet {
+  job = access.posted_job(db, user, id)
+  prices = own_prices(db, user, id)
+  Sheet {
+    id,
+    heading: job.heading,
+    homeowner: account.name_of(db, job.owner_id),
+    stage: job.stage,
+    since: job.since,
+    lines: pricing.quoted_lines(job.lines, prices),
+    removed: pricing.removed_prices(job.lines, prices),
+  }
+}
+
+// `seen` is the line as the user was shown it, so they can't price wording that they haven't read.
+// allow(mass-assignment): what was seen is only compared.
+export mutation set_price(
+  user: User,
+  edit db: State,
+  now: Now,
+  id: Text,
+  seen: Seen<QuotedLine>,
+  amount: Amount,
+  note: Note,
+) {
+  job = access.job_to_quote(db, user, id)
+  line = job.lines[lines.position_of(job, seen.value.id)]
+  var prices = own_prices(db, user, id)
+  why: Str = if seen.value.wording == line.wording {
+    "Your price for this line was changed somewhere else. Check it, and try again."
+  } else {
+    "The homeowner has just reworded this line. Read it again before you price it."
+  }
+
+  seen.check_unchanged(QuotedLine(line, prices), message: why)
+
+  prices[line.id] = Price { wording: line.wording, amount, note }
+  db.quotes.put((id, user.id), Private(user.id, Quote { prices, updated_at: now }))
+}
+
+// Takes back all of the user's prices for a job. They can start again while it's open.
+// allow(mass-assignment): what was seen is only compared.
+export mutation withdraw(user: User, edit db: State, id: Text, seen: Seen<List<QuotedLine>>) {
+  job = access.job_to_quote(db, user, id)
+  seen.check_unchanged(pricing.quoted_lines(job.lines, own_prices(db, user, id)))
+  db.quotes.remove((id, user.id))
+}

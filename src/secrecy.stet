@@ -1,0 +1,34 @@
+// Proves that what a tradesperson is shown doesn't depend on their rivals' quotes. Nothing calls
+// this code. secrecy.tests tries the same on every route of the running server.
+import server/backend { User }
+import server/private_rows { Private }
+import ./quotes
+import ./state { Pairing, Quote, State }
+
+// A refusal could give a secret away too.
+type Outcome<T, E> = replied(T) | refused(E)
+
+fn outcome<T, E>(call: fn() -> T fails E) -> Outcome<T, E> {
+  :replied(call() catch refusal { return :refused(refusal) })
+}
+
+fn set_quote(edit db: State, key: Pairing, quote: Private<Quote>?) {
+  if quote is some(row) { db.quotes.put(key, row) } else { db.quotes.remove(key) }
+}
+
+// Adding, changing or removing anyone else's quote makes no difference to any of the user's sheets.
+pub fn rival_changes_no_sheet(
+  edit db: State,
+  user: User,
+  id: Text,
+  rival: Pairing,
+  quote: Private<Quote>?,
+) -> ProofOnly<Bool> fails nothing {
+  claim result
+
+  if rival.1 == user.id { return proof_only(true) }
+  before = outcome(() => quotes.sheet(user, db, id))
+  set_quote(edit db, rival, quote)
+  after = outcome(() => quotes.sheet(user, db, id))
+  proof_only(identical(before, after))
+}
