@@ -3,12 +3,12 @@
 import calls
 import server/backend { User }
 import server/private_rows
+import ../share/agreement { Agreement }
 import ../share/profile { Business }
 import ./state { Job, Quote, State }
 
 pub fn own_business(db: State, user: User) -> Business {
-  if db.profiles.get(user.id) is some(:tradesperson(business)) { return business }
-  fail calls.forbidden("That's only for tradespeople.")
+  db.business_of(user.id) else fail calls.forbidden("That's only for tradespeople.")
 }
 
 pub fn check_is_homeowner(db: State, user: User) {
@@ -74,4 +74,15 @@ pub fn quote(db: State, user: User, job_id: Str, tradesperson_id: Str) -> Quote?
   if not is_party(db, user, job_id, tradesperson_id) { return none }
   stored = try db.quotes.get((job_id, tradesperson_id))
   stored.read(private_rows.read_as(tradesperson_id))
+}
+
+// Returns none if the job has no agreement, or if the user may not see it.
+pub fn agreement_for(db: State, user: User, job_id: Str) -> Agreement? {
+  claim if result is not none {
+    db.agreements.row(job_id)?.owner == user.id or db.jobs.row(job_id)?.owner_id == user.id
+  }
+
+  stored = try db.agreements.get(job_id)
+  if not is_party(db, user, job_id, stored.owner) { return none }
+  stored.read(private_rows.read_as(stored.owner))
 }

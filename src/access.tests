@@ -3,6 +3,7 @@ import server/access_test { Customer }
 import server/scenarios { TestClient, anonymous }
 import server/two_worlds
 import ./account { joined, signed_in }
+import ./agreements { accept_quote }
 import ./jobs { drafted, posted, seen_job }
 import ./lines { line_at, remove_line, reword_line }
 import ./main { play }
@@ -68,6 +69,10 @@ fn set_up_jobs(name: Str, owner: TestClient, trade: TestClient) {
   wordings: [Str] = ["{name} tile", "{name} drain", "{name} paint"]
   _ = drafted(owner, "{name} draft", wordings)
   owner.send(Server.jobs.close(seen_job(owner, posted(owner, "{name} closed", wordings))))
+
+  agreed = posted(owner, "{name} agreed", ["{name} roof"])
+  price_line(trade, agreed, 1, 300, "{name} note")
+  accept_quote(owner, agreed, "trade-{name}", contact: "{name} street")
 
   open = posted(owner, "{name} open", wordings)
   reword_line(owner, open, 1, "{name} grout")

@@ -3,8 +3,10 @@ import server/backend
 import server/http
 import ./account
 import ./account_mail
+import ./agreements
 import ./jobs
 import ./lines
+import ./offers
 import ./people
 import ./profiles
 import ./quotes
@@ -21,8 +23,10 @@ pub fn config() -> http.Config {
 // A file's add_routes serves its queries and mutations.
 pub fn add(edit router: backend.Router) {
   account.add_routes(edit router)
+  agreements.add_routes(edit router)
   jobs.add_routes(edit router)
   lines.add_routes(edit router)
+  offers.add_routes(edit router)
   people.add_routes(edit router)
   profiles.add_routes(edit router)
   quotes.add_routes(edit router)

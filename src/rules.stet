@@ -72,3 +72,31 @@ fn prices_match_wording(before: State, after: State) -> Bool {
     })
   })
 }
+
+// ## Agreements
+
+fn agreements_are_frozen(before: State, after: State) -> Bool {
+  after.agreements.all_old_rows(before.agreements, _ => false)
+}
+
+// An agreement is made in the change that takes its job from open to accepted. It has the hired
+// tradesperson's price for the exact wording of each line, and their sum.
+fn agreements_match_quotes(before: State, after: State) -> Bool {
+  after.agreements.all_changes(before.agreements, (id, _, new_row) => {
+    hired_id = new_row?.owner else return true
+    agreed = contents(new_row) else return false
+    quote = contents(before.quotes.get((id, hired_id))) else return false
+    job = after.jobs.get(id) else return false
+
+    before.jobs.get(id)?.stage == :open
+      and job.stage is :accepted
+      and pricing.are_prices_for(agreed.prices, job.lines, quote.prices)
+      and agreed.total.units == agreed.prices.sum(price => price.amount.units)
+  })
+}
+
+fn accepted_jobs_have_agreements(before: State, after: State) -> Bool {
+  after.jobs.all_changes(before.jobs, (id, _, job) => {
+    job?.stage != :accepted or after.agreements.has(id)
+  })
+}

@@ -3,6 +3,7 @@
 import server/scenarios { anonymous }
 import server/two_worlds
 import ./account { signed_in }
+import ./agreements { accept_quote }
 import ./jobs { posted }
 import ./main { play }
 import ./profiles { homeowner, tradesperson }
@@ -23,5 +24,23 @@ test "only the homeowner can tell that a tradesperson has quoted" with scenarios
 
     withdraw_quote(cy, id)
     price_line(cy, id, 1, 650)
+  })
+}
+
+test "a tradesperson who lost can't tell what the winner's price was" with scenarios {
+  set_time_limit(5m)
+  two_worlds.run(play, worlds => {
+    (ann, bo, cy) = (homeowner("Ann"), tradesperson("Bo"), tradesperson("Cy"))
+    id = posted(ann, wordings: ["Move the drain"])
+    price_line(cy, id, 1, 700)
+    seen = seen_line(bo, id, 1)
+    _ = worlds.secretly_either(
+      owner: bo,
+      outsiders: [cy, signed_in("admin")],
+      () => bo.post_call(Server.quotes.set_price(id, seen, 650, "")),
+      () => bo.post_call(Server.quotes.set_price(id, seen, 900, "")),
+    )
+
+    accept_quote(ann, id, "Bo")
   })
 }

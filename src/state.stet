@@ -6,9 +6,10 @@ import server/members
 import server/private_rows { Private }
 import server/saved_state
 import server/store
+import ../share/agreement { Agreement }
 import ../share/job { Heading, Stage }
 import ../share/pricing { Line, Price }
-import ../share/profile { Profile, Side }
+import ../share/profile { Business, Profile, Side }
 import ./roles { Role }
 
 // A form shows the message that follows each `where`.
@@ -53,6 +54,7 @@ pub type State {
 
   // A private row's owner is its tradesperson. access.stet also shows it to the job's homeowner.
   pub quotes: store.Table<Pairing, Private<Quote>, store.InMemory, QuoteIndexes> = store.Table(),
+  pub agreements: store.Table<Text, Private<Agreement>> = store.Table(),  // by job id
 }
 
 pub State is store.Tables
@@ -79,7 +81,7 @@ pub State is saved_state.Stored {
   // nothing is saved. Each `proved require` has `stet prove` show that no mutation can break one.
   fn rules(before: State, after: State, edit tx: saved_state.Tx) {
     // A new table won't compile until it's listed here. Give it a rule in rules.stet.
-    State { names, profiles: _, jobs: _, quotes: _ } = after
+    State { names, profiles: _, jobs: _, quotes: _, agreements: _ } = after
 
     only_own_name = names.all_changes(before.names, (member_id, _, _) => member_id == tx.user_id)
     tx.guard_rule(
@@ -130,8 +132,32 @@ pub State is saved_state.Stored {
       prices_match_wording(before, after),
     )
     proved require kept_wording
+
+    kept_agreements =
+      tx.keeps_rule("an agreement never changes", agreements_are_frozen(before, after))
+    proved require kept_agreements
+
+    kept_complete = tx.keeps_rule(
+      "an agreement is a complete quote for the job as it's worded",
+      agreements_match_quotes(before, after),
+    )
+    proved require kept_complete
+
+    kept_accepted = tx.keeps_rule(
+      "an accepted job has an agreement",
+      accepted_jobs_have_agreements(before, after),
+    )
+    proved require kept_accepted
   }
 }
 
 // Returns none for someone who hasn't chosen yet.
 pub fn State.side_of(self, user_id: Str) -> Side? { @profiles.get(user_id)?.side() }
+
+pub fn State.business_of(self, user_id: Str) -> Business? {
+  if @profiles.get(user_id) is some(:tradesperson(business)) { business } else { none }
+}
+
+pub fn State.is_hired(self, job_id: Str, tradesperson_id: Str) -> Bool {
+  @agreements.read(job_id, agreed => agreed.owner == tradesperson_id) == true
+}

@@ -1,6 +1,6 @@
 // These tests break each rule in `State.rules` on purpose. The mutations never do, so nothing else
 // would notice if a rule were weakened or removed.
-import ../share/profile { Business }
+import ../share/money { Usd }
 
 fn tradesperson(name: Str) -> Profile { :tradesperson(Business { name, phone: "", about: "" }) }
 
@@ -125,4 +125,68 @@ test "a price is given against its line's wording" {
   rule = "a price is given against its line's wording"
   (id, price) = (each("bo", "cy"), each(outdated_price, tile_price))
   expect broken_rule(id, db => put_quote(edit db, id, drain: price)) == rule
+}
+
+// ## Agreements
+
+// Accepts a quote without any of the mutation's checks.
+fn force_agreement(
+  edit db: State,
+  hired_id: Str = "bo",
+  prices: List<Price> = [tile_price, drain_price],
+  total: Usd = 1050,
+) {
+  agreed = Agreement {
+    heading: bathroom(:open).heading,
+    homeowner: "Ann",
+    contact: "12 Elm Street",
+    business: Business { name: "Bo & Co", phone: "", about: "" },
+    prices,
+    total,
+    accepted_at: Moment.epoch(),
+  }
+
+  db.agreements.put("job", Private(hired_id, agreed))
+  edit_job(edit db, job => job.stage = :accepted)
+}
+
+const matches_quote = "an agreement is a complete quote for the job as it's worded"
+
+test "an agreement has the hired tradesperson's prices, all of them, and their sum" {
+  cheaper = Price { ..drain_price, amount: 1 }
+  expect broken_rule("ann", db => force_agreement(edit db)) is none
+  expect broken_rule("ann", db => force_agreement(edit db, total: 1049.99)) == matches_quote
+  expect broken_rule("ann", db => force_agreement(edit db, "cy")) == matches_quote
+  expect broken_rule("ann", db => force_agreement(edit db, "bo", [tile_price], 400))
+    == matches_quote
+  expect broken_rule("ann", db => force_agreement(edit db, "bo", [tile_price, cheaper], 401))
+    == matches_quote
+}
+
+test "a quote with an outdated or missing price can't become an agreement" {
+  var before = sample_state()
+  put_quote(edit before, "bo", drain: each(some(outdated_price), none))
+  prices: List<Price> = [tile_price, each(outdated_price, drain_price)]
+  expect broken_rule("ann", before: before, db => force_agreement(edit db, "bo", prices))
+    == matches_quote
+}
+
+test "a job is accepted by its homeowner, together with its agreement" {
+  expect broken_rule("bo", db => force_agreement(edit db))
+    == "only its homeowner can write or change a job"
+  expect broken_rule("ann", db => db.jobs.put("job", bathroom(:accepted)))
+    == "an accepted job has an agreement"
+  expect matches_quote == broken_rule("ann", db => {
+    force_agreement(edit db)
+    edit_job(edit db, job => job.stage = :open)
+  })
+}
+
+test "an agreement never changes" {
+  rule = "an agreement never changes"
+  var before = sample_state()
+  force_agreement(edit before)
+  id = each("ann", "bo")
+  expect broken_rule(id, before: before, db => force_agreement(edit db, total: 1)) == rule
+  expect broken_rule(id, :admin, before, db => db.agreements.remove("job")) == rule
 }

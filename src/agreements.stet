@@ -1,0 +1,50 @@
+// Accepting a quote, and reading what was agreed.
+import calls { Seen }
+import server/backend { Now, User }
+import server/private_rows { Private }
+import ../share/agreement { Agreement, Contact }
+import ../share/pricing
+import ./access
+import ./account
+import ./offers { Offer }
+import ./state { Job, State }
+
+export query one(user: User, db: State, id: Text) -> Agreement {
+  access.agreement_for(db, user, id) else fail calls.not_found("We can't find that agreement.")
+}
+
+// `seen` is the quote as the user was shown it. What's agreed comes from the saved rows.
+// allow(mass-assignment): what was seen is only compared.
+export mutation accept(
+  user: User,
+  edit db: State,
+  now: Now,
+  id: Text,
+  seen: Seen<Offer>,
+  contact: Contact,
+) {
+  job = access.job_to_change(db, user, id)
+  if job.stage is :draft { fail calls.invalid("This job isn't on the board yet.") }
+
+  tradesperson_id = seen.value.tradesperson_id
+  quote = access.quote(db, user, id, tradesperson_id)
+    else fail calls.invalid("That quote has been withdrawn.")
+  prices = pricing.full_prices(job.lines, quote.prices)
+    else fail calls.invalid("That quote can't be accepted until every line has a fresh price.")
+
+  offer = Offer(db, job, tradesperson_id, quote)
+  seen.check_unchanged(offer, message: "That quote has just changed. Check it before you accept.")
+
+  agreed = Agreement {
+    heading: job.heading,
+    homeowner: account.name_of(db, user.id),
+    contact,
+    business: offer.business,
+    total: pricing.total_of(prices),
+    prices,
+    accepted_at: now,
+  }
+
+  db.agreements.insert(id, Private(tradesperson_id, agreed))
+  db.jobs.put(id, Job { ..job, stage: :accepted, since: now })
+}

@@ -1,0 +1,153 @@
+import calls { Edit }
+import tasks
+import server/scenarios { TestClient, kill, start }
+import ../share/profile { Business }
+import ./jobs { posted, seen_job }
+import ./lines { line_at, remove_line, reword_line, wordings_of }
+import ./main { play }
+import ./profiles { business_of, homeowner, tradesperson }
+import ./quotes { price_line, price_lines, seen_line, withdraw_quote }
+
+fn seen_offer(owner: TestClient, id: Str, name: Str) -> Seen<Offer> {
+  received = owner.send(Server.offers.received(id))
+  Seen.of(
+    received.first_where(it => it.offer.business.name == "{name} & Co")?.offer
+      else panic("no quote")
+  )
+}
+
+pub fn accept_quote(owner: TestClient, id: Str, name: Str, contact: Str = "12 Elm Street") {
+  owner.send(Server.agreements.accept(id, seen_offer(owner, id, name), contact))
+}
+
+// Returns Ann, Bo and the id of Ann's job, for which Bo has quoted $1,950.
+pub fn quoted_job() -> (TestClient, TestClient, Text) {
+  (ann, bo) = (homeowner("Ann"), tradesperson("Bo"))
+  id = posted(ann)
+  price_lines(bo, id, [400, 650, 900])
+  (ann, bo, id)
+}
+
+test "a quote can't be accepted until each reworded or added line is answered" with scenarios {
+  play(() => {
+    (ann, bo, id) = quoted_job()
+    reword_line(ann, id, 2, "Move the drain 3 feet")
+    expect accept_quote(ann, id, "Bo") fails e and e.message.contains("until every line")
+    price_line(bo, id, 2, 800)
+    _ = ann.send(Server.lines.add(id, "Paint"))
+    expect accept_quote(ann, id, "Bo") fails e and e.message.contains("until every line")
+    price_line(bo, id, 4, 0)
+    remove_line(ann, id, 1)
+
+    accept_quote(ann, id, "Bo")
+    agreed = bo.send(Server.agreements.one(id))
+    expect agreed.prices.map(price => "{price.wording}: {price.amount}")
+      == ["Move the drain 3 feet: 800.00", "Lay new tile: 900.00", "Paint: 0.00"]
+    expect agreed.total == 1700
+  })
+}
+
+test "a quote that has changed or been withdrawn isn't accepted unseen" with scenarios {
+  play(() => {
+    (ann, bo, id) = quoted_job()
+    accepting = Server.agreements.accept(id, seen_offer(ann, id, "Bo"), "12 Elm Street")
+    price_line(bo, id, 2, 6500)
+    expect ann.send(accepting) fails e and e.message.contains("has just changed")
+    price_line(bo, id, 2, 650, "Parts are extra")
+    expect ann.send(accepting) fails e and e.message.contains("has just changed")
+    withdraw_quote(bo, id)
+    expect ann.send(accepting) fails e and e.message == "That quote has been withdrawn."
+  })
+}
+
+test "acceptance freezes the wording and the total, even through a restart" with scenarios {
+  play(() => {
+    ((ann, bo, id), cy) = (quoted_job(), tradesperson("Cy"))
+    price_lines(cy, id, [1, 2, 3])
+    accept_quote(ann, id, "Bo")
+    agreed = ann.send(Server.agreements.one(id))
+    kill()
+    start([])
+
+    frozen = "You've accepted a quote for this job, so it can't be changed."
+    expect reword_line(ann, id, 1, "Remove the wall") fails e and e.message == frozen
+    expect remove_line(ann, id, 1) fails e and e.message == frozen
+    expect ann.send(Server.lines.add(id, "Paint")) fails e and e.message == frozen
+    expect ann.send(Server.lines.move(id, line_at(ann, id, 1).id, none)) fails e
+      and e.message == frozen
+    expect ann.send(Server.jobs.close(seen_job(ann, id))) fails e and e.message == frozen
+    expect accept_quote(ann, id, "Cy") fails e and e.message == frozen
+    expect price_line(bo, id, 1, 4000) fails e and e.message.contains("prices can't be changed")
+    expect withdraw_quote(bo, id) fails e and e.message.contains("prices can't be changed")
+
+    renamed = Business { ..business_of("Bo"), name: "Someone else" }
+    _ = bo.send(Server.profiles.edit_business(Edit.of(business_of("Bo"), renamed)))
+    expect bo.send(Server.agreements.one(id)) == agreed and agreed.total == 1950
+  })
+}
+
+test "only the homeowner can compare and accept, and only the two parties see the result"
+    with scenarios {
+  play(() => {
+    ((ann, bo, id), cy, di) = (quoted_job(), tradesperson("Cy"), homeowner("Di"))
+    accepting = Server.agreements.accept(id, seen_offer(ann, id, "Bo"), "12 Elm Street")
+    for person in [bo, cy, di] {
+      expect person.send(Server.offers.received(id)) fails e and e.kind is :not_found
+      expect person.send(accepting) fails e and e.kind is :not_found
+    }
+
+    ann.send(accepting)
+    for person in [cy, di] {
+      expect person.send(Server.agreements.one(id)) fails e and e.kind is :not_found
+    }
+  })
+}
+
+test "when an acceptance races a new price, exactly one of them wins" with scenarios {
+  play(() => {
+    (ann, bo, id) = quoted_job()
+    accepting = Server.agreements.accept(id, seen_offer(ann, id, "Bo"), "12 Elm Street")
+    raising = Server.quotes.set_price(id, seen_line(bo, id, 1), 4000, "")
+    replies = simulate(only: [], () => {
+      tasks.map_index(2, i => if i == 0 { ann.post_call(accepting) } else { bo.post_call(raising) })
+    })
+
+    expect replies.count(reply => reply.status() == 200) == 1
+    if replies[0].status() == 200 {
+      expect ann.send(Server.agreements.one(id)).total == 1950
+    } else {
+      expect ann.send(Server.agreements.one(id)) fails e and e.kind is :not_found
+    }
+  })
+}
+
+test "a price that races a rewording never counts for the new words" with scenarios {
+  play(() => {
+    (ann, bo, id) = quoted_job()
+    line = line_at(ann, id, 1)
+    rewording = Server.lines.reword(id, line.id, Edit.of(line.wording, "Remove the wall"))
+    repricing = Server.quotes.set_price(id, seen_line(bo, id, 1), 450, "")
+    _ = simulate(only: [], () => {
+      tasks.map_index(2, i => if i == 0 {
+        ann.post_call(rewording)
+      } else {
+        bo.post_call(repricing)
+      })
+    })
+
+    expect wordings_of(ann, id)[0] == "Remove the wall"
+    expect seen_line(bo, id, 1).value.answer is :outdated(_)
+  })
+}
+
+test "an acceptance is saved whole and once, even if the server crashes" with scenarios {
+  play(() => {
+    (ann, bo, id) = quoted_job()
+    accepting = Server.agreements.accept(id, seen_offer(ann, id, "Bo"), "12 Elm Street")
+    same_call = ann.with_header("idempotency-key", "accept")
+    _ = simulate(() => same_call.post_call(accepting))
+    same_call.send(accepting)
+    expect bo.send(Server.agreements.one(id)).total == 1950
+    expect bo.send(Server.quotes.sheet(id)).stage is :accepted
+  })
+}
