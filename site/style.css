@@ -21,3 +21,15 @@
 .sign-in-again > .row { order: -1 }
 .sign-in-again::backdrop { background: var(--background) }
 fieldset[name=code] { display: contents }
+
+main { overflow-wrap: anywhere }
+
+/* A card whose rows reach its edges. */
+.panel { margin: 0; padding: 0; border: 1px solid var(--border); border-radius: var(--radius); background: var(--card); list-style: none; overflow: clip }
+
+.wording { white-space: pre-wrap }
+.amount { font-variant-numeric: tabular-nums; font-weight: 600; white-space: nowrap }
+.line-number {
+  display: grid; flex: none; place-items: center; width: 1.5rem; height: 1.5rem; border-radius: 50%;
+  background: var(--secondary); color: var(--muted-foreground); font-size: .75rem; font-weight: 600;
+}

@@ -1,4 +1,5 @@
 // Scenes get their jobs from `drafted` and `posted`.
+import test_tabs { css }
 import server/scenarios { TestClient, anonymous }
 import ./account { joined }
 import ./lines
@@ -74,5 +75,45 @@ test "a posted job can't be retitled or deleted, and a closed one can't change" 
     refusal = "You've closed this job, so it can't be changed."
     expect ann.send(Server.jobs.post(seen_job(ann, id))) fails e and e.message == refusal
     expect ann.send(Server.lines.add(id, "Paint")) fails e and e.message == refusal
+  })
+}
+
+// ## Through the page
+
+test "a homeowner describes a job, posts it and later closes it" with scenarios, test_tabs {
+  play(() => {
+    tab = homeowner("Ann").open_tab("/")
+    expect tab.is_visible("What needs fixing?")
+    tab.click("Describe a job")
+    tab.type("Title", "Bathrom")
+    tab.type("Neighborhood or town", "Maplewood")
+    tab.type("Kind of work", "Plumbing")
+    tab.click("Next: list the work")
+    tab.click("Edit details")
+    tab.type("Title", "Bathroom")
+    tab.click("Save")
+    tab.click("Post to the board")
+    expect tab.has_text(css("body"), "Add at least one line before you post the job.")
+
+    tab.type("New line", "Move the drain")
+    tab.click("Add line")
+    tab.click("Post to the board")
+    expect tab.texts(css("hgroup > *")) == ["Bathroom", "Plumbing · Maplewood · Posted now"]
+    expect not tab.is_visible("Edit details")
+
+    tab.click("Close job")
+    tab.click("Close it")
+    expect tab.is_visible("You closed this job without hiring anyone.")
+    expect not tab.is_visible("Add line")
+  })
+}
+
+test "a draft is deleted once that's confirmed" with scenarios, test_tabs {
+  play(() => {
+    ann = homeowner("Ann")
+    tab = ann.open_tab("/jobs/{drafted(ann)}")
+    tab.click("Delete")
+    tab.click("Delete it")
+    expect tab.address() == "/" and tab.is_visible("What needs fixing?")
   })
 }

@@ -1,4 +1,5 @@
-import server/scenarios { TestClient }
+import test_tabs { css }
+import server/scenarios { TestClient, wait }
 import ./jobs { drafted, posted }
 import ./main { play }
 import ./profiles { homeowner }
@@ -57,5 +58,43 @@ test "a posted job has from 1 to 40 lines" with scenarios {
     expect remove_line(ann, id, 1) fails e and e.message.contains("needs at least one line")
     for number in 2..=40 { _ = ann.send(Server.lines.add(id, "Line {number}")) }
     expect ann.send(Server.lines.add(id, "More")) fails e and e.message.contains("up to 40 lines")
+  })
+}
+
+// ## Through the page
+
+test "a homeowner rewords, reorders and removes lines" with scenarios, test_tabs {
+  play(() => {
+    ann = homeowner("Ann")
+    id = posted(ann)
+    tab = ann.open_tab("/jobs/{id}")
+    tab.click("Reword line 2")
+    tab.type("Wording", " ")
+    tab.click("Save wording")
+    expect tab.is_visible("Describe the work in up to 400 characters.")
+    tab.type("Wording", "Cap the drain")
+    tab.click("Save wording")
+    tab.click("Remove line 1")
+    tab.click("Remove it")
+    expect tab.texts(css(".wording")) == ["Cap the drain", "Lay new tile"]
+
+    tab.click(css(".lines > li:first-child > button"))
+    tab.press("down")
+    tab.press("enter")
+    expect tab.texts(css(".line-number, .wording")) == ["1", "Lay new tile", "2", "Cap the drain"]
+    expect wordings_of(ann, id) == ["Lay new tile", "Cap the drain"]
+  })
+}
+
+test "a line is added once, whatever the network does" with scenarios, test_tabs {
+  play(() => {
+    ann = homeowner("Ann")
+    id = posted(ann, wordings: ["Tile"])
+    tab = ann.open_tab("/jobs/{id}")
+    tab.type("New line", "Paint")
+    tab.set_network(each(:lost_request(1), :lost_reply(1), :repeat(5s)))
+    tab.click("Add line")
+    wait(45s)
+    expect wordings_of(ann, id) == ["Tile", "Paint"] and tab.value("New line") == ""
   })
 }

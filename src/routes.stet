@@ -7,6 +7,7 @@ import ./agreements
 import ./jobs
 import ./lines
 import ./offers
+import ./overview
 import ./people
 import ./profiles
 import ./quotes
@@ -27,6 +28,7 @@ pub fn add(edit router: backend.Router) {
   jobs.add_routes(edit router)
   lines.add_routes(edit router)
   offers.add_routes(edit router)
+  overview.add_routes(edit router)
   people.add_routes(edit router)
   profiles.add_routes(edit router)
   quotes.add_routes(edit router)

@@ -5,6 +5,8 @@ import site
 import ./layout { Layout }
 import ./account_screen
 import ./home_screen
+import ./homeowner/heading_forms
+import ./homeowner/job_screen
 import ./people_screen
 import ./reset_screens
 import ./sign_in { SignInForm }

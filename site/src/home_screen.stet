@@ -1,10 +1,15 @@
 // The first screen, which depends on the side that the user is on.
-import ../../src/profiles
+import ../../src/overview
 import ./choose_side { ChooseSide }
+import ./homeowner/job_list { JobList }
 import ./layout { Shell }
 
 view HomeScreen() at "/" in Shell {
-  live profile = await Server.profiles.mine()
+  live mine = await Server.overview.mine()
 
-  if @profile is none { <ChooseSide/> } else { <h1>"Welcome"</h1> }
+  match @mine {
+    :newcomer => <ChooseSide/>
+    :homeowner(jobs) => <JobList jobs={jobs}/>
+    :tradesperson => <h1>"Welcome"</h1>
+  }
 }

@@ -1,0 +1,63 @@
+// A homeowner's first screen.
+import icons { Icon }
+import /share/money { dollars }
+import /src/overview { JobSummary }
+import ../job_parts { JobRow }
+
+pub view JobList(jobs: [JobSummary]) {
+  <title>"Your jobs"</title>
+  <header>
+    <h1>"Your jobs"</h1>
+    <a class="button primary" href="/new-job"><Icon name={icons.plus}/>"Describe a job"</a>
+  </header>
+  if jobs.is_empty() {
+    <div class="empty">
+      <Icon name={icons.clipboard_list}/>
+      <h2>"What needs fixing?"</h2>
+      <p>"Describe the job as separate lines, and tradespeople will put a price on each."</p>
+    </div>
+  }
+  <Group title="Getting quotes" jobs={jobs.filter(job => job.stage is :open)}/>
+  <Group title="Drafts" jobs={jobs.filter(job => job.stage is :draft)}/>
+  <Group title="Settled" jobs={jobs.filter(job => job.stage.is_over())}/>
+}
+
+view Group(title: Str, jobs: [JobSummary]) {
+  if jobs.is_empty() { return }
+  <div class="stack">
+    <h2>{title}</h2>
+    <ul class="panel">
+      for job in jobs {
+        <JobRow heading={job.heading} stage={job.stage} since={job.since} href="/jobs/{job.id}">
+          <Standing job={job}/>
+        </JobRow>
+      }
+    </ul>
+  </div>
+}
+
+view Standing(job: JobSummary) {
+  if job.hire is some(hire) {
+    <span class="badge success">"Hired {hire.business}"</span>
+    <span class="amount">{dollars(hire.total)}</span>
+  } else if job.stage is :draft {
+    <span class="badge">{job.line_count.with_noun("line", "lines")}</span>
+  } else if job.stage is :closed {
+    <span class="badge">"Nobody hired"</span>
+  } else {
+    <QuoteCounts job={job}/>
+  }
+}
+
+view QuoteCounts(job: JobSummary) {
+  if job.complete_quotes == 0 and job.unfinished_quotes == 0 {
+    <span class="badge">"No quotes yet"</span>
+  }
+  if job.unfinished_quotes > 0 {
+    <span class="badge warning">"{job.unfinished_quotes} waiting for prices"</span>
+  }
+  if job.lowest is some(lowest) {
+    <span class="badge success">"{job.complete_quotes} ready to accept"</span>
+    <span class="amount">"from {dollars(lowest)}"</span>
+  }
+}

@@ -1,0 +1,85 @@
+// A job's lines, for its homeowner to add to, reword, reorder and remove.
+import calls
+import icons { Icon }
+import extra/sortable { Sortable }
+import widgets/dialog
+import /share/pricing { Line }
+import /src/jobs { OwnJob }
+import /src/lines
+import ./line_forms { NewLineForm, RewordForm }
+
+pub view LineEditor(job: OwnJob) {
+  // A dragged line stays where it was dropped while the server is being told.
+  live moving = Server.lines.move.pending_for(job.id)
+  live shown = if @moving is some(move) {
+    moved(job.lines, move.line_id, move.before_id)
+  } else {
+    job.lines
+  }
+
+  <div class="panel">
+    if not job.lines.is_empty() {
+      <Sortable
+        class="lines"
+        items={@shown}
+        id={line => line.id}
+        name={line => line.wording}
+        label="Lines"
+        by_handle_only
+        on.move={Server.lines.move(job.id, value.id, value.before)}
+      >
+        view row(line) {
+          <LineRow job={job} line={line} number={(@shown.find(line) else 0) + 1}/>
+        }
+      </Sortable>
+    }
+    <div class="new-line"><NewLineForm job={job}/></div>
+  </div>
+}
+
+fn moved(saved: [Line], line_id: Str, before_id: Text?) -> List<Line> {
+  line = saved.first_where(it => it.id == line_id) else return saved
+  var others = saved.filter(it => it.id != line_id)
+  others.insert(others.find_where(it => it.id == before_id) else others.size, line)
+  others
+}
+
+view LineRow(job: OwnJob, line: Line, number: Int) {
+  live decision = calls.deciding_on(line)
+  var is_rewording = false
+
+  fn remove() {
+    is_sure = await dialog.confirm(
+      "Remove this line?",
+      detail: line.wording,
+      accept: "Remove it",
+      is_destructive: true,
+    )
+    if is_sure { await Server.lines.remove(job.id, @decision.seen) }
+  }
+
+  <div class="line">
+    <span class="line-number">"{number}"</span>
+    if @is_rewording {
+      <div class="text"><RewordForm job={job} line={line} on.close={@is_rewording = false}/></div>
+    } else {
+      <div class="text"><p class="wording">{line.wording}</p></div>
+      <div class="buttons">
+        <button
+          class="ghost small"
+          aria-label="Reword line {number}"
+          on.click={@is_rewording = true}
+        >
+          <Icon name={icons.pencil}/>"Reword"
+        </button>
+        <button
+          class="ghost small icon"
+          aria-label="Remove line {number}"
+          on.click={await remove()}
+        >
+          <Icon name={icons.trash_2}/>
+        </button>
+      </div>
+    }
+  </div>
+}

@@ -1,0 +1,55 @@
+// What's on each person's first screen.
+import server/backend { User }
+import ../share/job { Heading, Stage }
+import ../share/money { Usd }
+import ../share/pricing { Tally }
+import ./access
+import ./offers
+import ./state { Job, State }
+
+pub type Overview = newcomer | homeowner(List<JobSummary>) | tradesperson
+
+pub data Hire { business: Text, total: Usd }
+
+pub data JobSummary {
+  key id: Text,
+  heading: Heading,
+  stage: Stage,
+  since: Moment,
+  line_count: Int,
+  complete_quotes: Int,
+  unfinished_quotes: Int,
+  lowest: Usd?,  // among the complete quotes
+  hire: Hire?,
+}
+
+export query mine(user: User, db: State) -> Overview {
+  match db.side_of(user.id) {
+    none => :newcomer
+    some(:homeowner) => :homeowner(own_jobs(db, user))
+    some(:tradesperson) => :tradesperson
+  }
+}
+
+// The newest come first.
+fn own_jobs(db: State, user: User) -> List<JobSummary> {
+  ids = db.jobs.all_with_key(it => it.owner, user.id).reversed().keys()
+  ids.map(id => summarize_job(db, user, id, access.own_job(db, user, id)))
+}
+
+fn summarize_job(db: State, user: User, id: Str, job: Job) -> JobSummary {
+  tallies = offers.received(user, db, id).map(received => Tally(received.offer.lines))
+  totals = tallies.filter(tally => tally.is_complete()).map(tally => tally.total)
+  agreed = access.agreement_for(db, user, id)
+  JobSummary {
+    id,
+    heading: job.heading,
+    stage: job.stage,
+    since: job.since,
+    line_count: job.lines.size,
+    complete_quotes: totals.size,
+    unfinished_quotes: tallies.size - totals.size,
+    lowest: totals.min(),
+    hire: agreed.map(it => Hire { business: it.business.name, total: it.total }),
+  }
+}
