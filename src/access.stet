@@ -11,6 +11,8 @@ pub fn own_business(db: State, user: User) -> Business {
   db.business_of(user.id) else fail calls.forbidden("That's only for tradespeople.")
 }
 
+pub fn check_is_tradesperson(db: State, user: User) { _ = own_business(db, user) }
+
 pub fn check_is_homeowner(db: State, user: User) {
   if db.side_of(user.id) != :homeowner { fail calls.forbidden("That's only for homeowners.") }
 }
@@ -44,7 +46,7 @@ pub fn posted_job(db: State, user: User, id: Str) -> Job {
   claim if succeeds { result.stage is not :draft }
   claim if succeeds { db.profiles.row(user.id) is some(:tradesperson(_)) }
 
-  _ = own_business(db, user)
+  check_is_tradesperson(db, user)
   if db.jobs.get(id) is some(job) and job.stage is not :draft { return job }
   fail calls.not_found(no_such_job)
 }

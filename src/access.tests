@@ -20,6 +20,7 @@ test "each route keeps users apart" with scenarios {
     :shared("/_calls/reset/*"),
 
     // Any tradesperson may read and price any posted job. secrecy.tests covers their prices.
+    :shared("/_calls/board/open_jobs"),
     :shared("/_calls/quotes/*"),
   ])
 }

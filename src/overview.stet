@@ -4,10 +4,11 @@ import ../share/job { Heading, Stage }
 import ../share/money { Usd }
 import ../share/pricing { Tally }
 import ./access
+import ./board { Listing }
 import ./offers
 import ./state { Job, State }
 
-pub type Overview = newcomer | homeowner(List<JobSummary>) | tradesperson
+pub type Overview = newcomer | homeowner(List<JobSummary>) | tradesperson(List<Listing>)
 
 pub data Hire { business: Text, total: Usd }
 
@@ -27,7 +28,7 @@ export query mine(user: User, db: State) -> Overview {
   match db.side_of(user.id) {
     none => :newcomer
     some(:homeowner) => :homeowner(own_jobs(db, user))
-    some(:tradesperson) => :tradesperson
+    some(:tradesperson) => :tradesperson(quoted_jobs(db, user))
   }
 }
 
@@ -52,4 +53,10 @@ fn summarize_job(db: State, user: User, id: Str, job: Job) -> JobSummary {
     lowest: totals.min(),
     hire: agreed.map(it => Hire { business: it.business.name, total: it.total }),
   }
+}
+
+// The newest come first.
+fn quoted_jobs(db: State, user: User) -> List<Listing> {
+  keys = db.quotes.all_with_key(it => it.tradesperson, user.id).reversed().keys()
+  keys.map(((id, _)) => Listing(db, user, id, access.posted_job(db, user, id)))
 }

@@ -38,3 +38,29 @@ test "a homeowner's list counts quotes, and its lowest total is a complete one"
     ]
   })
 }
+
+test "a tradesperson's list begins with the quotes that need an answer" with scenarios, test_tabs {
+  play(() => {
+    (ann, bo, cy) = (homeowner("Ann"), tradesperson("Bo"), tradesperson("Cy"))
+    tab = bo.open_tab("/")
+    expect tab.is_visible("You haven't priced anything yet")
+
+    ids = ["Reworded", "Complete", "Hired", "Lost", "Closed"].map(title => posted(ann, title))
+    for id in ids { price_lines(bo, id, [100, 20, 3]) }
+    reword_line(ann, ids[0], 1, "Remove the wall")
+    _ = ann.send(Server.lines.add(ids[0], "Paint"))
+    accept_quote(ann, ids[2], "Bo")
+    price_lines(cy, ids[3], [1, 1, 1])
+    accept_quote(ann, ids[3], "Cy")
+    ann.send(Server.jobs.close(seen_job(ann, ids[4])))
+    price_line(cy, posted(ann, "Only Cy's"), 1, 5)
+
+    tab.reload()
+    expect tab.texts(css(summaries)) == [
+      "Needs your answer", "Reworded", "2 lines to answer",
+      "With the homeowner", "Complete", "Quote complete", "$123",
+      "Won", "Hired", "You were hired", "$123",
+      "No longer open", "Closed", "Nobody hired", "Lost", "Went to someone else",
+    ]
+  })
+}

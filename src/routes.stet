@@ -4,6 +4,7 @@ import server/http
 import ./account
 import ./account_mail
 import ./agreements
+import ./board
 import ./jobs
 import ./lines
 import ./offers
@@ -25,6 +26,7 @@ pub fn config() -> http.Config {
 pub fn add(edit router: backend.Router) {
   account.add_routes(edit router)
   agreements.add_routes(edit router)
+  board.add_routes(edit router)
   jobs.add_routes(edit router)
   lines.add_routes(edit router)
   offers.add_routes(edit router)

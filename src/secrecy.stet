@@ -2,6 +2,8 @@
 // this code. secrecy.tests tries the same on every route of the running server.
 import server/backend { User }
 import server/private_rows { Private }
+import ../share/profile { Trade }
+import ./board
 import ./quotes
 import ./state { Pairing, Quote, State }
 
@@ -30,5 +32,24 @@ pub fn rival_changes_no_sheet(
   before = outcome(() => quotes.sheet(user, db, id))
   set_quote(edit db, rival, quote)
   after = outcome(() => quotes.sheet(user, db, id))
+  proof_only(identical(before, after))
+}
+
+// Nor does it make any difference to the board.
+pub fn rival_changes_no_board(
+  edit db: State,
+  user: User,
+  search: Text,
+  trade: Trade?,
+  cursor: Text?,
+  rival: Pairing,
+  quote: Private<Quote>?,
+) -> ProofOnly<Bool> fails nothing {
+  claim result
+
+  if rival.1 == user.id { return proof_only(true) }
+  before = outcome(() => board.open_jobs(user, db, search, trade, cursor))
+  set_quote(edit db, rival, quote)
+  after = outcome(() => board.open_jobs(user, db, search, trade, cursor))
   proof_only(identical(before, after))
 }

@@ -3,6 +3,7 @@ import ../../src/overview
 import ./choose_side { ChooseSide }
 import ./homeowner/job_list { JobList }
 import ./layout { Shell }
+import ./tradesperson/quote_list { QuoteList }
 
 view HomeScreen() at "/" in Shell {
   live mine = await Server.overview.mine()
@@ -10,6 +11,6 @@ view HomeScreen() at "/" in Shell {
   match @mine {
     :newcomer => <ChooseSide/>
     :homeowner(jobs) => <JobList jobs={jobs}/>
-    :tradesperson => <h1>"Welcome"</h1>
+    :tradesperson(listings) => <QuoteList listings={listings}/>
   }
 }

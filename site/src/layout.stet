@@ -30,6 +30,7 @@ pub view PlainLayout(children: view()) in Layout {
 // Goes around the screens that need an account.
 pub view Shell(children: view()) in Layout {
   live name = await Server.account.my_name()
+  live profile = await Server.profiles.mine()
   live is_staff = await Server.account.is_staff()
 
   task live { await Server.follow_changes() }
@@ -38,7 +39,12 @@ pub view Shell(children: view()) in Layout {
     <header>
       <Brand/>
       <nav>
-        <a href="/" aria-current={current_if("")}><Icon name={icons.house}/>"Home"</a>
+        if @profile is some(:tradesperson(_)) {
+          <a href="/" aria-current={current_if("")}><Icon name={icons.receipt_text}/>"Quotes"</a>
+          <a href="/board" aria-current={current_if("board")}><Icon name={icons.search}/>"Board"</a>
+        } else {
+          <a href="/" aria-current={current_if("")}><Icon name={icons.house}/>"Home"</a>
+        }
         if @is_staff {
           <a href="/people" aria-current={current_if("people")}>
             <Icon name={icons.users}/>"People"

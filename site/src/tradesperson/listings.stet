@@ -1,0 +1,34 @@
+// Jobs in a list, each with where the tradesperson's own quote stands.
+import /share/money { dollars }
+import /src/board { Listing }
+import ../job_parts { JobRow }
+
+pub view Listings(listings: [Listing]) {
+  <ul class="panel">
+    for it in listings {
+      <JobRow heading={it.heading} stage={it.stage} since={it.since} href="/board/{it.id}">
+        <Standing listing={it}/>
+      </JobRow>
+    }
+  </ul>
+}
+
+view Standing(listing: Listing) {
+  tally = listing.tally
+
+  if listing.is_hired {
+    <span class="badge success">"You were hired"</span>
+    <span class="amount">{dollars(tally.total)}</span>
+  } else if listing.stage is :accepted {
+    <span class="badge">"Went to someone else"</span>
+  } else if listing.stage is :closed {
+    <span class="badge">"Nobody hired"</span>
+  } else if tally.is_complete() {
+    <span class="badge primary">"Quote complete"</span>
+    <span class="amount">{dollars(tally.total)}</span>
+  } else if tally.is_started() {
+    <span class="badge warning">"{tally.unanswered().with_noun("line", "lines")} to answer"</span>
+  } else {
+    <span class="badge">"{tally.missing.with_noun("line", "lines")} to price"</span>
+  }
+}

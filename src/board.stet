@@ -1,0 +1,61 @@
+// The open jobs, as a tradesperson finds them.
+import text_search
+import server/backend { User }
+import ../share/job { Heading, Stage }
+import ../share/pricing { Tally }
+import ../share/profile { Trade }
+import ./access
+import ./quotes
+import ./state { Job, State }
+
+// A job, and how far the user's own quote for it has got.
+pub data Listing {
+  key id: Text,
+  heading: Heading,
+  stage: Stage,
+  since: Moment,
+  tally: Tally,
+  is_hired: Bool,
+}
+
+pub fn Listing.new(db: State, user: User, id: Str, job: Job) -> Listing {
+  Listing {
+    id,
+    heading: job.heading,
+    stage: job.stage,
+    since: job.since,
+    tally: Tally(pricing.quoted_lines(job.lines, quotes.own_prices(db, user, id))),
+    is_hired: db.is_hired(id, user.id),
+  }
+}
+
+// `next` is what to pass as `before` for the following page, if there is one.
+pub data BoardPage { listings: List<Listing>, next: Text? }
+
+const page_size = 20
+
+// Gives the most recently posted jobs first.
+export query open_jobs(
+  user: User,
+  db: State,
+  search: Text,
+  trade: Trade?,
+  before: Text?,
+) -> BoardPage {
+  access.check_is_tradesperson(db, user)
+  newest_first = db.jobs.all_by(it => it.posted).reversed()
+  page = newest_first.page(before else "", page_size, (id, job) => {
+    if is_match(job, search, trade) { some((copy id, copy job)) } else { none }
+  })
+
+  BoardPage { listings: page.items.map(((id, job)) => Listing(db, user, id, job)), next: page.next }
+}
+
+fn is_match(job: Job, search: Str, trade: Trade?) -> Bool {
+  if trade is not none and trade != job.heading.trade { return false }
+  search.words().list().all(word => {
+    text_search.contains(job.heading.title, word)
+      or text_search.contains(job.heading.area, word)
+      or job.lines.any(line => text_search.contains(line.wording, word))
+  })
+}
