@@ -52,6 +52,11 @@ pub fn Answer.counted(self) -> Price? {
   if self is :current(price) { price } else { none }
 }
 
+// Returns the price, even if it's outdated.
+pub fn Answer.latest(self) -> Price? {
+  if self is :current(price) | :outdated(price) { price } else { none }
+}
+
 // Returns the price of each line, or none if any is missing or outdated.
 pub fn full_prices(lines: [Line], prices: Map<Text, Price>) -> List<Price>? {
   claim (result is not none)

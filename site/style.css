@@ -33,3 +33,4 @@ main { overflow-wrap: anywhere }
   display: grid; flex: none; place-items: center; width: 1.5rem; height: 1.5rem; border-radius: 50%;
   background: var(--secondary); color: var(--muted-foreground); font-size: .75rem; font-weight: 600;
 }
+.total { font: 700 2rem/1.1 var(--font-heading); font-variant-numeric: lining-nums tabular-nums }

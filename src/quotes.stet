@@ -19,6 +19,7 @@ pub data Sheet {
   since: Moment,
   lines: List<QuotedLine>,
   removed: List<Price>,
+  is_hired: Bool,
 }
 
 pub fn own_prices(db: State, user: User, id: Str) -> Map<Text, Price> {
@@ -36,6 +37,7 @@ export query sheet(user: User, db: State, id: Text) -> Sheet {
     since: job.since,
     lines: pricing.quoted_lines(job.lines, prices),
     removed: pricing.removed_prices(job.lines, prices),
+    is_hired: db.is_hired(id, user.id),
   }
 }
 

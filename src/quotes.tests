@@ -1,4 +1,6 @@
-import server/scenarios { TestClient }
+import test_tabs { css }
+import server/scenarios { TestClient, becomes_true, wait }
+import ./agreements { accept_quote, quoted_job }
 import ./jobs { drafted, posted, seen_job }
 import ./lines { line_at, remove_line, reword_line }
 import ./main { play }
@@ -111,5 +113,105 @@ test "withdrawing takes back all of one tradesperson's prices, and nobody else's
     withdraw_quote(bo, id)
     expect answers(bo, id) == ["missing", "missing", "missing"]
     expect answers(cy, id) == ["350.00", "missing", "missing"]
+  })
+}
+
+// ## Through the page
+
+const summary = ".summary h2, .total, .progress-words"
+
+test "a tradesperson prices a job from the keyboard, and changes a price"
+    with scenarios, test_tabs {
+  play(() => {
+    tab = tradesperson("Bo").open_tab("/board/{posted(homeowner("Ann"))}")
+    tab.type("Price 1", "12,50")
+    tab.click("Save price 1")
+    expect tab.is_visible("Enter a price such as 450 or 1,250.50, up to $1,000,000.")
+    tab.type("Price 1", "$1,250.50")
+    tab.type("Note 1", "With disposal")
+    tab.press_in("Note 1", "enter")
+    expect tab.is_focused("Price 2") and tab.is_visible("With disposal")
+    expect tab.texts(css(summary)) == ["Your quote so far", "$1,250.50", "1 priced · 2 not priced"]
+    expect tab.is_visible("Answer 2 more lines, and it can be accepted.")
+
+    for number in [2, 3] {
+      tab.type("Price {number}", "{number}00")
+      tab.click("Save price {number}")
+    }
+
+    tab.click("Change price 2")
+    expect tab.value("Price 2") == "200"
+    tab.type("Price 2", "0")
+    tab.click("Save price 2")
+    expect tab.texts(css(".amount")) == ["$1,250.50", "$0", "$300"]
+    expect tab.texts(css(summary)) == ["Your quote", "$1,550.50", "Every line is priced"]
+
+    tab.click("Withdraw quote")
+    tab.click("Withdraw it")
+    expect tab.texts(css(summary)) == ["Your quote so far", "$0", "3 not priced"]
+  })
+}
+
+test "a reworded line shows its old and new wording together" with scenarios, test_tabs {
+  play(() => {
+    (ann, bo, id) = quoted_job()
+    reword_line(ann, id, 2, "Move the vent")
+    remove_line(ann, id, 3)
+    tab = bo.open_tab("/board/{id}")
+    expect tab.has_text(css(".before"), "You priced this at $650")
+    expect tab.texts(css(".before del")) == ["drain"] and tab.texts(css(".after ins")) == ["vent"]
+    expect tab.texts(css(".removed p")) == ["Lay new tile · $900"]
+    expect tab.texts(css(summary)) == ["Your quote so far", "$400", "1 priced · 1 outdated"]
+    expect tab.count(css(".progress > .current + .outdated")) == 1
+    expect not tab.is_visible("Price 1")
+
+    tab.click("Save price 2")
+    expect tab.texts(css(summary)) == ["Your quote", "$1,050", "Every line is priced"]
+  })
+}
+
+test "a price that was being typed isn't saved against wording that has just arrived"
+    with scenarios, test_tabs {
+  play(() => {
+    (ann, bo) = (homeowner("Ann"), tradesperson("Bo"))
+    id = posted(ann, wordings: ["Paint a door"])
+    had_price = each(false, true)
+    if had_price { price_line(bo, id, 1, 70) }
+    tab = bo.open_tab("/board/{id}")
+    if had_price { tab.click("Change price 1") }
+    tab.type("Price 1", "80")
+    reword_line(ann, id, 1, "Paint the house")
+    expect becomes_true(15s, () => tab.has_text(css("ol"), "house"))
+
+    tab.click("Save price 1")
+    expect tab.has_text(css("body"), "has changed since") and tab.value("Price 1") == "80"
+    expect seen_line(bo, id, 1).value.answer is not :current(_)
+    tab.type("Price 1", "8000")
+    tab.click("Save price 1")
+    expect answers(bo, id) == ["8000.00"]
+  })
+}
+
+test "a price whose reply is lost is saved with no complaint" with scenarios, test_tabs {
+  play(() => {
+    tab = tradesperson("Bo").open_tab("/board/{posted(homeowner("Ann"))}")
+    tab.type("Price 1", "80")
+    tab.set_network(:lost_reply(1))
+    tab.click("Save price 1")
+    wait(45s)
+    expect tab.texts(css(".amount")) == ["$80"] and not tab.has_text(css("body"), "changed")
+  })
+}
+
+test "once a job is awarded, each tradesperson sees how it ended" with scenarios, test_tabs {
+  play(() => {
+    ((ann, bo, id), cy) = (quoted_job(), tradesperson("Cy"))
+    price_line(cy, id, 1, 77)
+    accept_quote(ann, id, "Bo")
+    expect bo.open_tab("/board/{id}").is_visible("See the agreement")
+    tab = cy.open_tab("/board/{id}")
+    expect tab.is_visible("This job went to someone else.")
+    expect tab.texts(css(".amount, .total")) == ["$77", "$77"]
+    expect tab.count(css("ol button, .summary button")) == 0
   })
 }

@@ -1,0 +1,107 @@
+// A job as a tradesperson prices it.
+import calls
+import icons { Icon }
+import widgets/dialog
+import /share/money { dollars }
+import /share/pricing { Price, Tally }
+import /src/quotes { Sheet }
+import ../job_parts { JobHeader }
+import ../layout { Shell }
+import ../progress { Progress }
+import ./price_row { PriceRow }
+
+view SheetScreen(id: Text) at "/board/{id}" in Shell {
+  live sheet = await Server.quotes.sheet(id)
+
+  // This lets someone price a whole job from the keyboard.
+  fn focus_next_after(saved: Size) {
+    for i, line in @sheet.lines {
+      if i > saved and line.answer is not :current(_) { return Window.focus("price-{i + 1}") }
+    }
+  }
+
+  <JobHeader heading={@sheet.heading} stage={@sheet.stage} since={@sheet.since}>
+    <span class="muted">"For {@sheet.homeowner}"</span>
+  </JobHeader>
+  <Outcome sheet={@sheet}/>
+  <div class="sheet">
+    <div class="stack">
+      <ol class="panel">
+        for i, line in @sheet.lines {
+          <PriceRow
+            job_id={id}
+            line={line}
+            number={i + 1}
+            is_open={@sheet.stage is :open}
+            on.save={focus_next_after(i)}
+          />
+        }
+      </ol>
+      if not @sheet.removed.is_empty() { <RemovedLines prices={@sheet.removed}/> }
+    </div>
+    <aside class="stack"><Summary sheet={@sheet}/></aside>
+  </div>
+}
+
+view Outcome(sheet: Sheet) {
+  if sheet.is_hired {
+    <p class="alert success">
+      <span>
+        "{sheet.homeowner} accepted your quote. "
+        <a href="/agreements/{sheet.id}">"See the agreement"</a>
+      </span>
+    </p>
+  } else if sheet.stage is :accepted {
+    <p class="alert">"This job went to someone else."</p>
+  } else if sheet.stage is :closed {
+    <p class="alert">"This job was taken off the board, and nobody was hired."</p>
+  }
+}
+
+view RemovedLines(prices: [Price]) {
+  <div class="removed">
+    <h2>"Removed from the job, and from your total"</h2>
+    for i, price in prices key i {
+      <p><del class="wording">{price.wording}</del>" · {dollars(price.amount)}"</p>
+    }
+  </div>
+}
+
+view Summary(sheet: Sheet) {
+  live tally = Tally(sheet.lines)
+  live decision = calls.deciding_on(sheet.lines)
+
+  fn withdraw() {
+    is_sure = await dialog.confirm(
+      "Withdraw your quote?",
+      detail: "All your prices for this job will be deleted.",
+      accept: "Withdraw it",
+      is_destructive: true,
+    )
+    if is_sure { await Server.quotes.withdraw(sheet.id, @decision.seen) }
+  }
+
+  <div class="card stack summary">
+    <h2>
+      if @tally.is_complete() { "Your quote" } else { "Your quote so far" }
+    </h2>
+    <p class="total">{dollars(@tally.total)}</p>
+    <Progress lines={sheet.lines}/>
+    if sheet.stage is :open {
+      <p role="status">
+        if @tally.is_complete() {
+          "{sheet.homeowner} can accept this at any time."
+        } else {
+          "Answer {@tally.unanswered().with_noun("more line", "more lines")}, and it can be accepted."
+        }
+      </p>
+      <small class="muted">
+        <Icon name={icons.lock}/>
+        " Only the homeowner sees your prices. Lines can be removed, so price each to stand alone."
+      </small>
+      if @tally.is_started() or not sheet.removed.is_empty() {
+        <button class="small" on.click={await withdraw()}>"Withdraw quote"</button>
+      }
+    }
+  </div>
+}
