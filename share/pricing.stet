@@ -102,6 +102,11 @@ pub fn Tally.unanswered(self) -> Int { @outdated + @missing }
 pub fn Tally.is_started(self) -> Bool { @current > 0 or @outdated > 0 }
 pub fn Tally.is_complete(self) -> Bool { @current > 0 and @unanswered() == 0 }
 
+// Only these can be compared, since an incomplete quote's total leaves work out.
+pub fn complete_totals(tallies: [Tally]) -> List<Usd> {
+  tallies.filter(tally => tally.is_complete()).map(tally => tally.total)
+}
+
 // However a job is edited, a line that keeps its wording keeps its answer, wherever it now stands.
 // One that had a price and is reworded still has that price, but as an outdated one.
 pub proof fn an_edit_reopens_only_its_line(

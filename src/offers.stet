@@ -1,6 +1,6 @@
 // The quotes that a homeowner has received for a job.
 import server/backend { User }
-import ../share/pricing { QuotedLine }
+import ../share/pricing { QuotedLine, Tally }
 import ../share/profile { Business }
 import ./access
 import ./state { Job, Quote, State }
@@ -16,14 +16,20 @@ pub fn Offer.new(db: State, job: Job, tradesperson_id: Str, quote: Quote) -> Off
 
 pub data Received { offer: Offer, updated_at: Moment, is_accepted: Bool }
 
+// Those with the fewest lines left to answer come first, and then the cheapest.
 export query received(user: User, db: State, id: Text) -> List<Received> {
   job = access.own_job(db, user, id)
-  db.quotes.all().under(id).keys().filter_map(((_, tradesperson_id)) => {
+  found = db.quotes.all().under(id).keys().filter_map(((_, tradesperson_id)) => {
     quote = try access.quote(db, user, id, tradesperson_id)
     Received {
       offer: Offer(db, job, tradesperson_id, quote),
       updated_at: quote.updated_at,
       is_accepted: db.is_hired(id, tradesperson_id),
     }
+  })
+
+  found.sorted_by(it => {
+    tally = Tally(it.offer.lines)
+    (tally.unanswered(), tally.total)
   })
 }

@@ -40,7 +40,7 @@ fn own_jobs(db: State, user: User) -> List<JobSummary> {
 
 fn summarize_job(db: State, user: User, id: Str, job: Job) -> JobSummary {
   tallies = offers.received(user, db, id).map(received => Tally(received.offer.lines))
-  totals = tallies.filter(tally => tally.is_complete()).map(tally => tally.total)
+  totals = pricing.complete_totals(tallies)
   agreed = access.agreement_for(db, user, id)
   JobSummary {
     id,

@@ -1,23 +1,70 @@
-// A homeowner's own job.
-import /src/jobs
+// A homeowner's own job, with the quotes for it.
+import widgets/tabs
+import /src/jobs { OwnJob }
+import /src/offers { Received }
 import ../job_parts { JobHeader }
 import ../layout { Shell }
+import ./comparison { Comparison }
 import ./job_buttons { JobButtons }
 import ./line_editor { LineEditor }
+import ./offer_cards { OfferCards }
 
 view JobScreen(id: Text) at "/jobs/{id}" in Shell {
   live job = await Server.jobs.one(id)
+  live received = await Server.offers.received(id)
 
   <JobHeader heading={@job.heading} stage={@job.stage} since={@job.since}>
     <JobButtons job={@job}/>
   </JobHeader>
+  <StageNotice job={@job} has_quotes={not @received.is_empty()}/>
   if @job.stage is :draft {
+    <LineEditor job={@job} offers={[]}/>
+  } else {
+    <OfferCards job={@job} received={@received}/>
+    <Sections job={@job} received={@received}/>
+  }
+}
+
+view StageNotice(job: OwnJob, has_quotes: Bool) {
+  if job.stage is :draft {
     <p class="alert">
       "This is a draft, which only you can see. Give each piece of work its own line. If you change your mind about one later, the prices for the others still stand."
     </p>
   }
-  if @job.stage is :closed {
+  if job.stage is :open and not has_quotes {
+    <p class="alert">
+      "Tradespeople can see this job. Their prices will appear here as they come in."
+    </p>
+  }
+  if job.stage is :closed {
     <p class="alert">"You closed this job without hiring anyone."</p>
   }
-  if not @job.stage.is_over() { <LineEditor job={@job}/> }
+}
+
+table Section | title: Str {
+  prices      | "Compare prices"
+  lines       | "Edit the work"
+}
+
+view Sections(job: OwnJob, received: [Received]) {
+  var chosen = if received.is_empty() { Section.lines } else { Section.prices }
+  live offered = Section.all.filter(section => section is not :lines or job.stage is :open)
+  live shown = if @offered.has(@chosen) { @chosen } else { Section.prices }
+  live all_offers = received.map(it => copy it.offer)
+
+  <tabs.Tabs
+    id="job"
+    aria-label="Sections"
+    items={@offered}
+    selected={@shown}
+    on.select={@chosen = value}
+  >
+    view label(section) { {section.title} }
+  </tabs.Tabs>
+  <tabs.Panel id="job">
+    match @shown {
+      :prices => <Comparison lines={job.lines} offers={@all_offers}/>
+      :lines => <LineEditor job={job} offers={@all_offers}/>
+    }
+  </tabs.Panel>
 }

@@ -3,12 +3,15 @@ import calls
 import icons { Icon }
 import extra/sortable { Sortable }
 import widgets/dialog
+import /share/money { dollars }
 import /share/pricing { Line }
 import /src/jobs { OwnJob }
 import /src/lines
+import /src/offers { Offer }
+import ./comparison { amounts_for }
 import ./line_forms { NewLineForm, RewordForm }
 
-pub view LineEditor(job: OwnJob) {
+pub view LineEditor(job: OwnJob, offers: [Offer]) {
   // A dragged line stays where it was dropped while the server is being told.
   live moving = Server.lines.move.pending_for(job.id)
   live shown = if @moving is some(move) {
@@ -29,7 +32,7 @@ pub view LineEditor(job: OwnJob) {
         on.move={Server.lines.move(job.id, value.id, value.before)}
       >
         view row(line) {
-          <LineRow job={job} line={line} number={(@shown.find(line) else 0) + 1}/>
+          <LineRow job={job} offers={offers} line={line} number={(@shown.find(line) else 0) + 1}/>
         }
       </Sortable>
     }
@@ -44,7 +47,7 @@ fn moved(saved: [Line], line_id: Str, before_id: Text?) -> List<Line> {
   others
 }
 
-view LineRow(job: OwnJob, line: Line, number: Int) {
+view LineRow(job: OwnJob, offers: [Offer], line: Line, number: Int) {
   live decision = calls.deciding_on(line)
   var is_rewording = false
 
@@ -61,9 +64,13 @@ view LineRow(job: OwnJob, line: Line, number: Int) {
   <div class="line">
     <span class="line-number">"{number}"</span>
     if @is_rewording {
-      <div class="text"><RewordForm job={job} line={line} on.close={@is_rewording = false}/></div>
+      <div class="text">
+        <RewordForm job={job} offers={offers} line={line} on.close={@is_rewording = false}/>
+      </div>
     } else {
-      <div class="text"><p class="wording">{line.wording}</p></div>
+      <div class="text">
+        <p class="wording">{line.wording}</p><PriceRange line={line} offers={offers}/>
+      </div>
       <div class="buttons">
         <button
           class="ghost small"
@@ -80,6 +87,24 @@ view LineRow(job: OwnJob, line: Line, number: Int) {
           <Icon name={icons.trash_2}/>
         </button>
       </div>
+    }
+  </div>
+}
+
+view PriceRange(line: Line, offers: [Offer]) {
+  amounts = amounts_for(offers, line.id)
+  waiting = offers.size - amounts.size
+
+  if offers.is_empty() { return }
+  <div class="row price-range">
+    if amounts.min() is some(low) and amounts.max() is some(high) {
+      <small class="muted">
+        "{amounts.size.with_noun("price", "prices")} · {dollars(low)}"
+        if high > low { " to {dollars(high)}" }
+      </small>
+    }
+    if waiting > 0 {
+      <span class="badge warning">"Waiting for {waiting.with_noun("answer", "answers")}"</span>
     }
   </div>
 }

@@ -1,8 +1,10 @@
 // Adding a line and rewording one.
 import editing { Draft }
-import /share/pricing { Line }
+import /share/pricing { Line, Wording }
 import /src/jobs { OwnJob }
 import /src/lines
+import /src/offers { Offer }
+import ./comparison { amounts_for, answer_of }
 
 pub view NewLineForm(job: OwnJob) {
   <form
@@ -26,8 +28,9 @@ pub view NewLineForm(job: OwnJob) {
   </form>
 }
 
-pub view RewordForm(job: OwnJob, line: Line, on.close) {
+pub view RewordForm(job: OwnJob, offers: [Offer], line: Line, on.close) {
   var draft = Draft.of(line.wording)
+  live price_count = amounts_for(offers, line.id).size
 
   <form
     edits={edit @draft}
@@ -38,9 +41,33 @@ pub view RewordForm(job: OwnJob, line: Line, on.close) {
     }
   >
     <div><textarea aria-label="Wording" value={edit @draft} required autofocus></textarea></div>
+    if @price_count > 0 {
+      <small class="warning">
+        "New wording reopens {@price_count.with_noun("price", "prices")} for this line. The other lines keep theirs."
+      </small>
+    }
+    for earlier in priced_wordings(offers, line.id) {
+      <small class="muted">
+        "There's still a price for “{earlier}”. "
+        <button type="button" class="link" on.click={@draft.set(earlier)}>"Use those words"</button>
+      </small>
+    }
     <div class="row">
       <button class="primary">"Save wording"</button>
       <button type="button" on.click={on.close()}>"Cancel"</button>
     </div>
   </form>
+}
+
+// The line's earlier wordings that still have a price, which would count again if one were put
+// back.
+fn priced_wordings(offers: [Offer], line_id: Str) -> List<Wording> {
+  var wordings = List<Wording>()
+  for offer in offers {
+    if answer_of(offer, line_id) is :outdated(price) and not wordings.has(price.wording) {
+      wordings.push(price.wording)
+    }
+  }
+
+  wordings
 }

@@ -1,0 +1,104 @@
+// Every tradesperson's answer to every line, in one table.
+import fields
+import extra/data_table
+import /share/money { Usd, dollars }
+import /share/pricing { Answer, Line, Tally }
+import /src/offers { Offer }
+
+// The last row is for the totals, and has no line.
+data TableRow { number: Int, line_id: Text?, work: Text }
+
+TableRow is fields.Fields
+
+pub view Comparison(lines: [Line], offers: [Offer]) {
+  live columns = columns_for(offers)
+  live table =
+    data_table.table(rows_for(lines, offers), row => "{row.number}", @columns, is_paged: false)
+
+  <data_table.Table table={@table} label="Prices by line" class="comparison">
+    view cell(row, field) {
+      if offers.first_where(it => it.tradesperson_id == field) is some(offer) {
+        if row.line_id is some(line_id) {
+          <AnswerCell answer={answer_of(offer, line_id)} lowest={lowest_price(offers, line_id)}/>
+        } else {
+          <TotalCell tally={Tally(offer.lines)}/>
+        }
+      } else if row.line_id is none {
+        <strong class="sum">{row.work}</strong>
+      } else {
+        <div class="work">
+          <span class="line-number">"{row.number}"</span>
+          <span class="wording">{row.work}</span>
+        </div>
+      }
+    }
+  </data_table.Table>
+}
+
+// A quote's column is named by its tradesperson's id.
+fn columns_for(offers: [Offer]) -> List<data_table.Column> {
+  var columns: List<data_table.Column> = [
+    data_table.column("work", "The work", sortable: false, cell_class: "wrap"),
+  ]
+  for offer in offers {
+    (id, name) = (offer.tradesperson_id, offer.business.name)
+    columns.push(data_table.column(id, name, numeric: true, cell_class: "wrap", has_data: false))
+  }
+
+  columns
+}
+
+fn rows_for(lines: [Line], offers: [Offer]) -> List<TableRow> {
+  var rows = List<TableRow>()
+  for i, line in lines {
+    rows.push(TableRow { number: i + 1, line_id: line.id, work: line.wording })
+  }
+
+  if not offers.is_empty() {
+    rows.push(TableRow { number: 0, line_id: none, work: "Total" })
+  }
+
+  rows
+}
+
+pub fn answer_of(offer: Offer, line_id: Str) -> Answer {
+  offer.lines.first_where(line => line.id == line_id)?.answer else :missing
+}
+
+// The amounts that count for a line.
+pub fn amounts_for(offers: [Offer], line_id: Str) -> List<Usd> {
+  offers.filter_map(offer => answer_of(offer, line_id).counted()).map(price => Usd(price.amount))
+}
+
+// Returns none unless the line's prices differ.
+fn lowest_price(offers: [Offer], line_id: Str) -> Usd? {
+  amounts = amounts_for(offers, line_id)
+  if amounts.min() == amounts.max() { none } else { amounts.min() }
+}
+
+view AnswerCell(answer: Answer, lowest: Usd?) {
+  <div class="answer">
+    if answer is :current(price) {
+      is_lowest = lowest == Usd(price.amount)
+      <span class="amount" class.success={is_lowest}>
+        if is_lowest { <span class="lowest">"lowest "</span> }
+        {dollars(price.amount)}
+      </span>
+      if not price.note.is_blank() { <small>{price.note}</small> }
+    } else if answer is :outdated(price) {
+      <span class="badge warning">"Needs a fresh answer"</span>
+      <small>"Was {dollars(price.amount)} for “{price.wording}”"</small>
+    } else {
+      <span class="muted">"Not priced"</span>
+    }
+  </div>
+}
+
+view TotalCell(tally: Tally) {
+  <div class="answer">
+    <span class="amount" class.muted={not tally.is_complete()}>{dollars(tally.total)}</span>
+    if not tally.is_complete() {
+      <small>"without {tally.unanswered().with_noun("line", "lines")}"</small>
+    }
+  </div>
+}

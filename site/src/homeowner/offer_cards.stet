@@ -1,0 +1,61 @@
+// Each quote's total, and whether it can be accepted.
+import avatar { Avatar }
+import widgets/relative_time { RelativeTime }
+import /share/money { Usd, dollars }
+import /share/pricing { Tally }
+import /src/jobs { OwnJob }
+import /src/offers { Received }
+import ../progress { Progress }
+
+pub view OfferCards(job: OwnJob, received: [Received]) {
+  live totals = pricing.complete_totals(received.map(it => Tally(it.offer.lines)))
+
+  // With only one complete quote, there's nothing to compare.
+  live lowest = if @totals.size > 1 { @totals.min() } else { none }
+
+  if received.is_empty() { return }
+  <ul class="offers" aria-label="Quotes">
+    for it in received key it.offer.tradesperson_id {
+      <OfferCard job={job} received={it} lowest={@lowest}/>
+    }
+  </ul>
+}
+
+view OfferCard(job: OwnJob, received: Received, lowest: Usd?) {
+  live business = received.offer.business
+  live tally = Tally(received.offer.lines)
+
+  <li class="card" class.accepted={received.is_accepted}>
+    <div class="business">
+      <Avatar name={@business.name}/>
+      <div>
+        <h2>{@business.name}</h2>
+        <small class="muted">
+          {@business.trade.label}
+          if not @business.phone.is_blank() { " · {@business.phone}" }
+        </small>
+      </div>
+    </div>
+    <div class="figure">
+      <span class="total" class.muted={not @tally.is_complete()}>{dollars(@tally.total)}</span>
+      <Verdict tally={@tally} lowest={lowest} is_accepted={received.is_accepted}/>
+    </div>
+    <Progress lines={received.offer.lines}/>
+    <p class="about">{@business.about}</p>
+    <footer>
+      <small class="muted">"Priced " <RelativeTime at={received.updated_at} is_past={true}/></small>
+    </footer>
+  </li>
+}
+
+view Verdict(tally: Tally, lowest: Usd?, is_accepted: Bool) {
+  if is_accepted {
+    <span class="badge success">"Accepted"</span>
+  } else if not tally.is_complete() {
+    <span class="badge warning">"Incomplete"</span>
+  } else if lowest == tally.total {
+    <span class="badge success">"Lowest"</span>
+  } else if lowest is some(least) {
+    <span class="badge">"{dollars(tally.total - least)} more"</span>
+  }
+}

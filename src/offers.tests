@@ -1,0 +1,93 @@
+import test_tabs { css }
+import server/scenarios { TestClient, becomes_true }
+import ./agreements { quoted_job }
+import ./jobs { posted }
+import ./lines { reword_line }
+import ./main { play }
+import ./profiles { homeowner, tradesperson }
+import ./quotes { price_line, price_lines }
+
+const cards = ".offers h2, .figure > span"
+
+// Cy's is the lowest complete quote, though Ed's unfinished one adds up to less.
+fn three_quotes() -> (TestClient, TestClient, Text) {
+  (ann, bo, id) = quoted_job()
+  price_lines(tradesperson("Ed"), id, [300])
+  price_lines(tradesperson("Cy"), id, [450, 500.5, 900])
+  price_line(bo, id, 2, 650, "With parts")
+  (ann, bo, id)
+}
+
+test "a homeowner compares totals, and each line's prices" with scenarios, test_tabs {
+  play(() => {
+    (ann, _, id) = three_quotes()
+    tab = ann.open_tab("/jobs/{id}")
+    expect tab.texts(css(cards)) == [
+      "Cy & Co", "$1,850.50", "Lowest",
+      "Bo & Co", "$1,950", "$99.50 more",
+      "Ed & Co", "$300", "Incomplete",
+    ]
+    expect tab.texts(css("thead th")) == ["The work", "Cy & Co", "Bo & Co", "Ed & Co"]
+    expect tab.texts(css(".wording, .sum, .answer > *")) == [
+      "Remove the tile", "$450", "$400", "lowest $300",
+      "Move the drain", "lowest $500.50", "$650", "With parts", "Not priced",
+      "Lay new tile", "$900", "$900", "Not priced",
+      "Total", "$1,850.50", "$1,950", "$300", "without 2 lines",
+    ]
+  })
+}
+
+test "rewording takes one line out of each total, until it's answered" with scenarios, test_tabs {
+  play(() => {
+    (ann, bo, id) = three_quotes()
+    tab = ann.open_tab("/jobs/{id}")
+    tab.click("Edit the work")
+    tab.click("Reword line 2")
+    expect tab.has_text(css(".lines"), "New wording reopens 2 prices for this line.")
+    tab.type("Wording", "Cap the drain")
+    tab.click("Save wording")
+    expect tab.texts(css(".price-range > *")) == [
+      "3 prices · $300 to $450",
+      "Waiting for 3 answers",
+      "2 prices · $900",
+      "Waiting for 1 answer",
+    ]
+    expect tab.texts(css(".total")) == ["$1,300", "$1,350", "$300"]
+
+    tab.click("Compare prices")
+    expect tab.is_visible("Was $650 for “Move the drain”")
+    price_line(bo, id, 2, 100)
+    expect becomes_true(
+      15s,
+      () => tab.texts(css(cards)) == [
+        "Bo & Co", "$1,400",
+        "Cy & Co", "$1,350", "Incomplete",
+        "Ed & Co", "$300", "Incomplete",
+      ],
+    )
+  })
+}
+
+test "a homeowner puts back wording that still has a price" with scenarios, test_tabs {
+  play(() => {
+    (ann, _, id) = three_quotes()
+    reword_line(ann, id, 2, "Cap the drain")
+    tab = ann.open_tab("/jobs/{id}")
+    tab.click("Edit the work")
+    tab.click("Reword line 2")
+    tab.click("Use those words")
+    tab.click("Save wording")
+    expect tab.texts(css(".total")) == ["$1,850.50", "$1,950", "$300"]
+  })
+}
+
+test "the largest job is compared in full" with scenarios, test_tabs {
+  play(() => {
+    ann = homeowner("Ann")
+    id = posted(ann, wordings: ["Gild a wall"; 40])
+    price_lines(tradesperson("Bo"), id, [1_000_000; 40])
+    tab = ann.open_tab("/jobs/{id}")
+    expect tab.count(css(".wording")) == 40
+    expect tab.texts(css(".answer")).last() == "$40,000,000"
+  })
+}
