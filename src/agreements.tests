@@ -1,6 +1,7 @@
 import calls { Edit }
 import tasks
-import server/scenarios { TestClient, kill, start }
+import test_tabs { css }
+import server/scenarios { TestClient, becomes_true, kill, start, wait }
 import ../share/profile { Business }
 import ./jobs { posted, seen_job }
 import ./lines { line_at, remove_line, reword_line, wordings_of }
@@ -149,5 +150,66 @@ test "an acceptance is saved whole and once, even if the server crashes" with sc
     same_call.send(accepting)
     expect bo.send(Server.agreements.one(id)).total == 1950
     expect bo.send(Server.quotes.sheet(id)).stage is :accepted
+  })
+}
+
+// ## Through the page
+
+const price_list =
+  ".price-list .wording, .price-list small, .price-list .amount, .price-list .total"
+
+test "a homeowner accepts a quote, and both parties read the same agreement"
+    with scenarios, test_tabs {
+  play(() => {
+    (ann, bo, id) = quoted_job()
+    price_line(bo, id, 2, 650.25, "With parts")
+    price_lines(tradesperson("Cy"), id, [1, 2, 3])
+    expected: List<Text> = [
+      "Remove the tile", "$400", "Move the drain", "With parts", "$650.25", "Lay new tile", "$900",
+      "$1,950.25",
+    ]
+
+    tab = ann.open_tab("/jobs/{id}")
+    tab.click("Accept Bo & Co")
+    expect tab.texts(css(price_list)) == expected
+    tab.type("Your address and phone", "12 Elm Street")
+    tab.set_network(each(:ok, :lost_reply(1)))
+    tab.click("Accept quote")
+    wait(45s)
+    expect tab.address() == "/agreements/{id}" and tab.texts(css(price_list)) == expected
+
+    hired = bo.open_tab("/agreements/{id}")
+    expect hired.texts(css(price_list)) == expected
+    expect hired.texts(css(".parties > div > *"))
+      == ["Homeowner", "Ann", "12 Elm Street", "Tradesperson", "Bo & Co", "555-0100"]
+
+    tab.visit("/jobs/{id}")
+    expect tab.texts(css(".accepted h2")) == ["Bo & Co"]
+    expect not tab.is_visible("Edit the work") and not tab.is_visible("Accept Cy & Co")
+  })
+}
+
+test "an outdated quote has no button to press" with scenarios, test_tabs {
+  play(() => {
+    (ann, _, id) = quoted_job()
+    reword_line(ann, id, 1, "Remove the wall")
+    expect ann.open_tab("/jobs/{id}").is_disabled("Accept Bo & Co")
+  })
+}
+
+test "a price that rises while the homeowner is accepting stops them" with scenarios, test_tabs {
+  play(() => {
+    (ann, bo, id) = quoted_job()
+    tab = ann.open_tab("/jobs/{id}")
+    tab.click("Accept Bo & Co")
+    tab.type("Your address and phone", "12 Elm Street")
+    price_line(bo, id, 1, 4000)
+    expect becomes_true(15s, () => tab.texts(css(".price-list .total")) == ["$5,550"])
+
+    tab.click("Accept quote")
+    expect tab.has_text(css("dialog"), "has changed since")
+    expect ann.send(Server.agreements.one(id)) fails e and e.kind is :not_found
+    tab.click("Accept quote")
+    expect ann.send(Server.agreements.one(id)).total == 5550
   })
 }

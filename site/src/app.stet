@@ -4,6 +4,7 @@ import calls { CallError }
 import site
 import ./layout { Layout }
 import ./account_screen
+import ./agreement_screen
 import ./home_screen
 import ./homeowner/heading_forms
 import ./homeowner/job_screen

@@ -6,6 +6,7 @@ import /share/pricing { Tally }
 import /src/jobs { OwnJob }
 import /src/offers { Received }
 import ../progress { Progress }
+import ./accept_dialog { AcceptDialog }
 
 pub view OfferCards(job: OwnJob, received: [Received]) {
   live totals = pricing.complete_totals(received.map(it => Tally(it.offer.lines)))
@@ -24,6 +25,7 @@ pub view OfferCards(job: OwnJob, received: [Received]) {
 view OfferCard(job: OwnJob, received: Received, lowest: Usd?) {
   live business = received.offer.business
   live tally = Tally(received.offer.lines)
+  var is_accepting = false
 
   <li class="card" class.accepted={received.is_accepted}>
     <div class="business">
@@ -44,7 +46,22 @@ view OfferCard(job: OwnJob, received: Received, lowest: Usd?) {
     <p class="about">{@business.about}</p>
     <footer>
       <small class="muted">"Priced " <RelativeTime at={received.updated_at} is_past={true}/></small>
+      if received.is_accepted {
+        <a class="button primary" href="/agreements/{job.id}">"See the agreement"</a>
+      } else if job.stage is :open {
+        <button
+          class.primary={@tally.is_complete()}
+          aria-label="Accept {@business.name}"
+          disabled={not @tally.is_complete()}
+          on.click={@is_accepting = true}
+        >
+          "Accept…"
+        </button>
+      }
     </footer>
+    if @is_accepting {
+      <AcceptDialog job_id={job.id} offer={received.offer} on.close={@is_accepting = false}/>
+    }
   </li>
 }
 
