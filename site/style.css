@@ -4,7 +4,7 @@
 @palette { color: #1f4e8c; gray: warm }
 
 :root {
-  --radius: 10px;
+  --radius: 8px;
   --font-size: 15px;
   --font-heading: Charter, "Bitstream Charter", "Iowan Old Style", Cambria, Georgia, serif;
 }
@@ -25,9 +25,16 @@ fieldset[name=code] { display: contents }
 main { overflow-wrap: anywhere }
 
 /* A card whose rows reach its edges. */
-.panel { margin: 0; padding: 0; border: 1px solid var(--border); border-radius: var(--radius); background: var(--card); list-style: none; overflow: clip }
+.panel {
+  margin: 0; padding: 0; overflow: clip; list-style: none;
+  border: 1px solid var(--border); border-radius: calc(var(--radius) * 1.5); background: var(--card);
+}
 
-.wording { white-space: pre-wrap }
+/* A heading and its list. */
+.group { display: grid; gap: .625rem; margin-top: 1.75rem }
+.group > h2 { margin: 0 }
+
+.wording { margin: 0; white-space: pre-wrap }
 .amount { font-variant-numeric: tabular-nums; font-weight: 600; white-space: nowrap }
 .line-number {
   display: grid; flex: none; place-items: center; width: 1.5rem; height: 1.5rem; border-radius: 50%;

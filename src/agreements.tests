@@ -12,7 +12,7 @@ import ./quotes { price_line, price_lines, seen_line, withdraw_quote }
 fn seen_offer(owner: TestClient, id: Str, name: Str) -> Seen<Offer> {
   received = owner.send(Server.offers.received(id))
   Seen.of(
-    received.first_where(it => it.offer.business.name == "{name} & Co")?.offer
+    received.first_where(it => it.offer.business.name.starts_with(name))?.offer
       else panic("no quote")
   )
 }

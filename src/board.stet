@@ -8,12 +8,13 @@ import ./access
 import ./quotes
 import ./state { Job, State }
 
-// A job, and how far the user's own quote for it has got.
+// A job, and how far the user's own quote for it has got. `preview` has its first few lines.
 pub data Listing {
   key id: Text,
   heading: Heading,
   stage: Stage,
   since: Moment,
+  preview: Text,
   tally: Tally,
   is_hired: Bool,
 }
@@ -24,6 +25,7 @@ pub fn Listing.new(db: State, user: User, id: Str, job: Job) -> Listing {
     heading: job.heading,
     stage: job.stage,
     since: job.since,
+    preview: job.lines[..min(3, job.lines.size)].map(line => copy line.wording).join(" · "),
     tally: Tally(pricing.quoted_lines(job.lines, quotes.own_prices(db, user, id))),
     is_hired: db.is_hired(id, user.id),
   }

@@ -16,3 +16,4 @@ li:hover { background: var(--muted) }
 .job-name a::after { content: ""; position: absolute; inset: 0 }
 .job-name small { color: var(--muted-foreground) }
 .standing { display: flex; flex-wrap: wrap; gap: .5rem .75rem; align-items: center }
+.preview { max-width: 46rem; overflow: hidden; text-overflow: ellipsis; white-space: nowrap }

@@ -46,11 +46,19 @@ pub view JobHeader(heading: Heading, stage: Stage, since: Moment, children: view
 }
 
 // One job in a `ul.panel`. `children` say where it stands.
-pub view JobRow(heading: Heading, stage: Stage, since: Moment, children: view(), ...a) {
+pub view JobRow(
+  heading: Heading,
+  stage: Stage,
+  since: Moment,
+  preview: Str = "",
+  children: view(),
+  ...a,
+) {
   <li>
     <TradeIcon trade={heading.trade}/>
     <div class="job-name">
       <a ...>{heading.title}</a>
+      if not preview.is_empty() { <span class="preview">{preview}</span> }
       <small><Byline heading={heading} stage={stage} since={since}/></small>
     </div>
     <div class="standing">children()</div>

@@ -1,9 +1,15 @@
-.comparison { --row-background: var(--card); border: 1px solid var(--border); border-radius: var(--radius); background: var(--card) }
-.comparison :global(:is(td, th)) { padding-block: .75rem; vertical-align: top }
-.comparison :global(thead th) { white-space: normal }
-.comparison :global(tr:has(.sum)) { --row-background: var(--muted); font-size: 1.0625rem }
+.comparison :global(tr:has(.sum)) { font-size: 1.125rem }
+.comparison :global(tr:has(.sum) > *) { border-bottom: 0 }
 
-.work { display: flex; gap: .75rem; min-width: 14rem; font-weight: 400 }
-.answer { display: grid; gap: .125rem; justify-items: end; min-width: 8rem; max-width: 13rem; margin-inline-start: auto; text-align: end }
+.work { display: flex; gap: .75rem; font-weight: 600 }
+.answer { display: grid; gap: .125rem; justify-items: start; text-align: start }
 .answer small { color: var(--muted-foreground) }
 .lowest { font-size: .75rem; font-weight: 400 }
+
+/* On a narrower screen, the table draws each row as a card. */
+@media (min-width: 40rem) {
+  .comparison :global(:is(td, th)) { padding-block: .75rem; vertical-align: top }
+  .comparison :global(thead th) { color: var(--foreground); font-weight: 600; white-space: normal }
+  .work { min-width: min(22rem, 30vw); font-weight: 400 }
+  .answer { justify-items: end; min-width: 9rem; max-width: 13rem; margin-inline-start: auto; text-align: end }
+}

@@ -1,6 +1,7 @@
 // Every tradesperson's answer to every line, in one table.
 import fields
 import extra/data_table
+import /share/job { max_lines }
 import /share/money { Usd, dollars }
 import /share/pricing { Answer, Line, Tally }
 import /src/offers { Offer }
@@ -10,12 +11,13 @@ data TableRow { number: Int, line_id: Text?, work: Text }
 
 TableRow is fields.Fields
 
+const one_page = data_table.Query { page_size: max_lines + 1 }
+
 pub view Comparison(lines: [Line], offers: [Offer]) {
   live columns = columns_for(offers)
-  live table =
-    data_table.table(rows_for(lines, offers), row => "{row.number}", @columns, is_paged: false)
+  live table = data_table.table(rows_for(lines, offers), row => "{row.number}", @columns, one_page)
 
-  <data_table.Table table={@table} label="Prices by line" class="comparison">
+  <data_table.Table table={@table} label="Prices by line" class="comparison pin-first">
     view cell(row, field) {
       if offers.first_where(it => it.tradesperson_id == field) is some(offer) {
         if row.line_id is some(line_id) {

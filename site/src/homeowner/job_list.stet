@@ -24,7 +24,7 @@ pub view JobList(jobs: [JobSummary]) {
 
 view Group(title: Str, jobs: [JobSummary]) {
   if jobs.is_empty() { return }
-  <div class="stack">
+  <div class="group">
     <h2>{title}</h2>
     <ul class="panel">
       for job in jobs {

@@ -63,7 +63,9 @@ view Sections(job: OwnJob, received: [Received]) {
   </tabs.Tabs>
   <tabs.Panel id="job">
     match @shown {
-      :prices => <Comparison lines={job.lines} offers={@all_offers}/>
+      :prices => <div class="card" style.padding-block=".5rem">
+        <Comparison lines={job.lines} offers={@all_offers}/>
+      </div>
       :lines => <LineEditor job={job} offers={@all_offers}/>
     }
   </tabs.Panel>

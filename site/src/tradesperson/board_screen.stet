@@ -13,8 +13,8 @@ view BoardScreen(
   live page = await Server.board.open_jobs(@search, @trade, @before)
 
   <title>"Job board"</title>
-  <header>
-    <h1>"Job board"</h1>
+  <h1>"Job board"</h1>
+  <div class="filters">
     <input
       type="search"
       aria-label="Search"
@@ -26,7 +26,7 @@ view BoardScreen(
       <option value="">"Any kind of work"</option>
       for choice in Trade.all { <option value={choice.name}>{choice.label}</option> }
     </select>
-  </header>
+  </div>
   if @page.listings.is_empty() {
     <div class="empty">
       <Icon name={icons.search}/>
@@ -41,7 +41,7 @@ view BoardScreen(
   } else {
     <Listings listings={@page.listings}/>
   }
-  <div class="row">
+  <div class="row pages">
     if @before is not none { <button on.click={@before = none}>"Newest jobs"</button> }
     if @page.next is some(next) {
       <button class="end" on.click={@before = next}>"Older jobs"</button>

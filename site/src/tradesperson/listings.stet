@@ -6,7 +6,13 @@ import ../job_parts { JobRow }
 pub view Listings(listings: [Listing]) {
   <ul class="panel">
     for it in listings {
-      <JobRow heading={it.heading} stage={it.stage} since={it.since} href="/board/{it.id}">
+      <JobRow
+        heading={it.heading}
+        stage={it.stage}
+        since={it.since}
+        preview={it.preview}
+        href="/board/{it.id}"
+      >
         <Standing listing={it}/>
       </JobRow>
     }

@@ -68,7 +68,7 @@ view Wording(line: QuotedLine, is_open: Bool) {
 view PriceFields(latest: Price?, number: Int) {
   <div class="amount-field">
     <label class="input">
-      "$"
+      <span>"$"</span>
       <input
         id="price-{number}"
         name="amount"
@@ -89,5 +89,5 @@ view PriceFields(latest: Price?, number: Int) {
       autocomplete="off"
     />
   </div>
-  <button aria-label="Save price {number}">"Save price"</button>
+  <button class.primary={latest is not none} aria-label="Save price {number}">"Save price"</button>
 }
