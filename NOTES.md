@@ -17,7 +17,8 @@ The brief doesn't settle these. Each says what the app does today.
 - Only its tradesperson can write or change a quote, and only while the job is open.
 - Tradespeople never see one another's prices. Nor can they tell who else has quoted, or how many have.
 - Only the homeowner and the tradesperson they hired see an agreement.
-- Staff and admins look after accounts. Their rank shows them no job, price or agreement.
+- A conversation is between a job's homeowner and one tradesperson. Nobody else can read it or write in it.
+- Staff and admins look after accounts. Their rank shows them no job, price, message or agreement.
 
 ### Prices and wording
 - A price counts only for the exact wording that it was given against.
@@ -35,3 +36,8 @@ The brief doesn't settle these. Each says what the app does today.
 
 ## Other rules
 - Prices are in US dollars, from $0 to $1,000,000 for a line. The app adds no tax or fee.
+- A job has up to 40 lines, and a posted one has at least one. Spaces at either end of a line are dropped, and any other difference is a rewording. Reordering lines reopens nothing.
+- A homeowner sees each price as soon as it's saved. An incomplete quote's total covers only the prices that count, and is never called the lowest.
+- A draft can be deleted. A posted job can only be closed, and can't be reopened.
+- Tradespeople see a homeowner's name and area. The address and phone are given at acceptance, to the one who's hired.
+- A homeowner can only write to someone who has quoted or written. When a job ends, so do its conversations, except with the tradesperson who was hired. One holds up to 200 messages, and is no part of the agreement.

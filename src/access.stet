@@ -4,8 +4,8 @@ import calls
 import server/backend { User }
 import server/private_rows
 import ../share/agreement { Agreement }
-import ../share/profile { Business }
-import ./state { Job, Quote, State }
+import ../share/profile { Business, Side }
+import ./state { Job, Quote, State, Thread }
 
 pub fn own_business(db: State, user: User) -> Business {
   db.business_of(user.id) else fail calls.forbidden("That's only for tradespeople.")
@@ -87,4 +87,37 @@ pub fn agreement_for(db: State, user: User, job_id: Str) -> Agreement? {
   stored = try db.agreements.get(job_id)
   if not is_party(db, user, job_id, stored.owner) { return none }
   stored.read(private_rows.read_as(stored.owner))
+}
+
+// Returns none if nothing has been written, or if the user may not see it.
+pub fn thread(db: State, user: User, job_id: Str, tradesperson_id: Str) -> Thread? {
+  claim if result is not none {
+    user.id == tradesperson_id or db.jobs.row(job_id)?.owner_id == user.id
+  }
+
+  if not is_party(db, user, job_id, tradesperson_id) { return none }
+  stored = try db.threads.get((job_id, tradesperson_id))
+  stored.read(private_rows.read_as(tradesperson_id))
+}
+
+// The tradesperson's id for each of the user's conversations about a job.
+pub fn correspondents(db: State, user: User, job_id: Str) -> List<Text> {
+  if db.side_of(user.id) == :tradesperson { return [user.id] }
+
+  _ = own_job(db, user, job_id)
+  keys = db.threads.all().under(job_id).keys() + db.quotes.all().under(job_id).keys()
+  Set.of(keys.map(key => copy key.1)).into_list().sorted()
+}
+
+// Returns the job that a conversation is about, and the user's side in it.
+pub fn seat(db: State, user: User, job_id: Str, tradesperson_id: Str) -> (Job, Side) {
+  if user.id == tradesperson_id { return (posted_job(db, user, job_id), :tradesperson) }
+
+  job = own_job(db, user, job_id)
+  if not db.threads.has((job_id, tradesperson_id))
+      and not db.quotes.has((job_id, tradesperson_id)) {
+    fail calls.not_found("You can only write to someone who has quoted or asked about this job.")
+  }
+
+  (job, :homeowner)
 }

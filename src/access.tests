@@ -7,6 +7,7 @@ import ./agreements { accept_quote }
 import ./jobs { drafted, posted, seen_job }
 import ./lines { line_at, remove_line, reword_line }
 import ./main { play }
+import ./messages { read_all, say }
 import ./people { invited }
 import ./profiles { business_of, homeowner, tradesperson }
 import ./quotes { price_line, withdraw_quote }
@@ -22,6 +23,9 @@ test "each route keeps users apart" with scenarios {
     // Any tradesperson may read and price any posted job. secrecy.tests covers their prices.
     :shared("/_calls/board/open_jobs"),
     :shared("/_calls/quotes/*"),
+
+    // They may also ask about any posted job, but only in their own conversation.
+    :shared_input("/_calls/messages/*", "id"),
   ])
 }
 
@@ -81,5 +85,7 @@ fn set_up_jobs(name: Str, owner: TestClient, trade: TestClient) {
   owner.send(Server.lines.move(open, line_at(owner, open, 2).id, line_at(owner, open, 1).id))
   price_line(trade, open, 1, 100, "{name} note")
   withdraw_quote(trade, open)
+  say(trade, open, "{name} question")
+  read_all(owner, open)
   price_line(trade, open, 1, 200, "{name} note")
 }

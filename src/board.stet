@@ -5,6 +5,7 @@ import ../share/job { Heading, Stage }
 import ../share/pricing { Tally }
 import ../share/profile { Trade }
 import ./access
+import ./messages
 import ./quotes
 import ./state { Job, State }
 
@@ -17,6 +18,7 @@ pub data Listing {
   preview: Text,
   tally: Tally,
   is_hired: Bool,
+  unread: Int,
 }
 
 pub fn Listing.new(db: State, user: User, id: Str, job: Job) -> Listing {
@@ -28,6 +30,7 @@ pub fn Listing.new(db: State, user: User, id: Str, job: Job) -> Listing {
     preview: job.lines[..min(3, job.lines.size)].map(line => copy line.wording).join(" · "),
     tally: Tally(pricing.quoted_lines(job.lines, quotes.own_prices(db, user, id))),
     is_hired: db.is_hired(id, user.id),
+    unread: messages.thread_or_new(db, user, id, user.id).unread_by(:tradesperson),
   }
 }
 

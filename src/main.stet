@@ -20,7 +20,12 @@ import ./state { database }
 
 // Only these can look inside a private row, and those in access.stet each claim whom they do it
 // for.
-claim never uses private_rows.read_as except [access.quote, access.agreement_for, state.State.rules]
+claim never uses private_rows.read_as except [
+  access.quote,
+  access.thread,
+  access.agreement_for,
+  state.State.rules,
+]
 
 fn main() {
   system.private_file_modes()  // so that this machine's other users can't read what it saves

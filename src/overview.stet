@@ -5,6 +5,7 @@ import ../share/money { Usd }
 import ../share/pricing { Tally }
 import ./access
 import ./board { Listing }
+import ./messages
 import ./offers
 import ./state { Job, State }
 
@@ -22,6 +23,7 @@ pub data JobSummary {
   unfinished_quotes: Int,
   lowest: Usd?,  // among the complete quotes
   hire: Hire?,
+  unread: Int,
 }
 
 export query mine(user: User, db: State) -> Overview {
@@ -52,11 +54,14 @@ fn summarize_job(db: State, user: User, id: Str, job: Job) -> JobSummary {
     unfinished_quotes: tallies.size - totals.size,
     lowest: totals.min(),
     hire: agreed.map(it => Hire { business: it.business.name, total: it.total }),
+    unread: messages.for_job(user, db, id).sum(conversation => conversation.unread),
   }
 }
 
-// The newest come first.
+// The jobs that the user has priced or asked about, with the newest first.
 fn quoted_jobs(db: State, user: User) -> List<Listing> {
-  keys = db.quotes.all_with_key(it => it.tradesperson, user.id).reversed().keys()
+  priced = db.quotes.all_with_key(it => it.tradesperson, user.id).keys()
+  asked = db.threads.all_with_key(it => it.tradesperson, user.id).keys()
+  keys = Set.of(priced + asked).into_list().sorted().reversed()
   keys.map(((id, _)) => Listing(db, user, id, access.posted_job(db, user, id)))
 }

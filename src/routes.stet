@@ -7,6 +7,7 @@ import ./agreements
 import ./board
 import ./jobs
 import ./lines
+import ./messages
 import ./offers
 import ./overview
 import ./people
@@ -29,6 +30,7 @@ pub fn add(edit router: backend.Router) {
   board.add_routes(edit router)
   jobs.add_routes(edit router)
   lines.add_routes(edit router)
+  messages.add_routes(edit router)
   offers.add_routes(edit router)
   overview.add_routes(edit router)
   people.add_routes(edit router)

@@ -100,3 +100,12 @@ fn accepted_jobs_have_agreements(before: State, after: State) -> Bool {
     job?.stage != :accepted or after.agreements.has(id)
   })
 }
+
+// ## Conversations
+
+fn only_parties_write(before: State, after: State, user_id: Str) -> Bool {
+  after.threads.all_changes(before.threads, (key, _, new_thread) => {
+    is_party = key.1 == user_id or before.jobs.get(key.0)?.owner_id == user_id
+    is_party and new_thread?.owner == key.1
+  })
+}

@@ -6,6 +6,7 @@ import ./account { signed_in }
 import ./agreements { accept_quote }
 import ./jobs { posted }
 import ./main { play }
+import ./messages { first_conversation }
 import ./profiles { homeowner, tradesperson }
 import ./quotes { price_line, seen_line, withdraw_quote }
 
@@ -42,5 +43,19 @@ test "a tradesperson who lost can't tell what the winner's price was" with scena
     )
 
     accept_quote(ann, id, "Bo")
+  })
+}
+
+test "only the homeowner can tell that a tradesperson has written" with scenarios {
+  set_time_limit(5m)
+  two_worlds.run(play, worlds => {
+    (bo, cy) = (tradesperson("Bo"), tradesperson("Cy"))
+    id = posted(homeowner("Ann"), wordings: ["Move the drain"])
+    bo_id = first_conversation(bo, id).tradesperson_id
+    _ = worlds.secretly(
+      owner: bo,
+      outsiders: [cy, signed_in("admin")],
+      () => bo.post_call(Server.messages.send(id, bo_id, "I could do it for 600.")),
+    )
   })
 }

@@ -46,6 +46,22 @@ pub QuoteIndexes is store.Indexes<Pairing, Private<Quote>> {
   fn add_keys(edit self, key: Pairing, _quote: Private<Quote>) { @tradesperson.add(key.1) }
 }
 
+pub type MessageText = Text
+  where not it.is_blank() and it.char_count() <= 1_000, "Write a message of up to 1,000 characters."
+
+pub data Message { author: Side, text: MessageText, sent_at: Moment, is_read: Bool = false }
+pub data Thread { messages: List<Message> = [] }
+
+pub fn Thread.unread_by(self, side: Side) -> Int {
+  @messages.count(message => message.author != side and not message.is_read)
+}
+
+pub data ThreadIndexes { tradesperson: store.Index<Text> }
+
+pub ThreadIndexes is store.Indexes<Pairing, Private<Thread>> {
+  fn add_keys(edit self, key: Pairing, _thread: Private<Thread>) { @tradesperson.add(key.1) }
+}
+
 pub type State {
   // By user id. Show these to others, and not email addresses.
   pub names: store.Table<Text, UserName> = store.Table(),
@@ -54,6 +70,7 @@ pub type State {
 
   // A private row's owner is its tradesperson. access.stet also shows it to the job's homeowner.
   pub quotes: store.Table<Pairing, Private<Quote>, store.InMemory, QuoteIndexes> = store.Table(),
+  pub threads: store.Table<Pairing, Private<Thread>, store.InMemory, ThreadIndexes> = store.Table(),
   pub agreements: store.Table<Text, Private<Agreement>> = store.Table(),  // by job id
 }
 
@@ -81,7 +98,7 @@ pub State is saved_state.Stored {
   // nothing is saved. Each `proved require` has `stet prove` show that no mutation can break one.
   fn rules(before: State, after: State, edit tx: saved_state.Tx) {
     // A new table won't compile until it's listed here. Give it a rule in rules.stet.
-    State { names, profiles: _, jobs: _, quotes: _, agreements: _ } = after
+    State { names, profiles: _, jobs: _, quotes: _, threads: _, agreements: _ } = after
 
     only_own_name = names.all_changes(before.names, (member_id, _, _) => member_id == tx.user_id)
     tx.guard_rule(
@@ -148,6 +165,12 @@ pub State is saved_state.Stored {
       accepted_jobs_have_agreements(before, after),
     )
     proved require kept_accepted
+
+    kept_threads = tx.keeps_rule(
+      "only its two parties can write in a conversation",
+      only_parties_write(before, after, tx.user_id),
+    )
+    proved require kept_threads
   }
 }
 

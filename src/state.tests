@@ -190,3 +190,13 @@ test "an agreement never changes" {
   expect broken_rule(id, before: before, db => force_agreement(edit db, total: 1)) == rule
   expect broken_rule(id, :admin, before, db => db.agreements.remove("job")) == rule
 }
+
+// ## Conversations
+
+test "only its two parties can write in a conversation" {
+  rule = "only its two parties can write in a conversation"
+  (bos, cys) = (Private("bo", Thread {}), Private("cy", Thread {}))
+  expect broken_rule(each("ann", "bo"), db => db.threads.put(("job", "bo"), bos)) is none
+  expect broken_rule(each("cy", "di"), db => db.threads.put(("job", "bo"), bos)) == rule
+  expect broken_rule("bo", db => db.threads.put(("job", "bo"), cys)) == rule
+}

@@ -1,0 +1,81 @@
+// A private conversation about a job, between its homeowner and one tradesperson.
+import calls
+import server/backend { Now, User }
+import server/private_rows { Private }
+import ./access
+import ./state { Job, Message, State, Thread }
+
+pub type MessageText = state.MessageText
+
+pub data ShownMessage { text: Text, sent_at: Moment, is_mine: Bool }
+
+pub data Conversation {
+  key tradesperson_id: Text,
+  business_name: Text,
+  messages: List<ShownMessage>,
+  unread: Int,
+  is_open: Bool,
+}
+
+// A conversation is saved and sent whole, so it can't grow forever.
+const max_messages = 200
+
+// A homeowner has one with everyone who has quoted or written. A tradesperson has just their own.
+export query for_job(user: User, db: State, id: Text) -> List<Conversation> {
+  access.correspondents(db, user, id).map(it => conversation(db, user, id, it))
+}
+
+fn conversation(db: State, user: User, id: Str, tradesperson_id: Str) -> Conversation {
+  (job, side) = access.seat(db, user, id, tradesperson_id)
+  thread = thread_or_new(db, user, id, tradesperson_id)
+  Conversation {
+    tradesperson_id,
+    business_name: db.business_of(tradesperson_id)?.name else "",
+    messages: thread.messages.map(it => {
+      ShownMessage { text: it.text, sent_at: it.sent_at, is_mine: it.author == side }
+    }),
+    unread: thread.unread_by(side),
+    is_open: is_open(db, id, job, tradesperson_id),
+  }
+}
+
+pub fn thread_or_new(db: State, user: User, id: Str, tradesperson_id: Str) -> Thread {
+  access.thread(db, user, id, tradesperson_id) else Thread {}
+}
+
+fn is_open(db: State, id: Str, job: Job, tradesperson_id: Str) -> Bool {
+  job.stage is :open or db.is_hired(id, tradesperson_id)
+}
+
+export mutation send(
+  user: User,
+  edit db: State,
+  now: Now,
+  id: Text,
+  tradesperson_id: Text,
+  text: MessageText,
+) {
+  (job, side) = access.seat(db, user, id, tradesperson_id)
+  if not is_open(db, id, job, tradesperson_id) {
+    fail calls.invalid("This job is no longer open, so this conversation has ended.")
+  }
+
+  var thread = thread_or_new(db, user, id, tradesperson_id)
+  if thread.messages.size >= max_messages {
+    fail calls.invalid("This conversation has reached its limit of {max_messages} messages.")
+  }
+
+  thread.messages.push(Message { author: side, text, sent_at: now })
+  db.threads.put((id, tradesperson_id), Private(tradesperson_id, thread))
+}
+
+// `shown` is how many messages the user has been shown, so one that has just come stays unread.
+export mutation mark_read(user: User, edit db: State, id: Text, tradesperson_id: Text, shown: Int) {
+  (_, side) = access.seat(db, user, id, tradesperson_id)
+  var thread = access.thread(db, user, id, tradesperson_id) else return
+  for i in 0..min(shown, thread.messages.size) {
+    if thread.messages[i].author != side { thread.messages[i].is_read = true }
+  }
+
+  db.threads.put((id, tradesperson_id), Private(tradesperson_id, thread))
+}

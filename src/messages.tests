@@ -1,0 +1,67 @@
+import server/scenarios { TestClient }
+import ./agreements { accept_quote, quoted_job }
+import ./jobs { drafted }
+import ./main { play }
+import ./profiles { homeowner, tradesperson }
+
+pub fn first_conversation(person: TestClient, id: Str) -> Conversation {
+  copy person.send(Server.messages.for_job(id))[0]
+}
+
+pub fn say(person: TestClient, id: Str, text: Str) {
+  person.send(Server.messages.send(id, first_conversation(person, id).tradesperson_id, text))
+}
+
+pub fn read_all(person: TestClient, id: Str) {
+  shown = first_conversation(person, id)
+  person.send(Server.messages.mark_read(id, shown.tradesperson_id, shown.messages.size))
+}
+
+test "a message stays unread until the other person has been shown it" with scenarios {
+  play(() => {
+    (ann, bo, id) = quoted_job()
+    say(bo, id, "Which floor?")
+    shown = first_conversation(ann, id)
+    say(bo, id, "Is there parking?")
+    read_all(bo, id)
+    expect first_conversation(ann, id).unread == 2 and first_conversation(bo, id).unread == 0
+    ann.send(Server.messages.mark_read(id, shown.tradesperson_id, shown.messages.size))
+    expect first_conversation(ann, id).unread == 1
+  })
+}
+
+test "nobody joins another's conversation, or writes to a stranger" with scenarios {
+  play(() => {
+    ((ann, bo, id), cy) = (quoted_job(), tradesperson("Cy"))
+    say(bo, id, "I could do it for less.")
+    bo_id = first_conversation(bo, id).tradesperson_id
+    expect first_conversation(cy, id).messages.is_empty()
+    for person in [copy cy, homeowner("Di")] {
+      expect person.send(Server.messages.send(id, bo_id, "Hi")) fails e and e.kind is :not_found
+      expect person.send(Server.messages.mark_read(id, bo_id, 1)) fails e and e.kind is :not_found
+    }
+
+    to_cy = Server.messages.send(id, first_conversation(cy, id).tradesperson_id, "Hi")
+    expect ann.send(to_cy) fails e and e.message.contains("who has quoted or asked")
+    expect bo.send(Server.messages.send(drafted(ann), bo_id, "Hi")) fails e and e.kind is :not_found
+  })
+}
+
+test "only the hired tradesperson's conversation outlasts the job" with scenarios {
+  play(() => {
+    ((ann, bo, id), cy) = (quoted_job(), tradesperson("Cy"))
+    say(cy, id, "Which floor?")
+    accept_quote(ann, id, "Bo")
+    say(bo, id, "See you on Monday.")
+    expect say(cy, id, "I'm cheaper!") fails e and e.message.contains("conversation has ended")
+  })
+}
+
+test "a conversation holds 200 messages" with scenarios {
+  play(() => {
+    (_, bo, id) = quoted_job()
+    sending = Server.messages.send(id, first_conversation(bo, id).tradesperson_id, "Hello?")
+    for _ in 0..200 { bo.send(sending) }
+    expect bo.send(sending) fails e and e.message.contains("limit of 200 messages")
+  })
+}
