@@ -1,6 +1,7 @@
-import server/scenarios { TestClient }
+import test_tabs { css }
+import server/scenarios { TestClient, becomes_true }
 import ./agreements { accept_quote, quoted_job }
-import ./jobs { drafted }
+import ./jobs { drafted, posted }
 import ./main { play }
 import ./profiles { homeowner, tradesperson }
 
@@ -63,5 +64,34 @@ test "a conversation holds 200 messages" with scenarios {
     sending = Server.messages.send(id, first_conversation(bo, id).tradesperson_id, "Hello?")
     for _ in 0..200 { bo.send(sending) }
     expect bo.send(sending) fails e and e.message.contains("limit of 200 messages")
+  })
+}
+
+// ## Through the page
+
+test "a tradesperson asks before pricing, and the homeowner answers" with scenarios, test_tabs {
+  play(() => {
+    ann = homeowner("Ann")
+    asking = tradesperson("Bo").open_tab("/board/{posted(ann)}")
+    asking.type("Message to Ann", "Which floor?")
+    asking.click("Send to Ann")
+    asking.click("Quotes")
+    expect asking.texts(css("main h2, .job-name a")) == ["Not priced yet", "Bathroom"]
+
+    tab = ann.open_tab("/")
+    expect tab.is_visible("1 new message")
+    tab.click("Bathroom")
+    expect tab.is_visible("1 new")
+    tab.click(css("[role=tab]:last-child"))
+    tab.type("Message to Bo & Co", "The second.")
+    tab.click("Send to Bo & Co")
+    expect tab.texts(css(".conversation p")) == ["Which floor?", "The second."]
+    expect tab.texts(css(".mine p")) == ["The second."] and not tab.is_visible("1 new")
+
+    expect becomes_true(15s, () => asking.is_visible("1 new message"))
+    asking.click("Bathroom")
+    expect asking.texts(css(".mine p")) == ["Which floor?"]
+    asking.click("Quotes")
+    expect not asking.is_visible("1 new message")
   })
 }

@@ -6,6 +6,7 @@ import ./account { joined }
 import ./agreements { accept_quote }
 import ./jobs { seen_job }
 import ./lines { reword_line }
+import ./messages { say }
 import ./profiles { homeowner }
 import ./quotes { price_line, price_lines }
 
@@ -39,6 +40,8 @@ pub fn Neighborhood.new() -> Neighborhood {
   reword_line(ann, shower, 2, "Move the drain 3 feet to the back wall, and fit a linear grate")
   price_line(cy, shower, 2, 980, "Grate included")
   price_lines(ed, shower, [500])
+  say(bo, shower, "Which way do the joists run? That decides how hard the drain is to move.")
+  say(ann, shower, "Toward the back wall, I think. You're welcome to come and look on Friday.")
   Neighborhood { ann, bo, shower, faucet }
 }
 

@@ -2,6 +2,7 @@
 import icons { Icon }
 import /share/money { dollars }
 import /src/overview { JobSummary }
+import ../conversation { UnreadBadge }
 import ../job_parts { JobRow }
 
 pub view JobList(jobs: [JobSummary]) {
@@ -29,6 +30,7 @@ view Group(title: Str, jobs: [JobSummary]) {
     <ul class="panel">
       for job in jobs {
         <JobRow heading={job.heading} stage={job.stage} since={job.since} href="/jobs/{job.id}">
+          <UnreadBadge count={job.unread}/>
           <Standing job={job}/>
         </JobRow>
       }

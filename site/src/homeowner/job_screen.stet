@@ -1,7 +1,9 @@
 // A homeowner's own job, with the quotes for it.
 import widgets/tabs
 import /src/jobs { OwnJob }
+import /src/messages { Conversation }
 import /src/offers { Received }
+import ../conversation { ConversationCard }
 import ../job_parts { JobHeader }
 import ../layout { Shell }
 import ./comparison { Comparison }
@@ -12,6 +14,7 @@ import ./offer_cards { OfferCards }
 view JobScreen(id: Text) at "/jobs/{id}" in Shell {
   live job = await Server.jobs.one(id)
   live received = await Server.offers.received(id)
+  live conversations = await Server.messages.for_job(id)
 
   <JobHeader heading={@job.heading} stage={@job.stage} since={@job.since}>
     <JobButtons job={@job}/>
@@ -21,7 +24,7 @@ view JobScreen(id: Text) at "/jobs/{id}" in Shell {
     <LineEditor job={@job} offers={[]}/>
   } else {
     <OfferCards job={@job} received={@received}/>
-    <Sections job={@job} received={@received}/>
+    <Sections job={@job} received={@received} conversations={@conversations}/>
   }
 }
 
@@ -44,13 +47,15 @@ view StageNotice(job: OwnJob, has_quotes: Bool) {
 table Section | title: Str {
   prices      | "Compare prices"
   lines       | "Edit the work"
+  messages    | "Messages"
 }
 
-view Sections(job: OwnJob, received: [Received]) {
+view Sections(job: OwnJob, received: [Received], conversations: [Conversation]) {
   var chosen = if received.is_empty() { Section.lines } else { Section.prices }
   live offered = Section.all.filter(section => section is not :lines or job.stage is :open)
   live shown = if @offered.has(@chosen) { @chosen } else { Section.prices }
   live all_offers = received.map(it => copy it.offer)
+  live unread = conversations.sum(it => it.unread)
 
   <tabs.Tabs
     id="job"
@@ -59,7 +64,10 @@ view Sections(job: OwnJob, received: [Received]) {
     selected={@shown}
     on.select={@chosen = value}
   >
-    view label(section) { {section.title} }
+    view label(section) {
+      {section.title}
+      if section is :messages and @unread > 0 { <span class="badge primary">"{@unread} new"</span> }
+    }
   </tabs.Tabs>
   <tabs.Panel id="job">
     match @shown {
@@ -67,6 +75,18 @@ view Sections(job: OwnJob, received: [Received]) {
         <Comparison lines={job.lines} offers={@all_offers}/>
       </div>
       :lines => <LineEditor job={job} offers={@all_offers}/>
+      :messages => <Conversations job_id={job.id} conversations={conversations}/>
     }
   </tabs.Panel>
+}
+
+view Conversations(job_id: Text, conversations: [Conversation]) {
+  if conversations.all(it => it.messages.is_empty() and not it.is_open) {
+    <p class="empty">"Nobody has written about this job."</p>
+  }
+  <div class="conversations">
+    for it in conversations {
+      <ConversationCard job_id={job_id} conversation={it} name={it.business_name}/>
+    }
+  </div>
 }

@@ -1,6 +1,7 @@
 // Jobs in a list, each with where the tradesperson's own quote stands.
 import /share/money { dollars }
 import /src/board { Listing }
+import ../conversation { UnreadBadge }
 import ../job_parts { JobRow }
 
 pub view Listings(listings: [Listing]) {
@@ -13,6 +14,7 @@ pub view Listings(listings: [Listing]) {
         preview={it.preview}
         href="/board/{it.id}"
       >
+        <UnreadBadge count={it.unread}/>
         <Standing listing={it}/>
       </JobRow>
     }

@@ -28,6 +28,7 @@ pub view QuoteList(listings: [Listing]) {
 table Group | title: Str {
   to_answer | "Needs your answer"
   waiting   | "With the homeowner"
+  unpriced  | "Not priced yet"
   won       | "Won"
   ended     | "No longer open"
 }
@@ -35,5 +36,6 @@ table Group | title: Str {
 fn group_of(listing: Listing) -> Group {
   if listing.is_hired { return :won }
   if listing.stage.is_over() { return :ended }
+  if not listing.tally.is_started() { return :unpriced }
   if listing.tally.is_complete() { :waiting } else { :to_answer }
 }

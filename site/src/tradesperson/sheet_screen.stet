@@ -4,7 +4,9 @@ import icons { Icon }
 import widgets/dialog
 import /share/money { dollars }
 import /share/pricing { Price, Tally }
+import /src/messages
 import /src/quotes { Sheet }
+import ../conversation { ConversationCard }
 import ../job_parts { JobHeader }
 import ../layout { Shell }
 import ../progress { Progress }
@@ -12,6 +14,7 @@ import ./price_row { PriceRow }
 
 view SheetScreen(id: Text) at "/board/{id}" in Shell {
   live sheet = await Server.quotes.sheet(id)
+  live conversations = await Server.messages.for_job(id)
 
   // This lets someone price a whole job from the keyboard.
   fn focus_next_after(saved: Size) {
@@ -39,7 +42,12 @@ view SheetScreen(id: Text) at "/board/{id}" in Shell {
       </ol>
       if not @sheet.removed.is_empty() { <RemovedLines prices={@sheet.removed}/> }
     </div>
-    <aside class="stack"><Summary sheet={@sheet}/></aside>
+    <aside class="stack">
+      <Summary sheet={@sheet}/>
+      for it in @conversations {
+        <ConversationCard job_id={id} conversation={it} name={@sheet.homeowner}/>
+      }
+    </aside>
   </div>
 }
 
