@@ -27,6 +27,7 @@ pub view PriceRow(job_id: Text, line: QuotedLine, number: Int, is_open: Bool, on
     <div class="body">
       <Wording line={line} is_open={is_open}/>
       if @is_asking {
+        // allow(unchecked-edit): the decision has the price that this replaces.
         <form on.submit={await save(form)}>
           <PriceFields latest={line.answer.latest()} number={number}/>
           if line.answer is :current(_) {

@@ -17,7 +17,8 @@ view SheetScreen(id: Text) at "/board/{id}" in Shell {
   live conversations = await Server.messages.for_job(id)
 
   // This lets someone price a whole job from the keyboard.
-  fn focus_next_after(saved: Size) {
+  fn focus_next_after(line_id: Str) {
+    saved = @sheet.lines.find_where(line => line.id == line_id) else return
     for i, line in @sheet.lines {
       if i > saved and line.answer is not :current(_) { return Window.focus("price-{i + 1}") }
     }
@@ -36,7 +37,7 @@ view SheetScreen(id: Text) at "/board/{id}" in Shell {
             line={line}
             number={i + 1}
             is_open={@sheet.stage is :open}
-            on.save={focus_next_after(i)}
+            on.save={focus_next_after(line.id)}
           />
         }
       </ol>
