@@ -68,6 +68,10 @@ pub fn full_prices(lines: [Line], prices: Map<Text, Price>) -> List<Price>? {
   counted
 }
 
+pub fn covers(lines: [Line], prices: Map<Text, Price>) -> Bool {
+  full_prices(lines, prices) is not none
+}
+
 // Whether `agreed` has, for each line in turn, the price that was given for its exact wording. The
 // store checks every agreement with this, so it shares no code with `full_prices`.
 pub fn are_prices_for(agreed: [Price], lines: [Line], prices: Map<Text, Price>) -> Bool {

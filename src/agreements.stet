@@ -1,11 +1,12 @@
 // Accepting a quote, and reading what was agreed.
 import calls { Seen }
-import server/backend { Now, User }
+import server/backend { Tx, User }
 import server/private_rows { Private }
 import ../share/agreement { Agreement, Contact }
 import ../share/pricing
 import ./access
 import ./account
+import ./news
 import ./offers { Offer }
 import ./state { Job, State }
 
@@ -18,7 +19,7 @@ export query one(user: User, db: State, id: Text) -> Agreement {
 export mutation accept(
   user: User,
   edit db: State,
-  now: Now,
+  edit tx: Tx,
   id: Text,
   seen: Seen<Offer>,
   contact: Contact,
@@ -42,9 +43,10 @@ export mutation accept(
     business: offer.business,
     total: pricing.total_of(prices),
     prices,
-    accepted_at: now,
+    accepted_at: tx.now,
   }
 
   db.agreements.insert(id, Private(tradesperson_id, agreed))
-  db.jobs.put(id, Job { ..job, stage: :accepted, since: now })
+  db.jobs.put(id, Job { ..job, stage: :accepted, since: tx.now })
+  news.tell(edit tx, tradesperson_id, :hired, id)
 }

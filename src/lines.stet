@@ -6,6 +6,7 @@ import server/backend { Tx, User }
 import ../share/job { max_lines }
 import ../share/pricing { Line, Wording }
 import ./access
+import ./news
 import ./state { Job, State }
 
 // Returns the new line's id.
@@ -17,13 +18,14 @@ export mutation add(user: User, edit db: State, edit tx: Tx, id: Text, wording: 
 
   line_id = tx.new_id()
   job.lines.push(Line { id: line_id, wording: trimmed(wording) })
-  db.jobs.put(id, job)
+  save_and_tell(edit db, edit tx, user, id, job)
   line_id
 }
 
 export mutation reword(
   user: User,
   edit db: State,
+  edit tx: Tx,
   id: Text,
   line_id: Text,
   change: Edit<Wording>,
@@ -32,7 +34,7 @@ export mutation reword(
   at = position_of(job, line_id)
   wording = trimmed(change.over(job.lines[at].wording))
   job.lines[at].wording = wording
-  db.jobs.put(id, job)
+  save_and_tell(edit db, edit tx, user, id, job)
   wording
 }
 
@@ -54,6 +56,20 @@ export mutation move(user: User, edit db: State, id: Text, line_id: Text, before
   at = if before_id is some(next_id) { position_of(job, next_id) } else { job.lines.size }
   job.lines.insert(at, line)
   db.jobs.put(id, job)
+}
+
+// Tells each tradesperson whose quote was complete until now, so a run of edits sends one email.
+fn save_and_tell(edit db: State, edit tx: Tx, user: User, id: Str, edited: Job) {
+  saved = access.own_job(db, user, id)
+  for key in db.quotes.all().under(id).keys() {
+    quote = access.quote(db, user, id, key.1) else continue
+    if pricing.covers(saved.lines, quote.prices)
+        and not pricing.covers(edited.lines, quote.prices) {
+      news.tell(edit tx, key.1, :line_reopened, id)
+    }
+  }
+
+  db.jobs.put(id, edited)
 }
 
 pub fn position_of(job: Job, line_id: Str) -> Size {

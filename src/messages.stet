@@ -1,8 +1,9 @@
 // A private conversation about a job, between its homeowner and one tradesperson.
 import calls
-import server/backend { Now, User }
+import server/backend { Tx, User }
 import server/private_rows { Private }
 import ./access
+import ./news
 import ./state { Job, Message, State, Thread }
 
 pub type MessageText = state.MessageText
@@ -50,7 +51,7 @@ fn is_open(db: State, id: Str, job: Job, tradesperson_id: Str) -> Bool {
 export mutation send(
   user: User,
   edit db: State,
-  now: Now,
+  edit tx: Tx,
   id: Text,
   tradesperson_id: Text,
   text: MessageText,
@@ -65,7 +66,13 @@ export mutation send(
     fail calls.invalid("This conversation has reached its limit of {max_messages} messages.")
   }
 
-  thread.messages.push(Message { author: side, text, sent_at: now })
+  // If an earlier message is still unread, they've been told already.
+  if thread.messages.all(it => it.author != side or it.is_read) {
+    reader_id = if side is :homeowner { tradesperson_id } else { job.owner_id }
+    news.tell(edit tx, reader_id, :new_message, id)
+  }
+
+  thread.messages.push(Message { author: side, text, sent_at: tx.now })
   db.threads.put((id, tradesperson_id), Private(tradesperson_id, thread))
 }
 

@@ -1,6 +1,6 @@
 // A tradesperson's side of a job: reading its lines and pricing them.
 import calls { Seen }
-import server/backend { Now, User }
+import server/backend { Tx, User }
 import server/private_rows { Private }
 import ../share/job { Heading, Stage }
 import ../share/money { Amount }
@@ -8,6 +8,7 @@ import ../share/pricing { Note, Price, QuotedLine }
 import ./access
 import ./account
 import ./lines
+import ./news
 import ./state { Quote, State }
 
 // A job with the user's own answers. `removed` has their prices for lines that are no longer in it.
@@ -46,7 +47,7 @@ export query sheet(user: User, db: State, id: Text) -> Sheet {
 export mutation set_price(
   user: User,
   edit db: State,
-  now: Now,
+  edit tx: Tx,
   id: Text,
   seen: Seen<QuotedLine>,
   amount: Amount,
@@ -63,8 +64,13 @@ export mutation set_price(
 
   seen.check_unchanged(QuotedLine(line, prices), message: why)
 
+  was_complete = pricing.covers(job.lines, prices)
   prices[line.id] = Price { wording: line.wording, amount, note }
-  db.quotes.put((id, user.id), Private(user.id, Quote { prices, updated_at: now }))
+  if not was_complete and pricing.covers(job.lines, prices) {
+    news.tell(edit tx, job.owner_id, :quote_complete, id)
+  }
+
+  db.quotes.put((id, user.id), Private(user.id, Quote { prices, updated_at: tx.now }))
 }
 
 // Takes back all of the user's prices for a job. They can start again while it's open.

@@ -8,6 +8,7 @@ import ./board
 import ./jobs
 import ./lines
 import ./messages
+import ./news
 import ./offers
 import ./overview
 import ./people
@@ -40,6 +41,7 @@ pub fn add(edit router: backend.Router) {
   backend.add_sign_out(edit router, database)
   router.background(() => account_mail.send_codes(database))
   router.background(() => account_mail.send_links(database))
+  router.background(() => news.send_queued())
 }
 
 // Says who sent each request.

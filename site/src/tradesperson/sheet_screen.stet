@@ -32,6 +32,7 @@ view SheetScreen(id: Text) at "/board/{id}" in Shell {
     <div class="stack">
       <ol class="panel">
         for i, line in @sheet.lines {
+          // allow(old-index): the number is only drawn, and no handler uses it.
           <PriceRow
             job_id={id}
             line={line}

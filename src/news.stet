@@ -1,0 +1,65 @@
+// The emails that tell someone that a job is waiting for them. Each is queued in the change that
+// causes it, so a crash can't lose one. They have a link, and never a price or a message.
+import error
+import json { Json }
+import smtp
+import server/backend { Tx }
+import server/jobs as queues  // In this app, a job is a repair.
+import server/mail
+import ./mail_settings { Mailer }
+import ./state { database }
+
+pub table News   | subject: Str {
+  quote_complete | "A quote is ready to accept"
+  line_reopened  | "A line of your quote needs a fresh answer"
+  hired          | "Your quote was accepted"
+  new_message    | "You have a new message"
+}
+
+pub News is Json
+
+data Letter { news: News, job_id: Text, user_id: Text }
+
+Letter is Json { is_saved = true }
+
+data Letters {}
+
+Letters is queues.Queue {
+  name = "news"
+  Value = Letter
+}
+
+pub fn tell(edit tx: Tx, user_id: Str, news: News, job_id: Str) {
+  Letters {}.add(edit tx, user_id, Letter { news, job_id, user_id })
+}
+
+// Sends what's queued until the server stops. account_mail.stet logs what's wrong with the
+// settings.
+pub fn send_queued() {
+  (mailer, site_url) = (mail_settings.mailer(), mail_settings.site_url()) catch _ { return }
+  Letters {}.run_calls(database, :one_peer, queued => send(mailer, site_url, queued.value))
+}
+
+// If this fails, it's called again later.
+fn send(mailer: Mailer, site_url: Href, letter: Letter) {
+  member = database.members().get(letter.user_id) else return
+  if member.disabled { return }
+
+  address = smtp.Address.parse_international(member.name)
+    else fail queues.give_up(error.other("bad address"))
+  job = database.state().jobs.get(letter.job_id) else return
+  link: Href = if job.owner_id == letter.user_id {
+    "{site_url}/jobs/{letter.job_id}"
+  } else {
+    "{site_url}/board/{letter.job_id}"
+  }
+
+  email = smtp.Mail {
+    sender: smtp.Mailbox { name: "Quotes That Keep Up", address: mailer.sender },
+    to: [smtp.Mailbox { name: "", address }],
+    subject: letter.news.subject,
+    text: "{letter.news.subject}: {job.heading.title}\n\n{link}\n",
+  }
+
+  with mail.Transport = mailer.relay { queues.require_sent(mail.try_send("", email)) }
+}

@@ -1,0 +1,70 @@
+import server/scenarios { Checkpoint, checkpoint, kill, last_as_reply, start, wait }
+import ./agreements { accept_quote, quoted_job }
+import ./jobs { posted }
+import ./lines { reword_line }
+import ./main { play }
+import ./messages { read_all, say }
+import ./profiles { homeowner, tradesperson }
+import ./quotes { price_line, price_lines }
+
+// The lines of all the mail that someone has been sent.
+fn mail_to(name: Str, since: Checkpoint) -> List<Text> {
+  wait(1m)
+  bodies = since.outgoing_calls("MAIL {name}@example.com").map(it => copy last_as_reply([it]).body)
+  bodies.join("\n").lines().filter(line => not line.is_blank()).map(line => Text(line))
+}
+
+test "a homeowner is told once, when a quote becomes complete" with scenarios {
+  play(() => {
+    (bo, id) = (tradesperson("Bo"), posted(homeowner("Ann")))
+    since = checkpoint()
+    price_lines(bo, id, [400, 650])
+    expect mail_to("Ann", since).is_empty()
+    price_line(bo, id, 3, 900)
+    price_line(bo, id, 3, 950)
+    expect mail_to("Ann", since)
+      == ["A quote is ready to accept: Bathroom", "https://app.example/jobs/{id}"]
+  })
+}
+
+test "a run of edits sends one email, to those whose quotes were complete" with scenarios {
+  play(() => {
+    ((ann, _, id), cy) = (quoted_job(), tradesperson("Cy"))
+    price_line(cy, id, 1, 5)
+    since = checkpoint()
+    adds = each(true, false)
+    for wording in ["Paint", "Plaster"] {
+      if adds {
+        _ = ann.send(Server.lines.add(id, wording))
+      } else {
+        reword_line(ann, id, 1, wording)
+      }
+    }
+
+    expect mail_to("Bo", since)
+      == ["A line of your quote needs a fresh answer: Bathroom", "https://app.example/board/{id}"]
+    expect mail_to("Cy", since).is_empty()
+  })
+}
+
+test "the hired tradesperson is told, even if the server is killed at once" with scenarios {
+  play(() => {
+    (ann, _, id) = quoted_job()
+    since = checkpoint()
+    accept_quote(ann, id, "Bo")
+    kill()
+    start([])
+    expect mail_to("Bo", since).has("Your quote was accepted: Bathroom")
+  })
+}
+
+test "only the first unread message sends an email" with scenarios {
+  play(() => {
+    (ann, bo, id) = quoted_job()
+    since = checkpoint()
+    for text in ["Hello", "Are you there?"] { say(ann, id, text) }
+    read_all(bo, id)
+    say(ann, id, "Friday?")
+    expect mail_to("Bo", since).count(line => line == "You have a new message: Bathroom") == 2
+  })
+}
