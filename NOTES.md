@@ -12,7 +12,7 @@ The brief doesn't settle these. Each says what the app does today.
 - A visitor can only join or sign in.
 - Each account is a homeowner's or a tradesperson's. Its owner chooses once.
 - A homeowner sees their own jobs and every quote for them, and nobody else's jobs.
-- Only its homeowner can write or change a job, or accept a quote for it.
+- Only its homeowner can write or change a job, or accept a quote for it. The one exception is that disabling a homeowner closes their open jobs.
 - A tradesperson sees the jobs that have been posted, and never a draft.
 - Only its tradesperson can write or change a quote, and only while the job is open.
 - Tradespeople never see one another's prices. Nor can they tell who else has quoted, or how many have.
@@ -42,3 +42,4 @@ The brief doesn't settle these. Each says what the app does today.
 - Tradespeople see a homeowner's name and area. The address and phone are given at acceptance, to the one who's hired.
 - A homeowner can only write to someone who has quoted or written. When a job ends, so do its conversations, except with the tradesperson who was hired. One holds up to 200 messages, and is no part of the agreement.
 - A homeowner is emailed when a tradesperson completes a quote. A tradesperson is emailed when their complete quote is reopened or accepted. Either is emailed about a first unread message. No email has a price or a message in it.
+- A disabled tradesperson's quotes stay listed, but can't be accepted.

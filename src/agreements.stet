@@ -30,6 +30,10 @@ export mutation accept(
   tradesperson_id = seen.value.tradesperson_id
   quote = access.quote(db, user, id, tradesperson_id)
     else fail calls.invalid("That quote has been withdrawn.")
+  if tx.members.get(tradesperson_id)?.disabled == true {
+    fail calls.invalid("That tradesperson's account has been disabled, so they can't be hired.")
+  }
+
   prices = pricing.full_prices(job.lines, quote.prices)
     else fail calls.invalid("That quote can't be accepted until every line has a fresh price.")
 

@@ -10,9 +10,16 @@ fn sides_are_chosen_once(before: State, after: State, user_id: Str) -> Bool {
 
 // ## Jobs
 
-fn only_own_jobs(before: State, after: State, user_id: Str) -> Bool {
+// The one exception is that staff close the jobs of a homeowner whom they disable.
+fn only_own_jobs(before: State, after: State, user_id: Str, is_staff: Bool) -> Bool {
   is_homeowner = before.profiles.get(user_id) is some(:homeowner)
-  after.jobs.all_old_rows(before.jobs, job => job.owner_id == user_id)
+  only_own_edits = after.jobs.all_changes(before.jobs, (_, old_job, new_job) => {
+    was = old_job else return true
+    is_closing = new_job is some(job) and job == Job { ..was, stage: :closed, since: job.since }
+    was.owner_id == user_id or (is_staff and is_closing)
+  })
+
+  only_own_edits
     and after.jobs.all_new_values(
       before.jobs,
       job => job.owner_id,

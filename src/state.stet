@@ -99,12 +99,10 @@ pub State is saved_state.Stored {
   fn rules(before: State, after: State, edit tx: saved_state.Tx) {
     // A new table won't compile until it's listed here. Give it a rule in rules.stet.
     State { names, profiles: _, jobs: _, quotes: _, threads: _, agreements: _ } = after
+    is_staff = tx.role >= Role.staff.rank()
 
     only_own_name = names.all_changes(before.names, (member_id, _, _) => member_id == tx.user_id)
-    tx.guard_rule(
-      "only staff can set someone else's name",
-      only_own_name or tx.role >= Role.staff.rank(),
-    )
+    tx.guard_rule("only staff can set someone else's name", only_own_name or is_staff)
 
     kept_side = tx.keeps_rule(
       "each person chooses their own side, once",
@@ -114,7 +112,7 @@ pub State is saved_state.Stored {
 
     kept_owner = tx.keeps_rule(
       "only its homeowner can write or change a job",
-      only_own_jobs(before, after, tx.user_id),
+      only_own_jobs(before, after, tx.user_id, is_staff),
     )
     proved require kept_owner
 

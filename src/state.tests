@@ -79,6 +79,14 @@ test "only its homeowner can write or change a job" {
   expect broken_rule("di", db => db.jobs.put("job", bathroom(:closed))) == rule
 }
 
+test "staff can close someone's job, and do nothing else to it" {
+  rule = "only its homeowner can write or change a job"
+  expect broken_rule("ed", role: :staff, db => db.jobs.put("job", bathroom(:closed))) is none
+  emptied = Job { ..bathroom(each(Stage.open, Stage.closed)), lines: [] }
+  expect broken_rule("ed", role: :admin, db => db.jobs.put("job", emptied)) == rule
+  expect broken_rule("ed", role: :admin, db => force_agreement(edit db)) == rule
+}
+
 test "a posted job keeps its heading" {
   rule = "a posted job keeps its heading"
   expect broken_rule("ann", db => edit_job(edit db, job => job.lines[0].wording = "Other")) is none
