@@ -24,6 +24,7 @@
 fieldset[name=code] { display: contents }
 
 main { overflow-wrap: anywhere }
+main > .alert { max-width: none }
 
 /* A card whose rows reach its edges. */
 .panel {

@@ -184,7 +184,7 @@ test "a homeowner accepts a quote, and both parties read the same agreement"
       == ["Homeowner", "Ann", "12 Elm Street", "Tradesperson", "Bo & Co", "555-0100"]
 
     tab.visit("/jobs/{id}")
-    expect tab.texts(css(".accepted h2")) == ["Bo & Co"]
+    expect tab.texts(css(".accepted:first-child h2")) == ["Bo & Co"]
     expect not tab.is_visible("Edit the work") and not tab.is_visible("Accept Cy & Co")
   })
 }

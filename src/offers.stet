@@ -16,7 +16,8 @@ pub fn Offer.new(db: State, job: Job, tradesperson_id: Str, quote: Quote) -> Off
 
 pub data Received { offer: Offer, updated_at: Moment, is_accepted: Bool }
 
-// Those with the fewest lines left to answer come first, and then the cheapest.
+// An accepted quote comes first. The rest go by how many lines are left to answer, and then by
+// total.
 export query received(user: User, db: State, id: Text) -> List<Received> {
   job = access.own_job(db, user, id)
   found = db.quotes.all().under(id).keys().filter_map(((_, tradesperson_id)) => {
@@ -30,6 +31,6 @@ export query received(user: User, db: State, id: Text) -> List<Received> {
 
   found.sorted_by(it => {
     tally = Tally(it.offer.lines)
-    (tally.unanswered(), tally.total)
+    (not it.is_accepted, tally.unanswered(), tally.total)
   })
 }

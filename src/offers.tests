@@ -34,6 +34,10 @@ test "a homeowner compares totals, and each line's prices" with scenarios, test_
       "Lay new tile", "$900", "$900", "Not priced",
       "Total", "$1,850.50", "$1,950", "$300", "without 2 lines",
     ]
+
+    tab.click("Messages")
+    expect tab.texts(css(".conversation h2"))
+      == ["Messages with Cy & Co", "Messages with Bo & Co", "Messages with Ed & Co"]
   })
 }
 

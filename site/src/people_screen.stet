@@ -10,6 +10,7 @@ view PeopleScreen() at "/people" in Shell {
 
   <title>"People"</title>
   <h1>"People"</h1>
+  <p class="muted">"Disabling a homeowner closes their open jobs for good."</p>
   <ul class="list">
     for person in @everyone { <PersonRow person={person} is_admin={@is_admin}/> }
   </ul>

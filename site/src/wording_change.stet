@@ -25,8 +25,13 @@ fn split(before: Str, after: Str) -> (List<Row>, List<Row>) {
 
 fn paragraph(text: Str) -> Paragraph { Paragraph { spans: [Span { text }] } }
 
+// Every row counts as edited, or a line that was wholly rewritten would say "Paragraph removed".
 fn without(rows: [Row], change: prose_diff.Change) -> List<Row> {
   rows
-    .map(row => Row { ..row, pieces: row.pieces.filter(piece => piece.change != change) })
+    .map(row => Row {
+      ..row,
+      change: :edited,
+      pieces: row.pieces.filter(piece => piece.change != change),
+    })
     .filter(row => not row.pieces.is_empty())
 }

@@ -13,7 +13,7 @@ TableRow is fields.Fields
 
 const one_page = data_table.Query { page_size: max_lines + 1 }
 
-pub view Comparison(lines: [Line], offers: [Offer]) {
+pub view Comparison(lines: [Line], is_open: Bool, offers: [Offer]) {
   live columns = columns_for(offers)
   live table = data_table.table(rows_for(lines, offers), row => "{row.number}", @columns, one_page)
 
@@ -21,7 +21,11 @@ pub view Comparison(lines: [Line], offers: [Offer]) {
     view cell(row, field) {
       if offers.first_where(it => it.tradesperson_id == field) is some(offer) {
         if row.line_id is some(line_id) {
-          <AnswerCell answer={answer_of(offer, line_id)} lowest={lowest_price(offers, line_id)}/>
+          <AnswerCell
+            answer={answer_of(offer, line_id)}
+            lowest={lowest_price(offers, line_id)}
+            is_open={is_open}
+          />
         } else {
           <TotalCell tally={Tally(offer.lines)}/>
         }
@@ -78,7 +82,7 @@ fn lowest_price(offers: [Offer], line_id: Str) -> Usd? {
   if amounts.min() == amounts.max() { none } else { amounts.min() }
 }
 
-view AnswerCell(answer: Answer, lowest: Usd?) {
+view AnswerCell(answer: Answer, lowest: Usd?, is_open: Bool) {
   <div class="answer">
     if answer is :current(price) {
       is_lowest = lowest == Usd(price.amount)
@@ -88,7 +92,9 @@ view AnswerCell(answer: Answer, lowest: Usd?) {
       </span>
       if not price.note.is_blank() { <small>{price.note}</small> }
     } else if answer is :outdated(price) {
-      <span class="badge warning">"Needs a fresh answer"</span>
+      <span class="badge warning">
+        if is_open { "Needs a fresh answer" } else { "Outdated" }
+      </span>
       <small>"Was {dollars(price.amount)} for “{price.wording}”"</small>
     } else {
       <span class="muted">"Not priced"</span>

@@ -30,17 +30,17 @@ view JobScreen(id: Text) at "/jobs/{id}" in Shell {
 
 view StageNotice(job: OwnJob, has_quotes: Bool) {
   if job.stage is :draft {
-    <p class="alert">
-      "This is a draft, which only you can see. Give each piece of work its own line. If you change your mind about one later, the prices for the others still stand."
+    <p class="alert primary">
+      "This is a draft, which only you can see. Give each piece of work its own line. After you post it you can still change the lines, but not its other details."
     </p>
   }
   if job.stage is :open and not has_quotes {
-    <p class="alert">
+    <p class="alert primary">
       "Tradespeople can see this job. Their prices will appear here as they come in."
     </p>
   }
   if job.stage is :closed {
-    <p class="alert">"You closed this job without hiring anyone."</p>
+    <p class="alert primary">"You closed this job without hiring anyone."</p>
   }
 }
 
@@ -72,20 +72,30 @@ view Sections(job: OwnJob, received: [Received], conversations: [Conversation]) 
   <tabs.Panel id="job">
     match @shown {
       :prices => <div class="card" style.padding-block=".5rem">
-        <Comparison lines={job.lines} offers={@all_offers}/>
+        <Comparison lines={job.lines} is_open={job.stage is :open} offers={@all_offers}/>
       </div>
       :lines => <LineEditor job={job} offers={@all_offers}/>
-      :messages => <Conversations job_id={job.id} conversations={conversations}/>
+      :messages => <Conversations
+        job_id={job.id}
+        received={received}
+        conversations={conversations}
+      />
     }
   </tabs.Panel>
 }
 
-view Conversations(job_id: Text, conversations: [Conversation]) {
+view Conversations(job_id: Text, received: [Received], conversations: [Conversation]) {
+  // Each goes under its tradesperson's quote, so that a price isn't sent to a rival by mistake.
+  live in_order = conversations.sorted_by(conversation => {
+    received.find_where(it => it.offer.tradesperson_id == conversation.tradesperson_id)
+      else received.size
+  })
+
   if conversations.all(it => it.messages.is_empty() and not it.is_open) {
     <p class="empty">"Nobody has written about this job."</p>
   }
   <div class="conversations">
-    for it in conversations {
+    for it in @in_order {
       <ConversationCard job_id={job_id} conversation={it} name={it.business_name}/>
     }
   </div>

@@ -62,9 +62,9 @@ view Outcome(sheet: Sheet) {
       </span>
     </p>
   } else if sheet.stage is :accepted {
-    <p class="alert">"This job went to someone else."</p>
+    <p class="alert primary">"This job went to someone else."</p>
   } else if sheet.stage is :closed {
-    <p class="alert">"This job was taken off the board, and nobody was hired."</p>
+    <p class="alert primary">"This job was taken off the board, and nobody was hired."</p>
   }
 }
 
