@@ -52,6 +52,8 @@ fn finished_jobs_are_frozen(before: State, after: State) -> Bool {
 // The rules look inside everyone's rows. The claim in main.stet keeps any other code from calling
 // this.
 fn contents<T: Copy + Owned>(stored: Private<T>?) -> T? {
+  claim (result is none) == (stored is none)
+
   row = try stored
   row.read(private_rows.read_as(row.owner))
 }

@@ -2,7 +2,9 @@
 // this code. secrecy.tests tries the same on every route of the running server.
 import server/backend { User }
 import server/private_rows { Private }
+import ../share/agreement { Agreement }
 import ../share/profile { Trade }
+import ./agreements
 import ./board
 import ./quotes
 import ./state { Pairing, Quote, State }
@@ -51,5 +53,23 @@ pub fn rival_changes_no_board(
   before = outcome(() => board.open_jobs(user, db, search, trade, cursor))
   set_quote(edit db, rival, quote)
   after = outcome(() => board.open_jobs(user, db, search, trade, cursor))
+  proof_only(identical(before, after))
+}
+
+// What's in an agreement makes no difference to anyone else who asks for one.
+pub fn agreement_changes_no_reply(
+  edit db: State,
+  user: User,
+  asked_id: Text,
+  id: Text,
+  agreed: Private<Agreement>,
+) -> ProofOnly<Bool> fails nothing {
+  claim result
+
+  is_party = agreed.owner == user.id or db.jobs.get(id)?.owner_id == user.id
+  if is_party or db.agreements.has(id) { return proof_only(true) }
+  before = outcome(() => agreements.one(user, db, asked_id))
+  db.agreements.insert(id, agreed)
+  after = outcome(() => agreements.one(user, db, asked_id))
   proof_only(identical(before, after))
 }

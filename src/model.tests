@@ -1,0 +1,104 @@
+// Plays generated histories against the real server, and compares it with a plain model that shares
+// none of its code.
+import server/scenarios { TestClient }
+import ../share/money { Amount, Usd }
+import ../share/pricing { Tally }
+import ./agreements { accept_quote }
+import ./jobs { posted }
+import ./lines { line_at, remove_line, reword_line }
+import ./main { play }
+import ./profiles { homeowner, tradesperson }
+import ./quotes { price_line, withdraw_quote }
+
+// With so few wordings, lines often share one or go back to an earlier one.
+type Words = tile | drain | paint
+type Pick = Int where 0 <= it <= 5
+type Cents = Int where 0 <= it <= 100_000_000
+
+type Step =
+  | add(Words)
+  | reword(Pick, Words)
+  | remove(Pick)
+  | move_last(Pick)
+  | price(Pick, Cents)
+  | price_the_rest(Cents)
+  | withdraw
+
+data ModelLine { words: Words, priced_for: Words? = none, cents: Int = 0 }
+
+fn ModelLine.counts(self) -> Bool { @priced_for == @words }
+
+type History { ann: TestClient, bo: TestClient, id: Text, model: List<ModelLine> }
+
+fn History.price(edit self, at: Int, cents: Cents) {
+  price_line(@bo, @id, at + 1, Amount(Usd.units(cents)))
+  @model[at].priced_for = @model[at].words
+  @model[at].cents = cents
+}
+
+// Takes the step on the server, and in the model.
+fn History.take_step(edit self, step: Step) {
+  size = @model.size
+  match step {
+    :add(words) if size < 6 => {
+      _ = @ann.send(Server.lines.add(@id, words.name))
+      @model.push(ModelLine { words })
+    }
+    :remove(pick) if size > 1 => {
+      remove_line(@ann, @id, pick % size + 1)
+      _ = @model.remove(pick % size)
+    }
+    :add(_) | :remove(_) => {}
+    :reword(pick, words) => {
+      reword_line(@ann, @id, pick % size + 1, words.name)
+      @model[pick % size].words = words
+    }
+    :move_last(pick) => {
+      @ann.send(Server.lines.move(@id, line_at(@ann, @id, pick % size + 1).id, none))
+      moved = @model.remove(pick % size)
+      @model.push(moved)
+    }
+    :price(pick, cents) => @price(pick % size, cents)
+    :price_the_rest(cents) => {
+      for at in 0..size {
+        if not @model[at].counts() { @price(at, cents) }
+      }
+    }
+    :withdraw => {
+      withdraw_quote(@bo, @id)
+      for edit line in @model { line.priced_for = none }
+    }
+  }
+}
+
+fn History.expected(self) -> Tally {
+  Tally {
+    current: @model.count(line => line.counts()),
+    outdated: @model.count(line => line.priced_for is not none and not line.counts()),
+    missing: @model.count(line => line.priced_for is none),
+    total: Usd.units(@model.filter(line => line.counts()).sum(line => line.cents)),
+  }
+}
+
+test "after any history, a quote adds up, and is accepted just if it's complete" (steps: List<Step>)
+    with scenarios {
+  set_time_limit(5m)
+  play(() => {
+    (ann, bo) = (homeowner("Ann"), tradesperson("Bo"))
+    id = posted(ann, wordings: ["tile"])
+    var history = History { ann, bo, id, model: [ModelLine { words: :tile }] }
+    for step in steps {
+      history.take_step(step)
+      expect Tally(bo.send(Server.quotes.sheet(id)).lines) == history.expected()
+    }
+
+    history.price(0, 100)  // so that there's a quote to try
+    is_complete = history.model.all(line => line.counts())
+    expect is_complete != (accept_quote(ann, id, "Bo") fails _)
+    if not is_complete { return }
+
+    agreed = bo.send(Server.agreements.one(id))
+    expect agreed.total == history.expected().total
+    expect agreed.prices.map(it => "{it.wording}") == history.model.map(it => "{it.words.name}")
+  })
+}
