@@ -197,6 +197,17 @@ test "an outdated quote has no button to press" with scenarios, test_tabs {
   })
 }
 
+test "an edit on another device stops an acceptance that's under way" with scenarios, test_tabs {
+  play(() => {
+    (ann, _, id) = quoted_job()
+    tab = ann.open_tab("/jobs/{id}")
+    tab.click("Accept Bo & Co")
+    reword_line(ann, id, 1, "Remove the wall")
+    expect becomes_true(15s, () => tab.is_disabled("Accept quote"))
+    expect tab.is_visible("The job has just changed, and this quote is no longer complete.")
+  })
+}
+
 test "a price that rises while the homeowner is accepting stops them" with scenarios, test_tabs {
   play(() => {
     (ann, bo, id) = quoted_job()

@@ -19,6 +19,8 @@ test "the board has the open jobs, last posted first, and can be searched"
     titles = css(".job-name a")
     expect tab.texts(titles) == ["Roof", "Bathroom"]
     expect tab.texts(css(".standing")) == ["1 line to price", "3 lines to price"]
+    expect tab.texts(css(".preview"))
+      == ["Replace a tile", "Remove the tile · Move the drain · Lay new tile"]
     tab.type("Search", "TILE maple")
     expect tab.texts(titles) == ["Bathroom"]
     tab.type("Kind of work", "Roofs and gutters")
