@@ -43,6 +43,7 @@ test "a tradesperson who lost can't tell what the winner's price was" with scena
     )
 
     accept_quote(ann, id, "Bo")
+    expect withdraw_quote(cy, id) fails e and e.message.contains("has been accepted")
   })
 }
 
