@@ -88,17 +88,19 @@ fn agreements_are_frozen(before: State, after: State) -> Bool {
   after.agreements.all_old_rows(before.agreements, _ => false)
 }
 
-// An agreement is made in the change that takes its job from open to accepted. It has the hired
-// tradesperson's price for the exact wording of each line, and their sum.
+// An agreement is made in the change that takes its job from open to accepted, and does nothing
+// else to it. It has the hired tradesperson's price for the exact wording of each line, and their
+// sum.
 fn agreements_match_quotes(before: State, after: State) -> Bool {
   after.agreements.all_changes(before.agreements, (id, _, new_row) => {
     hired_id = new_row?.owner else return true
     agreed = contents(new_row) else return false
     quote = contents(before.quotes.get((id, hired_id))) else return false
-    job = after.jobs.get(id) else return false
+    job = before.jobs.get(id) else return false
 
-    before.jobs.get(id)?.stage == :open
-      and job.stage is :accepted
+    job.stage is :open
+      and after.jobs.get(id) == Job { ..job, stage: :accepted, since: agreed.accepted_at }
+      and agreed.heading == job.heading
       and pricing.are_prices_for(agreed.prices, job.lines, quote.prices)
       and agreed.total.units == agreed.prices.sum(price => price.amount.units)
   })

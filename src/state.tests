@@ -179,6 +179,31 @@ test "a quote with an outdated or missing price can't become an agreement" {
     == matches_quote
 }
 
+test "an acceptance can't get past an outdated price by removing or rewording its line" {
+  var before = sample_state()
+  put_quote(edit before, "bo", drain: outdated_price)
+  expect matches_quote == broken_rule("ann", before: before, db => {
+    edit_job(edit db, job => job.lines.truncate(1))
+    force_agreement(edit db, "bo", [tile_price], 400)
+  })
+
+  expect matches_quote == broken_rule("ann", before: before, db => {
+    edit_job(edit db, job => job.lines[1].wording = outdated_price.wording)
+    force_agreement(edit db, "bo", [tile_price, outdated_price])
+  })
+}
+
+test "an accepted job has the same lines and heading as its agreement" {
+  expect matches_quote == broken_rule("ann", db => {
+    force_agreement(edit db)
+    edit_job(edit db, job => job.lines[0].wording = "Other")
+  })
+
+  var retitled = sample_state()
+  edit_job(edit retitled, job => job.heading.title = "Kitchen")
+  expect broken_rule("ann", before: retitled, db => force_agreement(edit db)) == matches_quote
+}
+
 test "a job is accepted by its homeowner, together with its agreement" {
   expect broken_rule("bo", db => force_agreement(edit db))
     == "only its homeowner can write or change a job"
