@@ -63,6 +63,9 @@ pub fn job_to_quote(db: State, user: User, id: Str) -> Job {
 
 // ## What's between a homeowner and one tradesperson
 
+// The store's rules save no such row. If one were taken for missing, a save would replace it.
+const misfiled = "a row's owner isn't the tradesperson in its key"
+
 fn is_party(db: State, user: User, job_id: Str, tradesperson_id: Str) -> Bool {
   user.id == tradesperson_id or db.jobs.read(job_id, job => job.owner_id == user.id) == true
 }
@@ -97,7 +100,7 @@ pub fn thread(db: State, user: User, job_id: Str, tradesperson_id: Str) -> Threa
 
   if not is_party(db, user, job_id, tradesperson_id) { return none }
   stored = try db.threads.get((job_id, tradesperson_id))
-  stored.read(private_rows.read_as(tradesperson_id))
+  stored.read(private_rows.read_as(tradesperson_id)) else panic(misfiled)
 }
 
 // The tradesperson's id for each of the user's conversations about a job.

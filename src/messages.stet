@@ -80,7 +80,14 @@ export mutation send(
 export mutation mark_read(user: User, edit db: State, id: Text, tradesperson_id: Text, shown: Int) {
   (_, side) = access.seat(db, user, id, tradesperson_id)
   var thread = access.thread(db, user, id, tradesperson_id) else return
+  spec saved = thread.messages
   for i in 0..min(shown, thread.messages.size) {
+    invariant thread.messages.size == saved.size
+    invariant every j in 0..saved.size {
+      thread.messages[j]
+        == Message { ..saved[j], is_read: saved[j].is_read or (j < i and saved[j].author != side) }
+    }
+
     if thread.messages[i].author != side { thread.messages[i].is_read = true }
   }
 

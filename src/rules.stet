@@ -120,3 +120,33 @@ fn only_parties_write(before: State, after: State, user_id: Str) -> Bool {
     is_party and new_thread?.owner == key.1
   })
 }
+
+// What was said stays as it was, though its reader may mark it as read. Whatever follows it is from
+// the user, sent now and unread.
+fn messages_are_only_added(before: State, after: State, user_id: Str, now: Moment) -> Bool {
+  after.threads.all_changes(before.threads, (key, old_row, new_row) => {
+    side: Side = if key.1 == user_id { :tradesperson } else { :homeowner }
+    earlier = (contents(old_row) else Thread {}).messages
+    messages = (contents(new_row) else Thread {}).messages
+    continues(earlier, messages, side, now)
+  })
+}
+
+fn continues(earlier: [Message], messages: [Message], side: Side, now: Moment) -> Bool {
+  claim result
+    == (earlier.size <= messages.size
+      and every i in 0..messages.size { may_save(earlier.get(i), messages[i], side, now) })
+
+  if earlier.size > messages.size { return false }
+  for i, message in messages {
+    if not may_save(earlier.get(i), message, side, now) { return false }
+  }
+
+  true
+}
+
+fn may_save(earlier: Message?, message: Message, side: Side, now: Moment) -> Bool {
+  was = earlier
+    else return message.author == side and message.sent_at == now and not message.is_read
+  message == was or (was.author != side and message == Message { ..was, is_read: true })
+}

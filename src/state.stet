@@ -169,6 +169,12 @@ pub State is saved_state.Stored {
       only_parties_write(before, after, tx.user_id),
     )
     proved require kept_threads
+
+    kept_messages = tx.keeps_rule(
+      "a message is never rewritten, removed or forged",
+      messages_are_only_added(before, after, tx.user_id, tx.now),
+    )
+    proved require kept_messages
   }
 }
 

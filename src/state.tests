@@ -233,3 +233,43 @@ test "only its two parties can write in a conversation" {
   expect broken_rule(each("cy", "di"), db => db.threads.put(("job", "bo"), bos)) == rule
   expect broken_rule("bo", db => db.threads.put(("job", "bo"), cys)) == rule
 }
+
+const keeps_messages = "a message is never rewritten, removed or forged"
+const question = Message { author: :tradesperson, text: "Which floor?", sent_at: Moment.epoch() }
+const reply = Message { author: :homeowner, text: "The second.", sent_at: Moment.epoch() }
+
+// Bo has asked his question and Ann has replied. Then `user_id` saves `messages` in their place.
+fn broken_by_saving(user_id: Str, messages: List<Message>) -> Text? {
+  var before = sample_state()
+  before.threads.put(("job", "bo"), Private("bo", Thread { messages: [question, reply] }))
+  broken_rule(user_id, before: before, db => {
+    db.threads.put(("job", "bo"), Private("bo", Thread { messages }))
+  })
+}
+
+test "neither party can rewrite, reorder or remove a message" {
+  id = each("ann", "bo")
+  expect broken_by_saving(id, [Message { ..question, text: "It's free." }, reply]) == keeps_messages
+  expect broken_by_saving(id, [question, Message { ..reply, author: :tradesperson }])
+    == keeps_messages
+  expect broken_by_saving(id, [reply, question]) == keeps_messages
+  expect broken_by_saving(id, [each(question, reply)]) == keeps_messages
+}
+
+test "a new message is from whoever saves it, and is sent now and unread" {
+  expect broken_by_saving("ann", [question, reply, reply]) is none
+  expect broken_by_saving("bo", [question, reply, question]) is none
+  expect broken_by_saving("ann", [question, reply, question]) == keeps_messages
+  forged = each(
+    reply,
+    Message { ..question, sent_at: Moment.epoch() + 1s },
+    Message { ..question, is_read: true },
+  )
+  expect broken_by_saving("bo", [question, reply, forged]) == keeps_messages
+}
+
+test "only its reader marks a message as read" {
+  marked: List<Message> = [Message { ..question, is_read: true }, reply]
+  expect broken_by_saving("ann", marked) is none
+  expect broken_by_saving("bo", marked) == keeps_messages
+}
