@@ -78,7 +78,7 @@ pub fn quote(db: State, user: User, job_id: Str, tradesperson_id: Str) -> Quote?
 
   if not is_party(db, user, job_id, tradesperson_id) { return none }
   stored = try db.quotes.get((job_id, tradesperson_id))
-  stored.read(private_rows.read_as(tradesperson_id))
+  stored.read(private_rows.read_as(tradesperson_id)) else panic(misfiled)
 }
 
 // Returns none if the job has no agreement, or if the user may not see it.

@@ -4,7 +4,7 @@ import server/backend { Tx, User }
 import server/private_rows { Private }
 import ../share/job { Heading, Stage }
 import ../share/money { Amount }
-import ../share/pricing { Note, Price, QuotedLine }
+import ../share/pricing { Line, Note, Price, QuotedLine }
 import ./access
 import ./account
 import ./lines
@@ -53,6 +53,26 @@ export mutation set_price(
   amount: Amount,
   note: Note,
 ) {
+  spec shown = seen.value
+
+  // Nobody prices wording that they haven't been shown, and what's saved is what they sent.
+  claim if succeeds {
+    db.saved_lines(id).has(Line { id: shown.id, wording: shown.wording })
+  }
+
+  claim if succeeds {
+    db.saved_price(id, user.id, shown.id) == Price { wording: shown.wording, amount, note }
+  }
+
+  // No other price changes, and nor does anything else.
+  claim every other: Text {
+    other == shown.id
+      or db.saved_price(id, user.id, other) == (old db).saved_price(id, user.id, other)
+  }
+
+  claim if succeeds { db.quotes.differs_only_at(old db.quotes, (id, user.id)) }
+  claim identical(db, State { ..old db, quotes: db.quotes })
+
   job = access.job_to_quote(db, user, id)
   line = job.lines[lines.position_of(job, seen.value.id)]
   var prices = own_prices(db, user, id)
@@ -76,6 +96,9 @@ export mutation set_price(
 // Takes back all of the user's prices for a job. They can start again while it's open.
 // allow(mass-assignment): what was seen is only compared.
 export mutation withdraw(user: User, edit db: State, id: Text, seen: Seen<List<QuotedLine>>) {
+  claim if succeeds { db.quotes.row((id, user.id)) is none }
+  claim if succeeds { db.quotes.differs_only_at(old db.quotes, (id, user.id)) }
+
   job = access.job_to_quote(db, user, id)
   seen.check_unchanged(pricing.quoted_lines(job.lines, own_prices(db, user, id)))
   db.quotes.remove((id, user.id))

@@ -82,6 +82,15 @@ fn prices_match_wording(before: State, after: State) -> Bool {
   })
 }
 
+// A price can be replaced, but it only goes when its whole quote is withdrawn.
+fn quotes_keep_prices(before: State, after: State) -> Bool {
+  after.quotes.all_changes(before.quotes, (_, old_row, new_row) => {
+    earlier = contents(old_row) else return true
+    quote = contents(new_row) else return true
+    earlier.prices.all((line_id, _) => quote.prices.has(line_id))
+  })
+}
+
 // ## Agreements
 
 fn agreements_are_frozen(before: State, after: State) -> Bool {

@@ -148,6 +148,9 @@ pub State is saved_state.Stored {
     )
     proved require kept_wording
 
+    kept_prices = tx.keeps_rule("a quote never loses a price", quotes_keep_prices(before, after))
+    proved require kept_prices
+
     kept_agreements =
       tx.keeps_rule("an agreement never changes", agreements_are_frozen(before, after))
     proved require kept_agreements
@@ -187,4 +190,13 @@ pub fn State.business_of(self, user_id: Str) -> Business? {
 
 pub fn State.is_hired(self, job_id: Str, tradesperson_id: Str) -> Bool {
   @agreements.read(job_id, agreed => agreed.owner == tradesperson_id) == true
+}
+
+// ## For claims
+// These read the rows directly, so that a claim shares no mistake with access.stet.
+
+pub spec fn State.saved_lines(self, job_id: Str) -> List<Line> { @jobs.row(job_id)?.lines else [] }
+
+pub spec fn State.saved_price(self, job_id: Str, tradesperson_id: Str, line_id: Str) -> Price? {
+  contents(@quotes.row((job_id, tradesperson_id)))?.prices.get(line_id)
 }

@@ -135,6 +135,14 @@ test "a price is given against its line's wording" {
   expect broken_rule(id, db => put_quote(edit db, id, drain: price)) == rule
 }
 
+test "a quote never loses a price, though it can be withdrawn whole" {
+  expect broken_rule("bo", db => put_quote(edit db, "bo", drain: none))
+    == "a quote never loses a price"
+  expect broken_rule("bo", db => put_quote(edit db, "bo", Price { ..drain_price, amount: 1 }))
+    is none
+  expect broken_rule("bo", db => db.quotes.remove(("job", "bo"))) is none
+}
+
 // ## Agreements
 
 // Accepts a quote without any of the mutation's checks.
