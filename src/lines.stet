@@ -17,6 +17,7 @@ export mutation add(user: User, edit db: State, edit tx: Tx, id: Text, wording: 
   }
 
   line_id = tx.new_id()
+  if job.lines.any(line => line.id == line_id) { panic("the store never gives an id twice") }
   job.lines.push(Line { id: line_id, wording: trimmed(wording) })
   save_and_tell(edit db, edit tx, user, id, job)
   line_id

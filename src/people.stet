@@ -98,6 +98,10 @@ export mutation set_disabled(
 
 fn close_jobs_of(edit db: State, owner_id: Str, now: Moment) {
   for id in db.jobs.all_with_key(it => it.owner, owner_id).keys() {
+    invariant every job_id: Text {
+      identical(db.jobs.row(job_id)?.lines, (old db).jobs.row(job_id)?.lines)
+    }
+
     job = db.jobs.get(id) else continue
     if job.stage is :open { db.jobs.put(id, Job { ..job, stage: :closed, since: now }) }
   }

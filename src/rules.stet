@@ -47,6 +47,17 @@ fn finished_jobs_are_frozen(before: State, after: State) -> Bool {
   after.jobs.all_old_rows(before.jobs, job => job.stage is :draft | :open)
 }
 
+// Prices go by a line's id, so two lines with one id would share a price.
+fn line_ids_are_distinct(before: State, after: State) -> Bool {
+  after.jobs.all_new_values(before.jobs, job => has_distinct_ids(job.lines), is_true => is_true)
+}
+
+pub fn has_distinct_ids(lines: [Line]) -> Bool {
+  claim result == lines.all_distinct(line => line.id)
+
+  Set.of(lines.map(line => copy line.id)).size == lines.size
+}
+
 // ## Quotes
 
 // The rules look inside everyone's rows. The claim in main.stet keeps any other code from calling

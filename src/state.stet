@@ -179,6 +179,15 @@ pub State is saved_state.Stored {
     )
     proved require kept_messages
   }
+
+  // This runs after every change too, and also on any rows that another build saved.
+  fn invariants(before: State, after: State, edit checks: saved_state.Checks) {
+    kept_ids = checks.keeps_rule(
+      "each of a job's lines has its own id",
+      line_ids_are_distinct(before, after),
+    )
+    proved require kept_ids
+  }
 }
 
 // Returns none for someone who hasn't chosen yet.

@@ -109,6 +109,14 @@ test "an accepted or closed job never changes" {
   })
 }
 
+test "each of a job's lines has its own id" {
+  rule = "each of a job's lines has its own id"
+  expect broken_rule("ann", db => edit_job(edit db, job => job.lines.reverse())) is none
+  expect broken_rule("ann", db => edit_job(edit db, job => job.lines[1].id = "tile")) == rule
+  twice = Job { ..bathroom(:draft), lines: bathroom(:draft).lines + bathroom(:draft).lines }
+  expect broken_rule("ann", db => db.jobs.put("new", twice)) == rule
+}
+
 // ## Quotes
 
 const outdated_price = Price { wording: "Move drain a little", amount: 650 }
