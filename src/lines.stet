@@ -9,8 +9,25 @@ import ./access
 import ./news
 import ./state { Job, State }
 
+// Everything but one job's lines is as it was, including every price.
+spec fn changes_only_lines(before: State, after: State, id: Str) -> Bool {
+  identical(after, State { ..before, jobs: after.jobs })
+    and after.jobs.differs_only_at(before.jobs, id)
+    and before.jobs.row(id) is some(was)
+    and after.jobs.row(id) is some(job)
+    and job == Job { ..was, lines: job.lines }
+}
+
 // Returns the new line's id.
 export mutation add(user: User, edit db: State, edit tx: Tx, id: Text, wording: Wording) -> Text {
+  claim if succeeds { changes_only_lines(old db, db, id) }
+  claim if succeeds {
+    db.saved_lines(id).last() is some(added)
+      and added.id == result
+      and added.wording == unicode.trim(wording)
+      and db.saved_lines(id) == (old db).saved_lines(id) + [added]
+  }
+
   var job = access.job_to_change(db, user, id)
   if job.lines.size >= max_lines {
     fail calls.invalid("A job can have up to {max_lines} lines.")
@@ -31,6 +48,15 @@ export mutation reword(
   line_id: Text,
   change: Edit<Wording>,
 ) -> Wording {
+  spec was = (old db).saved_lines(id)
+  claim if succeeds { changes_only_lines(old db, db, id) }
+  claim if succeeds {
+    any i in 0..was.size {
+      was[i].id == line_id
+        and db.saved_lines(id) == was.with_item_at(i, Line { id: line_id, wording: result })
+    }
+  }
+
   var job = access.job_to_change(db, user, id)
   at = position_of(job, line_id)
   wording = trimmed(change.over(job.lines[at].wording))
@@ -41,6 +67,14 @@ export mutation reword(
 
 // allow(mass-assignment): what was seen is only compared.
 export mutation remove(user: User, edit db: State, id: Text, seen: Seen<Line>) {
+  spec was = (old db).saved_lines(id)
+  claim if succeeds { changes_only_lines(old db, db, id) }
+  claim if succeeds {
+    any i in 0..was.size {
+      was[i] == seen.value and db.saved_lines(id) == was.without(i)
+    }
+  }
+
   var job = access.job_to_change(db, user, id)
   seen.check_unchanged(job.lines.remove(position_of(job, seen.value.id)))
   if job.stage is :open and job.lines.is_empty() {
@@ -52,6 +86,9 @@ export mutation remove(user: User, edit db: State, id: Text, seen: Seen<Line>) {
 
 // Puts a line just before another, or last if `before_id` is none.
 export mutation move(user: User, edit db: State, id: Text, line_id: Text, before_id: Text?) {
+  claim if succeeds { changes_only_lines(old db, db, id) }
+  claim if succeeds { is_permutation(db.saved_lines(id), (old db).saved_lines(id)) }
+
   var job = access.job_to_change(db, user, id)
   line = job.lines.remove(position_of(job, line_id))
   at = if before_id is some(next_id) { position_of(job, next_id) } else { job.lines.size }
