@@ -10,7 +10,7 @@ import ./news
 import ./state { Job, State }
 
 // Everything but one job's lines is as it was, including every price.
-spec fn changes_only_lines(before: State, after: State, id: Str) -> Bool {
+pub spec fn changes_only_lines(before: State, after: State, id: Str) -> Bool {
   identical(after, State { ..before, jobs: after.jobs })
     and after.jobs.differs_only_at(before.jobs, id)
     and before.jobs.row(id) is some(was)

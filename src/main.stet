@@ -14,8 +14,9 @@ import server/private_rows
 import server/saved_state
 import ./access
 import ./people
+import ./reopening  // so that its claims are proved
 import ./routes
-import ./secrecy  // so that its claims are proved
+import ./secrecy  // and these
 import ./state { database }
 
 // Only these can look inside a private row, and those in access.stet each claim whom they do it

@@ -19,18 +19,51 @@ pub data Received { offer: Offer, updated_at: Moment, is_accepted: Bool }
 // An accepted quote comes first. The rest go by how many lines are left to answer, and then by
 // total.
 export query received(user: User, db: State, id: Text) -> List<Received> {
-  job = access.own_job(db, user, id)
-  found = db.quotes.all().under(id).keys().filter_map(((_, tradesperson_id)) => {
-    quote = try access.quote(db, user, id, tradesperson_id)
-    Received {
-      offer: Offer(db, job, tradesperson_id, quote),
-      updated_at: quote.updated_at,
-      is_accepted: db.is_hired(id, tradesperson_id),
+  claim if succeeds { db.jobs.row(id)?.owner_id == user.id }
+  claim if succeeds {
+    every it in result { db.is_sheet(it.offer.lines, id, it.offer.tradesperson_id) }
+  }
+
+  // No quote is left out.
+  claim every tradesperson_id: Text {
+    if succeeds and db.quotes.row((id, tradesperson_id)) is not none {
+      any it in result { it.offer.tradesperson_id == tradesperson_id }
     }
-  })
+  }
+
+  job = access.own_job(db, user, id)
+  keys = db.quotes.all().under(id).keys()
+  prove every other: Text {
+    db.quotes.row((id, other)) is none or any key in keys { key.1 == other }
+  }
+
+  found = keys.filter_map(key => received_from(db, user, id, job, key.1))
+  prove every it in found { db.is_sheet(it.offer.lines, id, it.offer.tradesperson_id) }
+  prove every key in keys {
+    db.quotes.row((id, key.1)) is none or any it in found { it.offer.tradesperson_id == key.1 }
+  }
+
+  prove every other: Text {
+    db.quotes.row((id, other)) is none or any it in found { it.offer.tradesperson_id == other }
+  }
 
   found.sorted_by(it => {
     tally = Tally(it.offer.lines)
     (not it.is_accepted, tally.unanswered(), tally.total)
   })
+}
+
+fn received_from(db: State, user: User, id: Str, job: Job, tradesperson_id: Str) -> Received? {
+  proved require identical(db.jobs.row(id), some(job)) and job.owner_id == user.id
+  claim (result is none) == (db.quotes.row((id, tradesperson_id)) is none)
+  claim if result is some(it) {
+    it.offer.tradesperson_id == tradesperson_id and db.is_sheet(it.offer.lines, id, tradesperson_id)
+  }
+
+  quote = try access.quote(db, user, id, tradesperson_id)
+  Received {
+    offer: Offer(db, job, tradesperson_id, quote),
+    updated_at: quote.updated_at,
+    is_accepted: db.is_hired(id, tradesperson_id),
+  }
 }

@@ -28,6 +28,8 @@ pub fn own_prices(db: State, user: User, id: Str) -> Map<Text, Price> {
 }
 
 export query sheet(user: User, db: State, id: Text) -> Sheet {
+  claim if succeeds { db.is_sheet(result.lines, id, user.id) }
+
   job = access.posted_job(db, user, id)
   prices = own_prices(db, user, id)
   Sheet {

@@ -8,7 +8,7 @@ import server/saved_state
 import server/store
 import ../share/agreement { Agreement }
 import ../share/job { Heading, Stage }
-import ../share/pricing { Line, Price }
+import ../share/pricing { Answer, Line, Price, QuotedLine }
 import ../share/profile { Business, Profile, Side }
 import ./roles { Role }
 
@@ -208,4 +208,21 @@ pub spec fn State.saved_lines(self, job_id: Str) -> List<Line> { @jobs.row(job_i
 
 pub spec fn State.saved_price(self, job_id: Str, tradesperson_id: Str, line_id: Str) -> Price? {
   contents(@quotes.row((job_id, tradesperson_id)))?.prices.get(line_id)
+}
+
+// Whether `shown` has each of a job's lines in turn, with this tradesperson's saved price for it.
+pub spec fn State.is_sheet(self, shown: [QuotedLine], job_id: Str, tradesperson_id: Str) -> Bool {
+  lines = @saved_lines(job_id)
+  shown.size == lines.size and every i in 0..lines.size {
+    shown[i].id == lines[i].id
+      and shown[i].wording == lines[i].wording
+      and shown[i].answer == @saved_answer(job_id, tradesperson_id, lines[i])
+  }
+}
+
+pub spec fn State.saved_answer(self, job_id: Str, tradesperson_id: Str, line: Line) -> Answer {
+  match @saved_price(job_id, tradesperson_id, line.id) {
+    none => :missing
+    some(price) => if price.wording == line.wording { :current(price) } else { :outdated(price) }
+  }
 }

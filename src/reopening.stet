@@ -1,0 +1,79 @@
+// Proves what the app is for, from a homeowner's real edit to a tradesperson's real sheet. Nothing
+// calls this code. A refused edit is left out, since the store saves none of it.
+import calls { Edit, Seen }
+import server/backend { Tx, User }
+import ../share/pricing { Answer, Line, QuotedLine, Wording }
+import ./lines
+import ./quotes
+import ./state { State }
+
+pub type LineEdit =
+  | add(Wording)
+  | reword(line_id: Text, change: Edit<Wording>)
+  | remove(Seen<Line>)
+  | move(line_id: Text, before_id: Text?)
+
+// Returns the id of the line that was reworded or removed, if any.
+fn LineEdit.make(self, owner: User, edit db: State, edit tx: Tx, id: Text) -> Text? {
+  claim if succeeds { lines.changes_only_lines(old db, db, id) }
+  claim if succeeds {
+    every line in (old db).saved_lines(id) { result == line.id or db.saved_lines(id).has(line) }
+  }
+
+  match self {
+    :add(wording) => _ = lines.add(owner, edit db, edit tx, id, wording)
+    :move(line_id, before_id) => lines.move(owner, edit db, id, line_id, before_id)
+    :reword(line_id, change) => {
+      _ = lines.reword(owner, edit db, edit tx, id, line_id, change)
+      return line_id
+    }
+    :remove(seen) => {
+      lines.remove(owner, edit db, id, seen)
+      return seen.value.id
+    }
+  }
+
+  none
+}
+
+// Every other line is still on everyone's sheet, with the same id, wording and answer.
+pub fn an_edit_keeps_other_answers(
+  edit db: State,
+  edit tx: Tx,
+  owner: User,
+  tradesperson: User,
+  id: Text,
+  line_edit: LineEdit,
+) -> ProofOnly<Bool> fails nothing {
+  claim result
+
+  before = quotes.sheet(tradesperson, db, id) catch _ { return proof_only(true) }
+  edited_id = line_edit.make(owner, edit db, edit tx, id) catch _ { return proof_only(true) }
+  after = quotes.sheet(tradesperson, db, id) catch _ { return proof_only(false) }
+  proof_only(every line in before.lines { edited_id == line.id or after.lines.has(line) })
+}
+
+// A price that counted is outdated by any other wording, and is shown beside that.
+pub fn a_rewording_reopens_its_line(
+  edit db: State,
+  edit tx: Tx,
+  owner: User,
+  tradesperson: User,
+  id: Text,
+  at: Size,
+  change: Edit<Wording>,
+) -> ProofOnly<Bool> fails nothing {
+  proved require state.has_distinct_ids(db.saved_lines(id))  // as `State.invariants` ensures
+  claim result
+
+  before = quotes.sheet(tradesperson, db, id) catch _ { return proof_only(true) }
+  line = before.lines.get(at) else return proof_only(true)
+  :current(price) = line.answer else return proof_only(true)
+  wording = lines.reword(owner, edit db, edit tx, id, line.id, change) catch _ {
+    return proof_only(true)
+  }
+
+  after = quotes.sheet(tradesperson, db, id) catch _ { return proof_only(false) }
+  answer: Answer = if wording == line.wording { :current(price) } else { :outdated(price) }
+  proof_only(after.lines.get(at) == QuotedLine { id: line.id, wording, answer })
+}
