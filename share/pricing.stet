@@ -93,7 +93,16 @@ pub fn total_of(prices: [Price]) -> Usd { prices.sum(price => Usd(price.amount))
 // How far along a quote is. Its `total` covers only the prices that count.
 pub data Tally { current: Int, outdated: Int, missing: Int, total: Usd }
 
+spec fn counted_cents(line: QuotedLine) -> Int {
+  if line.answer is :current(price) { price.amount.units } else { 0 }
+}
+
 pub fn Tally.new(lines: [QuotedLine]) -> Tally {
+  claim result.total.units == lines.sum(counted_cents)
+  claim result.is_complete()
+    == (lines.size > 0 and every line in lines { line.answer is :current(_) })
+  claim result.unanswered() == lines.count(line => line.answer is not :current(_))
+
   Tally {
     current: lines.count(line => line.answer is :current(_)),
     outdated: lines.count(line => line.answer is :outdated(_)),
@@ -108,7 +117,25 @@ pub fn Tally.is_complete(self) -> Bool { @current > 0 and @unanswered() == 0 }
 
 // Only these can be compared, since an incomplete quote's total leaves work out.
 pub fn complete_totals(tallies: [Tally]) -> List<Usd> {
+  claim every total: Usd {
+    result.has(total) == (any tally in tallies { tally.is_complete() and tally.total == total })
+  }
+
   tallies.filter(tally => tally.is_complete()).map(tally => tally.total)
+}
+
+// Whether `agreed` has, for each line in turn, the wording and the counted price that were shown.
+pub spec fn are_as_shown(agreed: [Price], shown: [QuotedLine]) -> Bool {
+  agreed.size == shown.size and every i in 0..shown.size {
+    shown[i].wording == agreed[i].wording and shown[i].answer == :current(agreed[i])
+  }
+}
+
+pub proof fn same_prices_have_same_total(agreed: [Price], shown: [QuotedLine]) {
+  require are_as_shown(agreed, shown)
+  claim shown.sum(counted_cents) == agreed.sum(price => price.amount.units)
+
+  if shown.size > 0 { same_prices_have_same_total(agreed[1..], shown[1..]) }
 }
 
 // However a job is edited, a line that keeps its wording keeps its answer, wherever it now stands.

@@ -3,7 +3,7 @@ import calls { Seen }
 import server/backend { Tx, User }
 import server/private_rows { Private }
 import ../share/agreement { Agreement, Contact }
-import ../share/pricing
+import ../share/pricing { Tally }
 import ./access
 import ./account
 import ./news
@@ -11,6 +11,8 @@ import ./offers { Offer }
 import ./state { Job, State }
 
 export query one(user: User, db: State, id: Text) -> Agreement {
+  claim if succeeds { db.saved_agreement(id) == result }
+
   access.agreement_for(db, user, id) else fail calls.not_found("We can't find that agreement.")
 }
 
@@ -24,6 +26,22 @@ export mutation accept(
   seen: Seen<Offer>,
   contact: Contact,
 ) {
+  spec shown = seen.value
+  claim if succeeds { is_up_to_date(shown, old db, id) }
+  claim if succeeds { db.agreements.row(id)?.owner == shown.tradesperson_id }
+  claim if succeeds {
+    db.saved_agreement(id) is some(agreed) and agrees_with(agreed, shown)
+  }
+
+  // The page shows this total, and only offers to accept a complete Tally.
+  claim if succeeds { db.saved_agreement(id)?.total == Tally(shown.lines).total }
+
+  claim if may_hire(user, old db, id)
+      and is_up_to_date(shown, old db, id)
+      and (old tx).members.get(shown.tradesperson_id)?.disabled != true {
+    succeeds == Tally(shown.lines).is_complete()
+  }
+
   job = access.job_to_change(db, user, id)
   if job.stage is :draft { fail calls.invalid("This job isn't on the board yet.") }
 
@@ -40,6 +58,10 @@ export mutation accept(
   offer = Offer(db, job, tradesperson_id, quote)
   seen.check_unchanged(offer, message: "That quote has just changed. Check it before you accept.")
 
+  prove pricing.are_as_shown(prices, offer.lines)
+  prove pricing.are_as_shown(prices, shown.lines)
+  proof pricing.same_prices_have_same_total(prices, shown.lines)
+
   agreed = Agreement {
     heading: job.heading,
     homeowner: account.name_of(db, user.id),
@@ -53,4 +75,23 @@ export mutation accept(
   db.agreements.insert(id, Private(tradesperson_id, agreed))
   db.jobs.put(id, Job { ..job, stage: :accepted, since: tx.now })
   news.tell(edit tx, tradesperson_id, :hired, id)
+}
+
+// ## For the claims above
+
+// The store's rules keep an open job from having no lines.
+spec fn may_hire(user: User, db: State, id: Str) -> Bool {
+  db.jobs.row(id) is some(job)
+    and job.owner_id == user.id
+    and job.stage is :open
+    and job.lines.size > 0
+}
+
+spec fn is_up_to_date(shown: Offer, db: State, id: Str) -> Bool {
+  db.is_sheet(shown.lines, id, shown.tradesperson_id)
+    and db.profiles.row(shown.tradesperson_id) == :tradesperson(shown.business)
+}
+
+spec fn agrees_with(agreed: Agreement, shown: Offer) -> Bool {
+  agreed.business == shown.business and pricing.are_as_shown(agreed.prices, shown.lines)
 }

@@ -210,6 +210,10 @@ pub spec fn State.saved_price(self, job_id: Str, tradesperson_id: Str, line_id: 
   contents(@quotes.row((job_id, tradesperson_id)))?.prices.get(line_id)
 }
 
+pub spec fn State.saved_agreement(self, job_id: Str) -> Agreement? {
+  contents(@agreements.row(job_id))
+}
+
 // Whether `shown` has each of a job's lines in turn, with this tradesperson's saved price for it.
 pub spec fn State.is_sheet(self, shown: [QuotedLine], job_id: Str, tradesperson_id: Str) -> Bool {
   lines = @saved_lines(job_id)
