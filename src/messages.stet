@@ -26,7 +26,7 @@ export query for_job(user: User, db: State, id: Text) -> List<Conversation> {
   access.correspondents(db, user, id).map(it => conversation(db, user, id, it))
 }
 
-fn conversation(db: State, user: User, id: Str, tradesperson_id: Str) -> Conversation {
+pub fn conversation(db: State, user: User, id: Str, tradesperson_id: Str) -> Conversation {
   (job, side) = access.seat(db, user, id, tradesperson_id)
   thread = thread_or_new(db, user, id, tradesperson_id)
   Conversation {

@@ -7,7 +7,7 @@ import ./access
 import ./board { Listing }
 import ./messages
 import ./offers
-import ./state { Job, State }
+import ./state { Job, Pairing, State }
 
 pub type Overview = newcomer | homeowner(List<JobSummary>) | tradesperson(List<Listing>)
 
@@ -60,8 +60,22 @@ fn summarize_job(db: State, user: User, id: Str, job: Job) -> JobSummary {
 
 // The jobs that the user has priced or asked about, with the newest first.
 fn quoted_jobs(db: State, user: User) -> List<Listing> {
+  keys = own_pairings(db, user).reversed()
+
+  // The proof in secrecy.stet needs the step that can fail kept apart from the one that reads
+  // quotes.
+  jobs = keys.map(((id, _)) => (copy id, access.posted_job(db, user, id)))
+  jobs.map(((id, job)) => Listing(db, user, id, job))
+}
+
+pub fn own_pairings(db: State, user: User) -> List<Pairing> {
+  claim result.strictly_sorted((a, b) => a < b)
+  claim every key: Pairing {
+    result.has(key)
+      == (key.1 == user.id and (db.quotes.row(key) is not none or db.threads.row(key) is not none))
+  }
+
   priced = db.quotes.all_with_key(it => it.tradesperson, user.id).keys()
   asked = db.threads.all_with_key(it => it.tradesperson, user.id).keys()
-  keys = Set.of(priced + asked).into_list().sorted().reversed()
-  keys.map(((id, _)) => Listing(db, user, id, access.posted_job(db, user, id)))
+  Set.of(priced + asked).into_list().sorted()
 }

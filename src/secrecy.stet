@@ -1,13 +1,17 @@
-// Proves that what a tradesperson is shown doesn't depend on their rivals' quotes. Nothing calls
-// this code. secrecy.tests tries the same on every route of the running server.
-import server/backend { User }
+// Proves that what a tradesperson is sent doesn't depend on their rivals. Nothing calls this code.
+// secrecy.tests tries the same on every route of the running server.
+import calls { Seen }
+import server/backend { Tx, User }
 import server/private_rows { Private }
 import ../share/agreement { Agreement }
+import ../share/pricing { Note, QuotedLine }
 import ../share/profile { Trade }
 import ./agreements
 import ./board
+import ./messages
+import ./overview
 import ./quotes
-import ./state { Pairing, Quote, State }
+import ./state { MessageText, Pairing, Quote, State, Thread }
 
 // A refusal could give a secret away too.
 type Outcome<T, E> = replied(T) | refused(E)
@@ -16,43 +20,116 @@ fn outcome<T, E>(call: fn() -> T fails E) -> Outcome<T, E> {
   :replied(call() catch refusal { return :refused(refusal) })
 }
 
-fn set_quote(edit db: State, key: Pairing, quote: Private<Quote>?) {
-  if quote is some(row) { db.quotes.put(key, row) } else { db.quotes.remove(key) }
+// Adds or replaces a private row, or removes it if that's none.
+pub type Secret =
+  | quote(Pairing, Private<Quote>?)
+  | thread(Pairing, Private<Thread>?)
+  | agreement(Text, Private<Agreement>?)
+
+// This doesn't ask access.stet, or a mistake there would change the rule along with the code.
+fn Secret.belongs_to(self, user: User, db: State) -> Bool {
+  match self {
+    :quote(key, _) | :thread(key, _) => key.1 == user.id
+    :agreement(id, row) => row?.owner == user.id or db.agreements.get(id)?.owner == user.id
+  }
 }
 
-// Adding, changing or removing anyone else's quote makes no difference to any of the user's sheets.
+fn Secret.save(self, edit db: State) {
+  match self {
+    :quote(key, some(row)) => db.quotes.put(key, row)
+    :quote(key, none) => db.quotes.remove(key)
+    :thread(key, some(row)) => db.threads.put(key, row)
+    :thread(key, none) => db.threads.remove(key)
+    :agreement(id, some(row)) => db.agreements.put(id, row)
+    :agreement(id, none) => db.agreements.remove(id)
+  }
+}
+
+// ## What a tradesperson reads
+
 pub fn rival_changes_no_sheet(
   edit db: State,
   user: User,
   id: Text,
-  rival: Pairing,
-  quote: Private<Quote>?,
+  secret: Secret,
 ) -> ProofOnly<Bool> fails nothing {
   claim result
 
-  if rival.1 == user.id { return proof_only(true) }
+  if secret.belongs_to(user, db) { return proof_only(true) }
   before = outcome(() => quotes.sheet(user, db, id))
-  set_quote(edit db, rival, quote)
+  secret.save(edit db)
   after = outcome(() => quotes.sheet(user, db, id))
   proof_only(identical(before, after))
 }
 
-// Nor does it make any difference to the board.
 pub fn rival_changes_no_board(
   edit db: State,
   user: User,
   search: Text,
   trade: Trade?,
   cursor: Text?,
-  rival: Pairing,
-  quote: Private<Quote>?,
+  secret: Secret,
 ) -> ProofOnly<Bool> fails nothing {
   claim result
 
-  if rival.1 == user.id { return proof_only(true) }
+  if secret.belongs_to(user, db) { return proof_only(true) }
   before = outcome(() => board.open_jobs(user, db, search, trade, cursor))
-  set_quote(edit db, rival, quote)
+  secret.save(edit db)
   after = outcome(() => board.open_jobs(user, db, search, trade, cursor))
+  proof_only(identical(before, after))
+}
+
+pub fn rival_changes_no_own_list(edit db: State, user: User, secret: Secret) -> ProofOnly<Bool>
+    fails nothing {
+  claim result
+
+  if db.profiles.get(user.id) is not some(:tradesperson(_)) or secret.belongs_to(user, db) {
+    return proof_only(true)
+  }
+
+  before = outcome(() => overview.mine(user, db))
+  keys_before = overview.own_pairings(db, user)
+  secret.save(edit db)
+  after = outcome(() => overview.mine(user, db))
+  keys_after = overview.own_pairings(db, user)
+  proof same_members_sorted(keys_before, keys_after, (a, b) => a < b)
+  prove identical(keys_before, keys_after)
+  prove if before is :replied(:tradesperson(a)) and after is :replied(:tradesperson(b)) {
+    a.size == b.size
+  }
+
+  prove if before is :replied(:tradesperson(a)) and after is :replied(:tradesperson(b)) {
+    every i in 0..a.size { identical(a[i], b[i]) }
+  }
+
+  prove if before is :replied(a) and after is :replied(b) { identical(a, b) }
+  prove (after is :refused(_)) == (before is :refused(_))
+  proof_only(identical(before, after))
+}
+
+pub fn rival_changes_no_conversation(
+  edit db: State,
+  user: User,
+  id: Text,
+  secret: Secret,
+) -> ProofOnly<Bool> fails nothing {
+  claim result
+
+  if db.profiles.get(user.id) is not some(:tradesperson(_)) or secret.belongs_to(user, db) {
+    return proof_only(true)
+  }
+
+  before = outcome(() => messages.for_job(user, db, id))
+  own_before = outcome(() => messages.conversation(db, user, id, user.id))
+  secret.save(edit db)
+  own_after = outcome(() => messages.conversation(db, user, id, user.id))
+  prove identical(own_before, own_after)
+  prove (own_before is :refused(_)) == (before is :refused(_))
+  prove if own_before is :replied(a) and before is :replied(b) {
+    b.size == 1 and identical(a, b[0])
+  }
+
+  after = outcome(() => messages.for_job(user, db, id))
   proof_only(identical(before, after))
 }
 
