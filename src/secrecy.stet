@@ -4,6 +4,7 @@ import calls { Seen }
 import server/backend { Tx, User }
 import server/private_rows { Private }
 import ../share/agreement { Agreement }
+import ../share/money { Amount }
 import ../share/pricing { Note, QuotedLine }
 import ../share/profile { Trade }
 import ./agreements
@@ -16,7 +17,7 @@ import ./state { MessageText, Pairing, Quote, State, Thread }
 // A refusal could give a secret away too.
 type Outcome<T, E> = replied(T) | refused(E)
 
-fn outcome<T, E>(call: fn() -> T fails E) -> Outcome<T, E> {
+inline fn outcome<T, E>(call: fn() -> T fails E) -> Outcome<T, E> {
   :replied(call() catch refusal { return :refused(refusal) })
 }
 
@@ -132,6 +133,96 @@ pub fn rival_changes_no_conversation(
   after = outcome(() => messages.for_job(user, db, id))
   proof_only(identical(before, after))
 }
+
+// ## What a tradesperson saves
+// Each save is made in two worlds that differ only in what rivals have done. It gets the same reply
+// in both, and leaves them alike, so it can't copy a secret to where it could be read later.
+
+spec fn differ_only_in_rivals(a: State, b: State, user: User) -> Bool {
+  identical(a, State { ..b, quotes: a.quotes, threads: a.threads, agreements: a.agreements })
+    and every id: Text {
+      identical(a.quotes.row((id, user.id)), b.quotes.row((id, user.id)))
+        and identical(a.threads.row((id, user.id)), b.threads.row((id, user.id)))
+        and (a.agreements.row(id)?.owner == user.id) == (b.agreements.row(id)?.owner == user.id)
+    }
+}
+
+pub fn rival_changes_no_pricing(
+  edit db: State,
+  edit other_db: State,
+  edit tx: Tx,
+  edit other_tx: Tx,
+  user: User,
+  id: Text,
+  seen: Seen<QuotedLine>,
+  amount: Amount,
+  note: Note,
+) -> ProofOnly<Bool> fails nothing {
+  proved require differ_only_in_rivals(db, other_db, user) and tx.now == other_tx.now
+  claim result
+
+  proof maps_go_by_entries()
+  reply = outcome(() => quotes.set_price(user, edit db, edit tx, id, seen, amount, note))
+  other_reply =
+    outcome(() => quotes.set_price(user, edit other_db, edit other_tx, id, seen, amount, note))
+  prove identical(reply, other_reply)
+  prove identical(db.quotes.row((id, user.id)), other_db.quotes.row((id, user.id)))
+  proof_only(identical(reply, other_reply) and differ_only_in_rivals(db, other_db, user))
+}
+
+pub fn rival_changes_no_withdrawal(
+  edit db: State,
+  edit other_db: State,
+  user: User,
+  id: Text,
+  seen: Seen<List<QuotedLine>>,
+) -> ProofOnly<Bool> fails nothing {
+  proved require differ_only_in_rivals(db, other_db, user)
+  claim result
+
+  reply = outcome(() => quotes.withdraw(user, edit db, id, seen))
+  other_reply = outcome(() => quotes.withdraw(user, edit other_db, id, seen))
+  proof_only(identical(reply, other_reply) and differ_only_in_rivals(db, other_db, user))
+}
+
+pub fn rival_changes_no_sending(
+  edit db: State,
+  edit other_db: State,
+  edit tx: Tx,
+  edit other_tx: Tx,
+  user: User,
+  id: Text,
+  tradesperson_id: Text,
+  text: MessageText,
+) -> ProofOnly<Bool> fails nothing {
+  proved require differ_only_in_rivals(db, other_db, user) and tx.now == other_tx.now
+  proved require db.jobs.row(id)?.owner_id != user.id
+  claim result
+
+  reply = outcome(() => messages.send(user, edit db, edit tx, id, tradesperson_id, text))
+  other_reply =
+    outcome(() => messages.send(user, edit other_db, edit other_tx, id, tradesperson_id, text))
+  proof_only(identical(reply, other_reply) and differ_only_in_rivals(db, other_db, user))
+}
+
+pub fn rival_changes_no_marking(
+  edit db: State,
+  edit other_db: State,
+  user: User,
+  id: Text,
+  tradesperson_id: Text,
+  shown: Int,
+) -> ProofOnly<Bool> fails nothing {
+  proved require differ_only_in_rivals(db, other_db, user)
+  proved require db.jobs.row(id)?.owner_id != user.id
+  claim result
+
+  reply = outcome(() => messages.mark_read(user, edit db, id, tradesperson_id, shown))
+  other_reply = outcome(() => messages.mark_read(user, edit other_db, id, tradesperson_id, shown))
+  proof_only(identical(reply, other_reply) and differ_only_in_rivals(db, other_db, user))
+}
+
+// ## Agreements
 
 // What's in an agreement makes no difference to anyone else who asks for one.
 pub fn agreement_changes_no_reply(
