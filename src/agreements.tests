@@ -9,7 +9,7 @@ import ./main { play }
 import ./profiles { business_of, homeowner, tradesperson }
 import ./quotes { price_line, price_lines, seen_line, withdraw_quote }
 
-fn seen_offer(owner: TestClient, id: Str, name: Str) -> Seen<Offer> {
+pub fn seen_offer(owner: TestClient, id: Str, name: Str) -> Seen<Offer> {
   received = owner.send(Server.offers.received(id))
   Seen.of(
     received.first_where(it => it.offer.business.name.starts_with(name))?.offer

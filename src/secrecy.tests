@@ -1,14 +1,15 @@
 // Each test plays a scene twice, changing only a secret, and fails if any route then sends an
 // outsider something different.
-import server/scenarios { anonymous }
+import server/scenarios { TestClient, anonymous }
 import server/two_worlds
 import ./account { signed_in }
-import ./agreements { accept_quote }
+import ./agreements { accept_quote, seen_offer }
 import ./jobs { posted }
+import ./lines { line_at, remove_line, reword_line }
 import ./main { play }
-import ./messages { first_conversation }
+import ./messages { first_conversation, say }
 import ./profiles { homeowner, tradesperson }
-import ./quotes { price_line, seen_line, withdraw_quote }
+import ./quotes { price_line, price_lines, seen_line, withdraw_quote }
 
 test "only the homeowner can tell that a tradesperson has quoted" with scenarios {
   set_time_limit(5m)
@@ -58,5 +59,62 @@ test "only the homeowner can tell that a tradesperson has written" with scenario
       outsiders: [cy, signed_in("admin")],
       () => bo.post_call(Server.messages.send(id, bo_id, "I could do it for 600.")),
     )
+  })
+}
+
+// ## Jobs that change
+
+// Leaves a line that's reworded, one that's as it was and a new one, and removes another.
+fn edit_every_way(owner: TestClient, id: Str) {
+  reword_line(owner, id, 2, "Move the drain 3 feet")
+  _ = owner.send(Server.lines.add(id, "Paint"))
+  remove_line(owner, id, 3)
+  owner.send(Server.lines.move(id, line_at(owner, id, 2).id, line_at(owner, id, 1).id))
+}
+
+test "edits that reopen a rival's quote don't give it away" with scenarios {
+  set_time_limit(5m)
+  two_worlds.run(play, worlds => {
+    (ann, bo, cy, ed) =
+      (homeowner("Ann"), tradesperson("Bo"), tradesperson("Cy"), tradesperson("Ed"))
+    id = posted(ann)
+    price_lines(cy, id, [350, 700, 950])
+    late = [2, 3].map(number => Server.quotes.set_price(id, seen_line(cy, id, number), 5, ""))
+    _ = worlds.secretly(owner: bo, outsiders: [cy, ed], () => {
+      price_lines(bo, id, [400, 650])
+      bo.post_call(Server.quotes.set_price(id, seen_line(bo, id, 3), 900, "With grout"))
+    })
+
+    edit_every_way(ann, id)
+    expect cy.send(late[0]) fails e and e.message.contains("has just reworded this line")
+    expect cy.send(late[1]) fails e and e.message.contains("has been removed")
+    price_line(cy, id, 3, 200)
+    price_lines(ed, id, [650, 400, 900])
+    withdraw_quote(ed, id)
+  })
+}
+
+test "a loser can't tell who won a job that was edited, or for how much" with scenarios {
+  set_time_limit(5m)
+  two_worlds.run(play, worlds => {
+    (ann, bo, cy, ed) =
+      (homeowner("Ann"), tradesperson("Bo"), tradesperson("Cy"), tradesperson("Ed"))
+    id = posted(ann)
+    price_lines(bo, id, [1, 2, 3])
+    price_lines(cy, id, [350, 700, 950])
+    price_lines(ed, id, [4000, 5000, 6000])
+    edit_every_way(ann, id)
+    price_lines(bo, id, [4, 5, 6])
+    price_lines(ed, id, [7000, 8000, 9000])
+    _ = worlds.secretly_either(
+      owner: ann,
+      outsiders: [cy],
+      () => ann.post_call(Server.agreements.accept(id, seen_offer(ann, id, "Bo"), "12 Elm Street")),
+      () => ann.post_call(Server.agreements.accept(id, seen_offer(ann, id, "Ed"), "555-0199")),
+    )
+
+    expect withdraw_quote(cy, id) fails e and e.message.contains("has been accepted")
+    expect price_line(cy, id, 1, 5) fails e and e.message.contains("has been accepted")
+    expect say(cy, id, "Who got it?") fails e and e.message.contains("conversation has ended")
   })
 }
