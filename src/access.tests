@@ -11,12 +11,17 @@ import ./messages { read_all, say }
 import ./people { invited }
 import ./profiles { business_of, homeowner, tradesperson }
 import ./quotes { price_line, withdraw_quote }
+import ./roles { Role }
 
 // This fails if a user can see or change what's another's, or use what's only for staff. It finds
-// each export by itself. What the app is meant to share is listed here.
+// each export by itself. What the app is meant to share is listed below.
 test "each route keeps users apart" with scenarios {
   set_time_limit(5m)
-  access_test.run(play, set_up_users, [
+  access_test.run(play, set_up_users, shared_routes())
+}
+
+fn shared_routes() -> List<access_test.Exception> {
+  [
     :shared("/_calls/account/join"),
     :shared("/_calls/reset/*"),
 
@@ -26,10 +31,19 @@ test "each route keeps users apart" with scenarios {
 
     // They may also ask about any posted job, but only in their own conversation.
     :shared_input("/_calls/messages/*", "id"),
-  ])
+  ]
 }
 
-// The test above lets a `:shared` route send anything. This one plays a scene twice, changing only
+// The access test lets its `staff` see anything. So here each user has a rank but isn't listed as
+// staff, and has to be kept apart like anyone else.
+test "rank shows nobody another's job, price, message or agreement" with scenarios {
+  set_time_limit(5m)
+
+  // The test above covers /people. These users could disable each other with it.
+  access_test.run(play, set_up_ranked_users, shared_routes() + [:untested("/_calls/people/*")])
+}
+
+// The tests above let a `:shared` route send anything. This one plays a scene twice, changing only
 // a secret, and fails if any route then sends an outsider something different.
 test "only staff can tell what a member's email address is" with scenarios {
   set_time_limit(5m)
@@ -63,11 +77,27 @@ fn set_up_users(name: Str) -> Customer {
   set_up_jobs(name, user, trade)
   Customer {
     people: [user, trade],
-    staff: [copy admin, copy clerk],  // They may see every user's data.
+    staff: [copy admin, copy clerk],
     staff_only: ["/_calls/people/*"],
     refused: [(signed_out, "/_calls/account/my_name"), (clerk, only_for_admins)],
     leavers: [(leaver, admin.new_call(Server.people.set_disabled(leaver_id, true)))],
   }
+}
+
+fn set_up_ranked_users(name: Str) -> Customer {
+  var people = List<TestClient>()
+  for role in [Role.admin, :staff] {
+    trade_name: Text = "trade-{role.name}-{name}"
+    ((owner, _), (trade, _)) = (invited("{role.name}-{name}", role), invited(trade_name, role))
+    business = business_of(trade_name)
+    owner.send(Server.profiles.choose(:homeowner))
+    trade.send(Server.profiles.choose(:tradesperson(business)))
+    _ = trade.send(Server.profiles.edit_business(Edit.of(business, business)))
+    set_up_jobs("{role.name}-{name}", owner, trade)
+    people += [owner, trade]
+  }
+
+  Customer { people }
 }
 
 fn set_up_jobs(name: Str, owner: TestClient, trade: TestClient) {

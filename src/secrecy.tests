@@ -2,13 +2,15 @@
 // outsider something different.
 import server/scenarios { TestClient, anonymous }
 import server/two_worlds
+import ../share/job { Heading }
 import ./account { signed_in }
 import ./agreements { accept_quote, seen_offer }
 import ./jobs { posted }
 import ./lines { line_at, remove_line, reword_line }
 import ./main { play }
 import ./messages { first_conversation, say }
-import ./profiles { homeowner, tradesperson }
+import ./people { invited }
+import ./profiles { business_of, homeowner, tradesperson }
 import ./quotes { price_line, price_lines, seen_line, withdraw_quote }
 
 test "only the homeowner can tell that a tradesperson has quoted" with scenarios {
@@ -116,5 +118,29 @@ test "a loser can't tell who won a job that was edited, or for how much" with sc
     expect withdraw_quote(cy, id) fails e and e.message.contains("has been accepted")
     expect price_line(cy, id, 1, 5) fails e and e.message.contains("has been accepted")
     expect say(cy, id, "Who got it?") fails e and e.message.contains("conversation has ended")
+  })
+}
+
+// ## Staff
+
+// access.tests can't see a leak in the routes that all tradespeople share, or in those for staff.
+test "whichever side they're on, staff can't tell what others have drafted, priced or written"
+    with scenarios {
+  set_time_limit(5m)
+  two_worlds.run(play, worlds => {
+    (ann, bo) = (homeowner("Ann"), tradesperson("Bo"))
+    ((clerk, _), (cy, _), (di, _)) =
+      (invited("clerk", :staff), invited("cy", :admin), invited("di", :admin))
+    cy.send(Server.profiles.choose(:tradesperson(business_of("Cy"))))
+    di.send(Server.profiles.choose(:homeowner))
+    id = posted(ann, wordings: ["Move the drain"])
+    price_line(cy, id, 1, 700)
+    _ = worlds.secretly(owner: ann, outsiders: [clerk, cy, di], () => {
+      price_line(bo, id, 1, 650)
+      say(bo, id, "I could do it for 600.")
+      ann.post_call(Server.jobs.start(Heading { title: "Roof", area: "Maplewood" }))
+    })
+
+    withdraw_quote(cy, id)
   })
 }
