@@ -10,13 +10,13 @@ fn sides_are_chosen_once(before: State, after: State, user_id: Str) -> Bool {
 
 // ## Jobs
 
-// The one exception is that staff close the jobs of a homeowner whom they disable.
+// The one exception is that staff close the open jobs of a homeowner whom they disable.
 fn only_own_jobs(before: State, after: State, user_id: Str, is_staff: Bool) -> Bool {
   is_homeowner = before.profiles.get(user_id) is some(:homeowner)
   only_own_edits = after.jobs.all_changes(before.jobs, (_, old_job, new_job) => {
     was = old_job else return true
     is_closing = new_job is some(job) and job == Job { ..was, stage: :closed, since: job.since }
-    was.owner_id == user_id or (is_staff and is_closing)
+    was.owner_id == user_id or (is_staff and was.stage is :open and is_closing)
   })
 
   only_own_edits
@@ -135,8 +135,14 @@ fn accepted_jobs_have_agreements(before: State, after: State) -> Bool {
 // ## Conversations
 
 fn only_parties_write(before: State, after: State, user_id: Str) -> Bool {
+  is_tradesperson = before.profiles.get(user_id) is some(:tradesperson(_))
   after.threads.all_changes(before.threads, (key, _, new_thread) => {
-    is_party = key.1 == user_id or before.jobs.get(key.0)?.owner_id == user_id
+    is_party = if key.1 == user_id {
+      is_tradesperson
+    } else {
+      before.jobs.get(key.0)?.owner_id == user_id
+    }
+
     is_party and new_thread?.owner == key.1
   })
 }

@@ -85,6 +85,14 @@ test "staff can close someone's job, and do nothing else to it" {
   emptied = Job { ..bathroom(each(Stage.open, Stage.closed)), lines: [] }
   expect broken_rule("ed", role: :admin, db => db.jobs.put("job", emptied)) == rule
   expect broken_rule("ed", role: :admin, db => force_agreement(edit db)) == rule
+
+  // Tradespeople can read a closed job, so this would give a draft away.
+  expect broken_rule(
+    "ed",
+    :admin,
+    sample_state(:draft),
+    db => db.jobs.put("job", bathroom(:closed)),
+  ) == rule
 }
 
 test "a posted job keeps its heading" {
@@ -248,6 +256,7 @@ test "only its two parties can write in a conversation" {
   expect broken_rule(each("ann", "bo"), db => db.threads.put(("job", "bo"), bos)) is none
   expect broken_rule(each("cy", "di"), db => db.threads.put(("job", "bo"), bos)) == rule
   expect broken_rule("bo", db => db.threads.put(("job", "bo"), cys)) == rule
+  expect broken_rule("di", db => db.threads.put(("job", "di"), Private("di", Thread {}))) == rule
 }
 
 const keeps_messages = "a message is never rewritten, removed or forged"
