@@ -13,6 +13,8 @@ fn OwnJob.new(id: Str, job: Job) -> OwnJob {
 }
 
 export query one(user: User, db: State, id: Text) -> OwnJob {
+  claim succeeds == (db.jobs.row(id)?.owner_id == user.id)
+
   OwnJob(id, access.own_job(db, user, id))
 }
 

@@ -29,6 +29,7 @@ pub fn own_prices(db: State, user: User, id: Str) -> Map<Text, Price> {
 
 export query sheet(user: User, db: State, id: Text) -> Sheet {
   claim if succeeds { db.is_sheet(result.lines, id, user.id) }
+  claim if db.jobs.row(id)?.stage == :draft { fails }
 
   job = access.posted_job(db, user, id)
   prices = own_prices(db, user, id)
@@ -75,6 +76,8 @@ export mutation set_price(
   claim if succeeds { db.quotes.differs_only_at(old db.quotes, (id, user.id)) }
   claim identical(db, State { ..old db, quotes: db.quotes })
 
+  claim if may_price(user, old db, id, shown) { succeeds }
+
   job = access.job_to_quote(db, user, id)
   line = job.lines[lines.position_of(job, seen.value.id)]
   var prices = own_prices(db, user, id)
@@ -93,6 +96,17 @@ export mutation set_price(
   }
 
   db.quotes.put((id, user.id), Private(user.id, Quote { prices, updated_at: tx.now }))
+}
+
+// Whether a tradesperson has an up-to-date line of an open job. `State.invariants` sees to the ids.
+spec fn may_price(user: User, db: State, id: Str, shown: QuotedLine) -> Bool {
+  line = Line { id: shown.id, wording: shown.wording }
+  db.profiles.row(user.id) is some(:tradesperson(_))
+    and db.jobs.row(id) is some(job)
+    and job.stage is :open
+    and job.lines.has(line)
+    and job.lines.all_distinct(it => it.id)
+    and shown.answer == db.saved_answer(id, user.id, line)
 }
 
 // Takes back all of the user's prices for a job. They can start again while it's open.

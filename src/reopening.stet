@@ -1,6 +1,7 @@
 // Proves what the app is for, from a homeowner's real edit to a tradesperson's real sheet. Nothing
 // calls this code. A refused edit is left out, since the store saves none of it.
 import calls { Edit, Seen }
+import unicode
 import server/backend { Tx, User }
 import ../share/pricing { Answer, Line, QuotedLine, Wording }
 import ./lines
@@ -76,4 +77,23 @@ pub fn a_rewording_reopens_its_line(
   after = quotes.sheet(tradesperson, db, id) catch _ { return proof_only(false) }
   answer: Answer = if wording == line.wording { :current(price) } else { :outdated(price) }
   proof_only(after.lines.get(at) == QuotedLine { id: line.id, wording, answer })
+}
+
+// `reword` can't claim this itself, since what's in an Edit is private.
+pub fn a_rewording_is_what_was_typed(
+  edit db: State,
+  edit tx: Tx,
+  owner: User,
+  id: Text,
+  line: Line,
+  typed: Wording,
+) -> ProofOnly<Bool> fails nothing {
+  claim result
+
+  change = Edit.of(line.wording, typed)
+  saved = lines.reword(owner, edit db, edit tx, id, line.id, change) catch _ {
+    return proof_only(true)
+  }
+
+  proof_only(saved == unicode.trim(typed))
 }
