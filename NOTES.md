@@ -18,12 +18,14 @@ The brief doesn't settle these. Each says what the app does today.
 - Tradespeople never see one another's prices. Nor can they tell who else has quoted, or how many have.
 - Only the homeowner and the tradesperson they hired see an agreement.
 - A conversation is between a job's homeowner and one tradesperson. Nobody else can read it or write in it.
+- A message is never changed or removed, and neither party can write as the other.
 - Staff and admins look after accounts. Their rank shows them no job, price, message or agreement.
 
 ### Prices and wording
 - A price counts only for the exact wording that it was given against.
 - Nobody prices wording that they haven't been shown.
 - Rewording or adding a line reopens that line alone. Every other price is kept.
+- Saving one price changes no other, and no two lines share one.
 - A tradesperson whose price is outdated sees the wording that they priced beside the new one.
 - Once a job is posted, only its lines can be edited, so nothing else can change what a price was for.
 

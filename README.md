@@ -11,26 +11,42 @@ It needs no settings or data. Create an account with the code that `stet run` pr
 NOTES.md has the rules, and the questions that the brief left open. Start reading at share/pricing.stet, which says when a price counts. src/rules.stet has what every change has to pass, src/access.stet says who may see what, and the screens are in site/src/.
 
 ## What's proved
-These are proved for every mutation, and the store also checks them at each save:
-- A new price is always for its line's wording at that moment.
-- A quote with an outdated or unpriced line can't be accepted. An agreement has the hired tradesperson's price for the exact wording of every line, and its total is their sum.
+### For every mutation
+These cover mutations that are added later too, and the store also checks them at each save (src/rules.stet).
+- A new price is always for its line's wording at that moment. A price can be replaced, but only goes when its whole quote is withdrawn.
+- No two lines of a job have the same id. That a new line's id is unused is checked on every call.
+- A quote with an outdated or unpriced line can't be accepted, and accepting can't edit the job. An agreement has the job's heading and the hired tradesperson's price for the exact wording of every line, and its total is their sum.
 - An agreement never changes, and nor does its job or any quote for that job. A job has at most one.
-- Only its tradesperson changes a quote. Only its homeowner changes or accepts a job, though staff can close one.
-- A posted job keeps its title, area and kind of work. Nobody changes sides, or writes in other people's conversations.
+- Only its tradesperson changes a quote, and only while the job is open. Only its homeowner changes or accepts a job, though staff can close an open one.
+- A posted job keeps its title, area and kind of work. Nobody changes sides.
+- Only its two parties write in a conversation, each as themselves. No message is rewritten or removed, and only its reader marks it as read.
 
-These are proved of the functions that answer:
-- A price is shown as counting just when its wording is its line's. Given the same prices, an edit changes the answer only for the lines that it rewords.
-- A job's pricing sheet and the job board are the same for a tradesperson whatever their rivals have quoted, or whether they have.
-- Outside the store's own checks, a saved quote, conversation or agreement can only be opened for its tradesperson or the job's homeowner.
+### Of today's queries and mutations
+A new route needs claims of its own.
 
-The proofs take Stet's sign-in and store on trust.
+| What's proved | Where the proof stops |
+|-|-|
+| Adding, rewording, removing or moving a line changes no price, and leaves every other line on every sheet with the same wording and answer. A reworded line's price is shown as outdated, with the old and new wording (src/lines.stet, src/reopening.stet). | That a new line starts unpriced, and where a moved one lands, are only tested. |
+| A price is saved only if its line still has the wording that was shown. It's saved as it was sent, and changes no other price. A tradesperson's price for an up-to-date line of an open job isn't refused (src/quotes.stet). | "Shown" is what the page sends back. That it drew the same, and read the typed amount rightly, is only tested. |
+| A tradesperson's sheet has every line with their saved price, which counts just when its wording is the line's. So does each quote in the homeowner's list, which leaves none out (src/offers.stet). | The order of the quotes is only tested. |
+| A quote's running total is the sum of the prices that count. It's complete just when it has lines and every one counts. Only complete totals are candidates for the lowest (share/pricing.stet). | That the page, the board and the first screen add up the right lines, and pick the lowest, is only tested. |
+| An agreement has the business, wording, prices and running total that the homeowner was shown. An up-to-date quote for their open job is accepted just when it's complete, unless its tradesperson is disabled (src/agreements.stet). | "Shown" is again what the page sends back. Refusing a disabled tradesperson is only tested. |
+| Rivals' quotes, conversations and agreements make no difference to a tradesperson's sheet, board, own list or conversations. Nor do they to the reply, or to what's saved, when that tradesperson prices, withdraws, writes or marks as read (src/secrecy.stet). | The other routes are only tested. They can see that a job went to someone. |
+| Outside the store's own checks, a saved quote, conversation or agreement can only be opened for its tradesperson or the job's homeowner, whatever their rank (src/access.stet). Only its homeowner opens a job's own screen, and a draft has no sheet. | That the lists show no draft, and no other homeowner's job, is only tested. |
+
+The proofs take Stet's sign-in and store on trust, including that a refused call saves nothing. They say nothing of a call that panics, or that the server turns away before it runs or can't save.
+
+## What's checked at run time
+- Only staff can set someone else's name.
 
 ## What's only tested
-- That the allowed things work, such as accepting a complete quote, and that the amount saved is the one that was typed. A plain model checks generated histories of edits and prices.
-- That nobody prices wording, or accepts a quote, that has changed since they were shown it.
-- That the other routes give away nothing about a rival. Scenes are played with and without a secret, and every reply is compared. How long a reply takes isn't.
+Besides the table's last column:
+- That the other allowed things work, such as posting a job, editing its lines and sending a message. A plain model checks generated histories of edits and prices.
+- That no route gives away anything about a rival, even as lines are reworded, added, removed and moved. Scenes are played with and without a secret, and every reply is compared. Emails, and how long a reply takes, aren't.
+- That rank shows staff and admins no job, price, message or agreement on any route, whichever side they're on, and that a visitor sees none.
+- The limits on lines and messages, and when a conversation ends.
 - Races, lost replies, crashes, emails and disabled accounts.
-- All of the page, including the running totals and which quote it calls the lowest.
+- All of the page.
 
 ## The page's parts
 It uses Stet's look, data_table, diff_view, sortable, tabs, dialog, toasts and icons. These were left:

@@ -17,6 +17,7 @@ import ./state { MessageText, Pairing, Quote, State, Thread }
 // A refusal could give a secret away too.
 type Outcome<T, E> = replied(T) | refused(E)
 
+// It's inline so that a proof can see what `call` saves.
 inline fn outcome<T, E>(call: fn() -> T fails E) -> Outcome<T, E> {
   :replied(call() catch refusal { return :refused(refusal) })
 }
@@ -93,6 +94,8 @@ pub fn rival_changes_no_own_list(edit db: State, user: User, secret: Secret) -> 
   secret.save(edit db)
   after = outcome(() => overview.mine(user, db))
   keys_after = overview.own_pairings(db, user)
+
+  // A proof can't compare two walks of an index, but it can compare their sorted keys.
   proof same_members_sorted(keys_before, keys_after, (a, b) => a < b)
   prove identical(keys_before, keys_after)
   prove if before is :replied(:tradesperson(a)) and after is :replied(:tradesperson(b)) {
