@@ -6,6 +6,7 @@ import ../share/profile { Business }
 import ./jobs { posted, seen_job }
 import ./lines { line_at, remove_line, reword_line, wordings_of }
 import ./main { play }
+import ./messages { say }
 import ./profiles { business_of, homeowner, tradesperson }
 import ./quotes { price_line, price_lines, seen_line, withdraw_quote }
 
@@ -222,5 +223,24 @@ test "a price that rises while the homeowner is accepting stops them" with scena
     expect ann.send(Server.agreements.one(id)) fails e and e.kind is :not_found
     tab.click("Accept quote")
     expect ann.send(Server.agreements.one(id)).total == 5550
+  })
+}
+
+test "a price that rises just behind a message stops them too" with scenarios, test_tabs {
+  play(() => {
+    (ann, bo, id) = quoted_job()
+    tab = ann.open_tab("/jobs/{id}")
+    tab.click("Messages")
+    tab.click("Accept Bo & Co")
+    tab.type("Your address and phone", "12 Elm Street")
+    tab.set_network(:late_request(3s))
+    say(bo, id, "Thanks!")
+    wait(1s)
+    price_line(bo, id, 1, 4000)
+    wait(15s)
+    tab.set_network(:ok)
+
+    tab.click("Accept quote")
+    expect ann.send(Server.agreements.one(id)) fails e and e.kind is :not_found
   })
 }
