@@ -244,3 +244,50 @@ test "a price that rises just behind a message stops them too" with scenarios, t
     expect ann.send(Server.agreements.one(id)) fails e and e.kind is :not_found
   })
 }
+
+type QuoteChange = nothing | price | note | business | wording | fewer_lines
+
+// Each of these leaves the quote complete.
+fn QuoteChange.make(self, ann: TestClient, bo: TestClient, id: Str) {
+  match self {
+    :nothing => {}
+    :price => price_line(bo, id, 1, 4000)
+    :note => price_line(bo, id, 1, 400, "Parts are extra")
+    :business => {
+      changed = Business { ..business_of("Bo"), about: "Parts are extra" }
+      _ = bo.send(Server.profiles.edit_business(Edit.of(business_of("Bo"), changed)))
+    }
+    :wording => {
+      reword_line(ann, id, 1, "Remove one tile")
+      price_line(bo, id, 1, 400)
+    }
+    :fewer_lines => remove_line(ann, id, 1)
+  }
+}
+
+test "however often Accept is pressed, it only takes the quote that the dialog opened with"
+    with scenarios, test_tabs {
+  set_time_limit(5m)
+  play(() => {
+    (ann, bo, id) = quoted_job()
+    tab = ann.open_tab("/jobs/{id}")
+    tab.click("Messages")
+    tab.click("Accept Bo & Co")
+    tab.type("Your address and phone", "12 Elm Street")
+
+    // The page marks a message as read, so the change arrives during a save of its own.
+    if each(false, true) {
+      tab.set_network(:late_request(3s))
+      say(bo, id, "Thanks!")
+      wait(1s)
+    }
+
+    change = QuoteChange.all[each(0..QuoteChange.all.size)]
+    change.make(ann, bo, id)
+    wait(15s)
+    tab.set_network(:ok)
+    tab.click("Accept quote")
+    if change is not :nothing { tab.click("Accept quote") }
+    expect (ann.send(Server.jobs.one(id)).stage is :accepted) == (change is :nothing)
+  })
+}
