@@ -216,11 +216,13 @@ test "a price that rises while the homeowner is accepting stops them" with scena
     tab.click("Accept Bo & Co")
     tab.type("Your address and phone", "12 Elm Street")
     price_line(bo, id, 1, 4000)
-    expect becomes_true(15s, () => tab.texts(css(".price-list .total")) == ["$5,550"])
+    expect becomes_true(15s, () => tab.has_text(css("dialog"), "has changed since"))
+    expect tab.texts(css(".price-list .total")) == ["$1,950"]
 
     tab.click("Accept quote")
-    expect tab.has_text(css("dialog"), "has changed since")
     expect ann.send(Server.agreements.one(id)) fails e and e.kind is :not_found
+    tab.click("Show the new quote")
+    expect tab.texts(css(".price-list .total")) == ["$5,550"]
     tab.click("Accept quote")
     expect ann.send(Server.agreements.one(id)).total == 5550
   })

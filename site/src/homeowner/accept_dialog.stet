@@ -1,5 +1,5 @@
 // A last look at a quote, before it's accepted.
-import calls
+import calls { Seen }
 import router
 import widgets/dialog
 import /share/pricing { Tally }
@@ -8,28 +8,39 @@ import /src/offers { Offer }
 import ../price_list { PriceList }
 
 pub view AcceptDialog(job_id: Text, offer: Offer, on.close) {
-  // The dialog shows the whole quote, so only a change since it opened can have been missed.
-  live decision = calls.deciding_on(offer)
-  live tally = Tally(offer.lines)
+  // This is both drawn and sent, and only the homeowner replaces it. `calls.deciding_on` wouldn't
+  // do, since it overlooks a change that arrives while the page is marking a message as read.
+  var shown = offer
+  live is_complete = Tally(offer.lines).is_complete()
 
   <dialog.AlertDialog aria-label="Accept this quote" style.width="36rem" on.close={on.close()}>
     <form
       on.submit={
-        await Server.agreements.accept(job_id, @decision.seen, form)
+        // allow(unchecked-edit): no refresh changes `shown`.
+        await Server.agreements.accept(job_id, Seen.of(@shown), form)
         router.push("/agreements/{job_id}")
       }
     >
       <hgroup>
-        <h2>"Hire {offer.business.name}?"</h2>
+        <h2>"Hire {@shown.business.name}?"</h2>
         <p>"Accepting freezes this wording and this total, and can't be undone."</p>
       </hgroup>
       <PriceList
-        prices={offer.lines.filter_map(line => line.answer.counted())}
-        total={@tally.total}
+        prices={@shown.lines.filter_map(line => line.answer.counted())}
+        total={Tally(@shown.lines).total}
       />
-      if not @tally.is_complete() {
+      if not @is_complete {
         <p class="alert warning">
           "The job has just changed, and this quote is no longer complete."
+        </p>
+      } else if offer != @shown {
+        <p class="alert warning" role="alert">
+          <span>
+            "This quote has changed since you opened it. "
+            <button type="button" class="link" on.click={@shown = offer}>
+              "Show the new quote"
+            </button>
+          </span>
         </p>
       }
       <div>
@@ -37,11 +48,11 @@ pub view AcceptDialog(job_id: Text, offer: Offer, on.close) {
           "Your address and phone"
           <textarea name="contact" required></textarea>
         </label>
-        <small class="muted">"Only {offer.business.name} will see these."</small>
+        <small class="muted">"Only {@shown.business.name} will see these."</small>
       </div>
       <footer>
         <button type="button" on.click={on.close()}>"Not yet"</button>
-        <button class="primary" disabled={not @tally.is_complete()}>"Accept quote"</button>
+        <button class="primary" disabled={not @is_complete}>"Accept quote"</button>
       </footer>
     </form>
   </dialog.AlertDialog>

@@ -60,7 +60,12 @@ view OfferCard(job: OwnJob, received: Received, lowest: Usd?) {
       }
     </footer>
     if @is_accepting {
-      <AcceptDialog job_id={job.id} offer={received.offer} on.close={@is_accepting = false}/>
+      <AcceptDialog
+        key={received.offer.tradesperson_id}
+        job_id={job.id}
+        offer={received.offer}
+        on.close={@is_accepting = false}
+      />
     }
   </li>
 }
