@@ -293,3 +293,15 @@ test "however often Accept is pressed, it only takes the quote that the dialog o
     expect (ann.send(Server.jobs.one(id)).stage is :accepted) == (change is :nothing)
   })
 }
+
+test "the dialog shows what a tradesperson says about their business" with scenarios, test_tabs {
+  play(() => {
+    (ann, bo, id) = quoted_job()
+    tab = ann.open_tab("/jobs/{id}")
+    tab.click("Accept Bo & Co")
+    QuoteChange.business.make(ann, bo, id)
+    wait(15s)
+    tab.click("Show the new quote")
+    expect tab.has_text(css("dialog"), "Parts are extra")
+  })
+}
