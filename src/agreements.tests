@@ -2,6 +2,8 @@ import calls { Edit }
 import tasks
 import test_tabs { css }
 import server/scenarios { TestClient, becomes_true, kill, start, wait }
+import ../share/money { dollars }
+import ../share/pricing { Price }
 import ../share/profile { Business }
 import ./jobs { posted, seen_job }
 import ./lines { line_at, remove_line, reword_line, wordings_of }
@@ -303,5 +305,30 @@ test "the dialog shows what a tradesperson says about their business" with scena
     wait(15s)
     tab.click("Show the new quote")
     expect tab.has_text(css("dialog"), "Parts are extra")
+  })
+}
+
+test "the dialog shows all that the tradesperson puts in the agreement" with scenarios, test_tabs {
+  play(() => {
+    (ann, bo, id) = quoted_job()
+    price_line(bo, id, 2, 650, "With a new trap")
+    QuoteChange.business.make(ann, bo, id)
+    tab = ann.open_tab("/jobs/{id}")
+    tab.click("Accept Bo & Co")
+    drawn = tab.texts(css("dialog")).join("")
+    tab.type("Your address and phone", "12 Elm Street")
+    tab.click("Accept quote")
+
+    // A new field won't compile until it's listed here.
+    Agreement { business, prices, total, heading: _, homeowner: _, contact: _, accepted_at: _ } =
+      ann.send(Server.agreements.one(id))
+    Business { name, trade, phone, about } = business
+    var frozen: List<Text> = [name, trade.label, phone, about, dollars(total)]
+    for price in prices {
+      Price { wording, amount, note } = price
+      frozen += [wording, dollars(amount), note]
+    }
+
+    expect frozen.filter(text => not drawn.contains(text)) == []
   })
 }
