@@ -31,7 +31,7 @@ The brief doesn't settle these. Each says what the app does today.
 
 ### Accepting
 - A quote with an outdated or unpriced line can't be accepted.
-- Nobody accepts wording or prices other than those that they were shown.
+- Nobody accepts wording, prices or business details other than those that they were shown.
 - A job has at most one accepted quote.
 - An agreement has exactly the job's wording and that tradesperson's prices, and its total is their sum.
 - Acceptance freezes both the wording and the total. Nobody can change or remove either afterward.

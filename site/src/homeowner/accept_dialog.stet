@@ -3,6 +3,7 @@ import calls { Seen }
 import router
 import widgets/dialog
 import /share/pricing { Tally }
+import /share/profile { Business }
 import /src/agreements
 import /src/offers { Offer }
 import ../price_list { PriceList }
@@ -25,6 +26,7 @@ pub view AcceptDialog(job_id: Text, offer: Offer, on.close) {
         <h2>"Hire {@shown.business.name}?"</h2>
         <p>"Accepting freezes this wording and this total, and can't be undone."</p>
       </hgroup>
+      <p>{describe(@shown.business)}</p>
       <PriceList
         prices={@shown.lines.filter_map(line => line.answer.counted())}
         total={Tally(@shown.lines).total}
@@ -56,4 +58,10 @@ pub view AcceptDialog(job_id: Text, offer: Offer, on.close) {
       </footer>
     </form>
   </dialog.AlertDialog>
+}
+
+// These details go in the agreement too.
+fn describe(business: Business) -> Text {
+  details: List<Text> = [business.trade.label, business.phone, business.about]
+  details.filter(detail => not detail.is_blank()).join(" · ")
 }
