@@ -192,6 +192,18 @@ test "a price that was being typed isn't saved against wording that has just arr
   })
 }
 
+test "a reload doesn't put a typed price back under other wording" with scenarios, test_tabs {
+  play(() => {
+    (ann, bo) = (homeowner("Ann"), tradesperson("Bo"))
+    id = posted(ann, wordings: ["Paint a door"])
+    tab = bo.open_tab("/board/{id}")
+    tab.type("Price 1", "80")
+    reword_line(ann, id, 1, "Paint the house")
+    tab.reload()
+    expect tab.value("Price 1") == ""
+  })
+}
+
 test "a price whose reply is lost is saved with no complaint" with scenarios, test_tabs {
   play(() => {
     tab = tradesperson("Bo").open_tab("/board/{posted(homeowner("Ann"))}")
