@@ -204,6 +204,50 @@ test "a reload doesn't put a typed price back under other wording" with scenario
   })
 }
 
+type Interruption = pause | reload | back | outage | own_message | other_price
+
+test "whatever interrupts the typing, it stays in its fields just while its wording does"
+    with scenarios, test_tabs {
+  set_time_limit(5m)
+  play(() => {
+    (ann, bo) = (homeowner("Ann"), tradesperson("Bo"))
+    id = posted(ann)
+    tab = bo.open_tab("/board/{id}")
+    tab.type("Price 2", "80")
+    tab.type("Note 2", "An hour's work")
+
+    interruption = Interruption.all[each(0..Interruption.all.size)]
+    if interruption is :back { tab.click("Quotes") }
+    if interruption is :outage { tab.set_network(:offline) }
+    if interruption is :own_message {
+      tab.type("Message to Ann", "Hello")
+      tab.set_network(:late_request(5s))
+      tab.click("Send to Ann")
+    }
+
+    reworded = each(2, 3)
+    reword_line(ann, id, reworded, "Rebuild the house")
+    match interruption {
+      :reload => tab.reload()
+      :back => tab.back()
+      :other_price => {
+        wait(11m)
+        tab.type("Price 1", "5")
+        tab.click("Save price 1")
+      }
+      :pause | :outage | :own_message => tab.set_network(:ok)
+    }
+
+    expect becomes_true(1m, () => tab.is_visible("Rebuild the house"))
+    if reworded == 2 {
+      expect tab.value("Price 2") == "" and tab.value("Note 2") == ""
+      expect tab.has_text(css("#notices"), "An hour's work")
+    } else {
+      expect tab.value("Price 2") == "80" and tab.value("Note 2") == "An hour's work"
+    }
+  })
+}
+
 test "a price whose reply is lost is saved with no complaint" with scenarios, test_tabs {
   play(() => {
     tab = tradesperson("Bo").open_tab("/board/{posted(homeowner("Ann"))}")
