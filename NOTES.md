@@ -40,6 +40,7 @@ The brief doesn't settle these. Each says what the app does today.
 - Prices are in US dollars, from $0 to $1,000,000 for a line. The app adds no tax or fee.
 - A job has up to 40 lines, and a posted one has at least one. Spaces at either end of a line are dropped, and any other difference is a rewording. Reordering lines reopens nothing.
 - A homeowner sees each price as soon as it's saved. An incomplete quote's total covers only the prices that count, and is never called the lowest.
+- If a line is reworded before a typed price is saved, the typing leaves its fields and is quoted in a notice.
 - If a quote changes while its homeowner is accepting it, they have to ask for the new one before they can go on.
 - A draft can be deleted. A posted job can only be closed, and can't be reopened.
 - Tradespeople see a homeowner's name and area. The address and phone are given at acceptance, to the one who's hired.

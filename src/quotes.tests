@@ -182,7 +182,10 @@ test "a price that was being typed isn't saved against wording that has just arr
     tab.type("Price 1", "80")
     reword_line(ann, id, 1, "Paint the house")
     expect becomes_true(15s, () => tab.has_text(css("ol"), "house"))
+    expect tab.has_text(css("#notices"), "You had typed: “80”")
 
+    wait(2s)  // At first, the page takes any keys for the rest of what was being typed.
+    tab.type("Price 1", "80")
     tab.click("Save price 1")
     expect tab.has_text(css("body"), "has changed since") and tab.value("Price 1") == "80"
     expect seen_line(bo, id, 1).value.answer is not :current(_)
@@ -238,7 +241,8 @@ test "whatever interrupts the typing, it stays in its fields just while its word
       :pause | :outage | :own_message => tab.set_network(:ok)
     }
 
-    expect becomes_true(1m, () => tab.is_visible("Rebuild the house"))
+    wait(1m)
+    expect tab.is_visible("Rebuild the house")
     if reworded == 2 {
       expect tab.value("Price 2") == "" and tab.value("Note 2") == ""
       expect tab.has_text(css("#notices"), "An hour's work")

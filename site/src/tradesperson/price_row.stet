@@ -7,7 +7,7 @@ import ../progress { answer_class }
 import ../wording_change { WordingChange }
 
 pub view PriceRow(job_id: Text, line: QuotedLine, number: Int, is_open: Bool, on.save) {
-  // If the line is reworded while a price is being typed, this stops the first press of Save.
+  // If the line changes while it's on the screen, this stops the next press of Save.
   live decision = calls.deciding_on(line)
   var is_changing = false
   live is_asking = is_open and (@is_changing or line.answer is not :current(_))
@@ -27,8 +27,9 @@ pub view PriceRow(job_id: Text, line: QuotedLine, number: Int, is_open: Bool, on
     <div class="body">
       <Wording line={line} is_open={is_open}/>
       if @is_asking {
+        // What's typed is for one wording, so the form starts over with any other.
         // allow(unchecked-edit): the decision has the price that this replaces.
-        <form on.submit={await save(form)}>
+        <form key={line.wording} on.submit={await save(form)}>
           <PriceFields latest={line.answer.latest()} number={number}/>
           if line.answer is :current(_) {
             <button type="button" class="ghost" on.click={@is_changing = false}>"Cancel"</button>
