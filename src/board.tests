@@ -1,5 +1,6 @@
+import json
 import test_tabs { css }
-import server/scenarios
+import server/scenarios { TestClient }
 import ./jobs { drafted, posted, seen_job }
 import ./main { play }
 import ./profiles { homeowner, tradesperson }
@@ -42,5 +43,18 @@ test "older jobs are on the next page, and a search starts from the newest again
     expect tab.texts(titles) == ["Job 2", "Job 1"]
     tab.type("Search", "22")
     expect tab.texts(titles) == ["Job 22"]
+  })
+}
+
+fn status_of_search(trade: TestClient, search: Str) -> Int {
+  body = json.fill(`{"search": ?, "trade": null, "before": null}`, search)
+  trade.post("/_calls/board/open_jobs", body).status()
+}
+
+test "a search of over 100 characters is refused" with scenarios {
+  play(() => {
+    bo = tradesperson("Bo")
+    expect status_of_search(bo, "é ".repeat(50)) == 200
+    expect status_of_search(bo, each("z".repeat(101), "z ".repeat(10_000))) == 400
   })
 }
