@@ -39,6 +39,9 @@ pub data BoardPage { listings: List<Listing>, next: Text? }
 
 const page_size = 20
 
+// Each of its words is looked for in every open job.
+pub type Search = Text where it.char_count() <= 100, "Keep the search to 100 characters."
+
 // Gives the most recently posted jobs first.
 export query open_jobs(
   user: User,
@@ -56,7 +59,7 @@ export query open_jobs(
   BoardPage { listings: page.items.map(((id, job)) => Listing(db, user, id, job)), next: page.next }
 }
 
-fn is_match(job: Job, search: Str, trade: Trade?) -> Bool {
+fn is_match(job: Job, search: Search, trade: Trade?) -> Bool {
   if trade is not none and trade != job.heading.trade { return false }
   search.words().list().all(word => {
     text_search.contains(job.heading.title, word)
