@@ -42,6 +42,7 @@ The brief doesn't settle these. Each says what the app does today.
 - A homeowner sees each price as soon as it's saved. An incomplete quote's total covers only the prices that count, and is never called the lowest.
 - If a line is reworded before a typed price is saved, the typing leaves its fields and is quoted in a notice.
 - If a quote changes while its homeowner is accepting it, they have to ask for the new one before they can go on.
+- A search of the board has up to 100 characters, and finds the jobs that have all of its words.
 - A draft can be deleted. A posted job can only be closed, and can't be reopened.
 - Tradespeople see a homeowner's name and area. The address and phone are given at acceptance, to the one who's hired.
 - A homeowner can only write to someone who has quoted or written. When a job ends, so do its conversations, except with the tradesperson who was hired. One holds up to 200 messages, and is no part of the agreement.

@@ -46,7 +46,7 @@ pub type Search = Text where it.char_count() <= 100, "Keep the search to 100 cha
 export query open_jobs(
   user: User,
   db: State,
-  search: Text,
+  search: Search,
   trade: Trade?,
   before: Text?,
 ) -> BoardPage {
@@ -61,9 +61,9 @@ export query open_jobs(
 
 fn is_match(job: Job, search: Search, trade: Trade?) -> Bool {
   if trade is not none and trade != job.heading.trade { return false }
-  search.words().list().all(word => {
-    text_search.contains(job.heading.title, word)
-      or text_search.contains(job.heading.area, word)
-      or job.lines.any(line => text_search.contains(line.wording, word))
-  })
+  if search.is_empty() { return true }
+
+  work = job.lines.map(line => copy line.wording).join("\n")
+  folded = text_search.fold("{job.heading.title}\n{job.heading.area}\n{work}")
+  text_search.fold(search).words().list().all(word => folded.contains(word))
 }

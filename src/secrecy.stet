@@ -67,7 +67,7 @@ pub fn rival_changes_no_sheet(
 pub fn rival_changes_no_board(
   edit db: State,
   user: User,
-  search: Text,
+  search: board.Search,
   trade: Trade?,
   cursor: Text?,
   secret: Secret,

@@ -1,12 +1,12 @@
 // The open jobs, for a tradesperson to search.
 import icons { Icon }
 import /share/profile { Trade }
-import /src/board
+import /src/board { Search }
 import ../layout { Shell }
 import ./listings { Listings }
 
 view BoardScreen(
-  edit search: Text = "",
+  edit search: Search = "",
   edit trade: Trade? = none,
   edit before: Text? = none,
 ) at "/board" in Shell {
@@ -19,6 +19,7 @@ view BoardScreen(
       type="search"
       aria-label="Search"
       placeholder="Search by work or area"
+      maxlength="100"
       value={edit @search}
       on.input={@before = none}
     />
