@@ -1,5 +1,5 @@
 import test_tabs { css }
-import server/scenarios { TestClient, becomes_true }
+import server/scenarios { TestClient, becomes_true, count_writes_containing }
 import ./agreements { accept_quote, quoted_job }
 import ./jobs { drafted, posted }
 import ./main { play }
@@ -64,6 +64,15 @@ test "a conversation holds 200 messages" with scenarios {
     sending = Server.messages.send(id, first_conversation(bo, id).tradesperson_id, "Hello?")
     for _ in 0..200 { bo.send(sending) }
     expect bo.send(sending) fails e and e.message.contains("limit of 200 messages")
+  })
+}
+
+test "marking nothing as read doesn't save the conversation again" with scenarios {
+  play(() => {
+    (_, bo, id) = quoted_job()
+    say(bo, id, "Which floor?")
+    read_all(bo, id)
+    expect count_writes_containing("Which floor?") == 1
   })
 }
 
