@@ -76,6 +76,22 @@ test "marking nothing as read doesn't save the conversation again" with scenario
   })
 }
 
+test "a mark saves the conversation just when it leaves less unread" (marks: List<(Bool, i8)>)
+    with scenarios {
+  play(() => {
+    (ann, bo, id) = quoted_job()
+    for text in ["Which floor?", "Is there parking?"] { say(bo, id, text) }
+    say(ann, id, "The second.")
+    for (is_ann, shown) in marks {
+      reader = if is_ann { ann } else { bo }
+      (before, writes) = (first_conversation(reader, id), count_writes_containing("Which floor?"))
+      reader.send(Server.messages.mark_read(id, before.tradesperson_id, shown))
+      expect (count_writes_containing("Which floor?") > writes)
+        == (first_conversation(reader, id).unread < before.unread)
+    }
+  })
+}
+
 // ## Through the page
 
 test "a tradesperson asks before pricing, and the homeowner answers" with scenarios, test_tabs {
