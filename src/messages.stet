@@ -80,6 +80,7 @@ export mutation send(
 export mutation mark_read(user: User, edit db: State, id: Text, tradesperson_id: Text, shown: Int) {
   (_, side) = access.seat(db, user, id, tradesperson_id)
   var thread = access.thread(db, user, id, tradesperson_id) else return
+  unread = thread.unread_by(side)
   spec saved = thread.messages
   for i in 0..min(shown, thread.messages.size) {
     invariant thread.messages.size == saved.size
@@ -91,5 +92,7 @@ export mutation mark_read(user: User, edit db: State, id: Text, tradesperson_id:
     if thread.messages[i].author != side { thread.messages[i].is_read = true }
   }
 
+  // The store would write the whole conversation again, even if it's unchanged.
+  if thread.unread_by(side) == unread { return }
   db.threads.put((id, tradesperson_id), Private(tradesperson_id, thread))
 }
