@@ -5,7 +5,7 @@ import ./lines { reword_line }
 import ./main { play }
 import ./messages { read_all, say }
 import ./profiles { homeowner, tradesperson }
-import ./quotes { price_line, price_lines }
+import ./quotes { price_line, price_lines, withdraw_quote }
 
 // The lines of all the mail that someone has been sent.
 fn mail_to(name: Str, since: Checkpoint) -> List<Text> {
@@ -66,5 +66,18 @@ test "only the first unread message sends an email" with scenarios {
     read_all(bo, id)
     say(ann, id, "Friday?")
     expect mail_to("Bo", since).count(line => line == "You have a new message: Bathroom") == 2
+  })
+}
+
+test "withdrawing and quoting again doesn't flood the homeowner" with scenarios {
+  play(() => {
+    (bo, id) = (tradesperson("Bo"), posted(homeowner("Ann"), wordings: ["Paint"]))
+    since = checkpoint()
+    for _ in 0..20 {
+      price_line(bo, id, 1, 5)
+      withdraw_quote(bo, id)
+    }
+
+    expect mail_to("Ann", since).count(line => line.ends_with(": Bathroom")) == 3
   })
 }
