@@ -1,4 +1,4 @@
-import server/scenarios { Checkpoint, checkpoint, kill, last_as_reply, start, wait }
+import server/scenarios { Checkpoint, TestClient, checkpoint, kill, last_as_reply, start, wait }
 import ./agreements { accept_quote, quoted_job }
 import ./jobs { posted }
 import ./lines { reword_line }
@@ -79,5 +79,52 @@ test "withdrawing and quoting again doesn't flood the homeowner" with scenarios 
     }
 
     expect mail_to("Ann", since).count(line => line.ends_with(": Bathroom")) == 3
+  })
+}
+
+// Does what sends this news about a job that Bo has quoted for, and returns who is told.
+fn News.cause(self, ann: TestClient, bo: TestClient, id: Str) -> Text {
+  match self {
+    :quote_complete => {
+      withdraw_quote(bo, id)
+      price_lines(bo, id, [1, 2, 3])
+      return "Ann"
+    }
+    :line_reopened => {
+      reword_line(ann, id, 1, "Remove the wall")
+      reword_line(ann, id, 1, "Remove the tile")
+    }
+    :new_message => {
+      say(ann, id, "Hello")
+      read_all(bo, id)
+    }
+    :hired => accept_quote(ann, id, "Bo")
+  }
+
+  "Bo"
+}
+
+test "after three of the same email, the rest wait and go as one" with scenarios {
+  play(() => {
+    (ann, bo, id) = quoted_job()
+    other = posted(ann, "Kitchen")
+    price_lines(bo, other, [1, 2, 3])
+    wait(1h)
+
+    repeatable = News.all.filter(it => it is not :hired)
+    (repeated, since) = (repeatable[each(0..repeatable.size)], checkpoint())
+    for _ in 0..10 {
+      _ = repeated.cause(ann, bo, id)
+      wait(1s)
+    }
+
+    // Another job's isn't held up.
+    reader = repeated.cause(ann, bo, other)
+    expect mail_to(reader, since).count(line => line == "{repeated.subject}: Kitchen") == 1
+    expect mail_to(reader, since).count(line => line == "{repeated.subject}: Bathroom") == 3
+    for time in [15m, 24h] {
+      wait(time)
+      expect mail_to(reader, since).count(line => line == "{repeated.subject}: Bathroom") == 4
+    }
   })
 }
