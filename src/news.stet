@@ -6,6 +6,7 @@ import smtp
 import server/backend { Tx }
 import server/jobs as queues  // In this app, a job is a repair.
 import server/mail
+import server/rate
 import ./mail_settings { Mailer }
 import ./state { database }
 
@@ -22,6 +23,12 @@ data Letter { news: News, job_id: Text, user_id: Text }
 
 Letter is Json { is_saved = true }
 
+// Letters with the same key would be the same email.
+fn Letter.key(self) -> Text { "{@user_id} {@job_id} {@news.name}" }
+
+// Anyone can join, and cause the same email again and again.
+const repeats = rate.Rate { name: "repeated news", n: 1, per: 15m, burst: 3 }
+
 data Letters {}
 
 Letters is queues.Queue {
@@ -30,7 +37,9 @@ Letters is queues.Queue {
 }
 
 pub fn tell(edit tx: Tx, user_id: Str, news: News, job_id: Str) {
-  Letters {}.add(edit tx, user_id, Letter { news, job_id, user_id })
+  letter = Letter { news, job_id, user_id }
+  is_waiting = Letters {}.count_for(tx, letter.key()) > 0
+  if not is_waiting { Letters {}.add(edit tx, letter.key(), letter) }
 }
 
 // Sends what's queued until the server stops. account_mail.stet logs what's wrong with the
@@ -44,6 +53,10 @@ pub fn send_queued() {
 fn send(mailer: Mailer, site_url: Href, letter: Letter) {
   member = database.members().get(letter.user_id) else return
   if member.disabled { return }
+
+  // Only one letter waits for each key, so nothing else can spend this before it's sent.
+  allowance = rate.remaining(repeats, letter.key())
+  if allowance.n == 0 { fail queues.again_in(Duration.from_ms(allowance.wait_ms)) }
 
   address = smtp.Address.parse_international(member.name)
     else fail queues.give_up(error.other("bad address"))
@@ -62,4 +75,5 @@ fn send(mailer: Mailer, site_url: Href, letter: Letter) {
   }
 
   with mail.Transport = mailer.relay { queues.require_sent(mail.try_send("", email)) }
+  _ = rate.spend(repeats, letter.key(), 1)
 }
