@@ -116,6 +116,23 @@ test "withdrawing takes back all of one tradesperson's prices, and nobody else's
   })
 }
 
+test "the prices of removed lines don't pile up for ever" with scenarios {
+  set_time_limit(5m)
+  play(() => {
+    (ann, bo) = (homeowner("Ann"), tradesperson("Bo"))
+    id = posted(ann, wordings: ["Tile"])
+    for _ in 0..199 {
+      price_line(bo, id, 1, 5)
+      _ = ann.send(Server.lines.add(id, "Paint"))
+      remove_line(ann, id, 1)
+    }
+
+    expect ann.send(Server.lines.add(id, "Paint")) fails e and e.message.contains("new job")
+    price_line(bo, id, 1, 5)
+    accept_quote(ann, id, "Bo")
+  })
+}
+
 // ## Through the page
 
 const summary = ".summary h2, .total, .progress-words"
