@@ -38,6 +38,7 @@ The proofs take Stet's sign-in and store on trust, including that a refused call
 
 ## What's checked at run time
 - Only staff can set someone else's name.
+- A quote doesn't grow past 200 prices.
 
 ## What's only tested
 Besides the table's last column:

@@ -102,6 +102,14 @@ fn quotes_keep_prices(before: State, after: State) -> Bool {
   })
 }
 
+fn quotes_stay_small(before: State, after: State) -> Bool {
+  after.quotes.all_new_values(
+    before.quotes,
+    row => contents(some(row))?.prices.size else 0,
+    size => size <= max_prices,
+  )
+}
+
 // ## Agreements
 
 fn agreements_are_frozen(before: State, after: State) -> Bool {

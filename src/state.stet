@@ -37,6 +37,9 @@ pub JobIndexes is store.Indexes<Text, Job> {
 // A tradesperson's latest price for each line, by the line's id.
 pub data Quote { prices: Map<Text, Price>, updated_at: Moment }
 
+// A quote keeps the prices of removed lines, and is saved whole, so it can't grow forever.
+pub const max_prices = 200
+
 // A job's id and a tradesperson's id.
 pub type Pairing = (Text, Text)
 
@@ -150,6 +153,8 @@ pub State is saved_state.Stored {
 
     kept_prices = tx.keeps_rule("a quote never loses a price", quotes_keep_prices(before, after))
     proved require kept_prices
+
+    tx.guard_rule("a quote doesn't grow past its limit", quotes_stay_small(before, after))
 
     kept_agreements =
       tx.keeps_rule("an agreement never changes", agreements_are_frozen(before, after))

@@ -159,6 +159,17 @@ test "a quote never loses a price, though it can be withdrawn whole" {
   expect broken_rule("bo", db => db.quotes.remove(("job", "bo"))) is none
 }
 
+test "a quote doesn't grow past its limit" {
+  (count, rule) = (each(199, 200), "a quote doesn't grow past its limit")
+  var before = sample_state(), quote = Quote { prices: Map(), updated_at: Moment.epoch() }
+  for i in 0..count { quote.prices["removed {i}"] = tile_price }
+  before.quotes.put(("job", "bo"), Private("bo", quote))
+  quote.prices["tile"] = tile_price
+  broken =
+    broken_rule("bo", before: before, db => db.quotes.put(("job", "bo"), Private("bo", quote)))
+  expect if count == 199 { broken is none } else { broken == rule }
+}
+
 // ## Agreements
 
 // Accepts a quote without any of the mutation's checks.
