@@ -38,7 +38,7 @@ The brief doesn't settle these. Each says what the app does today.
 
 ## Other rules
 - Prices are in US dollars, from $0 to $1,000,000 for a line. The app adds no tax or fee.
-- A job has up to 40 lines, and a posted one has at least one. Spaces at either end of a line are dropped, and any other difference is a rewording. Reordering lines reopens nothing.
+- A job has up to 40 lines, and a posted one has at least one. Counting the removed lines that any one tradesperson had priced, it has up to 200. Spaces at either end of a line are dropped, and any other difference is a rewording. Reordering lines reopens nothing.
 - A homeowner sees each price as soon as it's saved. An incomplete quote's total covers only the prices that count, and is never called the lowest.
 - If a line is reworded before a typed price is saved, the typing leaves its fields and is quoted in a notice.
 - If a quote changes while its homeowner is accepting it, they have to ask for the new one before they can go on.

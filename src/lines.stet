@@ -7,7 +7,7 @@ import ../share/job { max_lines }
 import ../share/pricing { Line, Wording }
 import ./access
 import ./news
-import ./state { Job, State }
+import ./state { Job, State, max_prices }
 
 // Everything but one job's lines is as it was, including every price.
 pub spec fn changes_only_lines(before: State, after: State, id: Str) -> Bool {
@@ -31,6 +31,10 @@ export mutation add(user: User, edit db: State, edit tx: Tx, id: Text, wording: 
   var job = access.job_to_change(db, user, id)
   if job.lines.size >= max_lines {
     fail calls.invalid("A job can have up to {max_lines} lines.")
+  }
+
+  if has_full_quote(db, user, id, job) {
+    fail calls.invalid("Too many priced lines have been removed. Post the rest as a new job.")
   }
 
   line_id = tx.new_id()
@@ -94,6 +98,14 @@ export mutation move(user: User, edit db: State, id: Text, line_id: Text, before
   at = if before_id is some(next_id) { position_of(job, next_id) } else { job.lines.size }
   job.lines.insert(at, line)
   db.jobs.put(id, job)
+}
+
+// Whether some quote would have no room to price one more line.
+fn has_full_quote(db: State, user: User, id: Str, job: Job) -> Bool {
+  quotes = db.quotes.all().under(id).keys().filter_map(key => access.quote(db, user, id, key.1))
+  quotes.any(quote => {
+    job.lines.size + pricing.removed_prices(job.lines, quote.prices).size >= max_prices
+  })
 }
 
 // Tells each tradesperson whose quote was complete until now, so a run of edits sends one email.
