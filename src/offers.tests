@@ -1,9 +1,11 @@
 import test_tabs { css }
 import server/scenarios { TestClient, becomes_true }
+import ./account { signed_in }
 import ./agreements { quoted_job }
 import ./jobs { posted }
 import ./lines { reword_line }
 import ./main { play }
+import ./people { id_of }
 import ./profiles { homeowner, tradesperson }
 import ./quotes { price_line, price_lines }
 
@@ -93,5 +95,23 @@ test "the largest job is compared in full" with scenarios, test_tabs {
     tab = ann.open_tab("/jobs/{id}")
     expect tab.count(css(".wording")) == 40
     expect tab.texts(css(".answer")).last() == "$40,000,000"
+  })
+}
+
+fn disable(name: Str) {
+  admin = signed_in("admin")
+  admin.send(Server.people.set_disabled(id_of(admin, name), true))
+}
+
+test "a disabled tradesperson's quote stays listed, but isn't called the lowest"
+    with scenarios, test_tabs {
+  play(() => {
+    (ann, _, id) = three_quotes()
+    disable("Cy")
+    expect ann.open_tab("/jobs/{id}").texts(css(cards)) == [
+      "Cy & Co", "$1,850.50", "Account disabled",
+      "Bo & Co", "$1,950",
+      "Ed & Co", "$300", "Incomplete",
+    ]
   })
 }
