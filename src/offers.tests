@@ -1,13 +1,13 @@
 import test_tabs { css }
 import server/scenarios { TestClient, becomes_true }
 import ./account { signed_in }
-import ./agreements { quoted_job }
+import ./agreements { accept_quote, quoted_job }
 import ./jobs { posted }
 import ./lines { reword_line }
 import ./main { play }
 import ./people { id_of }
 import ./profiles { homeowner, tradesperson }
-import ./quotes { price_line, price_lines }
+import ./quotes { price_line, price_lines, withdraw_quote }
 
 const cards = ".offers h2, .figure > span"
 
@@ -113,5 +113,37 @@ test "a disabled tradesperson's quote stays listed, but isn't called the lowest"
       "Bo & Co", "$1,950",
       "Ed & Co", "$300", "Incomplete",
     ]
+  })
+}
+
+type Mishap = nothing | outdated | unpriced | disabled
+
+test "both screens call a quote ready and lowest just if the server would accept it"
+    with scenarios, test_tabs {
+  play(() => {
+    ((ann, bo, id), cy) = (quoted_job(), tradesperson("Cy"))
+    price_lines(cy, id, [1, 2, 3])
+    match Mishap.all[each(0..Mishap.all.size)] {
+      :nothing => {}
+      :disabled => disable("Cy")
+      :outdated => {
+        reword_line(ann, id, 1, "Remove the wall")
+        price_line(bo, id, 1, 400)
+      }
+      :unpriced => {
+        withdraw_quote(cy, id)
+        price_line(cy, id, 1, 6)
+      }
+    }
+
+    standing = ann.open_tab("/").texts(css(".standing > .success, .standing > .amount")).join(", ")
+    tab = ann.open_tab("/jobs/{id}")
+    (is_offered, is_lowest) = (not tab.is_disabled("Accept Cy & Co"), tab.is_visible("Lowest"))
+    if accept_quote(ann, id, "Cy") fails _ {
+      expect standing == "1 ready to accept, from $1,950"
+      expect not is_offered and not is_lowest
+    } else {
+      expect standing == "2 ready to accept, from $6" and is_offered and is_lowest
+    }
   })
 }
