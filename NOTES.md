@@ -47,4 +47,4 @@ The brief doesn't settle these. Each says what the app does today.
 - Tradespeople see a homeowner's name and area. The address and phone are given at acceptance, to the one who's hired.
 - A homeowner can only write to someone who has quoted or written. When a job ends, so do its conversations, except with the tradesperson who was hired. One holds up to 200 messages, and is no part of the agreement.
 - A homeowner is emailed when a tradesperson completes a quote. A tradesperson is emailed when their complete quote is reopened or accepted. Either is emailed about a first unread message. No email has a price or a message in it. After three of the same email in a row, the rest go as one, every 15 minutes.
-- A disabled tradesperson's quotes stay listed, but can't be accepted.
+- A disabled tradesperson's quotes stay listed and say so. They can't be accepted, and their totals are never called ready or the lowest.

@@ -8,7 +8,7 @@ import ./jobs { drafted, posted, seen_job }
 import ./lines { line_at, remove_line, reword_line }
 import ./main { play }
 import ./messages { read_all, say }
-import ./people { invited }
+import ./people { disable, invited }
 import ./profiles { business_of, homeowner, tradesperson }
 import ./quotes { price_line, withdraw_quote }
 import ./roles { Role }
@@ -118,4 +118,6 @@ fn set_up_jobs(name: Str, owner: TestClient, trade: TestClient) {
   say(trade, open, "{name} question")
   read_all(owner, open)
   price_line(trade, open, 1, 200, "{name} note")
+  price_line(tradesperson("gone-{name}"), open, 1, 50)
+  disable("gone-{name}")
 }

@@ -3,7 +3,7 @@ import server/backend { User }
 import ../share/pricing { QuotedLine, Tally }
 import ../share/profile { Business }
 import ./access
-import ./state { Job, Quote, State }
+import ./state { database, Job, Quote, State }
 
 // All that a homeowner goes by when they accept a quote.
 pub data Offer { key tradesperson_id: Text, business: Business, lines: List<QuotedLine> }
@@ -66,4 +66,14 @@ fn received_from(db: State, user: User, id: Str, job: Job, tradesperson_id: Str)
     updated_at: quote.updated_at,
     is_accepted: db.is_hired(id, tradesperson_id),
   }
+}
+
+// Those who have quoted for the user's open jobs, but can't be hired. This is a query of its own,
+// since one that takes `db` can't read accounts.
+export query disabled_ids(user: User) -> List<Text> {
+  (db, accounts) = (database.state(), database.members())
+  own_ids = db.jobs.all_with_key(it => it.owner, user.id).keys()
+  open_ids = own_ids.filter(id => access.own_job(db, user, id).stage is :open)
+  keys = open_ids.flat_map(id => db.quotes.all().under(id).keys())
+  keys.map(key => copy key.1).filter(id => accounts.get(id)?.disabled == true)
 }

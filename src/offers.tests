@@ -1,11 +1,10 @@
 import test_tabs { css }
 import server/scenarios { TestClient, becomes_true }
-import ./account { signed_in }
 import ./agreements { accept_quote, quoted_job }
 import ./jobs { posted }
 import ./lines { reword_line }
 import ./main { play }
-import ./people { id_of }
+import ./people { disable }
 import ./profiles { homeowner, tradesperson }
 import ./quotes { price_line, price_lines, withdraw_quote }
 
@@ -96,11 +95,6 @@ test "the largest job is compared in full" with scenarios, test_tabs {
     expect tab.count(css(".wording")) == 40
     expect tab.texts(css(".answer")).last() == "$40,000,000"
   })
-}
-
-fn disable(name: Str) {
-  admin = signed_in("admin")
-  admin.send(Server.people.set_disabled(id_of(admin, name), true))
 }
 
 test "a disabled tradesperson's quote stays listed, but isn't called the lowest"

@@ -12,6 +12,7 @@ import ./state { Job, Pairing, State }
 pub type Overview = newcomer | homeowner(List<JobSummary>) | tradesperson(List<Listing>)
 
 pub data Hire { business: Text, total: Usd }
+pub data QuoteSummary { tradesperson_id: Text, tally: Tally }
 
 pub data JobSummary {
   key id: Text,
@@ -19,9 +20,7 @@ pub data JobSummary {
   stage: Stage,
   since: Moment,
   line_count: Int,
-  complete_quotes: Int,
-  unfinished_quotes: Int,
-  lowest: Usd?,  // among the complete quotes
+  quotes: List<QuoteSummary>,
   hire: Hire?,
   unread: Int,
 }
@@ -41,8 +40,6 @@ fn own_jobs(db: State, user: User) -> List<JobSummary> {
 }
 
 fn summarize_job(db: State, user: User, id: Str, job: Job) -> JobSummary {
-  tallies = offers.received(user, db, id).map(received => Tally(received.offer.lines))
-  totals = pricing.complete_totals(tallies)
   agreed = access.agreement_for(db, user, id)
   JobSummary {
     id,
@@ -50,9 +47,9 @@ fn summarize_job(db: State, user: User, id: Str, job: Job) -> JobSummary {
     stage: job.stage,
     since: job.since,
     line_count: job.lines.size,
-    complete_quotes: totals.size,
-    unfinished_quotes: tallies.size - totals.size,
-    lowest: totals.min(),
+    quotes: offers.received(user, db, id).map(it => {
+      QuoteSummary { tradesperson_id: it.offer.tradesperson_id, tally: Tally(it.offer.lines) }
+    }),
     hire: agreed.map(it => Hire { business: it.business.name, total: it.total }),
     unread: messages.for_job(user, db, id).sum(conversation => conversation.unread),
   }

@@ -4,14 +4,15 @@ import server/scenarios { TestClient, anonymous }
 import server/two_worlds
 import ../share/job { Heading }
 import ./account { signed_in }
-import ./agreements { accept_quote, seen_offer }
+import ./agreements { accept_quote, quoted_job, seen_offer }
 import ./jobs { posted }
 import ./lines { line_at, remove_line, reword_line }
 import ./main { play }
 import ./messages { first_conversation, say }
-import ./people { invited }
+import ./people { disable, invited }
 import ./profiles { business_of, homeowner, tradesperson }
 import ./quotes { price_line, price_lines, seen_line, withdraw_quote }
+import ./offers
 
 test "only the homeowner can tell that a tradesperson has quoted" with scenarios {
   set_time_limit(5m)
@@ -28,6 +29,18 @@ test "only the homeowner can tell that a tradesperson has quoted" with scenarios
 
     withdraw_quote(cy, id)
     price_line(cy, id, 1, 650)
+  })
+}
+
+test "nor can anyone else tell once that tradesperson is disabled" with scenarios {
+  play(() => {
+    ((ann, _, id), cy) = (quoted_job(), tradesperson("Cy"))
+    price_line(cy, id, 1, 700)
+    disable("Bo")
+    expect ann.send(Server.offers.disabled_ids()).size == 1
+    for outsider in [cy, homeowner("Di"), signed_in("admin")] {
+      expect outsider.send(Server.offers.disabled_ids()).is_empty()
+    }
   })
 }
 

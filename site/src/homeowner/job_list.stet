@@ -1,11 +1,16 @@
 // A homeowner's first screen.
 import icons { Icon }
 import /share/money { dollars }
+import /share/pricing
 import /src/overview { JobSummary }
 import ../conversation { UnreadBadge }
 import ../job_parts { JobRow }
 
-pub view JobList(jobs: [JobSummary]) {
+pub view JobList(jobs: [JobSummary], disabled_ids: [Text]) {
+  live shown = jobs.map(job => {
+    JobSummary { ..job, quotes: job.quotes.filter(it => not disabled_ids.has(it.tradesperson_id)) }
+  })
+
   <title>"Your jobs"</title>
   <header>
     <h1>"Your jobs"</h1>
@@ -18,9 +23,9 @@ pub view JobList(jobs: [JobSummary]) {
       <p>"Describe the job as separate lines, and tradespeople will put a price on each."</p>
     </div>
   }
-  <Group title="Getting quotes" jobs={jobs.filter(job => job.stage is :open)}/>
-  <Group title="Drafts" jobs={jobs.filter(job => job.stage is :draft)}/>
-  <Group title="Settled" jobs={jobs.filter(job => job.stage.is_over())}/>
+  <Group title="Getting quotes" jobs={@shown.filter(job => job.stage is :open)}/>
+  <Group title="Drafts" jobs={@shown.filter(job => job.stage is :draft)}/>
+  <Group title="Settled" jobs={@shown.filter(job => job.stage.is_over())}/>
 }
 
 view Group(title: Str, jobs: [JobSummary]) {
@@ -52,14 +57,15 @@ view Standing(job: JobSummary) {
 }
 
 view QuoteCounts(job: JobSummary) {
-  if job.complete_quotes == 0 and job.unfinished_quotes == 0 {
-    <span class="badge">"No quotes yet"</span>
+  totals = pricing.complete_totals(job.quotes.map(it => it.tally))
+  unfinished = job.quotes.size - totals.size
+
+  if job.quotes.is_empty() { <span class="badge">"No quotes yet"</span> }
+  if unfinished > 0 {
+    <span class="badge warning">"{unfinished} waiting for prices"</span>
   }
-  if job.unfinished_quotes > 0 {
-    <span class="badge warning">"{job.unfinished_quotes} waiting for prices"</span>
-  }
-  if job.lowest is some(lowest) {
-    <span class="badge success">"{job.complete_quotes} ready to accept"</span>
+  if totals.min() is some(lowest) {
+    <span class="badge success">"{totals.size} ready to accept"</span>
     <span class="amount">"from {dollars(lowest)}"</span>
   }
 }

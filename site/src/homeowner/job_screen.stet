@@ -14,6 +14,7 @@ import ./offer_cards { OfferCards }
 view JobScreen(id: Text) at "/jobs/{id}" in Shell {
   live job = await Server.jobs.one(id)
   live received = await Server.offers.received(id)
+  live disabled_ids = await Server.offers.disabled_ids()
   live conversations = await Server.messages.for_job(id)
 
   <JobHeader heading={@job.heading} stage={@job.stage} since={@job.since}>
@@ -23,7 +24,7 @@ view JobScreen(id: Text) at "/jobs/{id}" in Shell {
   if @job.stage is :draft {
     <LineEditor job={@job} offers={[]}/>
   } else {
-    <OfferCards job={@job} received={@received}/>
+    <OfferCards job={@job} received={@received} disabled_ids={@disabled_ids}/>
     <Sections job={@job} received={@received} conversations={@conversations}/>
   }
 }

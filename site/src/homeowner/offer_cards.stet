@@ -8,8 +8,9 @@ import /src/offers { Received }
 import ../progress { Progress }
 import ./accept_dialog { AcceptDialog }
 
-pub view OfferCards(job: OwnJob, received: [Received]) {
-  live totals = pricing.complete_totals(received.map(it => Tally(it.offer.lines)))
+pub view OfferCards(job: OwnJob, received: [Received], disabled_ids: [Text]) {
+  live enabled = received.filter(it => not disabled_ids.has(it.offer.tradesperson_id))
+  live totals = pricing.complete_totals(@enabled.map(it => Tally(it.offer.lines)))
 
   // With only one complete quote, there's nothing to compare.
   live lowest = if @totals.size > 1 { @totals.min() } else { none }
@@ -17,14 +18,20 @@ pub view OfferCards(job: OwnJob, received: [Received]) {
   if received.is_empty() { return }
   <ul class="offers" aria-label="Quotes">
     for it in received key it.offer.tradesperson_id {
-      <OfferCard job={job} received={it} lowest={@lowest}/>
+      <OfferCard
+        job={job}
+        received={it}
+        lowest={@lowest}
+        is_disabled={disabled_ids.has(it.offer.tradesperson_id)}
+      />
     }
   </ul>
 }
 
-view OfferCard(job: OwnJob, received: Received, lowest: Usd?) {
+view OfferCard(job: OwnJob, received: Received, lowest: Usd?, is_disabled: Bool) {
   live business = received.offer.business
   live tally = Tally(received.offer.lines)
+  live is_ready = @tally.is_complete() and not is_disabled
   var is_accepting = false
 
   <li class="card" class.accepted={received.is_accepted}>
@@ -40,7 +47,12 @@ view OfferCard(job: OwnJob, received: Received, lowest: Usd?) {
     </div>
     <div class="figure">
       <span class="total" class.muted={not @tally.is_complete()}>{dollars(@tally.total)}</span>
-      <Verdict tally={@tally} lowest={lowest} is_accepted={received.is_accepted}/>
+      <Verdict
+        tally={@tally}
+        lowest={lowest}
+        is_accepted={received.is_accepted}
+        is_disabled={is_disabled}
+      />
     </div>
     <Progress lines={received.offer.lines}/>
     <p class="about">{@business.about}</p>
@@ -50,9 +62,9 @@ view OfferCard(job: OwnJob, received: Received, lowest: Usd?) {
         <a class="button primary" href="/agreements/{job.id}">"See the agreement"</a>
       } else if job.stage is :open {
         <button
-          class.primary={@tally.is_complete()}
+          class.primary={@is_ready}
           aria-label="Accept {@business.name}"
-          disabled={not @tally.is_complete()}
+          disabled={not @is_ready}
           on.click={@is_accepting = true}
         >
           "Accept…"
@@ -70,9 +82,11 @@ view OfferCard(job: OwnJob, received: Received, lowest: Usd?) {
   </li>
 }
 
-view Verdict(tally: Tally, lowest: Usd?, is_accepted: Bool) {
+view Verdict(tally: Tally, lowest: Usd?, is_accepted: Bool, is_disabled: Bool) {
   if is_accepted {
     <span class="badge success">"Accepted"</span>
+  } else if is_disabled {
+    <span class="badge">"Account disabled"</span>
   } else if not tally.is_complete() {
     <span class="badge warning">"Incomplete"</span>
   } else if lowest == tally.total {
