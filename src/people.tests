@@ -1,8 +1,9 @@
-import test_tabs { open_tab }
+import test_tabs { css, open_tab }
 import server/scenarios { TestClient, anonymous, checkpoint }
 import ./account { mailed_code, signed_in }
 import ./agreements { accept_quote, quoted_job }
 import ./jobs { posted }
+import ./lines
 import ./main { play }
 import ./people
 import ./quotes
@@ -86,5 +87,21 @@ test "a disabled homeowner's open jobs are closed, and their agreements stay" wi
     expect bo.send(Server.quotes.sheet(open)).stage is :closed
     expect bo.send(Server.agreements.one(agreed)).total == 1950
     expect admin.send(Server.agreements.one(agreed)) fails e and e.kind is :not_found
+  })
+}
+
+test "a homeowner who is enabled again isn't told that they closed their job"
+    with scenarios, test_tabs {
+  play(() => {
+    ((ann, _, id), admin) = (quoted_job(), signed_in("admin"))
+    disable("Ann")
+    admin.send(Server.people.set_disabled(id_of(admin, "Ann"), false))
+    expect ann.send(Server.lines.add(id, "Paint")) fails e and e.kind is :signed_out
+
+    back = signed_in("Ann")
+    expect back.open_tab("/jobs/{id}").texts(css(".alert"))
+      == ["This job was closed, and nobody was hired."]
+    expect back.send(Server.lines.add(id, "Paint")) fails e
+      and e.message == "This job has been closed, so it can't be changed."
   })
 }
