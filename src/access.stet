@@ -35,7 +35,7 @@ pub fn job_to_change(db: State, user: User, id: Str) -> Job {
   }
 
   if job.stage is :closed {
-    fail calls.invalid("You've closed this job, so it can't be changed.")
+    fail calls.invalid("This job has been closed, so it can't be changed.")
   }
 
   job

@@ -72,7 +72,7 @@ test "a posted job can't be retitled or deleted, and a closed one can't change" 
     expect ann.send(Server.jobs.discard(seen)) fails e and e.message.contains("not deleted")
 
     ann.send(Server.jobs.close(seen))
-    refusal = "You've closed this job, so it can't be changed."
+    refusal = "This job has been closed, so it can't be changed."
     expect ann.send(Server.jobs.post(seen_job(ann, id))) fails e and e.message == refusal
     expect ann.send(Server.lines.add(id, "Paint")) fails e and e.message == refusal
   })
@@ -103,7 +103,7 @@ test "a homeowner describes a job, posts it and later closes it" with scenarios,
 
     tab.click("Close job")
     tab.click("Close it")
-    expect tab.is_visible("You closed this job without hiring anyone.")
+    expect tab.is_visible("This job was closed, and nobody was hired.")
     expect not tab.is_visible("Add line")
   })
 }

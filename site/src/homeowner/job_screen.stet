@@ -41,7 +41,7 @@ view StageNotice(job: OwnJob, has_quotes: Bool) {
     </p>
   }
   if job.stage is :closed {
-    <p class="alert primary">"You closed this job without hiring anyone."</p>
+    <p class="alert primary">"This job was closed, and nobody was hired."</p>
   }
 }
 
