@@ -141,3 +141,15 @@ test "both screens call a quote ready and lowest just if the server would accept
     }
   })
 }
+
+test "a half-written message survives a look at the prices" with scenarios, test_tabs {
+  play(() => {
+    (ann, _, id) = quoted_job()
+    tab = ann.open_tab("/jobs/{id}")
+    tab.click("Messages")
+    tab.type("Message to Bo & Co", "Why is the drain")
+    tab.click("Compare prices")
+    tab.click("Messages")
+    expect tab.value("Message to Bo & Co") == "Why is the drain"
+  })
+}
