@@ -153,3 +153,27 @@ test "a half-written message survives a look at the prices" with scenarios, test
     expect tab.value("Message to Bo & Co") == "Why is the drain"
   })
 }
+
+test "every field of a job's screen keeps its typing through every section"
+    with scenarios, test_tabs {
+  play(() => {
+    (ann, _, id) = quoted_job()
+    tab = ann.open_tab("/jobs/{id}")
+    tab.click("Edit the work")
+    tab.click("Reword line 2")
+    fields: [(Str, Str)] = [
+      ("Edit the work", "Wording"), ("Edit the work", "New line"),
+      ("Messages", "Message to Bo & Co"),
+    ]
+    for (section, field) in fields {
+      tab.click(section)
+      tab.type(field, "Half a {field}")
+    }
+
+    for section in tab.texts(css("[role=tab]")) { tab.click(section) }
+    for (section, field) in fields {
+      tab.click(section)
+      expect tab.value(field) == "Half a {field}"
+    }
+  })
+}
