@@ -92,7 +92,7 @@ test "the largest job is compared in full" with scenarios, test_tabs {
     id = posted(ann, wordings: ["Gild a wall"; 40])
     price_lines(tradesperson("Bo"), id, [1_000_000; 40])
     tab = ann.open_tab("/jobs/{id}")
-    expect tab.count(css(".wording")) == 40
+    expect tab.count(css(".comparison .wording")) == 40
     expect tab.texts(css(".answer")).last() == "$40,000,000"
   })
 }

@@ -2,12 +2,17 @@
 import widgets/relative_time { RelativeTime }
 import /src/messages { Conversation }
 
-// `name` is the other party's.
-pub view ConversationCard(job_id: Text, conversation: Conversation, name: Str) {
+// `name` is the other party's. Nothing is marked as read unless the card `is_shown`.
+pub view ConversationCard(
+  job_id: Text,
+  conversation: Conversation,
+  name: Str,
+  is_shown: Bool = true,
+) {
   live count = conversation.messages.size
 
   task mark_read {
-    run while conversation.unread > 0
+    run while is_shown and conversation.unread > 0
     restart on @count
 
     await Server.messages.mark_read(job_id, conversation.tradesperson_id, @count)
@@ -20,7 +25,8 @@ pub view ConversationCard(job_id: Text, conversation: Conversation, name: Str) {
       <small class="muted">
         "Ask a question, or arrange a visit. Only you two see this, and it isn't part of the quote."
       </small>
-    } else {
+    } else if is_shown {
+      // A hidden list couldn't scroll to its end.
       <ol follow={@count}>
         for i, message in conversation.messages key i {
           <li class.mine={message.is_mine}>

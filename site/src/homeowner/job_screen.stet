@@ -71,21 +71,33 @@ view Sections(job: OwnJob, received: [Received], conversations: [Conversation]) 
     }
   </tabs.Tabs>
   <tabs.Panel id="job">
-    match @shown {
-      :prices => <div class="card" style.padding-block=".5rem">
+    if @shown is :prices {
+      <div class="card" style.padding-block=".5rem">
         <Comparison lines={job.lines} is_open={job.stage is :open} offers={@all_offers}/>
       </div>
-      :lines => <LineEditor job={job} offers={@all_offers}/>
-      :messages => <Conversations
+    }
+
+    // These are only hidden, so that they keep what's been typed.
+    if @offered.has(:lines) {
+      <div hidden={@shown is not :lines}><LineEditor job={job} offers={@all_offers}/></div>
+    }
+    <div hidden={@shown is not :messages}>
+      <Conversations
         job_id={job.id}
         received={received}
         conversations={conversations}
+        is_shown={@shown is :messages}
       />
-    }
+    </div>
   </tabs.Panel>
 }
 
-view Conversations(job_id: Text, received: [Received], conversations: [Conversation]) {
+view Conversations(
+  job_id: Text,
+  received: [Received],
+  conversations: [Conversation],
+  is_shown: Bool,
+) {
   // Each goes under its tradesperson's quote, so that a price isn't sent to a rival by mistake.
   live in_order = conversations.sorted_by(conversation => {
     received.find_where(it => it.offer.tradesperson_id == conversation.tradesperson_id)
@@ -97,7 +109,12 @@ view Conversations(job_id: Text, received: [Received], conversations: [Conversat
   }
   <div class="conversations">
     for it in @in_order {
-      <ConversationCard job_id={job_id} conversation={it} name={it.business_name}/>
+      <ConversationCard
+        job_id={job_id}
+        conversation={it}
+        name={it.business_name}
+        is_shown={is_shown}
+      />
     }
   </div>
 }
