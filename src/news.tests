@@ -58,6 +58,19 @@ test "the hired tradesperson is told, even if the server is killed at once" with
   })
 }
 
+test "nothing that a rival does or wins sends a tradesperson an email" with scenarios {
+  play(() => {
+    ((ann, _, id), cy) = (quoted_job(), tradesperson("Cy"))
+    since = checkpoint()
+    price_lines(cy, id, [1, 2, 3])
+    withdraw_quote(cy, id)
+    price_lines(cy, id, [4000, 5000, 6000])
+    say(cy, id, "I can start today.")
+    accept_quote(ann, id, "Cy")
+    expect mail_to("Bo", since).is_empty() and not mail_to("Cy", since).is_empty()
+  })
+}
+
 test "only the first unread message sends an email" with scenarios {
   play(() => {
     (ann, bo, id) = quoted_job()

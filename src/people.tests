@@ -1,5 +1,5 @@
 import test_tabs { css, open_tab }
-import server/scenarios { TestClient, anonymous, checkpoint }
+import server/scenarios { TestClient, anonymous, becomes_true, checkpoint }
 import ./account { mailed_code, signed_in }
 import ./agreements { accept_quote, quoted_job }
 import ./jobs { posted }
@@ -75,6 +75,19 @@ test "a disabled tradesperson can't be hired" with scenarios {
     expect accept_quote(ann, id, "Bo") fails e and e.message.contains("has been disabled")
     admin.send(Server.people.set_disabled(id_of(admin, "Bo"), false))
     accept_quote(ann, id, "Bo")
+  })
+}
+
+test "a disabled tradesperson can no longer read the address in their agreement"
+    with scenarios, test_tabs {
+  play(() => {
+    (ann, bo, id) = quoted_job()
+    accept_quote(ann, id, "Bo")
+    tab = bo.open_tab("/agreements/{id}")
+    expect tab.is_visible("12 Elm Street")
+    disable("Bo")
+    expect bo.send(Server.agreements.one(id)) fails e and e.kind is :signed_out
+    expect becomes_true(1m, () => tab.is_visible("Your session has ended."))
   })
 }
 

@@ -1,5 +1,6 @@
 // Each test plays a scene twice, changing only a secret, and fails if any route then sends an
 // outsider something different.
+import calls { Edit }
 import server/scenarios { TestClient, anonymous }
 import server/two_worlds
 import ../share/job { Heading }
@@ -145,6 +146,7 @@ test "whichever side they're on, staff can't tell what others have drafted, pric
     ((clerk, _), (cy, _), (di, _)) =
       (invited("clerk", :staff), invited("cy", :admin), invited("di", :admin))
     cy.send(Server.profiles.choose(:tradesperson(business_of("Cy"))))
+    _ = cy.send(Server.profiles.edit_business(Edit.of(business_of("Cy"), business_of("Cy"))))
     di.send(Server.profiles.choose(:homeowner))
     id = posted(ann, wordings: ["Move the drain"])
     price_line(cy, id, 1, 700)
