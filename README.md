@@ -27,10 +27,10 @@ A new route needs claims of its own.
 | What's proved | Where the proof stops |
 |-|-|
 | Adding, rewording, removing or moving a line changes no price, and leaves every other line on every sheet with the same wording and answer. A reworded line's price is shown as outdated, with the old and new wording (src/lines.stet, src/reopening.stet). | That a new line starts unpriced, and where a moved one lands, are only tested. |
-| A price is saved only if its line still has the wording that was shown. It's saved as it was sent, and changes no other price. A tradesperson's price for an up-to-date line of an open job isn't refused (src/quotes.stet). | "Shown" is what the page sends back. That it drew the same, and read the typed amount rightly, is only tested. |
+| A price is saved only if its line still has the wording that was shown. It's saved as it was sent, and changes no other price. A tradesperson's price for an up-to-date line of an open job isn't refused (src/quotes.stet). | "Shown" is what the page sends back. That it drew the same, and that the amount was typed for it and read rightly, is only tested. |
 | A tradesperson's sheet has every line with their saved price, which counts just when its wording is the line's. So does each quote in the homeowner's list, which leaves none out (src/offers.stet). | The order of the quotes is only tested. |
-| A quote's running total is the sum of the prices that count. It's complete just when it has lines and every one counts. Only complete totals are candidates for the lowest (share/pricing.stet). | That the page, the board and the first screen add up the right lines, and pick the lowest, is only tested. |
-| An agreement has the business, wording, prices and running total that the homeowner was shown. An up-to-date quote for their open job is accepted just when it's complete, unless its tradesperson is disabled (src/agreements.stet). | "Shown" is again what the page sends back. Refusing a disabled tradesperson is only tested. |
+| A quote's running total is the sum of the prices that count. It's complete just when it has lines and every one counts. Only complete totals are candidates for the lowest (share/pricing.stet). | That the page, the board and the first screen add up the right lines, leave out a disabled tradesperson and pick the lowest, is only tested. |
+| An agreement has the business, wording, prices and running total that the homeowner was shown. An up-to-date quote for their open job is accepted just when it's complete, unless its tradesperson is disabled (src/agreements.stet). | "Shown" is again what the page sends back. That the dialog draws all of it and holds it still is only tested, and so is refusing a disabled tradesperson. |
 | Rivals' quotes, conversations and agreements make no difference to a tradesperson's sheet, board, own list or conversations. Nor do they to the reply, or to what's saved, when that tradesperson prices, withdraws, writes or marks as read (src/secrecy.stet). | The other routes are only tested. They can see that a job went to someone. |
 | Outside the store's own checks, a saved quote, conversation or agreement can only be opened for its tradesperson or the job's homeowner, whatever their rank (src/access.stet). Only its homeowner opens a job's own screen, and a draft has no sheet. | That the lists show no draft, and no other homeowner's job, is only tested. |
 
@@ -43,9 +43,9 @@ The proofs take Stet's sign-in and store on trust, including that a refused call
 ## What's only tested
 Besides the table's last column:
 - That the other allowed things work, such as posting a job, editing its lines and sending a message. A plain model checks generated histories of edits and prices.
-- That no route gives away anything about a rival, even as lines are reworded, added, removed and moved. Scenes are played with and without a secret, and every reply is compared. Emails, and how long a reply takes, aren't.
+- That no route gives away anything about a rival, even as lines are reworded, added, removed and moved. Scenes are played with and without a secret, and every reply is compared. One more scene checks that a rival causes no email. How long a reply takes isn't compared, and nor is what someone watching a homeowner's network could learn from the size of a compressed reply.
 - That rank shows staff and admins no job, price, message or agreement on any route, whichever side they're on, and that a visitor sees none.
-- The limits on lines and messages, and when a conversation ends.
+- The limits on lines, messages, searches and repeated emails, and when a conversation ends.
 - Races, lost replies, crashes, emails and disabled accounts.
 - All of the page.
 
