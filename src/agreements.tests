@@ -51,6 +51,17 @@ test "a quote can't be accepted until each reworded or added line is answered" w
   })
 }
 
+test "removing the priced work doesn't hire someone for what they threw in" with scenarios {
+  play(() => {
+    (ann, bo) = (homeowner("Ann"), tradesperson("Bo"))
+    id = posted(ann, wordings: ["Retile the shower", "Haul away the debris"])
+    if each(true, false) { price_line(bo, id, 1, 3000) }
+    price_line(bo, id, 2, 0)
+    remove_line(ann, id, 1)
+    expect accept_quote(ann, id, "Bo") fails e and e.message.contains("confirm")
+  })
+}
+
 test "a quote that has changed or been withdrawn isn't accepted unseen" with scenarios {
   play(() => {
     (ann, bo, id) = quoted_job()
