@@ -28,12 +28,20 @@ data ModelLine { words: Words, priced_for: Words? = none, cents: Int = 0 }
 
 fn ModelLine.counts(self) -> Bool { @priced_for == @words }
 
-type History { ann: TestClient, bo: TestClient, id: Text, model: List<ModelLine> }
+type History {
+  ann: TestClient,
+  bo: TestClient,
+  id: Text,
+  model: List<ModelLine>,
+  has_quote: Bool = false,
+  has_lost_line: Bool = false,  // since Bo began the quote
+}
 
 fn History.price(edit self, at: Int, cents: Cents) {
   price_line(@bo, @id, at + 1, Amount(Usd.units(cents)))
   @model[at].priced_for = @model[at].words
   @model[at].cents = cents
+  @has_quote = true
 }
 
 // Takes the step on the server, and in the model.
@@ -47,6 +55,7 @@ fn History.take_step(edit self, step: Step) {
     :remove(pick) if size > 1 => {
       remove_line(@ann, @id, pick % size + 1)
       _ = @model.remove(pick % size)
+      @has_lost_line = @has_quote
     }
     :add(_) | :remove(_) => {}
     :reword(pick, words) => {
@@ -67,6 +76,8 @@ fn History.take_step(edit self, step: Step) {
     :withdraw => {
       withdraw_quote(@bo, @id)
       for edit line in @model { line.priced_for = none }
+      @has_quote = false
+      @has_lost_line = false
     }
   }
 }
@@ -80,7 +91,7 @@ fn History.expected(self) -> Tally {
   }
 }
 
-test "after any history, a quote adds up, and is accepted just if it's complete" (steps: List<Step>)
+test "after any history, a quote adds up, and is accepted just if it's ready" (steps: List<Step>)
     with scenarios {
   set_time_limit(5m)
   play(() => {
@@ -93,9 +104,9 @@ test "after any history, a quote adds up, and is accepted just if it's complete"
     }
 
     history.price(0, 100)  // so that there's a quote to try
-    is_complete = history.model.all(line => line.counts())
-    expect is_complete != (accept_quote(ann, id, "Bo") fails _)
-    if not is_complete { return }
+    is_ready = history.model.all(line => line.counts()) and not history.has_lost_line
+    expect is_ready != (accept_quote(ann, id, "Bo") fails _)
+    if not is_ready { return }
 
     agreed = bo.send(Server.agreements.one(id))
     expect agreed.total == history.expected().total

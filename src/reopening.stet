@@ -3,8 +3,11 @@
 import calls { Edit, Seen }
 import unicode
 import server/backend { Tx, User }
+import ../share/agreement { Contact }
 import ../share/pricing { Answer, Line, QuotedLine, Wording }
+import ./agreements
 import ./lines
+import ./offers { Offer }
 import ./quotes
 import ./state { State }
 
@@ -96,4 +99,21 @@ pub fn a_rewording_is_what_was_typed(
   }
 
   proof_only(saved == unicode.trim(typed))
+}
+
+// Whichever line goes, and whatever the homeowner sends next, it hires nobody.
+pub fn a_removal_stops_every_hire(
+  edit db: State,
+  edit tx: Tx,
+  owner: User,
+  id: Text,
+  line: Seen<Line>,
+  offer: Seen<Offer>,
+  contact: Contact,
+) -> ProofOnly<Bool> fails nothing {
+  claim result
+
+  lines.remove(owner, edit db, id, line) catch _ { return proof_only(true) }
+  agreements.accept(owner, edit db, edit tx, id, offer, contact) catch _ { return proof_only(true) }
+  proof_only(false)
 }
