@@ -10,7 +10,7 @@ import ./main { play }
 import ./messages { read_all, say }
 import ./people { disable, invited }
 import ./profiles { business_of, homeowner, tradesperson }
-import ./quotes { price_line, withdraw_quote }
+import ./quotes { confirm_quote, price_line, withdraw_quote }
 import ./roles { Role }
 
 // This fails if a user can see or change what's another's, or use what's only for staff. It finds
@@ -118,6 +118,7 @@ fn set_up_jobs(name: Str, owner: TestClient, trade: TestClient) {
   say(trade, open, "{name} question")
   read_all(owner, open)
   price_line(trade, open, 1, 200, "{name} note")
+  confirm_quote(trade, open)
   price_line(tradesperson("gone-{name}"), open, 1, 50)
   disable("gone-{name}")
 }

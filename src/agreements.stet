@@ -28,6 +28,7 @@ export mutation accept(
 ) {
   spec shown = seen.value
   claim if succeeds { is_up_to_date(shown, old db, id) }
+  claim if (old db).is_unconfirmed(id, shown.tradesperson_id) { fails }
   claim if succeeds { db.agreements.row(id)?.owner == shown.tradesperson_id }
   claim if succeeds {
     db.saved_agreement(id) is some(agreed) and agrees_with(agreed, shown)
@@ -39,7 +40,7 @@ export mutation accept(
   claim if may_hire(user, old db, id)
       and is_up_to_date(shown, old db, id)
       and (old tx).members.get(shown.tradesperson_id)?.disabled != true {
-    succeeds == Tally(shown.lines).is_complete()
+    succeeds == (Tally(shown.lines).is_complete() and not shown.needs_confirming)
   }
 
   job = access.job_to_change(db, user, id)
@@ -54,6 +55,9 @@ export mutation accept(
 
   prices = pricing.full_prices(job.lines, quote.prices)
     else fail calls.invalid("That quote can't be accepted until every line has a fresh price.")
+  if quote.needs_confirming(job) {
+    fail calls.invalid("That quote can't be accepted until the shorter job has been confirmed.")
+  }
 
   offer = Offer(db, job, tradesperson_id, quote)
   seen.check_unchanged(offer, message: "That quote has just changed. Check it before you accept.")
@@ -89,6 +93,7 @@ spec fn may_hire(user: User, db: State, id: Str) -> Bool {
 
 spec fn is_up_to_date(shown: Offer, db: State, id: Str) -> Bool {
   db.is_sheet(shown.lines, id, shown.tradesperson_id)
+    and shown.needs_confirming == db.is_unconfirmed(id, shown.tradesperson_id)
     and db.profiles.row(shown.tradesperson_id) == :tradesperson(shown.business)
 }
 

@@ -10,7 +10,9 @@ import ./lines { line_at, remove_line, reword_line, wordings_of }
 import ./main { play }
 import ./messages { say }
 import ./profiles { business_of, homeowner, tradesperson }
-import ./quotes { price_line, price_lines, seen_line, withdraw_quote }
+import ./quotes {
+  confirm_quote, price_line, price_lines, seen_line, seen_shorter_job, withdraw_quote,
+}
 
 pub fn seen_offer(owner: TestClient, id: Str, name: Str) -> Seen<Offer> {
   received = owner.send(Server.offers.received(id))
@@ -42,6 +44,7 @@ test "a quote can't be accepted until each reworded or added line is answered" w
     expect accept_quote(ann, id, "Bo") fails e and e.message.contains("until every line")
     price_line(bo, id, 4, 0)
     remove_line(ann, id, 1)
+    confirm_quote(bo, id)
 
     accept_quote(ann, id, "Bo")
     agreed = bo.send(Server.agreements.one(id))
@@ -122,7 +125,7 @@ test "when an acceptance races a new price, exactly one of them wins" with scena
   play(() => {
     (ann, bo, id) = quoted_job()
     accepting = Server.agreements.accept(id, seen_offer(ann, id, "Bo"), "12 Elm Street")
-    raising = Server.quotes.set_price(id, seen_line(bo, id, 1), 4000, "")
+    raising = Server.quotes.set_price(id, seen_line(bo, id, 1), 0, 4000, "")
     replies = simulate(only: [], () => {
       tasks.map_index(2, i => if i == 0 { ann.post_call(accepting) } else { bo.post_call(raising) })
     })
@@ -141,7 +144,7 @@ test "a price that races a rewording never counts for the new words" with scenar
     (ann, bo, id) = quoted_job()
     line = line_at(ann, id, 1)
     rewording = Server.lines.reword(id, line.id, Edit.of(line.wording, "Remove the wall"))
-    repricing = Server.quotes.set_price(id, seen_line(bo, id, 1), 450, "")
+    repricing = Server.quotes.set_price(id, seen_line(bo, id, 1), 0, 450, "")
     _ = simulate(only: [], () => {
       tasks.map_index(2, i => if i == 0 {
         ann.post_call(rewording)
@@ -152,6 +155,25 @@ test "a price that races a rewording never counts for the new words" with scenar
 
     expect wordings_of(ann, id)[0] == "Remove the wall"
     expect seen_line(bo, id, 1).value.answer is :outdated(_)
+  })
+}
+
+test "a confirmation that races a removal never covers it" with scenarios {
+  play(() => {
+    (ann, bo, id) = quoted_job()
+    remove_line(ann, id, 3)
+    removing = Server.lines.remove(id, Seen.of(line_at(ann, id, 2)))
+    confirming = Server.quotes.confirm(id, seen_shorter_job(bo, id))
+    _ = simulate(only: [], () => {
+      tasks.map_index(2, i => if i == 0 {
+        ann.post_call(removing)
+      } else {
+        bo.post_call(confirming)
+      })
+    })
+
+    expect wordings_of(ann, id) == ["Remove the tile"]
+    expect accept_quote(ann, id, "Bo") fails e and e.message.contains("has been confirmed")
   })
 }
 
@@ -276,7 +298,10 @@ fn QuoteChange.make(self, ann: TestClient, bo: TestClient, id: Str) {
       reword_line(ann, id, 1, "Remove one tile")
       price_line(bo, id, 1, 400)
     }
-    :fewer_lines => remove_line(ann, id, 1)
+    :fewer_lines => {
+      remove_line(ann, id, 1)
+      confirm_quote(bo, id)
+    }
   }
 }
 

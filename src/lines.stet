@@ -9,13 +9,13 @@ import ./access
 import ./news
 import ./state { Job, State, max_prices }
 
-// Everything but one job's lines is as it was, including every price.
+// Everything but one job's lines and its count of removals is as it was, including every price.
 pub spec fn changes_only_lines(before: State, after: State, id: Str) -> Bool {
   identical(after, State { ..before, jobs: after.jobs })
     and after.jobs.differs_only_at(before.jobs, id)
     and before.jobs.row(id) is some(was)
     and after.jobs.row(id) is some(job)
-    and job == Job { ..was, lines: job.lines }
+    and job == Job { ..was, lines: job.lines, removals: job.removals }
 }
 
 // Returns the new line's id.
@@ -85,6 +85,7 @@ export mutation remove(user: User, edit db: State, id: Text, seen: Seen<Line>) {
     fail calls.invalid("A posted job needs at least one line. You can close the job instead.")
   }
 
+  if job.stage is :open { job.removals += 1 }
   db.jobs.put(id, job)
 }
 

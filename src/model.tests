@@ -8,7 +8,7 @@ import ./jobs { posted }
 import ./lines { line_at, remove_line, reword_line }
 import ./main { play }
 import ./profiles { homeowner, tradesperson }
-import ./quotes { price_line, withdraw_quote }
+import ./quotes { confirm_quote, price_line, withdraw_quote }
 
 // With so few wordings, lines often share one or go back to an earlier one.
 type Words = tile | drain | paint
@@ -22,6 +22,7 @@ type Step =
   | move_last(Pick)
   | price(Pick, Cents)
   | price_the_rest(Cents)
+  | confirm
   | withdraw
 
 data ModelLine { words: Words, priced_for: Words? = none, cents: Int = 0 }
@@ -72,6 +73,10 @@ fn History.take_step(edit self, step: Step) {
       for at in 0..size {
         if not @model[at].counts() { @price(at, cents) }
       }
+    }
+    :confirm => {
+      expect @has_quote != (confirm_quote(@bo, @id) fails _)
+      @has_lost_line = false
     }
     :withdraw => {
       withdraw_quote(@bo, @id)

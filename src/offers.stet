@@ -6,12 +6,17 @@ import ./access
 import ./state { database, Job, Quote, State }
 
 // All that a homeowner goes by when they accept a quote.
-pub data Offer { key tradesperson_id: Text, business: Business, lines: List<QuotedLine> }
+pub data Offer {
+  key tradesperson_id: Text,
+  business: Business,
+  lines: List<QuotedLine>,
+  needs_confirming: Bool,
+}
 
 pub fn Offer.new(db: State, job: Job, tradesperson_id: Str, quote: Quote) -> Offer {
   lines = pricing.quoted_lines(job.lines, quote.prices)
   business = db.business_of(tradesperson_id) else panic("only a tradesperson can write a quote")
-  Offer { tradesperson_id, business, lines }
+  Offer { tradesperson_id, business, lines, needs_confirming: quote.needs_confirming(job) }
 }
 
 pub data Received { offer: Offer, updated_at: Moment, is_accepted: Bool }

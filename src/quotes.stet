@@ -9,7 +9,7 @@ import ./access
 import ./account
 import ./lines
 import ./news
-import ./state { Quote, State }
+import ./state { Job, Quote, State }
 
 // A job with the user's own answers. `removed` has their prices for lines that are no longer in it.
 pub data Sheet {
@@ -20,6 +20,8 @@ pub data Sheet {
   since: Moment,
   lines: List<QuotedLine>,
   removed: List<Price>,
+  removals: Int,
+  needs_confirming: Bool,
   is_hired: Bool,
 }
 
@@ -27,8 +29,14 @@ pub fn own_prices(db: State, user: User, id: Str) -> Map<Text, Price> {
   access.quote(db, user, id, user.id)?.prices else Map()
 }
 
+pub fn must_confirm(db: State, user: User, id: Str, job: Job) -> Bool {
+  access.quote(db, user, id, user.id)?.needs_confirming(job) == true
+}
+
 export query sheet(user: User, db: State, id: Text) -> Sheet {
   claim if succeeds { db.is_sheet(result.lines, id, user.id) }
+  claim if succeeds { result.needs_confirming == db.is_unconfirmed(id, user.id) }
+  claim if succeeds { db.jobs.row(id)?.removals == result.removals }
   claim if db.jobs.row(id)?.stage == :draft { fails }
 
   job = access.posted_job(db, user, id)
@@ -41,11 +49,15 @@ export query sheet(user: User, db: State, id: Text) -> Sheet {
     since: job.since,
     lines: pricing.quoted_lines(job.lines, prices),
     removed: pricing.removed_prices(job.lines, prices),
+    removals: job.removals,
+    needs_confirming: must_confirm(db, user, id, job),
     is_hired: db.is_hired(id, user.id),
   }
 }
 
 // `seen` is the line as the user was shown it, so they can't price wording that they haven't read.
+// `seen_removals` is from the sheet that they began on, which may have had a line that has gone
+// since.
 // allow(mass-assignment): what was seen is only compared.
 export mutation set_price(
   user: User,
@@ -53,6 +65,7 @@ export mutation set_price(
   edit tx: Tx,
   id: Text,
   seen: Seen<QuotedLine>,
+  seen_removals: Int = 0,  // A page that sends none has agreed to none.
   amount: Amount,
   note: Note,
 ) {
@@ -76,37 +89,93 @@ export mutation set_price(
   claim if succeeds { db.quotes.differs_only_at(old db.quotes, (id, user.id)) }
   claim identical(db, State { ..old db, quotes: db.quotes })
 
-  claim if may_price(user, old db, id, shown) { succeeds }
+  // Saving a price confirms nothing.
+  claim if succeeds {
+    db.saved_quote(id, user.id) is some(saved)
+      and if (old db).saved_quote(id, user.id) is some(was) {
+        saved.agreed_removals == was.agreed_removals
+      } else {
+        saved.agreed_removals == seen_removals
+      }
+  }
+
+  claim if may_price(user, old db, id, shown, seen_removals) { succeeds }
 
   job = access.job_to_quote(db, user, id)
+  if seen_removals > job.removals { fail calls.invalid("Reload this job before you price it.") }
+
   line = job.lines[lines.position_of(job, seen.value.id)]
-  var prices = own_prices(db, user, id)
+  var quote = access.quote(db, user, id, user.id)
+    else Quote { prices: Map(), updated_at: tx.now, agreed_removals: seen_removals }
   why: Str = if seen.value.wording == line.wording {
     "Your price for this line was changed somewhere else. Check it, and try again."
   } else {
     "The homeowner has just reworded this line. Read it again before you price it."
   }
 
-  seen.check_unchanged(QuotedLine(line, prices), message: why)
+  seen.check_unchanged(QuotedLine(line, quote.prices), message: why)
 
-  was_complete = pricing.covers(job.lines, prices)
-  prices[line.id] = Price { wording: line.wording, amount, note }
-  if not was_complete and pricing.covers(job.lines, prices) {
+  was_complete = pricing.covers(job.lines, quote.prices)
+  quote.prices[line.id] = Price { wording: line.wording, amount, note }
+  quote.updated_at = tx.now
+  if not was_complete
+      and pricing.covers(job.lines, quote.prices)
+      and not quote.needs_confirming(job) {
     news.tell(edit tx, job.owner_id, :quote_complete, id)
   }
 
-  db.quotes.put((id, user.id), Private(user.id, Quote { prices, updated_at: tx.now }))
+  db.quotes.put((id, user.id), Private(user.id, quote))
 }
 
 // Whether a tradesperson has an up-to-date line of an open job. `State.invariants` sees to the ids.
-spec fn may_price(user: User, db: State, id: Str, shown: QuotedLine) -> Bool {
+spec fn may_price(user: User, db: State, id: Str, shown: QuotedLine, seen_removals: Int) -> Bool {
   line = Line { id: shown.id, wording: shown.wording }
   db.profiles.row(user.id) is some(:tradesperson(_))
     and db.jobs.row(id) is some(job)
     and job.stage is :open
+    and seen_removals <= job.removals
     and job.lines.has(line)
     and job.lines.all_distinct(it => it.id)
     and shown.answer == db.saved_answer(id, user.id, line)
+}
+
+// What's left of a job, with the user's prices. The count keeps a late confirmation from covering a
+// line that has been added and removed since.
+pub data ShorterJob { lines: List<QuotedLine>, removals: Int }
+
+// Agrees to every removal so far. The quote may still have lines to answer.
+// allow(mass-assignment): what was seen is only compared.
+export mutation confirm(user: User, edit db: State, id: Text, seen: Seen<ShorterJob>) {
+  spec shown = seen.value
+  spec is_up_to_date = (old db).is_sheet(shown.lines, id, user.id)
+    and (old db).jobs.row(id)?.removals == shown.removals
+  claim succeeds == (has_open_quote(user, old db, id) and is_up_to_date)
+  claim if succeeds { not db.is_unconfirmed(id, user.id) }
+
+  // No price changes, and nor does anything else.
+  claim every line_id: Text {
+    db.saved_price(id, user.id, line_id) == (old db).saved_price(id, user.id, line_id)
+  }
+
+  claim db.quotes.differs_only_at(old db.quotes, (id, user.id))
+  claim identical(db, State { ..old db, quotes: db.quotes })
+
+  job = access.job_to_quote(db, user, id)
+  quote =
+    access.quote(db, user, id, user.id) else fail calls.invalid("You have no quote for this job.")
+  seen.check_unchanged(
+    ShorterJob { lines: pricing.quoted_lines(job.lines, quote.prices), removals: job.removals },
+    message: "The job or your prices have just changed. Check them before you confirm.",
+  )
+
+  if not quote.needs_confirming(job) { return }
+  db.quotes.put((id, user.id), Private(user.id, Quote { ..quote, agreed_removals: job.removals }))
+}
+
+spec fn has_open_quote(user: User, db: State, id: Str) -> Bool {
+  db.profiles.row(user.id) is some(:tradesperson(_))
+    and db.jobs.row(id)?.stage == :open
+    and db.quotes.row((id, user.id)) is not none
 }
 
 // Takes back all of the user's prices for a job. They can start again while it's open.

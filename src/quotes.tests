@@ -11,7 +11,10 @@ pub fn seen_line(trade: TestClient, id: Str, number: Int) -> Seen<QuotedLine> {
 }
 
 pub fn price_line(trade: TestClient, id: Str, number: Int, amount: Amount, note: Str = "") {
-  trade.send(Server.quotes.set_price(id, seen_line(trade, id, number), amount, note))
+  shown = trade.send(Server.quotes.sheet(id))
+  trade.send(
+    Server.quotes.set_price(id, Seen.of(shown.lines[number - 1]), shown.removals, amount, note)
+  )
 }
 
 // Prices a job's lines in order, from the first.
@@ -21,6 +24,19 @@ pub fn price_lines(trade: TestClient, id: Str, amounts: [Amount]) {
 
 pub fn withdraw_quote(trade: TestClient, id: Str) {
   trade.send(Server.quotes.withdraw(id, Seen.of(trade.send(Server.quotes.sheet(id)).lines)))
+}
+
+pub fn seen_shorter_job(trade: TestClient, id: Str) -> Seen<ShorterJob> {
+  shown = trade.send(Server.quotes.sheet(id))
+  Seen.of(ShorterJob { lines: shown.lines, removals: shown.removals })
+}
+
+pub fn confirm_quote(trade: TestClient, id: Str) {
+  trade.send(Server.quotes.confirm(id, seen_shorter_job(trade, id)))
+}
+
+fn is_waiting(trade: TestClient, id: Str) -> Bool {
+  trade.send(Server.quotes.sheet(id)).needs_confirming
 }
 
 fn answers(trade: TestClient, id: Str) -> List<Text> {
@@ -76,7 +92,7 @@ test "a price from a screen that's behind is refused, with the reason" with scen
   play(() => {
     (ann, bo) = (homeowner("Ann"), tradesperson("Bo"))
     id = posted(ann)
-    late = [1, 2, 3].map(number => Server.quotes.set_price(id, seen_line(bo, id, number), 5, ""))
+    late = [1, 2, 3].map(number => Server.quotes.set_price(id, seen_line(bo, id, number), 0, 5, ""))
     price_line(bo, id, 1, 400)
     reword_line(ann, id, 2, "Move the drain 3 feet")
     remove_line(ann, id, 3)
@@ -91,7 +107,7 @@ test "only a tradesperson can quote, and only while the job is on the board" wit
   play(() => {
     (ann, bo) = (homeowner("Ann"), tradesperson("Bo"))
     id = drafted(ann)
-    quoting = Server.quotes.set_price(id, Seen.of(QuotedLine(line_at(ann, id, 1), Map())), 5, "")
+    quoting = Server.quotes.set_price(id, Seen.of(QuotedLine(line_at(ann, id, 1), Map())), 0, 5, "")
     expect bo.send(Server.quotes.sheet(id)) fails e and e.kind is :not_found
     expect bo.send(quoting) fails e and e.kind is :not_found
 
@@ -129,7 +145,92 @@ test "the prices of removed lines don't pile up for ever" with scenarios {
 
     expect ann.send(Server.lines.add(id, "Paint")) fails e and e.message.contains("new job")
     price_line(bo, id, 1, 5)
+    confirm_quote(bo, id)
     accept_quote(ann, id, "Bo")
+  })
+}
+
+// ## Confirming a shorter job
+
+test "saving a price doesn't confirm, and confirming changes no price" with scenarios {
+  play(() => {
+    (ann, bo) = (homeowner("Ann"), tradesperson("Bo"))
+    id = posted(ann, wordings: ["Retile the shower", "Haul away the debris"])
+    price_lines(bo, id, [3000, 0])
+    remove_line(ann, id, 1)
+    expect answers(bo, id) == ["0.00"] and is_waiting(bo, id)
+    price_line(bo, id, 1, 150)
+    expect accept_quote(ann, id, "Bo") fails e and e.message.contains("has been confirmed")
+
+    confirm_quote(bo, id)
+    accept_quote(ann, id, "Bo")
+    agreed = bo.send(Server.agreements.one(id))
+    expect agreed.prices == [Price { wording: "Haul away the debris", amount: 150 }]
+    expect agreed.total == 150
+  })
+}
+
+test "a confirmation covers the removals that were shown, and no later one" with scenarios {
+  play(() => {
+    (ann, bo, cy) = (homeowner("Ann"), tradesperson("Bo"), tradesperson("Cy"))
+    id = posted(ann)
+    price_lines(bo, id, [100, 200, 300])
+    remove_line(ann, id, 3)
+    for_300 = Server.quotes.confirm(id, seen_shorter_job(bo, id))
+    remove_line(ann, id, 2)
+    expect bo.send(for_300) fails e and e.message.contains("have just changed")
+    for_100 = Server.quotes.confirm(id, seen_shorter_job(bo, id))
+    bo.send(for_100)
+    expect not is_waiting(bo, id)
+
+    _ = ann.send(Server.lines.add(id, "Paint"))
+    remove_line(ann, id, 2)
+    expect bo.send(for_100) fails e and e.message.contains("have just changed")
+    price_line(cy, id, 1, 120)
+    expect is_waiting(bo, id) and not is_waiting(cy, id)
+    accept_quote(ann, id, "Cy")
+  })
+}
+
+test "a confirmation is refused if a price or a line isn't as it was shown" with scenarios {
+  play(() => {
+    (ann, bo, id) = quoted_job()
+    remove_line(ann, id, 3)
+    late = Server.quotes.confirm(id, seen_shorter_job(bo, id))
+    match each(0..3) {
+      0 => price_line(bo, id, 1, 5)
+      1 => reword_line(ann, id, 1, "Remove the wall")
+      else => _ = ann.send(Server.lines.add(id, "Paint"))
+    }
+
+    expect bo.send(late) fails e and e.message.contains("have just changed")
+    expect is_waiting(bo, id)
+  })
+}
+
+test "a quote that's begun from a screen that's behind needs confirming" with scenarios {
+  play(() => {
+    (ann, bo) = (homeowner("Ann"), tradesperson("Bo"))
+    id = posted(ann, wordings: ["Retile the shower", "Haul away the debris"])
+    hauling = seen_line(bo, id, 2)
+    expect bo.send(Server.quotes.set_price(id, hauling, 1, 0, "")) fails e
+      and e.message.contains("Reload")
+    remove_line(ann, id, 1)
+    bo.send(Server.quotes.set_price(id, hauling, 0, 0, ""))
+    expect accept_quote(ann, id, "Bo") fails e and e.message.contains("has been confirmed")
+  })
+}
+
+test "only its tradesperson confirms a quote, and only while the job is open" with scenarios {
+  play(() => {
+    ((ann, bo, id), cy) = (quoted_job(), tradesperson("Cy"))
+    remove_line(ann, id, 3)
+    confirming = Server.quotes.confirm(id, seen_shorter_job(bo, id))
+    expect ann.send(confirming) fails e and e.kind is :forbidden
+    expect cy.send(confirming) fails e and e.message == "You have no quote for this job."
+    ann.send(Server.jobs.close(seen_job(ann, id)))
+    expect bo.send(confirming) fails e and e.message == "This job has been taken off the board."
+    expect is_waiting(bo, id)
   })
 }
 

@@ -111,6 +111,12 @@ pub fn a_removal_stops_every_hire(
   offer: Seen<Offer>,
   contact: Contact,
 ) -> ProofOnly<Bool> fails nothing {
+  // `State.rules` lets nobody agree to a removal in advance.
+  proved require if db.jobs.row(id) is some(job)
+      and db.saved_quote(id, offer.value.tradesperson_id) is some(quote) {
+    (quote.agreed_removals else 1) <= job.removals
+  }
+
   claim result
 
   lines.remove(owner, edit db, id, line) catch _ { return proof_only(true) }

@@ -43,6 +43,18 @@ fn open_jobs_have_lines(before: State, after: State) -> Bool {
   )
 }
 
+// The count never falls, and it rises whenever a line goes.
+fn removals_are_counted(before: State, after: State) -> Bool {
+  after.jobs.all_changes(before.jobs, (_, old_job, new_job) => {
+    was = old_job else return true
+    job = new_job else return true
+    keeps_lines = was.lines.all(line => job.lines.any(it => it.id == line.id))
+    was.stage is not :open
+      or job.removals > was.removals
+      or (job.removals == was.removals and keeps_lines)
+  })
+}
+
 fn finished_jobs_are_frozen(before: State, after: State) -> Bool {
   after.jobs.all_old_rows(before.jobs, job => job.stage is :draft | :open)
 }
@@ -110,6 +122,16 @@ fn quotes_stay_small(before: State, after: State) -> Bool {
   )
 }
 
+// Nor can a new quote pass for one from before removals were counted.
+fn only_past_removals_are_agreed(before: State, after: State) -> Bool {
+  after.quotes.all_changes(before.quotes, (key, old_row, new_row) => {
+    quote = contents(new_row) else return true
+    job = after.jobs.get(key.0) else return false
+    (contents(old_row) is some(earlier) and earlier.agreed_removals == quote.agreed_removals)
+      or (quote.agreed_removals is some(count) and count <= job.removals)
+  })
+}
+
 // ## Agreements
 
 fn agreements_are_frozen(before: State, after: State) -> Bool {
@@ -131,6 +153,14 @@ fn agreements_match_quotes(before: State, after: State) -> Bool {
       and agreed.heading == job.heading
       and pricing.are_prices_for(agreed.prices, job.lines, quote.prices)
       and agreed.total.units == agreed.prices.sum(price => price.amount.units)
+  })
+}
+
+fn only_confirmed_quotes_are_accepted(before: State, after: State) -> Bool {
+  after.agreements.all_changes(before.agreements, (id, _, new_row) => {
+    hired_id = new_row?.owner else return true
+    quote = contents(before.quotes.get((id, hired_id))) else return false
+    before.jobs.get(id) is some(job) and not quote.needs_confirming(job)
   })
 }
 

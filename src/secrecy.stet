@@ -158,6 +158,7 @@ pub fn rival_changes_no_pricing(
   user: User,
   id: Text,
   seen: Seen<QuotedLine>,
+  removals: Int,
   amount: Amount,
   note: Note,
 ) -> ProofOnly<Bool> fails nothing {
@@ -165,11 +166,27 @@ pub fn rival_changes_no_pricing(
   claim result
 
   proof maps_go_by_entries()
-  reply = outcome(() => quotes.set_price(user, edit db, edit tx, id, seen, amount, note))
-  other_reply =
-    outcome(() => quotes.set_price(user, edit other_db, edit other_tx, id, seen, amount, note))
+  reply = outcome(() => quotes.set_price(user, edit db, edit tx, id, seen, removals, amount, note))
+  other_reply = outcome(
+    () => quotes.set_price(user, edit other_db, edit other_tx, id, seen, removals, amount, note)
+  )
   prove identical(reply, other_reply)
   prove identical(db.quotes.row((id, user.id)), other_db.quotes.row((id, user.id)))
+  proof_only(identical(reply, other_reply) and differ_only_in_rivals(db, other_db, user))
+}
+
+pub fn rival_changes_no_confirming(
+  edit db: State,
+  edit other_db: State,
+  user: User,
+  id: Text,
+  seen: Seen<quotes.ShorterJob>,
+) -> ProofOnly<Bool> fails nothing {
+  proved require differ_only_in_rivals(db, other_db, user)
+  claim result
+
+  reply = outcome(() => quotes.confirm(user, edit db, id, seen))
+  other_reply = outcome(() => quotes.confirm(user, edit other_db, id, seen))
   proof_only(identical(reply, other_reply) and differ_only_in_rivals(db, other_db, user))
 }
 

@@ -12,7 +12,9 @@ import ./main { play }
 import ./messages { first_conversation, say }
 import ./people { disable, invited }
 import ./profiles { business_of, homeowner, tradesperson }
-import ./quotes { price_line, price_lines, seen_line, withdraw_quote }
+import ./quotes {
+  confirm_quote, price_line, price_lines, seen_line, seen_shorter_job, withdraw_quote,
+}
 import ./offers
 
 test "only the homeowner can tell that a tradesperson has quoted" with scenarios {
@@ -25,11 +27,12 @@ test "only the homeowner can tell that a tradesperson has quoted" with scenarios
     _ = worlds.secretly(
       owner: bo,
       outsiders: [cy, homeowner("Di"), signed_in("admin"), anonymous()],
-      () => bo.post_call(Server.quotes.set_price(id, seen, 650, "With parts")),
+      () => bo.post_call(Server.quotes.set_price(id, seen, 0, 650, "With parts")),
     )
 
     withdraw_quote(cy, id)
     price_line(cy, id, 1, 650)
+    confirm_quote(cy, id)
   })
 }
 
@@ -55,10 +58,11 @@ test "a tradesperson who lost can't tell what the winner's price was" with scena
     _ = worlds.secretly_either(
       owner: bo,
       outsiders: [cy, signed_in("admin")],
-      () => bo.post_call(Server.quotes.set_price(id, seen, 650, "")),
-      () => bo.post_call(Server.quotes.set_price(id, seen, 900, "")),
+      () => bo.post_call(Server.quotes.set_price(id, seen, 0, 650, "")),
+      () => bo.post_call(Server.quotes.set_price(id, seen, 0, 900, "")),
     )
 
+    confirm_quote(cy, id)
     accept_quote(ann, id, "Bo")
     expect withdraw_quote(cy, id) fails e and e.message.contains("has been accepted")
   })
@@ -75,6 +79,9 @@ test "only the homeowner can tell that a tradesperson has written" with scenario
       outsiders: [cy, signed_in("admin")],
       () => bo.post_call(Server.messages.send(id, bo_id, "I could do it for 600.")),
     )
+
+    price_line(cy, id, 1, 700)
+    confirm_quote(cy, id)
   })
 }
 
@@ -95,18 +102,32 @@ test "edits that reopen a rival's quote don't give it away" with scenarios {
       (homeowner("Ann"), tradesperson("Bo"), tradesperson("Cy"), tradesperson("Ed"))
     id = posted(ann)
     price_lines(cy, id, [350, 700, 950])
-    late = [2, 3].map(number => Server.quotes.set_price(id, seen_line(cy, id, number), 5, ""))
+    late = [2, 3].map(number => Server.quotes.set_price(id, seen_line(cy, id, number), 0, 5, ""))
     _ = worlds.secretly(owner: bo, outsiders: [cy, ed], () => {
       price_lines(bo, id, [400, 650])
-      bo.post_call(Server.quotes.set_price(id, seen_line(bo, id, 3), 900, "With grout"))
+      bo.post_call(Server.quotes.set_price(id, seen_line(bo, id, 3), 0, 900, "With grout"))
     })
 
     edit_every_way(ann, id)
     expect cy.send(late[0]) fails e and e.message.contains("has just reworded this line")
     expect cy.send(late[1]) fails e and e.message.contains("has been removed")
     price_line(cy, id, 3, 200)
+    confirm_quote(cy, id)
     price_lines(ed, id, [650, 400, 900])
     withdraw_quote(ed, id)
+  })
+}
+
+test "a tradesperson can't tell that a rival has confirmed" with scenarios {
+  set_time_limit(5m)
+  two_worlds.run(play, worlds => {
+    ((ann, bo, id), cy) = (quoted_job(), tradesperson("Cy"))
+    price_line(cy, id, 1, 200)
+    for number in [3, 2] { remove_line(ann, id, number) }
+    confirming = Server.quotes.confirm(id, seen_shorter_job(bo, id))
+    _ = worlds.secretly(owner: bo, outsiders: [cy], () => bo.post_call(confirming))
+    confirm_quote(cy, id)
+    withdraw_quote(cy, id)
   })
 }
 
@@ -122,6 +143,7 @@ test "a loser can't tell who won a job that was edited, or for how much" with sc
     edit_every_way(ann, id)
     price_lines(bo, id, [4, 5, 6])
     price_lines(ed, id, [7000, 8000, 9000])
+    for trade in [bo, ed] { confirm_quote(trade, id) }
     _ = worlds.secretly_either(
       owner: ann,
       outsiders: [cy],

@@ -21,7 +21,30 @@ pub data Job {
   heading: Heading,
   lines: List<Line> = [],
   stage: Stage = :draft,
-  since: Moment,  // when it reached that stage
+  since: Moment,      // when it reached that stage
+  removals: Int = 0,  // how many times it has lost a line since it was posted
+}
+
+// A job from before removals were counted.
+data JobV1 {
+  owner_id: Text,
+  heading: Heading,
+  lines: List<Line> = [],
+  stage: Stage = :draft,
+  since: Moment,
+}
+
+pub JobV1 is store.Row
+
+pub Job is store.Row {
+  version = 2
+
+  // Whatever an open job may have lost counts as its first removal.
+  fn upgrade(take old: JobV1) -> Job {
+    removals = if old.stage is :open { 1 } else { 0 }
+    JobV1 { owner_id, heading, lines, stage, since } = take old
+    Job { owner_id, heading, lines, stage, since, removals }
+  }
 }
 
 // `posted` has just the open jobs.
@@ -34,8 +57,24 @@ pub JobIndexes is store.Indexes<Text, Job> {
   }
 }
 
-// A tradesperson's latest price for each line, by the line's id.
-pub data Quote { prices: Map<Text, Price>, updated_at: Moment }
+pub data Quote {
+  // A tradesperson's latest price for each line, by the line's id.
+  prices: Map<Text, Price>,
+  updated_at: Moment,
+
+  // The job's `removals` on the page where they began the quote, or last confirmed it. It's none
+  // for a quote from before those were counted.
+  agreed_removals: Int? = none,
+}
+
+// How many of the job's removals its tradesperson has agreed to. A quote with no count has agreed
+// to the one that `Job.upgrade` gives, unless it has a price for a removed line.
+pub fn Quote.removals_covered(self, job: Job) -> Int {
+  @agreed_removals else if pricing.removed_prices(job.lines, @prices).is_empty() { 1 } else { 0 }
+}
+
+// Nothing marks a quote when a line is removed, so no edit can forget to.
+pub fn Quote.needs_confirming(self, job: Job) -> Bool { @removals_covered(job) < job.removals }
 
 // A quote keeps the prices of removed lines, and is saved whole, so it can't grow forever.
 pub const max_prices = 200
@@ -127,6 +166,10 @@ pub State is saved_state.Stored {
       tx.keeps_rule("an open job has at least one line", open_jobs_have_lines(before, after))
     proved require kept_lines
 
+    kept_count =
+      tx.keeps_rule("an open job counts each removal", removals_are_counted(before, after))
+    proved require kept_count
+
     kept_frozen = tx.keeps_rule(
       "an accepted or closed job never changes",
       finished_jobs_are_frozen(before, after),
@@ -156,6 +199,12 @@ pub State is saved_state.Stored {
 
     tx.guard_rule("a quote doesn't grow past its limit", quotes_stay_small(before, after))
 
+    kept_past = tx.keeps_rule(
+      "nobody agrees to a removal in advance",
+      only_past_removals_are_agreed(before, after),
+    )
+    proved require kept_past
+
     kept_agreements =
       tx.keeps_rule("an agreement never changes", agreements_are_frozen(before, after))
     proved require kept_agreements
@@ -165,6 +214,12 @@ pub State is saved_state.Stored {
       agreements_match_quotes(before, after),
     )
     proved require kept_complete
+
+    kept_confirmed = tx.keeps_rule(
+      "nobody is hired for a shorter job until they confirm it",
+      only_confirmed_quotes_are_accepted(before, after),
+    )
+    proved require kept_confirmed
 
     kept_accepted = tx.keeps_rule(
       "an accepted job has an agreement",
@@ -210,6 +265,16 @@ pub fn State.is_hired(self, job_id: Str, tradesperson_id: Str) -> Bool {
 // These read the rows directly, so that a claim shares no mistake with access.stet.
 
 pub spec fn State.saved_lines(self, job_id: Str) -> List<Line> { @jobs.row(job_id)?.lines else [] }
+
+pub spec fn State.saved_quote(self, job_id: Str, tradesperson_id: Str) -> Quote? {
+  contents(@quotes.row((job_id, tradesperson_id)))
+}
+
+pub spec fn State.is_unconfirmed(self, job_id: Str, tradesperson_id: Str) -> Bool {
+  @jobs.row(job_id) is some(job)
+    and @saved_quote(job_id, tradesperson_id) is some(quote)
+    and quote.needs_confirming(job)
+}
 
 pub spec fn State.saved_price(self, job_id: Str, tradesperson_id: Str, line_id: Str) -> Price? {
   contents(@quotes.row((job_id, tradesperson_id)))?.prices.get(line_id)

@@ -19,14 +19,31 @@ fn bathroom(stage: Stage, owner_id: Str = "ann") -> Job {
 
 fn edit_job(edit db: State, make_edit: fn(edit Job)) { _ = db.jobs.update("job", make_edit) }
 
+fn remove_drain(edit db: State) {
+  edit_job(edit db, job => {
+    job.lines.truncate(1)
+    job.removals += 1
+  })
+}
+
 const tile_price = Price { wording: "Remove tile", amount: 400 }
 const drain_price = Price { wording: "Move drain", amount: 650 }
 
-fn put_quote(edit db: State, id: Str, drain: Price? = drain_price, owner: Str? = none) {
+fn put_quote(
+  edit db: State,
+  id: Str,
+  drain: Price? = drain_price,
+  owner: Str? = none,
+  agreed_removals: Int? = 0,
+) {
   var prices = Map<Text, Price>()
   prices["tile"] = tile_price
   if drain is some(price) { prices["drain"] = price }
-  db.quotes.put(("job", id), Private(owner else id, Quote { prices, updated_at: Moment.epoch() }))
+  db.quotes.put(("job", id), Private(owner else id, Quote {
+    prices,
+    updated_at: Moment.epoch(),
+    agreed_removals,
+  }))
 }
 
 // Ann and Di are homeowners, and Bo and Cy are tradespeople. Bo has priced all of Ann's job.
@@ -108,6 +125,14 @@ test "an open job has at least one line" {
   expect broken_rule("ann", db => edit_job(edit db, job => job.lines.clear())) == rule
 }
 
+test "an open job counts each removal" {
+  rule = "an open job counts each removal"
+  expect broken_rule("ann", db => remove_drain(edit db)) is none
+  expect broken_rule("ann", db => edit_job(edit db, job => job.lines.truncate(1))) == rule
+  expect broken_rule("ann", db => edit_job(edit db, job => job.lines[1].id = "other")) == rule
+  expect broken_rule("ann", db => edit_job(edit db, job => job.removals -= 1)) == rule
+}
+
 test "an accepted or closed job never changes" {
   rule = "an accepted or closed job never changes"
   before = sample_state(each(Stage.accepted, Stage.closed))
@@ -120,7 +145,8 @@ test "an accepted or closed job never changes" {
 test "each of a job's lines has its own id" {
   rule = "each of a job's lines has its own id"
   expect broken_rule("ann", db => edit_job(edit db, job => job.lines.reverse())) is none
-  expect broken_rule("ann", db => edit_job(edit db, job => job.lines[1].id = "tile")) == rule
+  paint = Line { id: "tile", wording: "Paint" }
+  expect broken_rule("ann", db => edit_job(edit db, job => job.lines.push(paint))) == rule
   twice = Job { ..bathroom(:draft), lines: bathroom(:draft).lines + bathroom(:draft).lines }
   expect broken_rule("ann", db => db.jobs.put("new", twice)) == rule
 }
@@ -168,6 +194,36 @@ test "a quote doesn't grow past its limit" {
   broken =
     broken_rule("bo", before: before, db => db.quotes.put(("job", "bo"), Private("bo", quote)))
   expect if count == 199 { broken is none } else { broken == rule }
+}
+
+test "nobody agrees to a removal in advance, or for someone else" {
+  rule = "nobody agrees to a removal in advance"
+  expect broken_rule("cy", db => put_quote(edit db, "cy", agreed_removals: each(some(1), none)))
+    == rule
+
+  var before = sample_state()
+  remove_drain(edit before)
+  expect broken_rule("bo", before: before, db => put_quote(edit db, "bo", agreed_removals: 1))
+    is none
+  expect broken_rule("bo", before: before, db => put_quote(edit db, "bo", agreed_removals: 2))
+    == rule
+  expect broken_rule("ann", before: before, db => put_quote(edit db, "bo", agreed_removals: 1))
+    == "only its tradesperson can write or change a quote"
+}
+
+test "an older quote needs confirming if its job was open, and had lost a line that it priced" {
+  (stage, line_count) = (each(Stage.open, Stage.accepted, Stage.closed), each(1, 2))
+  Job { owner_id, heading, lines, since, .. } = bathroom(stage)
+  job = Job.upgrade(JobV1 { owner_id, heading, lines: lines[..line_count], stage, since })
+  var quote = Quote { prices: Map(), updated_at: since }
+  quote.prices["tile"] = tile_price
+  expect not quote.needs_confirming(job)
+  expect if stage is :open {
+    quote.needs_confirming(Job { ..job, removals: job.removals + 1 })
+  }
+
+  quote.prices["drain"] = drain_price
+  expect quote.needs_confirming(job) == (stage is :open and line_count == 1)
 }
 
 // ## Agreements
@@ -218,7 +274,7 @@ test "an acceptance can't get past an outdated price by removing or rewording it
   var before = sample_state()
   put_quote(edit before, "bo", drain: outdated_price)
   expect matches_quote == broken_rule("ann", before: before, db => {
-    edit_job(edit db, job => job.lines.truncate(1))
+    remove_drain(edit db)
     force_agreement(edit db, "bo", [tile_price], 400)
   })
 
@@ -226,6 +282,16 @@ test "an acceptance can't get past an outdated price by removing or rewording it
     edit_job(edit db, job => job.lines[1].wording = outdated_price.wording)
     force_agreement(edit db, "bo", [tile_price, outdated_price])
   })
+}
+
+test "nobody is hired for a shorter job until they confirm it" {
+  var before = sample_state()
+  remove_drain(edit before)
+  expect broken_rule("ann", before: before, db => force_agreement(edit db, "bo", [tile_price], 400))
+    == "nobody is hired for a shorter job until they confirm it"
+  put_quote(edit before, "bo", agreed_removals: 1)
+  expect broken_rule("ann", before: before, db => force_agreement(edit db, "bo", [tile_price], 400))
+    is none
 }
 
 test "an accepted job has the same lines and heading as its agreement" {

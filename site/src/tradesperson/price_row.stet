@@ -6,7 +6,14 @@ import /src/quotes
 import ../progress { answer_class }
 import ../wording_change { WordingChange }
 
-pub view PriceRow(job_id: Text, line: QuotedLine, number: Int, is_open: Bool, on.save) {
+pub view PriceRow(
+  job_id: Text,
+  line: QuotedLine,
+  number: Int,
+  seen_removals: Int,
+  is_open: Bool,
+  on.save,
+) {
   // If the line changes while it's on the screen, this stops the next press of Save.
   live decision = calls.deciding_on(line)
   var is_changing = false
@@ -17,7 +24,7 @@ pub view PriceRow(job_id: Text, line: QuotedLine, number: Int, is_open: Bool, on
       "Enter a price such as 450 or 1,250.50, up to $1,000,000.",
       field: "amount",
     )
-    await Server.quotes.set_price(job_id, @decision.seen, price, note)
+    await Server.quotes.set_price(job_id, @decision.seen, seen_removals, price, note)
     @is_changing = false
     await on.save()
   }

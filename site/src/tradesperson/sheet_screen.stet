@@ -37,6 +37,7 @@ view SheetScreen(id: Text) at "/board/{id}" in Shell {
             job_id={id}
             line={line}
             number={i + 1}
+            seen_removals={@sheet.removals}
             is_open={@sheet.stage is :open}
             on.save={focus_next_after(line.id)}
           />
