@@ -90,17 +90,25 @@ pub fn are_prices_for(agreed: [Price], lines: [Line], prices: Map<Text, Price>) 
 
 pub fn total_of(prices: [Price]) -> Usd { prices.sum(price => Usd(price.amount)) }
 
-// How far along a quote is. Its `total` covers only the prices that count.
-pub data Tally { current: Int, outdated: Int, missing: Int, total: Usd }
+// How far along a quote is. Its `total` covers only the prices that count. It `needs_confirming`
+// if the job has lost a line that its tradesperson hasn't agreed to do without.
+pub data Tally {
+  current: Int,
+  outdated: Int,
+  missing: Int,
+  total: Usd,
+  needs_confirming: Bool = false,
+}
 
 spec fn counted_cents(line: QuotedLine) -> Int {
   if line.answer is :current(price) { price.amount.units } else { 0 }
 }
 
-pub fn Tally.new(lines: [QuotedLine]) -> Tally {
+pub fn Tally.new(lines: [QuotedLine], needs_confirming: Bool) -> Tally {
   claim result.total.units == lines.sum(counted_cents)
   claim result.is_complete()
     == (lines.size > 0 and every line in lines { line.answer is :current(_) })
+  claim result.is_ready() == (result.is_complete() and not needs_confirming)
   claim result.unanswered() == lines.count(line => line.answer is not :current(_))
 
   Tally {
@@ -108,20 +116,22 @@ pub fn Tally.new(lines: [QuotedLine]) -> Tally {
     outdated: lines.count(line => line.answer is :outdated(_)),
     missing: lines.count(line => line.answer is :missing),
     total: total_of(lines.filter_map(line => line.answer.counted())),
+    needs_confirming,
   }
 }
 
 pub fn Tally.unanswered(self) -> Int { @outdated + @missing }
 pub fn Tally.is_started(self) -> Bool { @current > 0 or @outdated > 0 }
 pub fn Tally.is_complete(self) -> Bool { @current > 0 and @unanswered() == 0 }
+pub fn Tally.is_ready(self) -> Bool { @is_complete() and not @needs_confirming }
 
-// Only these can be compared, since an incomplete quote's total leaves work out.
-pub fn complete_totals(tallies: [Tally]) -> List<Usd> {
+// Only these can be compared, since nobody has offered to do the job for any other total.
+pub fn ready_totals(tallies: [Tally]) -> List<Usd> {
   claim every total: Usd {
-    result.has(total) == (any tally in tallies { tally.is_complete() and tally.total == total })
+    result.has(total) == (any tally in tallies { tally.is_ready() and tally.total == total })
   }
 
-  tallies.filter(tally => tally.is_complete()).map(tally => tally.total)
+  tallies.filter(tally => tally.is_ready()).map(tally => tally.total)
 }
 
 // Whether `agreed` has, for each line in turn, the wording and the counted price that were shown.

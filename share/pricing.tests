@@ -8,7 +8,7 @@ fn sample_prices() -> Map<Text, Price> {
   prices
 }
 
-fn tally_of(lines: [Line]) -> Tally { Tally(quoted_lines(lines, sample_prices())) }
+fn tally_of(lines: [Line]) -> Tally { Tally(quoted_lines(lines, sample_prices()), false) }
 
 test "a quote with a price for every line is complete, in the job's order" {
   expect tally_of([tile, drain]) == Tally { current: 2, outdated: 0, missing: 0, total: 1050.25 }

@@ -1,6 +1,6 @@
 @import "stet/look";
 
-/* Blueprint blue on warm paper. Amber is kept for a line that needs a fresh answer. */
+/* Blueprint blue on warm paper. Amber is kept for what needs a fresh answer. */
 @palette { color: #1f4e8c; gray: warm }
 
 :root {

@@ -34,13 +34,15 @@ export mutation accept(
     db.saved_agreement(id) is some(agreed) and agrees_with(agreed, shown)
   }
 
-  // The page shows this total, and only offers to accept a complete Tally.
-  claim if succeeds { db.saved_agreement(id)?.total == Tally(shown.lines).total }
+  // The page shows this total, and only offers to accept a Tally that's ready.
+  claim if succeeds {
+    db.saved_agreement(id)?.total == Tally(shown.lines, shown.needs_confirming).total
+  }
 
   claim if may_hire(user, old db, id)
       and is_up_to_date(shown, old db, id)
       and (old tx).members.get(shown.tradesperson_id)?.disabled != true {
-    succeeds == (Tally(shown.lines).is_complete() and not shown.needs_confirming)
+    succeeds == Tally(shown.lines, shown.needs_confirming).is_ready()
   }
 
   job = access.job_to_change(db, user, id)
@@ -92,8 +94,7 @@ spec fn may_hire(user: User, db: State, id: Str) -> Bool {
 }
 
 spec fn is_up_to_date(shown: Offer, db: State, id: Str) -> Bool {
-  db.is_sheet(shown.lines, id, shown.tradesperson_id)
-    and shown.needs_confirming == db.is_unconfirmed(id, shown.tradesperson_id)
+  shown.is_saved_quote(db, id)
     and db.profiles.row(shown.tradesperson_id) == :tradesperson(shown.business)
 }
 

@@ -244,6 +244,17 @@ test "an edit on another device stops an acceptance that's under way" with scena
   })
 }
 
+test "so does a removal" with scenarios, test_tabs {
+  play(() => {
+    (ann, _, id) = quoted_job()
+    tab = ann.open_tab("/jobs/{id}")
+    tab.click("Accept Bo & Co")
+    remove_line(ann, id, 1)
+    expect becomes_true(15s, () => tab.is_disabled("Accept quote"))
+    expect tab.has_text(css("dialog"), "this quote is waiting to be confirmed")
+  })
+}
+
 test "a price that rises while the homeowner is accepting stops them" with scenarios, test_tabs {
   play(() => {
     (ann, bo, id) = quoted_job()

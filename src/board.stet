@@ -28,7 +28,10 @@ pub fn Listing.new(db: State, user: User, id: Str, job: Job) -> Listing {
     stage: job.stage,
     since: job.since,
     preview: job.lines[..min(3, job.lines.size)].map(line => copy line.wording).join(" · "),
-    tally: Tally(pricing.quoted_lines(job.lines, quotes.own_prices(db, user, id))),
+    tally: Tally(
+      pricing.quoted_lines(job.lines, quotes.own_prices(db, user, id)),
+      quotes.must_confirm(db, user, id, job),
+    ),
     is_hired: db.is_hired(id, user.id),
     unread: messages.thread_or_new(db, user, id, user.id).unread_by(:tradesperson),
   }

@@ -93,6 +93,7 @@ fn History.expected(self) -> Tally {
     outdated: @model.count(line => line.priced_for is not none and not line.counts()),
     missing: @model.count(line => line.priced_for is none),
     total: Usd.units(@model.filter(line => line.counts()).sum(line => line.cents)),
+    needs_confirming: @has_lost_line,
   }
 }
 
@@ -105,7 +106,8 @@ test "after any history, a quote adds up, and is accepted just if it's ready" (s
     var history = History { ann, bo, id, model: [ModelLine { words: :tile }] }
     for step in steps {
       history.take_step(step)
-      expect Tally(bo.send(Server.quotes.sheet(id)).lines) == history.expected()
+      sheet = bo.send(Server.quotes.sheet(id))
+      expect Tally(sheet.lines, sheet.needs_confirming) == history.expected()
     }
 
     history.price(0, 100)  // so that there's a quote to try

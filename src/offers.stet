@@ -19,14 +19,20 @@ pub fn Offer.new(db: State, job: Job, tradesperson_id: Str, quote: Quote) -> Off
   Offer { tradesperson_id, business, lines, needs_confirming: quote.needs_confirming(job) }
 }
 
+// Whether an offer has its tradesperson's saved prices, and says rightly if they have to confirm.
+pub spec fn Offer.is_saved_quote(self, db: State, id: Str) -> Bool {
+  db.is_sheet(@lines, id, @tradesperson_id)
+    and @needs_confirming == db.is_unconfirmed(id, @tradesperson_id)
+}
+
 pub data Received { offer: Offer, updated_at: Moment, is_accepted: Bool }
 
-// An accepted quote comes first. The rest go by how many lines are left to answer, and then by
-// total.
+// An accepted quote comes first. The rest go by how many lines are left to answer, then by
+// whether they're confirmed, and then by total.
 export query received(user: User, db: State, id: Text) -> List<Received> {
   claim if succeeds { db.jobs.row(id)?.owner_id == user.id }
   claim if succeeds {
-    every it in result { db.is_sheet(it.offer.lines, id, it.offer.tradesperson_id) }
+    every it in result { it.offer.is_saved_quote(db, id) }
   }
 
   // No quote is left out.
@@ -43,7 +49,7 @@ export query received(user: User, db: State, id: Text) -> List<Received> {
   }
 
   found = keys.filter_map(key => received_from(db, user, id, job, key.1))
-  prove every it in found { db.is_sheet(it.offer.lines, id, it.offer.tradesperson_id) }
+  prove every it in found { it.offer.is_saved_quote(db, id) }
   prove every key in keys {
     db.quotes.row((id, key.1)) is none or any it in found { it.offer.tradesperson_id == key.1 }
   }
@@ -53,8 +59,8 @@ export query received(user: User, db: State, id: Text) -> List<Received> {
   }
 
   found.sorted_by(it => {
-    tally = Tally(it.offer.lines)
-    (not it.is_accepted, tally.unanswered(), tally.total)
+    tally = Tally(it.offer.lines, it.offer.needs_confirming)
+    (not it.is_accepted, tally.unanswered(), tally.needs_confirming, tally.total)
   })
 }
 
@@ -62,7 +68,7 @@ fn received_from(db: State, user: User, id: Str, job: Job, tradesperson_id: Str)
   proved require identical(db.jobs.row(id), some(job)) and job.owner_id == user.id
   claim (result is none) == (db.quotes.row((id, tradesperson_id)) is none)
   claim if result is some(it) {
-    it.offer.tradesperson_id == tradesperson_id and db.is_sheet(it.offer.lines, id, tradesperson_id)
+    it.offer.tradesperson_id == tradesperson_id and it.offer.is_saved_quote(db, id)
   }
 
   quote = try access.quote(db, user, id, tradesperson_id)

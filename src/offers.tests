@@ -2,11 +2,11 @@ import test_tabs { css }
 import server/scenarios { TestClient, becomes_true }
 import ./agreements { accept_quote, quoted_job }
 import ./jobs { posted }
-import ./lines { reword_line }
+import ./lines { remove_line, reword_line }
 import ./main { play }
 import ./people { disable }
 import ./profiles { homeowner, tradesperson }
-import ./quotes { price_line, price_lines, withdraw_quote }
+import ./quotes { confirm_quote, price_line, price_lines, withdraw_quote }
 
 const cards = ".offers h2, .figure > span"
 
@@ -110,7 +110,40 @@ test "a disabled tradesperson's quote stays listed, but isn't called the lowest"
   })
 }
 
-type Mishap = nothing | outdated | unpriced | disabled
+test "an unconfirmed quote says so, and neither it nor its price is called the lowest"
+    with scenarios, test_tabs {
+  play(() => {
+    (ann, bo, cy) = (homeowner("Ann"), tradesperson("Bo"), tradesperson("Cy"))
+    id = posted(ann)
+    price_lines(bo, id, [200])
+    price_lines(cy, id, [300, 400, 500])
+    for number in [3, 2] { remove_line(ann, id, number) }
+    (tab, standing) = (ann.open_tab("/"), css(".standing > span"))
+    expect tab.texts(standing) == ["2 waiting to be confirmed"]
+    confirm_quote(cy, id)
+    tab.reload()
+    expect tab.texts(standing) == ["1 waiting to be confirmed", "1 ready to accept", "from $300"]
+
+    price_lines(tradesperson("Ed"), id, [350])
+    tab.visit("/jobs/{id}")
+    expect tab.texts(css(cards)) == [
+      "Cy & Co", "$300", "Lowest",
+      "Ed & Co", "$350", "$50 more",
+      "Bo & Co", "$200", "Waiting to be confirmed",
+    ]
+    expect tab.texts(css(".answer > *"))
+      == ["lowest $300", "$350", "$200", "$300", "$350", "$200", "Waiting to be confirmed"]
+
+    // Nor is it if it ties, or once the job is over.
+    price_lines(bo, id, [300])
+    accept_quote(ann, id, "Ed")
+    tab.reload()
+    expect tab.texts(css(".figure > .badge")) == ["Accepted", "Lowest", "Not confirmed"]
+    expect tab.count(css(".lowest")) == 1
+  })
+}
+
+type Mishap = nothing | outdated | unpriced | unconfirmed | disabled
 
 test "both screens call a quote ready and lowest just if the server would accept it"
     with scenarios, test_tabs {
@@ -127,6 +160,11 @@ test "both screens call a quote ready and lowest just if the server would accept
       :unpriced => {
         withdraw_quote(cy, id)
         price_line(cy, id, 1, 6)
+      }
+      :unconfirmed => {
+        _ = ann.send(Server.lines.add(id, "Paint"))
+        remove_line(ann, id, 4)
+        confirm_quote(bo, id)
       }
     }
 

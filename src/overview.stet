@@ -48,7 +48,10 @@ fn summarize_job(db: State, user: User, id: Str, job: Job) -> JobSummary {
     since: job.since,
     line_count: job.lines.size,
     quotes: offers.received(user, db, id).map(it => {
-      QuoteSummary { tradesperson_id: it.offer.tradesperson_id, tally: Tally(it.offer.lines) }
+      QuoteSummary {
+        tradesperson_id: it.offer.tradesperson_id,
+        tally: Tally(it.offer.lines, it.offer.needs_confirming),
+      }
     }),
     hire: agreed.map(it => Hire { business: it.business.name, total: it.total }),
     unread: messages.for_job(user, db, id).sum(conversation => conversation.unread),

@@ -2,7 +2,7 @@ import test_tabs { css }
 import server/scenarios
 import ./agreements { accept_quote }
 import ./jobs { drafted, posted, seen_job }
-import ./lines { reword_line }
+import ./lines { remove_line, reword_line }
 import ./main { play }
 import ./profiles { homeowner, tradesperson }
 import ./quotes { price_line, price_lines }
@@ -62,5 +62,25 @@ test "a tradesperson's list begins with the quotes that need an answer" with sce
       "Won", "Hired", "You were hired", "$123",
       "No longer open", "Closed", "Nobody hired", "Lost", "Went to someone else",
     ]
+  })
+}
+
+test "a tradesperson's lists say which quotes are waiting to be confirmed"
+    with scenarios, test_tabs {
+  play(() => {
+    (ann, bo) = (homeowner("Ann"), tradesperson("Bo"))
+    for count in 1..=3 {
+      id = posted(ann, "Priced {count}")
+      for number in 1..=count { price_line(bo, id, number, 100) }
+      remove_line(ann, id, 1)
+    }
+
+    rows: List<Text> = [
+      "Priced 3", "Waiting to be confirmed", "$200",
+      "Priced 2", "Waiting to be confirmed", "1 line to answer",
+      "Priced 1", "Waiting to be confirmed", "2 lines to price",
+    ]
+    expect bo.open_tab("/").texts(css(summaries)) == ["Needs your answer"] + rows
+    expect bo.open_tab("/board").texts(css(summaries)) == rows
   })
 }

@@ -4,6 +4,7 @@ import ./agreements { accept_quote, quoted_job }
 import ./jobs { drafted, posted, seen_job }
 import ./lines { line_at, remove_line, reword_line }
 import ./main { play }
+import ./messages { say }
 import ./profiles { homeowner, tradesperson }
 
 pub fn seen_line(trade: TestClient, id: Str, number: Int) -> Seen<QuotedLine> {
@@ -285,6 +286,52 @@ test "a reworded line shows its old and new wording together" with scenarios, te
 
     tab.click("Save price 2")
     expect tab.texts(css(summary)) == ["Your quote", "$1,050", "Every line is priced"]
+  })
+}
+
+test "a tradesperson sees what went and what's left, and confirms with one press"
+    with scenarios, test_tabs {
+  play(() => {
+    (ann, bo) = (homeowner("Ann"), tradesperson("Bo"))
+    id = posted(ann, wordings: ["Retile the shower", "Haul away the debris"])
+    price_lines(bo, id, [3000, 0])
+    tab = bo.open_tab("/board/{id}")
+    remove_line(ann, id, 1)
+    expect becomes_true(15s, () => tab.has_text(css("main"), "is waiting to be confirmed"))
+    expect tab.texts(css(".removed p")) == ["Retile the shower · $3,000"]
+    expect tab.texts(css("ol .wording, ol .amount, .total")) == ["Haul away the debris", "$0", "$0"]
+
+    tab.click("Change price 1")
+    tab.type("Price 1", "150")
+    tab.click("Save price 1")
+    expect tab.is_visible("Confirm this total for the work that's left, and it can be accepted.")
+    tab.click("Confirm the shorter job")
+    expect tab.is_visible("Ann can accept this at any time.") and tab.count(css(".alert")) == 0
+    expect answers(bo, id) == ["150.00"] and not is_waiting(bo, id)
+  })
+}
+
+test "a removal that arrives just before the press isn't confirmed by it"
+    with scenarios, test_tabs {
+  play(() => {
+    (ann, bo, id) = quoted_job()
+    remove_line(ann, id, 3)
+    tab = bo.open_tab("/board/{id}")
+
+    // The page marks a message as read, so the removal arrives during a save of its own.
+    if each(false, true) {
+      tab.set_network(:late_request(3s))
+      say(ann, id, "Please confirm.")
+      wait(1s)
+    }
+
+    remove_line(ann, id, 2)
+    wait(15s)
+    tab.set_network(:ok)
+    expect tab.is_disabled("Confirm the shorter job") and tab.texts(css(".total")) == ["$400"]
+    tab.click("I've read what's left")
+    tab.click("Confirm the shorter job")
+    expect not is_waiting(bo, id)
   })
 }
 

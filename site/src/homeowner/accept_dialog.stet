@@ -12,7 +12,7 @@ pub view AcceptDialog(job_id: Text, offer: Offer, on.close) {
   // This is both drawn and sent, and only the homeowner replaces it. `calls.deciding_on` wouldn't
   // do, since it overlooks a change that arrives while the page is marking a message as read.
   var shown = offer
-  live is_complete = Tally(offer.lines).is_complete()
+  live tally = Tally(offer.lines, offer.needs_confirming)
 
   <dialog.AlertDialog aria-label="Accept this quote" style.width="36rem" on.close={on.close()}>
     <form
@@ -29,11 +29,15 @@ pub view AcceptDialog(job_id: Text, offer: Offer, on.close) {
       <p>{describe(@shown.business)}</p>
       <PriceList
         prices={@shown.lines.filter_map(line => line.answer.counted())}
-        total={Tally(@shown.lines).total}
+        total={Tally(@shown.lines, @shown.needs_confirming).total}
       />
-      if not @is_complete {
+      if not @tally.is_complete() {
         <p class="alert warning">
           "The job has just changed, and this quote is no longer complete."
+        </p>
+      } else if offer.needs_confirming {
+        <p class="alert warning">
+          "A line has just been removed, and this quote is waiting to be confirmed."
         </p>
       } else if offer != @shown {
         <p class="alert warning" role="alert">
@@ -54,7 +58,7 @@ pub view AcceptDialog(job_id: Text, offer: Offer, on.close) {
       </div>
       <footer>
         <button type="button" on.click={on.close()}>"Not yet"</button>
-        <button class="primary" disabled={not @is_complete}>"Accept quote"</button>
+        <button class="primary" disabled={not @tally.is_ready()}>"Accept quote"</button>
       </footer>
     </form>
   </dialog.AlertDialog>

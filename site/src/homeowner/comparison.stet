@@ -5,6 +5,7 @@ import /share/job { max_lines }
 import /share/money { Usd, dollars }
 import /share/pricing { Answer, Line, Tally }
 import /src/offers { Offer }
+import ../progress { UnconfirmedBadge }
 
 // The last row is for the totals, and has no line.
 data TableRow { number: Int, line_id: Text?, work: Text }
@@ -23,11 +24,11 @@ pub view Comparison(lines: [Line], is_open: Bool, offers: [Offer]) {
         if row.line_id is some(line_id) {
           <AnswerCell
             answer={answer_of(offer, line_id)}
-            lowest={lowest_price(offers, line_id)}
+            lowest={if offer.needs_confirming { none } else { lowest_price(offers, line_id) }}
             is_open={is_open}
           />
         } else {
-          <TotalCell tally={Tally(offer.lines)}/>
+          <TotalCell tally={Tally(offer.lines, offer.needs_confirming)} is_open={is_open}/>
         }
       } else if row.line_id is none {
         <strong class="sum">{row.work}</strong>
@@ -76,9 +77,10 @@ pub fn amounts_for(offers: [Offer], line_id: Str) -> List<Usd> {
   offers.filter_map(offer => answer_of(offer, line_id).counted()).map(price => Usd(price.amount))
 }
 
-// Returns none unless the line's prices differ.
+// Returns none unless the line's prices differ. An unconfirmed one was given for a longer job, so
+// it's left out.
 fn lowest_price(offers: [Offer], line_id: Str) -> Usd? {
-  amounts = amounts_for(offers, line_id)
+  amounts = amounts_for(offers.filter(offer => not offer.needs_confirming), line_id)
   if amounts.min() == amounts.max() { none } else { amounts.min() }
 }
 
@@ -102,11 +104,12 @@ view AnswerCell(answer: Answer, lowest: Usd?, is_open: Bool) {
   </div>
 }
 
-view TotalCell(tally: Tally) {
+view TotalCell(tally: Tally, is_open: Bool) {
   <div class="answer">
-    <span class="amount" class.muted={not tally.is_complete()}>{dollars(tally.total)}</span>
+    <span class="amount" class.muted={not tally.is_ready()}>{dollars(tally.total)}</span>
     if not tally.is_complete() {
       <small>"without {tally.unanswered().with_noun("line", "lines")}"</small>
     }
+    if tally.needs_confirming { <UnconfirmedBadge is_open={is_open}/> }
   </div>
 }

@@ -57,12 +57,16 @@ view Standing(job: JobSummary) {
 }
 
 view QuoteCounts(job: JobSummary) {
-  totals = pricing.complete_totals(job.quotes.map(it => it.tally))
-  unfinished = job.quotes.size - totals.size
+  totals = pricing.ready_totals(job.quotes.map(it => it.tally))
+  unconfirmed = job.quotes.count(it => it.tally.needs_confirming)
+  unfinished = job.quotes.size - totals.size - unconfirmed
 
   if job.quotes.is_empty() { <span class="badge">"No quotes yet"</span> }
   if unfinished > 0 {
     <span class="badge warning">"{unfinished} waiting for prices"</span>
+  }
+  if unconfirmed > 0 {
+    <span class="badge warning">"{unconfirmed} waiting to be confirmed"</span>
   }
   if totals.min() is some(lowest) {
     <span class="badge success">"{totals.size} ready to accept"</span>

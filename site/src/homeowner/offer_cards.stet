@@ -5,14 +5,15 @@ import /share/money { Usd, dollars }
 import /share/pricing { Tally }
 import /src/jobs { OwnJob }
 import /src/offers { Received }
-import ../progress { Progress }
+import ../progress { Progress, UnconfirmedBadge }
 import ./accept_dialog { AcceptDialog }
 
 pub view OfferCards(job: OwnJob, received: [Received], disabled_ids: [Text]) {
   live enabled = received.filter(it => not disabled_ids.has(it.offer.tradesperson_id))
-  live totals = pricing.complete_totals(@enabled.map(it => Tally(it.offer.lines)))
+  live totals =
+    pricing.ready_totals(@enabled.map(it => Tally(it.offer.lines, it.offer.needs_confirming)))
 
-  // With only one complete quote, there's nothing to compare.
+  // With only one quote ready, there's nothing to compare.
   live lowest = if @totals.size > 1 { @totals.min() } else { none }
 
   if received.is_empty() { return }
@@ -30,8 +31,8 @@ pub view OfferCards(job: OwnJob, received: [Received], disabled_ids: [Text]) {
 
 view OfferCard(job: OwnJob, received: Received, lowest: Usd?, is_disabled: Bool) {
   live business = received.offer.business
-  live tally = Tally(received.offer.lines)
-  live is_ready = @tally.is_complete() and not is_disabled
+  live tally = Tally(received.offer.lines, received.offer.needs_confirming)
+  live is_ready = @tally.is_ready() and not is_disabled
   var is_accepting = false
 
   <li class="card" class.accepted={received.is_accepted}>
@@ -46,15 +47,16 @@ view OfferCard(job: OwnJob, received: Received, lowest: Usd?, is_disabled: Bool)
       </div>
     </div>
     <div class="figure">
-      <span class="total" class.muted={not @tally.is_complete()}>{dollars(@tally.total)}</span>
+      <span class="total" class.muted={not @tally.is_ready()}>{dollars(@tally.total)}</span>
       <Verdict
         tally={@tally}
         lowest={lowest}
+        is_open={job.stage is :open}
         is_accepted={received.is_accepted}
         is_disabled={is_disabled}
       />
     </div>
-    <Progress lines={received.offer.lines}/>
+    <Progress lines={received.offer.lines} tally={@tally}/>
     <p class="about">{@business.about}</p>
     <footer>
       <small class="muted">"Priced " <RelativeTime at={received.updated_at} is_past={true}/></small>
@@ -82,11 +84,13 @@ view OfferCard(job: OwnJob, received: Received, lowest: Usd?, is_disabled: Bool)
   </li>
 }
 
-view Verdict(tally: Tally, lowest: Usd?, is_accepted: Bool, is_disabled: Bool) {
+view Verdict(tally: Tally, lowest: Usd?, is_open: Bool, is_accepted: Bool, is_disabled: Bool) {
   if is_accepted {
     <span class="badge success">"Accepted"</span>
   } else if is_disabled {
     <span class="badge">"Account disabled"</span>
+  } else if tally.needs_confirming {
+    <UnconfirmedBadge is_open={is_open}/>
   } else if not tally.is_complete() {
     <span class="badge warning">"Incomplete"</span>
   } else if lowest == tally.total {

@@ -3,6 +3,7 @@ import /share/money { dollars }
 import /src/board { Listing }
 import ../conversation { UnreadBadge }
 import ../job_parts { JobRow }
+import ../progress { UnconfirmedBadge }
 
 pub view Listings(listings: [Listing]) {
   <ul class="panel">
@@ -24,6 +25,7 @@ pub view Listings(listings: [Listing]) {
 view Standing(listing: Listing) {
   tally = listing.tally
 
+  if tally.needs_confirming and listing.stage is :open { <UnconfirmedBadge is_open={true}/> }
   if listing.is_hired {
     <span class="badge success">"You were hired"</span>
     <span class="amount">{dollars(tally.total)}</span>
@@ -32,7 +34,7 @@ view Standing(listing: Listing) {
   } else if listing.stage is :closed {
     <span class="badge">"Nobody hired"</span>
   } else if tally.is_complete() {
-    <span class="badge primary">"Quote complete"</span>
+    if tally.is_ready() { <span class="badge primary">"Quote complete"</span> }
     <span class="amount">{dollars(tally.total)}</span>
   } else if tally.is_started() {
     <span class="badge warning">"{tally.unanswered().with_noun("line", "lines")} to answer"</span>

@@ -10,6 +10,7 @@ import ../conversation { ConversationCard }
 import ../job_parts { JobHeader }
 import ../layout { Shell }
 import ../progress { Progress }
+import ./confirm_button { ConfirmButton }
 import ./price_row { PriceRow }
 
 view SheetScreen(id: Text) at "/board/{id}" in Shell {
@@ -66,6 +67,10 @@ view Outcome(sheet: Sheet) {
     <p class="alert primary">"This job went to someone else."</p>
   } else if sheet.stage is :closed {
     <p class="alert primary">"This job was taken off the board, and nobody was hired."</p>
+  } else if sheet.needs_confirming {
+    <p class="alert warning">
+      "{sheet.homeowner} has removed work from this job, so your quote is waiting to be confirmed."
+    </p>
   }
 }
 
@@ -78,8 +83,15 @@ view RemovedLines(prices: [Price]) {
   </div>
 }
 
+fn what_is_left(tally: Tally) -> Text {
+  if tally.is_complete() { return "Confirm this total for the work that's left" }
+
+  lines = tally.unanswered().with_noun("more line", "more lines")
+  if tally.needs_confirming { "Answer {lines} and confirm" } else { "Answer {lines}" }
+}
+
 view Summary(sheet: Sheet) {
-  live tally = Tally(sheet.lines)
+  live tally = Tally(sheet.lines, sheet.needs_confirming)
   live decision = calls.deciding_on(sheet.lines)
 
   fn withdraw() {
@@ -97,18 +109,19 @@ view Summary(sheet: Sheet) {
       if @tally.is_complete() { "Your quote" } else { "Your quote so far" }
     </h2>
     <p class="total">{dollars(@tally.total)}</p>
-    <Progress lines={sheet.lines}/>
+    <Progress lines={sheet.lines} tally={@tally}/>
     if sheet.stage is :open {
       <p role="status">
-        if @tally.is_complete() {
+        if @tally.is_ready() {
           "{sheet.homeowner} can accept this at any time."
         } else {
-          "Answer {@tally.unanswered().with_noun("more line", "more lines")}, and it can be accepted."
+          "{what_is_left(@tally)}, and it can be accepted."
         }
       </p>
+      if sheet.needs_confirming { <ConfirmButton sheet={sheet}/> }
       <small class="muted">
         <Icon name={icons.lock}/>
-        " Only the homeowner sees your prices. Lines can be removed, so price each to stand alone."
+        " Only the homeowner sees your prices. If a line is removed, you're asked to confirm the rest."
       </small>
       if @tally.is_started() or not sheet.removed.is_empty() {
         <button class="small" on.click={await withdraw()}>"Withdraw quote"</button>
