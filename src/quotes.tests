@@ -335,6 +335,36 @@ test "a removal that arrives just before the press isn't confirmed by it"
   })
 }
 
+test "a first price needs confirming just if a line went after its typing began"
+    with scenarios, test_tabs {
+  set_time_limit(5m)
+  play(() => {
+    (ann, bo) = (homeowner("Ann"), tradesperson("Bo"))
+    id = posted(ann, wordings: ["Haul away the debris", "Retile the shower"])
+    (tab, types_first) = (bo.open_tab("/board/{id}"), each(true, false))
+    if types_first { tab.type("Price 1", "0") }
+    remove_line(ann, id, 2)
+    expect becomes_true(15s, () => not tab.is_visible("Retile the shower"))
+
+    interruption = each(Interruption.pause, Interruption.reload, Interruption.back)
+    if interruption is :reload { tab.reload() }
+    if interruption is :back {
+      tab.click("Quotes")
+      tab.back()
+    }
+
+    if not types_first { tab.type("Price 1", "0") }
+    tab.click("Save price 1")
+    expect answers(bo, id) == ["0.00"] and is_waiting(bo, id) == types_first
+
+    tab.click("Withdraw quote")
+    tab.click("Withdraw it")
+    tab.type("Price 1", "150")
+    tab.click("Save price 1")
+    expect answers(bo, id) == ["150.00"] and not is_waiting(bo, id)
+  })
+}
+
 test "a price that was being typed isn't saved against wording that has just arrived"
     with scenarios, test_tabs {
   play(() => {

@@ -1,6 +1,7 @@
 // A job as a tradesperson prices it.
 import calls
 import icons { Icon }
+import storage
 import widgets/dialog
 import /share/money { dollars }
 import /share/pricing { Price, Tally }
@@ -17,6 +18,18 @@ view SheetScreen(id: Text) at "/board/{id}" in Shell {
   live sheet = await Server.quotes.sheet(id)
   live conversations = await Server.messages.for_job(id)
 
+  // A quote begins with its first keystroke, so this has the job's `removals` from then until it's
+  // saved. It's kept on the device because the typing is.
+  live first_typed = storage.slot<Int?>("first typed {id}", none)
+  var has_typed = false
+
+  // If the field's own handler saved this, its typing wouldn't come back after a reload.
+  task remember_first_typing {
+    run while @has_typed
+
+    if @first_typed.value is none { @first_typed.set(@sheet.removals) }
+  }
+
   // This lets someone price a whole job from the keyboard.
   fn focus_next_after(line_id: Str) {
     saved = @sheet.lines.find_where(line => line.id == line_id) else return
@@ -31,16 +44,20 @@ view SheetScreen(id: Text) at "/board/{id}" in Shell {
   <Outcome sheet={@sheet}/>
   <div class="sheet">
     <div class="stack">
-      <ol class="panel">
+      <ol class="panel" on.input={@has_typed = true}>
         for i, line in @sheet.lines {
           // allow(old-index): the number is only drawn, and no handler uses it.
           <PriceRow
             job_id={id}
             line={line}
             number={i + 1}
-            seen_removals={@sheet.removals}
+            seen_removals={@first_typed.value else @sheet.removals}
             is_open={@sheet.stage is :open}
-            on.save={focus_next_after(line.id)}
+            on.save={
+              @has_typed = false
+              @first_typed.set(none)
+              focus_next_after(line.id)
+            }
           />
         }
       </ol>
