@@ -6,8 +6,8 @@ import server/backend { Tx, User }
 import ../share/job { max_lines }
 import ../share/pricing { Line, Wording }
 import ./access
-import ./news
-import ./state { Job, State, max_prices }
+import ./news { News }
+import ./state { Job, Readiness, State, max_prices }
 
 // Everything but one job's lines and its count of removals is as it was, including every price.
 pub spec fn changes_only_lines(before: State, after: State, id: Str) -> Bool {
@@ -70,7 +70,7 @@ export mutation reword(
 }
 
 // allow(mass-assignment): what was seen is only compared.
-export mutation remove(user: User, edit db: State, id: Text, seen: Seen<Line>) {
+export mutation remove(user: User, edit db: State, edit tx: Tx, id: Text, seen: Seen<Line>) {
   spec was = (old db).saved_lines(id)
   claim if succeeds { changes_only_lines(old db, db, id) }
   claim if succeeds {
@@ -86,7 +86,7 @@ export mutation remove(user: User, edit db: State, id: Text, seen: Seen<Line>) {
   }
 
   if job.stage is :open { job.removals += 1 }
-  db.jobs.put(id, job)
+  save_and_tell(edit db, edit tx, user, id, job)
 }
 
 // Puts a line just before another, or last if `before_id` is none.
@@ -109,14 +109,19 @@ fn has_full_quote(db: State, user: User, id: Str, job: Job) -> Bool {
   })
 }
 
-// Tells each tradesperson whose quote was complete until now, so a run of edits sends one email.
+// What a tradesperson is told of an edit. It goes by their quote, so a run of edits sends one email.
+table news_of_edit(before: Readiness, after: Readiness) -> News? {
+  :unconfirmed or :ready | :incomplete => :line_reopened
+  :incomplete or :ready | :unconfirmed => :job_shortened
+  _ | _ => none
+}
+
 fn save_and_tell(edit db: State, edit tx: Tx, user: User, id: Str, edited: Job) {
   saved = access.own_job(db, user, id)
   for key in db.quotes.all().under(id).keys() {
     quote = access.quote(db, user, id, key.1) else continue
-    if pricing.covers(saved.lines, quote.prices)
-        and not pricing.covers(edited.lines, quote.prices) {
-      news.tell(edit tx, key.1, :line_reopened, id)
+    if news_of_edit(quote.readiness(saved), quote.readiness(edited)) is some(told) {
+      news.tell(edit tx, key.1, told, id)
     }
   }
 

@@ -13,6 +13,7 @@ import ./state { database }
 pub table News   | subject: Str {
   quote_complete | "A quote is ready to accept"
   line_reopened  | "A line of your quote needs a fresh answer"
+  job_shortened  | "Your quote is waiting for you to confirm a shorter job"
   hired          | "Your quote was accepted"
   new_message    | "You have a new message"
 }

@@ -1,11 +1,11 @@
 import server/scenarios { Checkpoint, TestClient, checkpoint, kill, last_as_reply, start, wait }
 import ./agreements { accept_quote, quoted_job }
 import ./jobs { posted }
-import ./lines { reword_line }
+import ./lines { remove_line, reword_line }
 import ./main { play }
 import ./messages { read_all, say }
 import ./profiles { homeowner, tradesperson }
-import ./quotes { price_line, price_lines, withdraw_quote }
+import ./quotes { confirm_quote, price_line, price_lines, withdraw_quote }
 
 // The lines of all the mail that someone has been sent.
 fn mail_to(name: Str, since: Checkpoint) -> List<Text> {
@@ -44,6 +44,42 @@ test "a run of edits sends one email, to those whose quotes were complete" with 
     expect mail_to("Bo", since)
       == ["A line of your quote needs a fresh answer: Bathroom", "https://app.example/board/{id}"]
     expect mail_to("Cy", since).is_empty()
+  })
+}
+
+const confirm_it = "Your quote is waiting for you to confirm a shorter job: Bathroom"
+
+test "a tradesperson is told once, when confirming becomes all that's left" with scenarios {
+  play(() => {
+    (ann, bo, cy) = (homeowner("Ann"), tradesperson("Bo"), tradesperson("Cy"))
+    id = posted(ann)
+    price_lines(bo, id, [200])
+    price_lines(cy, id, [300, 400, 500])
+    since = checkpoint()
+    one_email: List<Text> = [confirm_it, "https://app.example/board/{id}"]
+    remove_line(ann, id, 3)
+    expect mail_to("Bo", since).is_empty() and mail_to("Cy", since) == one_email
+    remove_line(ann, id, 2)
+    confirm_quote(cy, id)
+    expect mail_to("Bo", since) == one_email and mail_to("Cy", since) == one_email
+  })
+}
+
+test "a homeowner is told once a shorter job is both priced and confirmed" with scenarios {
+  play(() => {
+    (ann, bo) = (homeowner("Ann"), tradesperson("Bo"))
+    id = posted(ann, wordings: ["Retile the shower", "Haul away the debris"])
+    price_line(bo, id, 1, 3000)
+    remove_line(ann, id, 1)
+    since = checkpoint()
+    if each(true, false) { confirm_quote(bo, id) } else { price_line(bo, id, 1, 0) }
+    expect mail_to("Ann", since).is_empty()
+
+    price_line(bo, id, 1, 150)
+    for _ in 0..2 { confirm_quote(bo, id) }
+    expect mail_to("Ann", since)
+      == ["A quote is ready to accept: Bathroom", "https://app.example/jobs/{id}"]
+    expect mail_to("Bo", since).is_empty()
   })
 }
 
@@ -106,6 +142,10 @@ fn News.cause(self, ann: TestClient, bo: TestClient, id: Str) -> Text {
     :line_reopened => {
       reword_line(ann, id, 1, "Remove the wall")
       reword_line(ann, id, 1, "Remove the tile")
+    }
+    :job_shortened => {
+      _ = ann.send(Server.lines.add(id, "Paint"))
+      remove_line(ann, id, 4)
     }
     :new_message => {
       say(ann, id, "Hello")

@@ -118,9 +118,7 @@ export mutation set_price(
   was_complete = pricing.covers(job.lines, quote.prices)
   quote.prices[line.id] = Price { wording: line.wording, amount, note }
   quote.updated_at = tx.now
-  if not was_complete
-      and pricing.covers(job.lines, quote.prices)
-      and not quote.needs_confirming(job) {
+  if not was_complete and quote.readiness(job) is :ready {
     news.tell(edit tx, job.owner_id, :quote_complete, id)
   }
 
@@ -145,7 +143,7 @@ pub data ShorterJob { lines: List<QuotedLine>, removals: Int }
 
 // Agrees to every removal so far. The quote may still have lines to answer.
 // allow(mass-assignment): what was seen is only compared.
-export mutation confirm(user: User, edit db: State, id: Text, seen: Seen<ShorterJob>) {
+export mutation confirm(user: User, edit db: State, edit tx: Tx, id: Text, seen: Seen<ShorterJob>) {
   spec shown = seen.value
   spec is_up_to_date = (old db).is_sheet(shown.lines, id, user.id)
     and (old db).jobs.row(id)?.removals == shown.removals
@@ -169,6 +167,10 @@ export mutation confirm(user: User, edit db: State, id: Text, seen: Seen<Shorter
   )
 
   if not quote.needs_confirming(job) { return }
+  if pricing.covers(job.lines, quote.prices) {
+    news.tell(edit tx, job.owner_id, :quote_complete, id)
+  }
+
   db.quotes.put((id, user.id), Private(user.id, Quote { ..quote, agreed_removals: job.removals }))
 }
 

@@ -32,7 +32,7 @@ fn LineEdit.make(self, owner: User, edit db: State, edit tx: Tx, id: Text) -> Te
       return line_id
     }
     :remove(seen) => {
-      lines.remove(owner, edit db, id, seen)
+      lines.remove(owner, edit db, edit tx, id, seen)
       return seen.value.id
     }
   }
@@ -119,7 +119,7 @@ pub fn a_removal_stops_every_hire(
 
   claim result
 
-  lines.remove(owner, edit db, id, line) catch _ { return proof_only(true) }
+  lines.remove(owner, edit db, edit tx, id, line) catch _ { return proof_only(true) }
   agreements.accept(owner, edit db, edit tx, id, offer, contact) catch _ { return proof_only(true) }
   proof_only(false)
 }

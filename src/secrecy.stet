@@ -178,6 +178,8 @@ pub fn rival_changes_no_pricing(
 pub fn rival_changes_no_confirming(
   edit db: State,
   edit other_db: State,
+  edit tx: Tx,
+  edit other_tx: Tx,
   user: User,
   id: Text,
   seen: Seen<quotes.ShorterJob>,
@@ -185,8 +187,8 @@ pub fn rival_changes_no_confirming(
   proved require differ_only_in_rivals(db, other_db, user)
   claim result
 
-  reply = outcome(() => quotes.confirm(user, edit db, id, seen))
-  other_reply = outcome(() => quotes.confirm(user, edit other_db, id, seen))
+  reply = outcome(() => quotes.confirm(user, edit db, edit tx, id, seen))
+  other_reply = outcome(() => quotes.confirm(user, edit other_db, edit other_tx, id, seen))
   proof_only(identical(reply, other_reply) and differ_only_in_rivals(db, other_db, user))
 }
 

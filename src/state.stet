@@ -76,6 +76,13 @@ pub fn Quote.removals_covered(self, job: Job) -> Int {
 // Nothing marks a quote when a line is removed, so no edit can forget to.
 pub fn Quote.needs_confirming(self, job: Job) -> Bool { @removals_covered(job) < job.removals }
 
+pub type Readiness = incomplete | unconfirmed | ready
+
+pub fn Quote.readiness(self, job: Job) -> Readiness {
+  if not pricing.covers(job.lines, @prices) { return :incomplete }
+  if @needs_confirming(job) { :unconfirmed } else { :ready }
+}
+
 // A quote keeps the prices of removed lines, and is saved whole, so it can't grow forever.
 pub const max_prices = 200
 
