@@ -83,6 +83,27 @@ test "a homeowner is told once a shorter job is both priced and confirmed" with 
   })
 }
 
+test "a tradesperson is told when wording that's put back makes their quote ready" with scenarios {
+  play(() => {
+    (ann, bo) = (homeowner("Ann"), tradesperson("Bo"))
+    id = posted(ann, "Fence", ["Paint the fence"])
+    price_line(bo, id, 1, 500)
+    since = checkpoint()
+    reword_line(ann, id, 1, "Paint the fence twice")
+    wait(1m)
+    reword_line(ann, id, 1, "Paint the fence")
+    expect mail_to("Bo", since) == [
+      "A line of your quote needs a fresh answer: Fence",
+      "https://app.example/board/{id}",
+      "Your quote can be accepted again: Fence",
+      "https://app.example/board/{id}",
+    ]
+
+    accept_quote(ann, id, "Bo")
+    expect bo.send(Server.agreements.one(id)).total == 500
+  })
+}
+
 test "the hired tradesperson is told, even if the server is killed at once" with scenarios {
   play(() => {
     (ann, _, id) = quoted_job()
