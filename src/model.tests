@@ -1,12 +1,13 @@
 // Plays generated histories against the real server, and compares it with a plain model that shares
 // none of its code.
-import server/scenarios { TestClient }
+import server/scenarios { TestClient, checkpoint, wait }
 import ../share/money { Amount, Usd }
 import ../share/pricing { Tally }
 import ./agreements { accept_quote }
 import ./jobs { posted }
 import ./lines { line_at, remove_line, reword_line }
 import ./main { play }
+import ./news { mail_to }
 import ./profiles { homeowner, tradesperson }
 import ./quotes { confirm_quote, price_line, withdraw_quote }
 
@@ -37,6 +38,9 @@ type History {
   has_quote: Bool = false,
   has_lost_line: Bool = false,  // since Bo began the quote
 }
+
+fn History.is_complete(self) -> Bool { @model.all(line => line.counts()) }
+fn History.is_ready(self) -> Bool { @is_complete() and not @has_lost_line }
 
 fn History.price(edit self, at: Int, cents: Cents) {
   price_line(@bo, @id, at + 1, Amount(Usd.units(cents)))
@@ -111,12 +115,35 @@ test "after any history, a quote adds up, and is accepted just if it's ready" (s
     }
 
     history.price(0, 100)  // so that there's a quote to try
-    is_ready = history.model.all(line => line.counts()) and not history.has_lost_line
+    is_ready = history.is_ready()
     expect is_ready != (accept_quote(ann, id, "Bo") fails _)
     if not is_ready { return }
 
     agreed = bo.send(Server.agreements.one(id))
     expect agreed.total == history.expected().total
     expect agreed.prices.map(it => "{it.wording}") == history.model.map(it => "{it.words.name}")
+  })
+}
+
+test "Bo hears of each edit that changes where he stands, and Ann when he makes it ready" (
+  steps: List<Step>,
+) with scenarios {
+  set_time_limit(5m)
+  play(() => {
+    (ann, bo) = (homeowner("Ann"), tradesperson("Bo"))
+    id = posted(ann, wordings: ["tile"])
+    var history = History { ann, bo, id, model: [ModelLine { words: :tile }] }
+    history.price(0, 100)
+    for step in steps {
+      wait(15m)  // so that no email is held back as a repeat
+      (was_complete, was_ready, since) = (history.is_complete(), history.is_ready(), checkpoint())
+      history.take_step(step)
+
+      is_by_ann = step is :add(_) | :reword(_, _) | :remove(_) | :move_last(_)
+      has_changed = (history.is_complete(), history.is_ready()) != (was_complete, was_ready)
+      expected: (Bool, Bool) =
+        (has_changed and is_by_ann, has_changed and history.is_ready() and not is_by_ann)
+      expect (not mail_to("Bo", since).is_empty(), not mail_to("Ann", since).is_empty()) == expected
+    }
   })
 }

@@ -8,7 +8,7 @@ import ./profiles { homeowner, tradesperson }
 import ./quotes { confirm_quote, price_line, price_lines, withdraw_quote }
 
 // The lines of all the mail that someone has been sent.
-fn mail_to(name: Str, since: Checkpoint) -> List<Text> {
+pub fn mail_to(name: Str, since: Checkpoint) -> List<Text> {
   wait(1m)
   bodies = since.outgoing_calls("MAIL {name}@example.com").map(it => copy last_as_reply([it]).body)
   bodies.join("\n").lines().filter(line => not line.is_blank()).map(line => Text(line))
