@@ -113,6 +113,7 @@ fn has_full_quote(db: State, user: User, id: Str, job: Job) -> Bool {
 table news_of_edit(before: Readiness, after: Readiness) -> News? {
   :unconfirmed or :ready | :incomplete => :line_reopened
   :incomplete or :ready | :unconfirmed => :job_shortened
+  :incomplete | :ready => :quote_revived
   _ | _ => none
 }
 

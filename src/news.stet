@@ -14,6 +14,7 @@ pub table News   | subject: Str {
   quote_complete | "A quote is ready to accept"
   line_reopened  | "A line of your quote needs a fresh answer"
   job_shortened  | "Your quote is waiting for you to confirm a shorter job"
+  quote_revived  | "Your quote can be accepted again"
   hired          | "Your quote was accepted"
   new_message    | "You have a new message"
 }

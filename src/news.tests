@@ -160,7 +160,7 @@ fn News.cause(self, ann: TestClient, bo: TestClient, id: Str) -> Text {
       price_lines(bo, id, [1, 2, 3])
       return "Ann"
     }
-    :line_reopened => {
+    :line_reopened | :quote_revived => {
       reword_line(ann, id, 1, "Remove the wall")
       reword_line(ann, id, 1, "Remove the tile")
     }
