@@ -58,12 +58,15 @@ test "only the hired tradesperson's conversation outlasts the job" with scenario
   })
 }
 
-test "a conversation holds 200 messages" with scenarios {
+test "each party has 200 messages of their own" with scenarios {
+  set_time_limit(5m)
   play(() => {
-    (_, bo, id) = quoted_job()
+    (ann, bo, id) = quoted_job()
     sending = Server.messages.send(id, first_conversation(bo, id).tradesperson_id, "Hello?")
-    for _ in 0..200 { bo.send(sending) }
-    expect bo.send(sending) fails e and e.message.contains("limit of 200 messages")
+    for party in [bo, ann] {
+      for _ in 0..200 { party.send(sending) }
+      expect party.send(sending) fails e and e.message.contains("limit of 200 messages")
+    }
   })
 }
 
