@@ -109,12 +109,13 @@ fn has_full_quote(db: State, user: User, id: Str, job: Job) -> Bool {
   })
 }
 
-// What a tradesperson is told of an edit. It goes by their quote, so a run of edits sends one email.
+// What a tradesperson is told of an edit. It goes by their quote, so a run of edits sends one
+// email.
 table news_of_edit(before: Readiness, after: Readiness) -> News? {
-  :unconfirmed or :ready | :incomplete => :line_reopened
-  :incomplete or :ready | :unconfirmed => :job_shortened
-  :incomplete | :ready => :quote_revived
-  _ | _ => none
+  :unconfirmed or :ready | :incomplete  => :line_reopened
+  :incomplete or :ready  | :unconfirmed => :job_shortened
+  :incomplete            | :ready       => :quote_revived
+  _                      | _            => none
 }
 
 fn save_and_tell(edit db: State, edit tx: Tx, user: User, id: Str, edited: Job) {

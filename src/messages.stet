@@ -2,6 +2,7 @@
 import calls
 import server/backend { Tx, User }
 import server/private_rows { Private }
+import ../share/profile { Side }
 import ./access
 import ./news
 import ./state { Job, Message, State, Thread }
@@ -56,6 +57,11 @@ export mutation send(
   tradesperson_id: Text,
   text: MessageText,
 ) {
+  // Nothing that the other party has written can stop a message.
+  claim if may_write(user, old db, id, tradesperson_id) {
+    succeeds == (sent_by(user, old db, id, tradesperson_id) < 200)
+  }
+
   (job, side) = access.seat(db, user, id, tradesperson_id)
   if not is_open(db, id, job, tradesperson_id) {
     fail calls.invalid("This job is no longer open, so this conversation has ended.")
@@ -74,6 +80,21 @@ export mutation send(
 
   thread.messages.push(Message { author: side, text, sent_at: tx.now })
   db.threads.put((id, tradesperson_id), Private(tradesperson_id, thread))
+}
+
+// Whether the user is a party to a conversation that's under way.
+spec fn may_write(user: User, db: State, id: Str, tradesperson_id: Str) -> Bool {
+  db.jobs.row(id) is some(job)
+    and (user.id == tradesperson_id or user.id == job.owner_id)
+    and db.profiles.row(tradesperson_id) is some(:tradesperson(_))
+    and db.threads.row((id, tradesperson_id)) is not none
+    and (job.stage is :open
+      or (job.stage is :accepted and db.agreements.row(id)?.owner == tradesperson_id))
+}
+
+spec fn sent_by(user: User, db: State, id: Str, tradesperson_id: Str) -> Int {
+  side: Side = if user.id == tradesperson_id { :tradesperson } else { :homeowner }
+  db.saved_messages(id, tradesperson_id).count(it => it.author == side)
 }
 
 // `shown` is how many messages the user has been shown, so one that has just come stays unread.

@@ -287,6 +287,10 @@ pub spec fn State.saved_price(self, job_id: Str, tradesperson_id: Str, line_id: 
   contents(@quotes.row((job_id, tradesperson_id)))?.prices.get(line_id)
 }
 
+pub spec fn State.saved_messages(self, job_id: Str, tradesperson_id: Str) -> List<Message> {
+  contents(@threads.row((job_id, tradesperson_id)))?.messages else []
+}
+
 pub spec fn State.saved_agreement(self, job_id: Str) -> Agreement? {
   contents(@agreements.row(job_id))
 }
