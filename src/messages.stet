@@ -19,7 +19,7 @@ pub data Conversation {
   is_open: Bool,
 }
 
-// A conversation is saved and sent whole, so it can't grow forever.
+// A conversation is saved and sent whole, so it can't grow forever. Each party has this many.
 const max_messages = 200
 
 // A homeowner has one with everyone who has quoted or written. A tradesperson has just their own.
@@ -68,8 +68,8 @@ export mutation send(
   }
 
   var thread = thread_or_new(db, user, id, tradesperson_id)
-  if thread.messages.size >= max_messages {
-    fail calls.invalid("This conversation has reached its limit of {max_messages} messages.")
+  if thread.messages.count(it => it.author == side) >= max_messages {
+    fail calls.invalid("You've reached your limit of {max_messages} messages in this conversation.")
   }
 
   // If an earlier message is still unread, they've been told already.
