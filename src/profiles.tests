@@ -66,3 +66,30 @@ test "nobody changes sides" with scenarios {
     expect ann.send(Server.profiles.edit_business(change)) fails e and e.kind is :forbidden
   })
 }
+
+// ## Business names
+
+fn choose_name(person: TestClient, name: Str) {
+  person.send(Server.profiles.choose(:tradesperson(Business { name, phone: "", about: "" })))
+}
+
+fn rename(trade: TestClient, name: Str) {
+  some(:tradesperson(saved)) = trade.send(Server.profiles.mine()) else panic("no business")
+  _ = trade.send(Server.profiles.edit_business(Edit.of(saved, Business { ..saved, name })))
+}
+
+const taken = "Another business already has that name."
+
+test "nobody takes another business's name, though its owner may respell it" with scenarios {
+  play(() => {
+    (bo, cy) = (joined("Bo"), joined("Cy"))
+    choose_name(bo, "Alder & Oak Tile")
+    expect choose_name(cy, "alder oak tile.") fails e and e.message == taken
+    choose_name(cy, "Alder Oak Tile North")
+    expect rename(cy, "alder oak tile.") fails e and e.message == taken
+    rename(bo, "ALDER & OAK TILE")
+
+    rename(bo, "Birch Tile")
+    rename(cy, "alder oak tile.")
+  })
+}
