@@ -8,6 +8,14 @@ fn sides_are_chosen_once(before: State, after: State, user_id: Str) -> Bool {
   })
 }
 
+fn new_names_are_free(before: State, after: State) -> Bool {
+  after.profiles.all_changes(before.profiles, (_, old_profile, new_profile) => {
+    some(:tradesperson(business)) = new_profile else return true
+    (old_profile is some(:tradesperson(was)) and was.name == business.name)
+      or after.profiles.count_by(it => it.business, business_key(business.name)) <= 1
+  })
+}
+
 // ## Jobs
 
 // The one exception is that staff close the open jobs of a homeowner whom they disable.

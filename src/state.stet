@@ -2,6 +2,7 @@
 // synced to a log on disk before the reply is sent.
 part rules
 
+import unicode
 import server/members
 import server/private_rows { Private }
 import server/saved_state
@@ -15,6 +16,29 @@ import ./roles { Role }
 // A form shows the message that follows each `where`.
 pub type UserName = Text
   where not it.is_blank() and it.char_count() <= 100, "Enter a name of up to 100 characters."
+
+// Two business names are the same if they have the same key. It ignores case, spaces, punctuation
+// and characters that can't be seen.
+pub fn business_key(name: Str) -> Text {
+  var kept = ""
+  for char in name.chars {
+    is_punctuation = unicode.category(char).label.starts_with("P")
+    if not (is_punctuation or char.is_space() or unicode.is_default_ignorable(char)) {
+      kept.push_char(char)
+    }
+  }
+
+  unicode.name_key(kept)
+}
+
+// This isn't unique, since some older accounts share a name.
+pub data ProfileIndexes { business: store.Index<Text> }
+
+pub ProfileIndexes is store.Indexes<Text, Profile> {
+  fn add_keys(edit self, _id: Text, saved: Profile) {
+    if saved is :tradesperson(business) { @business.add(business_key(business.name)) }
+  }
+}
 
 pub data Job {
   owner_id: Text,
@@ -114,7 +138,8 @@ pub ThreadIndexes is store.Indexes<Pairing, Private<Thread>> {
 pub type State {
   // By user id. Show these to others, and not email addresses.
   pub names: store.Table<Text, UserName> = store.Table(),
-  pub profiles: store.Table<Text, Profile> = store.Table(),                      // by user id
+  // by user id
+  pub profiles: store.Table<Text, Profile, store.InMemory, ProfileIndexes> = store.Table(),
   pub jobs: store.Table<Text, Job, store.InMemory, JobIndexes> = store.Table(),  // by id
 
   // A private row's owner is its tradesperson. access.stet also shows it to the job's homeowner.
@@ -158,6 +183,10 @@ pub State is saved_state.Stored {
       sides_are_chosen_once(before, after, tx.user_id),
     )
     proved require kept_side
+
+    kept_names =
+      tx.keeps_rule("nobody takes another business's name", new_names_are_free(before, after))
+    proved require kept_names
 
     kept_owner = tx.keeps_rule(
       "only its homeowner can write or change a job",

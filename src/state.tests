@@ -85,6 +85,26 @@ test "each person chooses their own side, once" {
   expect broken_rule("bo", db => db.profiles.remove("bo")) == rule
 }
 
+test "nobody takes another business's name, but older duplicates stay" {
+  rule = "nobody takes another business's name"
+  id = each("cy", "ed")
+  expect broken_rule(id, db => db.profiles.put(id, tradesperson("B.O."))) == rule
+
+  var before = sample_state()
+  before.profiles.put(id, tradesperson("B.O."))
+  edited = Business { name: "B.O.", phone: "555-0100", about: "" }
+  expect broken_rule(id, before: before, db => db.profiles.put(id, :tradesperson(edited))) is none
+  expect broken_rule(id, before: before, db => db.profiles.put(id, tradesperson("bo"))) == rule
+}
+
+test "business names are compared without case, spaces or punctuation, in any script" {
+  same = each("josés tile", " JOSÉ’S—TILE!", "Jose\u{301}s\u{a0}Ti\u{200b}le")
+  expect business_key(same) == business_key("José's Tile")
+  expect business_key(each("Jose's Tile", "José's Tile 2")) != business_key("José's Tile")
+  expect business_key("山田・工務店") == business_key("山田工務店")
+  expect business_key("山田工務店") != business_key("田中工務店")
+}
+
 // ## Jobs
 
 test "only its homeowner can write or change a job" {
