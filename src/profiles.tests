@@ -1,4 +1,5 @@
 // Scenes get their people from `homeowner` and `tradesperson`.
+import tasks
 import test_tabs { css, open_tab }
 import server/scenarios { TestClient }
 import ./account { join_by_form, joined }
@@ -91,5 +92,30 @@ test "nobody takes another business's name, though its owner may respell it" wit
 
     rename(bo, "Birch Tile")
     rename(cy, "alder oak tile.")
+  })
+}
+
+test "when two people choose one name at once, one of them gets it" with scenarios {
+  play(() => {
+    people = [joined("Bo"), joined("Cy")]
+    choosing = Server.profiles.choose(:tradesperson(business_of("Alder")))
+    replies = simulate(only: [], () => tasks.map_index(2, i => people[i].post_call(choosing)))
+    expect replies.map(reply => reply.status()).sorted() == [200, 400]
+  })
+}
+
+test "both forms say that a name is taken" with scenarios, test_tabs {
+  play(() => {
+    (_, tab) = (tradesperson("Bo"), joined("Cy").open_tab("/"))
+    tab.click("I'm a tradesperson")
+    for (button, name) in [("Continue as a tradesperson", "Cy"), ("Save details", "Cy & Co")] {
+      tab.type("Business name", "bo co.")
+      tab.click(button)
+      expect tab.is_visible(taken) and tab.attribute("Business name", "aria-invalid") == "true"
+      tab.type("Business name", name)
+      tab.click(button)
+      tab.visit("/account")
+      expect tab.value("Business name") == name
+    }
   })
 }
