@@ -118,3 +118,23 @@ test "a homeowner who is enabled again isn't told that they closed their job"
       and e.message == "This job has been closed, so it can't be changed."
   })
 }
+
+test "staff are asked before a homeowner's jobs are closed, and can cancel"
+    with scenarios, test_tabs {
+  play(() => {
+    (ann, bo, id) = quoted_job()
+    office = signed_in("admin").open_tab("/people")
+    office.click("Disable Ann@example.com")
+    expect bo.send(Server.quotes.sheet(id)).stage is :open
+    expect office.has_text(
+      css("dialog"),
+      "Any open jobs of theirs will close, and can't be reopened.",
+    )
+    office.click("Cancel")
+    expect ann.send(Server.jobs.one(id)).stage is :open
+
+    office.click("Disable Ann@example.com")
+    office.click("Disable them")
+    expect bo.send(Server.quotes.sheet(id)).stage is :closed
+  })
+}
