@@ -138,3 +138,17 @@ test "staff are asked before a homeowner's jobs are closed, and can cancel"
     expect bo.send(Server.quotes.sheet(id)).stage is :closed
   })
 }
+
+test "no single press disables anyone, though one enables them" with scenarios, test_tabs {
+  play(() => {
+    (_, _, admin) = (quoted_job(), invited("clerk", :staff), signed_in("admin"))
+    (office, email) = (admin.open_tab("/people"), "{each("Ann", "Bo", "clerk")}@example.com")
+    everyone = admin.send(Server.people.list())
+    office.click("Disable {email}")
+    expect admin.send(Server.people.list()) == everyone
+    office.click("Disable them")
+    expect admin.send(Server.people.list()).all(it => it.is_disabled == (it.email == email))
+    office.click("Enable {email}")
+    expect admin.send(Server.people.list()) == everyone
+  })
+}
