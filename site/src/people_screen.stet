@@ -1,4 +1,5 @@
 // The staff's list of accounts. For anyone else the query is refused, and they get the error page.
+import widgets/dialog
 import ../../src/account
 import ../../src/people { Person }
 import ../../src/roles { Role }
@@ -40,6 +41,20 @@ view PeopleScreen() at "/people" in Shell {
 }
 
 view PersonRow(person: Person, is_admin: Bool) {
+  fn set_disabled(is_disabled: Bool) {
+    if is_disabled {
+      is_sure = await dialog.confirm(
+        "Disable {person.name} ({person.email})?",
+        detail: "They'll be signed out. Any open jobs of theirs will close, and can't be reopened.",
+        accept: "Disable them",
+        is_destructive: true,
+      )
+      if not is_sure { return }
+    }
+
+    await Server.people.set_disabled(person.id, is_disabled)
+  }
+
   <li tabindex="-1">
     <div>
       "{person.name} ({person.email})"
@@ -60,7 +75,7 @@ view PersonRow(person: Person, is_admin: Bool) {
       verb = if person.is_disabled { "Enable" } else { "Disable" }
       <button
         aria-label="{verb} {person.email}"
-        on.click={await Server.people.set_disabled(person.id, not person.is_disabled)}
+        on.click={await set_disabled(not person.is_disabled)}
       >
         {verb}
       </button>
