@@ -78,6 +78,37 @@ test "a posted job can't be retitled or deleted, and a closed one can't change" 
   })
 }
 
+test "an account has up to 100 jobs open at once" with scenarios {
+  set_time_limit(5m)
+  play(() => {
+    ann = homeowner("Ann")
+    ids = List.filled_by(100, _ => posted(ann, wordings: ["Paint"]))
+    extra = drafted(ann)
+    posting = Server.jobs.post(seen_job(ann, extra))
+    expect ann.send(posting) fails e and e.message.contains("up to 100 jobs open")
+    expect seen_job(ann, extra).value.stage is :draft
+    _ = posted(homeowner("Di"))
+
+    ann.send(Server.jobs.close(seen_job(ann, ids[0])))
+    ann.send(posting)
+  })
+}
+
+test "an account holds up to 1,000 jobs of any stage" with scenarios {
+  set_time_limit(5m)
+  play(() => {
+    ann = homeowner("Ann")
+    ann.send(Server.jobs.close(seen_job(ann, posted(ann))))
+    ids = List.filled_by(998, _ => drafted(ann, wordings: []))
+    _ = posted(ann)
+    expect drafted(ann) fails e and e.message.contains("up to 1,000 jobs")
+    _ = drafted(homeowner("Di"))
+
+    ann.send(Server.jobs.discard(seen_job(ann, ids[0])))
+    _ = drafted(ann)
+  })
+}
+
 // ## Through the page
 
 test "a homeowner describes a job, posts it and later closes it" with scenarios, test_tabs {
