@@ -35,6 +35,24 @@ fn only_own_jobs(before: State, after: State, user_id: Str, is_staff: Bool) -> B
     )
 }
 
+// An account that's already over a limit can still change the jobs that it has.
+fn new_jobs_are_within_limits(before: State, after: State) -> Bool {
+  may_start = after.jobs.all_new_values(
+    before.jobs,
+    job => job.owner_id,
+    id => after.jobs.count_by(it => it.owner, id) <= max_jobs,
+  )
+
+  may_post = after.jobs.all_new_values(
+    before.jobs,
+    job => (job.owner_id, job.stage),
+    ((id, stage)) => stage is not :open
+      or after.jobs.count_by(it => it.open_owner, id) <= max_open_jobs,
+  )
+
+  may_start and may_post
+}
+
 fn posted_jobs_keep_heading(before: State, after: State) -> Bool {
   after.jobs.all_changes(before.jobs, (_, old_job, new_job) => {
     was = old_job else return true

@@ -71,13 +71,23 @@ pub Job is store.Row {
   }
 }
 
-// `posted` has just the open jobs.
-pub data JobIndexes { owner: store.Index<Text>, posted: store.Index<Moment> }
+// These are for each account.
+pub const max_jobs = 1_000
+pub const max_open_jobs = 100
+
+// `open_owner` and `posted` have just the open jobs.
+pub data JobIndexes {
+  owner: store.Index<Text>,
+  open_owner: store.Index<Text>,
+  posted: store.Index<Moment>,
+}
 
 pub JobIndexes is store.Indexes<Text, Job> {
   fn add_keys(edit self, _id: Text, job: Job) {
     @owner.add(job.owner_id)
-    if job.stage is :open { @posted.add(job.since) }
+    if job.stage is not :open { return }
+    @open_owner.add(job.owner_id)
+    @posted.add(job.since)
   }
 }
 
@@ -193,6 +203,12 @@ pub State is saved_state.Stored {
       only_own_jobs(before, after, tx.user_id, is_staff),
     )
     proved require kept_owner
+
+    kept_quota = tx.keeps_rule(
+      "no account gains a job past its limits",
+      new_jobs_are_within_limits(before, after),
+    )
+    proved require kept_quota
 
     kept_heading =
       tx.keeps_rule("a posted job keeps its heading", posted_jobs_keep_heading(before, after))

@@ -132,6 +132,19 @@ test "staff can close someone's job, and do nothing else to it" {
   ) == rule
 }
 
+test "no account gains a job past its limits, but one that's over keeps its jobs" {
+  rule = "no account gains a job past its limits"
+  var before = sample_state()
+  for i in 0..1000 {
+    before.jobs.put("{i}", bathroom(if i < 100 { :open } else { :draft }))
+  }
+
+  expect broken_rule("ann", before: before, db => db.jobs.put("new", bathroom(:draft))) == rule
+  expect broken_rule("ann", before: before, db => db.jobs.put("999", bathroom(:open))) == rule
+  expect broken_rule("ann", before: before, db => remove_drain(edit db)) is none
+  expect broken_rule("ann", before: before, db => force_agreement(edit db)) is none
+}
+
 test "a posted job keeps its heading" {
   rule = "a posted job keeps its heading"
   expect broken_rule("ann", db => edit_job(edit db, job => job.lines[0].wording = "Other")) is none
