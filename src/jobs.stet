@@ -4,7 +4,7 @@ import server/backend { Now, Tx, User }
 import ../share/job { Heading, Stage }
 import ../share/pricing { Line }
 import ./access
-import ./state { Job, State }
+import ./state { Job, State, max_jobs, max_open_jobs }
 
 pub data OwnJob { id: Text, heading: Heading, lines: List<Line>, stage: Stage, since: Moment }
 
@@ -21,6 +21,10 @@ export query one(user: User, db: State, id: Text) -> OwnJob {
 // allow(mass-assignment): its homeowner may set all of a heading.
 export mutation start(user: User, edit db: State, edit tx: Tx, heading: Heading) -> Text {
   access.check_is_homeowner(db, user)
+  if db.jobs.count_by(it => it.owner, user.id) >= max_jobs {
+    fail calls.invalid("An account can hold up to {max_jobs.with_commas()} jobs, counting drafts.")
+  }
+
   id = tx.new_id()
   db.jobs.insert(id, Job { owner_id: user.id, heading, since: tx.now })
   id
@@ -56,6 +60,10 @@ export mutation post(user: User, edit db: State, now: Now, seen: Seen<OwnJob>) {
   if job.stage is not :draft { fail calls.invalid("This job is already on the board.") }
   if job.lines.is_empty() {
     fail calls.invalid("Add at least one line before you post the job.")
+  }
+
+  if db.jobs.count_by(it => it.open_owner, user.id) >= max_open_jobs {
+    fail calls.invalid("You can have up to {max_open_jobs} jobs open at once.")
   }
 
   db.jobs.put(seen.value.id, Job { ..job, stage: :open, since: now })

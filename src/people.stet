@@ -100,6 +100,8 @@ fn close_jobs_of(edit db: State, owner_id: Str, now: Moment) {
   for id in db.jobs.all_with_key(it => it.owner, owner_id).keys() {
     invariant every job_id: Text {
       identical(db.jobs.row(job_id)?.lines, (old db).jobs.row(job_id)?.lines)
+        and db.jobs.row(job_id)?.owner_id == (old db).jobs.row(job_id)?.owner_id
+        and (db.jobs.row(job_id)?.stage != :open or (old db).jobs.row(job_id)?.stage == :open)
     }
 
     job = db.jobs.get(id) else continue

@@ -10,6 +10,7 @@ pub view ConfirmButton(sheet: Sheet) {
 
   fn confirm() {
     shown = ShorterJob { lines: sheet.lines, removals: @noticed_removals }
+
     // allow(unchecked-edit): only removals are being agreed to, and no refresh changes their count.
     await Server.quotes.confirm(sheet.id, Seen.of(shown))
   }
