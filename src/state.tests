@@ -145,6 +145,14 @@ test "no account gains a job past its limits, but one that's over keeps its jobs
   expect broken_rule("ann", before: before, db => force_agreement(edit db)) is none
 }
 
+test "a draft is only posted or deleted" {
+  (rule, before) = ("a draft is only posted or deleted", sample_state(:draft))
+  expect broken_rule("ann", before: before, db => db.jobs.put("job", bathroom(:open))) is none
+  expect broken_rule("ann", before: before, db => db.jobs.remove("job")) is none
+  id = each("job", "new")
+  expect broken_rule("ann", before: before, db => db.jobs.put(id, bathroom(:closed))) == rule
+}
+
 test "a posted job keeps its heading" {
   rule = "a posted job keeps its heading"
   expect broken_rule("ann", db => edit_job(edit db, job => job.lines[0].wording = "Other")) is none
@@ -261,18 +269,21 @@ test "an older quote needs confirming if its job was open, and had lost a line t
 
 // ## Agreements
 
+const bos_business = Business { name: "bo", phone: "", about: "" }
+
 // Accepts a quote without any of the mutation's checks.
 fn force_agreement(
   edit db: State,
   hired_id: Str = "bo",
   prices: List<Price> = [tile_price, drain_price],
   total: Usd = 1050,
+  business: Business = bos_business,
 ) {
   agreed = Agreement {
     heading: bathroom(:open).heading,
     homeowner: "Ann",
     contact: "12 Elm Street",
-    business: Business { name: "Bo & Co", phone: "", about: "" },
+    business,
     prices,
     total,
     accepted_at: Moment.epoch(),
@@ -293,6 +304,13 @@ test "an agreement has the hired tradesperson's prices, all of them, and their s
     == matches_quote
   expect broken_rule("ann", db => force_agreement(edit db, "bo", [tile_price, cheaper], 401))
     == matches_quote
+}
+
+test "an agreement has the hired tradesperson's business" {
+  other =
+    each(Business { ..bos_business, name: "cy" }, Business { ..bos_business, phone: "555-0199" })
+  expect broken_rule("ann", db => force_agreement(edit db, business: other))
+    == "an agreement has the hired tradesperson's business"
 }
 
 test "a quote with an outdated or missing price can't become an agreement" {
@@ -407,4 +425,23 @@ test "only its reader marks a message as read" {
   marked: List<Message> = [Message { ..question, is_read: true }, reply]
   expect broken_by_saving("ann", marked) is none
   expect broken_by_saving("bo", marked) == keeps_messages
+}
+
+fn put_thread(edit db: State, id: Str, messages: List<Message>) {
+  db.threads.put(("job", id), Private(id, Thread { messages }))
+}
+
+test "nobody writes in an ended conversation, though it can be marked as read" {
+  (rule, is_awarded) = ("nobody writes in an ended conversation", each(true, false))
+  var before = sample_state()
+  put_thread(edit before, "cy", [reply])
+  if is_awarded { force_agreement(edit before) } else { before.jobs.put("job", bathroom(:closed)) }
+  expect broken_rule("cy", before: before, db => put_thread(edit db, "cy", [reply, question]))
+    == rule
+  expect broken_rule("ann", before: before, db => put_thread(edit db, "cy", [reply, reply])) == rule
+
+  marked = Message { ..reply, is_read: true }
+  expect broken_rule("cy", before: before, db => put_thread(edit db, "cy", [marked])) is none
+  by_bo = broken_rule("bo", before: before, db => put_thread(edit db, "bo", [question]))
+  expect if is_awarded { by_bo is none } else { by_bo == rule }
 }
