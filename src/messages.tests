@@ -52,9 +52,12 @@ test "only the hired tradesperson's conversation outlasts the job" with scenario
   play(() => {
     ((ann, bo, id), cy) = (quoted_job(), tradesperson("Cy"))
     say(cy, id, "Which floor?")
+    ann.send(Server.messages.send(id, first_conversation(cy, id).tradesperson_id, "The second."))
     accept_quote(ann, id, "Bo")
     say(bo, id, "See you on Monday.")
     expect say(cy, id, "I'm cheaper!") fails e and e.message.contains("conversation has ended")
+    read_all(cy, id)
+    expect first_conversation(cy, id).unread == 0
   })
 }
 

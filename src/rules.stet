@@ -53,6 +53,14 @@ fn new_jobs_are_within_limits(before: State, after: State) -> Bool {
   may_start and may_post
 }
 
+// Tradespeople can read a closed job, so closing a draft would give it away.
+fn only_posted_jobs_end(before: State, after: State) -> Bool {
+  after.jobs.all_changes(before.jobs, (_, old_job, new_job) => {
+    job = new_job else return true
+    job.stage is :draft | :open or (old_job is some(was) and was.stage is not :draft)
+  })
+}
+
 fn posted_jobs_keep_heading(before: State, after: State) -> Bool {
   after.jobs.all_changes(before.jobs, (_, old_job, new_job) => {
     was = old_job else return true
@@ -182,6 +190,14 @@ fn agreements_match_quotes(before: State, after: State) -> Bool {
   })
 }
 
+fn agreements_name_the_hired(before: State, after: State) -> Bool {
+  after.agreements.all_changes(before.agreements, (_, _, new_row) => {
+    hired_id = new_row?.owner else return true
+    agreed = contents(new_row) else return false
+    before.profiles.get(hired_id) == :tradesperson(agreed.business)
+  })
+}
+
 fn only_confirmed_quotes_are_accepted(before: State, after: State) -> Bool {
   after.agreements.all_changes(before.agreements, (id, _, new_row) => {
     hired_id = new_row?.owner else return true
@@ -208,6 +224,15 @@ fn only_parties_write(before: State, after: State, user_id: Str) -> Bool {
     }
 
     is_party and new_thread?.owner == key.1
+  })
+}
+
+// A conversation ends with its job, unless it's with the tradesperson who was hired.
+fn ended_threads_do_not_grow(before: State, after: State) -> Bool {
+  after.threads.all_changes(before.threads, (key, old_row, new_row) => {
+    after.jobs.get(key.0)?.stage == :open
+      or after.agreements.get(key.0)?.owner == key.1
+      or (contents(new_row)?.messages.size else 0) <= (contents(old_row)?.messages.size else 0)
   })
 }
 

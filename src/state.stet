@@ -210,6 +210,10 @@ pub State is saved_state.Stored {
     )
     proved require kept_quota
 
+    kept_drafts =
+      tx.keeps_rule("a draft is only posted or deleted", only_posted_jobs_end(before, after))
+    proved require kept_drafts
+
     kept_heading =
       tx.keeps_rule("a posted job keeps its heading", posted_jobs_keep_heading(before, after))
     proved require kept_heading
@@ -267,6 +271,12 @@ pub State is saved_state.Stored {
     )
     proved require kept_complete
 
+    kept_business = tx.keeps_rule(
+      "an agreement has the hired tradesperson's business",
+      agreements_name_the_hired(before, after),
+    )
+    proved require kept_business
+
     kept_confirmed = tx.keeps_rule(
       "nobody is hired for a shorter job until they confirm it",
       only_confirmed_quotes_are_accepted(before, after),
@@ -290,6 +300,12 @@ pub State is saved_state.Stored {
       messages_are_only_added(before, after, tx.user_id, tx.now),
     )
     proved require kept_messages
+
+    kept_ended = tx.keeps_rule(
+      "nobody writes in an ended conversation",
+      ended_threads_do_not_grow(before, after),
+    )
+    proved require kept_ended
   }
 
   // This runs after every change too, and also on any rows that another build saved.
