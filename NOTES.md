@@ -1,15 +1,9 @@
 # Notes
 
 ## Open questions
-The brief doesn't settle these. Each says what the app does today.
-- **Does a price come back if its wording does?** Yes. If a line is reworded and then put back word for word, a price that was given for those words counts again, unless its tradesperson has replaced or withdrawn it. They aren't told, so a quote that they left outdated on purpose can be accepted weeks later. The alternative is to ask them again.
-- **May a homeowner remove a line that has prices?** Yes. The other prices stand, so a quote can be accepted for less work than was first priced. Removing the lines that someone hasn't answered even completes their quote, so they can be hired for one line that they priced at $0. They're told to price each line so that it stands alone. The alternative is to have them confirm the shorter job.
-- **May one person be both a homeowner and a tradesperson?** Not with one account, since a tradesperson could then post a job to collect their rivals' prices. Nothing stops someone from joining twice with two email addresses, and nobody checks a tradesperson's license.
-- **Does a price expire?** No. It stands until it's changed or withdrawn, or its line is reworded.
-- **May two businesses have the same name?** Yes, and the same phone and description. So a rival can pose as another, and be sent a message that gives away their price. The alternative is to make names unique, or have staff check them.
-- **May staff also quote?** Yes. They see no price, but could disable a rival, whose quote then can't be accepted. The alternative is to keep staff off both sides.
-- **Should disabling a homeowner close their jobs for good?** It does, in one click with no question, and enabling them doesn't reopen any. The alternative is to hide the jobs meanwhile.
-- **How much may one account store?** Any number of jobs, so a script could fill the board and the server until staff disable it. A quota needs a number that suits the largest landlord.
+Each says what the app does today.
+- **What can an account do once it has 1,000 settled jobs?** It can start no more, since only a draft can be deleted. The alternative is to stop counting old ones.
+- **Is a symbol such as + or $ punctuation in a business name?** No, so "A+ Plumbing" and "A Plumbing" differ, and so do "Alder + Oak" and "Alder & Oak".
 
 ## Rules that always hold
 ### Who may see and do what
@@ -22,7 +16,8 @@ The brief doesn't settle these. Each says what the app does today.
 - Tradespeople never see one another's prices. Nor can they tell who else has quoted, or how many have.
 - Only the homeowner and the tradesperson they hired see an agreement.
 - A conversation is between a job's homeowner and one tradesperson. Nobody else can read it or write in it.
-- A message is never changed or removed, and neither party can write as the other.
+- A message is never changed or removed, and neither party can write as the other. Nobody writes in an ended conversation, though it can still be marked as read.
+- A draft is only posted or deleted.
 - Staff and admins look after accounts. Their rank shows them no job, price, message or agreement.
 
 ### Prices and wording
@@ -35,20 +30,30 @@ The brief doesn't settle these. Each says what the app does today.
 
 ### Accepting
 - A quote with an outdated or unpriced line can't be accepted.
+- Nobody is hired for a job that lost a line since they began quoting, unless they confirmed it afterward. Only they can confirm.
+- Removing a line or confirming changes no price, and tells no tradesperson anything about a rival.
 - Nobody accepts wording, prices or business details other than those that they were shown.
 - A job has at most one accepted quote.
-- An agreement has exactly the job's wording and that tradesperson's prices, and its total is their sum.
+- An agreement has exactly the job's wording and that tradesperson's prices, and its total is their sum. It has their business details as they were at acceptance.
 - Acceptance freezes both the wording and the total. Nobody can change or remove either afterward.
 
 ## Other rules
 - Prices are in US dollars, from $0 to $1,000,000 for a line. The app adds no tax or fee.
+- A price doesn't expire by itself. If a line's wording is put back word for word, a price for those words counts again, unless it has been replaced or withdrawn.
+- Removing a line leaves every quote waiting to be confirmed, whether or not it priced that line. That includes one begun on a page that still showed the line, and a quote begins with its first keystroke. Until it's confirmed, it isn't called ready, and neither its total nor any of its prices is called the lowest.
+- A tradesperson can confirm before or after answering the other lines, and saving a price doesn't confirm. One confirmation covers all earlier removals, and no later one. It's refused if the lines or prices aren't those that were shown. If another line goes while the button is showing, they have to say that they've read what's left.
+- A quote from before there were confirmations needs one if its job was still open then, and it has a price for a removed line.
 - A job has up to 40 lines, and a posted one has at least one. Counting the removed lines that any one tradesperson had priced, it has up to 200. Spaces at either end of a line are dropped, and any other difference is a rewording. Reordering lines reopens nothing.
 - A homeowner sees each price as soon as it's saved. An incomplete quote's total covers only the prices that count, and is never called the lowest.
 - If a line is reworded before a typed price is saved, the typing leaves its fields and is quoted in a notice.
 - If a quote changes while its homeowner is accepting it, they have to ask for the new one before they can go on.
 - A search of the board has up to 100 characters, and finds the jobs that have all of its words.
-- A draft can be deleted. A posted job can only be closed, and can't be reopened.
+- A posted job can only be closed, and can't be reopened.
+- An account holds up to 1,000 jobs of any stage, with up to 100 open at once. One that's already over keeps its jobs.
+- Nobody can choose or change to a business name that another account has, ignoring case, spaces, punctuation and invisible characters. Older duplicates stay, and can edit their other details.
+- Nobody checks a tradesperson's license.
+- Staff may quote. Before they disable anyone, they're asked to confirm, and told that any open jobs will close for good.
 - Tradespeople see a homeowner's name and area. The address and phone are given at acceptance, to the one who's hired.
-- A homeowner can only write to someone who has quoted or written. When a job ends, so do its conversations, except with the tradesperson who was hired. One holds up to 200 messages, whoever wrote them, and is no part of the agreement.
-- A homeowner is emailed when a tradesperson completes a quote. A tradesperson is emailed when their complete quote is reopened or accepted. Either is emailed about a first unread message. No email has a price or a message in it. After three of the same email in a row, the rest go as one, every 15 minutes.
+- A homeowner can only write to someone who has quoted or written. When a job ends, so do its conversations, except with the tradesperson who was hired. Each party can send up to 200 messages in one, and it's no part of the agreement.
+- A homeowner is emailed when a tradesperson makes a quote ready, by pricing or confirming. A tradesperson is emailed when their complete quote is reopened or accepted, when an edit leaves confirmation as all that it lacks, and when wording that's put back makes it ready again. Either is emailed about a first unread message. No email has a price or a message in it. After three of the same email in a row, the rest go as one, every 15 minutes.
 - A disabled tradesperson's quotes stay listed and say so. They can't be accepted, and their totals are never called ready or the lowest.
