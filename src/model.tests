@@ -125,25 +125,41 @@ test "after any history, a quote adds up, and is accepted just if it's ready" (s
   })
 }
 
-test "Bo hears of each edit that changes where he stands, and Ann when he makes it ready" (
-  steps: List<Step>,
-) with scenarios {
+// This tries each kind of step on a quote with each mix of what it can lack.
+test "Bo hears of each edit that changes where he stands, and Ann when he makes it ready"
+    with scenarios {
   set_time_limit(5m)
   play(() => {
     (ann, bo) = (homeowner("Ann"), tradesperson("Bo"))
     id = posted(ann, wordings: ["tile"])
     var history = History { ann, bo, id, model: [ModelLine { words: :tile }] }
-    history.price(0, 100)
-    for step in steps {
-      wait(15m)  // so that no email is held back as a repeat
-      (was_complete, was_ready, since) = (history.is_complete(), history.is_ready(), checkpoint())
-      history.take_step(step)
-
-      is_by_ann = step is :add(_) | :reword(_, _) | :remove(_) | :move_last(_)
-      has_changed = (history.is_complete(), history.is_ready()) != (was_complete, was_ready)
-      expected: (Bool, Bool) =
-        (has_changed and is_by_ann, has_changed and history.is_ready() and not is_by_ann)
-      expect (not mail_to("Bo", since).is_empty(), not mail_to("Ann", since).is_empty()) == expected
+    for step in [Step.add(:drain), :add(:paint), :price_the_rest(100)] { history.take_step(step) }
+    for step in [Step.remove(2), :reword(0, :paint), :add(:paint)] {
+      if each(false, true) { history.take_step(step) }
     }
+
+    wait(1m)
+    (was_complete, was_ready, since) = (history.is_complete(), history.is_ready(), checkpoint())
+    last = Pick(history.model.size - 1)
+    is_by_ann = each(true, false)
+    history.take_step(
+      if is_by_ann {
+        each(
+          Step.add(:tile),
+          Step.reword(0, :tile),
+          Step.reword(0, :drain),
+          Step.remove(0),
+          Step.remove(last),
+          Step.move_last(0),
+        )
+      } else {
+        each(Step.price(0, 5), Step.price_the_rest(5), Step.confirm, Step.withdraw)
+      }
+    )
+
+    has_changed = (history.is_complete(), history.is_ready()) != (was_complete, was_ready)
+    expect mail_to("Bo", since).is_empty() != (has_changed and is_by_ann)
+    expect mail_to("Ann", since).is_empty()
+      != (has_changed and history.is_ready() and not is_by_ann)
   })
 }
