@@ -16,6 +16,7 @@ pub spec fn changes_only_lines(before: State, after: State, id: Str) -> Bool {
     and before.jobs.row(id) is some(was)
     and after.jobs.row(id) is some(job)
     and job == Job { ..was, lines: job.lines, removals: job.removals }
+    and (job.removals == was.removals or job.lines.size < was.lines.size)
 }
 
 // Returns the new line's id.

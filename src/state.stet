@@ -103,12 +103,16 @@ pub data Quote {
 
 // How many of the job's removals its tradesperson has agreed to. A quote with no count has agreed
 // to the one that `Job.upgrade` gives, unless it has a price for a removed line.
-pub fn Quote.removals_covered(self, job: Job) -> Int {
+fn Quote.removals_covered(self, job: Job) -> Int {
   @agreed_removals else if pricing.removed_prices(job.lines, @prices).is_empty() { 1 } else { 0 }
 }
 
 // Nothing marks a quote when a line is removed, so no edit can forget to.
-pub fn Quote.needs_confirming(self, job: Job) -> Bool { @removals_covered(job) < job.removals }
+pub fn Quote.needs_confirming(self, job: Job) -> Bool {
+  claim if @agreed_removals is some(count) { result == (count < job.removals) }
+
+  @removals_covered(job) < job.removals
+}
 
 pub type Readiness = incomplete | unconfirmed | ready
 
