@@ -2,8 +2,7 @@
 
 ## Open questions
 Each says what the app does today.
-- **What can an account do once it has 1,000 settled jobs?** It can start no more, since only a draft can be deleted. The alternative is to stop counting old ones.
-- **Is a symbol such as + or $ punctuation in a business name?** No, so "A+ Plumbing" and "A Plumbing" differ, and so do "Alder + Oak" and "Alder & Oak".
+- **Does a change order end when all of its edits are undone?** No. It stays open, with its prices, until someone edits or cancels it, and the lists say that it's waiting for either party. So the homeowner's next edit doesn't start an order, and sends no email.
 
 ## Rules that always hold
 ### Who may see and do what
@@ -15,10 +14,11 @@ Each says what the app does today.
 - Only its tradesperson can write or change a quote, and only while the job is open.
 - Tradespeople never see one another's prices. Nor can they tell who else has quoted, or how many have.
 - Only the homeowner and the tradesperson they hired see an agreement.
+- Nobody but those two can see a change order, change one or tell that one exists.
 - A conversation is between a job's homeowner and one tradesperson. Nobody else can read it or write in it.
 - A message is never changed or removed, and neither party can write as the other. Nobody writes in an ended conversation, though it can still be marked as read.
 - A draft is only posted or deleted.
-- Staff and admins look after accounts. Their rank shows them no job, price, message or agreement.
+- Staff and admins look after accounts. Their rank shows them no job, price, message, agreement or change order.
 
 ### Prices and wording
 - A price counts only for the exact wording that it was given against.
@@ -37,6 +37,14 @@ Each says what the app does today.
 - An agreement has exactly the job's wording and that tradesperson's prices, and its total is their sum. It has their business details as they were at acceptance.
 - Acceptance freezes both the wording and the total. Nobody can change or remove either afterward.
 
+### Change orders
+- The current work is the agreement with its approved orders applied in turn. It and its total change only by an order that the tradesperson signed and the homeowner approved, each exactly as shown.
+- Neither the original agreement nor an approved order ever changes.
+- The current total is the sum of the current lines' prices, each given for that exact wording. It also equals the original total plus every approved difference.
+- Only the hired tradesperson prices and signs, and only the homeowner approves.
+- Any change to a signed order removes the signature, even if it's then undone.
+- While either account is disabled, nothing is signed or approved.
+
 ## Other rules
 - Prices are in US dollars, from $0 to $1,000,000 for a line. The app adds no tax or fee.
 - A price doesn't expire by itself. If a line's wording is put back word for word, a price for those words counts again, unless it has been replaced or withdrawn.
@@ -44,16 +52,28 @@ Each says what the app does today.
 - A tradesperson can confirm before or after answering the other lines, and saving a price doesn't confirm. One confirmation covers all earlier removals, and no later one. It's refused if the lines or prices aren't those that were shown. If another line goes while the button is showing, they have to say that they've read what's left.
 - A quote from before there were confirmations needs one if its job was still open then, and it has a price for a removed line.
 - A job has up to 40 lines, and a posted one has at least one. Counting the removed lines that any one tradesperson had priced, it has up to 200. Spaces at either end of a line are dropped, and any other difference is a rewording. Reordering lines reopens nothing.
+- On a phone, the comparison keeps each business in the same place from one line to the next.
 - A homeowner sees each price as soon as it's saved. An incomplete quote's total covers only the prices that count, and is never called the lowest.
 - If a line is reworded before a typed price is saved, the typing leaves its fields and is quoted in a notice.
 - If a quote changes while its homeowner is accepting it, they have to ask for the new one before they can go on.
 - A search of the board has up to 100 characters, and finds the jobs that have all of its words.
 - A posted job can only be closed, and can't be reopened.
-- An account holds up to 1,000 jobs of any stage, with up to 100 open at once. One that's already over keeps its jobs.
-- Nobody can choose or change to a business name that another account has, ignoring case, spaces, punctuation and invisible characters. Older duplicates stay, and can edit their other details.
+- An account holds up to 1,000 jobs of any stage, with up to 100 open at once. Settled jobs count, and can't be deleted. One that's already over keeps its jobs.
+- Nobody can choose or change to a business name that another account has, ignoring case, spaces, punctuation and invisible characters. Symbols such as + make names differ. Older duplicates stay, and can edit their other details.
 - Nobody checks a tradesperson's license.
 - Staff may quote. Before they disable anyone, they're asked to confirm, and told that any open jobs will close for good.
 - Tradespeople see a homeowner's name and area. The address and phone are given at acceptance, to the one who's hired.
 - A homeowner can only write to someone who has quoted or written. When a job ends, so do its conversations, except with the tradesperson who was hired. Each party can send up to 200 messages in one, and it's no part of the agreement.
 - A homeowner is emailed when a tradesperson makes a quote ready, by pricing or confirming. A tradesperson is emailed when their complete quote is reopened or accepted, when an edit leaves confirmation as all that it lacks, and when wording that's put back makes it ready again. Either is emailed about a first unread message. No email has a price or a message in it. After three of the same email in a row, the rest go as one, every 15 minutes.
 - A disabled tradesperson's quotes stay listed and say so. They can't be accepted, and their totals are never called ready or the lowest.
+
+### Change orders
+- A job with an agreement has at most one open order. Either party's first edit starts it, and either can edit or cancel it, even while the other is disabled. Canceling discards it.
+- Wordings, prices and notes follow a quote's rules. Only added and reworded lines are priced. A reworded line's price replaces its old one, and a dropped line takes off its whole agreed price. A line that's put back to its agreed wording is unchanged, at its agreed price.
+- Undoing a drop brings the line back in its place, with any rewording and price that it had. Undoing an addition removes the line and its price.
+- An order can be signed once it changes something and every added or reworded line has a price that counts. Saving a price doesn't sign. Saving a wording or a price just as it already is changes nothing, so it starts no order and removes no signature.
+- Before signing or approving, each sees every change, the difference and the new total. Signing, approving and canceling are refused if the order has changed since it was shown, even if it was changed back.
+- Approved orders are numbered from 1, and dated by their approval. An open order changes no total, and isn't printed.
+- An order leaves the work with 1 to 60 lines, and added lines go last. An edit or an undo that would break that is refused. After 25 approved orders, no more can be started. A refusal names its limit.
+- The agreement's page and printout show the original, each approved order, and then the current work and total. Both parties' lists and screens for the job give the current total, and say whom an open order is waiting for. The accepted quote still shows its own total.
+- The tradesperson is emailed when the homeowner starts an order, removes a signature by editing, or approves. The homeowner is emailed when one is signed, and the other party when one is canceled. The rules for other emails apply.
