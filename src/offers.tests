@@ -215,3 +215,20 @@ test "every field of a job's screen keeps its typing through every section"
     }
   })
 }
+
+test "on a phone, each business is in the same place under every line" with scenarios, test_tabs {
+  play(() => {
+    (ann, bo, id) = three_quotes()
+    reword_line(ann, id, 2, "Move the drain 3 feet to the back wall, and fit a linear grate")
+    price_line(bo, id, 3, 900, "Includes the grout, the sealer and hauling away what's left over")
+    tab = ann.open_tab("/jobs/{id}")
+    tab.resize(each(320, 390, 600), 800)
+
+    // Three lines and the total each have three answers, one below another.
+    answers = tab.bounding_boxes(css(".answer"))
+    expect answers.size == 12 and not tab.overflows_horizontally(css("html"))
+    for i in 1..answers.size {
+      expect answers[i].x == answers[0].x and answers[i].y > answers[i - 1].y
+    }
+  })
+}
