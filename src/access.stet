@@ -2,8 +2,9 @@
 // test the user themselves.
 import calls
 import server/backend { User }
-import server/private_rows
+import server/private_rows { Private }
 import ../share/agreement { Agreement }
+import ../share/order { Order }
 import ../share/profile { Business, Side }
 import ./state { Job, Quote, State, Thread }
 
@@ -123,4 +124,41 @@ pub fn seat(db: State, user: User, job_id: Str, tradesperson_id: Str) -> (Job, S
   }
 
   (job, :homeowner)
+}
+
+// ## Change orders
+
+pub const no_such_agreement = "We can't find that agreement."
+
+// The two people whom an agreement is between. `side` is the user's.
+pub data Parties { homeowner_id: Text, tradesperson_id: Text, side: Side }
+
+// Anyone else is refused just as if there were no agreement.
+pub fn parties(db: State, user: User, job_id: Str) -> Parties {
+  if db.agreements.read(job_id, row => copy row.owner) is some(tradesperson_id)
+      and db.jobs.read(job_id, job => copy job.owner_id) is some(homeowner_id)
+      and (user.id == tradesperson_id or user.id == homeowner_id) {
+    side: Side = if user.id == tradesperson_id { :tradesperson } else { :homeowner }
+    return Parties { homeowner_id, tradesperson_id, side }
+  }
+
+  fail calls.not_found(no_such_agreement)
+}
+
+// Looks inside one of a job's rows, unless the user may not see it.
+fn opened<T>(db: State, user: User, job_id: Str, stored: Private<T>) -> read T? {
+  from stored
+
+  claim if result is not none {
+    stored.owner == user.id or db.jobs.row(job_id)?.owner_id == user.id
+  }
+
+  if not is_party(db, user, job_id, stored.owner) { return none }
+  stored.read(private_rows.read_as(stored.owner))
+}
+
+// Returns none if the job has never had an order, or if the user may not see it.
+pub fn saved_order(db: State, user: User, job_id: Str) -> Order? {
+  stored = try db.orders.get(job_id)
+  opened(db, user, job_id, stored)
 }

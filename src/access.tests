@@ -8,6 +8,7 @@ import ./jobs { drafted, posted, seen_job }
 import ./lines { line_at, remove_line, reword_line }
 import ./main { play }
 import ./messages { read_all, say }
+import ./orders { add_work, drop_work, reword_work, undo_edit }
 import ./people { disable, invited }
 import ./profiles { business_of, homeowner, tradesperson }
 import ./quotes { confirm_quote, price_line, withdraw_quote }
@@ -108,6 +109,10 @@ fn set_up_jobs(name: Str, owner: TestClient, trade: TestClient) {
   agreed = posted(owner, "{name} agreed", ["{name} roof"])
   price_line(trade, agreed, 1, 300, "{name} note")
   accept_quote(owner, agreed, "trade-{name}", contact: "{name} street")
+  add_work(owner, agreed, "{name} gutter")
+  drop_work(owner, agreed, 1)
+  undo_edit(owner, agreed, 1)
+  reword_work(owner, agreed, 1, "{name} slates")
 
   open = posted(owner, "{name} open", wordings)
   reword_line(owner, open, 1, "{name} grout")

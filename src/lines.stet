@@ -137,6 +137,6 @@ pub fn position_of(job: Job, line_id: Str) -> Size {
 }
 
 // A space at either end can't be seen, so it mustn't reopen anyone's price.
-fn trimmed(wording: Str) -> Wording {
+pub fn trimmed(wording: Str) -> Wording {
   Wording.of(Text(unicode.trim(wording))) else fail calls.invalid("Describe the work in words.")
 }

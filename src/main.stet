@@ -25,6 +25,7 @@ claim never uses private_rows.read_as except [
   access.quote,
   access.thread,
   access.agreement_for,
+  access.opened,
   state.State.rules,
 ]
 

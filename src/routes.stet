@@ -10,6 +10,7 @@ import ./lines
 import ./messages
 import ./news
 import ./offers
+import ./orders
 import ./overview
 import ./people
 import ./profiles
@@ -33,6 +34,7 @@ pub fn add(edit router: backend.Router) {
   lines.add_routes(edit router)
   messages.add_routes(edit router)
   offers.add_routes(edit router)
+  orders.add_routes(edit router)
   overview.add_routes(edit router)
   people.add_routes(edit router)
   profiles.add_routes(edit router)

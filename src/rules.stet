@@ -212,6 +212,23 @@ fn accepted_jobs_have_agreements(before: State, after: State) -> Bool {
   })
 }
 
+// ## Change orders
+
+// Nor is a row ever removed, which would start its revisions again.
+fn only_parties_change_orders(before: State, after: State, user_id: Str) -> Bool {
+  after.orders.all_changes(before.orders, (id, _, new_row) => {
+    hired_id = before.agreements.get(id)?.owner else return false
+    new_row?.owner == hired_id and (user_id == hired_id or before.jobs.get(id)?.owner_id == user_id)
+  })
+}
+
+fn orders_stay_small(before: State, after: State) -> Bool {
+  after.orders.all_changes(before.orders, (_, _, new_row) => {
+    saved = contents(new_row) else return true
+    saved.status is :unstarted or 1 <= saved.line_count() <= max_work_lines
+  })
+}
+
 // ## Conversations
 
 fn only_parties_write(before: State, after: State, user_id: Str) -> Bool {

@@ -9,6 +9,7 @@ import server/saved_state
 import server/store
 import ../share/agreement { Agreement }
 import ../share/job { Heading, Stage }
+import ../share/order { Order, max_work_lines }
 import ../share/pricing { Answer, Line, Price, QuotedLine }
 import ../share/profile { Business, Profile, Side }
 import ./roles { Role }
@@ -160,6 +161,9 @@ pub type State {
   pub quotes: store.Table<Pairing, Private<Quote>, store.InMemory, QuoteIndexes> = store.Table(),
   pub threads: store.Table<Pairing, Private<Thread>, store.InMemory, ThreadIndexes> = store.Table(),
   pub agreements: store.Table<Text, Private<Agreement>> = store.Table(),  // by job id
+
+  // By job id. A row outlasts its order, so that the next one's revisions follow on.
+  pub orders: store.Table<Text, Private<Order>> = store.Table(),
 }
 
 pub State is store.Tables
@@ -186,7 +190,7 @@ pub State is saved_state.Stored {
   // nothing is saved. Each `proved require` has `stet prove` show that no mutation can break one.
   fn rules(before: State, after: State, edit tx: saved_state.Tx) {
     // A new table won't compile until it's listed here. Give it a rule in rules.stet.
-    State { names, profiles: _, jobs: _, quotes: _, threads: _, agreements: _ } = after
+    State { names, profiles: _, jobs: _, quotes: _, threads: _, agreements: _, orders: _ } = after
     is_staff = tx.role >= Role.staff.rank()
 
     only_own_name = names.all_changes(before.names, (member_id, _, _) => member_id == tx.user_id)
@@ -292,6 +296,14 @@ pub State is saved_state.Stored {
       accepted_jobs_have_agreements(before, after),
     )
     proved require kept_accepted
+
+    kept_orders = tx.keeps_rule(
+      "only an agreement's two parties can change its order",
+      only_parties_change_orders(before, after, tx.user_id),
+    )
+    proved require kept_orders
+
+    tx.guard_rule("an order leaves the work within its limits", orders_stay_small(before, after))
 
     kept_threads = tx.keeps_rule(
       "only its two parties can write in a conversation",

@@ -1,6 +1,7 @@
 // These tests break each rule in `State.rules` on purpose. The mutations never do, so nothing else
 // would notice if a rule were weakened or removed.
 import ../share/money { Usd }
+import ../share/order { OrderLine, Status }
 
 fn tradesperson(name: Str) -> Profile { :tradesperson(Business { name, phone: "", about: "" }) }
 
@@ -375,6 +376,58 @@ test "an agreement never changes" {
   id = each("ann", "bo")
   expect broken_rule(id, before: before, db => force_agreement(edit db, total: 1)) == rule
   expect broken_rule(id, :admin, before, db => db.agreements.remove("job")) == rule
+}
+
+// ## Change orders
+
+// Ann has hired Bo.
+fn hired_state() -> State {
+  var db = sample_state()
+  force_agreement(edit db)
+  db
+}
+
+const niche_price = Price { wording: "Fit a niche", amount: 300 }
+
+// An order that adds a niche to the sample agreement.
+fn niche_order(revision: Int = 1, status: Status = :unsigned, price: Price? = none) -> Order {
+  lines: List<OrderLine> = [
+    OrderLine { id: "tile", agreed: tile_price, wording: tile_price.wording },
+    OrderLine { id: "drain", agreed: drain_price, wording: drain_price.wording },
+    OrderLine { id: "niche", agreed: none, wording: niche_price.wording, price },
+  ]
+  Order { revision, status, lines }
+}
+
+fn put_order(edit db: State, saved: Order, owner: Str = "bo") {
+  db.orders.put("job", Private(owner, saved))
+}
+
+test "only an agreement's two parties can change its order" {
+  rule = "only an agreement's two parties can change its order"
+  (party, outsider) = (each("ann", "bo"), each("cy", "di"))
+  var before = hired_state()
+  expect broken_rule(party, before: before, db => put_order(edit db, niche_order())) is none
+  expect broken_rule(outsider, :admin, before, db => put_order(edit db, niche_order())) == rule
+  expect broken_rule(party, before: before, db => put_order(edit db, niche_order(), "cy")) == rule
+  expect broken_rule(party, db => put_order(edit db, niche_order())) == rule
+
+  put_order(edit before, niche_order())
+  expect broken_rule(party, before: before, db => db.orders.remove("job")) == rule
+}
+
+test "an order leaves the work with 1 to 60 lines" {
+  count = each(0, 1, 60, 61)
+  lines = List.filled_by(count, i => OrderLine { id: "{i}", agreed: none, wording: "Paint" })
+  broken = broken_rule("ann", before: hired_state(), db => {
+    put_order(edit db, Order { ..niche_order(), lines })
+  })
+
+  expect if count is 1 | 60 {
+    broken is none
+  } else {
+    broken == "an order leaves the work within its limits"
+  }
 }
 
 // ## Conversations

@@ -1,0 +1,135 @@
+// Writing a change order, which either party to an agreement can do.
+import calls { Edit, Seen }
+import server/backend { User }
+import server/private_rows { Private }
+import ../share/order { Order, OrderLine, max_work_lines }
+import ../share/pricing { Wording }
+import ../share/profile { Side }
+import ./access { Parties }
+import ./agreements
+import ./lines { trimmed }
+import ./state { State }
+
+// `side` is the user's.
+pub data NextOrder { side: Side, order: Order }
+
+// Gives the open order, or else the current work as an order that hasn't been started.
+export query next(user: User, db: State, id: Text) -> NextOrder {
+  side = access.parties(db, user, id).side
+  NextOrder { side, order: next_order(db, user, id) }
+}
+
+fn next_order(db: State, user: User, id: Str) -> Order {
+  saved = access.saved_order(db, user, id) else Order {}
+  if saved.status is not :unstarted { return saved }
+
+  prices = agreements.one(user, db, id).prices
+  Order {
+    revision: saved.revision,
+    lines: List.filled_by(prices.size, i => {
+      OrderLine { id: "{i}", agreed: prices[i], wording: prices[i].wording }
+    }),
+  }
+}
+
+export mutation add(user: User, edit db: State, id: Text, wording: Wording) {
+  parties = access.parties(db, user, id)
+  was = next_order(db, user, id)
+
+  // The store's ids come from a counter, whose gaps could tell an outsider of an order.
+  added = OrderLine { id: "+{was.revision}", agreed: none, wording: trimmed(wording) }
+  save_lines(edit db, parties, id, was, was.lines + [added])
+}
+
+export mutation reword(
+  user: User,
+  edit db: State,
+  id: Text,
+  line_id: Text,
+  change: Edit<Wording>,
+) -> Wording {
+  parties = access.parties(db, user, id)
+  was = next_order(db, user, id)
+  at = position_of(was, line_id)
+  if was.lines[at].is_dropped { fail calls.invalid("That line has been dropped.") }
+
+  wording = trimmed(change.over(was.lines[at].wording))
+  var edited = copy was.lines
+  edited[at].wording = wording
+  save_lines(edit db, parties, id, was, edited)
+  wording
+}
+
+// A dropped line stays in the order, so that it can be put back as it was. One that the order
+// added has no agreed price to take off, so it just goes.
+// allow(mass-assignment): what was seen is only compared.
+export mutation drop(user: User, edit db: State, id: Text, seen: Seen<OrderLine>) {
+  parties = access.parties(db, user, id)
+  was = next_order(db, user, id)
+  at = position_as_seen(was, seen)
+  var edited = copy was.lines
+  if edited[at].agreed is none { _ = edited.remove(at) } else { edited[at].is_dropped = true }
+  save_lines(edit db, parties, id, was, edited)
+}
+
+// Takes back a line's drop, or else its rewording or its addition.
+// allow(mass-assignment): what was seen is only compared.
+export mutation undo(user: User, edit db: State, id: Text, seen: Seen<OrderLine>) {
+  parties = access.parties(db, user, id)
+  was = next_order(db, user, id)
+  at = position_as_seen(was, seen)
+  var edited = copy was.lines
+  if was.lines[at].is_dropped {
+    edited[at].is_dropped = false
+  } else if was.lines[at].agreed is some(agreed) {
+    edited[at].wording = agreed.wording
+  } else {
+    _ = edited.remove(at)
+  }
+
+  save_lines(edit db, parties, id, was, edited)
+}
+
+// `seen` is the revision that the user was shown.
+export mutation cancel(user: User, edit db: State, id: Text, seen: Seen<Int>) {
+  parties = access.parties(db, user, id)
+  was = open_order(db, user, id)
+  seen.check_unchanged(
+    was.revision,
+    message: "The order has just changed. Check it before you cancel.",
+  )
+  db.orders.put(id, Private(parties.tradesperson_id, Order { revision: was.revision + 1 }))
+}
+
+fn open_order(db: State, user: User, id: Str) -> Order {
+  if access.saved_order(db, user, id) is some(saved) and saved.status is not :unstarted {
+    return saved
+  }
+
+  fail calls.invalid("This job has no open change order.")
+}
+
+fn position_of(order: Order, line_id: Str) -> Size {
+  order.lines.find_where(line => line.id == line_id)
+    else fail calls.invalid("The work has just changed. Check it, and try again.")
+}
+
+// allow(mass-assignment): what was seen is only compared.
+fn position_as_seen(order: Order, seen: Seen<OrderLine>) -> Size {
+  at = position_of(order, seen.value.id)
+  seen.check_unchanged(order.lines[at], message: "That line has just changed. Read it again.")
+  at
+}
+
+// Every edit ends here. It starts an order if there's none.
+fn save_lines(edit db: State, parties: Parties, id: Str, was: Order, edited: List<OrderLine>) {
+  if edited == was.lines { return }
+
+  changed = Order { revision: was.revision + 1, status: :unsigned, lines: edited }
+  if changed.line_count() < 1 { fail calls.invalid("The work needs at least 1 line.") }
+  if changed.line_count() > max_work_lines {
+    fail calls.invalid("The work can have up to {max_work_lines} lines.")
+  }
+
+  db.orders.put(id, Private(parties.tradesperson_id, changed))
+}

@@ -1,0 +1,127 @@
+import server/scenarios { TestClient }
+import ./agreements { accept_quote }
+import ./jobs { posted, seen_job }
+import ./main { play }
+import ./profiles { homeowner, tradesperson }
+import ./quotes { price_lines }
+
+// Returns the id of a job of the owner's, for which they've hired Bo at $2,520.
+pub fn hire_bo(owner: TestClient, bo: TestClient) -> Text {
+  id = posted(owner, wordings: ["Remove the old tile", "Move the drain", "Lay new tile"])
+  price_lines(bo, id, [640, 480, 1400])
+  accept_quote(owner, id, "Bo")
+  id
+}
+
+// Returns Ann, Bo and the id of the job that they've agreed on.
+pub fn agreed_job() -> (TestClient, TestClient, Text) {
+  (ann, bo) = (homeowner("Ann"), tradesperson("Bo"))
+  id = hire_bo(ann, bo)
+  (ann, bo, id)
+}
+
+pub fn order_of(party: TestClient, id: Str) -> Order { party.send(Server.orders.next(id)).order }
+
+// Lines are numbered from 1, and a dropped one keeps its number, as on the page.
+pub fn seen_work(party: TestClient, id: Str, number: Int) -> Seen<OrderLine> {
+  Seen.of(order_of(party, id).lines[number - 1])
+}
+
+pub fn add_work(party: TestClient, id: Str, wording: Wording) {
+  party.send(Server.orders.add(id, wording))
+}
+
+pub fn reword_work(party: TestClient, id: Str, number: Int, wording: Wording) {
+  line = seen_work(party, id, number).value
+  _ = party.send(Server.orders.reword(id, line.id, Edit.of(line.wording, wording)))
+}
+
+pub fn drop_work(party: TestClient, id: Str, number: Int) {
+  party.send(Server.orders.drop(id, seen_work(party, id, number)))
+}
+
+pub fn undo_edit(party: TestClient, id: Str, number: Int) {
+  party.send(Server.orders.undo(id, seen_work(party, id, number)))
+}
+
+pub fn cancel_order(party: TestClient, id: Str) {
+  party.send(Server.orders.cancel(id, Seen.of(order_of(party, id).revision)))
+}
+
+fn wordings(party: TestClient, id: Str) -> List<Text> {
+  order_of(party, id).lines.filter(line => not line.is_dropped).map(line => "{line.wording}")
+}
+
+test "both parties edit one order, and either can undo each edit" with scenarios {
+  play(() => {
+    (ann, bo, id) = agreed_job()
+    agreed = order_of(ann, id).lines
+    add_work(bo, id, " Fit a niche\n")
+    reword_work(ann, id, 2, "Cap the drain ")
+    drop_work(ann, id, 2)
+    expect wordings(bo, id) == ["Remove the old tile", "Lay new tile", "Fit a niche"]
+    expect reword_work(bo, id, 2, "Move it") fails e and e.message.contains("has been dropped")
+
+    undo_edit(bo, id, 2)
+    expect wordings(ann, id)
+      == ["Remove the old tile", "Cap the drain", "Lay new tile", "Fit a niche"]
+    undo_edit(bo, id, 2)
+    if each(true, false) { undo_edit(ann, id, 4) } else { drop_work(ann, id, 4) }
+    expect order_of(bo, id).lines == agreed and order_of(bo, id).status is :unsigned
+  })
+}
+
+test "an edit that changes nothing starts no order" with scenarios {
+  play(() => {
+    (ann, _, id) = agreed_job()
+    reword_work(ann, id, 2, " Move the drain ")
+    undo_edit(ann, id, 2)
+    expect cancel_order(ann, id) fails e and e.message == "This job has no open change order."
+  })
+}
+
+test "canceling discards the order, and arriving late discards no other" with scenarios {
+  play(() => {
+    (ann, bo, id) = agreed_job()
+    agreed = order_of(ann, id).lines
+    add_work(bo, id, "Fit a niche")
+    canceling = Server.orders.cancel(id, Seen.of(order_of(ann, id).revision))
+    dropping = Server.orders.drop(id, seen_work(ann, id, 4))
+    if each(true, false) { ann.send(canceling) } else { bo.send(canceling) }
+    expect order_of(bo, id).lines == agreed and order_of(bo, id).status is :unstarted
+
+    add_work(bo, id, "Fit a niche")
+    expect ann.send(canceling) fails e and e.message.contains("has just changed")
+    expect ann.send(dropping) fails e and e.message.contains("has just changed")
+  })
+}
+
+test "an order leaves the work with 1 to 60 lines" with scenarios {
+  play(() => {
+    (ann, bo, id) = agreed_job()
+    for number in [1, 2] { drop_work(ann, id, number) }
+    expect drop_work(ann, id, 3) fails e and e.message == "The work needs at least 1 line."
+    add_work(bo, id, "Paint")
+    drop_work(ann, id, 3)
+    expect undo_edit(bo, id, 4) fails e and e.message == "The work needs at least 1 line."
+
+    (other, too_many) = (hire_bo(ann, bo), "The work can have up to 60 lines.")
+    for i in 0..57 { add_work(ann, other, "Paint wall {i}") }
+    expect add_work(ann, other, "Paint") fails e and e.message == too_many
+    drop_work(bo, other, 1)
+    add_work(bo, other, "Paint")
+    expect undo_edit(ann, other, 1) fails e and e.message == too_many
+  })
+}
+
+test "an open job and a closed job can't have an order" with scenarios {
+  play(() => {
+    (ann, bo) = (homeowner("Ann"), tradesperson("Bo"))
+    id = posted(ann)
+    price_lines(bo, id, [1, 2, 3])
+    if each(true, false) { ann.send(Server.jobs.close(seen_job(ann, id))) }
+    for person in [ann, bo] {
+      expect add_work(person, id, "Paint") fails e and e.kind is :not_found
+    }
+  })
+}
