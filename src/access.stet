@@ -145,6 +145,12 @@ pub fn parties(db: State, user: User, job_id: Str) -> Parties {
   fail calls.not_found(no_such_agreement)
 }
 
+pub fn parties_as(db: State, user: User, job_id: Str, side: Side) -> Parties {
+  found = parties(db, user, job_id)
+  if found.side != side { fail calls.forbidden("Only the {side.name} can do that.") }
+  found
+}
+
 // Looks inside one of a job's rows, unless the user may not see it.
 fn opened<T>(db: State, user: User, job_id: Str, stored: Private<T>) -> read T? {
   from stored

@@ -4,11 +4,12 @@ import server/scenarios { TestClient, anonymous }
 import server/two_worlds
 import ./account { joined, signed_in }
 import ./agreements { accept_quote }
+import ./approvals { sign_order }
 import ./jobs { drafted, posted, seen_job }
 import ./lines { line_at, remove_line, reword_line }
 import ./main { play }
 import ./messages { read_all, say }
-import ./orders { add_work, drop_work, reword_work, undo_edit }
+import ./orders { add_work, drop_work, price_work, reword_work, undo_edit }
 import ./people { disable, invited }
 import ./profiles { business_of, homeowner, tradesperson }
 import ./quotes { confirm_quote, price_line, withdraw_quote }
@@ -113,6 +114,8 @@ fn set_up_jobs(name: Str, owner: TestClient, trade: TestClient) {
   drop_work(owner, agreed, 1)
   undo_edit(owner, agreed, 1)
   reword_work(owner, agreed, 1, "{name} slates")
+  for number in [1, 2] { price_work(trade, agreed, number, 40, "{name} note") }
+  sign_order(trade, agreed)
 
   open = posted(owner, "{name} open", wordings)
   reword_line(owner, open, 1, "{name} grout")

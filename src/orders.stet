@@ -1,9 +1,10 @@
-// Writing a change order, which either party to an agreement can do.
+// Writing a change order, which either party to an agreement can do, and pricing it.
 import calls { Edit, Seen }
 import server/backend { User }
 import server/private_rows { Private }
+import ../share/money { Amount }
 import ../share/order { Order, OrderLine, max_work_lines }
-import ../share/pricing { Wording }
+import ../share/pricing { Note, Price, Wording }
 import ../share/profile { Side }
 import ./access { Parties }
 import ./agreements
@@ -90,6 +91,28 @@ export mutation undo(user: User, edit db: State, id: Text, seen: Seen<OrderLine>
   save_lines(edit db, parties, id, was, edited)
 }
 
+// `seen` is the line as the user was shown it, so they can't price wording that they haven't read.
+// allow(mass-assignment): what was seen is only compared.
+export mutation set_price(
+  user: User,
+  edit db: State,
+  id: Text,
+  seen: Seen<OrderLine>,
+  amount: Amount,
+  note: Note,
+) {
+  parties = access.parties_as(db, user, id, :tradesperson)
+  was = next_order(db, user, id)
+  at = position_as_seen(was, seen)
+  if not was.lines[at].is_new_work() {
+    fail calls.invalid("Only a line that this order adds or rewords can be priced.")
+  }
+
+  var edited = copy was.lines
+  edited[at].price = Price { wording: was.lines[at].wording, amount, note }
+  save_lines(edit db, parties, id, was, edited)
+}
+
 // `seen` is the revision that the user was shown.
 export mutation cancel(user: User, edit db: State, id: Text, seen: Seen<Int>) {
   parties = access.parties(db, user, id)
@@ -101,7 +124,7 @@ export mutation cancel(user: User, edit db: State, id: Text, seen: Seen<Int>) {
   db.orders.put(id, Private(parties.tradesperson_id, Order { revision: was.revision + 1 }))
 }
 
-fn open_order(db: State, user: User, id: Str) -> Order {
+pub fn open_order(db: State, user: User, id: Str) -> Order {
   if access.saved_order(db, user, id) is some(saved) and saved.status is not :unstarted {
     return saved
   }
@@ -121,7 +144,7 @@ fn position_as_seen(order: Order, seen: Seen<OrderLine>) -> Size {
   at
 }
 
-// Every edit ends here. It starts an order if there's none.
+// Every edit ends here. It starts an order if there's none, and removes any signature.
 fn save_lines(edit db: State, parties: Parties, id: Str, was: Order, edited: List<OrderLine>) {
   if edited == was.lines { return }
 

@@ -44,6 +44,10 @@ pub fn undo_edit(party: TestClient, id: Str, number: Int) {
   party.send(Server.orders.undo(id, seen_work(party, id, number)))
 }
 
+pub fn price_work(trade: TestClient, id: Str, number: Int, amount: Amount, note: Str = "") {
+  trade.send(Server.orders.set_price(id, seen_work(trade, id, number), amount, note))
+}
+
 pub fn cancel_order(party: TestClient, id: Str) {
   party.send(Server.orders.cancel(id, Seen.of(order_of(party, id).revision)))
 }
@@ -123,5 +127,27 @@ test "an open job and a closed job can't have an order" with scenarios {
     for person in [ann, bo] {
       expect add_work(person, id, "Paint") fails e and e.kind is :not_found
     }
+  })
+}
+
+test "only the tradesperson prices, and only added and reworded lines" with scenarios {
+  play(() => {
+    (ann, bo, id) = agreed_job()
+    refusal = "Only a line that this order adds or rewords can be priced."
+    expect price_work(bo, id, 1, 700) fails e and e.message == refusal
+    reword_work(ann, id, 2, "Cap the drain")
+    reword_work(ann, id, 3, "Lay slate")
+    drop_work(ann, id, 3)
+    for number in [1, 3] {
+      expect price_work(bo, id, number, 700) fails e and e.message == refusal
+    }
+
+    expect price_work(ann, id, 2, 1) fails e and e.kind is :forbidden
+
+    price_work(bo, id, 2, 90, "With a brass cap")
+    expect order_of(ann, id).new_prices() == [
+      Price { wording: "Remove the old tile", amount: 640 },
+      Price { wording: "Cap the drain", amount: 90, note: "With a brass cap" },
+    ]
   })
 }

@@ -4,6 +4,7 @@ import server/http
 import ./account
 import ./account_mail
 import ./agreements
+import ./approvals
 import ./board
 import ./jobs
 import ./lines
@@ -29,6 +30,7 @@ pub fn config() -> http.Config {
 pub fn add(edit router: backend.Router) {
   account.add_routes(edit router)
   agreements.add_routes(edit router)
+  approvals.add_routes(edit router)
   board.add_routes(edit router)
   jobs.add_routes(edit router)
   lines.add_routes(edit router)

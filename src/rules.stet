@@ -222,6 +222,31 @@ fn only_parties_change_orders(before: State, after: State, user_id: Str) -> Bool
   })
 }
 
+// Each price is either as it was, or is the tradesperson's, for the line as it's now worded.
+fn order_prices_match_wording(before: State, after: State, user_id: Str) -> Bool {
+  after.orders.all_changes(before.orders, (_, old_row, new_row) => {
+    saved = contents(new_row) else return true
+    earlier = contents(old_row) else Order {}
+    saved.lines.all(line => {
+      line.price is none
+        or earlier.lines.any(it => it.id == line.id and it.price == line.price)
+        or (new_row?.owner == user_id and line.price?.wording == line.wording)
+    })
+  })
+}
+
+// Signing does nothing else. Any other change leaves the order unsigned, at a later revision.
+fn changes_remove_signatures(before: State, after: State, user_id: Str) -> Bool {
+  after.orders.all_changes(before.orders, (_, old_row, new_row) => {
+    saved = contents(new_row) else return true
+    earlier = contents(old_row) else Order {}
+    if saved.status is not :signed { return saved.revision > earlier.revision }
+    new_row?.owner == user_id
+      and earlier.is_ready()
+      and saved == Order { ..earlier, status: :signed }
+  })
+}
+
 fn orders_stay_small(before: State, after: State) -> Bool {
   after.orders.all_changes(before.orders, (_, _, new_row) => {
     saved = contents(new_row) else return true

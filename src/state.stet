@@ -303,6 +303,18 @@ pub State is saved_state.Stored {
     )
     proved require kept_orders
 
+    kept_order_prices = tx.keeps_rule(
+      "only its tradesperson prices an order, and against its line's wording",
+      order_prices_match_wording(before, after, tx.user_id),
+    )
+    proved require kept_order_prices
+
+    kept_signature = tx.keeps_rule(
+      "its tradesperson signs an order that's ready, and any change removes that",
+      changes_remove_signatures(before, after, tx.user_id),
+    )
+    proved require kept_signature
+
     tx.guard_rule("an order leaves the work within its limits", orders_stay_small(before, after))
 
     kept_threads = tx.keeps_rule(

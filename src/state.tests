@@ -416,6 +416,43 @@ test "only an agreement's two parties can change its order" {
   expect broken_rule(party, before: before, db => db.orders.remove("job")) == rule
 }
 
+// Returns the rule that stops `user_id` from replacing one order with another.
+fn broken_by_order(user_id: Str, was: Order, saved: Order) -> Text? {
+  var before = hired_state()
+  put_order(edit before, was)
+  broken_rule(user_id, before: before, db => put_order(edit db, saved))
+}
+
+test "only its tradesperson prices an order, and against its line's wording" {
+  rule = "only its tradesperson prices an order, and against its line's wording"
+  priced = niche_order(2, price: niche_price)
+  expect broken_by_order("bo", niche_order(), priced) is none
+  expect broken_by_order("ann", niche_order(), priced) == rule
+  expect broken_by_order("bo", niche_order(), niche_order(2, price: tile_price)) == rule
+
+  var reworded = niche_order(3, price: niche_price)
+  reworded.lines[2].wording = "Fit two niches"
+  expect broken_by_order("ann", priced, reworded) is none
+  reworded.lines[2].price = Price { ..niche_price, wording: "Fit two niches" }
+  expect broken_by_order("ann", priced, reworded) == rule
+}
+
+test "its tradesperson signs an order that's ready, and any change removes that" {
+  rule = "its tradesperson signs an order that's ready, and any change removes that"
+  (priced, signed) = (niche_order(price: niche_price), niche_order(1, :signed, niche_price))
+  expect broken_by_order("bo", priced, signed) is none
+  expect broken_by_order("ann", priced, signed) == rule
+  expect broken_by_order("bo", niche_order(), niche_order(1, :signed)) == rule
+  expect broken_by_order("bo", niche_order(), signed) == rule
+
+  var dropped = copy signed
+  dropped.lines[0].is_dropped = true
+  id = each("ann", "bo")
+  expect broken_by_order(id, signed, Order { ..dropped, revision: 2, status: :unsigned }) is none
+  expect broken_by_order(id, signed, Order { ..dropped, revision: each(1, 2) }) == rule
+  expect broken_by_order(id, signed, Order { ..dropped, status: :unsigned }) == rule
+}
+
 test "an order leaves the work with 1 to 60 lines" {
   count = each(0, 1, 60, 61)
   lines = List.filled_by(count, i => OrderLine { id: "{i}", agreed: none, wording: "Paint" })

@@ -1,0 +1,37 @@
+// Signing a change order and approving it.
+import calls { Seen }
+import server/backend { Tx, User }
+import server/private_rows { Private }
+import ../share/order { Order, Terms }
+import ./access { Parties }
+import ./orders
+import ./state { State }
+
+// `seen` is the order as the user was shown it.
+// allow(mass-assignment): what was seen is only compared.
+export mutation sign(user: User, edit db: State, edit tx: Tx, id: Text, seen: Seen<Terms>) {
+  parties = access.parties_as(db, user, id, :tradesperson)
+  check_both_enabled(tx, parties)
+  order = orders.open_order(db, user, id)
+  seen.check_unchanged(
+    order.terms(),
+    message: "The order has just changed. Check it before you sign.",
+  )
+  if not order.changes_something() {
+    fail calls.invalid("This order changes nothing, so there's nothing to sign.")
+  }
+
+  if not order.is_priced() {
+    fail calls.invalid("Every added or reworded line needs a fresh price before you sign.")
+  }
+
+  if order.status is :signed { return }
+  db.orders.put(id, Private(parties.tradesperson_id, Order { ..order, status: :signed }))
+}
+
+fn check_both_enabled(tx: Tx, parties: Parties) {
+  if tx.members.get(parties.homeowner_id)?.disabled == true
+      or tx.members.get(parties.tradesperson_id)?.disabled == true {
+    fail calls.invalid("An order can't be signed or approved while either account is disabled.")
+  }
+}
