@@ -70,6 +70,9 @@ pub Change is Json
 pub Status is Json
 pub Order is Json
 
+// What's left once an order is approved or canceled.
+pub fn Order.closed(self) -> Order { Order { revision: @revision + 1 } }
+
 pub fn Order.line_count(self) -> Int { @lines.count(line => not line.is_dropped) }
 pub fn Order.old_prices(self) -> List<Price> { @lines.filter_map(line => copy line.agreed) }
 pub fn Order.new_prices(self) -> List<Price> { @lines.filter_map(line => line.new_price()) }
@@ -93,3 +96,15 @@ pub fn Order.terms(self) -> Terms {
     changes,
   }
 }
+
+pub data ApprovedOrder { changes: List<Change>, difference: Usd, total: Usd, approved_at: Moment }
+
+pub fn ApprovedOrder.new(terms: Terms, approved_at: Moment) -> ApprovedOrder {
+  ApprovedOrder { changes: terms.changes, difference: terms.difference, total: terms.total, approved_at }
+}
+
+// A job's approved orders, from number 1, and the current work that they leave.
+pub data Work { orders: List<ApprovedOrder> = [], prices: List<Price> }
+
+pub ApprovedOrder is Json
+pub Work is Json

@@ -4,7 +4,8 @@ import calls
 import server/backend { User }
 import server/private_rows { Private }
 import ../share/agreement { Agreement }
-import ../share/order { Order }
+import ../share/order { Order, Work }
+import ../share/pricing { Price }
 import ../share/profile { Business, Side }
 import ./state { Job, Quote, State, Thread }
 
@@ -128,7 +129,11 @@ pub fn seat(db: State, user: User, job_id: Str, tradesperson_id: Str) -> (Job, S
 
 // ## Change orders
 
-pub const no_such_agreement = "We can't find that agreement."
+const no_such_agreement = "We can't find that agreement."
+
+pub fn own_agreement(db: State, user: User, job_id: Str) -> Agreement {
+  agreement_for(db, user, job_id) else fail calls.not_found(no_such_agreement)
+}
 
 // The two people whom an agreement is between. `side` is the user's.
 pub data Parties { homeowner_id: Text, tradesperson_id: Text, side: Side }
@@ -167,4 +172,22 @@ fn opened<T>(db: State, user: User, job_id: Str, stored: Private<T>) -> read T? 
 pub fn saved_order(db: State, user: User, job_id: Str) -> Order? {
   stored = try db.orders.get(job_id)
   opened(db, user, job_id, stored)
+}
+
+// Refuses anyone but the two parties.
+pub fn work(db: State, user: User, job_id: Str) -> Work {
+  stored = db.work.get(job_id) else return Work { prices: own_agreement(db, user, job_id).prices }
+  opened(db, user, job_id, stored) else fail calls.not_found(no_such_agreement)
+}
+
+pub data CurrentWork { prices: List<Price>, order_count: Int }
+
+// This is `work` without a copy of its orders, which can be large.
+pub fn current_work(db: State, user: User, job_id: Str) -> CurrentWork {
+  found = db.work.read(job_id, stored => {
+    saved = opened(db, user, job_id, stored) else fail calls.not_found(no_such_agreement)
+    CurrentWork { prices: saved.prices, order_count: saved.orders.size }
+  })
+
+  found else CurrentWork { prices: own_agreement(db, user, job_id).prices, order_count: 0 }
 }

@@ -4,7 +4,7 @@ import server/scenarios { TestClient, anonymous }
 import server/two_worlds
 import ./account { joined, signed_in }
 import ./agreements { accept_quote }
-import ./approvals { sign_order }
+import ./approvals { approve_order, sign_order }
 import ./jobs { drafted, posted, seen_job }
 import ./lines { line_at, remove_line, reword_line }
 import ./main { play }
@@ -110,11 +110,14 @@ fn set_up_jobs(name: Str, owner: TestClient, trade: TestClient) {
   agreed = posted(owner, "{name} agreed", ["{name} roof"])
   price_line(trade, agreed, 1, 300, "{name} note")
   accept_quote(owner, agreed, "trade-{name}", contact: "{name} street")
-  add_work(owner, agreed, "{name} gutter")
+  add_work(trade, agreed, "{name} gutter")
+  price_work(trade, agreed, 2, 60, "{name} note")
+  sign_order(trade, agreed)
+  approve_order(owner, agreed)
   drop_work(owner, agreed, 1)
   undo_edit(owner, agreed, 1)
   reword_work(owner, agreed, 1, "{name} slates")
-  for number in [1, 2] { price_work(trade, agreed, number, 40, "{name} note") }
+  price_work(trade, agreed, 1, 40, "{name} note")
   sign_order(trade, agreed)
 
   open = posted(owner, "{name} open", wordings)

@@ -13,7 +13,7 @@ import ./state { Job, State }
 export query one(user: User, db: State, id: Text) -> Agreement {
   claim if succeeds { db.saved_agreement(id) == result }
 
-  access.agreement_for(db, user, id) else fail calls.not_found(access.no_such_agreement)
+  access.own_agreement(db, user, id)
 }
 
 // `seen` is the quote as the user was shown it. What's agreed comes from the saved rows.

@@ -3,43 +3,44 @@ import calls { Edit, Seen }
 import server/backend { User }
 import server/private_rows { Private }
 import ../share/money { Amount }
-import ../share/order { Order, OrderLine, max_work_lines }
+import ../share/order { Order, OrderLine, max_orders, max_work_lines }
 import ../share/pricing { Note, Price, Wording }
 import ../share/profile { Side }
-import ./access { Parties }
-import ./agreements
+import ./access { CurrentWork }
 import ./lines { trimmed }
 import ./state { State }
 
-// `side` is the user's.
-pub data NextOrder { side: Side, order: Order }
+// `side` is the user's, and `number` is the one that the order will have if it's approved.
+pub data NextOrder { side: Side, number: Int, order: Order }
 
 // Gives the open order, or else the current work as an order that hasn't been started.
 export query next(user: User, db: State, id: Text) -> NextOrder {
   side = access.parties(db, user, id).side
-  NextOrder { side, order: next_order(db, user, id) }
+  number = access.current_work(db, user, id).order_count + 1
+  NextOrder { side, number, order: next_order(db, user, id) }
 }
 
+// Refuses anyone but the two parties.
 fn next_order(db: State, user: User, id: Str) -> Order {
   saved = access.saved_order(db, user, id) else Order {}
   if saved.status is not :unstarted { return saved }
 
-  prices = agreements.one(user, db, id).prices
+  // An approval can move the lines, so their ids change with it.
+  CurrentWork { prices, order_count } = access.current_work(db, user, id)
   Order {
     revision: saved.revision,
     lines: List.filled_by(prices.size, i => {
-      OrderLine { id: "{i}", agreed: prices[i], wording: prices[i].wording }
+      OrderLine { id: "{order_count}.{i}", agreed: prices[i], wording: prices[i].wording }
     }),
   }
 }
 
 export mutation add(user: User, edit db: State, id: Text, wording: Wording) {
-  parties = access.parties(db, user, id)
   was = next_order(db, user, id)
 
   // The store's ids come from a counter, whose gaps could tell an outsider of an order.
   added = OrderLine { id: "+{was.revision}", agreed: none, wording: trimmed(wording) }
-  save_lines(edit db, parties, id, was, was.lines + [added])
+  save_lines(edit db, user, id, was, was.lines + [added])
 }
 
 export mutation reword(
@@ -49,7 +50,6 @@ export mutation reword(
   line_id: Text,
   change: Edit<Wording>,
 ) -> Wording {
-  parties = access.parties(db, user, id)
   was = next_order(db, user, id)
   at = position_of(was, line_id)
   if was.lines[at].is_dropped { fail calls.invalid("That line has been dropped.") }
@@ -57,7 +57,7 @@ export mutation reword(
   wording = trimmed(change.over(was.lines[at].wording))
   var edited = copy was.lines
   edited[at].wording = wording
-  save_lines(edit db, parties, id, was, edited)
+  save_lines(edit db, user, id, was, edited)
   wording
 }
 
@@ -65,18 +65,16 @@ export mutation reword(
 // added has no agreed price to take off, so it just goes.
 // allow(mass-assignment): what was seen is only compared.
 export mutation drop(user: User, edit db: State, id: Text, seen: Seen<OrderLine>) {
-  parties = access.parties(db, user, id)
   was = next_order(db, user, id)
   at = position_as_seen(was, seen)
   var edited = copy was.lines
   if edited[at].agreed is none { _ = edited.remove(at) } else { edited[at].is_dropped = true }
-  save_lines(edit db, parties, id, was, edited)
+  save_lines(edit db, user, id, was, edited)
 }
 
 // Takes back a line's drop, or else its rewording or its addition.
 // allow(mass-assignment): what was seen is only compared.
 export mutation undo(user: User, edit db: State, id: Text, seen: Seen<OrderLine>) {
-  parties = access.parties(db, user, id)
   was = next_order(db, user, id)
   at = position_as_seen(was, seen)
   var edited = copy was.lines
@@ -88,7 +86,7 @@ export mutation undo(user: User, edit db: State, id: Text, seen: Seen<OrderLine>
     _ = edited.remove(at)
   }
 
-  save_lines(edit db, parties, id, was, edited)
+  save_lines(edit db, user, id, was, edited)
 }
 
 // `seen` is the line as the user was shown it, so they can't price wording that they haven't read.
@@ -101,7 +99,7 @@ export mutation set_price(
   amount: Amount,
   note: Note,
 ) {
-  parties = access.parties_as(db, user, id, :tradesperson)
+  _ = access.parties_as(db, user, id, :tradesperson)
   was = next_order(db, user, id)
   at = position_as_seen(was, seen)
   if not was.lines[at].is_new_work() {
@@ -110,7 +108,7 @@ export mutation set_price(
 
   var edited = copy was.lines
   edited[at].price = Price { wording: was.lines[at].wording, amount, note }
-  save_lines(edit db, parties, id, was, edited)
+  save_lines(edit db, user, id, was, edited)
 }
 
 // `seen` is the revision that the user was shown.
@@ -121,7 +119,7 @@ export mutation cancel(user: User, edit db: State, id: Text, seen: Seen<Int>) {
     was.revision,
     message: "The order has just changed. Check it before you cancel.",
   )
-  db.orders.put(id, Private(parties.tradesperson_id, Order { revision: was.revision + 1 }))
+  db.orders.put(id, Private(parties.tradesperson_id, was.closed()))
 }
 
 pub fn open_order(db: State, user: User, id: Str) -> Order {
@@ -145,8 +143,12 @@ fn position_as_seen(order: Order, seen: Seen<OrderLine>) -> Size {
 }
 
 // Every edit ends here. It starts an order if there's none, and removes any signature.
-fn save_lines(edit db: State, parties: Parties, id: Str, was: Order, edited: List<OrderLine>) {
+fn save_lines(edit db: State, user: User, id: Str, was: Order, edited: List<OrderLine>) {
+  parties = access.parties(db, user, id)
   if edited == was.lines { return }
+  if was.status is :unstarted and access.current_work(db, user, id).order_count >= max_orders {
+    fail calls.invalid("A job can have up to {max_orders} approved change orders.")
+  }
 
   changed = Order { revision: was.revision + 1, status: :unsigned, lines: edited }
   if changed.line_count() < 1 { fail calls.invalid("The work needs at least 1 line.") }

@@ -247,8 +247,46 @@ fn changes_remove_signatures(before: State, after: State, user_id: Str) -> Bool 
   })
 }
 
+// The order was written against the current work, and is closed by the same change. It follows the
+// earlier ones, which stay as they are.
+fn only_approvals_change_work(before: State, after: State, user_id: Str, now: Moment) -> Bool {
+  after.work.all_changes(before.work, (id, old_row, new_row) => {
+    agreed = contents(before.agreements.get(id)) else return false
+    signed = contents(before.orders.get(id)) else return false
+    saved = contents(new_row) else return false
+    earlier = contents(old_row) else Work { prices: agreed.prices }
+
+    before.jobs.get(id)?.owner_id == user_id
+      and new_row?.owner == before.agreements.get(id)?.owner
+      and signed.status is :signed
+      and contents(after.orders.get(id))?.status == :unstarted
+      and signed.old_prices() == earlier.prices
+      and saved.prices == signed.new_prices()
+      and saved.orders == earlier.orders + [ApprovedOrder(signed.terms(), now)]
+  })
+}
+
+// The work adds up before its first order, since `agreements_match_quotes` sees to the total.
+fn work_keeps_adding_up(before: State, after: State) -> Bool {
+  after.work.all_changes(before.work, (id, old_row, new_row) => {
+    agreed = contents(before.agreements.get(id)) else return false
+    saved = contents(new_row) else return false
+    adds_up(saved, agreed)
+      or not adds_up(contents(old_row) else Work { prices: agreed.prices }, agreed)
+  })
+}
+
+fn adds_up(work: Work, agreed: Agreement) -> Bool {
+  work.prices.sum(price => price.amount.units)
+    == agreed.total.units + work.orders.sum(approved => approved.difference.units)
+}
+
 fn orders_stay_small(before: State, after: State) -> Bool {
-  after.orders.all_changes(before.orders, (_, _, new_row) => {
+  are_few = after.work.all_changes(before.work, (_, _, new_row) => {
+    (contents(new_row)?.orders.size else 0) <= max_orders
+  })
+
+  are_few and after.orders.all_changes(before.orders, (_, _, new_row) => {
     saved = contents(new_row) else return true
     saved.status is :unstarted or 1 <= saved.line_count() <= max_work_lines
   })

@@ -9,7 +9,7 @@ import server/saved_state
 import server/store
 import ../share/agreement { Agreement }
 import ../share/job { Heading, Stage }
-import ../share/order { Order, max_work_lines }
+import ../share/order { ApprovedOrder, Order, Work, max_orders, max_work_lines }
 import ../share/pricing { Answer, Line, Price, QuotedLine }
 import ../share/profile { Business, Profile, Side }
 import ./roles { Role }
@@ -164,6 +164,9 @@ pub type State {
 
   // By job id. A row outlasts its order, so that the next one's revisions follow on.
   pub orders: store.Table<Text, Private<Order>> = store.Table(),
+
+  // By job id. Until an order is approved there's no row, and the work is the agreement's.
+  pub work: store.Table<Text, Private<Work>> = store.Table(),
 }
 
 pub State is store.Tables
@@ -190,7 +193,17 @@ pub State is saved_state.Stored {
   // nothing is saved. Each `proved require` has `stet prove` show that no mutation can break one.
   fn rules(before: State, after: State, edit tx: saved_state.Tx) {
     // A new table won't compile until it's listed here. Give it a rule in rules.stet.
-    State { names, profiles: _, jobs: _, quotes: _, threads: _, agreements: _, orders: _ } = after
+    State {
+      names,
+      profiles: _,
+      jobs: _,
+      quotes: _,
+      threads: _,
+      agreements: _,
+      orders: _,
+      work: _,
+    } = after
+
     is_staff = tx.role >= Role.staff.rank()
 
     only_own_name = names.all_changes(before.names, (member_id, _, _) => member_id == tx.user_id)
@@ -314,6 +327,18 @@ pub State is saved_state.Stored {
       changes_remove_signatures(before, after, tx.user_id),
     )
     proved require kept_signature
+
+    kept_work = tx.keeps_rule(
+      "the work only changes as its homeowner approves a signed order",
+      only_approvals_change_work(before, after, tx.user_id, tx.now),
+    )
+    proved require kept_work
+
+    kept_total = tx.keeps_rule(
+      "the current total is the original plus every approved difference",
+      work_keeps_adding_up(before, after),
+    )
+    proved require kept_total
 
     tx.guard_rule("an order leaves the work within its limits", orders_stay_small(before, after))
 

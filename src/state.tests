@@ -453,6 +453,105 @@ test "its tradesperson signs an order that's ready, and any change removes that"
   expect broken_by_order(id, signed, Order { ..dropped, status: :unsigned }) == rule
 }
 
+// Bo has signed for the niche.
+fn signed_state() -> State {
+  var db = hired_state()
+  put_order(edit db, niche_order(1, :signed, niche_price))
+  db
+}
+
+const niche_approved = ApprovedOrder {
+  changes: [:added(niche_price)],
+  difference: 300,
+  total: 1350,
+  approved_at: Moment.epoch(),
+}
+
+const work_with_niche = Work {
+  orders: [niche_approved],
+  prices: [tile_price, drain_price, niche_price],
+}
+
+// Approves an order without any of the mutation's checks.
+fn force_approval(edit db: State, saved: Work = work_with_niche, owner: Str = "bo") {
+  db.work.put("job", Private(owner, saved))
+  put_order(edit db, Order { revision: 9 })
+}
+
+const only_approvals = "the work only changes as its homeowner approves a signed order"
+
+test "the work only changes as its homeowner approves a signed order" {
+  var before = signed_state()
+  expect broken_rule("ann", before: before, db => force_approval(edit db)) is none
+  expect broken_rule("bo", before: before, db => force_approval(edit db)) == only_approvals
+  expect broken_rule("ann", before: before, db => force_approval(edit db, owner: "cy"))
+    == only_approvals
+
+  // This would leave the order to be approved again.
+  expect only_approvals
+    == broken_rule("ann", before: before, db => db.work.put("job", Private("bo", work_with_niche)))
+
+  put_order(edit before, niche_order(price: niche_price))
+  expect broken_rule("ann", before: before, db => force_approval(edit db)) == only_approvals
+}
+
+test "what's approved is exactly what was signed" {
+  forged = each(
+    Work { ..work_with_niche, prices: [tile_price, niche_price, drain_price] },
+    Work { ..work_with_niche, orders: [] },
+    Work { ..work_with_niche, orders: [ApprovedOrder { ..niche_approved, difference: 3 }] },
+    Work { ..work_with_niche, orders: [ApprovedOrder { ..niche_approved, changes: [] }] },
+  )
+  expect broken_rule("ann", before: signed_state(), db => force_approval(edit db, forged))
+    == only_approvals
+}
+
+test "an approved order never changes, and the next follows on from it" {
+  var before = signed_state()
+  force_approval(edit before)
+  expect broken_rule("ann", :admin, before, db => db.work.remove("job")) == only_approvals
+
+  var second = niche_order(1, :signed)
+  second.lines[2] = OrderLine { ..second.lines[2], agreed: niche_price, is_dropped: true }
+  put_order(edit before, second)
+  var saved = Work {
+    orders: [niche_approved, ApprovedOrder(second.terms(), Moment.epoch())],
+    prices: [tile_price, drain_price],
+  }
+
+  expect broken_rule("ann", before: before, db => force_approval(edit db, saved)) is none
+  saved.orders[0].approved_at = Moment.epoch() + 1s
+  expect broken_rule("ann", before: before, db => force_approval(edit db, saved)) == only_approvals
+
+  // This one was written against the agreement.
+  put_order(edit before, niche_order(1, :signed, niche_price))
+  twice = Work { ..work_with_niche, orders: [niche_approved, niche_approved] }
+  expect broken_rule("ann", before: before, db => force_approval(edit db, twice)) == only_approvals
+}
+
+test "the current total is the original plus every approved difference" {
+  // An unpriced line would leave the work, and be in no change.
+  var before = hired_state(), unready = niche_order(1, :signed, niche_price)
+  unready.lines[0].wording = "Remove the wall"
+  put_order(edit before, unready)
+  saved = Work {
+    orders: [ApprovedOrder(unready.terms(), Moment.epoch())],
+    prices: unready.new_prices(),
+  }
+
+  expect broken_rule("ann", before: before, db => force_approval(edit db, saved))
+    == "the current total is the original plus every approved difference"
+}
+
+test "a job has up to 25 approved orders" {
+  var before = signed_state()
+  earlier = List.filled(25, ApprovedOrder { ..niche_approved, difference: 0 })
+  before.work.put("job", Private("bo", Work { orders: earlier, prices: [tile_price, drain_price] }))
+  saved = Work { ..work_with_niche, orders: earlier + [niche_approved] }
+  expect broken_rule("ann", before: before, db => force_approval(edit db, saved))
+    == "an order leaves the work within its limits"
+}
+
 test "an order leaves the work with 1 to 60 lines" {
   count = each(0, 1, 60, 61)
   lines = List.filled_by(count, i => OrderLine { id: "{i}", agreed: none, wording: "Paint" })
