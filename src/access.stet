@@ -138,6 +138,10 @@ pub fn own_agreement(db: State, user: User, job_id: Str) -> Agreement {
 // The two people whom an agreement is between. `side` is the user's.
 pub data Parties { homeowner_id: Text, tradesperson_id: Text, side: Side }
 
+pub fn Parties.other_id(self) -> Str {
+  if @side is :homeowner { @tradesperson_id } else { @homeowner_id }
+}
+
 // Anyone else is refused just as if there were no agreement.
 pub fn parties(db: State, user: User, job_id: Str) -> Parties {
   if db.agreements.read(job_id, row => copy row.owner) is some(tradesperson_id)

@@ -4,6 +4,7 @@ import server/backend { Tx, User }
 import server/private_rows { Private }
 import ../share/order { ApprovedOrder, Order, Terms, Work }
 import ./access { Parties }
+import ./news
 import ./orders
 import ./state { State }
 
@@ -29,6 +30,7 @@ export mutation sign(user: User, edit db: State, edit tx: Tx, id: Text, seen: Se
 
   if order.status is :signed { return }
   db.orders.put(id, Private(parties.tradesperson_id, Order { ..order, status: :signed }))
+  news.tell(edit tx, parties.homeowner_id, :order_signed, id)
 }
 
 // What's approved comes from the saved order.
@@ -54,6 +56,7 @@ export mutation approve(user: User, edit db: State, edit tx: Tx, id: Text, seen:
   saved.prices = order.new_prices()
   db.work.put(id, Private(parties.tradesperson_id, saved))
   db.orders.put(id, Private(parties.tradesperson_id, order.closed()))
+  news.tell(edit tx, parties.tradesperson_id, :order_approved, id)
 }
 
 fn check_both_enabled(tx: Tx, parties: Parties) {

@@ -17,6 +17,11 @@ pub table News   | subject: Str {
   quote_revived  | "Your quote can be accepted again"
   hired          | "Your quote was accepted"
   new_message    | "You have a new message"
+  order_started  | "The homeowner has started a change order"
+  order_unsigned | "A change order that you signed has been edited"
+  order_signed   | "A change order is waiting for your approval"
+  order_approved | "Your change order was approved"
+  order_canceled | "A change order was canceled"
 }
 
 pub News is Json

@@ -1,9 +1,11 @@
 import server/scenarios { Checkpoint, TestClient, checkpoint, kill, last_as_reply, start, wait }
 import ./agreements { accept_quote, quoted_job }
+import ./approvals { approve_order, priced_niche, sign_order }
 import ./jobs { posted }
 import ./lines { remove_line, reword_line }
 import ./main { play }
 import ./messages { read_all, say }
+import ./orders { add_work, agreed_job, cancel_order, drop_work, order_of, price_work, reword_work }
 import ./profiles { homeowner, tradesperson }
 import ./quotes { confirm_quote, price_line, price_lines, withdraw_quote }
 
@@ -152,6 +154,76 @@ test "withdrawing and quoting again doesn't flood the homeowner" with scenarios 
   })
 }
 
+// ## Change orders
+
+test "an order's steps email just the party whom they're waiting for, and never a price"
+    with scenarios {
+  play(() => {
+    (ann, bo, id) = agreed_job()
+    wait(1m)
+    var since = checkpoint()
+    add_work(bo, id, "Replace the rotten subfloor")
+    price_work(bo, id, 4, 850.5)
+    expect mail_to("Ann", since).is_empty()
+    for _ in 0..2 { sign_order(bo, id) }
+    expect mail_to("Ann", since)
+      == ["A change order is waiting for your approval: Bathroom", "https://app.example/jobs/{id}"]
+    expect mail_to("Bo", since).is_empty()
+
+    since = checkpoint()
+    approve_order(ann, id)
+    expect mail_to("Bo", since)
+      == ["Your change order was approved: Bathroom", "https://app.example/board/{id}"]
+    expect mail_to("Ann", since).is_empty()
+  })
+}
+
+test "only the homeowner's edits send an email, when they start an order or remove a signature"
+    with scenarios {
+  play(() => {
+    (ann, bo, id) = agreed_job()
+    (is_signed, is_by_ann) = (each(false, true), each(false, true))
+    if is_signed {
+      drop_work(bo, id, 3)
+      sign_order(bo, id)
+    }
+
+    wait(1m)
+    (editor, since) = (if is_by_ann { copy ann } else { copy bo }, checkpoint())
+    reword_work(editor, id, 1, "Remove the wall")
+    wait(1m)
+    drop_work(editor, id, 2)
+    expected: List<Text> = [
+      if is_signed {
+        "A change order that you signed has been edited: Bathroom"
+      } else {
+        "The homeowner has started a change order: Bathroom"
+      },
+      "https://app.example/board/{id}",
+    ]
+    expect if is_by_ann {
+      mail_to("Bo", since) == expected
+    } else {
+      mail_to("Bo", since).is_empty()
+    }
+
+    expect mail_to("Ann", since).is_empty()
+  })
+}
+
+test "the other party is told of a cancellation" with scenarios {
+  play(() => {
+    (ann, bo, id) = priced_niche()
+    wait(1m)
+    (since, is_by_ann) = (checkpoint(), each(false, true))
+    if is_by_ann { cancel_order(ann, id) } else { cancel_order(bo, id) }
+    expect mail_to("Bo", since).has("A change order was canceled: Bathroom") == is_by_ann
+    expect mail_to("Ann", since).has("A change order was canceled: Bathroom") != is_by_ann
+  })
+}
+
+// ## Repeats
+
 // Does what sends this news about a job that Bo has quoted for, and returns who is told.
 fn News.cause(self, ann: TestClient, bo: TestClient, id: Str) -> Text {
   match self {
@@ -173,6 +245,15 @@ fn News.cause(self, ann: TestClient, bo: TestClient, id: Str) -> Text {
       read_all(bo, id)
     }
     :hired => accept_quote(ann, id, "Bo")
+    :order_started | :order_unsigned | :order_signed | :order_approved | :order_canceled => {
+      if ann.send(Server.jobs.one(id)).stage is :open { accept_quote(ann, id, "Bo") }
+      add_work(ann, id, "Paint")
+      price_work(bo, id, order_of(bo, id).lines.size, 10)
+      sign_order(bo, id)
+      if self is :order_unsigned { drop_work(ann, id, 1) }
+      if self is :order_approved { approve_order(ann, id) } else { cancel_order(ann, id) }
+      if self is :order_signed { return "Ann" }
+    }
   }
 
   "Bo"

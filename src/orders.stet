@@ -1,13 +1,14 @@
 // Writing a change order, which either party to an agreement can do, and pricing it.
 import calls { Edit, Seen }
-import server/backend { User }
+import server/backend { Tx, User }
 import server/private_rows { Private }
 import ../share/money { Amount }
-import ../share/order { Order, OrderLine, max_orders, max_work_lines }
+import ../share/order { Order, OrderLine, Status, max_orders, max_work_lines }
 import ../share/pricing { Note, Price, Wording }
 import ../share/profile { Side }
 import ./access { CurrentWork }
 import ./lines { trimmed }
+import ./news { News }
 import ./state { State }
 
 // `side` is the user's, and `number` is the one that the order will have if it's approved.
@@ -35,17 +36,18 @@ fn next_order(db: State, user: User, id: Str) -> Order {
   }
 }
 
-export mutation add(user: User, edit db: State, id: Text, wording: Wording) {
+export mutation add(user: User, edit db: State, edit tx: Tx, id: Text, wording: Wording) {
   was = next_order(db, user, id)
 
   // The store's ids come from a counter, whose gaps could tell an outsider of an order.
   added = OrderLine { id: "+{was.revision}", agreed: none, wording: trimmed(wording) }
-  save_lines(edit db, user, id, was, was.lines + [added])
+  save_lines(edit db, edit tx, user, id, was, was.lines + [added])
 }
 
 export mutation reword(
   user: User,
   edit db: State,
+  edit tx: Tx,
   id: Text,
   line_id: Text,
   change: Edit<Wording>,
@@ -57,24 +59,24 @@ export mutation reword(
   wording = trimmed(change.over(was.lines[at].wording))
   var edited = copy was.lines
   edited[at].wording = wording
-  save_lines(edit db, user, id, was, edited)
+  save_lines(edit db, edit tx, user, id, was, edited)
   wording
 }
 
 // A dropped line stays in the order, so that it can be put back as it was. One that the order
 // added has no agreed price to take off, so it just goes.
 // allow(mass-assignment): what was seen is only compared.
-export mutation drop(user: User, edit db: State, id: Text, seen: Seen<OrderLine>) {
+export mutation drop(user: User, edit db: State, edit tx: Tx, id: Text, seen: Seen<OrderLine>) {
   was = next_order(db, user, id)
   at = position_as_seen(was, seen)
   var edited = copy was.lines
   if edited[at].agreed is none { _ = edited.remove(at) } else { edited[at].is_dropped = true }
-  save_lines(edit db, user, id, was, edited)
+  save_lines(edit db, edit tx, user, id, was, edited)
 }
 
 // Takes back a line's drop, or else its rewording or its addition.
 // allow(mass-assignment): what was seen is only compared.
-export mutation undo(user: User, edit db: State, id: Text, seen: Seen<OrderLine>) {
+export mutation undo(user: User, edit db: State, edit tx: Tx, id: Text, seen: Seen<OrderLine>) {
   was = next_order(db, user, id)
   at = position_as_seen(was, seen)
   var edited = copy was.lines
@@ -86,7 +88,7 @@ export mutation undo(user: User, edit db: State, id: Text, seen: Seen<OrderLine>
     _ = edited.remove(at)
   }
 
-  save_lines(edit db, user, id, was, edited)
+  save_lines(edit db, edit tx, user, id, was, edited)
 }
 
 // `seen` is the line as the user was shown it, so they can't price wording that they haven't read.
@@ -94,6 +96,7 @@ export mutation undo(user: User, edit db: State, id: Text, seen: Seen<OrderLine>
 export mutation set_price(
   user: User,
   edit db: State,
+  edit tx: Tx,
   id: Text,
   seen: Seen<OrderLine>,
   amount: Amount,
@@ -108,11 +111,11 @@ export mutation set_price(
 
   var edited = copy was.lines
   edited[at].price = Price { wording: was.lines[at].wording, amount, note }
-  save_lines(edit db, user, id, was, edited)
+  save_lines(edit db, edit tx, user, id, was, edited)
 }
 
 // `seen` is the revision that the user was shown.
-export mutation cancel(user: User, edit db: State, id: Text, seen: Seen<Int>) {
+export mutation cancel(user: User, edit db: State, edit tx: Tx, id: Text, seen: Seen<Int>) {
   parties = access.parties(db, user, id)
   was = open_order(db, user, id)
   seen.check_unchanged(
@@ -120,6 +123,7 @@ export mutation cancel(user: User, edit db: State, id: Text, seen: Seen<Int>) {
     message: "The order has just changed. Check it before you cancel.",
   )
   db.orders.put(id, Private(parties.tradesperson_id, was.closed()))
+  news.tell(edit tx, parties.other_id(), :order_canceled, id)
 }
 
 pub fn open_order(db: State, user: User, id: Str) -> Order {
@@ -142,8 +146,22 @@ fn position_as_seen(order: Order, seen: Seen<OrderLine>) -> Size {
   at
 }
 
+// What the tradesperson is told of the homeowner's edit. A run of edits sends one email.
+table news_of_edit(before: Status) -> News? {
+  :unstarted => :order_started
+  :signed    => :order_unsigned
+  :unsigned  => none
+}
+
 // Every edit ends here. It starts an order if there's none, and removes any signature.
-fn save_lines(edit db: State, user: User, id: Str, was: Order, edited: List<OrderLine>) {
+fn save_lines(
+  edit db: State,
+  edit tx: Tx,
+  user: User,
+  id: Str,
+  was: Order,
+  edited: List<OrderLine>,
+) {
   parties = access.parties(db, user, id)
   if edited == was.lines { return }
   if was.status is :unstarted and access.current_work(db, user, id).order_count >= max_orders {
@@ -157,4 +175,7 @@ fn save_lines(edit db: State, user: User, id: Str, was: Order, edited: List<Orde
   }
 
   db.orders.put(id, Private(parties.tradesperson_id, changed))
+  if parties.side is :homeowner and news_of_edit(was.status) is some(told) {
+    news.tell(edit tx, parties.tradesperson_id, told, id)
+  }
 }
