@@ -84,6 +84,18 @@ pub fn Order.changes_something(self) -> Bool {
 
 pub fn Order.is_ready(self) -> Bool { @changes_something() and @is_priced() }
 
+// An order whose edits have all been undone waits for `either` to edit or cancel it.
+pub type Turn = tradesperson | homeowner | either
+
+// Whom the order is waiting for. It's none if the order hasn't been started.
+pub fn Order.turn(self) -> Turn? {
+  match @status {
+    :unstarted => none
+    :unsigned => if @changes_something() { :tradesperson } else { :either }
+    :signed => :homeowner
+  }
+}
+
 // All that each party goes by when they sign or approve. It's only whole if the order is ready.
 pub data Terms { revision: Int, changes: List<Change>, difference: Usd, total: Usd }
 

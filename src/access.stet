@@ -186,12 +186,17 @@ pub fn work(db: State, user: User, job_id: Str) -> Work {
 
 pub data CurrentWork { prices: List<Price>, order_count: Int }
 
-// This is `work` without a copy of its orders, which can be large.
-pub fn current_work(db: State, user: User, job_id: Str) -> CurrentWork {
+// This is `work` without a copy of its orders, which can be large. It returns none if the job has
+// no agreement, or if the user may not see it.
+pub fn current_work(db: State, user: User, job_id: Str) -> CurrentWork? {
   found = db.work.read(job_id, stored => {
-    saved = opened(db, user, job_id, stored) else fail calls.not_found(no_such_agreement)
-    CurrentWork { prices: saved.prices, order_count: saved.orders.size }
+    opened(db, user, job_id, stored).map(it => CurrentWork { prices: it.prices, order_count: it.orders.size })
   })
 
-  found else CurrentWork { prices: own_agreement(db, user, job_id).prices, order_count: 0 }
+  if found is some(changed) { return changed }
+  agreement_for(db, user, job_id).map(it => CurrentWork { prices: it.prices, order_count: 0 })
+}
+
+pub fn own_current_work(db: State, user: User, job_id: Str) -> CurrentWork {
+  current_work(db, user, job_id) else fail calls.not_found(no_such_agreement)
 }

@@ -6,6 +6,7 @@ import ../share/pricing { Tally }
 import ../share/profile { Trade }
 import ./access
 import ./messages
+import ./orders { Standing }
 import ./quotes
 import ./state { Job, State }
 
@@ -17,7 +18,7 @@ pub data Listing {
   since: Moment,
   preview: Text,
   tally: Tally,
-  is_hired: Bool,
+  hire: Standing?,  // if the user was hired
   unread: Int,
 }
 
@@ -32,7 +33,7 @@ pub fn Listing.new(db: State, user: User, id: Str, job: Job) -> Listing {
       pricing.quoted_lines(job.lines, quotes.own_prices(db, user, id)),
       quotes.must_confirm(db, user, id, job),
     ),
-    is_hired: db.is_hired(id, user.id),
+    hire: if db.is_hired(id, user.id) { orders.standing(user, db, id) } else { none },
     unread: messages.thread_or_new(db, user, id, user.id).unread_by(:tradesperson),
   }
 }

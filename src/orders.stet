@@ -2,8 +2,8 @@
 import calls { Edit, Seen }
 import server/backend { Tx, User }
 import server/private_rows { Private }
-import ../share/money { Amount }
-import ../share/order { Order, OrderLine, Status, max_orders, max_work_lines }
+import ../share/money { Amount, Usd }
+import ../share/order { Order, OrderLine, Status, Turn, max_orders, max_work_lines }
 import ../share/pricing { Note, Price, Wording }
 import ../share/profile { Side }
 import ./access { CurrentWork }
@@ -17,7 +17,7 @@ pub data NextOrder { side: Side, number: Int, order: Order }
 // Gives the open order, or else the current work as an order that hasn't been started.
 export query next(user: User, db: State, id: Text) -> NextOrder {
   side = access.parties(db, user, id).side
-  number = access.current_work(db, user, id).order_count + 1
+  number = access.own_current_work(db, user, id).order_count + 1
   NextOrder { side, number, order: next_order(db, user, id) }
 }
 
@@ -27,12 +27,25 @@ fn next_order(db: State, user: User, id: Str) -> Order {
   if saved.status is not :unstarted { return saved }
 
   // An approval can move the lines, so their ids change with it.
-  CurrentWork { prices, order_count } = access.current_work(db, user, id)
+  CurrentWork { prices, order_count } = access.own_current_work(db, user, id)
   Order {
     revision: saved.revision,
     lines: List.filled_by(prices.size, i => {
       OrderLine { id: "{order_count}.{i}", agreed: prices[i], wording: prices[i].wording }
     }),
+  }
+}
+
+// Where a job's work stands, for the lists and the job's screens.
+pub data Standing { total: Usd, order_count: Int, waiting_for: Turn? }
+
+// Returns none unless the user is a party to an agreement for the job.
+export query standing(user: User, db: State, id: Text) -> Standing? {
+  current = try access.current_work(db, user, id)
+  Standing {
+    total: pricing.total_of(current.prices),
+    order_count: current.order_count,
+    waiting_for: access.saved_order(db, user, id)?.turn(),
   }
 }
 
@@ -164,7 +177,7 @@ fn save_lines(
 ) {
   parties = access.parties(db, user, id)
   if edited == was.lines { return }
-  if was.status is :unstarted and access.current_work(db, user, id).order_count >= max_orders {
+  if was.status is :unstarted and access.own_current_work(db, user, id).order_count >= max_orders {
     fail calls.invalid("A job can have up to {max_orders} approved change orders.")
   }
 

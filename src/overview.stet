@@ -1,17 +1,17 @@
 // What's on each person's first screen.
 import server/backend { User }
 import ../share/job { Heading, Stage }
-import ../share/money { Usd }
 import ../share/pricing { Tally }
 import ./access
 import ./board { Listing }
 import ./messages
 import ./offers
+import ./orders { Standing }
 import ./state { Job, Pairing, State }
 
 pub type Overview = newcomer | homeowner(List<JobSummary>) | tradesperson(List<Listing>)
 
-pub data Hire { business: Text, total: Usd }
+pub data Hire { business: Text, standing: Standing }
 pub data QuoteSummary { tradesperson_id: Text, tally: Tally }
 
 pub data JobSummary {
@@ -40,7 +40,6 @@ fn own_jobs(db: State, user: User) -> List<JobSummary> {
 }
 
 fn summarize_job(db: State, user: User, id: Str, job: Job) -> JobSummary {
-  agreed = access.agreement_for(db, user, id)
   JobSummary {
     id,
     heading: job.heading,
@@ -53,9 +52,14 @@ fn summarize_job(db: State, user: User, id: Str, job: Job) -> JobSummary {
         tally: Tally(it.offer.lines, it.offer.needs_confirming),
       }
     }),
-    hire: agreed.map(it => Hire { business: it.business.name, total: it.total }),
+    hire: hire_for(db, user, id),
     unread: messages.for_job(user, db, id).sum(conversation => conversation.unread),
   }
+}
+
+fn hire_for(db: State, user: User, id: Str) -> Hire? {
+  agreed = try access.agreement_for(db, user, id)
+  Hire { business: agreed.business.name, standing: try orders.standing(user, db, id) }
 }
 
 // The jobs that the user has priced or asked about, with the newest first.

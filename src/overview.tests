@@ -1,9 +1,11 @@
-import test_tabs { css }
-import server/scenarios
+import test_tabs { BrowserTab, css }
+import server/scenarios { wait }
 import ./agreements { accept_quote }
+import ./approvals { approve_order, sign_order }
 import ./jobs { drafted, posted, seen_job }
 import ./lines { remove_line, reword_line }
 import ./main { play }
+import ./orders { add_work, agreed_job, drop_work, price_work, undo_edit }
 import ./profiles { homeowner, tradesperson }
 import ./quotes { price_line, price_lines }
 
@@ -83,4 +85,39 @@ test "a tradesperson's lists say which quotes are waiting to be confirmed"
     expect bo.open_tab("/").texts(css(summaries)) == ["Needs your answer"] + rows
     expect bo.open_tab("/board").texts(css(summaries)) == rows
   })
+}
+
+test "both lists give the current total, and say whom an open order is waiting for"
+    with scenarios, test_tabs {
+  play(() => {
+    (ann, bo, id) = agreed_job()
+    tabs = [ann.open_tab("/"), bo.open_tab("/")]
+    add_work(bo, id, "Replace the rotten subfloor")
+    expect standings(tabs) == [
+      "Change order waiting for the tradesperson; Hired Bo & Co; $2,520",
+      "Change order waiting for you; You were hired; $2,520",
+    ]
+
+    price_work(bo, id, 4, 850.5)
+    sign_order(bo, id)
+    expect standings(tabs) == [
+      "Change order waiting for you; Hired Bo & Co; $2,520",
+      "Change order waiting for the homeowner; You were hired; $2,520",
+    ]
+
+    approve_order(ann, id)
+    expect standings(tabs) == ["Hired Bo & Co; $3,370.50", "You were hired; $3,370.50"]
+
+    drop_work(ann, id, 1)
+    undo_edit(ann, id, 1)
+    expect standings(tabs) == [
+      "Empty change order waiting for either of you; Hired Bo & Co; $3,370.50",
+      "Empty change order waiting for either of you; You were hired; $3,370.50",
+    ]
+  })
+}
+
+fn standings(tabs: [BrowserTab]) -> List<Text> {
+  wait(15s)
+  tabs.map(tab => tab.texts(css(".standing > span")).join("; "))
 }

@@ -5,6 +5,7 @@ import /share/pricing
 import /src/overview { JobSummary }
 import ../conversation { UnreadBadge }
 import ../job_parts { JobRow }
+import ../orders/standing { TurnBadge }
 
 pub view JobList(jobs: [JobSummary], disabled_ids: [Text]) {
   live shown = jobs.map(job => {
@@ -45,8 +46,9 @@ view Group(title: Str, jobs: [JobSummary]) {
 
 view Standing(job: JobSummary) {
   if job.hire is some(hire) {
+    <TurnBadge turn={hire.standing.waiting_for} side={:homeowner}/>
     <span class="badge success">"Hired {hire.business}"</span>
-    <span class="amount">{dollars(hire.total)}</span>
+    <span class="amount">{dollars(hire.standing.total)}</span>
   } else if job.stage is :draft {
     <span class="badge">{job.line_count.with_noun("line", "lines")}</span>
   } else if job.stage is :closed {

@@ -3,6 +3,7 @@ import /share/money { dollars }
 import /src/board { Listing }
 import ../conversation { UnreadBadge }
 import ../job_parts { JobRow }
+import ../orders/standing { TurnBadge }
 import ../progress { UnconfirmedBadge }
 
 pub view Listings(listings: [Listing]) {
@@ -26,9 +27,10 @@ view Standing(listing: Listing) {
   tally = listing.tally
 
   if tally.needs_confirming and listing.stage is :open { <UnconfirmedBadge is_open={true}/> }
-  if listing.is_hired {
+  if listing.hire is some(hire) {
+    <TurnBadge turn={hire.waiting_for} side={:tradesperson}/>
     <span class="badge success">"You were hired"</span>
-    <span class="amount">{dollars(tally.total)}</span>
+    <span class="amount">{dollars(hire.total)}</span>
   } else if listing.stage is :accepted {
     <span class="badge">"Went to someone else"</span>
   } else if listing.stage is :closed {

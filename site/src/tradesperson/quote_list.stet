@@ -34,7 +34,7 @@ table Group | title: Str {
 }
 
 fn group_of(listing: Listing) -> Group {
-  if listing.is_hired { return :won }
+  if listing.hire is not none { return :won }
   if listing.stage.is_over() { return :ended }
   if listing.tally.needs_confirming { return :to_answer }
   if not listing.tally.is_started() { return :unpriced }

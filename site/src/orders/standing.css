@@ -1,0 +1,1 @@
+.badge { white-space: normal }
