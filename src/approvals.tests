@@ -1,5 +1,6 @@
 import tasks
-import server/scenarios { TestClient }
+import test_tabs { css }
+import server/scenarios { TestClient, kill, start, wait }
 import ../share/money { Usd }
 import ../share/pricing
 import ./main { play }
@@ -173,5 +174,78 @@ test "an approval is saved whole and once, even if the server crashes" with scen
     same_call.send(approving)
     expect work_of(bo, id).orders.size == 1 and total_for(bo, id) == 2820
     expect order_of(bo, id).status is :unstarted
+  })
+}
+
+// ## Through the page
+
+// Order 1 adds a subfloor at $850.50. Order 2 rewords it, at $1,100, and drops the drain.
+pub fn approve_two_orders(ann: TestClient, bo: TestClient, id: Str) {
+  add_work(bo, id, "Replace the rotten subfloor")
+  price_work(bo, id, 4, 850.5, "In plywood")
+  expect approve_order(ann, id) fails e and e.message.contains("has signed it")
+  sign_order(bo, id)
+  approve_order(ann, id)
+
+  reword_work(ann, id, 4, "Replace the rotten subfloor and one joist")
+  drop_work(ann, id, 2)
+  expect sign_order(bo, id) fails e and e.message.contains("needs a fresh price")
+  price_work(bo, id, 4, 1100)
+  sign_order(bo, id)
+  approve_order(ann, id)
+}
+
+const document = "article :is(h2, .label, .wording, .note, .amount, .total, dt)"
+
+test "the agreement shows the original, each approved order and the current work, after a restart too"
+    with scenarios, test_tabs {
+  play(() => {
+    (ann, bo, id) = agreed_job()
+    wait(48h)
+    approve_two_orders(ann, bo, id)
+    add_work(ann, id, "Paint")
+    kill()
+    start([])
+
+    tab = if each(true, false) {
+      ann.open_tab("/agreements/{id}")
+    } else {
+      bo.open_tab("/agreements/{id}")
+    }
+
+    tab.set_printing(each(false, true))
+    expected: [Str] = [
+      "As accepted",
+      "Remove the old tile; $640; Move the drain; $480; Lay new tile; $1,400; $2,520",
+      "Change order 1",
+      "Added; Replace the rotten subfloor; $850.50; In plywood",
+      "Adds; $850.50; New total; $3,370.50",
+      "Change order 2",
+      "Dropped; Move the drain; $480",
+      "Was; Replace the rotten subfloor; $850.50; In plywood",
+      "Reworded; Replace the rotten subfloor and one joist; $1,100",
+      "Takes off; $230.50; New total; $3,140",
+      "The current work",
+      "Remove the old tile; $640; Lay new tile; $1,400",
+      "Replace the rotten subfloor and one joist; $1,100; $3,140",
+    ]
+    expect tab.texts(css(document)).join("; ") == expected.join("; ")
+    expect tab.texts(css("h2 + p")).map(it => it.starts_with("Approved Mar 3, 2027"))
+      == [true, true]
+  })
+}
+
+test "an open order makes no difference to the printout" with scenarios, test_tabs {
+  play(() => {
+    (ann, bo, id) = agreed_job()
+    tab = ann.open_tab("/agreements/{id}")
+    tab.set_printing(true)
+    printed = tab.screen()
+    expect not printed.contains("order") and tab.count(css("h2")) == 0
+
+    drop_work(bo, id, 1)
+    sign_order(bo, id)
+    wait(15s)
+    expect tab.screen() == printed
   })
 }
