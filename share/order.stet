@@ -112,7 +112,12 @@ pub fn Order.terms(self) -> Terms {
 pub data ApprovedOrder { changes: List<Change>, difference: Usd, total: Usd, approved_at: Moment }
 
 pub fn ApprovedOrder.new(terms: Terms, approved_at: Moment) -> ApprovedOrder {
-  ApprovedOrder { changes: terms.changes, difference: terms.difference, total: terms.total, approved_at }
+  ApprovedOrder {
+    changes: terms.changes,
+    difference: terms.difference,
+    total: terms.total,
+    approved_at,
+  }
 }
 
 // A job's approved orders, from number 1, and the current work that they leave.

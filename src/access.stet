@@ -190,7 +190,8 @@ pub data CurrentWork { prices: List<Price>, order_count: Int }
 // no agreement, or if the user may not see it.
 pub fn current_work(db: State, user: User, job_id: Str) -> CurrentWork? {
   found = db.work.read(job_id, stored => {
-    opened(db, user, job_id, stored).map(it => CurrentWork { prices: it.prices, order_count: it.orders.size })
+    opened(db, user, job_id, stored)
+      .map(it => CurrentWork { prices: it.prices, order_count: it.orders.size })
   })
 
   if found is some(changed) { return changed }

@@ -1,4 +1,5 @@
-import server/scenarios { TestClient }
+import test_tabs { css }
+import server/scenarios { TestClient, becomes_true, wait }
 import ./agreements { accept_quote }
 import ./jobs { posted, seen_job }
 import ./main { play }
@@ -149,5 +150,81 @@ test "only the tradesperson prices, and only added and reworded lines" with scen
       Price { wording: "Remove the old tile", amount: 640 },
       Price { wording: "Cap the drain", amount: 90, note: "With a brass cap" },
     ]
+  })
+}
+
+// ## Through the page
+
+const rows = "ol :is(.badge, .wording, .change small, .price-now > *)"
+
+test "both parties write an order on its screen, and the tradesperson prices it"
+    with scenarios, test_tabs {
+  play(() => {
+    (ann, bo, id) = agreed_job()
+    (home, trade) =
+      (ann.open_tab("/agreements/{id}/change"), bo.open_tab("/agreements/{id}/change"))
+    home.click("Drop line 1")
+    home.click("Reword line 2")
+    home.type("Wording", "Cap the drain")
+    home.click("Save wording")
+    home.type("New line", "Fit a niche")
+    home.click("Add line")
+    expect home.texts(css(rows)) == [
+      "Dropped", "Remove the old tile", "Takes off $640",
+      "Reworded", "Agreed at $480", "It now reads", "Needs a fresh price",
+      "Lay new tile", "$1,400",
+      "Added", "Fit a niche", "Needs a price",
+    ]
+    expect home.is_visible("2 lines need a price before it can be signed.")
+    expect not home.is_visible("Price 2")
+
+    expect becomes_true(15s, () => trade.is_visible("Price 4"))
+    expect trade.has_text(css(".before"), "Move the drain")
+      and trade.has_text(css(".after"), "Cap the drain")
+    expect not trade.is_visible("Change price 3")
+    trade.type("Price 4", "1,250.50")
+    trade.type("Note 4", "In marble")
+    trade.click("Save price 4")
+    expect order_of(ann, id).lines[3].price
+      == Price { wording: "Fit a niche", amount: 1250.5, note: "In marble" }
+    trade.type("Price 2", "90")
+    trade.click("Save price 2")
+    expect trade.texts(css("aside :is(.total, dt, dd)"))
+      == ["$2,520", "Adds", "$220.50", "New total", "$2,740.50"]
+
+    trade.click("Undo dropping line 1")
+    trade.click("Undo rewording line 2")
+    trade.click("Undo adding line 4")
+    trade.click("Take it out")
+    expect trade.texts(css(rows))
+      == ["Remove the old tile", "$640", "Move the drain", "$480", "Lay new tile", "$1,400"]
+    expect trade.is_visible("It changes nothing, so there's nothing to sign.")
+    trade.click("Cancel the order")
+    trade.click("Discard it")
+    expect order_of(ann, id).status is :unstarted
+  })
+}
+
+test "a price that was being typed isn't saved against an order's new wording"
+    with scenarios, test_tabs {
+  play(() => {
+    (ann, bo, id) = agreed_job()
+    add_work(ann, id, "Paint a door")
+    tab = bo.open_tab("/agreements/{id}/change")
+    tab.type("Price 4", "80")
+    reword_work(ann, id, 4, "Paint the house")
+    if each(false, true) { tab.reload() } else { wait(15s) }
+    expect tab.has_text(css("ol"), "Paint the house") and tab.value("Price 4") == ""
+  })
+}
+
+test "an open order's own screen doesn't print it" with scenarios, test_tabs {
+  play(() => {
+    (ann, _, id) = agreed_job()
+    add_work(ann, id, "Fit a niche")
+    tab = ann.open_tab("/agreements/{id}/change")
+    expect tab.is_visible("Fit a niche")
+    tab.set_printing(true)
+    expect not tab.is_visible("Fit a niche")
   })
 }

@@ -8,6 +8,7 @@ import ./agreement_screen
 import ./home_screen
 import ./homeowner/heading_forms
 import ./homeowner/job_screen
+import ./orders/order_screen
 import ./people_screen
 import ./reset_screens
 import ./tradesperson/board_screen

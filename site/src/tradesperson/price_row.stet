@@ -1,6 +1,6 @@
 // One line of a job, with the tradesperson's answer or the form that gives one.
 import calls
-import /share/money { dollars }
+import /share/money { Amount, dollars }
 import /share/pricing { Note, Price, QuotedLine }
 import /src/quotes
 import ../progress { answer_class }
@@ -20,10 +20,7 @@ pub view PriceRow(
   live is_asking = is_open and (@is_changing or line.answer is not :current(_))
 
   fn save(amount: Text, note: Note) {
-    price = money.read_amount(amount) else fail calls.invalid(
-      "Enter a price such as 450 or 1,250.50, up to $1,000,000.",
-      field: "amount",
-    )
+    price = typed_amount(amount)
     await Server.quotes.set_price(job_id, @decision.seen, seen_removals, price, note)
     @is_changing = false
     await on.save()
@@ -74,7 +71,15 @@ view Wording(line: QuotedLine, is_open: Bool) {
   }
 }
 
-view PriceFields(latest: Price?, number: Int) {
+// Reads the amount that's in a form's PriceFields.
+pub fn typed_amount(typed: Str) -> Amount {
+  money.read_amount(typed) else fail calls.invalid(
+    "Enter a price such as 450 or 1,250.50, up to $1,000,000.",
+    field: "amount",
+  )
+}
+
+pub view PriceFields(latest: Price?, number: Int) {
   <div class="amount-field">
     <label class="input">
       <span>"$"</span>

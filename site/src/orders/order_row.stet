@@ -1,0 +1,181 @@
+// One line of a change order, with what either party can do to it.
+import calls
+import editing { Draft }
+import icons { Icon }
+import widgets/dialog
+import /share/money { dollars }
+import /share/order { OrderLine }
+import /share/pricing { Note, Price }
+import /share/profile { Side }
+import /src/orders
+import ../tradesperson/price_row { PriceFields, typed_amount }
+import ../wording_change { WordingChange }
+
+pub view OrderRow(job_id: Text, line: OrderLine, number: Int, side: Side) {
+  // If the line changes while it's on the screen, this stops the next press.
+  live decision = calls.deciding_on(line)
+  var is_rewording = false
+  var is_changing = false
+  live may_price = side is :tradesperson and line.is_new_work()
+  live is_asking = @may_price and (@is_changing or line.needs_price())
+
+  fn save_price(amount: Text, note: Note) {
+    await Server.orders.set_price(job_id, @decision.seen, typed_amount(amount), note)
+    @is_changing = false
+  }
+
+  fn undo() {
+    is_sure = line.agreed is not none
+      or await dialog.confirm(
+        "Take this line and its price out of the order?",
+        detail: line.wording,
+        accept: "Take it out",
+        is_destructive: true,
+      )
+    if is_sure { await Server.orders.undo(job_id, @decision.seen) }
+  }
+
+  <li class.unpriced={line.needs_price()} tabindex="-1">
+    <span class="line-number">"{number}"</span>
+    <div class="body">
+      <Wording line={line}/>
+      if @is_rewording and not line.is_dropped {
+        <RewordForm job_id={job_id} line={line} on.close={@is_rewording = false}/>
+      }
+      if @is_asking {
+        // What's typed is for one wording, so the form starts over with any other.
+        // allow(unchecked-edit): the decision has the price that this replaces.
+        <form class="price" key={line.wording} on.submit={await save_price(form)}>
+          <PriceFields latest={line.answer().latest()} number={number}/>
+          if not line.needs_price() {
+            <button type="button" class="ghost" on.click={@is_changing = false}>"Cancel"</button>
+          }
+        </form>
+      } else {
+        <PriceNow line={line}/>
+      }
+      <div class="buttons">
+        if @may_price and not @is_asking {
+          <button
+            class="ghost small"
+            aria-label="Change price {number}"
+            on.click={@is_changing = true}
+          >
+            <Icon name={icons.dollar_sign}/>"Change price"
+          </button>
+        }
+        if not line.is_dropped and not @is_rewording {
+          <button
+            class="ghost small"
+            aria-label="Reword line {number}"
+            on.click={@is_rewording = true}
+          >
+            <Icon name={icons.pencil}/>"Reword"
+          </button>
+        }
+        if not line.is_dropped and line.agreed is not none {
+          <button
+            class="ghost small"
+            aria-label="Drop line {number}"
+            on.click={await Server.orders.drop(job_id, @decision.seen)}
+          >
+            <Icon name={icons.trash_2}/>"Drop"
+          </button>
+        }
+        if edit_of(line) is some(made) {
+          <button
+            class="ghost small"
+            aria-label="{made.undoing} line {number}"
+            on.click={await undo()}
+          >
+            <Icon name={icons.undo_2}/>{made.undoing}
+          </button>
+        }
+      </div>
+    </div>
+  </li>
+}
+
+table LineEdit | label: Str | undoing: Str {
+  added        | "Added"    | "Undo adding"
+  reworded     | "Reworded" | "Undo rewording"
+  dropped      | "Dropped"  | "Undo dropping"
+}
+
+fn edit_of(line: OrderLine) -> LineEdit? {
+  if line.is_dropped { return :dropped }
+  if line.agreed is none { return :added }
+  if line.is_new_work() { :reworded } else { none }
+}
+
+// A price that was given in this order, and would count again if its wording were put back.
+fn outdated_price(line: OrderLine) -> Price? {
+  if line.needs_price() { line.price } else { none }
+}
+
+view Wording(line: OrderLine) {
+  if edit_of(line) is some(made) { <div><span class="badge primary">{made.label}</span></div> }
+  if line.is_dropped and line.agreed is some(agreed) {
+    <p><del class="wording">{agreed.wording}</del></p>
+  } else if outdated_price(line) is some(price) {
+    if line.agreed is some(agreed) {
+      <small class="muted">"Agreed at {dollars(agreed.amount)}: “{agreed.wording}”"</small>
+    }
+    <WordingChange
+      before={price.wording}
+      after={line.wording}
+      before_label="Priced at {dollars(price.amount)}"
+    />
+  } else if line.is_new_work() and line.agreed is some(agreed) {
+    <WordingChange
+      before={agreed.wording}
+      after={line.wording}
+      before_label="Agreed at {dollars(agreed.amount)}"
+    />
+  } else {
+    <p class="wording">{line.wording}</p>
+  }
+}
+
+view PriceNow(line: OrderLine) {
+  <p class="price-now">
+    if line.new_price() is some(price) {
+      <span class="amount">{dollars(price.amount)}</span>
+      if not price.note.is_blank() { <small class="muted">{price.note}</small> }
+    } else if line.is_dropped and line.agreed is some(agreed) {
+      <span class="amount">"Takes off {dollars(agreed.amount)}"</span>
+    } else {
+      <strong class="warning">
+        if line.answer() is :missing { "Needs a price" } else { "Needs a fresh price" }
+      </strong>
+    }
+  </p>
+}
+
+view RewordForm(job_id: Text, line: OrderLine, on.close) {
+  var draft = Draft.of(line.wording)
+
+  <form
+    class="reword"
+    edits={edit @draft}
+    key={line.id}
+    on.submit={
+      await Server.orders.reword(job_id, line.id, form)
+      on.close()
+    }
+  >
+    <div><textarea aria-label="Wording" value={edit @draft} required autofocus></textarea></div>
+    if line.price is some(price) and price.wording != line.wording {
+      <small class="muted">
+        "There's still a price for “{price.wording}”. "
+        <button type="button" class="link" on.click={@draft.set(price.wording)}>
+          "Use those words"
+        </button>
+      </small>
+    }
+    <div class="row">
+      <button class="primary">"Save wording"</button>
+      <button type="button" on.click={on.close()}>"Cancel"</button>
+    </div>
+  </form>
+}
