@@ -249,3 +249,126 @@ test "an open order makes no difference to the printout" with scenarios, test_ta
     expect tab.screen() == printed
   })
 }
+
+const in_dialog = "dialog :is(.label, .wording, .note, .amount, dt)"
+
+test "each party sees every change, the difference and the new total before they decide"
+    with scenarios, test_tabs {
+  play(() => {
+    (ann, bo, id) = priced_niche()
+    drop_work(ann, id, 2)
+    reword_work(ann, id, 3, "Lay slate")
+    price_work(bo, id, 3, 1450.25, "Sealed")
+    expected: [Str] = [
+      "Dropped; Move the drain; $480",
+      "Was; Lay new tile; $1,400; Reworded; Lay slate; $1,450.25; Sealed",
+      "Added; Fit a niche; $300",
+      "Takes off; $129.75; New total; $2,390.25",
+    ]
+
+    (home, trade) =
+      (ann.open_tab("/agreements/{id}/change"), bo.open_tab("/agreements/{id}/change"))
+    expect home.is_disabled("Approve…")
+    trade.click("Sign…")
+    expect trade.texts(css(in_dialog)).join("; ") == expected.join("; ")
+    trade.click("Sign the order")
+    expect trade.is_disabled("Sign…") and not trade.is_visible("Sign the order")
+
+    wait(15s)
+    home.click("Approve…")
+    expect home.texts(css(in_dialog)).join("; ") == expected.join("; ")
+    home.set_network(each(:ok, :lost_reply(1)))
+    home.click("Approve the order")
+    wait(45s)
+    expect home.address() == "/agreements/{id}"
+    expect home.texts(css("article .total")) == ["$2,520", "$2,390.25"]
+  })
+}
+
+test "an order that changes behind the dialog isn't approved until it's asked for"
+    with scenarios, test_tabs {
+  play(() => {
+    (ann, bo, id) = priced_niche()
+    sign_order(bo, id)
+    tab = ann.open_tab("/agreements/{id}/change")
+    tab.click("Approve…")
+    price_work(bo, id, 4, 350)
+    wait(15s)
+    expect tab.is_disabled("Approve the order")
+    sign_order(bo, id)
+    wait(15s)
+    for _ in 0..2 { tab.click("Approve the order") }
+    expect tab.texts(css("dialog dd")) == ["$300", "$2,820"] and total_for(ann, id) == 2520
+
+    tab.click("Show the new order")
+    expect tab.texts(css("dialog dd")) == ["$350", "$2,870"]
+    tab.click("Approve the order")
+    expect total_for(ann, id) == 2870
+  })
+}
+
+test "nor is it signed" with scenarios, test_tabs {
+  play(() => {
+    (ann, bo, id) = priced_niche()
+    tab = bo.open_tab("/agreements/{id}/change")
+    tab.click("Sign…")
+    drop_work(ann, id, 3)
+    wait(15s)
+    for _ in 0..2 { tab.click("Sign the order") }
+    expect tab.has_text(css("dialog"), "has changed since") and order_of(bo, id).status is :unsigned
+  })
+}
+
+test "rewording reopens one line, and putting it back revives the price but not the signature"
+    with scenarios, test_tabs {
+  play(() => {
+    (ann, bo, id) = agreed_job()
+    for wording in ["Fit a niche", "Fit a grab bar"] { add_work(ann, id, wording) }
+    price_work(bo, id, 4, 300)
+    price_work(bo, id, 5, 120)
+    sign_order(bo, id)
+    stale = Server.orders.set_price(id, seen_work(bo, id, 4), 310, "")
+    reword_work(ann, id, 4, "Fit two niches")
+    expect order_of(bo, id).lines.map(it => it.needs_price()) == [false, false, false, true, false]
+    expect bo.send(stale) fails e and e.message.contains("has just changed")
+    trade = bo.open_tab("/agreements/{id}/change")
+    expect trade.has_text(css(".before"), "Priced at $300")
+      and trade.has_text(css(".before"), "Fit a niche")
+    expect trade.has_text(css(".after"), "Fit two niches") and trade.is_disabled("Sign…")
+
+    home = ann.open_tab("/agreements/{id}/change")
+    home.click("Reword line 4")
+    home.click("Use those words")
+    home.click("Save wording")
+    expect home.texts(css("aside dd")) == ["$420", "$2,940"]
+    expect approve_order(ann, id) fails e and e.message.contains("has signed it")
+    sign_order(bo, id)
+    approve_order(ann, id)
+    expect total_for(ann, id) == 2940
+  })
+}
+
+test "an order that's canceled or undone leaves no trace, and takes no number"
+    with scenarios, test_tabs {
+  play(() => {
+    (ann, bo, id) = agreed_job()
+    drop_work(ann, id, 3)
+    expect approve_order(ann, id) fails e and e.message.contains("has signed it")
+    cancel_order(bo, id)
+    expect total_for(ann, id) == 2520
+
+    reword_work(ann, id, 2, "Move the drain 3 feet")
+    price_work(bo, id, 2, 900)
+    reword_work(ann, id, 2, "Move the drain")
+    expect order_of(bo, id).new_prices()[1].amount == 480
+    expect sign_order(bo, id) fails e and e.message.contains("nothing to sign")
+    expect price_work(bo, id, 1, 700) fails e and e.message.contains("adds or rewords")
+
+    drop_work(ann, id, 1)
+    sign_order(bo, id)
+    approve_order(ann, id)
+    tab = ann.open_tab("/agreements/{id}")
+    expect tab.texts(css("h2")) == ["As accepted", "Change order 1", "The current work"]
+    expect tab.texts(css("article .total")) == ["$2,520", "$1,880"]
+  })
+}

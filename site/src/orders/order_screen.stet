@@ -9,6 +9,7 @@ import /src/agreements
 import /src/orders
 import ../layout { Shell }
 import ./change_list { Figures }
+import ./decision { DecisionButton }
 import ./order_row { OrderRow }
 import ./standing { TurnBadge }
 
@@ -114,5 +115,6 @@ view OpenOrder(job_id: Text, order: Order, side: Side) {
   }
   <div><TurnBadge turn={order.turn()} side={side}/></div>
   <p role="status">{what_is_left(order)}</p>
+  <DecisionButton job_id={job_id} order={order} side={side}/>
   <button class="small" on.click={await cancel()}>"Cancel the order"</button>
 }

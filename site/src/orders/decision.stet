@@ -1,0 +1,88 @@
+// A last look at a change order, before it's signed or approved.
+import calls { Seen }
+import router
+import widgets/dialog
+import /share/order { Order }
+import /share/profile { Side }
+import /src/approvals
+import ./change_list { ChangeList }
+
+table verb(side: Side) -> Str {
+  :tradesperson => "Sign"
+  :homeowner    => "Approve"
+}
+
+fn may_decide(order: Order, side: Side) -> Bool {
+  if side is :homeowner {
+    order.status is :signed
+  } else {
+    order.status is :unsigned and order.is_ready()
+  }
+}
+
+// The tradesperson signs, and the homeowner approves.
+pub view DecisionButton(job_id: Text, order: Order, side: Side) {
+  var is_deciding = false
+
+  <button class="primary" disabled={not may_decide(order, side)} on.click={@is_deciding = true}>
+    "{verb(side)}…"
+  </button>
+  if @is_deciding {
+    <DecisionDialog job_id={job_id} order={order} side={side} on.close={@is_deciding = false}/>
+  }
+}
+
+view DecisionDialog(job_id: Text, order: Order, side: Side, on.close) {
+  // This is both drawn and sent, and only the user replaces it.
+  var shown = order.terms()
+
+  fn decide() {
+    if side is :homeowner {
+      // allow(unchecked-edit): no refresh changes `shown`.
+      await Server.approvals.approve(job_id, Seen.of(@shown))
+      router.push("/agreements/{job_id}")
+    } else {
+      // allow(unchecked-edit): no refresh changes `shown`.
+      await Server.approvals.sign(job_id, Seen.of(@shown))
+      await on.close()
+    }
+  }
+
+  <dialog.AlertDialog
+    aria-label="{verb(side)} this order"
+    style.width="36rem"
+    on.close={on.close()}
+  >
+    <form on.submit={await decide()}>
+      <hgroup>
+        <h2>"{verb(side)} this change order?"</h2>
+        <p>
+          if side is :homeowner {
+            "Approving changes the work and the total, and can't be undone."
+          } else {
+            "Once you sign, the homeowner can approve it at any time."
+          }
+        </p>
+      </hgroup>
+      <ChangeList changes={@shown.changes} difference={@shown.difference} total={@shown.total}/>
+      if order.terms() != @shown {
+        <p class="alert warning" role="alert">
+          <span>
+            "This order has changed since you opened it. "
+            if may_decide(order, side) {
+              <button type="button" class="link" on.click={@shown = order.terms()}>
+                "Show the new order"
+              </button>
+            }
+          </span>
+        </p>
+      }
+      <footer>
+        <button type="button" on.click={on.close()}>"Not yet"</button>
+        <button class="primary" disabled={not may_decide(order, side)}>
+          "{verb(side)} the order"
+        </button>
+      </footer>
+    </form>
+  </dialog.AlertDialog>
+}
