@@ -372,3 +372,47 @@ test "an order that's canceled or undone leaves no trace, and takes no number"
     expect tab.texts(css("article .total")) == ["$2,520", "$1,880"]
   })
 }
+
+test "each party's screens for the job give the current total, and lead to the order"
+    with scenarios, test_tabs {
+  play(() => {
+    (ann, bo, id) = agreed_job()
+    approve_two_orders(ann, bo, id)
+    tab = match each("job", "sheet", "agreement") {
+      "job" => ann.open_tab("/jobs/{id}")
+      "sheet" => bo.open_tab("/board/{id}")
+      else => bo.open_tab("/agreements/{id}")
+    }
+
+    figure = css(".standing-card :is(small, strong)")
+    expect tab.texts(figure) == ["Current total, after 2 change orders", "$3,140"]
+    expect tab.is_visible("Change the work")
+    add_work(ann, id, "Paint")
+    wait(15s)
+    expect tab.texts(figure)[1] == "$3,140"
+    expect tab.has_text(css(".standing-card"), "Change order waiting for")
+    tab.click("See the change order")
+    expect tab.texts(css("h1")) == ["Change order 3"] and tab.is_visible("Paint")
+  })
+}
+
+test "an order with long words fits a phone, on every screen" with scenarios, test_tabs {
+  set_time_limit(2m)
+  play(() => {
+    (ann, bo, id) = agreed_job()
+    approve_two_orders(ann, bo, id)
+    reword_work(ann, id, 1, "W".repeat(400))
+    price_work(bo, id, 1, 999_999.99, "N".repeat(200))
+    tab = bo.open_tab("/")
+    tab.resize(320, 700)
+    for address in ["/", "/board/{id}", "/agreements/{id}", "/agreements/{id}/change"] {
+      tab.visit(address)
+      expect not tab.overflows_horizontally(css("html"))
+    }
+
+    tab.click("Sign…")
+    expect not tab.overflows_horizontally(css("dialog"))
+    tab.click("Sign the order")
+    expect order_of(ann, id).status is :signed
+  })
+}

@@ -36,13 +36,14 @@ fn next_order(db: State, user: User, id: Str) -> Order {
   }
 }
 
-// Where a job's work stands, for the lists and the job's screens.
-pub data Standing { total: Usd, order_count: Int, waiting_for: Turn? }
+// Where a job's work stands, for the lists and the job's screens. `side` is the user's.
+pub data Standing { side: Side, total: Usd, order_count: Int, waiting_for: Turn? }
 
 // Returns none unless the user is a party to an agreement for the job.
 export query standing(user: User, db: State, id: Text) -> Standing? {
   current = try access.current_work(db, user, id)
   Standing {
+    side: try db.side_of(user.id),
     total: pricing.total_of(current.prices),
     order_count: current.order_count,
     waiting_for: access.saved_order(db, user, id)?.turn(),

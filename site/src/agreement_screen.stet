@@ -5,15 +5,21 @@ import /share/order { Work }
 import /share/pricing
 import /src/agreements
 import /src/approvals
+import /src/orders
 import ./layout { Shell }
 import ./orders/change_list { ChangeList }
+import ./orders/standing { StandingCard }
 import ./price_list { PriceList }
 
 view AgreementScreen(id: Text) at "/agreements/{id}" in Shell {
   live agreed = await Server.agreements.one(id)
   live work = await Server.approvals.work(id)
+  live standing = await Server.orders.standing(id)
 
   <title>"Agreement: {@agreed.heading.title}"</title>
+  if @standing is some(standing) {
+    <div class="above"><StandingCard job_id={id} standing={standing}/></div>
+  }
   <article class="card stack">
     <div class="row">
       <span class="badge success"><Icon name={icons.lock}/>"Agreement"</span>

@@ -3,9 +3,11 @@ import widgets/tabs
 import /src/jobs { OwnJob }
 import /src/messages { Conversation }
 import /src/offers { Received }
+import /src/orders
 import ../conversation { ConversationCard }
 import ../job_parts { JobHeader }
 import ../layout { Shell }
+import ../orders/standing { StandingCard }
 import ./comparison { Comparison }
 import ./job_buttons { JobButtons }
 import ./line_editor { LineEditor }
@@ -16,11 +18,13 @@ view JobScreen(id: Text) at "/jobs/{id}" in Shell {
   live received = await Server.offers.received(id)
   live disabled_ids = await Server.offers.disabled_ids()
   live conversations = await Server.messages.for_job(id)
+  live standing = await Server.orders.standing(id)
 
   <JobHeader heading={@job.heading} stage={@job.stage} since={@job.since}>
     <JobButtons job={@job}/>
   </JobHeader>
   <StageNotice job={@job} has_quotes={not @received.is_empty()}/>
+  if @standing is some(standing) { <StandingCard job_id={id} standing={standing}/> }
   if @job.stage is :draft {
     <LineEditor job={@job} offers={[]}/>
   } else {

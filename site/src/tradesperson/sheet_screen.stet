@@ -6,10 +6,12 @@ import widgets/dialog
 import /share/money { dollars }
 import /share/pricing { Price, Tally }
 import /src/messages
+import /src/orders
 import /src/quotes { Sheet }
 import ../conversation { ConversationCard }
 import ../job_parts { JobHeader }
 import ../layout { Shell }
+import ../orders/standing { StandingCard }
 import ../progress { Progress }
 import ./confirm_button { ConfirmButton }
 import ./price_row { PriceRow }
@@ -17,6 +19,7 @@ import ./price_row { PriceRow }
 view SheetScreen(id: Text) at "/board/{id}" in Shell {
   live sheet = await Server.quotes.sheet(id)
   live conversations = await Server.messages.for_job(id)
+  live standing = await Server.orders.standing(id)
 
   // A quote begins with its first keystroke, so this has the job's `removals` from then until it's
   // saved. It's kept on the device because the typing is.
@@ -42,6 +45,7 @@ view SheetScreen(id: Text) at "/board/{id}" in Shell {
     <span class="muted">"For {@sheet.homeowner}"</span>
   </JobHeader>
   <Outcome sheet={@sheet}/>
+  if @standing is some(standing) { <StandingCard job_id={id} standing={standing}/> }
   <div class="sheet">
     <div class="stack">
       <ol class="panel" on.input={@has_typed = true}>
