@@ -1,15 +1,19 @@
 // Each test plays a scene twice, changing only a secret, and fails if any route then sends an
 // outsider something different.
-import calls { Edit }
-import server/scenarios { TestClient, anonymous }
+import calls { Edit, Seen }
+import server/scenarios { TestClient, anonymous, checkpoint }
 import server/two_worlds
 import ../share/job { Heading }
+import ../share/order { OrderLine, Terms }
 import ./account { signed_in }
 import ./agreements { accept_quote, quoted_job, seen_offer }
-import ./jobs { posted }
+import ./approvals { approve_two_orders, seen_terms, sign_order }
+import ./jobs { drafted, posted }
 import ./lines { line_at, remove_line, reword_line }
 import ./main { play }
 import ./messages { first_conversation, say }
+import ./news { mail_to }
+import ./orders { add_work, cancel_order, order_of, price_work, seen_work }
 import ./people { disable, invited }
 import ./profiles { business_of, homeowner, tradesperson }
 import ./quotes {
@@ -155,6 +159,76 @@ test "a loser can't tell who won a job that was edited, or for how much" with sc
     expect price_line(cy, id, 1, 5) fails e and e.message.contains("has been accepted")
     expect say(cy, id, "Who got it?") fails e and e.message.contains("conversation has ended")
   })
+}
+
+// ## Change orders
+
+// Ann has hired Bo. Returns them, the job's id and everyone else, beginning with Cy, who lost.
+fn agreement_with_outsiders() -> (TestClient, TestClient, Text, List<TestClient>) {
+  (ann, bo, cy) = (homeowner("Ann"), tradesperson("Bo"), tradesperson("Cy"))
+  id = posted(ann, wordings: ["Remove the old tile", "Move the drain", "Lay new tile"])
+  price_lines(bo, id, [640, 480, 1400])
+  price_lines(cy, id, [700, 500, 1500])
+  accept_quote(ann, id, "Bo")
+  (ann, bo, id, [cy, homeowner("Di"), invited("clerk", :staff).0, signed_in("admin"), anonymous()])
+}
+
+test "nobody but its parties can tell that a job has change orders" with scenarios {
+  set_time_limit(5m)
+  two_worlds.run(play, worlds => {
+    (ann, bo, id, outsiders) = agreement_with_outsiders()
+    (line, terms) = (seen_work(ann, id, 1), seen_terms(ann, id))
+    _ = worlds.secretly(owner: ann, outsiders: outsiders, () => {
+      approve_two_orders(ann, bo, id)
+      ann.post_call(Server.orders.add(id, "Fit a niche"))
+    })
+
+    for outsider in outsiders { try_every_step(outsider, id, line, terms) }
+
+    // A new id could give away how many had been made.
+    _ = drafted(outsiders[1], wordings: ["Paint"])
+  })
+}
+
+test "nor can anyone else change a signed order, or get an email about one" with scenarios {
+  play(() => {
+    (ann, bo, id, outsiders) = agreement_with_outsiders()
+    since = checkpoint()
+    approve_two_orders(ann, bo, id)
+    add_work(ann, id, "Fit a niche")
+    price_work(bo, id, 4, 300)
+    sign_order(bo, id)
+    signed = order_of(ann, id)
+    for outsider in outsiders {
+      try_every_step(outsider, id, seen_work(ann, id, 4), seen_terms(ann, id))
+    }
+
+    expect order_of(ann, id) == signed
+    cancel_order(bo, id)
+
+    expect not mail_to("Ann", since).is_empty()
+    expect since.outgoing_calls("MAIL").size
+      == since.outgoing_calls("MAIL Ann@example.com").size
+        + since.outgoing_calls("MAIL Bo@example.com").size
+    expect outsiders[0].send(Server.quotes.sheet(id)).lines.map(line => "{line.wording}")
+      == ["Remove the old tile", "Move the drain", "Lay new tile"]
+  })
+}
+
+fn try_every_step(outsider: TestClient, id: Str, line: Seen<OrderLine>, terms: Seen<Terms>) {
+  replies = [
+    outsider.post_call(Server.orders.add(id, "Paint")),
+    outsider.post_call(
+      Server.orders.reword(id, line.value.id, Edit.of(line.value.wording, "Paint"))
+    ),
+    outsider.post_call(Server.orders.drop(id, line)),
+    outsider.post_call(Server.orders.undo(id, line)),
+    outsider.post_call(Server.orders.set_price(id, line, 1, "")),
+    outsider.post_call(Server.approvals.sign(id, terms)),
+    outsider.post_call(Server.approvals.approve(id, terms)),
+    outsider.post_call(Server.orders.cancel(id, Seen.of(terms.value.revision))),
+  ]
+  expect replies.all(reply => reply.status() == 404) or replies.all(reply => reply.status() == 401)
 }
 
 // ## Staff
