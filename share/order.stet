@@ -30,6 +30,11 @@ pub fn OrderLine.answer(self) -> Answer {
 
 // Returns none if the line is dropped, or has no price that counts.
 pub fn OrderLine.new_price(self) -> Price? {
+  claim if result is some(it) { it.wording == @wording and (@agreed == it or @price == it) }
+  claim if not @is_dropped and @agreed?.wording == @wording { result == @agreed }
+  claim (result is none)
+    == (@is_dropped or (@agreed?.wording != @wording and @price?.wording != @wording))
+
   if @is_dropped { none } else { @answer().counted() }
 }
 
@@ -39,6 +44,13 @@ pub type Change = added(Price) | reworded(before: Price, after: Price) | dropped
 
 // Returns none if the line is unchanged, or still needs a price.
 pub fn OrderLine.change(self) -> Change? {
+  claim match result {
+    none => @needs_price() or @new_price() == @agreed
+    some(:added(after)) => @agreed is none and @new_price() == after
+    some(:reworded(before, after)) => @agreed == before and @new_price() == after
+    some(:dropped(before)) => @agreed == before and @is_dropped
+  }
+
   if @is_dropped { return :dropped(try @agreed) }
   after = try @new_price()
   before = @agreed else return :added(after)
@@ -107,6 +119,32 @@ pub fn Order.terms(self) -> Terms {
     total: total_of(@new_prices()),
     changes,
   }
+}
+
+// Nothing about a line changes without being listed, and the difference is all that the total moves
+// by.
+pub proof fn terms_leave_nothing_out(order: Order) {
+  require order.is_priced()
+
+  spec terms = order.terms()
+  claim every line in order.lines {
+    line.new_price() == line.agreed or any it in terms.changes { line.change() == it }
+  }
+
+  claim terms.total.units == order.new_prices().sum(price => price.amount.units)
+  claim terms.total.units
+    == order.old_prices().sum(price => price.amount.units) + terms.difference.units
+
+  changes_add_up(order.lines)
+}
+
+proof fn changes_add_up(lines: [OrderLine]) {
+  require every line in lines { not line.needs_price() }
+  claim lines.filter_map(line => line.new_price()).sum(price => price.amount.units)
+    == lines.filter_map(line => copy line.agreed).sum(price => price.amount.units)
+      + lines.filter_map(line => line.change()).sum(change => change.difference().units)
+
+  if lines.size > 0 { changes_add_up(lines[1..]) }
 }
 
 pub data ApprovedOrder { changes: List<Change>, difference: Usd, total: Usd, approved_at: Moment }

@@ -175,6 +175,7 @@ fn opened<T>(db: State, user: User, job_id: Str, stored: Private<T>) -> read T? 
 // Returns none if the job has never had an order, or if the user may not see it.
 pub fn saved_order(db: State, user: User, job_id: Str) -> Order? {
   stored = try db.orders.get(job_id)
+  if not db.is_hired(job_id, stored.owner) { panic("an order's owner is its agreement's") }
   opened(db, user, job_id, stored)
 }
 

@@ -33,7 +33,7 @@ pub fn Listing.new(db: State, user: User, id: Str, job: Job) -> Listing {
       pricing.quoted_lines(job.lines, quotes.own_prices(db, user, id)),
       quotes.must_confirm(db, user, id, job),
     ),
-    hire: if db.is_hired(id, user.id) { orders.standing(user, db, id) } else { none },
+    hire: if db.is_hired(id, user.id) { orders.standing_of(db, user, id) } else { none },
     unread: messages.thread_or_new(db, user, id, user.id).unread_by(:tradesperson),
   }
 }

@@ -39,8 +39,15 @@ fn next_order(db: State, user: User, id: Str) -> Order {
 // Where a job's work stands, for the lists and the job's screens. `side` is the user's.
 pub data Standing { side: Side, total: Usd, order_count: Int, waiting_for: Turn? }
 
+export query standing(user: User, db: State, id: Text) -> Standing? { standing_of(db, user, id) }
+
 // Returns none unless the user is a party to an agreement for the job.
-export query standing(user: User, db: State, id: Text) -> Standing? {
+pub fn standing_of(db: State, user: User, id: Str) -> Standing? {
+  claim if result is some(it) {
+    db.saved_prices(id) is some(prices)
+      and it.total.units == prices.sum(price => price.amount.units)
+  }
+
   current = try access.current_work(db, user, id)
   Standing {
     side: try db.side_of(user.id),
@@ -66,6 +73,17 @@ export mutation reword(
   line_id: Text,
   change: Edit<Wording>,
 ) -> Wording {
+  // In an open order, every other line is left as it was, and so is every price.
+  claim if succeeds
+      and (old db).saved_order(id) is some(before)
+      and before.status is not :unstarted {
+    db.saved_order(id) is some(after) and any i in 0..before.lines.size {
+      before.lines[i].id == line_id
+        and after.lines
+          == before.lines.with_item_at(i, OrderLine { ..before.lines[i], wording: result })
+    }
+  }
+
   was = next_order(db, user, id)
   at = position_of(was, line_id)
   if was.lines[at].is_dropped { fail calls.invalid("That line has been dropped.") }
@@ -116,6 +134,24 @@ export mutation set_price(
   amount: Amount,
   note: Note,
 ) {
+  // What's saved is what they sent, for an added or reworded line that's worded as they saw it.
+  spec shown = seen.value
+  claim if succeeds {
+    not shown.is_dropped and shown.agreed?.wording != shown.wording
+  }
+
+  claim if succeeds {
+    (old db).saved_order(id) is some(before)
+      and db.saved_order(id) is some(after)
+      and any i in 0..before.lines.size {
+        before.lines[i] == shown
+          and after.lines == before.lines.with_item_at(i, OrderLine {
+            ..shown,
+            price: Price { wording: shown.wording, amount, note },
+          })
+      }
+  }
+
   _ = access.parties_as(db, user, id, :tradesperson)
   was = next_order(db, user, id)
   at = position_as_seen(was, seen)

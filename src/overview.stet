@@ -59,7 +59,7 @@ fn summarize_job(db: State, user: User, id: Str, job: Job) -> JobSummary {
 
 fn hire_for(db: State, user: User, id: Str) -> Hire? {
   agreed = try access.agreement_for(db, user, id)
-  Hire { business: agreed.business.name, standing: try orders.standing(user, db, id) }
+  Hire { business: agreed.business.name, standing: try orders.standing_of(db, user, id) }
 }
 
 // The jobs that the user has priced or asked about, with the newest first.

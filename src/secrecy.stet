@@ -1,15 +1,20 @@
-// Proves that what a tradesperson is sent doesn't depend on their rivals. Nothing calls this code.
+// Proves that what a tradesperson is sent doesn't depend on their rivals, and that an outsider
+// learns nothing of a change order. Nothing calls this code.
 // secrecy.tests tries the same on every route of the running server.
-import calls { Seen }
+import calls { Edit, Seen }
+import error
 import server/backend { Tx, User }
 import server/private_rows { Private }
 import ../share/agreement { Agreement }
 import ../share/money { Amount }
-import ../share/pricing { Note, QuotedLine }
+import ../share/order { Order, OrderLine, Terms, Work }
+import ../share/pricing { Note, QuotedLine, Wording }
 import ../share/profile { Trade }
 import ./agreements
+import ./approvals
 import ./board
 import ./messages
+import ./orders
 import ./overview
 import ./quotes
 import ./state { MessageText, Pairing, Quote, State, Thread }
@@ -27,12 +32,15 @@ pub type Secret =
   | quote(Pairing, Private<Quote>?)
   | thread(Pairing, Private<Thread>?)
   | agreement(Text, Private<Agreement>?)
+  | order(Text, Private<Order>?)
+  | work(Text, Private<Work>?)
 
 // This doesn't ask access.stet, or a mistake there would change the rule along with the code.
 fn Secret.belongs_to(self, user: User, db: State) -> Bool {
   match self {
     :quote(key, _) | :thread(key, _) => key.1 == user.id
     :agreement(id, row) => row?.owner == user.id or db.agreements.get(id)?.owner == user.id
+    :order(id, _) | :work(id, _) => db.agreements.get(id)?.owner == user.id
   }
 }
 
@@ -44,6 +52,10 @@ fn Secret.save(self, edit db: State) {
     :thread(key, none) => db.threads.remove(key)
     :agreement(id, some(row)) => db.agreements.put(id, row)
     :agreement(id, none) => db.agreements.remove(id)
+    :order(id, some(row)) => db.orders.put(id, row)
+    :order(id, none) => db.orders.remove(id)
+    :work(id, some(row)) => db.work.put(id, row)
+    :work(id, none) => db.work.remove(id)
   }
 }
 
@@ -142,7 +154,14 @@ pub fn rival_changes_no_conversation(
 // in both, and leaves them alike, so it can't copy a secret to where it could be read later.
 
 spec fn differ_only_in_rivals(a: State, b: State, user: User) -> Bool {
-  identical(a, State { ..b, quotes: a.quotes, threads: a.threads, agreements: a.agreements })
+  identical(a, State {
+    ..b,
+    quotes: a.quotes,
+    threads: a.threads,
+    agreements: a.agreements,
+    orders: a.orders,
+    work: a.work,
+  })
     and every id: Text {
       identical(a.quotes.row((id, user.id)), b.quotes.row((id, user.id)))
         and identical(a.threads.row((id, user.id)), b.threads.row((id, user.id)))
@@ -262,4 +281,60 @@ pub fn agreement_changes_no_reply(
   db.agreements.insert(id, agreed)
   after = outcome(() => agreements.one(user, db, asked_id))
   proof_only(identical(before, after))
+}
+
+// ## Change orders
+// An outsider gets one reply from each route, whatever has been saved.
+
+// The store's rules give a job's agreement, order and work the same owner.
+spec fn is_outsider(user: User, db: State, id: Str) -> Bool {
+  db.jobs.row(id)?.owner_id != user.id
+    and db.agreements.row(id)?.owner != user.id
+    and db.orders.row(id)?.owner != user.id
+    and db.work.row(id)?.owner != user.id
+}
+
+inline fn finds_nothing<T>(call: fn() -> T fails error.Error | calls.CallError) -> Bool {
+  _ = call() catch failure {
+    return failure is calls.CallError(refusal)
+      and refusal == calls.not_found("We can't find that agreement.")
+  }
+
+  false
+}
+
+pub fn outsider_reads_no_order(db: State, user: User, id: Text) -> Bool fails nothing {
+  proved require is_outsider(user, db, id)
+  claim result
+
+  outcome(() => orders.standing(user, db, id)) is :replied(none)
+    and finds_nothing(() => orders.next(user, db, id))
+    and finds_nothing(() => approvals.work(user, db, id))
+}
+
+pub fn outsider_changes_no_order(
+  edit db: State,
+  edit tx: Tx,
+  user: User,
+  id: Text,
+  line_id: Text,
+  wording: Wording,
+  change: Edit<Wording>,
+  line: Seen<OrderLine>,
+  amount: Amount,
+  note: Note,
+  revision: Seen<Int>,
+  terms: Seen<Terms>,
+) -> Bool fails nothing {
+  proved require is_outsider(user, db, id)
+  claim result
+
+  finds_nothing(() => orders.add(user, edit db, edit tx, id, wording))
+    and finds_nothing(() => orders.reword(user, edit db, edit tx, id, line_id, change))
+    and finds_nothing(() => orders.drop(user, edit db, edit tx, id, line))
+    and finds_nothing(() => orders.undo(user, edit db, edit tx, id, line))
+    and finds_nothing(() => orders.set_price(user, edit db, edit tx, id, line, amount, note))
+    and finds_nothing(() => orders.cancel(user, edit db, edit tx, id, revision))
+    and finds_nothing(() => approvals.sign(user, edit db, edit tx, id, terms))
+    and finds_nothing(() => approvals.approve(user, edit db, edit tx, id, terms))
 }

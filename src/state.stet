@@ -409,6 +409,23 @@ pub spec fn State.saved_agreement(self, job_id: Str) -> Agreement? {
   contents(@agreements.row(job_id))
 }
 
+pub spec fn State.saved_order(self, job_id: Str) -> Order? { contents(@orders.row(job_id)) }
+pub spec fn State.saved_work(self, job_id: Str) -> Work? { contents(@work.row(job_id)) }
+
+// The prices of a job's current work.
+pub spec fn State.saved_prices(self, job_id: Str) -> List<Price>? {
+  if @saved_work(job_id) is some(work) { work.prices } else { @saved_agreement(job_id)?.prices }
+}
+
+// What a job's approved orders add up to, in cents.
+pub spec fn State.saved_differences(self, job_id: Str) -> Int {
+  if @saved_work(job_id) is some(work) {
+    work.orders.sum(approved => approved.difference.units)
+  } else {
+    0
+  }
+}
+
 // Whether `shown` has each of a job's lines in turn, with this tradesperson's saved price for it.
 pub spec fn State.is_sheet(self, shown: [QuotedLine], job_id: Str, tradesperson_id: Str) -> Bool {
   lines = @saved_lines(job_id)
