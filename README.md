@@ -1,6 +1,6 @@
 # Quotes That Keep Up
 
-A quote board for home repairs. A homeowner describes a job as separate lines, and tradespeople price each one. Rewording or adding a line reopens just that line of each quote, and its tradesperson sees the old and new wording side by side. Removing a line keeps the other prices too, but each tradesperson has to confirm the shorter job. The homeowner compares quotes, and accepts one that's ready, which becomes an agreement that neither can change. Each pair has a private conversation, and people are emailed when a job is waiting for them.
+A quote board for home repairs. A homeowner describes a job as separate lines, and tradespeople price each one. Rewording or adding a line reopens just that line of each quote, and its tradesperson sees the old and new wording side by side. Removing a line keeps the other prices too, but each tradesperson has to confirm the shorter job. The homeowner compares quotes, and accepts one that's ready, which becomes an agreement that neither can change. If the work changes after that, they write a change order together, which the tradesperson prices and signs, and the homeowner approves. Each pair has a private conversation, and people are emailed when a job is waiting for them.
 
     stet run --watch    # serves it at http://127.0.0.1:8081, and needs Node 22.15 or later
     stet test           # runs the tests
@@ -8,7 +8,7 @@ A quote board for home repairs. A homeowner describes a job as separate lines, a
 
 It needs no settings or data. Create an account with the code that `stet run` prints, and choose a side. To be the other side too, join again in a private window.
 
-NOTES.md has the rules, and the questions that are still open. Start reading at share/pricing.stet, which says when a price counts. src/rules.stet has what every change has to pass, src/access.stet says who may see what, and the screens are in site/src/.
+NOTES.md has the rules, and the questions that are still open. Start reading at share/pricing.stet, which says when a price counts, and share/order.stet, which says what a change order does. src/rules.stet has what every change has to pass, src/access.stet says who may see what, and the screens are in site/src/.
 
 ## What's proved
 ### For every mutation
@@ -18,6 +18,10 @@ These cover mutations that are added later too, and the store also checks them a
 - A quote with an outdated or unpriced line can't be accepted, and accepting can't edit the job. An agreement has the job's heading, the hired tradesperson's business details, and their price for the exact wording of every line, and its total is their sum.
 - An open job counts each time that it loses a line, and a quote can't be accepted while its own count is behind. Only its tradesperson can raise that, and never past the job's.
 - An agreement never changes, and nor does its job or any quote for that job. A job has at most one.
+- Only an agreement's two parties change its order. Only its tradesperson gives a price there, and always for the line's wording at that moment.
+- Only its tradesperson signs an order, once it changes something and is fully priced. Any other change to it leaves it unsigned.
+- The current work changes only as its homeowner approves a signed order, and becomes just what that order says. Earlier approved orders stay as they were. That the order was written against the current work, and is still fully priced, is checked on every call.
+- The sum of the current prices stays equal to the original total plus every approved difference.
 - Only its tradesperson changes a quote, and only while the job is open. Only its homeowner changes or accepts a job, though staff can close an open one.
 - A draft is never closed or accepted. A posted job keeps its title, area and kind of work. Nobody changes sides.
 - No account gains a job past 1,000, or an open one past 100.
@@ -35,21 +39,26 @@ A new route needs claims of its own.
 | A tradesperson's sheet has every line with their saved price, which counts just when its wording is the line's, and says whether they have to confirm. So does each quote in the homeowner's list, which leaves none out (src/offers.stet). | The order of the quotes is only tested. |
 | A quote's running total is the sum of the prices that count. It's complete just when it has lines and every one counts. Only complete totals with nothing to confirm are candidates for the lowest (share/pricing.stet). | That the page, the board and the first screen add up the right lines, leave out a disabled tradesperson and pick the lowest, is only tested. |
 | An agreement has the business, wording, prices and running total that the homeowner was shown. An up-to-date quote for their open job is accepted just when it's complete and has nothing to confirm, unless its tradesperson is disabled (src/agreements.stet). | "Shown" is again what the page sends back. That the dialog draws all of it and holds it still is only tested, and so is refusing a disabled tradesperson. |
+| In an order, a price counts only for its exact wording, and a line with its agreed wording has its agreed price. A fully priced order lists each line that it changes, and its difference is all that the total moves by (share/order.stet). Rewording a line of an open order leaves every price and every other line alone. A price is saved as it was sent, on an added or reworded line that's as it was shown, and changes no other (src/orders.stet). | Adding, dropping, undoing and canceling are only tested, and so is the edit that starts an order. So are the order of the lines, and that a fair price isn't refused. |
+| Signing works just when the hired tradesperson sends the changes, difference and total of the open order as it now is, it's ready, and neither account is disabled. So does approving, for the homeowner and a signed order. What's approved has those changes, that difference and that total (src/approvals.stet). | That the dialog draws all that it sends, and holds it still, is only tested. |
+| The agreement's page is sent the saved orders and current prices. The current total for a list or a job's screen is the sum of those prices. | That each screen draws that total, and whom it says an order is waiting for, are only tested. |
+| Anyone but the two parties gets the same reply from each route for orders, whatever has been saved. Others' orders make no difference to anything in the row on rivals, below (src/secrecy.stet). | That the other routes and the emails give no order away is only tested. |
 | In a conversation that has begun and hasn't ended, a party's message is refused just when they've sent 200 themselves (src/messages.stet). | A conversation's first message is only tested. |
 | Rivals' quotes, conversations and agreements make no difference to a tradesperson's sheet, board, own list or conversations. Nor do they to the reply, or to what's saved, when that tradesperson prices, confirms, withdraws, writes or marks as read (src/secrecy.stet). | The other routes are only tested. They can see that a job went to someone. |
-| Outside the store's own checks, a saved quote, conversation or agreement can only be opened for its tradesperson or the job's homeowner, whatever their rank (src/access.stet). Only its homeowner opens a job's own screen, and a draft has no sheet. | That the lists show no draft, and no other homeowner's job, is only tested. |
+| Outside the store's own checks, a saved quote, conversation, agreement or change order can only be opened for its tradesperson or the job's homeowner, whatever their rank (src/access.stet). Only its homeowner opens a job's own screen, and a draft has no sheet. | That the lists show no draft, and no other homeowner's job, is only tested. |
 
 The proofs take Stet's sign-in and store on trust, including that a refused call saves nothing. They say nothing of a call that panics, or that the server turns away before it runs or can't save.
 
 ## What's checked at run time
 - Only staff can set someone else's name.
 - A quote doesn't grow past 200 prices.
+- An order leaves the work with 1 to 60 lines, and a job has up to 25 approved ones.
 
 ## What's only tested
 Besides the table's last column:
-- That the other allowed things work, such as posting a job, editing its lines and sending a message. A plain model checks generated histories of edits, prices and confirmations, and who is emailed about each.
+- That the other allowed things work, such as posting a job, editing its lines and sending a message. A plain model checks generated histories of edits, prices and confirmations, and who is emailed about each. Another checks histories of change orders.
 - That no route gives away anything about a rival, even as lines are reworded, added, removed and moved. Scenes are played with and without a secret, and every reply is compared. One more scene checks that a rival causes no email. How long a reply takes isn't compared, and nor is what someone watching a homeowner's network could learn from the size of a compressed reply.
-- That rank shows staff and admins no job, price, message or agreement on any route, whichever side they're on, and that a visitor sees none.
+- That rank shows staff and admins no job, price, message, agreement or change order on any route, whichever side they're on, and that a visitor sees none.
 - The limits on lines, searches and repeated emails.
 - Races, lost replies, crashes, emails and disabled accounts.
 - All of the page.
@@ -58,7 +67,8 @@ Besides the table's last column:
 It uses Stet's look, data_table, diff_view, sortable, tabs, dialog, toasts and icons. These were left:
 - uploads and zoomable. Photos of a home can say where it is, and the packages that remove that aren't in this copy of Stet. A new photo could also change a job without reopening any price.
 - menus and combobox. No row has more than a few buttons, and the nine kinds of work fit a plain select.
-- data_table, for the lists of jobs and an agreement's lines. Those are a list of links and a numbered document, with no columns to compare.
+- data_table, for the lists of jobs, and for the lines of an agreement or a change order. Those are a list of links and numbered documents, with no columns to compare.
+- diff_view, in an approved order and the dialog before it. Those give both wordings in full, each with its price and note, so that they read the same on paper. The order's own screen uses it.
 
 ## Accounts
 Anyone can join, with a code that's mailed to them. Staff can invite and disable people at /people. Admins also give roles, and can demote or disable each other.
@@ -68,7 +78,7 @@ A business can't take another's name, but look-alike names and second accounts a
 ## Putting it online
 Stet's pages are experimental, and `stet doc KNOWN.pages` lists their known bugs.
 
-For a hosting service, run `stet release --verify --target x86_64-linux-gnu` and then `stet deploy docker`, which adds a Dockerfile and out/backup. Ship everything in out/, and give it these settings. `stet doc DEPLOY BACKUPS` has the rest. Take a backup before an upgrade, since a release from before there were confirmations can't open newer data.
+For a hosting service, run `stet release --verify --target x86_64-linux-gnu` and then `stet deploy docker`, which adds a Dockerfile and out/backup. Ship everything in out/, and give it these settings. `stet doc DEPLOY BACKUPS` has the rest. Take a backup before an upgrade, since a release from before there were confirmations or change orders can't open data that has them.
 - HOST=0.0.0.0 serves other machines, and PORT is 8080 by default. HOSTS lists the names that people call it by, separated by commas, such as notes.example.com or a router's nas.lan or nas.fritz.box. The server refuses any other, apart from an address or a local name such as localhost.
 - STET_BEHIND_PROXY=https says that a proxy in front of it handles TLS. With no proxy, as on a local network, set it to `none`. Passwords and cookies then travel unencrypted.
 - DATA is the folder that it saves in, which has to be on a disk that lasts. After the first start, set DATA_THERE=1, so that it won't start empty if that disk is missing. Back it up with `out/backup --from FOLDER --to NEW_FOLDER`, and never with cp.
