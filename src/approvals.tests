@@ -416,3 +416,18 @@ test "an order with long words fits a phone, on every screen" with scenarios, te
     expect order_of(ann, id).status is :signed
   })
 }
+
+test "a long order's dialog opens at its first change" with scenarios, test_tabs {
+  play(() => {
+    (_, bo, id) = agreed_job()
+    for number in 4..16 {
+      add_work(bo, id, "Paint wall {number}")
+      price_work(bo, id, number, 10)
+    }
+
+    tab = bo.open_tab("/agreements/{id}/change")
+    tab.resize(390, 600)
+    tab.click("Sign…")
+    expect tab.bounding_box(css("dialog h2")).y > 0.0
+  })
+}

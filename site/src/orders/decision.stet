@@ -55,7 +55,8 @@ view DecisionDialog(job_id: Text, order: Order, side: Side, on.close) {
   >
     <form on.submit={await decide()}>
       <hgroup>
-        <h2>"{verb(side)} this change order?"</h2>
+        // If a button took the focus, a long order would open at its end.
+        <h2 tabindex="-1" autofocus style.outline="none">"{verb(side)} this change order?"</h2>
         <p>
           if side is :homeowner {
             "Approving changes the work and the total, and can't be undone."
