@@ -91,6 +91,7 @@ export mutation reword(
   wording = trimmed(change.over(was.lines[at].wording))
   var edited = copy was.lines
   edited[at].wording = wording
+  prove edited == was.lines.with_item_at(at, OrderLine { ..was.lines[at], wording })
   save_lines(edit db, edit tx, user, id, was, edited)
   wording
 }
@@ -212,6 +213,11 @@ fn save_lines(
   was: Order,
   edited: List<OrderLine>,
 ) {
+  claim if edited == was.lines { identical(db, old db) }
+  claim if succeeds and edited != was.lines {
+    db.saved_order(id) is some(saved) and identical(saved.lines, edited)
+  }
+
   parties = access.parties(db, user, id)
   if edited == was.lines { return }
   if was.status is :unstarted and access.own_current_work(db, user, id).order_count >= max_orders {
