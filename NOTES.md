@@ -2,7 +2,7 @@
 
 ## Open questions
 Each says what the app does today.
-- **Does a change order end when all of its edits are undone?** No. It stays open, with its prices, until someone edits or cancels it, and the lists say that it's waiting for either party. So the homeowner's next edit doesn't start an order, and sends no email.
+- **Should a tradesperson's row count all of a job's activity?** It counts only what they may see. A rival's prices, confirmations and messages would tell them that there's a rival, and the winner's change orders would tell a loser that those exist. So the two lists can give different times for one job.
 
 ## Rules that always hold
 ### Who may see and do what
@@ -45,6 +45,11 @@ Each says what the app does today.
 - Any change to a signed order removes the signature, even if it's then undone.
 - While either account is disabled, nothing is signed or approved.
 
+### The two lists
+- Within a group, no row is above one that shows later activity.
+- Looking at a job or a conversation never changes a row's time or place.
+- A tradesperson's row takes no time from a rival's quote or conversation, or from an order that isn't theirs.
+
 ## Other rules
 - Prices are in US dollars, from $0 to $1,000,000 for a line. The app adds no tax or fee.
 - A price doesn't expire by itself. If a line's wording is put back word for word, a price for those words counts again, unless it has been replaced or withdrawn.
@@ -67,13 +72,21 @@ Each says what the app does today.
 - A homeowner is emailed when a tradesperson makes a quote ready, by pricing or confirming. A tradesperson is emailed when their complete quote is reopened or accepted, when an edit leaves confirmation as all that it lacks, and when wording that's put back makes it ready again. Either is emailed about a first unread message. No email has a price or a message in it. After three of the same email in a row, the rest go as one, every 15 minutes.
 - A disabled tradesperson's quotes stay listed and say so. They can't be accepted, and their totals are never called ready or the lowest.
 
+### Latest activity
+- Each row of the homeowner's list and the tradesperson's gives its latest activity. Within a group the latest comes first, by the exact time, and in a tie the job that was started last does. The board goes by when a job was posted, and gives no activity.
+- Activity is starting, posting, awarding or closing a job; editing a draft's title, area or kind of work; adding, rewording or removing a line; saving a price or confirming a quote; sending a message; and editing, pricing, signing, approving or canceling a change order. It sends no email of its own.
+- Reading, reordering lines, editing business details, withdrawing and anything that's refused aren't activity. Nor is saving, confirming or signing something just as it already is, though saving a price again does renew "Priced" on the quote's card.
+- A withdrawn quote's prices and confirmations stop being activity. Its messages still count, and so does all that a disabled tradesperson did.
+- What was saved before there was activity goes by the times that it has: when the job reached its stage, each quote's last saved price, each message and each approval.
+
 ### Change orders
 - A job with an agreement has at most one open order. Either party's first edit starts it, and either can edit or cancel it, even while the other is disabled. Canceling discards it.
+- An order whose edits are all undone stays open, with its prices, and is waiting for either party.
 - Wordings, prices and notes follow a quote's rules. Only added and reworded lines are priced. A reworded line's price replaces its old one, and a dropped line takes off its whole agreed price. A line that's put back to its agreed wording is unchanged, at its agreed price.
 - Undoing a drop brings the line back in its place, with any rewording and price that it had. Undoing an addition removes the line and its price.
 - An order can be signed once it changes something and every added or reworded line has a price that counts. Saving a price doesn't sign. Saving a wording or a price just as it already is changes nothing, so it starts no order and removes no signature.
 - Before signing or approving, each sees every change, the difference and the new total. Signing, approving and canceling are refused if the order has changed since it was shown, even if it was changed back.
 - Approved orders are numbered from 1, and dated by their approval. An open order changes no total, and isn't printed.
 - An order leaves the work with 1 to 60 lines, and added lines go last. An edit or an undo that would break that is refused. After 25 approved orders, no more can be started. A refusal names its limit.
-- The agreement's page and printout show the original, each approved order, and then the current work and total. Both parties' lists and screens for the job give the current total, and say whom an open order is waiting for. The accepted quote still shows its own total.
-- The tradesperson is emailed when the homeowner starts an order, removes a signature by editing, or approves. The homeowner is emailed when one is signed, and the other party when one is canceled. The rules for other emails apply.
+- The agreement's page and printout show the original, each approved order, and then the current work and total. The printout has none of the app's bars. Both parties' lists and screens for the job give the current total, and say whom an open order is waiting for. The accepted quote still shows its own total.
+- The tradesperson is emailed when the homeowner starts an order, removes a signature by editing, or approves. A homeowner's edit that makes an empty order change something again is told as a start. The homeowner is emailed when one is signed, and the other party when one is canceled. The rules for other emails apply.
