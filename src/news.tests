@@ -5,7 +5,9 @@ import ./jobs { posted }
 import ./lines { remove_line, reword_line }
 import ./main { play }
 import ./messages { read_all, say }
-import ./orders { add_work, agreed_job, cancel_order, drop_work, order_of, price_work, reword_work }
+import ./orders {
+  add_work, agreed_job, cancel_order, drop_work, order_of, price_work, reword_work, undo_edit,
+}
 import ./profiles { homeowner, tradesperson }
 import ./quotes { confirm_quote, price_line, price_lines, withdraw_quote }
 
@@ -207,6 +209,46 @@ test "only the homeowner's edits send an email, when they start an order or remo
       mail_to("Bo", since).is_empty()
     }
 
+    expect mail_to("Ann", since).is_empty()
+  })
+}
+
+test "the homeowner's edit to an emptied order is told as a start" with scenarios {
+  play(() => {
+    (ann, bo, id) = agreed_job()
+    wait(1m)
+    started: List<Text> = [
+      "The homeowner has started a change order: Bathroom",
+      "https://app.example/board/{id}",
+    ]
+    since = checkpoint()
+    add_work(ann, id, "Fit a gate")
+    expect mail_to("Bo", since) == started
+
+    undo_edit(ann, id, 4)
+    reword_work(ann, id, 1, "Remove the old tile")  // as it already is
+    expect mail_to("Bo", since) == started
+    expect order_of(bo, id).turn() == :either
+
+    add_work(ann, id, "Fit a latch")
+    expect mail_to("Bo", since) == started + started
+    add_work(ann, id, "Paint the posts")
+    expect mail_to("Bo", since) == started + started
+    expect mail_to("Ann", since).is_empty()
+  })
+}
+
+test "whoever emptied an order, only the homeowner's next edit sends an email" with scenarios {
+  play(() => {
+    (ann, bo, id) = agreed_job()
+    drop_work(bo, id, 1)
+    undo_edit(bo, id, 1)
+    wait(1m)
+    (since, is_by_ann) = (checkpoint(), each(false, true))
+    editor = if is_by_ann { copy ann } else { copy bo }
+    if each(false, true) { drop_work(editor, id, 2) } else { reword_work(editor, id, 2, "Cap it") }
+    expect mail_to("Bo", since).first()
+      == if is_by_ann { some("The homeowner has started a change order: Bathroom") } else { none }
     expect mail_to("Ann", since).is_empty()
   })
 }

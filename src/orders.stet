@@ -3,7 +3,7 @@ import calls { Edit, Seen }
 import server/backend { Tx, User }
 import server/private_rows { Private }
 import ../share/money { Amount, Usd }
-import ../share/order { Order, OrderLine, Status, Turn, max_orders, max_work_lines }
+import ../share/order { Order, OrderLine, Turn, max_orders, max_work_lines }
 import ../share/pricing { Note, Price, Wording }
 import ../share/profile { Side }
 import ./access { CurrentWork }
@@ -197,11 +197,12 @@ fn position_as_seen(order: Order, seen: Seen<OrderLine>) -> Size {
   at
 }
 
-// What the tradesperson is told of the homeowner's edit. A run of edits sends one email.
-table news_of_edit(before: Status) -> News? {
-  :unstarted => :order_started
-  :signed    => :order_unsigned
-  :unsigned  => none
+// What the tradesperson is told of the homeowner's edit, by whom the order was waiting for. A run
+// of edits sends one email. Any edit to an empty order makes it change something again.
+table news_of_edit(before: Turn?) -> News? {
+  none or some(:either) => :order_started
+  some(:homeowner)      => :order_unsigned
+  some(:tradesperson)   => none
 }
 
 // Every edit ends here. It starts an order if there's none, and removes any signature.
@@ -231,7 +232,7 @@ fn save_lines(
   }
 
   db.orders.put(id, Private(parties.tradesperson_id, changed))
-  if parties.side is :homeowner and news_of_edit(was.status) is some(told) {
+  if parties.side is :homeowner and news_of_edit(was.turn()) is some(told) {
     news.tell(edit tx, parties.tradesperson_id, told, id)
   }
 }
