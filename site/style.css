@@ -12,6 +12,7 @@
 @media screen { body { background: var(--sidebar) } }
 
 .shell > header { background: var(--card) }
+@media print { .shell:has(.agreement) > header { display: none } }
 .form-page { --gap: 1.25rem; width: 100%; max-width: 40rem; margin-inline: auto }
 
 .sign-in { width: 100%; max-width: 24rem; margin-inline: auto }

@@ -250,6 +250,20 @@ test "an open order makes no difference to the printout" with scenarios, test_ta
   })
 }
 
+test "the printed agreement has none of the app's bars, at any width" with scenarios, test_tabs {
+  play(() => {
+    (ann, bo, id) = agreed_job()
+    tab = (if each(true, false) { ann } else { bo }).open_tab("/agreements/{id}")
+    tab.resize(each(1280, 390), 800)
+    expect tab.is_visible("Sign out") and tab.is_visible("Account")
+
+    tab.set_printing(true)
+    expect not tab.screen().contains("Sign out")
+    expect tab.texts(css("a, button")).is_empty()
+    expect tab.screen().starts_with("at /agreements/{id}\nAgreement Bathroom")
+  })
+}
+
 const in_dialog = "dialog :is(.label, .wording, .note, .amount, dt)"
 
 test "each party sees every change, the difference and the new total before they decide"

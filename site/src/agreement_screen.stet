@@ -20,7 +20,7 @@ view AgreementScreen(id: Text) at "/agreements/{id}" in Shell {
   if @standing is some(standing) {
     <div class="above"><StandingCard job_id={id} standing={standing}/></div>
   }
-  <article class="card stack">
+  <article class="card stack agreement">
     <div class="row">
       <span class="badge success"><Icon name={icons.lock}/>"Agreement"</span>
       <button class="ghost small end print" on.click={Window.print()}>
