@@ -5,6 +5,7 @@ import ../share/job { Heading, Stage }
 import ../share/pricing { Tally }
 import ../share/profile { Trade }
 import ./access
+import ./activity
 import ./messages
 import ./orders { Standing }
 import ./quotes
@@ -16,6 +17,7 @@ pub data Listing {
   heading: Heading,
   stage: Stage,
   since: Moment,
+  active_at: Moment,
   preview: Text,
   tally: Tally,
   hire: Standing?,  // if the user was hired
@@ -28,6 +30,7 @@ pub fn Listing.new(db: State, user: User, id: Str, job: Job) -> Listing {
     heading: job.heading,
     stage: job.stage,
     since: job.since,
+    active_at: activity.latest(job),
     preview: job.lines[..min(3, job.lines.size)].map(line => copy line.wording).join(" · "),
     tally: Tally(
       pricing.quoted_lines(job.lines, quotes.own_prices(db, user, id)),

@@ -34,6 +34,7 @@ export mutation start(user: User, edit db: State, edit tx: Tx, heading: Heading)
 export mutation edit_heading(
   user: User,
   edit db: State,
+  now: Now,
   id: Text,
   change: Edit<Heading>,
 ) -> Heading {
@@ -42,7 +43,9 @@ export mutation edit_heading(
     fail calls.invalid("This job has been posted, so only its lines can be changed.")
   }
 
-  job.heading = change.over(job.heading)
+  heading = change.over(job.heading)
+  if heading != job.heading { job.edited_at = now }
+  job.heading = heading
   db.jobs.put(id, job)
   job.heading
 }

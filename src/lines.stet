@@ -9,13 +9,14 @@ import ./access
 import ./news { News }
 import ./state { Job, Readiness, State, max_prices }
 
-// Everything but one job's lines and its count of removals is as it was, including every price.
+// Everything but one job's lines, its count of removals and the time of its last edit is as it was,
+// including every price.
 pub spec fn changes_only_lines(before: State, after: State, id: Str) -> Bool {
   identical(after, State { ..before, jobs: after.jobs })
     and after.jobs.differs_only_at(before.jobs, id)
     and before.jobs.row(id) is some(was)
     and after.jobs.row(id) is some(job)
-    and job == Job { ..was, lines: job.lines, removals: job.removals }
+    and job == Job { ..was, lines: job.lines, removals: job.removals, edited_at: job.edited_at }
     and (job.removals == was.removals or job.lines.size < was.lines.size)
 }
 
@@ -121,6 +122,7 @@ table news_of_edit(before: Readiness, after: Readiness) -> News? {
 
 fn save_and_tell(edit db: State, edit tx: Tx, user: User, id: Str, edited: Job) {
   saved = access.own_job(db, user, id)
+  if edited.lines == saved.lines { return }
   for key in db.quotes.all().under(id).keys() {
     quote = access.quote(db, user, id, key.1) else continue
     if news_of_edit(quote.readiness(saved), quote.readiness(edited)) is some(told) {
@@ -128,7 +130,7 @@ fn save_and_tell(edit db: State, edit tx: Tx, user: User, id: Str, edited: Job) 
     }
   }
 
-  db.jobs.put(id, edited)
+  db.jobs.put(id, Job { ..edited, edited_at: tx.now })
 }
 
 pub fn position_of(job: Job, line_id: Str) -> Size {

@@ -3,6 +3,7 @@ import server/backend { User }
 import ../share/job { Heading, Stage }
 import ../share/pricing { Tally }
 import ./access
+import ./activity
 import ./board { Listing }
 import ./messages
 import ./offers
@@ -19,6 +20,7 @@ pub data JobSummary {
   heading: Heading,
   stage: Stage,
   since: Moment,
+  active_at: Moment,
   line_count: Int,
   quotes: List<QuoteSummary>,
   hire: Hire?,
@@ -33,10 +35,11 @@ export query mine(user: User, db: State) -> Overview {
   }
 }
 
-// The newest come first.
+// The latest activity comes first. The sort is stable, so in a tie the newest job does.
 fn own_jobs(db: State, user: User) -> List<JobSummary> {
   ids = db.jobs.all_with_key(it => it.owner, user.id).reversed().keys()
-  ids.map(id => summarize_job(db, user, id, access.own_job(db, user, id)))
+  summaries = ids.map(id => summarize_job(db, user, id, access.own_job(db, user, id)))
+  summaries.sorted_by(it => -it.active_at.micros())
 }
 
 fn summarize_job(db: State, user: User, id: Str, job: Job) -> JobSummary {
@@ -45,6 +48,7 @@ fn summarize_job(db: State, user: User, id: Str, job: Job) -> JobSummary {
     heading: job.heading,
     stage: job.stage,
     since: job.since,
+    active_at: activity.latest(job),
     line_count: job.lines.size,
     quotes: offers.received(user, db, id).map(it => {
       QuoteSummary {
@@ -62,14 +66,14 @@ fn hire_for(db: State, user: User, id: Str) -> Hire? {
   Hire { business: agreed.business.name, standing: try orders.standing_of(db, user, id) }
 }
 
-// The jobs that the user has priced or asked about, with the newest first.
+// The jobs that the user has priced or asked about, in the same order as a homeowner's.
 fn quoted_jobs(db: State, user: User) -> List<Listing> {
   keys = own_pairings(db, user).reversed()
 
   // The proof in secrecy.stet needs the step that can fail kept apart from the one that reads
   // quotes.
   jobs = keys.map(((id, _)) => (copy id, access.posted_job(db, user, id)))
-  jobs.map(((id, job)) => Listing(db, user, id, job))
+  jobs.map(((id, job)) => Listing(db, user, id, job)).sorted_by(it => -it.active_at.micros())
 }
 
 pub fn own_pairings(db: State, user: User) -> List<Pairing> {

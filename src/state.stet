@@ -48,6 +48,9 @@ pub data Job {
   stage: Stage = :draft,
   since: Moment,      // when it reached that stage
   removals: Int = 0,  // how many times it has lost a line since it was posted
+
+  // When its heading was last edited, or a line was last added, reworded or removed.
+  edited_at: Moment? = none,
 }
 
 // A job from before removals were counted.

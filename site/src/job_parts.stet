@@ -50,6 +50,7 @@ pub view JobRow(
   heading: Heading,
   stage: Stage,
   since: Moment,
+  active_at: Moment?,
   preview: Str = "",
   children: view(),
   ...a,
@@ -60,6 +61,9 @@ pub view JobRow(
       <a ...>{heading.title}</a>
       if not preview.is_empty() { <span class="preview">{preview}</span> }
       <small><Byline heading={heading} stage={stage} since={since}/></small>
+      if active_at is some(at) {
+        <small class="activity">"Active " <RelativeTime at={at} is_past={true}/></small>
+      }
     </div>
     <div class="standing">children()</div>
   </li>

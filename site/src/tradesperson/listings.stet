@@ -6,13 +6,14 @@ import ../job_parts { JobRow }
 import ../orders/standing { TurnBadge }
 import ../progress { UnconfirmedBadge }
 
-pub view Listings(listings: [Listing]) {
+pub view Listings(listings: [Listing], shows_activity: Bool = false) {
   <ul class="panel">
     for it in listings {
       <JobRow
         heading={it.heading}
         stage={it.stage}
         since={it.since}
+        active_at={if shows_activity { it.active_at } else { none }}
         preview={it.preview}
         href="/board/{it.id}"
       >
