@@ -161,7 +161,7 @@ pub fn parties_as(db: State, user: User, job_id: Str, side: Side) -> Parties {
 }
 
 // Looks inside one of a job's rows, unless the user may not see it.
-fn opened<T>(db: State, user: User, job_id: Str, stored: Private<T>) -> read T? {
+pub fn opened<T>(db: State, user: User, job_id: Str, stored: Private<T>) -> read T? {
   from stored
 
   claim if result is not none {

@@ -1,15 +1,19 @@
 import calls { Edit }
+import json
 import test_tabs { css }
 import time
-import server/scenarios { TestClient, checkpoint, wait }
+import server/scenarios { TestClient, checkpoint, kill, start, wait }
 import ../share/job { Heading }
 import ./jobs { drafted, posted, seen_job }
 import ./lines { line_at, remove_line, reword_line }
 import ./main { play }
+import ./messages { first_conversation, read_all, say }
 import ./people { disable }
-import ./profiles { homeowner, tradesperson }
-import ./quotes { price_line }
+import ./profiles { business_of, homeowner, tradesperson }
+import ./quotes { confirm_quote, price_line, price_lines, seen_line, withdraw_quote }
 import ./overview { Overview }
+import ../share/profile { Business }
+import ./offers
 
 // A time of day, such as "09:10", on the day that a scene starts.
 fn today_at(clock: Str) -> Moment {
@@ -128,5 +132,152 @@ test "each list's rows give their activity, which keeps up with the clock and wi
       "Fence, Active 5 minutes ago, Roof, Active 15 minutes ago, Shower, Active 25 minutes ago",
       "Fence, Active 5 minutes ago, Roof, Active 15 minutes ago",
     ]
+  })
+}
+
+// ## Quotes and conversations
+
+test "a price puts its job first, but not on the board" with scenarios, test_tabs {
+  play(() => {
+    Morning { ann, bo, fence, .. } = Morning()
+    expect groups_of(ann) == "Getting quotes, Roof, Shower, Fence"
+    wait_until("10:00")
+    price_line(bo, fence, 1, 100)
+    wait_until("12:01")
+    expect groups_of(ann) == "Getting quotes, Fence, Roof, Shower"
+    for person in [ann, bo] {
+      expect person.open_tab("/").texts(css("li:first-child .job-name small"))
+        == ["Plumbing · Maplewood · Posted 3 hours ago", "Active 2 hours ago"]
+    }
+
+    board = bo.open_tab("/board")
+    expect board.texts(css(".job-name a")) == ["Roof", "Shower", "Fence"]
+    expect not board.screen().contains("Active")
+  })
+}
+
+test "prices, messages, edits and confirmations order each group, after a restart too"
+    with scenarios, test_tabs {
+  play(() => {
+    Morning { ann, bo, fence, shower, roof } = Morning()
+    for (clock, id) in [("10:00", roof), ("10:10", shower), ("10:20", fence)] {
+      wait_until(clock)
+      price_lines(bo, id, [1, 2, 3])
+    }
+
+    expect both_lists(ann, bo) == "Fence 10:20, Shower 10:10, Roof 10:00"
+    wait_until("11:00")
+    say(ann, roof, "When could you start?")
+    expect both_lists(ann, bo) == "Roof 11:00, Fence 10:20, Shower 10:10"
+
+    wait_until("11:10")
+    reword_line(ann, shower, 2, "Cap the drain")
+    wait_until("11:20")
+    remove_line(ann, fence, 3)
+    expect groups_of(ann) == "Getting quotes, Fence, Shower, Roof"
+    expect groups_of(bo) == "Needs your answer, Fence, Shower, With the homeowner, Roof"
+
+    wait_until("11:30")
+    price_line(bo, shower, 2, 2)  // the same amount, for new wording
+    wait_until("11:40")
+    confirm_quote(bo, fence)
+    expect both_lists(ann, bo) == "Fence 11:40, Shower 11:30, Roof 11:00"
+
+    before = [ann, bo].map(person => person.send(Server.overview.mine()))
+    wait_until("12:00")
+    kill()
+    start([])
+    expect [ann, bo].map(person => person.send(Server.overview.mine())) == before
+    expect groups_of(ann) == "Getting quotes, Fence, Shower, Roof"
+    expect groups_of(bo) == "With the homeowner, Fence, Shower, Roof"
+  })
+}
+
+// What the two lists have, which has to be the same.
+fn both_lists(ann: TestClient, bo: TestClient) -> Text {
+  expect list_of(bo) == list_of(ann)
+  list_of(ann)
+}
+
+test "reading, reordering, refusals and saving things as they are aren't activity"
+    with scenarios, test_tabs {
+  play(() => {
+    Morning { ann, bo, fence, .. } = Morning()
+    wait_until("10:00")
+    price_lines(bo, fence, [1, 2, 3])
+    wait_until("10:05")
+    say(ann, fence, "When could you start?")
+
+    wait_until("11:00")
+    _ = (ann.open_tab("/jobs/{fence}"), bo.open_tab("/board/{fence}"))
+    read_all(bo, fence)
+    expect first_conversation(bo, fence).unread == 0
+    price_line(bo, fence, 1, 1)
+    confirm_quote(bo, fence)
+    expect status_of_pricing(bo, fence, "1") == 200
+    expect status_of_pricing(bo, fence, "1000001") == 400
+    business = business_of("Bo")
+    _ = bo.send(Server.profiles.edit_business(Edit.of(business, Business {
+      ..business,
+      phone: "555-0199",
+    })))
+
+    ann.send(Server.lines.move(fence, line_at(ann, fence, 1).id, none))
+    reword_line(ann, fence, 1, each("Move the drain", " Move the drain "))
+    expect ann.send(Server.jobs.post(seen_job(ann, fence))) fails e and e.kind is :invalid
+    expect list_of(ann) == "Fence 10:05, Roof 09:20, Shower 09:10"
+    expect list_of(bo) == "Fence 10:05"
+
+    // The quote's card still says when a price was last saved.
+    expect ann.send(Server.offers.received(fence))[0].updated_at >= today_at("11:00")
+
+    price_line(bo, fence, 3, 1, "A new note")
+    expect list_of(bo) == "Fence 11:00"
+  })
+}
+
+// Prices the first line with an amount that the page's type may not allow.
+fn status_of_pricing(trade: TestClient, id: Str, amount: Str) -> Int {
+  call = trade.new_call(Server.quotes.set_price(id, seen_line(trade, id, 1), 0, 777, ""))
+  trade.post("/_calls/quotes/set_price", call.body.replace("777.00", amount)).status()
+}
+
+test "a withdrawn quote stops being activity, though its messages don't" with scenarios {
+  play(() => {
+    Morning { ann, bo, fence, shower, .. } = Morning()
+    wait_until("10:00")
+    price_line(bo, fence, 1, 100)
+    wait_until("11:00")
+    withdraw_quote(bo, fence)
+    expect list_of(ann) == "Roof 09:20, Shower 09:10, Fence 09:00"
+    expect list_of(bo) == ""
+
+    price_line(bo, shower, 1, 100)
+    remove_line(ann, shower, 3)
+    wait_until("11:10")
+    say(bo, shower, "Why was that taken out?")
+    wait_until("11:20")
+    confirm_quote(bo, shower)
+    wait_until("11:30")
+    withdraw_quote(bo, shower)
+    expect list_of(ann) == "Shower 11:10, Roof 09:20, Fence 09:00"
+    expect list_of(bo) == "Shower 11:10"
+  })
+}
+
+test "what passes between the homeowner and a rival doesn't move a tradesperson's row"
+    with scenarios {
+  play(() => {
+    (Morning { ann, bo, fence, roof, .. }, cy) = (Morning(), tradesperson("Cy"))
+    wait_until("09:30")
+    for id in [fence, roof] { price_line(cy, id, 1, 100) }
+    wait_until("10:00")
+    price_line(bo, fence, 1, 90)
+    expect list_of(ann) == "Fence 10:00, Roof 09:30, Shower 09:10"
+    wait_until("10:10")
+    bo_id = first_conversation(bo, fence).tradesperson_id
+    ann.send(Server.messages.send(fence, bo_id, "When could you start?"))
+    expect list_of(ann) == "Fence 10:10, Roof 09:30, Shower 09:10"
+    expect list_of(cy) == "Roof 09:30, Fence 09:30"
   })
 }

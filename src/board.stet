@@ -30,7 +30,7 @@ pub fn Listing.new(db: State, user: User, id: Str, job: Job) -> Listing {
     heading: job.heading,
     stage: job.stage,
     since: job.since,
-    active_at: activity.latest(job),
+    active_at: activity.with_one(db, user, id, job, user.id),
     preview: job.lines[..min(3, job.lines.size)].map(line => copy line.wording).join(" · "),
     tally: Tally(
       pricing.quoted_lines(job.lines, quotes.own_prices(db, user, id)),

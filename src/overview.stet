@@ -48,7 +48,7 @@ fn summarize_job(db: State, user: User, id: Str, job: Job) -> JobSummary {
     heading: job.heading,
     stage: job.stage,
     since: job.since,
-    active_at: activity.latest(job),
+    active_at: activity.with_anyone(db, user, id, job),
     line_count: job.lines.size,
     quotes: offers.received(user, db, id).map(it => {
       QuoteSummary {

@@ -116,7 +116,11 @@ export mutation set_price(
   seen.check_unchanged(QuotedLine(line, quote.prices), message: why)
 
   was_complete = pricing.covers(job.lines, quote.prices)
-  quote.prices[line.id] = Price { wording: line.wording, amount, note }
+  price = Price { wording: line.wording, amount, note }
+
+  // An older quote goes by `updated_at`, so its time is kept before that moves.
+  quote.changed_at = if quote.prices.get(line.id) == price { quote.active_at() } else { tx.now }
+  quote.prices[line.id] = price
   quote.updated_at = tx.now
   if not was_complete and quote.readiness(job) is :ready {
     news.tell(edit tx, job.owner_id, :quote_complete, id)
@@ -171,7 +175,8 @@ export mutation confirm(user: User, edit db: State, edit tx: Tx, id: Text, seen:
     news.tell(edit tx, job.owner_id, :quote_complete, id)
   }
 
-  db.quotes.put((id, user.id), Private(user.id, Quote { ..quote, agreed_removals: job.removals }))
+  confirmed = Quote { ..quote, agreed_removals: job.removals, changed_at: tx.now }
+  db.quotes.put((id, user.id), Private(user.id, confirmed))
 }
 
 spec fn has_open_quote(user: User, db: State, id: Str) -> Bool {

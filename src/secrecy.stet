@@ -203,7 +203,7 @@ pub fn rival_changes_no_confirming(
   id: Text,
   seen: Seen<quotes.ShorterJob>,
 ) -> ProofOnly<Bool> fails nothing {
-  proved require differ_only_in_rivals(db, other_db, user)
+  proved require differ_only_in_rivals(db, other_db, user) and tx.now == other_tx.now
   claim result
 
   reply = outcome(() => quotes.confirm(user, edit db, edit tx, id, seen))

@@ -98,12 +98,17 @@ pub JobIndexes is store.Indexes<Text, Job> {
 pub data Quote {
   // A tradesperson's latest price for each line, by the line's id.
   prices: Map<Text, Price>,
-  updated_at: Moment,
+  updated_at: Moment,  // when a price was last saved, even just as it was
 
   // The job's `removals` on the page where they began the quote, or last confirmed it. It's none
   // for a quote from before those were counted.
   agreed_removals: Int? = none,
+
+  // When a price last changed, or it was last confirmed. It's none for an older quote.
+  changed_at: Moment? = none,
 }
+
+pub fn Quote.active_at(self) -> Moment { @changed_at else @updated_at }
 
 // How many of the job's removals its tradesperson has agreed to. A quote with no count has agreed
 // to the one that `Job.upgrade` gives, unless it has a price for a removed line.
@@ -146,6 +151,8 @@ pub data Thread { messages: List<Message> = [] }
 pub fn Thread.unread_by(self, side: Side) -> Int {
   @messages.count(message => message.author != side and not message.is_read)
 }
+
+pub fn Thread.active_at(self) -> Moment? { @messages.map(message => message.sent_at).max() }
 
 pub data ThreadIndexes { tradesperson: store.Index<Text> }
 
