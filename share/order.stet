@@ -74,6 +74,9 @@ pub data Order {
   revision: Int = 0,
   status: Status = :unstarted,
   lines: List<OrderLine> = [],
+
+  // When it was last edited, priced, signed, approved or canceled. It's none for an older order.
+  changed_at: Moment? = none,
 }
 
 // These are saved as they are, and both parties may see all of them.
@@ -83,7 +86,7 @@ pub Status is Json
 pub Order is Json
 
 // What's left once an order is approved or canceled.
-pub fn Order.closed(self) -> Order { Order { revision: @revision + 1 } }
+pub fn Order.closed(self, now: Moment) -> Order { Order { revision: @revision + 1, changed_at: now } }
 
 pub fn Order.line_count(self) -> Int { @lines.count(line => not line.is_dropped) }
 pub fn Order.old_prices(self) -> List<Price> { @lines.filter_map(line => copy line.agreed) }
@@ -160,6 +163,8 @@ pub fn ApprovedOrder.new(terms: Terms, approved_at: Moment) -> ApprovedOrder {
 
 // A job's approved orders, from number 1, and the current work that they leave.
 pub data Work { orders: List<ApprovedOrder> = [], prices: List<Price> }
+
+pub fn Work.active_at(self) -> Moment? { @orders.map(approved => approved.approved_at).max() }
 
 pub ApprovedOrder is Json
 pub Work is Json

@@ -15,9 +15,17 @@ pub fn with_anyone(db: State, user: User, id: Str, job: Job) -> Moment {
 pub fn with_one(db: State, user: User, id: Str, job: Job, tradesperson_id: Str) -> Moment {
   quoted = db.quotes.read((id, tradesperson_id), row => opened(db, user, id, row)?.active_at())
   written = db.threads.read((id, tradesperson_id), row => opened(db, user, id, row)?.active_at())
-  later(later(of_job(job), quoted else none), written else none)
+  ordered = if db.is_hired(id, tradesperson_id) { of_orders(db, user, id) } else { none }
+  later(later(later(of_job(job), quoted else none), written else none), ordered)
 }
 
 fn of_job(job: Job) -> Moment { later(job.since, job.edited_at) }
+
+// An older order has no time of its own, but its approval does.
+fn of_orders(db: State, user: User, id: Str) -> Moment? {
+  changed = db.orders.read(id, row => opened(db, user, id, row)?.changed_at) else none
+  approved = db.work.read(id, row => opened(db, user, id, row)?.active_at()) else none
+  later(changed else return approved, approved)
+}
 
 fn later(at: Moment, other: Moment?) -> Moment { max(at, other else at) }

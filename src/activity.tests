@@ -4,6 +4,8 @@ import test_tabs { css }
 import time
 import server/scenarios { TestClient, checkpoint, kill, start, wait }
 import ../share/job { Heading }
+import ./agreements { accept_quote }
+import ./approvals { approve_order, priced_niche, sign_order }
 import ./jobs { drafted, posted, seen_job }
 import ./lines { line_at, remove_line, reword_line }
 import ./main { play }
@@ -11,6 +13,7 @@ import ./messages { first_conversation, read_all, say }
 import ./people { disable }
 import ./profiles { business_of, homeowner, tradesperson }
 import ./quotes { confirm_quote, price_line, price_lines, seen_line, withdraw_quote }
+import ./orders { add_work, cancel_order, drop_work, price_work, reword_work, undo_edit }
 import ./overview { Overview }
 import ../share/profile { Business }
 import ./offers
@@ -279,5 +282,69 @@ test "what passes between the homeowner and a rival doesn't move a tradesperson'
     ann.send(Server.messages.send(fence, bo_id, "When could you start?"))
     expect list_of(ann) == "Fence 10:10, Roof 09:30, Shower 09:10"
     expect list_of(cy) == "Roof 09:30, Fence 09:30"
+  })
+}
+
+// ## Change orders
+
+test "each step of a change order is activity for both parties, and for nobody else"
+    with scenarios, test_tabs {
+  play(() => {
+    (Morning { ann, bo, fence, shower, roof }, cy) = (Morning(), tradesperson("Cy"))
+    ann.send(Server.jobs.close(seen_job(ann, roof)))
+    for id in [fence, shower] {
+      price_lines(bo, id, [1, 2, 3])
+      price_line(cy, id, 1, 5)
+    }
+
+    for (clock, id) in [("10:00", fence), ("10:10", shower)] {
+      wait_until(clock)
+      accept_quote(ann, id, "Bo")
+    }
+
+    expect (groups_of(ann), groups_of(bo)) == ("Settled, Shower, Fence, Roof", "Won, Shower, Fence")
+    for clock in ["11:00", "11:10", "11:20", "11:30"] {
+      wait_until(clock)
+      match clock {
+        "11:00" => add_work(bo, fence, "Fit a gate")
+        "11:10" => price_work(bo, fence, 4, 300)
+        "11:20" => sign_order(bo, fence)
+        else => approve_order(ann, fence)
+      }
+
+      expect list_of(ann) == "Fence {clock}, Shower 10:10, Roof 09:20"
+      expect list_of(bo) == "Fence {clock}, Shower 10:10"
+    }
+
+    expect (groups_of(ann), groups_of(bo)) == ("Settled, Fence, Shower, Roof", "Won, Fence, Shower")
+    wait_until("12:00")
+    drop_work(ann, shower, 1)
+    expect list_of(bo) == "Shower 12:00, Fence 11:30"
+    wait_until("12:10")
+    cancel_order(bo, shower)
+    expect list_of(ann) == "Shower 12:10, Fence 11:30, Roof 09:20"
+    expect list_of(bo) == "Shower 12:10, Fence 11:30"
+
+    say(bo, fence, "I'll be there on Friday.")
+    expect list_of(cy) == "Shower 10:10, Fence 10:00"
+  })
+}
+
+test "saving or signing an order as it already is isn't activity, but undoing an edit is"
+    with scenarios {
+  play(() => {
+    (ann, bo, id) = priced_niche()
+    wait_until("10:00")
+    sign_order(bo, id)
+    wait_until("11:00")
+    sign_order(bo, id)
+    price_work(bo, id, 4, 300)
+    reword_work(ann, id, 4, "Fit a niche")
+    undo_edit(ann, id, 1)
+    expect price_work(bo, id, 1, 5) fails e and e.message.contains("can be priced")
+    expect both_lists(ann, bo) == "Bathroom 10:00"
+
+    undo_edit(ann, id, 4)
+    expect both_lists(ann, bo) == "Bathroom 11:00"
   })
 }

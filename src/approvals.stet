@@ -26,14 +26,21 @@ export mutation sign(user: User, edit db: State, edit tx: Tx, id: Text, seen: Se
     db.saved_order(id) is some(it) and it.status is :signed and it.terms() == seen.value
   }
 
-  // Signing does nothing else.
+  // Signing does nothing else, but for dating the order if it wasn't signed already.
   claim identical(db, State { ..old db, orders: db.orders })
   claim db.orders.differs_only_at(old db.orders, id)
   claim if succeeds {
     (old db).saved_order(id) is some(was)
       and was.is_ready()
       and db.orders.row(id)?.owner == user.id
-      and identical(db.saved_order(id), some(Order { ..was, status: :signed }))
+      and identical(
+        db.saved_order(id),
+        some(Order {
+          ..was,
+          status: :signed,
+          changed_at: if was.status is :signed { was.changed_at } else { some(tx.now) },
+        }),
+      )
   }
 
   parties = access.parties_as(db, user, id, :tradesperson)
@@ -47,7 +54,8 @@ export mutation sign(user: User, edit db: State, edit tx: Tx, id: Text, seen: Se
   }
 
   if order.status is :signed { return }
-  db.orders.put(id, Private(parties.tradesperson_id, Order { ..order, status: :signed }))
+  signed = Order { ..order, status: :signed, changed_at: tx.now }
+  db.orders.put(id, Private(parties.tradesperson_id, signed))
   news.tell(edit tx, parties.homeowner_id, :order_signed, id)
 }
 
@@ -101,7 +109,7 @@ export mutation approve(user: User, edit db: State, edit tx: Tx, id: Text, seen:
   saved.orders.push(ApprovedOrder(order.terms(), tx.now))
   saved.prices = order.new_prices()
   db.work.put(id, Private(parties.tradesperson_id, saved))
-  db.orders.put(id, Private(parties.tradesperson_id, order.closed()))
+  db.orders.put(id, Private(parties.tradesperson_id, order.closed(tx.now)))
   news.tell(edit tx, parties.tradesperson_id, :order_approved, id)
 }
 

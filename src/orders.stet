@@ -29,7 +29,7 @@ fn next_order(db: State, user: User, id: Str) -> Order {
   // An approval can move the lines, so their ids change with it.
   CurrentWork { prices, order_count } = access.own_current_work(db, user, id)
   Order {
-    revision: saved.revision,
+    ..saved,
     lines: List.filled_by(prices.size, i => {
       OrderLine { id: "{order_count}.{i}", agreed: prices[i], wording: prices[i].wording }
     }),
@@ -173,7 +173,7 @@ export mutation cancel(user: User, edit db: State, edit tx: Tx, id: Text, seen: 
     was.revision,
     message: "The order has just changed. Check it before you cancel.",
   )
-  db.orders.put(id, Private(parties.tradesperson_id, was.closed()))
+  db.orders.put(id, Private(parties.tradesperson_id, was.closed(tx.now)))
   news.tell(edit tx, parties.other_id(), :order_canceled, id)
 }
 
@@ -225,7 +225,13 @@ fn save_lines(
     fail calls.invalid("A job can have up to {max_orders} approved change orders.")
   }
 
-  changed = Order { revision: was.revision + 1, status: :unsigned, lines: edited }
+  changed = Order {
+    revision: was.revision + 1,
+    status: :unsigned,
+    lines: edited,
+    changed_at: tx.now,
+  }
+
   if changed.line_count() < 1 { fail calls.invalid("The work needs at least 1 line.") }
   if changed.line_count() > max_work_lines {
     fail calls.invalid("The work can have up to {max_work_lines} lines.")

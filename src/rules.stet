@@ -235,15 +235,16 @@ fn order_prices_match_wording(before: State, after: State, user_id: Str) -> Bool
   })
 }
 
-// Signing does nothing else. Any other change leaves the order unsigned, at a later revision.
-fn changes_remove_signatures(before: State, after: State, user_id: Str) -> Bool {
+// Signing dates the order, and does nothing else. Any other change leaves it unsigned, at a later
+// revision.
+fn changes_remove_signatures(before: State, after: State, user_id: Str, now: Moment) -> Bool {
   after.orders.all_changes(before.orders, (_, old_row, new_row) => {
     saved = contents(new_row) else return true
     earlier = contents(old_row) else Order {}
     if saved.status is not :signed { return saved.revision > earlier.revision }
     new_row?.owner == user_id
       and earlier.is_ready()
-      and saved == Order { ..earlier, status: :signed }
+      and saved == Order { ..earlier, status: :signed, changed_at: now }
   })
 }
 

@@ -334,7 +334,7 @@ pub State is saved_state.Stored {
 
     kept_signature = tx.keeps_rule(
       "its tradesperson signs an order that's ready, and any change removes that",
-      changes_remove_signatures(before, after, tx.user_id),
+      changes_remove_signatures(before, after, tx.user_id, tx.now),
     )
     proved require kept_signature
 

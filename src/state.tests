@@ -396,7 +396,7 @@ fn niche_order(revision: Int = 1, status: Status = :unsigned, price: Price? = no
     OrderLine { id: "drain", agreed: drain_price, wording: drain_price.wording },
     OrderLine { id: "niche", agreed: none, wording: niche_price.wording, price },
   ]
-  Order { revision, status, lines }
+  Order { revision, status, lines, changed_at: Moment.epoch() }
 }
 
 fn put_order(edit db: State, saved: Order, owner: Str = "bo") {
@@ -444,6 +444,7 @@ test "its tradesperson signs an order that's ready, and any change removes that"
   expect broken_by_order("ann", priced, signed) == rule
   expect broken_by_order("bo", niche_order(), niche_order(1, :signed)) == rule
   expect broken_by_order("bo", niche_order(), signed) == rule
+  expect broken_by_order("bo", priced, Order { ..signed, changed_at: Moment.epoch() + 1s }) == rule
 
   var dropped = copy signed
   dropped.lines[0].is_dropped = true
