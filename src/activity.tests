@@ -23,7 +23,9 @@ fn today_at(clock: Str) -> Moment {
   time.parse("2027-03-01T{clock}:00Z") else panic("not a time")
 }
 
-fn wait_until(clock: Str) { wait(today_at(clock) - Moment.from_ms(checkpoint().at)) }
+pub fn server_time() -> Moment { Moment.from_ms(checkpoint().at) }
+
+fn wait_until(clock: Str) { wait(today_at(clock) - server_time()) }
 
 // Ann posts the fence at 9:00, the shower at 9:10 and the roof at 9:20. Bo is a tradesperson.
 data Morning { ann: TestClient, bo: TestClient, fence: Text, shower: Text, roof: Text }
@@ -52,6 +54,11 @@ fn describe(rows: [(Text, Moment)]) -> Text {
 
 // Such as "Roof 09:20, Fence 09:00", with every group together.
 fn list_of(person: TestClient) -> Text { describe(rows_of(person.send(Server.overview.mine()))) }
+
+// Whether someone's list has one row, whose activity was in the half minute up to `at`.
+pub fn was_active_at(person: TestClient, at: Moment) -> Bool {
+  rows_of(person.send(Server.overview.mine())) is [(_, shown)] and at - 30s < shown <= at
+}
 
 // The groups and titles that someone's first screen shows.
 fn groups_of(person: TestClient) -> Text {

@@ -3,6 +3,7 @@
 import server/scenarios { TestClient, checkpoint, wait }
 import ../share/money { Amount, Usd }
 import ../share/pricing { Tally }
+import ./activity { server_time, was_active_at }
 import ./agreements { accept_quote }
 import ./jobs { posted }
 import ./lines { line_at, remove_line, reword_line }
@@ -37,6 +38,8 @@ type History {
   model: List<ModelLine>,
   has_quote: Bool = false,
   has_lost_line: Bool = false,  // since Bo began the quote
+  edited_at: Moment,
+  quoted_at: Moment = Moment.epoch(),
 }
 
 fn History.is_complete(self) -> Bool { @model.all(line => line.counts()) }
@@ -44,6 +47,7 @@ fn History.is_ready(self) -> Bool { @is_complete() and not @has_lost_line }
 
 fn History.price(edit self, at: Int, cents: Cents) {
   price_line(@bo, @id, at + 1, Amount(Usd.units(cents)))
+  if not @model[at].counts() or @model[at].cents != cents { @quoted_at = server_time() }
   @model[at].priced_for = @model[at].words
   @model[at].cents = cents
   @has_quote = true
@@ -56,15 +60,18 @@ fn History.take_step(edit self, step: Step) {
     :add(words) if size < 6 => {
       _ = @ann.send(Server.lines.add(@id, words.name))
       @model.push(ModelLine { words })
+      @edited_at = server_time()
     }
     :remove(pick) if size > 1 => {
       remove_line(@ann, @id, pick % size + 1)
       _ = @model.remove(pick % size)
       @has_lost_line = @has_quote
+      @edited_at = server_time()
     }
     :add(_) | :remove(_) => {}
     :reword(pick, words) => {
       reword_line(@ann, @id, pick % size + 1, words.name)
+      if @model[pick % size].words != words { @edited_at = server_time() }
       @model[pick % size].words = words
     }
     :move_last(pick) => {
@@ -80,12 +87,14 @@ fn History.take_step(edit self, step: Step) {
     }
     :confirm => {
       expect @has_quote != (confirm_quote(@bo, @id) fails _)
+      if @has_lost_line { @quoted_at = server_time() }
       @has_lost_line = false
     }
     :withdraw => {
       withdraw_quote(@bo, @id)
       for edit line in @model { line.priced_for = none }
       @has_quote = false
+      @quoted_at = Moment.epoch()
       @has_lost_line = false
     }
   }
@@ -107,9 +116,20 @@ test "after any history, a quote adds up, and is accepted just if it's ready" (s
   play(() => {
     (ann, bo) = (homeowner("Ann"), tradesperson("Bo"))
     id = posted(ann, wordings: ["tile"])
-    var history = History { ann, bo, id, model: [ModelLine { words: :tile }] }
+    var history = History {
+      ann,
+      bo,
+      id,
+      model: [ModelLine { words: :tile }],
+      edited_at: server_time(),
+    }
+
     for step in steps {
+      wait(1m)
       history.take_step(step)
+      active_at = max(history.edited_at, history.quoted_at)
+      expect was_active_at(ann, active_at) and was_active_at(bo, active_at) == history.has_quote
+
       sheet = bo.send(Server.quotes.sheet(id))
       expect Tally(sheet.lines, sheet.needs_confirming) == history.expected()
     }
@@ -132,7 +152,14 @@ test "Bo hears of each edit that changes where he stands, and Ann when he makes 
   play(() => {
     (ann, bo) = (homeowner("Ann"), tradesperson("Bo"))
     id = posted(ann, wordings: ["tile"])
-    var history = History { ann, bo, id, model: [ModelLine { words: :tile }] }
+    var history = History {
+      ann,
+      bo,
+      id,
+      model: [ModelLine { words: :tile }],
+      edited_at: server_time(),
+    }
+
     for step in [Step.add(:drain), :add(:paint), :price_the_rest(100)] { history.take_step(step) }
     for step in [Step.remove(2), :reword(0, :paint), :add(:paint)] {
       if each(false, true) { history.take_step(step) }

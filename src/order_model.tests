@@ -1,7 +1,8 @@
 // Plays generated histories of change orders against the real server, and compares it with a plain
 // model that shares none of its code.
-import server/scenarios { TestClient }
+import server/scenarios { TestClient, wait }
 import ../share/money { Amount, Usd }
+import ./activity { server_time, was_active_at }
 import ./agreements { accept_quote }
 import ./approvals { approve_order, sign_order, work_of }
 import ./jobs { posted }
@@ -42,6 +43,7 @@ type History {
   differences: List<Int> = [],
   open: List<ModelLine>? = none,
   is_signed: Bool = false,
+  active_at: Moment,
 }
 
 fn History.lines(self) -> List<ModelLine> {
@@ -52,6 +54,7 @@ fn History.lines(self) -> List<ModelLine> {
 fn History.record(edit self, edited: List<ModelLine>, is_refused: Bool) {
   expect is_refused == edited.all(line => not line.is_kept)
   if is_refused or edited == @lines() { return }
+  @active_at = server_time()
   @open = edited
   @is_signed = false
 }
@@ -86,6 +89,7 @@ fn History.make_edit(edit self, party: TestClient, made: Edit) {
     }
     :cancel => {
       expect (@open is none) == (cancel_order(party, @id) fails _)
+      if @open is not none { @active_at = server_time() }
       @open = none
       @is_signed = false
     }
@@ -104,9 +108,11 @@ fn History.price(edit self, at: Int, cents: Cents) {
 }
 
 fn History.sign(edit self) {
+  was_signed = @is_signed
   is_changed = @lines().any(line => not line.is_kept or not line.is_as_agreed())
   @is_signed = is_changed and not @lines().any(line => line.is_waiting())
   expect @is_signed != (sign_order(@bo, @id) fails _)
+  if @is_signed and not was_signed { @active_at = server_time() }
 }
 
 fn History.approve(edit self) {
@@ -116,12 +122,14 @@ fn History.approve(edit self) {
   kept = @lines().filter(line => line.is_kept)
   work = kept.filter_map(line => if line.is_as_agreed() { line.agreed } else { line.offered })
   @differences.push(work.sum(it => it.cents) - @work.sum(it => it.cents))
+  @active_at = server_time()
   @work = work
   @open = none
   @is_signed = false
 }
 
 fn History.take_step(edit self, step: Step) {
+  wait(1m)
   match step {
     :by_ann(made) => @make_edit(copy @ann, made)
     :by_bo(made) => @make_edit(copy @bo, made)
@@ -146,6 +154,7 @@ fn History.take_step(edit self, step: Step) {
   expect standing.total.units == 112_000 + @differences.sum()
   expect (standing.waiting_for is none) == (@open is none)
   expect (standing.waiting_for == :homeowner) == @is_signed
+  expect was_active_at(@ann, @active_at) and was_active_at(@bo, @active_at)
 }
 
 // Each round ends by trying to settle the order, or few histories would get past their first.
@@ -162,7 +171,7 @@ test "after any history, the work is the agreement with its approved orders" (
       Priced { words: :tile, cents: 64_000 },
       Priced { words: :drain, cents: 48_000 },
     ]
-    var history = History { ann, bo, id, work }
+    var history = History { ann, bo, id, work, active_at: server_time() }
     for (a, b, c, d) in rounds {
       for step in [a, b, c, :price_the_rest_and_sign(1_050), d, :approve] {
         history.take_step(step)
