@@ -1,7 +1,10 @@
-import calls { Edit }
+import calls { Edit, Seen }
 import json
 import test_tabs { css }
 import time
+import server/backend { fake_user }
+import server/private_rows { Private }
+import server/saved_state { fake_tx }
 import server/scenarios { TestClient, checkpoint, kill, start, wait }
 import ../share/job { Heading }
 import ./agreements { accept_quote }
@@ -13,8 +16,12 @@ import ./messages { first_conversation, read_all, say }
 import ./people { disable }
 import ./profiles { business_of, homeowner, tradesperson }
 import ./quotes { confirm_quote, price_line, price_lines, seen_line, withdraw_quote }
+import ./state { Message, Quote, Thread }
 import ./orders { add_work, cancel_order, drop_work, price_work, reword_work, undo_edit }
 import ./overview { Overview }
+import ../share/agreement { Agreement }
+import ../share/order { ApprovedOrder, Order, Work }
+import ../share/pricing { Line, Price, QuotedLine }
 import ../share/profile { Business }
 import ./offers
 
@@ -354,4 +361,75 @@ test "saving or signing an order as it already is isn't activity, but undoing an
     undo_edit(ann, id, 4)
     expect both_lists(ann, bo) == "Bathroom 11:00"
   })
+}
+
+// ## What was saved before there was activity
+
+const paint = Price { wording: "Paint", amount: 100 }
+const bos_business = Business { name: "Bo & Co", phone: "", about: "" }
+
+// Bo priced the fence at 10:00, and wrote about the shower at 10:30. No row has a newer field.
+fn older_state() -> State {
+  var db = State {}, prices = Map<Text, Price>()
+  db.profiles.insert("ann", :homeowner)
+  db.profiles.insert("bo", :tradesperson(bos_business))
+  for (title, clock) in [("Fence", "09:00"), ("Shower", "09:10"), ("Roof", "09:20")] {
+    db.jobs.insert(title, Job {
+      owner_id: "ann",
+      heading: Heading { title, area: "Maplewood" },
+      lines: [Line { id: "paint", wording: "Paint" }],
+      stage: :open,
+      since: today_at(clock),
+    })
+  }
+
+  prices["paint"] = paint
+  db.quotes.insert(("Fence", "bo"), Private("bo", Quote { prices, updated_at: today_at("10:00") }))
+  asked = Message { author: :tradesperson, text: "Which floor?", sent_at: today_at("10:30") }
+  db.threads.insert(("Shower", "bo"), Private("bo", Thread { messages: [asked] }))
+  db
+}
+
+fn list_in(db: State, user_id: Str) -> Text {
+  describe(rows_of(overview.mine(fake_user(user_id), db)))
+}
+
+test "older rows go by the times that they have, even once a price is saved again as it was" {
+  var db = older_state(), tx = fake_tx("bo", today_at("15:00"))
+  if each(false, true) {
+    seen = Seen.of(QuotedLine { id: "paint", wording: "Paint", answer: :current(paint) })
+    quotes.set_price(fake_user("bo"), edit db, edit tx, "Fence", seen, 0, 100, "")
+  }
+
+  expect list_in(db, "ann") == "Shower 10:30, Fence 10:00, Roof 09:20"
+  expect list_in(db, "bo") == "Shower 10:30, Fence 10:00"
+}
+
+test "an older change order goes by its approval" {
+  var db = older_state()
+  _ = db.jobs.update("Fence", job => {
+    job.stage = :accepted
+    job.since = today_at("10:10")
+  })
+
+  db.agreements.insert("Fence", Private("bo", Agreement {
+    heading: Heading { title: "Fence", area: "Maplewood" },
+    homeowner: "Ann",
+    contact: "12 Elm Street",
+    business: bos_business,
+    prices: [paint],
+    total: 100,
+    accepted_at: today_at("10:10"),
+  }))
+
+  db.orders.insert("Fence", Private("bo", Order { revision: 3 }))
+  expect list_in(db, "bo") == "Shower 10:30, Fence 10:10"
+
+  orders = ["11:00", "11:30"].map(clock => {
+    ApprovedOrder { changes: [], difference: 0, total: 100, approved_at: today_at(clock) }
+  })
+
+  db.work.insert("Fence", Private("bo", Work { orders, prices: [paint] }))
+  expect list_in(db, "ann") == "Fence 11:30, Shower 10:30, Roof 09:20"
+  expect list_in(db, "bo") == "Fence 11:30, Shower 10:30"
 }
