@@ -1,5 +1,6 @@
 import calls { Edit, Seen }
 import json
+import tasks
 import test_tabs { css }
 import time
 import server/backend { fake_user }
@@ -152,6 +153,28 @@ test "each list's rows give their activity, which keeps up with the clock and wi
   })
 }
 
+test "as minutes pass, no row reads as older than the one below it" with scenarios, test_tabs {
+  play(() => {
+    Morning { ann, fence, shower, roof, .. } = Morning()
+    tab = ann.open_tab("/")
+    for id in [roof, fence, shower] {
+      wait(7s)
+      reword_line(ann, id, 2, "Cap the drain")
+    }
+
+    wait(15s)
+    expect tab.texts(css(".job-name a")) == ["Shower", "Fence", "Roof"]
+    for _ in 0..90 {
+      wait(2s)
+      minutes = tab.texts(css(".activity time")).map(text => {
+        if text == "now" { 0 } else { text.cut(' ').0.to_int() else panic("not minutes") }
+      })
+
+      expect minutes.size == 3 and minutes == minutes.sorted()
+    }
+  })
+}
+
 // ## Quotes and conversations
 
 test "a price puts its job first, but not on the board" with scenarios, test_tabs {
@@ -296,6 +319,28 @@ test "what passes between the homeowner and a rival doesn't move a tradesperson'
     ann.send(Server.messages.send(fence, bo_id, "When could you start?"))
     expect list_of(ann) == "Fence 10:10, Roof 09:30, Shower 09:10"
     expect list_of(cy) == "Roof 09:30, Fence 09:30"
+  })
+}
+
+test "a withdrawal takes away no activity that comes at the same time" with scenarios {
+  play(() => {
+    (Morning { ann, bo, fence, .. }, cy) = (Morning(), tradesperson("Cy"))
+    price_line(cy, fence, 1, 100)
+    pricing_call = Server.quotes.set_price(fence, seen_line(bo, fence, 1), 0, 90, "")
+    withdrawal = Server.quotes.withdraw(fence, Seen.of(cy.send(Server.quotes.sheet(fence)).lines))
+    moving = Server.lines.move(fence, line_at(ann, fence, 3).id, none)
+    wait_until("10:00")
+    replies = simulate(only: [], () => {
+      tasks.map_index(3, i => match i {
+        0 => bo.post_call(pricing_call)
+        1 => cy.post_call(withdrawal)
+        else => ann.post_call(moving)
+      })
+    })
+
+    expect replies.all(reply => reply.status() == 200)
+    expect list_of(ann) == "Fence 10:00, Roof 09:20, Shower 09:10"
+    expect (list_of(bo), list_of(cy)) == ("Fence 10:00", "")
   })
 }
 
