@@ -86,7 +86,9 @@ pub Status is Json
 pub Order is Json
 
 // What's left once an order is approved or canceled.
-pub fn Order.closed(self, now: Moment) -> Order { Order { revision: @revision + 1, changed_at: now } }
+pub fn Order.closed(self, now: Moment) -> Order {
+  Order { revision: @revision + 1, changed_at: now }
+}
 
 pub fn Order.line_count(self) -> Int { @lines.count(line => not line.is_dropped) }
 pub fn Order.old_prices(self) -> List<Price> { @lines.filter_map(line => copy line.agreed) }

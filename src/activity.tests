@@ -1,5 +1,4 @@
 import calls { Edit, Seen }
-import json
 import tasks
 import test_tabs { css }
 import time

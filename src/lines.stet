@@ -63,6 +63,8 @@ export mutation reword(
     }
   }
 
+  claim if db.saved_lines(id) == was { identical(db, old db) }
+
   var job = access.job_to_change(db, user, id)
   at = position_of(job, line_id)
   wording = trimmed(change.over(job.lines[at].wording))
@@ -95,6 +97,7 @@ export mutation remove(user: User, edit db: State, edit tx: Tx, id: Text, seen: 
 export mutation move(user: User, edit db: State, id: Text, line_id: Text, before_id: Text?) {
   claim if succeeds { changes_only_lines(old db, db, id) }
   claim if succeeds { is_permutation(db.saved_lines(id), (old db).saved_lines(id)) }
+  claim db.jobs.row(id)?.edited_at == (old db).jobs.row(id)?.edited_at
 
   var job = access.job_to_change(db, user, id)
   line = job.lines.remove(position_of(job, line_id))

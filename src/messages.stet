@@ -99,6 +99,14 @@ spec fn sent_by(user: User, db: State, id: Str, tradesperson_id: Str) -> Int {
 
 // `shown` is how many messages the user has been shown, so one that has just come stays unread.
 export mutation mark_read(user: User, edit db: State, id: Text, tradesperson_id: Text, shown: Int) {
+  // It changes no time, and adds or removes no row, so it can't move a job in anyone's list.
+  claim identical(db, State { ..old db, threads: db.threads })
+  claim db.threads.differs_only_at(old db.threads, (id, tradesperson_id))
+  claim db.threads.row((id, tradesperson_id))?.owner
+    == (old db).threads.row((id, tradesperson_id))?.owner
+  claim db.saved_messages(id, tradesperson_id).map(it => it.sent_at)
+    == (old db).saved_messages(id, tradesperson_id).map(it => it.sent_at)
+
   (_, side) = access.seat(db, user, id, tradesperson_id)
   var thread = access.thread(db, user, id, tradesperson_id) else return
   unread = thread.unread_by(side)

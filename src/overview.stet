@@ -27,19 +27,29 @@ pub data JobSummary {
   unread: Int,
 }
 
+// The latest activity comes first. The sorts are stable, so in a tie the newest job does.
 export query mine(user: User, db: State) -> Overview {
+  // No row is above one with later activity.
+  claim if succeeds and result is :homeowner(jobs) {
+    every i in 1..jobs.size { jobs[i - 1].active_at >= jobs[i].active_at }
+  }
+
+  claim if succeeds and result is :tradesperson(listings) {
+    every i in 1..listings.size { listings[i - 1].active_at >= listings[i].active_at }
+  }
+
   match db.side_of(user.id) {
     none => :newcomer
-    some(:homeowner) => :homeowner(own_jobs(db, user))
-    some(:tradesperson) => :tradesperson(quoted_jobs(db, user))
+    some(:homeowner) => :homeowner(own_jobs(db, user).sorted_by(it => -it.active_at.micros()))
+    some(:tradesperson) =>
+      :tradesperson(quoted_jobs(db, user).sorted_by(it => -it.active_at.micros()))
   }
 }
 
-// The latest activity comes first. The sort is stable, so in a tie the newest job does.
+// The newest come first.
 fn own_jobs(db: State, user: User) -> List<JobSummary> {
   ids = db.jobs.all_with_key(it => it.owner, user.id).reversed().keys()
-  summaries = ids.map(id => summarize_job(db, user, id, access.own_job(db, user, id)))
-  summaries.sorted_by(it => -it.active_at.micros())
+  ids.map(id => summarize_job(db, user, id, access.own_job(db, user, id)))
 }
 
 fn summarize_job(db: State, user: User, id: Str, job: Job) -> JobSummary {
@@ -66,14 +76,14 @@ fn hire_for(db: State, user: User, id: Str) -> Hire? {
   Hire { business: agreed.business.name, standing: try orders.standing_of(db, user, id) }
 }
 
-// The jobs that the user has priced or asked about, in the same order as a homeowner's.
-fn quoted_jobs(db: State, user: User) -> List<Listing> {
+// The jobs that the user has priced or asked about, with the newest first.
+pub fn quoted_jobs(db: State, user: User) -> List<Listing> {
   keys = own_pairings(db, user).reversed()
 
   // The proof in secrecy.stet needs the step that can fail kept apart from the one that reads
   // quotes.
   jobs = keys.map(((id, _)) => (copy id, access.posted_job(db, user, id)))
-  jobs.map(((id, job)) => Listing(db, user, id, job)).sorted_by(it => -it.active_at.micros())
+  jobs.map(((id, job)) => Listing(db, user, id, job))
 }
 
 pub fn own_pairings(db: State, user: User) -> List<Pairing> {

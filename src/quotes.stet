@@ -99,6 +99,14 @@ export mutation set_price(
       }
   }
 
+  // It's activity just when the price isn't as it already was.
+  claim if succeeds {
+    was = (old db).saved_quote(id, user.id)
+    is_same = was?.prices.get(shown.id) == Price { wording: shown.wording, amount, note }
+    db.saved_quote(id, user.id)?.active_at()
+      == if is_same { was?.active_at() } else { some(tx.now) }
+  }
+
   claim if may_price(user, old db, id, shown, seen_removals) { succeeds }
 
   job = access.job_to_quote(db, user, id)

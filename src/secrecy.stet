@@ -10,6 +10,7 @@ import ../share/money { Amount }
 import ../share/order { Order, OrderLine, Terms, Work }
 import ../share/pricing { Note, QuotedLine, Wording }
 import ../share/profile { Trade }
+import ./activity
 import ./agreements
 import ./approvals
 import ./board
@@ -17,7 +18,7 @@ import ./messages
 import ./orders
 import ./overview
 import ./quotes
-import ./state { MessageText, Pairing, Quote, State, Thread }
+import ./state { Job, MessageText, Pairing, Quote, State, Thread }
 
 // A refusal could give a secret away too.
 type Outcome<T, E> = replied(T) | refused(E)
@@ -102,21 +103,29 @@ pub fn rival_changes_no_own_list(edit db: State, user: User, secret: Secret) -> 
   }
 
   before = outcome(() => overview.mine(user, db))
+  unsorted_before = outcome(() => overview.quoted_jobs(db, user))
   keys_before = overview.own_pairings(db, user)
   secret.save(edit db)
   after = outcome(() => overview.mine(user, db))
+  unsorted_after = outcome(() => overview.quoted_jobs(db, user))
   keys_after = overview.own_pairings(db, user)
+
+  prove every id: Text {
+    every job: Job {
+      activity.with_one(db, user, id, job, user.id)
+        == activity.with_one(old db, user, id, job, user.id)
+    }
+  }
 
   // A proof can't compare two walks of an index, but it can compare their sorted keys.
   proof same_members_sorted(keys_before, keys_after, (a, b) => a < b)
   prove identical(keys_before, keys_after)
-  prove if before is :replied(:tradesperson(a)) and after is :replied(:tradesperson(b)) {
-    a.size == b.size
-  }
-
-  prove if before is :replied(:tradesperson(a)) and after is :replied(:tradesperson(b)) {
+  prove if unsorted_before is :replied(a) and unsorted_after is :replied(b) { a.size == b.size }
+  prove if unsorted_before is :replied(a) and unsorted_after is :replied(b) {
     every i in 0..a.size { identical(a[i], b[i]) }
   }
+
+  prove if unsorted_before is :replied(a) and unsorted_after is :replied(b) { identical(a, b) }
 
   prove if before is :replied(a) and after is :replied(b) { identical(a, b) }
   prove (after is :refused(_)) == (before is :refused(_))

@@ -35,7 +35,13 @@ view Group(title: Str, jobs: [JobSummary]) {
     <h2>{title}</h2>
     <ul class="panel">
       for job in jobs {
-        <JobRow heading={job.heading} stage={job.stage} since={job.since} active_at={job.active_at} href="/jobs/{job.id}">
+        <JobRow
+          heading={job.heading}
+          stage={job.stage}
+          since={job.since}
+          active_at={job.active_at}
+          href="/jobs/{job.id}"
+        >
           <UnreadBadge count={job.unread}/>
           <Standing job={job}/>
         </JobRow>

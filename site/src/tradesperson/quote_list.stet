@@ -21,7 +21,9 @@ pub view QuoteList(listings: [Listing]) {
   for group in Group.all {
     members = listings.filter(listing => group_of(listing) == group)
     if members.is_empty() { continue }
-    <div class="group"><h2>{group.title}</h2><Listings listings={members} shows_activity={true}/></div>
+    <div class="group">
+      <h2>{group.title}</h2><Listings listings={members} shows_activity={true}/>
+    </div>
   }
 }
 
