@@ -1,6 +1,6 @@
 # Quotes That Keep Up
 
-A quote board for home repairs. A homeowner describes a job as separate lines, and tradespeople price each one. Rewording or adding a line reopens just that line of each quote, and its tradesperson sees the old and new wording side by side. Removing a line keeps the other prices too, but each tradesperson has to confirm the shorter job. The homeowner compares quotes, and accepts one that's ready, which becomes an agreement that neither can change. If the work changes after that, they write a change order together, which the tradesperson prices and signs, and the homeowner approves. Each pair has a private conversation, and people are emailed when a job is waiting for them.
+A quote board for home repairs. A homeowner describes a job as separate lines, and tradespeople price each one. Rewording or adding a line reopens just that line of each quote, and its tradesperson sees the old and new wording side by side. Removing a line keeps the other prices too, but each tradesperson has to confirm the shorter job. The homeowner compares quotes, and accepts one that's ready, which becomes an agreement that neither can change. If the work changes after that, they write a change order together, which the tradesperson prices and signs, and the homeowner approves. Each pair has a private conversation, and people are emailed when a job is waiting for them. Each person's list puts the latest activity first.
 
     stet run --watch    # serves it at http://127.0.0.1:8081, and needs Node 22.15 or later
     stet test           # runs the tests
@@ -42,6 +42,8 @@ A new route needs claims of its own.
 | In an order, a price counts only for its exact wording, and a line with its agreed wording has its agreed price. A fully priced order lists each line that it changes, and its difference is all that the total moves by (share/order.stet). Rewording a line of an open order leaves every price and every other line alone. A price is saved as it was sent, on an added or reworded line that's as it was shown, and changes no other (src/orders.stet). | Adding, dropping, undoing and canceling are only tested, and so is the edit that starts an order. So are the order of the lines, and that a fair price isn't refused. |
 | Signing works just when the hired tradesperson sends the changes, difference and total of the open order as it now is, it's ready, and neither account is disabled. So does approving, for the homeowner and a signed order. What's approved has those changes, that difference and that total (src/approvals.stet). | That the dialog draws all that it sends, and holds it still, is only tested. |
 | The agreement's page is sent the saved orders and current prices. The current total for a list or a job's screen is the sum of those prices. | That each screen draws that total, and whom it says an order is waiting for, are only tested. |
+| Both lists are sent with the latest activity first (src/overview.stet). A job's activity with one tradesperson is the latest time that's saved on the job, on their quote or conversation, or on its orders if they were hired. Its activity for the homeowner is the latest of those, among everyone who has quoted or written (src/activity.stet). | That each row is given that time, that the sort loses no row and keeps ties in order, and that the page's groups keep the order, are only tested. |
+| Marking as read changes no saved time, and adds or removes no row (src/messages.stet). Moving a line, or saving its wording as it is, leaves the time of the job's last edit alone. Saving a price or signing an order is activity just when it changes something. | Which other steps are activity is only tested, and so is that opening a screen saves nothing else. |
 | Anyone but the two parties gets the same reply from each route for orders, whatever has been saved. Others' orders make no difference to anything in the row on rivals, below (src/secrecy.stet). | That the other routes and the emails give no order away is only tested. |
 | In a conversation that has begun and hasn't ended, a party's message is refused just when they've sent 200 themselves (src/messages.stet). | A conversation's first message is only tested. |
 | Rivals' quotes, conversations and agreements make no difference to a tradesperson's sheet, board, own list or conversations. Nor do they to the reply, or to what's saved, when that tradesperson prices, confirms, withdraws, writes or marks as read (src/secrecy.stet). | The other routes are only tested. They can see that a job went to someone. |
@@ -56,7 +58,7 @@ The proofs take Stet's sign-in and store on trust, including that a refused call
 
 ## What's only tested
 Besides the table's last column:
-- That the other allowed things work, such as posting a job, editing its lines and sending a message. A plain model checks generated histories of edits, prices and confirmations, and who is emailed about each. Another checks histories of change orders.
+- That the other allowed things work, such as posting a job, editing its lines and sending a message. A plain model checks generated histories of edits, prices and confirmations, and who is emailed about each. Another checks histories of change orders. Both check each list's time after every step.
 - That no route gives away anything about a rival, even as lines are reworded, added, removed and moved. Scenes are played with and without a secret, and every reply is compared. One more scene checks that a rival causes no email. How long a reply takes isn't compared, and nor is what someone watching a homeowner's network could learn from the size of a compressed reply.
 - That rank shows staff and admins no job, price, message, agreement or change order on any route, whichever side they're on, and that a visitor sees none.
 - The limits on lines, searches and repeated emails.
@@ -78,7 +80,7 @@ A business can't take another's name, but look-alike names and second accounts a
 ## Putting it online
 Stet's pages are experimental, and `stet doc KNOWN.pages` lists their known bugs.
 
-For a hosting service, run `stet release --verify --target x86_64-linux-gnu` and then `stet deploy docker`, which adds a Dockerfile and out/backup. Ship everything in out/, and give it these settings. `stet doc DEPLOY BACKUPS` has the rest. Take a backup before an upgrade, since a release from before there were confirmations or change orders can't open data that has them.
+For a hosting service, run `stet release --verify --target x86_64-linux-gnu` and then `stet deploy docker`, which adds a Dockerfile and out/backup. Ship everything in out/, and give it these settings. `stet doc DEPLOY BACKUPS` has the rest. Take a backup before an upgrade, since a release from before there were confirmations, change orders or times of activity can't open data that has them.
 - HOST=0.0.0.0 serves other machines, and PORT is 8080 by default. HOSTS lists the names that people call it by, separated by commas, such as notes.example.com or a router's nas.lan or nas.fritz.box. The server refuses any other, apart from an address or a local name such as localhost.
 - STET_BEHIND_PROXY=https says that a proxy in front of it handles TLS. With no proxy, as on a local network, set it to `none`. Passwords and cookies then travel unencrypted.
 - DATA is the folder that it saves in, which has to be on a disk that lasts. After the first start, set DATA_THERE=1, so that it won't start empty if that disk is missing. Back it up with `out/backup --from FOLDER --to NEW_FOLDER`, and never with cp.

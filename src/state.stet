@@ -49,7 +49,8 @@ pub data Job {
   since: Moment,      // when it reached that stage
   removals: Int = 0,  // how many times it has lost a line since it was posted
 
-  // When its heading was last edited, or a line was last added, reworded or removed.
+  // When its heading was last edited, or a line was last added, reworded or removed. An older job
+  // has none.
   edited_at: Moment? = none,
 }
 
