@@ -390,6 +390,29 @@ test "a price that was being typed isn't saved against wording that has just arr
   })
 }
 
+test "an old price isn't saved for words that arrive just behind a message"
+    with scenarios, test_tabs {
+  play(() => {
+    (ann, bo) = (homeowner("Ann"), tradesperson("Bo"))
+    id = posted(ann, wordings: ["Move the drain 6 inches"])
+    price_line(bo, id, 1, 650)
+    reword_line(ann, id, 1, "Move the drain 8 inches")
+    tab = bo.open_tab("/board/{id}")
+    tab.set_network(:late_request(3s))
+    say(ann, id, "Is that all right?")
+    wait(1s)
+    reword_line(ann, id, 1, "Move the drain 8 feet")
+    wait(15s)
+
+    tab.click("Save price 1")
+    expect answers(bo, id) == ["650.00 for Move the drain 6 inches"]
+    expect tab.has_text(css("body"), "This line has changed")
+    expect accept_quote(ann, id, "Bo") fails e and e.message.contains("until every line")
+    tab.click("Save price 1")
+    expect answers(bo, id) == ["650.00"] and tab.is_visible("Ann can accept this at any time.")
+  })
+}
+
 test "a reload doesn't put a typed price back under other wording" with scenarios, test_tabs {
   play(() => {
     (ann, bo) = (homeowner("Ann"), tradesperson("Bo"))
