@@ -189,6 +189,8 @@ test "both parties write an order on its screen, and the tradesperson prices it"
       == Price { wording: "Fit a niche", amount: 1250.5, note: "In marble" }
     trade.type("Price 2", "90")
     trade.click("Save price 2")
+    expect trade.has_text(css("ol"), "This line has changed")  // It was reworded on his screen.
+    trade.click("Save price 2")
     expect trade.texts(css("aside :is(.total, dt, dd)"))
       == ["$2,520", "Adds", "$220.50", "New total", "$2,740.50"]
 

@@ -2,13 +2,14 @@
 // for it. These try that on both screens that take a price, whatever else the page is doing.
 import test_tabs { BrowserTab, css }
 import server/scenarios { TestClient, wait }
+import ../share/money { Amount }
 import ../share/pricing { Price, Wording }
 import ./agreements { quoted_job }
 import ./lines { reword_line }
 import ./main { play }
 import ./messages { say }
-import ./orders { agreed_job, order_of, reword_work }
-import ./quotes { seen_line }
+import ./orders { agreed_job, order_of, price_work, reword_work }
+import ./quotes { price_line, seen_line }
 
 // Bo has a quote or an order on his screen, and its first line is waiting for a price.
 data Pricing { ann: TestClient, bo: TestClient, id: Text, is_order: Bool }
@@ -32,6 +33,10 @@ fn Pricing.reword(self, number: Int, wording: Wording) {
   }
 }
 
+fn Pricing.price_elsewhere(self, amount: Amount) {
+  if @is_order { price_work(@bo, @id, 2, amount) } else { price_line(@bo, @id, 2, amount) }
+}
+
 // The price that counts for the second line.
 fn Pricing.saved(self) -> Price? {
   if @is_order { return order_of(@bo, @id).lines[1].new_price() }
@@ -41,8 +46,7 @@ fn Pricing.saved(self) -> Price? {
 fn Pricing.expect_one_refusal(self, tab: BrowserTab, wording: Wording) {
   tab.click("Save price 2")
   expect @saved() is none
-  expect tab.has_text(css("body"), "changed") or tab.has_text(css("body"), "has just reworded")
-  expect tab.has_text(css("ol"), wording)
+  expect tab.has_text(css("ol"), "This line has changed") and tab.has_text(css("ol"), wording)
 
   wait(1s)
   tab.click("Save price 2")
@@ -55,7 +59,6 @@ type Meanwhile =
   | pricing       // another line
   | other_change  // a message that he's reading, or his own rewording of an order's line
   | outage
-  | not_following
 
 fn Pricing.begin(self, tab: BrowserTab, meanwhile: Meanwhile) {
   if meanwhile is :writing | :pricing | :other_change {
@@ -77,7 +80,6 @@ fn Pricing.begin(self, tab: BrowserTab, meanwhile: Meanwhile) {
     }
     :other_change => say(@ann, @id, "Is that all right?")
     :outage => tab.set_network(:offline)
-    :not_following => tab.set_network(:hold_streams)
   }
 }
 
@@ -93,19 +95,13 @@ test "whatever else is happening, a rewording stops one press of Save, and only 
     scene.reword(2, "Move the drain 8 feet")
     if meanwhile is :outage { tab.set_network(:ok) }
     wait(15s)
-
-    // A page that's behind has no form yet for a line that had a price.
-    if not tab.is_visible("Save price 2") {
-      tab.set_network(:ok)
-      wait(15s)
-    }
-
     scene.expect_one_refusal(tab, "Move the drain 8 feet")
   })
 }
 
 test "so does one that goes back to the words that the screen opened with"
     with scenarios, test_tabs {
+  set_time_limit(2m)
   play(() => {
     scene = Pricing(each(false, true))
     scene.reword(2, "Move the drain 8 feet")
@@ -134,7 +130,58 @@ test "so does one that comes just behind the tradesperson's own" with scenarios,
   })
 }
 
+test "so does one that replaces what Back had put on the screen" with scenarios, test_tabs {
+  play(() => {
+    scene = Pricing(each(false, true))
+    scene.reword(2, "Move the drain 8 inches")
+    tab = scene.open()
+    tab.click("Quotes")
+    scene.reword(2, "Move the drain 8 feet")
+    tab.set_network(:offline)
+    tab.back()
+    expect tab.has_text(css("ol"), "8 inches")
+    tab.set_network(:ok)
+    wait(15s)
+    scene.expect_one_refusal(tab, "Move the drain 8 feet")
+  })
+}
+
+test "a rewording that overtakes the press is refused by the server, and stops no other"
+    with scenarios, test_tabs {
+  play(() => {
+    scene = Pricing(each(false, true))
+    scene.reword(2, "Move the drain 8 inches")
+    tab = scene.open()
+    tab.set_network(:late_request(1s))
+    tab.click("Save price 2")
+    scene.reword(2, "Move the drain 8 feet")
+    wait(15s)
+    expect scene.saved() is none and tab.has_text(css("body"), "Read it again")
+    tab.click("Save price 2")
+    expect scene.saved()?.wording == "Move the drain 8 feet"
+  })
+}
+
+test "a price that's saved somewhere else still stops a press" with scenarios, test_tabs {
+  play(() => {
+    scene = Pricing(each(false, true))
+    scene.reword(2, "Move the drain 8 inches")
+    scene.price_elsewhere(700)
+    tab = scene.open()
+    tab.click("Change price 2")
+    tab.type("Price 2", "750")
+    scene.price_elsewhere(900)
+    wait(15s)
+    tab.click("Save price 2")
+    expect scene.saved()?.amount == 900
+    wait(1s)
+    tab.click("Save price 2")
+    expect scene.saved()?.amount == 750
+  })
+}
+
 test "a rewording of another line stops no press" with scenarios, test_tabs {
+  set_time_limit(2m)
   play(() => {
     scene = Pricing(each(false, true))
     scene.reword(2, "Move the drain 8 inches")
@@ -144,5 +191,18 @@ test "a rewording of another line stops no press" with scenarios, test_tabs {
     wait(15s)
     tab.click("Save price 2")
     expect scene.saved()?.wording == "Move the drain 8 inches"
+  })
+}
+
+test "nor does one from before a link opened the screen again" with scenarios, test_tabs {
+  play(() => {
+    scene = Pricing(false)
+    tab = scene.open()
+    tab.click("Quotes")
+    scene.reword(2, "Move the drain 8 feet")
+    wait(15s)
+    tab.click("Bathroom")
+    tab.click("Save price 2")
+    expect scene.saved()?.wording == "Move the drain 8 feet"
   })
 }

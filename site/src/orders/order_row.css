@@ -7,5 +7,3 @@ li.unpriced { background: var(--warning-soft); box-shadow: inset 3px 0 var(--war
 .buttons { display: flex; flex-wrap: wrap; margin-inline-start: -.5rem }
 
 .reword { gap: .5rem }
-.price { display: flex; flex-flow: row wrap; gap: .5rem; align-items: start }
-.price > :global(.form-error) { flex-basis: 100% }

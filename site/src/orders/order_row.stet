@@ -2,25 +2,27 @@
 import calls
 import editing { Draft }
 import icons { Icon }
+import unicode
 import widgets/dialog
 import /share/money { dollars }
 import /share/order { OrderLine }
-import /share/pricing { Note, Price }
+import /share/pricing { Price }
 import /share/profile { Side }
 import /src/orders
-import ../tradesperson/price_row { PriceFields, typed_amount }
+import ../price_form { Entry, PriceForm }
+import ../rewordings { WatchWording }
 import ../wording_change { WordingChange }
 
 pub view OrderRow(job_id: Text, line: OrderLine, number: Int, side: Side) {
-  // If the line changes while it's on the screen, this stops the next press.
+  // If the line changes while it's on the screen, this stops the next Drop or Undo.
   live decision = calls.deciding_on(line)
   var is_rewording = false
   var is_changing = false
   live may_price = side is :tradesperson and line.is_new_work()
   live is_asking = @may_price and (@is_changing or line.needs_price())
 
-  fn save_price(amount: Text, note: Note) {
-    await Server.orders.set_price(job_id, @decision.seen, typed_amount(amount), note)
+  fn save_price(entry: Entry<OrderLine>) {
+    await Server.orders.set_price(job_id, entry.seen, entry.amount, entry.note)
     @is_changing = false
   }
 
@@ -38,19 +40,23 @@ pub view OrderRow(job_id: Text, line: OrderLine, number: Int, side: Side) {
   <li class.unpriced={line.needs_price()} tabindex="-1">
     <span class="line-number">"{number}"</span>
     <div class="body">
+      <WatchWording line_id={line.id} wording={line.wording}/>
       <Wording line={line}/>
       if @is_rewording and not line.is_dropped {
         <RewordForm job_id={job_id} line={line} on.close={@is_rewording = false}/>
       }
       if @is_asking {
-        // What's typed is for one wording, so the form starts over with any other.
-        // allow(unchecked-edit): the decision has the price that this replaces.
-        <form class="price" key={line.wording} on.submit={await save_price(form)}>
-          <PriceFields latest={line.answer().latest()} number={number}/>
-          if not line.needs_price() {
-            <button type="button" class="ghost" on.click={@is_changing = false}>"Cancel"</button>
-          }
-        </form>
+        <PriceForm
+          key={line.wording}
+          line={line}
+          line_id={line.id}
+          wording={line.wording}
+          latest={line.answer().latest()}
+          number={number}
+          may_cancel={not line.needs_price()}
+          on.save={await save_price(value)}
+          on.cancel={@is_changing = false}
+        />
       } else {
         <PriceNow line={line}/>
       }
@@ -160,7 +166,9 @@ view RewordForm(job_id: Text, line: OrderLine, on.close) {
     edits={edit @draft}
     key={line.id}
     on.submit={
+      typed = @draft.text()
       await Server.orders.reword(job_id, line.id, form)
+      rewordings.user_knows(line.id, unicode.trim(typed))
       on.close()
     }
   >

@@ -8,10 +8,3 @@ li.outdated .line-number { background: var(--card); color: var(--warning) }
 .note { margin-top: -.375rem }
 .answer { display: grid; justify-items: end; align-content: start }
 .answer button { font-size: .8125rem }
-
-form { display: flex; flex-flow: row wrap; gap: .5rem; align-items: start }
-form > :global(.form-error) { flex-basis: 100% }
-.amount-field { flex: 0 0 8rem }
-.note-field { flex: 1 1 9rem }
-input { width: 100% }
-.input { padding-inline-start: .625rem }
