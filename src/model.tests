@@ -27,7 +27,12 @@ type Step =
   | confirm
   | withdraw
 
-data ModelLine { words: Words, priced_for: Words? = none, cents: Int = 0 }
+data ModelLine {
+  words: Words,
+  priced_for: Words? = none,
+  cents: Int = 0,
+  was_passed_over: Bool = false,  // Bo priced or confirmed while its price was outdated.
+}
 
 fn ModelLine.counts(self) -> Bool { @priced_for == @words }
 
@@ -42,12 +47,31 @@ type History {
   quoted_at: Moment = Moment.epoch(),
 }
 
+fn History.new() -> History {
+  (ann, bo) = (homeowner("Ann"), tradesperson("Bo"))
+  id = posted(ann, wordings: ["tile"])
+  History { ann, bo, id, model: [ModelLine { words: :tile }], edited_at: server_time() }
+}
+
 fn History.is_complete(self) -> Bool { @model.all(line => line.counts()) }
-fn History.is_ready(self) -> Bool { @is_complete() and not @has_lost_line }
+fn History.is_ready(self) -> Bool { @is_complete() and not @is_waiting() }
+
+fn History.is_waiting(self) -> Bool {
+  @has_lost_line or @model.any(line => line.counts() and line.was_passed_over)
+}
+
+// Bo has given or changed a price, or confirmed.
+fn History.note_answer(edit self) {
+  @quoted_at = server_time()
+  for edit line in @model {
+    if line.priced_for is not none and not line.counts() { line.was_passed_over = true }
+  }
+}
 
 fn History.price(edit self, at: Int, cents: Cents) {
   price_line(@bo, @id, at + 1, Amount(Usd.units(cents)))
-  if not @model[at].counts() or @model[at].cents != cents { @quoted_at = server_time() }
+  if not @model[at].counts() or @model[at].cents != cents { @note_answer() }
+  if not @model[at].counts() { @model[at].was_passed_over = false }
   @model[at].priced_for = @model[at].words
   @model[at].cents = cents
   @has_quote = true
@@ -87,12 +111,15 @@ fn History.take_step(edit self, step: Step) {
     }
     :confirm => {
       expect @has_quote != (confirm_quote(@bo, @id) fails _)
-      if @has_lost_line { @quoted_at = server_time() }
+      if @is_waiting() { @note_answer() }
       @has_lost_line = false
+      for edit line in @model {
+        if line.counts() { line.was_passed_over = false }
+      }
     }
     :withdraw => {
       withdraw_quote(@bo, @id)
-      for edit line in @model { line.priced_for = none }
+      for edit line in @model { line = ModelLine { words: line.words } }
       @has_quote = false
       @quoted_at = Moment.epoch()
       @has_lost_line = false
@@ -106,32 +133,27 @@ fn History.expected(self) -> Tally {
     outdated: @model.count(line => line.priced_for is not none and not line.counts()),
     missing: @model.count(line => line.priced_for is none),
     total: Usd.units(@model.filter(line => line.counts()).sum(line => line.cents)),
-    needs_confirming: @has_lost_line,
+    needs_confirming: @is_waiting(),
   }
+}
+
+fn History.check_sheet(self) {
+  sheet = @bo.send(Server.quotes.sheet(@id))
+  expect Tally(sheet.lines, sheet.needs_confirming) == @expected()
 }
 
 test "after any history, a quote adds up, and is accepted just if it's ready" (steps: List<Step>)
     with scenarios {
   set_time_limit(5m)
   play(() => {
-    (ann, bo) = (homeowner("Ann"), tradesperson("Bo"))
-    id = posted(ann, wordings: ["tile"])
-    var history = History {
-      ann,
-      bo,
-      id,
-      model: [ModelLine { words: :tile }],
-      edited_at: server_time(),
-    }
-
+    var history = History()
+    (ann, bo, id) = (copy history.ann, copy history.bo, copy history.id)
     for step in steps {
       wait(1m)
       history.take_step(step)
       active_at = max(history.edited_at, history.quoted_at)
       expect was_active_at(ann, active_at) and was_active_at(bo, active_at) == history.has_quote
-
-      sheet = bo.send(Server.quotes.sheet(id))
-      expect Tally(sheet.lines, sheet.needs_confirming) == history.expected()
+      history.check_sheet()
     }
 
     history.price(0, 100)  // so that there's a quote to try
@@ -145,23 +167,34 @@ test "after any history, a quote adds up, and is accepted just if it's ready" (s
   })
 }
 
+// A generated history seldom puts a wording back, so this tries each two steps around that.
+test "whatever comes before and after a wording is put back, the quote waits just if it should"
+    with scenarios {
+  set_time_limit(5m)
+  play(() => {
+    var history = History()
+    start = [Step.add(:drain), :add(:paint), :price_the_rest(100), :reword(0, :paint)]
+    for step in start { history.take_step(step) }
+    if each(false, true) { history.take_step(:remove(2)) }
+
+    steps = [Step.price(0, 5), :price(1, 5), :price(1, 100), :reword(0, :drain), :confirm]
+    for step in [steps[each(0..5)], Step.reword(0, :tile), steps[each(0..5)], :reword(0, :tile)] {
+      history.take_step(step)
+      history.check_sheet()
+    }
+
+    expect history.is_ready() != (accept_quote(history.ann, history.id, "Bo") fails _)
+  })
+}
+
 // This tries each kind of step on a quote with each mix of what it can lack.
 test "Bo hears of each edit that changes where he stands, and Ann when he makes it ready"
     with scenarios {
   set_time_limit(5m)
   play(() => {
-    (ann, bo) = (homeowner("Ann"), tradesperson("Bo"))
-    id = posted(ann, wordings: ["tile"])
-    var history = History {
-      ann,
-      bo,
-      id,
-      model: [ModelLine { words: :tile }],
-      edited_at: server_time(),
-    }
-
+    var history = History()
     for step in [Step.add(:drain), :add(:paint), :price_the_rest(100)] { history.take_step(step) }
-    for step in [Step.remove(2), :reword(0, :paint), :add(:paint)] {
+    for step in [Step.remove(2), :reword(0, :paint), :price(1, 7), :add(:paint)] {
       if each(false, true) { history.take_step(step) }
     }
 

@@ -4,12 +4,13 @@ import calls { Edit, Seen }
 import unicode
 import server/backend { Tx, User }
 import ../share/agreement { Contact }
-import ../share/pricing { Answer, Line, QuotedLine, Wording }
+import ../share/money { Amount }
+import ../share/pricing { Answer, Line, Note, QuotedLine, Wording }
 import ./agreements
 import ./lines
 import ./offers { Offer }
-import ./quotes
-import ./state { State }
+import ./quotes { ShorterJob }
+import ./state { Job, State }
 
 pub type LineEdit =
   | add(Wording)
@@ -122,4 +123,50 @@ pub fn a_removal_stops_every_hire(
   lines.remove(owner, edit db, edit tx, id, line) catch _ { return proof_only(true) }
   agreements.accept(owner, edit db, edit tx, id, offer, contact) catch _ { return proof_only(true) }
   proof_only(false)
+}
+
+pub type QuoteStep =
+  | price(seen: Seen<QuotedLine>, removals: Int, amount: Amount, note: Note)
+  | confirm(Seen<ShorterJob>)
+
+// Returns whether it changed anything that the tradesperson had said.
+fn QuoteStep.make(self, user: User, edit db: State, edit tx: Tx, id: Text) -> Bool {
+  was = quotes.sheet(user, db, id)
+  match self {
+    :price(seen, removals, amount, note) => {
+      quotes.set_price(user, edit db, edit tx, id, seen, removals, amount, note)
+      seen.value.answer != :current(pricing.Price { wording: seen.value.wording, amount, note })
+    }
+    :confirm(seen) => {
+      quotes.confirm(user, edit db, edit tx, id, seen)
+      was.needs_confirming
+    }
+  }
+}
+
+// Whatever the homeowner makes of the job after a tradesperson last priced or confirmed, a line
+// whose price didn't count then isn't in a job that they're hired for.
+pub fn nobody_is_hired_at_a_mix(
+  edit db: State,
+  edit tx: Tx,
+  owner: User,
+  tradesperson: User,
+  id: Text,
+  step: QuoteStep,
+  edited: Job,
+  offer: Seen<Offer>,
+  contact: Contact,
+) -> ProofOnly<Bool> fails nothing {
+  proved require offer.value.tradesperson_id == tradesperson.id
+  proved require state.has_distinct_ids(db.saved_lines(id))  // as `State.invariants` ensures
+  claim result
+
+  has_changed = step.make(tradesperson, edit db, edit tx, id) catch _ { return proof_only(true) }
+  if not has_changed { return proof_only(true) }
+  then = quotes.sheet(tradesperson, db, id) catch _ { return proof_only(false) }
+  db.jobs.put(id, edited)
+  agreements.accept(owner, edit db, edit tx, id, offer, contact) catch _ { return proof_only(true) }
+  proof_only(every line in then.lines {
+    line.answer is :current(_) or not edited.lines.any(it => it.id == line.id)
+  })
 }
