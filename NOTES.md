@@ -2,7 +2,8 @@
 
 ## Open questions
 Each says what the app does today.
-- **Should a tradesperson's row count all of a job's activity?** It counts only what they may see. A rival's prices, confirmations and messages would tell them that there's a rival, and the winner's change orders would tell a loser that those exist. So the two lists can give different times for one job.
+- **Should a quote keep waiting if the wording that was put back is reworded again?** It doesn't, since the old price no longer counts. The line needs an answer instead, and the quote waits again if the wording comes back first.
+- **Does saving a price just as it already is count as giving one?** It doesn't, so it makes no later put-back need confirming. Nor does confirming a quote that has nothing to confirm.
 
 ## Rules that always hold
 ### Who may see and do what
@@ -32,6 +33,7 @@ Each says what the app does today.
 ### Accepting
 - A quote with an outdated or unpriced line can't be accepted.
 - Nobody is hired for a job that lost a line since they began quoting, unless they confirmed it afterward. Only they can confirm.
+- Nobody is hired at prices that didn't all count together when they last priced or confirmed.
 - Removing a line or confirming changes no price, and tells no tradesperson anything about a rival.
 - Nobody accepts wording, prices or business details other than those that they were shown.
 - A job has at most one accepted quote.
@@ -56,6 +58,7 @@ Each says what the app does today.
 - A price doesn't expire by itself. If a line's wording is put back word for word, a price for those words counts again, unless it has been replaced or withdrawn.
 - Removing a line leaves every quote waiting to be confirmed, whether or not it priced that line. That includes one begun on a page that still showed the line, and a quote begins with its first keystroke. Until it's confirmed, it isn't called ready, and neither its total nor any of its prices is called the lowest.
 - A tradesperson can confirm before or after answering the other lines, and saving a price doesn't confirm. One confirmation covers all earlier removals, and no later one. It's refused if the lines or prices aren't those that were shown. If another line goes while the button is showing, they have to say that they've read what's left.
+- If a tradesperson gives or changes any price, or confirms, while a line's price is outdated, then putting that line's wording back leaves their quote waiting to be confirmed. That works as after a removal, but their screen and email say that a wording was put back. Pricing and confirming from before this rule have no such effect, and it doesn't apply to change orders.
 - A quote from before there were confirmations needs one if its job was still open then, and it has a price for a removed line.
 - A job has up to 40 lines, and a posted one has at least one. Counting the removed lines that any one tradesperson had priced, it has up to 200. Spaces at either end of a line are dropped, and any other difference is a rewording. Reordering lines reopens nothing.
 - On a phone, the comparison keeps each business in the same place from one line to the next.
@@ -76,6 +79,7 @@ Each says what the app does today.
 
 ### Latest activity
 - Each row of the homeowner's list and the tradesperson's gives its latest activity. Within a group the latest comes first, by the exact time, and in a tie the job that was started last does. The board goes by when a job was posted, and gives no activity.
+- A tradesperson's row counts only the activity that they may see, so the two lists can give different times for one job.
 - Activity is starting, posting, awarding or closing a job; editing a draft's title, area or kind of work; adding, rewording or removing a line; saving a price or confirming a quote; sending a message; and editing, pricing, signing, approving or canceling a change order. It sends no email of its own.
 - Reading, reordering lines, editing business details, withdrawing and anything that's refused aren't activity. Nor is saving, confirming or signing something just as it already is, though saving a price again does renew "Priced" on the quote's card.
 - A withdrawn quote's prices and confirmations stop being activity. Its messages still count, and so does all that a disabled tradesperson did.

@@ -91,7 +91,8 @@ pub fn are_prices_for(agreed: [Price], lines: [Line], prices: Map<Text, Price>) 
 pub fn total_of(prices: [Price]) -> Usd { prices.sum(price => Usd(price.amount)) }
 
 // How far along a quote is. Its `total` covers only the prices that count. It `needs_confirming`
-// if the job has lost a line that its tradesperson hasn't agreed to do without.
+// if the job has lost a line that its tradesperson hasn't agreed to do without, or if a price that
+// they had gone on without counts again.
 pub data Tally {
   current: Int,
   outdated: Int,

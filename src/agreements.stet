@@ -58,7 +58,7 @@ export mutation accept(
   prices = pricing.full_prices(job.lines, quote.prices)
     else fail calls.invalid("That quote can't be accepted until every line has a fresh price.")
   if quote.needs_confirming(job) {
-    fail calls.invalid("That quote can't be accepted until the shorter job has been confirmed.")
+    fail calls.invalid("That quote can't be accepted until it has been confirmed.")
   }
 
   offer = Offer(db, job, tradesperson_id, quote)

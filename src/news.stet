@@ -10,18 +10,19 @@ import server/rate
 import ./mail_settings { Mailer }
 import ./state { database }
 
-pub table News   | subject: Str {
-  quote_complete | "A quote is ready to accept"
-  line_reopened  | "A line of your quote needs a fresh answer"
-  job_shortened  | "Your quote is waiting for you to confirm a shorter job"
-  quote_revived  | "Your quote can be accepted again"
-  hired          | "Your quote was accepted"
-  new_message    | "You have a new message"
-  order_started  | "The homeowner has started a change order"
-  order_unsigned | "A change order that you signed has been edited"
-  order_signed   | "A change order is waiting for your approval"
-  order_approved | "Your change order was approved"
-  order_canceled | "A change order was canceled"
+pub table News     | subject: Str {
+  quote_complete   | "A quote is ready to accept"
+  line_reopened    | "A line of your quote needs a fresh answer"
+  job_shortened    | "Your quote is waiting for you to confirm a shorter job"
+  wording_restored | "Your quote is waiting for you to confirm wording that was put back"
+  quote_revived    | "Your quote can be accepted again"
+  hired            | "Your quote was accepted"
+  new_message      | "You have a new message"
+  order_started    | "The homeowner has started a change order"
+  order_unsigned   | "A change order that you signed has been edited"
+  order_signed     | "A change order is waiting for your approval"
+  order_approved   | "Your change order was approved"
+  order_canceled   | "A change order was canceled"
 }
 
 pub News is Json

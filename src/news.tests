@@ -1,4 +1,5 @@
 import server/scenarios { Checkpoint, TestClient, checkpoint, kill, last_as_reply, start, wait }
+import ../share/money { Amount }
 import ./agreements { accept_quote, quoted_job }
 import ./approvals { approve_order, priced_niche, sign_order }
 import ./jobs { posted }
@@ -281,6 +282,11 @@ fn News.cause(self, ann: TestClient, bo: TestClient, id: Str) -> Text {
     :job_shortened => {
       _ = ann.send(Server.lines.add(id, "Paint"))
       remove_line(ann, id, 4)
+    }
+    :wording_restored => {
+      reword_line(ann, id, 1, "Remove the wall")
+      for amount in [Amount(1), Amount(2)] { price_line(bo, id, 2, amount) }
+      reword_line(ann, id, 1, "Remove the tile")
     }
     :new_message => {
       say(ann, id, "Hello")

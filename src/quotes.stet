@@ -12,6 +12,7 @@ import ./news
 import ./state { Job, Quote, State }
 
 // A job with the user's own answers. `removed` has their prices for lines that are no longer in it.
+// It `needs_confirming` if it `has_lost_line`, or if any line's id is in `restored`.
 pub data Sheet {
   id: Text,
   heading: Heading,
@@ -22,6 +23,8 @@ pub data Sheet {
   removed: List<Price>,
   removals: Int,
   needs_confirming: Bool,
+  has_lost_line: Bool,
+  restored: List<Text>,
   is_hired: Bool,
 }
 
@@ -33,6 +36,10 @@ pub fn must_confirm(db: State, user: User, id: Str, job: Job) -> Bool {
   access.quote(db, user, id, user.id)?.needs_confirming(job) == true
 }
 
+inline fn ids_where(job: Job, is_wanted: fn(Line) -> Bool) -> List<Text> {
+  job.lines.filter(is_wanted).map(line => copy line.id)
+}
+
 export query sheet(user: User, db: State, id: Text) -> Sheet {
   claim if succeeds { db.is_sheet(result.lines, id, user.id) }
   claim if succeeds { result.needs_confirming == db.is_unconfirmed(id, user.id) }
@@ -40,7 +47,8 @@ export query sheet(user: User, db: State, id: Text) -> Sheet {
   claim if db.jobs.row(id)?.stage == :draft { fails }
 
   job = access.posted_job(db, user, id)
-  prices = own_prices(db, user, id)
+  quote = access.quote(db, user, id, user.id)
+  prices = quote?.prices else Map()
   Sheet {
     id,
     heading: job.heading,
@@ -50,7 +58,9 @@ export query sheet(user: User, db: State, id: Text) -> Sheet {
     lines: pricing.quoted_lines(job.lines, prices),
     removed: pricing.removed_prices(job.lines, prices),
     removals: job.removals,
-    needs_confirming: must_confirm(db, user, id, job),
+    needs_confirming: quote?.needs_confirming(job) == true,
+    has_lost_line: quote?.has_lost_line(job) == true,
+    restored: ids_where(job, line => quote?.is_restored(line) == true),
     is_hired: db.is_hired(id, user.id),
   }
 }
@@ -99,6 +109,12 @@ export mutation set_price(
       }
   }
 
+  claim if succeeds and (old db).saved_quote(id, user.id) is some(was) {
+    every it in db.saved_lines(id) {
+      not was.is_restored(it) or db.saved_quote(id, user.id)?.set_aside.has(it.id) == true
+    }
+  }
+
   // It's activity just when the price isn't as it already was.
   claim if succeeds {
     was = (old db).saved_quote(id, user.id)
@@ -125,9 +141,16 @@ export mutation set_price(
 
   was_complete = pricing.covers(job.lines, quote.prices)
   price = Price { wording: line.wording, amount, note }
+  is_same = quote.prices.get(line.id) == price
+
+  // A price that has come back stays set aside, since saving one confirms nothing.
+  if not is_same {
+    quote.set_aside =
+      ids_where(job, it => quote.is_restored(it) or (quote.is_outdated(it) and it.id != line.id))
+  }
 
   // An older quote goes by `updated_at`, so its time is kept before that moves.
-  quote.changed_at = if quote.prices.get(line.id) == price { quote.active_at() } else { tx.now }
+  quote.changed_at = if is_same { quote.active_at() } else { tx.now }
   quote.prices[line.id] = price
   quote.updated_at = tx.now
   if not was_complete and quote.readiness(job) is :ready {
@@ -149,11 +172,12 @@ spec fn may_price(user: User, db: State, id: Str, shown: QuotedLine, seen_remova
     and shown.answer == db.saved_answer(id, user.id, line)
 }
 
-// What's left of a job, with the user's prices. The count keeps a late confirmation from covering a
+// A job as it stands, with the user's prices. The count keeps a late confirmation from covering a
 // line that has been added and removed since.
 pub data ShorterJob { lines: List<QuotedLine>, removals: Int }
 
-// Agrees to every removal so far. The quote may still have lines to answer.
+// Agrees to every removal so far, and to the prices that count. The quote may still have lines to
+// answer.
 // allow(mass-assignment): what was seen is only compared.
 export mutation confirm(user: User, edit db: State, edit tx: Tx, id: Text, seen: Seen<ShorterJob>) {
   spec shown = seen.value
@@ -183,7 +207,8 @@ export mutation confirm(user: User, edit db: State, edit tx: Tx, id: Text, seen:
     news.tell(edit tx, job.owner_id, :quote_complete, id)
   }
 
-  confirmed = Quote { ..quote, agreed_removals: job.removals, changed_at: tx.now }
+  set_aside = ids_where(job, line => quote.is_outdated(line))
+  confirmed = Quote { ..quote, agreed_removals: job.removals, changed_at: tx.now, set_aside }
   db.quotes.put((id, user.id), Private(user.id, confirmed))
 }
 

@@ -1,13 +1,15 @@
 // Putting a wording back, for a quote whose tradesperson had gone on without its price.
+import calls { Edit }
+import tasks
 import test_tabs { css }
 import server/scenarios { TestClient, checkpoint, kill, start, wait }
 import ./agreements { accept_quote }
 import ./jobs { posted }
-import ./lines { remove_line, reword_line }
+import ./lines { line_at, remove_line, reword_line }
 import ./main { play }
 import ./news { mail_to }
 import ./profiles { homeowner, tradesperson }
-import ./quotes { confirm_quote, price_line, price_lines }
+import ./quotes { confirm_quote, price_line, price_lines, seen_line, seen_shorter_job }
 
 // Bo has thrown in the ceiling with the roof. Returns Ann, Bo and the job's id.
 fn roof_job() -> (TestClient, TestClient, Text) {
@@ -83,5 +85,52 @@ test "a confirmation doesn't cover a price that was outdated when it was given" 
     confirm_quote(bo, id)
     accept_quote(ann, id, "Bo")
     expect bo.send(Server.agreements.one(id)).total == 50
+  })
+}
+
+test "a wording that's put back just before the press isn't confirmed by it"
+    with scenarios, test_tabs {
+  play(() => {
+    (ann, bo, id) = roof_job()
+    _ = ann.send(Server.lines.add(id, "Paint"))
+    reword_both(ann, id)
+    price_line(bo, id, 3, 50)
+    reword_line(ann, id, 2, "Replace the roof")
+    tab = bo.open_tab("/board/{id}")
+    expect tab.is_visible("Answer 1 more line and confirm, and it can be accepted.")
+
+    // He's stopped again if the same wording goes and comes back.
+    for _ in 0..2 {
+      reword_line(ann, id, 1, "Paint the ceiling")
+      wait(15s)
+      reword_line(ann, id, 1, "Patch the ceiling")
+      wait(15s)
+      expect tab.is_disabled("Confirm your quote") and tab.has_text(css("main"), "lines 1, 2")
+      tab.click("I've read it")
+    }
+
+    tab.click("Confirm your quote")
+    accept_quote(ann, id, "Bo")
+  })
+}
+
+test "a confirmation that races a wording's return never covers it" with scenarios {
+  play(() => {
+    (ann, bo, id) = roof_job()
+    reword_line(ann, id, 1, "Paint the ceiling")
+    remove_line(ann, id, 2)
+    line = line_at(ann, id, 1)
+    restoring = Server.lines.reword(id, line.id, Edit.of(line.wording, "Patch the ceiling"))
+    confirming = Server.quotes.confirm(id, seen_shorter_job(bo, id))
+    _ = simulate(only: [], () => {
+      tasks.map_index(2, i => if i == 0 {
+        ann.post_call(restoring)
+      } else {
+        bo.post_call(confirming)
+      })
+    })
+
+    expect seen_line(bo, id, 1).value.answer is :current(_)
+    expect accept_quote(ann, id, "Bo") fails e and e.message.contains("has been confirmed")
   })
 }

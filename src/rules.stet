@@ -166,6 +166,21 @@ fn only_past_removals_are_agreed(before: State, after: State) -> Bool {
   })
 }
 
+// Only a change that leaves all that the tradesperson has said as it was can do without that.
+fn outdated_prices_are_set_aside(before: State, after: State) -> Bool {
+  after.quotes.all_changes(before.quotes, (key, old_row, new_row) => {
+    quote = contents(new_row) else return true
+    job = after.jobs.get(key.0) else return false
+    says_nothing_new = contents(old_row) is some(earlier)
+      and quote.prices.all((line_id, price) => earlier.prices.get(line_id) == price)
+      and quote.agreed_removals == earlier.agreed_removals
+      and quote.set_aside == earlier.set_aside
+
+    says_nothing_new
+      or job.lines.all(line => not quote.is_outdated(line) or quote.set_aside.has(line.id))
+  })
+}
+
 // ## Agreements
 
 fn agreements_are_frozen(before: State, after: State) -> Bool {

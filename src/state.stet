@@ -107,6 +107,10 @@ pub data Quote {
 
   // When a price last changed, or it was last confirmed. It's none for an older quote.
   changed_at: Moment? = none,
+
+  // The ids of the lines whose prices were outdated when they priced or confirmed the rest. If one
+  // of those counts again, it's part of a whole that they never offered.
+  set_aside: List<Text> = [],
 }
 
 pub fn Quote.active_at(self) -> Moment { @changed_at else @updated_at }
@@ -118,17 +122,34 @@ fn Quote.removals_covered(self, job: Job) -> Int {
 }
 
 // Nothing marks a quote when a line is removed, so no edit can forget to.
-pub fn Quote.needs_confirming(self, job: Job) -> Bool {
+pub fn Quote.has_lost_line(self, job: Job) -> Bool {
   claim if @agreed_removals is some(count) { result == (count < job.removals) }
 
   @removals_covered(job) < job.removals
 }
 
-pub type Readiness = incomplete | unconfirmed | ready
+pub fn Quote.is_outdated(self, line: Line) -> Bool {
+  @prices.get(line.id) is some(price) and price.wording != line.wording
+}
+
+// Nor does anything mark it when a wording is put back.
+pub fn Quote.is_restored(self, line: Line) -> Bool {
+  @set_aside.has(line.id) and @prices.get(line.id)?.wording == line.wording
+}
+
+pub fn Quote.needs_confirming(self, job: Job) -> Bool {
+  claim result == (@has_lost_line(job) or any line in job.lines { @is_restored(line) })
+
+  @has_lost_line(job) or job.lines.any(line => @is_restored(line))
+}
+
+// A complete quote that needs confirming is `shortened` or, if it has lost no line, `restored`.
+pub type Readiness = incomplete | shortened | restored | ready
 
 pub fn Quote.readiness(self, job: Job) -> Readiness {
   if not pricing.covers(job.lines, @prices) { return :incomplete }
-  if @needs_confirming(job) { :unconfirmed } else { :ready }
+  if @has_lost_line(job) { return :shortened }
+  if @needs_confirming(job) { :restored } else { :ready }
 }
 
 // A quote keeps the prices of removed lines, and is saved whole, so it can't grow forever.
@@ -293,6 +314,12 @@ pub State is saved_state.Stored {
     )
     proved require kept_past
 
+    kept_aside = tx.keeps_rule(
+      "pricing or confirming sets aside each outdated price",
+      outdated_prices_are_set_aside(before, after),
+    )
+    proved require kept_aside
+
     kept_agreements =
       tx.keeps_rule("an agreement never changes", agreements_are_frozen(before, after))
     proved require kept_agreements
@@ -310,7 +337,7 @@ pub State is saved_state.Stored {
     proved require kept_business
 
     kept_confirmed = tx.keeps_rule(
-      "nobody is hired for a shorter job until they confirm it",
+      "nobody is hired while their quote needs confirming",
       only_confirmed_quotes_are_accepted(before, after),
     )
     proved require kept_confirmed

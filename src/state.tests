@@ -254,6 +254,31 @@ test "nobody agrees to a removal in advance, or for someone else" {
     == "only its tradesperson can write or change a quote"
 }
 
+fn set_drain_aside(edit db: State) {
+  quote = contents(db.quotes.get(("job", "bo"))) else panic("Bo has a quote")
+  db.quotes.put(("job", "bo"), Private("bo", Quote { ..quote, set_aside: ["drain"] }))
+}
+
+test "pricing or confirming sets aside each outdated price, and it stays that way" {
+  rule = "pricing or confirming sets aside each outdated price"
+  var before = sample_state()
+  edit_job(edit before, job => {
+    job.lines[0].wording = "Remove the wall"
+    job.removals = 1
+  })
+
+  cheaper = Price { ..drain_price, amount: 1 }
+  expect broken_rule("bo", before: before, db => put_quote(edit db, "bo", cheaper)) == rule
+  expect broken_rule("bo", before: before, db => put_quote(edit db, "bo", agreed_removals: 1))
+    == rule
+
+  var reworded = sample_state()
+  edit_job(edit reworded, job => job.lines[1].wording = "Cap drain")
+  expect broken_rule("bo", before: reworded, db => set_drain_aside(edit db)) is none
+  set_drain_aside(edit reworded)
+  expect broken_rule("bo", before: reworded, db => put_quote(edit db, "bo")) == rule
+}
+
 test "an older quote needs confirming if its job was open, and had lost a line that it priced" {
   (stage, line_count) = (each(Stage.open, Stage.accepted, Stage.closed), each(1, 2))
   Job { owner_id, heading, lines, since, .. } = bathroom(stage)
@@ -341,10 +366,17 @@ test "nobody is hired for a shorter job until they confirm it" {
   var before = sample_state()
   remove_drain(edit before)
   expect broken_rule("ann", before: before, db => force_agreement(edit db, "bo", [tile_price], 400))
-    == "nobody is hired for a shorter job until they confirm it"
+    == "nobody is hired while their quote needs confirming"
   put_quote(edit before, "bo", agreed_removals: 1)
   expect broken_rule("ann", before: before, db => force_agreement(edit db, "bo", [tile_price], 400))
     is none
+}
+
+test "nor at a price that they had set aside" {
+  var before = sample_state()
+  set_drain_aside(edit before)
+  expect broken_rule("ann", before: before, db => force_agreement(edit db))
+    == "nobody is hired while their quote needs confirming"
 }
 
 test "an accepted job has the same lines and heading as its agreement" {

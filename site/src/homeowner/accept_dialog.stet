@@ -37,7 +37,7 @@ pub view AcceptDialog(job_id: Text, offer: Offer, on.close) {
         </p>
       } else if offer.needs_confirming {
         <p class="alert warning">
-          "A line has just been removed, and this quote is waiting to be confirmed."
+          "The job has just changed, and this quote is waiting to be confirmed."
         </p>
       } else if offer != @shown {
         <p class="alert warning" role="alert">

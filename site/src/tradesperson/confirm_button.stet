@@ -1,31 +1,49 @@
-// Agreeing to a job that has lost a line.
+// Agreeing to a job that has lost a line, or had a wording put back.
 import calls { Seen }
 import /src/quotes { Sheet, ShorterJob }
 
 pub view ConfirmButton(sheet: Sheet) {
-  // Another line could go just before the press. `calls.deciding_on` wouldn't do, since it
+  // Either could happen again just before the press. `calls.deciding_on` wouldn't do, since it
   // overlooks a change that arrives while the page is marking a message as read.
   var noticed_removals = sheet.removals
-  live is_behind = @noticed_removals != sheet.removals
+  var noticed_restored = sheet.restored
+  live has_lost_more = @noticed_removals != sheet.removals
+  live is_behind = @has_lost_more or sheet.restored.any(id => not @noticed_restored.has(id))
+
+  // A line that's reworded can be put back once more.
+  task forget_reworded {
+    restart on sheet.restored
+
+    @noticed_restored.retain(id => sheet.restored.has(id))
+  }
+
+  fn catch_up() {
+    @noticed_removals = sheet.removals
+    @noticed_restored = sheet.restored
+  }
 
   fn confirm() {
     shown = ShorterJob { lines: sheet.lines, removals: @noticed_removals }
 
-    // allow(unchecked-edit): only removals are being agreed to, and no refresh changes their count.
+    // allow(unchecked-edit): the button is disabled while there's more to agree to than was noticed.
     await Server.quotes.confirm(sheet.id, Seen.of(shown))
   }
 
   if @is_behind {
     <p class="alert warning" role="alert">
       <span>
-        "Another line has just been removed. "
-        <button class="link" on.click={@noticed_removals = sheet.removals}>
-          "I've read what's left"
+        if @has_lost_more {
+          "Another line has just been removed. "
+        } else {
+          "A line's wording has just been put back. "
+        }
+        <button class="link" on.click={catch_up()}>
+          if @has_lost_more { "I've read what's left" } else { "I've read it" }
         </button>
       </span>
     </p>
   }
   <button class="primary" disabled={@is_behind} on.click={await confirm()}>
-    "Confirm the shorter job"
+    if sheet.has_lost_line { "Confirm the shorter job" } else { "Confirm your quote" }
   </button>
 }

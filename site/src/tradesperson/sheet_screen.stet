@@ -90,9 +90,24 @@ view Outcome(sheet: Sheet) {
     <p class="alert primary">"This job was taken off the board, and nobody was hired."</p>
   } else if sheet.needs_confirming {
     <p class="alert warning">
-      "{sheet.homeowner} has removed work from this job, so your quote is waiting to be confirmed."
+      "{sheet.homeowner} has {what_to_confirm(sheet)}, so your quote is waiting to be confirmed."
     </p>
   }
+}
+
+fn what_to_confirm(sheet: Sheet) -> Text {
+  var reasons = List<Text>(), numbers = List<Text>()
+  if sheet.has_lost_line { reasons.push("removed work from this job") }
+  for i, line in sheet.lines {
+    if sheet.restored.has(line.id) { numbers.push("{i + 1}") }
+  }
+
+  if not numbers.is_empty() {
+    noun: Str = if numbers.size == 1 { "line" } else { "lines" }
+    reasons.push("put back the wording that you priced for {noun} {numbers.join(", ")}")
+  }
+
+  reasons.join(" and ")
 }
 
 view RemovedLines(prices: [Price]) {
@@ -104,8 +119,9 @@ view RemovedLines(prices: [Price]) {
   </div>
 }
 
-fn what_is_left(tally: Tally) -> Text {
-  if tally.is_complete() { return "Confirm this total for the work that's left" }
+fn what_is_left(tally: Tally, has_lost_line: Bool) -> Text {
+  if tally.is_complete() and has_lost_line { return "Confirm this total for the work that's left" }
+  if tally.is_complete() { return "Confirm this total for the job as it now reads" }
 
   lines = tally.unanswered().with_noun("more line", "more lines")
   if tally.needs_confirming { "Answer {lines} and confirm" } else { "Answer {lines}" }
@@ -136,13 +152,14 @@ view Summary(sheet: Sheet) {
         if @tally.is_ready() {
           "{sheet.homeowner} can accept this at any time."
         } else {
-          "{what_is_left(@tally)}, and it can be accepted."
+          "{what_is_left(@tally, sheet.has_lost_line)}, and it can be accepted."
         }
       </p>
       if sheet.needs_confirming { <ConfirmButton sheet={sheet}/> }
       <small class="muted">
         <Icon name={icons.lock}/>
-        " Only the homeowner sees your prices. If a line is removed, you're asked to confirm the rest."
+        " Only the homeowner sees your prices."
+        if sheet.restored.is_empty() { " If a line is removed, you're asked to confirm the rest." }
       </small>
       if @tally.is_started() or not sheet.removed.is_empty() {
         <button class="small" on.click={await withdraw()}>"Withdraw quote"</button>
