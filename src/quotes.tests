@@ -271,6 +271,23 @@ test "a tradesperson prices a job from the keyboard, and changes a price"
   })
 }
 
+test "a price that's typed where Enter has moved to replaces the old one"
+    with scenarios, test_tabs {
+  play(() => {
+    (ann, bo) = (homeowner("Ann"), tradesperson("Bo"))
+    id = posted(ann)
+    price_lines(bo, id, [400, 650, 90])
+    for number in 1..=3 { reword_line(ann, id, number, "Paint wall {number}") }
+    tab = bo.open_tab("/board/{id}")
+    tab.press_in("Price 1", "enter")
+    for key in ["7", "0", "0", "enter"] { tab.press(key) }
+    wait(1s)
+    tab.press("enter")
+    expect answers(bo, id) == ["400.00", "700.00", "90.00"]
+    expect tab.texts(css(".total")) == ["$1,190"]
+  })
+}
+
 test "a reworded line shows its old and new wording together" with scenarios, test_tabs {
   play(() => {
     (ann, bo, id) = quoted_job()
