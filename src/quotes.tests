@@ -288,6 +288,40 @@ test "a price that's typed where Enter has moved to replaces the old one"
   })
 }
 
+test "however the keyboard gets to a price, what's saved is what was typed, or else the old one"
+    with scenarios, test_tabs {
+  set_time_limit(5m)
+  play(() => {
+    (ann, bo) = (homeowner("Ann"), tradesperson("Bo"))
+    id = posted(ann)
+    price_lines(bo, id, [400, 650, 1250.5])
+    next = each(2, 3)
+    for number in [1, next] { reword_line(ann, id, number, "Paint wall {number}") }
+    tab = bo.open_tab("/board/{id}")
+    match each(0..4) {
+      0 => tab.press_in("Price 1", "enter")
+      1 => tab.press_in("Note 1", "enter")
+      2 => {
+        tab.set_network(:late_reply(3s))
+        tab.click("Save price 1")
+      }
+      else => {
+        tab.focus("Save price 1")
+        while not tab.is_focused("Price {next}") { tab.press("tab") }
+      }
+    }
+
+    wait(5s)
+    (old_price, types) = (if next == 2 { "650.00" } else { "1250.50" }, each(true, false))
+    if types {
+      for key in ["7", "5"] { tab.press(key) }
+    }
+
+    tab.press("enter")
+    expect answers(bo, id)[next - 1] == if types { "75.00" } else { old_price }
+  })
+}
+
 test "a reworded line shows its old and new wording together" with scenarios, test_tabs {
   play(() => {
     (ann, bo, id) = quoted_job()
