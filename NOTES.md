@@ -63,6 +63,7 @@ Each says what the app does today.
 - A job has up to 40 lines, and a posted one has at least one. Counting the removed lines that any one tradesperson had priced, it has up to 200. Spaces at either end of a line are dropped, and any other difference is a rewording. Reordering lines reopens nothing.
 - On a phone, the comparison keeps each business in the same place from one line to the next.
 - A homeowner sees each price as soon as it's saved. An incomplete quote's total covers only the prices that count, and is never called the lowest.
+- Saving a quote's price moves to the next line that needs one. Typing there replaces any old amount, and Enter alone keeps it.
 - Once a line of a job or an order is reworded on a tradesperson's screen, its next "Save price" is refused, even if the words have gone back to what they were. The press after that works. A rewording that they made on that screen stops nothing.
 - If a line is reworded before a typed price is saved, the typing leaves its fields and is quoted in a notice.
 - If a quote changes while its homeowner is accepting it, they have to ask for the new one before they can go on.

@@ -322,6 +322,21 @@ test "however the keyboard gets to a price, what's saved is what was typed, or e
   })
 }
 
+test "a save that ends while the next price is being typed doesn't disturb it"
+    with scenarios, test_tabs {
+  play(() => {
+    (ann, bo, id) = quoted_job()
+    for number in [1, 2] { reword_line(ann, id, number, "Paint wall {number}") }
+    tab = bo.open_tab("/board/{id}")
+    tab.set_network(:late_reply(1s))
+    tab.click("Save price 1")
+    tab.type("Price 2", "7")
+    wait(5s)
+    for key in ["0", "0", "enter"] { tab.press(key) }
+    expect answers(bo, id) == ["400.00", "700.00", "900.00"]
+  })
+}
+
 test "a reworded line shows its old and new wording together" with scenarios, test_tabs {
   play(() => {
     (ann, bo, id) = quoted_job()

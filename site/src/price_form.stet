@@ -1,4 +1,5 @@
 // The form that prices a line, whether of a job or of a change order.
+import browser
 import calls { Seen }
 import /share/money { Amount }
 import /share/pricing { Note, Price }
@@ -58,6 +59,17 @@ pub view PriceForm<T: Owned + Copy + Equal>(
     <button class.primary={latest is not none} aria-label="Save price {number}">"Save price"</button>
     if may_cancel { <button type="button" class="ghost" on.click={on.cancel()}>"Cancel"</button> }
   </form>
+}
+
+// Selects the old amount, as Tab does, so that typing replaces it.
+pub fn go_to_price(number: Int) {
+  id: Text = "price-{number}"
+  if document.active_element?.id == id { return }  // They're ahead of us, and may have typed.
+  Window.focus(id)
+  await next_draw()
+  if document.active_element?.as<HTMLInputElement>() is some(field) and field.id == id {
+    field.select()
+  }
 }
 
 fn typed_amount(typed: Str) -> Amount {

@@ -12,6 +12,7 @@ import ../conversation { ConversationCard }
 import ../job_parts { JobHeader }
 import ../layout { Shell }
 import ../orders/standing { StandingCard }
+import ../price_form { go_to_price }
 import ../progress { Progress }
 import ./confirm_button { ConfirmButton }
 import ./price_row { PriceRow }
@@ -37,7 +38,7 @@ view SheetScreen(id: Text) at "/board/{id}" in Shell {
   fn focus_next_after(line_id: Str) {
     saved = @sheet.lines.find_where(line => line.id == line_id) else return
     for i, line in @sheet.lines {
-      if i > saved and line.answer is not :current(_) { return Window.focus("price-{i + 1}") }
+      if i > saved and line.answer is not :current(_) { return await go_to_price(i + 1) }
     }
   }
 
@@ -60,7 +61,7 @@ view SheetScreen(id: Text) at "/board/{id}" in Shell {
             on.save={
               @has_typed = false
               @first_typed.set(none)
-              focus_next_after(line.id)
+              await focus_next_after(line.id)
             }
           />
         }
