@@ -1,10 +1,10 @@
 import test_tabs { css }
 import server/scenarios { TestClient, becomes_true }
 import ./agreements { accept_quote, quoted_job }
-import ./jobs { posted }
+import ./jobs { posted, seen_job }
 import ./lines { remove_line, reword_line }
 import ./main { play }
-import ./people { disable }
+import ./people { disable, enable }
 import ./profiles { homeowner, tradesperson }
 import ./quotes { confirm_quote, price_line, price_lines, withdraw_quote }
 
@@ -107,6 +107,39 @@ test "a disabled tradesperson's quote stays listed, but isn't called the lowest"
       "Bo & Co", "$1,950",
       "Ed & Co", "$300", "Incomplete",
     ]
+  })
+}
+
+test "a disabled tradesperson's card still says so once the job is settled"
+    with scenarios, test_tabs {
+  play(() => {
+    ann = homeowner("Ann")
+    id = posted(ann, wordings: ["Retile the shower"])
+    price_line(tradesperson("Bo"), id, 1, 1950)
+    price_line(tradesperson("Cy"), id, 1, 2100)
+    price_line(tradesperson("Ed"), id, 1, 300)
+    disable("Ed")
+    tab = ann.open_tab("/jobs/{id}")
+    if each(true, false) {
+      if each(true, false) { ann.send(Server.jobs.close(seen_job(ann, id))) }
+      tab.reload()
+      expect tab.texts(css(cards)) == [
+        "Ed & Co", "$300", "Account disabled",
+        "Bo & Co", "$1,950", "Lowest",
+        "Cy & Co", "$2,100", "$150 more",
+      ]
+      expect tab.texts(css(".answer:has(.lowest)")) == ["lowest $1,950"]
+      return
+    }
+
+    accept_quote(ann, id, "Cy")
+    tab.reload()
+    expect tab.texts(css(".figure > .badge")) == ["Accepted", "Account disabled", "Lowest"]
+    disable("Cy")
+    expect becomes_true(15s, () => tab.texts(css(".accepted .badge")).size == 2)
+    expect tab.texts(css(".accepted .badge")) == ["Accepted", "Account disabled"]
+    enable("Cy")
+    expect becomes_true(15s, () => tab.texts(css(".accepted .badge")) == ["Accepted"])
   })
 }
 

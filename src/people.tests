@@ -28,6 +28,11 @@ pub fn disable(name: Str) {
   admin.send(Server.people.set_disabled(id_of(admin, name), true))
 }
 
+pub fn enable(name: Str) {
+  admin = signed_in("admin")
+  admin.send(Server.people.set_disabled(id_of(admin, name), false))
+}
+
 test "an admin invites someone as staff, demotes them, and disables them"
     with scenarios, test_tabs {
   play(() => {
