@@ -1,7 +1,9 @@
-import test_tabs { css }
+import test_tabs { BrowserTab, css }
 import server/scenarios { TestClient, becomes_true }
 import ./agreements { accept_quote, quoted_job }
 import ./jobs { posted, seen_job }
+import ../share/job { Stage }
+import ../share/money { Amount }
 import ./lines { remove_line, reword_line }
 import ./main { play }
 import ./people { disable, enable }
@@ -140,6 +142,41 @@ test "a disabled tradesperson's card still says so once the job is settled"
     expect tab.texts(css(".accepted .badge")) == ["Accepted", "Account disabled"]
     enable("Cy")
     expect becomes_true(15s, () => tab.texts(css(".accepted .badge")) == ["Accepted"])
+  })
+}
+
+// All that a job's screen says about how its prices rank.
+fn rankings(tab: BrowserTab) -> List<Text> {
+  verdicts = tab.texts(css(".figure > .badge")).filter(it => it != "Account disabled")
+  marks = tab.texts(css(".answer:has(.lowest)"))
+  if not tab.is_visible("Edit the work") { return verdicts + marks }
+  tab.click("Edit the work")
+  verdicts + marks + tab.texts(css(".price-range > small"))
+}
+
+test "at every stage, the quotes rank just as if a disabled tradesperson had never quoted"
+    with scenarios, test_tabs {
+  set_time_limit(5m)
+  play(() => {
+    (ann, bo, cy, ed) =
+      (homeowner("Ann"), tradesperson("Bo"), tradesperson("Cy"), tradesperson("Ed"))
+    (with_ed, without_ed) = (posted(ann), posted(ann))
+    amount: Amount = each(1, 400, 5000)  // the lowest, a tie, and the highest
+    price_lines(ed, with_ed, [amount; 3])
+    disable("Ed")
+
+    stage = each(Stage.open, Stage.accepted, Stage.closed)
+    for id in [with_ed, without_ed] {
+      price_lines(bo, id, [400, 650, 900])
+      price_lines(cy, id, [450, 400, 900])
+      if stage is :accepted { accept_quote(ann, id, "Bo") }
+      if stage is :closed { ann.send(Server.jobs.close(seen_job(ann, id))) }
+    }
+
+    tab = ann.open_tab("/jobs/{with_ed}")
+    expect tab.count(css(".badge", text: "Account disabled")) == 1
+    expected = rankings(ann.open_tab("/jobs/{without_ed}"))
+    expect expected.has("Lowest") and rankings(tab) == expected
   })
 }
 
