@@ -36,6 +36,7 @@ Each says what the app does today.
 - Nobody is hired at prices that didn't all count together when they last priced or confirmed.
 - Removing a line or confirming changes no price, and tells no tradesperson anything about a rival.
 - Nobody accepts wording, prices or business details other than those that they were shown.
+- A disabled tradesperson's total or price is never called the lowest.
 - A job has at most one accepted quote.
 - An agreement has exactly the job's wording and that tradesperson's prices, and its total is their sum. It has their business details as they were at acceptance.
 - Acceptance freezes both the wording and the total. Nobody can change or remove either afterward.
@@ -76,7 +77,7 @@ Each says what the app does today.
 - Tradespeople see a homeowner's name and area. The address and phone are given at acceptance, to the one who's hired.
 - A homeowner can only write to someone who has quoted or written. When a job ends, so do its conversations, except with the tradesperson who was hired. Each party can send up to 200 messages in one, and it's no part of the agreement.
 - A homeowner is emailed when a tradesperson makes a quote ready, by pricing or confirming. A tradesperson is emailed when their complete quote is reopened or accepted, when an edit leaves confirmation as all that it lacks, and when wording that's put back makes it ready again. Either is emailed about a first unread message. No email has a price or a message in it. After three of the same email in a row, the rest go as one, every 15 minutes.
-- A disabled tradesperson's quotes stay listed and say so. They can't be accepted, and their totals are never called ready or the lowest.
+- A disabled tradesperson's quotes stay on each job's screen and say so, at every stage, even if they were hired. They can't be accepted, and their totals are never called ready. Nobody else's total or price is measured against theirs, and a line's range of prices leaves theirs out.
 
 ### Latest activity
 - Each row of the homeowner's list and the tradesperson's gives its latest activity. Within a group the latest comes first, by the exact time, and in a tie the job that was started last does. The board goes by when a job was posted, and gives no activity.

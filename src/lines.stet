@@ -117,11 +117,11 @@ fn has_full_quote(db: State, user: User, id: Str, job: Job) -> Bool {
 // What a tradesperson is told of an edit. It goes by their quote, so a run of edits sends one
 // email.
 table news_of_edit(before: Readiness, after: Readiness) -> News? {
-  :shortened or :restored or :ready | :incomplete  => :line_reopened
-  :incomplete or :ready  | :shortened => :job_shortened
-  :incomplete  | :restored => :wording_restored
-  :incomplete            | :ready       => :quote_revived
-  _                      | _            => none
+  :shortened or :restored or :ready | :incomplete => :line_reopened
+  :incomplete or :ready             | :shortened  => :job_shortened
+  :incomplete                       | :restored   => :wording_restored
+  :incomplete                       | :ready      => :quote_revived
+  _                                 | _           => none
 }
 
 fn save_and_tell(edit db: State, edit tx: Tx, user: User, id: Str, edited: Job) {

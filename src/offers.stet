@@ -79,12 +79,11 @@ fn received_from(db: State, user: User, id: Str, job: Job, tradesperson_id: Str)
   }
 }
 
-// Those who have quoted for the user's open jobs, but can't be hired. This is a query of its own,
+// Those who have quoted for any of the user's jobs, and are disabled. This is a query of its own,
 // since one that takes `db` can't read accounts.
 export query disabled_ids(user: User) -> List<Text> {
   (db, accounts) = (database.state(), database.members())
   own_ids = db.jobs.all_with_key(it => it.owner, user.id).keys()
-  open_ids = own_ids.filter(id => access.own_job(db, user, id).stage is :open)
-  keys = open_ids.flat_map(id => db.quotes.all().under(id).keys())
-  keys.map(key => copy key.1).filter(id => accounts.get(id)?.disabled == true)
+  keys = own_ids.flat_map(id => db.quotes.all().under(id).keys())
+  Set.of(keys.map(key => copy key.1)).into_list().filter(id => accounts.get(id)?.disabled == true)
 }

@@ -166,7 +166,9 @@ pub fn nobody_is_hired_at_a_mix(
   then = quotes.sheet(tradesperson, db, id) catch _ { return proof_only(false) }
   db.jobs.put(id, edited)
   agreements.accept(owner, edit db, edit tx, id, offer, contact) catch _ { return proof_only(true) }
-  proof_only(every line in then.lines {
-    line.answer is :current(_) or not edited.lines.any(it => it.id == line.id)
-  })
+  proof_only(
+    every line in then.lines {
+      line.answer is :current(_) or not edited.lines.any(it => it.id == line.id)
+    }
+  )
 }

@@ -56,8 +56,12 @@ pub view PriceForm<T: Owned + Copy + Equal>(
         autocomplete="off"
       />
     </div>
-    <button class.primary={latest is not none} aria-label="Save price {number}">"Save price"</button>
-    if may_cancel { <button type="button" class="ghost" on.click={on.cancel()}>"Cancel"</button> }
+    <button class.primary={latest is not none} aria-label="Save price {number}">
+      "Save price"
+    </button>
+    if may_cancel {
+      <button type="button" class="ghost" on.click={on.cancel()}>"Cancel"</button>
+    }
   </form>
 }
 

@@ -7,7 +7,8 @@ import router
 // `is_known` if the screen opened with these words, or the user wrote them or has been told.
 data Shown { wording: Text, is_known: Bool }
 
-// By line id. A view can't keep this, since after Back it starts over when its old data is replaced.
+// By line id. A view can't keep this, since after Back it starts over when its old data is
+// replaced.
 var shown = Map<Text, Shown>()
 
 task start_afresh {

@@ -14,7 +14,9 @@ TableRow is fields.Fields
 
 const one_page = data_table.Query { page_size: max_lines + 1 }
 
-pub view Comparison(lines: [Line], is_open: Bool, offers: [Offer]) {
+pub view Comparison(lines: [Line], is_open: Bool, offers: [Offer], disabled_ids: [Text]) {
+  // An unconfirmed price was given for another job, and a disabled tradesperson can't be hired.
+  live ranked = enabled(offers, disabled_ids).filter(offer => not offer.needs_confirming)
   live columns = columns_for(offers)
   live table = data_table.table(rows_for(lines, offers), row => "{row.number}", @columns, one_page)
 
@@ -22,9 +24,10 @@ pub view Comparison(lines: [Line], is_open: Bool, offers: [Offer]) {
     view cell(row, field) {
       if offers.first_where(it => it.tradesperson_id == field) is some(offer) {
         if row.line_id is some(line_id) {
+          is_ranked = @ranked.any(it => it.tradesperson_id == field)
           <AnswerCell
             answer={answer_of(offer, line_id)}
-            lowest={if offer.needs_confirming { none } else { lowest_price(offers, line_id) }}
+            lowest={if is_ranked { lowest_price(@ranked, line_id) } else { none }}
             is_open={is_open}
           />
         } else {
@@ -77,10 +80,13 @@ pub fn amounts_for(offers: [Offer], line_id: Str) -> List<Usd> {
   offers.filter_map(offer => answer_of(offer, line_id).counted()).map(price => Usd(price.amount))
 }
 
-// Returns none unless the line's prices differ. An unconfirmed one was given for a longer job, so
-// it's left out.
+pub fn enabled(offers: [Offer], disabled_ids: [Text]) -> List<Offer> {
+  offers.filter(offer => not disabled_ids.has(offer.tradesperson_id))
+}
+
+// Returns none unless the line's prices differ.
 fn lowest_price(offers: [Offer], line_id: Str) -> Usd? {
-  amounts = amounts_for(offers.filter(offer => not offer.needs_confirming), line_id)
+  amounts = amounts_for(offers, line_id)
   if amounts.min() == amounts.max() { none } else { amounts.min() }
 }
 

@@ -26,10 +26,15 @@ view JobScreen(id: Text) at "/jobs/{id}" in Shell {
   <StageNotice job={@job} has_quotes={not @received.is_empty()}/>
   if @standing is some(standing) { <StandingCard job_id={id} standing={standing}/> }
   if @job.stage is :draft {
-    <LineEditor job={@job} offers={[]}/>
+    <LineEditor job={@job} offers={[]} disabled_ids={[]}/>
   } else {
     <OfferCards job={@job} received={@received} disabled_ids={@disabled_ids}/>
-    <Sections job={@job} received={@received} conversations={@conversations}/>
+    <Sections
+      job={@job}
+      received={@received}
+      disabled_ids={@disabled_ids}
+      conversations={@conversations}
+    />
   }
 }
 
@@ -55,7 +60,12 @@ table Section | title: Str {
   messages    | "Messages"
 }
 
-view Sections(job: OwnJob, received: [Received], conversations: [Conversation]) {
+view Sections(
+  job: OwnJob,
+  received: [Received],
+  disabled_ids: [Text],
+  conversations: [Conversation],
+) {
   var chosen = if received.is_empty() { Section.lines } else { Section.prices }
   live offered = Section.all.filter(section => section is not :lines or job.stage is :open)
   live shown = if @offered.has(@chosen) { @chosen } else { Section.prices }
@@ -77,13 +87,20 @@ view Sections(job: OwnJob, received: [Received], conversations: [Conversation]) 
   <tabs.Panel id="job">
     if @shown is :prices {
       <div class="card" style.padding-block=".5rem">
-        <Comparison lines={job.lines} is_open={job.stage is :open} offers={@all_offers}/>
+        <Comparison
+          lines={job.lines}
+          is_open={job.stage is :open}
+          offers={@all_offers}
+          disabled_ids={disabled_ids}
+        />
       </div>
     }
 
     // These are only hidden, so that they keep what's been typed.
     if @offered.has(:lines) {
-      <div hidden={@shown is not :lines}><LineEditor job={job} offers={@all_offers}/></div>
+      <div hidden={@shown is not :lines}>
+        <LineEditor job={job} offers={@all_offers} disabled_ids={disabled_ids}/>
+      </div>
     }
     <div hidden={@shown is not :messages}>
       <Conversations

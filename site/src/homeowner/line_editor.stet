@@ -8,10 +8,10 @@ import /share/pricing { Line }
 import /src/jobs { OwnJob }
 import /src/lines
 import /src/offers { Offer }
-import ./comparison { amounts_for }
+import ./comparison { amounts_for, enabled }
 import ./line_forms { NewLineForm, RewordForm }
 
-pub view LineEditor(job: OwnJob, offers: [Offer]) {
+pub view LineEditor(job: OwnJob, offers: [Offer], disabled_ids: [Text]) {
   // A dragged line stays where it was dropped while the server is being told.
   live moving = Server.lines.move.pending_for(job.id)
   live shown = if @moving is some(move) {
@@ -32,7 +32,13 @@ pub view LineEditor(job: OwnJob, offers: [Offer]) {
         on.move={Server.lines.move(job.id, value.id, value.before)}
       >
         view row(line) {
-          <LineRow job={job} offers={offers} line={line} number={(@shown.find(line) else 0) + 1}/>
+          <LineRow
+            job={job}
+            offers={offers}
+            disabled_ids={disabled_ids}
+            line={line}
+            number={(@shown.find(line) else 0) + 1}
+          />
         }
       </Sortable>
     }
@@ -47,7 +53,7 @@ fn moved(saved: [Line], line_id: Str, before_id: Text?) -> List<Line> {
   others
 }
 
-view LineRow(job: OwnJob, offers: [Offer], line: Line, number: Int) {
+view LineRow(job: OwnJob, offers: [Offer], disabled_ids: [Text], line: Line, number: Int) {
   live decision = calls.deciding_on(line)
   var is_rewording = false
 
@@ -69,7 +75,8 @@ view LineRow(job: OwnJob, offers: [Offer], line: Line, number: Int) {
       </div>
     } else {
       <div class="text">
-        <p class="wording">{line.wording}</p><PriceRange line={line} offers={offers}/>
+        <p class="wording">{line.wording}</p>
+        <PriceRange line={line} offers={offers} disabled_ids={disabled_ids}/>
       </div>
       <div class="buttons">
         <button
@@ -91,9 +98,9 @@ view LineRow(job: OwnJob, offers: [Offer], line: Line, number: Int) {
   </div>
 }
 
-view PriceRange(line: Line, offers: [Offer]) {
-  amounts = amounts_for(offers, line.id)
-  waiting = offers.size - amounts.size
+view PriceRange(line: Line, offers: [Offer], disabled_ids: [Text]) {
+  amounts = amounts_for(enabled(offers, disabled_ids), line.id)
+  waiting = offers.size - amounts_for(offers, line.id).size
 
   if offers.is_empty() { return }
   <div class="row price-range">

@@ -4,6 +4,7 @@ li.accepted { border-color: var(--success-mark); box-shadow: 0 0 0 1px var(--suc
 
 .business { display: flex; gap: .75rem; align-items: center }
 h2 { margin: 0; font: inherit; font-size: 1rem; font-weight: 600; line-height: 1.25 }
-.figure { display: flex; flex-wrap: wrap; gap: .5rem; align-items: center; justify-content: space-between; margin-block: .5rem .25rem }
+.figure { display: flex; flex-wrap: wrap; gap: .5rem; align-items: center; margin-block: .5rem .25rem }
+.figure > .total { margin-inline-end: auto }
 .about { flex: 1; font-size: .875rem }
 footer { display: flex; gap: .5rem; align-items: center; justify-content: space-between; margin-top: .25rem }

@@ -85,11 +85,10 @@ view OfferCard(job: OwnJob, received: Received, lowest: Usd?, is_disabled: Bool)
 }
 
 view Verdict(tally: Tally, lowest: Usd?, is_open: Bool, is_accepted: Bool, is_disabled: Bool) {
-  if is_accepted {
-    <span class="badge success">"Accepted"</span>
-  } else if is_disabled {
-    <span class="badge">"Account disabled"</span>
-  } else if tally.needs_confirming {
+  if is_accepted { <span class="badge success">"Accepted"</span> }
+  if is_disabled { <span class="badge">"Account disabled"</span> }
+  if is_accepted or is_disabled { return }
+  if tally.needs_confirming {
     <UnconfirmedBadge is_open={is_open}/>
   } else if not tally.is_complete() {
     <span class="badge warning">"Incomplete"</span>
