@@ -379,3 +379,26 @@ test "the dialog shows all that the tradesperson puts in the agreement" with sce
     expect frozen.filter(text => not drawn.contains(text)) == []
   })
 }
+
+test "a long quote's dialog opens at its top, and can be finished from the keyboard"
+    with scenarios, test_tabs {
+  set_time_limit(2m)
+  play(() => {
+    (ann, bo) = (homeowner("Ann"), tradesperson("Bo"))
+    id = posted(ann, wordings: ["Sand, prime and paint a wall of the hall"; 12])
+    price_lines(bo, id, [100; 12])
+    (tab, (width, height)) = (ann.open_tab("/jobs/{id}"), each((390, 800), (1280, 720)))
+    tab.resize(width, height)
+    tab.click("Accept Bo & Co")
+    frame = tab.bounding_box(css("dialog"))
+    for part in ["h2", "hgroup p", ".price-list li:first-child"] {
+      box = tab.bounding_box(css("dialog {part}"))
+      expect box.y >= frame.y and box.y + box.height <= frame.y + frame.height
+    }
+
+    tab.press("tab")
+    expect tab.is_focused("Your address and phone")
+    for key in ["1", "2", "tab", "tab", "enter"] { tab.press(key) }
+    expect ann.send(Server.agreements.one(id)).contact == "12"
+  })
+}
