@@ -1,0 +1,53 @@
+// A dialog that's taller than the window opens at its top, since that says what it's for.
+import test_tabs { BrowserTab, css }
+import server/scenarios
+import ./agreements { quoted_job }
+import ./approvals { sign_order }
+import ./jobs { drafted }
+import ./lines { reword_line }
+import ./main { play }
+import ./orders { add_work, agreed_job, price_work }
+import ./quotes { price_line }
+
+// These are the dialogs that have a form, or what people have written.
+table Opening | button: Str {
+  accepting   | "Accept Bo & Co"
+  removing    | "Remove line 1"
+  describing  | "Edit details"
+  signing     | "Sign…"
+  approving   | "Approve…"
+  undoing     | "Undo adding line 4"
+}
+
+// Returns a screen that has the button, with the longest of wordings.
+fn Opening.screen(self) -> BrowserTab {
+  longest = "Paint it. ".repeat(40)
+  if self is :accepting | :removing | :describing {
+    (ann, bo, id) = quoted_job()
+    if self is :describing { return ann.open_tab("/jobs/{drafted(ann)}") }
+    reword_line(ann, id, 1, longest)
+    price_line(bo, id, 1, 400)
+    tab = ann.open_tab("/jobs/{id}")
+    tab.click("Edit the work")
+    return tab
+  }
+
+  (ann, bo, id) = agreed_job()
+  add_work(ann, id, longest)
+  price_work(bo, id, 4, 400)
+  if self is not :approving { return bo.open_tab("/agreements/{id}/change") }
+  sign_order(bo, id)
+  ann.open_tab("/agreements/{id}/change")
+}
+
+test "each dialog opens with its heading in sight, even on a small phone"
+    with scenarios, test_tabs {
+  set_time_limit(5m)
+  play(() => {
+    opening = Opening.all[each(0..Opening.all.size)]
+    (tab, (width, height)) = (opening.screen(), each((320, 480), (568, 320)))
+    tab.resize(width, height)
+    tab.click(opening.button)
+    expect tab.bounding_box(css("dialog h2")).y >= tab.bounding_box(css("dialog")).y
+  })
+}
