@@ -67,6 +67,7 @@ Each says what the app does today.
 - Saving a quote's price moves to the next line that needs one. Typing there replaces any old amount, and Enter alone keeps it.
 - Once a line of a job or an order is reworded on a tradesperson's screen, its next "Save price" is refused, even if the words have gone back to what they were. The press after that works. A rewording that they made on that screen stops nothing.
 - If a line is reworded before a typed price is saved, the typing leaves its fields and is quoted in a notice.
+- The dialogs for accepting, signing and approving open at their top, however long they are.
 - If a quote changes while its homeowner is accepting it, they have to ask for the new one before they can go on.
 - A search of the board has up to 100 characters, and finds the jobs that have all of its words.
 - A posted job can only be closed, and can't be reopened.

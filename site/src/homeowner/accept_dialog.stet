@@ -23,7 +23,8 @@ pub view AcceptDialog(job_id: Text, offer: Offer, on.close) {
       }
     >
       <hgroup>
-        <h2>"Hire {@shown.business.name}?"</h2>
+        // If the address field took the focus, a long quote would open at its end.
+        <h2 tabindex="-1" autofocus style.outline="none">"Hire {@shown.business.name}?"</h2>
         <p>"Accepting freezes this wording and this total, and can't be undone."</p>
       </hgroup>
       <p>{describe(@shown.business)}</p>
