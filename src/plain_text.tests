@@ -1,3 +1,4 @@
+import unicode
 import server/scenarios { TestClient }
 import ./agreements { quoted_job }
 import ./jobs { drafted }
@@ -5,6 +6,18 @@ import ./lines { reword_line }
 import ./main { play }
 import ./orders { add_work, hire_bo, price_work, reword_work }
 import ./quotes { price_line }
+
+test "the characters that aren't plain are the two overrides, and Unicode's controls but for three" {
+  var refused = 0
+  for code in 0..=0x10ffff {
+    char = Char.of(code) else continue
+    is_control = unicode.category(char).label == "Cc" and code is not 9 | 10 | 13
+    expect is_plain("a{char}b") != (is_control or code is 0x202d | 0x202e)
+    if not is_plain("{char}") { refused += 1 }
+  }
+
+  expect refused == 64
+}
 
 // Each way of saving a wording or a note.
 type Place = draft | job | rewording | note | order | order_rewording | order_note

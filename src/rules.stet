@@ -308,6 +308,43 @@ fn orders_stay_small(before: State, after: State) -> Bool {
   })
 }
 
+// ## Wordings and notes
+// A line may keep any text that it already had.
+
+fn new_job_text_is_plain(before: State, after: State) -> Bool {
+  has_plain_lines = after.jobs.all_changes(before.jobs, (_, old_job, new_job) => {
+    job = new_job else return true
+    job.lines.all(line => old_job?.lines.has(line) == true or is_plain(line.wording))
+  })
+
+  has_plain_lines and after.quotes.all_changes(before.quotes, (_, old_row, new_row) => {
+    quote = contents(new_row) else return true
+    earlier = contents(old_row)
+    quote.prices.all((line_id, price) => {
+      earlier?.prices.get(line_id)?.note == price.note or is_plain(price.note)
+    })
+  })
+}
+
+fn new_order_text_is_plain(before: State, after: State) -> Bool {
+  after.orders.all_changes(before.orders, (_, old_row, new_row) => {
+    saved = contents(new_row) else return true
+    earlier = contents(old_row) else Order {}
+    has_plain_lines = saved.lines.all(line => {
+      line.agreed?.wording == line.wording
+        or earlier.lines.any(it => it.id == line.id and it.wording == line.wording)
+        or is_plain(line.wording)
+    })
+
+    has_plain_lines and saved.lines.all(line => {
+      note = line.price?.note else return true
+      line.agreed?.note == note
+        or earlier.lines.any(it => it.id == line.id and it.price?.note == note)
+        or is_plain(note)
+    })
+  })
+}
+
 // ## Conversations
 
 fn only_parties_write(before: State, after: State, user_id: Str) -> Bool {

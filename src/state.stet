@@ -12,6 +12,7 @@ import ../share/job { Heading, Stage }
 import ../share/order { ApprovedOrder, Order, Work, max_orders, max_work_lines }
 import ../share/pricing { Answer, Line, Price, QuotedLine }
 import ../share/profile { Business, Profile, Side }
+import ./plain_text { is_plain }
 import ./roles { Role }
 
 // A form shows the message that follows each `where`.
@@ -379,6 +380,18 @@ pub State is saved_state.Stored {
     proved require kept_total
 
     tx.guard_rule("an order leaves the work within its limits", orders_stay_small(before, after))
+
+    kept_job_text = tx.keeps_rule(
+      "a job's new wordings and notes are drawn as they're saved",
+      new_job_text_is_plain(before, after),
+    )
+    proved require kept_job_text
+
+    kept_order_text = tx.keeps_rule(
+      "an order's new wordings and notes are drawn as they're saved",
+      new_order_text_is_plain(before, after),
+    )
+    proved require kept_order_text
 
     kept_threads = tx.keeps_rule(
       "only its two parties can write in a conversation",

@@ -599,6 +599,27 @@ test "an order leaves the work with 1 to 60 lines" {
   }
 }
 
+// ## Wordings and notes
+
+const misleading = "Lay \u{202e}21 tiles"
+
+test "a job's new wordings and notes are drawn as they're saved" {
+  rule = "a job's new wordings and notes are drawn as they're saved"
+  expect broken_rule("ann", db => edit_job(edit db, job => job.lines[0].wording = misleading))
+    == rule
+  noted = Price { ..drain_price, note: misleading }
+  expect broken_rule("bo", db => put_quote(edit db, "bo", noted)) == rule
+}
+
+test "an order's new wordings and notes are drawn as they're saved" {
+  rule = "an order's new wordings and notes are drawn as they're saved"
+  var reworded = niche_order(2)
+  reworded.lines[each(0, 2)].wording = misleading
+  expect broken_by_order("ann", niche_order(), reworded) == rule
+  noted = niche_order(2, price: Price { ..niche_price, note: misleading })
+  expect broken_by_order("bo", niche_order(), noted) == rule
+}
+
 // ## Conversations
 
 test "only its two parties can write in a conversation" {
