@@ -4,6 +4,7 @@
 Each says what the app does today.
 - **Should a quote keep waiting if the wording that was put back is reworded again?** It doesn't, since the old price no longer counts. The line needs an answer instead, and the quote waits again if the wording comes back first.
 - **Does saving a price just as it already is count as giving one?** It doesn't, so it makes no later put-back need confirming. Nor does confirming a quote that has nothing to confirm.
+- **Should other text that can mislead be refused too?** Only wordings and notes are checked, and not titles, names or messages. Direction marks and isolates, which Hebrew and Arabic need, are allowed, though they can also reorder numbers.
 
 ## Rules that always hold
 ### Who may see and do what
@@ -62,6 +63,7 @@ Each says what the app does today.
 - If a tradesperson gives or changes any price, or confirms, while a line's price is outdated, then putting that line's wording back leaves their quote waiting to be confirmed. That works as after a removal, but their screen and email say that a wording was put back. Pricing and confirming from before this rule have no such effect, and it doesn't apply to change orders.
 - A quote from before there were confirmations needs one if its job was still open then, and it has a price for a removed line.
 - A job has up to 40 lines, and a posted one has at least one. Counting the removed lines that any one tradesperson had priced, it has up to 200. Spaces at either end of a line are dropped, and any other difference is a rewording. Reordering lines reopens nothing.
+- A new wording or note, in a job or an order, is refused if it has a direction override (U+202D or U+202E), or a control character other than a tab, a line feed or a carriage return. A line can keep an older wording or note that has one, even with a new price. Once a job's line is reworded, such a wording can't be put back.
 - On a phone, the comparison keeps each business in the same place from one line to the next.
 - A homeowner sees each price as soon as it's saved. An incomplete quote's total covers only the prices that count, and is never called the lowest.
 - Saving a quote's price moves to the next line that needs one. Typing there replaces any old amount, and Enter alone keeps it.

@@ -7,6 +7,7 @@ import ../share/job { max_lines }
 import ../share/pricing { Line, Wording }
 import ./access
 import ./news { News }
+import ./plain_text
 import ./state { Job, Readiness, State, max_prices }
 
 // Everything but one job's lines, its count of removals and the time of its last edit is as it was,
@@ -41,7 +42,7 @@ export mutation add(user: User, edit db: State, edit tx: Tx, id: Text, wording: 
 
   line_id = tx.new_id()
   if job.lines.any(line => line.id == line_id) { panic("the store never gives an id twice") }
-  job.lines.push(Line { id: line_id, wording: trimmed(wording) })
+  job.lines.push(Line { id: line_id, wording: to_save(wording) })
   save_and_tell(edit db, edit tx, user, id, job)
   line_id
 }
@@ -67,7 +68,7 @@ export mutation reword(
 
   var job = access.job_to_change(db, user, id)
   at = position_of(job, line_id)
-  wording = trimmed(change.over(job.lines[at].wording))
+  wording = to_save(change.over(job.lines[at].wording), job.lines[at].wording)
   job.lines[at].wording = wording
   save_and_tell(edit db, edit tx, user, id, job)
   wording
@@ -142,7 +143,11 @@ pub fn position_of(job: Job, line_id: Str) -> Size {
     else fail calls.invalid("That line has been removed from the job.")
 }
 
-// A space at either end can't be seen, so it mustn't reopen anyone's price.
-pub fn trimmed(wording: Str) -> Wording {
-  Wording.of(Text(unicode.trim(wording))) else fail calls.invalid("Describe the work in words.")
+// A space at either end can't be seen, so it mustn't reopen anyone's price. A line can keep the
+// wording that it has, even if that's from before wordings had to be plain.
+pub fn to_save(typed: Str, current: Str? = none) -> Wording {
+  wording =
+    Wording.of(Text(unicode.trim(typed))) else fail calls.invalid("Describe the work in words.")
+  if current != wording { plain_text.check(wording, "wording") }
+  wording
 }

@@ -7,8 +7,9 @@ import ../share/order { Order, OrderLine, Turn, max_orders, max_work_lines }
 import ../share/pricing { Note, Price, Wording }
 import ../share/profile { Side }
 import ./access { CurrentWork }
-import ./lines { trimmed }
+import ./lines { to_save }
 import ./news { News }
+import ./plain_text
 import ./state { State }
 
 // `side` is the user's, and `number` is the one that the order will have if it's approved.
@@ -61,7 +62,7 @@ export mutation add(user: User, edit db: State, edit tx: Tx, id: Text, wording: 
   was = next_order(db, user, id)
 
   // The store's ids come from a counter, whose gaps could tell an outsider of an order.
-  added = OrderLine { id: "+{was.revision}", agreed: none, wording: trimmed(wording) }
+  added = OrderLine { id: "+{was.revision}", agreed: none, wording: to_save(wording) }
   save_lines(edit db, edit tx, user, id, was, was.lines + [added])
 }
 
@@ -88,7 +89,7 @@ export mutation reword(
   at = position_of(was, line_id)
   if was.lines[at].is_dropped { fail calls.invalid("That line has been dropped.") }
 
-  wording = trimmed(change.over(was.lines[at].wording))
+  wording = to_save(change.over(was.lines[at].wording), was.lines[at].wording)
   var edited = copy was.lines
   edited[at].wording = wording
   prove edited == was.lines.with_item_at(at, OrderLine { ..was.lines[at], wording })
@@ -159,6 +160,9 @@ export mutation set_price(
   if not was.lines[at].is_new_work() {
     fail calls.invalid("Only a line that this order adds or rewords can be priced.")
   }
+
+  is_new_note = was.lines[at].price?.note != note and was.lines[at].agreed?.note != note
+  if is_new_note { plain_text.check(note, "note") }
 
   var edited = copy was.lines
   edited[at].price = Price { wording: was.lines[at].wording, amount, note }

@@ -1,5 +1,6 @@
 // Which text is drawn as it's saved. Wording and Note can't say this in a `where`, since what was
 // saved before the rule has to stay readable.
+import calls
 
 fn is_override(char: Char) -> Bool { char is '\u{202d}' | '\u{202e}' }
 
@@ -13,4 +14,18 @@ pub fn is_plain(text: Str) -> Bool {
   }
 
   true
+}
+
+// `what` is "wording" or "note".
+pub fn check(text: Str, what: Str) {
+  claim succeeds == is_plain(text)
+
+  if is_plain(text) { return }
+  why: Str = if text.chars.any(is_override) {
+    "a direction override, which can draw it in a different order"
+  } else {
+    "a control character, which can't be seen"
+  }
+
+  fail calls.invalid("That {what} has {why}. Type it again, without pasting it.")
 }

@@ -1,5 +1,16 @@
+import calls { Edit, Seen }
+import test_tabs { css }
 import unicode
+import server/backend { fake_user }
+import server/private_rows { Private }
+import server/saved_state { fake_tx }
 import server/scenarios { TestClient }
+import ../share/job { Heading }
+import ../share/pricing { Line, Price }
+import ../share/profile { Business }
+import ./approvals
+import ./offers
+import ./state { Job, Quote, State }
 import ./agreements { quoted_job }
 import ./jobs { drafted }
 import ./lines { reword_line }
@@ -66,4 +77,86 @@ test "line breaks, tabs, Hebrew and emoji are saved" with scenarios {
     for place in Place.all { places.save(place, text) }
     expect places.bo.send(Server.quotes.sheet(places.open)).lines[0].wording == text
   })
+}
+
+test "the page says why, and keeps what was typed" with scenarios, test_tabs {
+  play(() => {
+    (ann, bo, id) = quoted_job()
+    (home, trade) = (ann.open_tab("/jobs/{id}"), bo.open_tab("/board/{id}"))
+    home.click("Edit the work")
+    home.type("New line", misleading)
+    home.click("Add line")
+    expect home.has_text(css(".new-line"), "That wording has a direction override")
+    expect home.value("New line") == misleading
+
+    trade.click("Change price 1")
+    trade.type("Note 1", misleading)
+    trade.click("Save price 1")
+    expect trade.has_text(css("ol"), "That note has a direction override")
+  })
+}
+
+// ## What was saved before the rule
+
+const misleading = "Lay \u{202e}21\u{202c} tiles"
+
+// The first line and Bo's note on it each have an override.
+fn older_state() -> State {
+  var db = State {}, prices = Map<Text, Price>()
+  db.profiles.insert("ann", :homeowner)
+  db.profiles.insert("bo", :tradesperson(Business { name: "Bo", phone: "", about: "" }))
+  db.jobs.insert("job", Job {
+    owner_id: "ann",
+    heading: Heading { title: "Bathroom", area: "Maplewood" },
+    lines: [Line { id: "tile", wording: misleading }, Line { id: "paint", wording: "Paint" }],
+    stage: :open,
+    since: Moment.epoch(),
+  })
+
+  prices["tile"] = Price { wording: misleading, amount: 400, note: misleading }
+  db.quotes.insert(("job", "bo"), Private("bo", Quote { prices, updated_at: Moment.epoch() }))
+  db
+}
+
+// Makes a change as the server would, and checks it by the store's rules.
+fn change(edit db: State, user_id: Str, make: fn(backend.User, edit State, edit backend.Tx)) {
+  var tx = fake_tx(user_id, Moment.epoch())
+  before = copy db
+  make(fake_user(user_id), edit db, edit tx)
+  saved_state.run_rules(before, db, edit tx)
+  expect tx.broken_rule is none
+}
+
+test "older text stays, and can be priced, accepted and left as it is by an order" {
+  var db = older_state()
+  change(edit db, "ann", (ann, it, tx) => {
+    _ = lines.reword(ann, edit it, edit tx, "job", "tile", Edit.of(misleading, misleading))
+    _ = lines.reword(ann, edit it, edit tx, "job", "paint", Edit.of("Paint", "Paint it"))
+  })
+
+  change(edit db, "bo", (bo, it, tx) => {
+    shown = quotes.sheet(bo, it, "job").lines
+    quotes.set_price(bo, edit it, edit tx, "job", Seen.of(shown[0]), 0, 450, misleading)
+    quotes.set_price(bo, edit it, edit tx, "job", Seen.of(shown[1]), 0, 100, "")
+  })
+
+  change(edit db, "ann", (ann, it, tx) => {
+    offer = Seen.of(offers.received(ann, it, "job")[0].offer)
+    agreements.accept(ann, edit it, edit tx, "job", offer, "12 Elm Street")
+  })
+
+  // The page fills in the agreed note, so that isn't new either.
+  at = each(0, 1)
+  change(edit db, "bo", (bo, it, tx) => {
+    line = copy orders.next(bo, it, "job").order.lines[at]
+    _ = orders.reword(bo, edit it, edit tx, "job", line.id, Edit.of(line.wording, "Lay slate"))
+    seen = Seen.of(orders.next(bo, it, "job").order.lines[at])
+    orders.set_price(bo, edit it, edit tx, "job", seen, 500, line.agreed?.note else "")
+  })
+
+  terms = Seen.of(orders.next(fake_user("bo"), db, "job").order.terms())
+  change(edit db, "bo", (bo, it, tx) => approvals.sign(bo, edit it, edit tx, "job", terms))
+  change(edit db, "ann", (ann, it, tx) => approvals.approve(ann, edit it, edit tx, "job", terms))
+  kept = copy approvals.work(fake_user("ann"), db, "job").prices[0]
+  expect kept.note == misleading and (kept.wording == misleading) == (at == 1)
 }

@@ -9,6 +9,7 @@ import ./access
 import ./account
 import ./lines
 import ./news
+import ./plain_text
 import ./state { Job, Quote, State }
 
 // A job with the user's own answers. `removed` has their prices for lines that are no longer in it.
@@ -123,7 +124,8 @@ export mutation set_price(
       == if is_same { was?.active_at() } else { some(tx.now) }
   }
 
-  claim if may_price(user, old db, id, shown, seen_removals) { succeeds }
+  spec is_fit_note = plain_text.is_plain(note) or shown.answer.latest()?.note == note
+  claim if may_price(user, old db, id, shown, seen_removals) { succeeds == is_fit_note }
 
   job = access.job_to_quote(db, user, id)
   if seen_removals > job.removals { fail calls.invalid("Reload this job before you price it.") }
@@ -138,6 +140,7 @@ export mutation set_price(
   }
 
   seen.check_unchanged(QuotedLine(line, quote.prices), message: why)
+  if quote.prices.get(line.id)?.note != note { plain_text.check(note, "note") }
 
   was_complete = pricing.covers(job.lines, quote.prices)
   price = Price { wording: line.wording, amount, note }
