@@ -37,10 +37,6 @@ pub fn must_confirm(db: State, user: User, id: Str, job: Job) -> Bool {
   access.quote(db, user, id, user.id)?.needs_confirming(job) == true
 }
 
-inline fn ids_where(job: Job, is_wanted: fn(Line) -> Bool) -> List<Text> {
-  job.lines.filter(is_wanted).map(line => copy line.id)
-}
-
 export query sheet(user: User, db: State, id: Text) -> Sheet {
   claim if succeeds { db.is_sheet(result.lines, id, user.id) }
   claim if succeeds { result.needs_confirming == db.is_unconfirmed(id, user.id) }
@@ -61,7 +57,7 @@ export query sheet(user: User, db: State, id: Text) -> Sheet {
     removals: job.removals,
     needs_confirming: quote?.needs_confirming(job) == true,
     has_lost_line: quote?.has_lost_line(job) == true,
-    restored: ids_where(job, line => quote?.is_restored(line) == true),
+    restored: quote?.restored_ids(job) else [],
     is_hired: db.is_hired(id, user.id),
   }
 }
@@ -116,6 +112,11 @@ export mutation set_price(
     }
   }
 
+  // Giving or changing one sets aside each price that's outdated.
+  claim if succeeds and shown.answer != :current(Price { wording: shown.wording, amount, note }) {
+    db.is_set_aside_where_outdated(id, user.id)
+  }
+
   // It's activity just when the price isn't as it already was.
   claim if succeeds {
     was = (old db).saved_quote(id, user.id)
@@ -144,18 +145,21 @@ export mutation set_price(
 
   was_complete = pricing.covers(job.lines, quote.prices)
   price = Price { wording: line.wording, amount, note }
-  is_same = quote.prices.get(line.id) == price
-
-  // A price that has come back stays set aside, since saving one confirms nothing.
-  if not is_same {
-    quote.set_aside =
-      ids_where(job, it => quote.is_restored(it) or (quote.is_outdated(it) and it.id != line.id))
+  if quote.prices.get(line.id) == price {
+    // An older quote goes by `updated_at`, so its time is kept before that moves.
+    quote.changed_at = quote.active_at()
+  } else {
+    // A price that has come back stays set aside, since saving one confirms nothing.
+    restored = quote.restored_ids(job)
+    quote.prices[line.id] = price
+    quote.set_aside = restored + quote.outdated_ids(job)
+    quote.changed_at = tx.now
   }
 
-  // An older quote goes by `updated_at`, so its time is kept before that moves.
-  quote.changed_at = if is_same { quote.active_at() } else { tx.now }
-  quote.prices[line.id] = price
   quote.updated_at = tx.now
+  prove db.saved_quote(id, user.id)?.differs_only_in_times(quote) == true
+    or quote.has_set_aside_outdated(job)
+
   if not was_complete and quote.readiness(job) is :ready {
     news.tell(edit tx, job.owner_id, :quote_complete, id)
   }
@@ -187,7 +191,15 @@ export mutation confirm(user: User, edit db: State, edit tx: Tx, id: Text, seen:
   spec is_up_to_date = (old db).is_sheet(shown.lines, id, user.id)
     and (old db).jobs.row(id)?.removals == shown.removals
   claim succeeds == (has_open_quote(user, old db, id) and is_up_to_date)
-  claim if succeeds { not db.is_unconfirmed(id, user.id) }
+
+  claim if succeeds and (old db).is_unconfirmed(id, user.id) {
+    db.is_set_aside_where_outdated(id, user.id)
+  }
+
+  // `State.invariants` sees to the ids.
+  claim if succeeds and db.saved_lines(id).all_distinct(line => line.id) {
+    not db.is_unconfirmed(id, user.id)
+  }
 
   // No price changes, and nor does anything else.
   claim every line_id: Text {
@@ -210,8 +222,9 @@ export mutation confirm(user: User, edit db: State, edit tx: Tx, id: Text, seen:
     news.tell(edit tx, job.owner_id, :quote_complete, id)
   }
 
-  set_aside = ids_where(job, line => quote.is_outdated(line))
+  set_aside = quote.outdated_ids(job)
   confirmed = Quote { ..quote, agreed_removals: job.removals, changed_at: tx.now, set_aside }
+  prove confirmed.has_set_aside_outdated(job)
   db.quotes.put((id, user.id), Private(user.id, confirmed))
 }
 

@@ -131,6 +131,8 @@ pub type QuoteStep =
 
 // Returns whether it changed anything that the tradesperson had said.
 fn QuoteStep.make(self, user: User, edit db: State, edit tx: Tx, id: Text) -> Bool {
+  claim if succeeds and result { db.is_set_aside_where_outdated(id, user.id) }
+
   was = quotes.sheet(user, db, id)
   match self {
     :price(seen, removals, amount, note) => {
@@ -158,14 +160,24 @@ pub fn nobody_is_hired_at_a_mix(
   contact: Contact,
 ) -> ProofOnly<Bool> fails nothing {
   proved require offer.value.tradesperson_id == tradesperson.id
-  proved require state.has_distinct_ids(db.saved_lines(id))  // as `State.invariants` ensures
   claim result
 
   has_changed = step.make(tradesperson, edit db, edit tx, id) catch _ { return proof_only(true) }
   if not has_changed { return proof_only(true) }
   then = quotes.sheet(tradesperson, db, id) catch _ { return proof_only(false) }
+  spec quote = db.saved_quote(id, tradesperson.id)
+  prove every line in then.lines {
+    line.answer is :current(_)
+      or quote?.prices.has(line.id) == false
+      or quote?.set_aside.has(line.id) == true
+  }
+
   db.jobs.put(id, edited)
   agreements.accept(owner, edit db, edit tx, id, offer, contact) catch _ { return proof_only(true) }
+  prove every line in edited.lines {
+    quote?.prices.has(line.id) == true and quote?.set_aside.has(line.id) == false
+  }
+
   proof_only(
     every line in then.lines {
       line.answer is :current(_) or not edited.lines.any(it => it.id == line.id)

@@ -171,13 +171,7 @@ fn outdated_prices_are_set_aside(before: State, after: State) -> Bool {
   after.quotes.all_changes(before.quotes, (key, old_row, new_row) => {
     quote = contents(new_row) else return true
     job = after.jobs.get(key.0) else return false
-    says_nothing_new = contents(old_row) is some(earlier)
-      and quote.prices.all((line_id, price) => earlier.prices.get(line_id) == price)
-      and quote.agreed_removals == earlier.agreed_removals
-      and quote.set_aside == earlier.set_aside
-
-    says_nothing_new
-      or job.lines.all(line => not quote.is_outdated(line) or quote.set_aside.has(line.id))
+    contents(old_row)?.differs_only_in_times(quote) == true or quote.has_set_aside_outdated(job)
   })
 }
 

@@ -90,6 +90,12 @@ pub fn rival_changes_no_board(
   if secret.belongs_to(user, db) { return proof_only(true) }
   before = outcome(() => board.open_jobs(user, db, search, trade, cursor))
   secret.save(edit db)
+  prove every id: Text {
+    every job: Job {
+      quotes.must_confirm(db, user, id, job) == quotes.must_confirm(old db, user, id, job)
+    }
+  }
+
   after = outcome(() => board.open_jobs(user, db, search, trade, cursor))
   proof_only(identical(before, after))
 }

@@ -138,6 +138,42 @@ pub fn Quote.is_restored(self, line: Line) -> Bool {
   @set_aside.has(line.id) and @prices.get(line.id)?.wording == line.wording
 }
 
+pub fn Quote.differs_only_in_times(self, other: Quote) -> Bool {
+  claim if identical(other, Quote {
+    ..self,
+    updated_at: other.updated_at,
+    changed_at: other.changed_at,
+  }) {
+    result
+  }
+
+  @prices == other.prices
+    and @agreed_removals == other.agreed_removals
+    and @set_aside == other.set_aside
+}
+
+pub fn Quote.has_set_aside_outdated(self, job: Job) -> Bool {
+  claim result == every line in job.lines { not @is_outdated(line) or @set_aside.has(line.id) }
+
+  job.lines.all(line => not @is_outdated(line) or @set_aside.has(line.id))
+}
+
+pub fn Quote.outdated_ids(self, job: Job) -> List<Text> {
+  claim every id: Text {
+    result.has(id) == any line in job.lines { line.id == id and @is_outdated(line) }
+  }
+
+  job.lines.filter(line => @is_outdated(line)).map(line => copy line.id)
+}
+
+pub fn Quote.restored_ids(self, job: Job) -> List<Text> {
+  claim every id: Text {
+    result.has(id) == any line in job.lines { line.id == id and @is_restored(line) }
+  }
+
+  job.lines.filter(line => @is_restored(line)).map(line => copy line.id)
+}
+
 pub fn Quote.needs_confirming(self, job: Job) -> Bool {
   claim result == (@has_lost_line(job) or any line in job.lines { @is_restored(line) })
 
@@ -446,6 +482,12 @@ pub spec fn State.is_unconfirmed(self, job_id: Str, tradesperson_id: Str) -> Boo
   @jobs.row(job_id) is some(job)
     and @saved_quote(job_id, tradesperson_id) is some(quote)
     and quote.needs_confirming(job)
+}
+
+pub spec fn State.is_set_aside_where_outdated(self, job_id: Str, tradesperson_id: Str) -> Bool {
+  @saved_quote(job_id, tradesperson_id) is some(quote) and every line in @saved_lines(job_id) {
+    @saved_answer(job_id, tradesperson_id, line) is not :outdated(_) or quote.set_aside.has(line.id)
+  }
 }
 
 pub spec fn State.saved_price(self, job_id: Str, tradesperson_id: Str, line_id: Str) -> Price? {
