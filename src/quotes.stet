@@ -154,6 +154,9 @@ export mutation set_price(
     quote.prices[line.id] = price
     quote.set_aside = restored + quote.outdated_ids(job)
     quote.changed_at = tx.now
+
+    // This spares the claim above a long search.
+    prove every it in job.lines { not quote.is_outdated(it) or quote.set_aside.has(it.id) }
   }
 
   quote.updated_at = tx.now

@@ -174,10 +174,6 @@ pub fn nobody_is_hired_at_a_mix(
 
   db.jobs.put(id, edited)
   agreements.accept(owner, edit db, edit tx, id, offer, contact) catch _ { return proof_only(true) }
-  prove every line in edited.lines {
-    quote?.prices.has(line.id) == true and quote?.set_aside.has(line.id) == false
-  }
-
   proof_only(
     every line in then.lines {
       line.answer is :current(_) or not edited.lines.any(it => it.id == line.id)

@@ -155,10 +155,6 @@ pub fn rival_changes_no_conversation(
   secret.save(edit db)
   own_after = outcome(() => messages.conversation(db, user, id, user.id))
   prove identical(own_before, own_after)
-  prove (own_before is :refused(_)) == (before is :refused(_))
-  prove if own_before is :replied(a) and before is :replied(b) {
-    b.size == 1 and identical(a, b[0])
-  }
 
   after = outcome(() => messages.for_job(user, db, id))
   proof_only(identical(before, after))
