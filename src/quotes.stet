@@ -106,6 +106,7 @@ export mutation set_price(
       }
   }
 
+  // That goes for a price that has come back, too.
   claim if succeeds and (old db).saved_quote(id, user.id) is some(was) {
     every it in db.saved_lines(id) {
       not was.is_restored(it) or db.saved_quote(id, user.id)?.set_aside.has(it.id) == true
@@ -195,6 +196,7 @@ export mutation confirm(user: User, edit db: State, edit tx: Tx, id: Text, seen:
     and (old db).jobs.row(id)?.removals == shown.removals
   claim succeeds == (has_open_quote(user, old db, id) and is_up_to_date)
 
+  // Confirming sets aside each price that's outdated.
   claim if succeeds and (old db).is_unconfirmed(id, user.id) {
     db.is_set_aside_where_outdated(id, user.id)
   }

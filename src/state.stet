@@ -138,26 +138,6 @@ pub fn Quote.is_restored(self, line: Line) -> Bool {
   @set_aside.has(line.id) and @prices.get(line.id)?.wording == line.wording
 }
 
-pub fn Quote.differs_only_in_times(self, other: Quote) -> Bool {
-  claim if identical(other, Quote {
-    ..self,
-    updated_at: other.updated_at,
-    changed_at: other.changed_at,
-  }) {
-    result
-  }
-
-  @prices == other.prices
-    and @agreed_removals == other.agreed_removals
-    and @set_aside == other.set_aside
-}
-
-pub fn Quote.has_set_aside_outdated(self, job: Job) -> Bool {
-  claim result == every line in job.lines { not @is_outdated(line) or @set_aside.has(line.id) }
-
-  job.lines.all(line => not @is_outdated(line) or @set_aside.has(line.id))
-}
-
 pub fn Quote.outdated_ids(self, job: Job) -> List<Text> {
   claim every id: Text {
     result.has(id) == any line in job.lines { line.id == id and @is_outdated(line) }
