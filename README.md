@@ -1,6 +1,6 @@
 # Quotes That Keep Up
 
-A quote board for home repairs. A homeowner describes a job as separate lines, and tradespeople price each one. Rewording or adding a line reopens just that line of each quote, and its tradesperson sees the old and new wording side by side. Removing a line keeps the other prices too, but each tradesperson has to confirm the shorter job. The homeowner compares quotes, and accepts one that's ready, which becomes an agreement that neither can change. If the work changes after that, they write a change order together, which the tradesperson prices and signs, and the homeowner approves. Each pair has a private conversation, and people are emailed when a job is waiting for them. Each person's list puts the latest activity first.
+A quote board for home repairs. A homeowner describes a job as separate lines, and tradespeople price each one. Rewording or adding a line reopens just that line of each quote, and its tradesperson sees the old and new wording side by side. Removing a line keeps the other prices too, but each tradesperson has to confirm the shorter job. Putting a wording back revives its price, and needs confirming too if the tradesperson had gone on without it. The homeowner compares quotes, and accepts one that's ready, which becomes an agreement that neither can change. If the work changes after that, they write a change order together, which the tradesperson prices and signs, and the homeowner approves. Each pair has a private conversation, and people are emailed when a job is waiting for them. Each person's list puts the latest activity first.
 
     stet run --watch    # serves it at http://127.0.0.1:8081, and needs Node 22.15 or later
     stet test           # runs the tests
@@ -25,10 +25,12 @@ These hold for routes that are added later too, and the store also checks them a
 - No two lines of a job have the same id, so none share a price. That a new line's id is unused is checked on every call.
 - Only its tradesperson changes a quote, and only while the job is open.
 - A new price is always for its line's wording at that moment. A price can be replaced, but only goes when its whole quote is withdrawn.
+- A line of a job or an order never gains a wording or a note that isn't plain text, unless it's the one that was agreed for that line. Which characters count as plain is only tested, on every one.
 
 **Accepting**
 - A quote with an outdated or unpriced line can't be accepted, and accepting can't edit the job.
 - A quote can't be accepted until its tradesperson has agreed to each removal of a line since they began it. Nobody can agree for them, or in advance.
+- Giving or changing a price, or confirming, sets aside each of the quote's prices that's outdated. A quote can't be accepted with a price that's set aside.
 - An agreement has the job's title, area and kind of work, the hired tradesperson's business details, and their price for the exact wording of every line. Its total is the sum of those prices.
 - A job has at most one agreement. That never changes, and nor does its job or any quote for the job.
 
@@ -50,10 +52,10 @@ A new route needs claims of its own. A *sheet* is a job as one tradesperson sees
 | What's proved | What's only tested |
 |-|-|
 | **Editing a line.** Adding, rewording, removing or moving one changes no price, and leaves every other line of every sheet as it was. A reworded line's price is sent as outdated, with the old and new wording (src/lines.stet, src/reopening.stet). | That a new line starts unpriced, and where a moved one lands. |
-| **Pricing.** A price is saved only if its line's wording is as shown. It's saved as it was sent, and changes no other price. On an open job, a tradesperson's price isn't refused if the line and their earlier price are as shown (src/quotes.stet). | That a quote always has room for it, within its limit of 200 prices. |
-| **Confirming.** Straight after a line is removed, no quote can be accepted (src/reopening.stet). Saving a price doesn't confirm a quote. On an open job, confirming works just when the lines, prices and number of removals are as shown, and it changes no price (src/quotes.stet). | That a new quote needs confirming if a line went after its first keystroke. Which quotes from before there were confirmations need one. |
-| **Reading quotes.** A sheet has every line with its saved price, which counts just when it's for that wording, and says whether the quote needs confirming. The homeowner is sent the same for every quote (src/offers.stet). | The order of the quotes. |
-| **Totals.** A quote's total is the sum of the prices that count. It's complete just when it has lines, and each has such a price. Only a complete total with nothing to confirm can be the lowest (share/pricing.stet). | That the lists and the board add up the right lines. That a disabled tradesperson is never the lowest, which REVIEWS.md shows is false once a job is settled. |
+| **Pricing.** A price is saved only if its line's wording is as shown. It's saved as it was sent, and changes no other price. On an open job, a tradesperson's price isn't refused if the line and their earlier price are as shown, and its note is plain or unchanged (src/quotes.stet). | That a quote always has room for it, within its limit of 200 prices. |
+| **Confirming.** Straight after a line is removed, no quote can be accepted. However a job is edited after a tradesperson's last new price or confirmation, they aren't hired for a line whose price didn't count then (src/reopening.stet). Saving a price doesn't confirm a quote. On an open job, confirming works just when the lines, prices and number of removals are as shown, and it changes no price (src/quotes.stet). | That a new quote needs confirming if a line went after its first keystroke. Which quotes from before there were confirmations need one. That a wording that's put back makes no other quote wait. |
+| **Reading quotes.** A sheet has every line with its saved price, which counts just when it's for that wording, and says whether the quote needs confirming. The homeowner is sent the same for every quote (src/offers.stet). | The order of the quotes. The reason that a sheet gives for confirming. |
+| **Totals.** A quote's total is the sum of the prices that count. It's complete just when it has lines, and each has such a price. Only a complete total with nothing to confirm can be the lowest (share/pricing.stet). | That the lists and the board add up the right lines. That a disabled tradesperson is never the lowest. |
 | **Accepting.** An agreement has the business, wording, prices and total as shown. On an open job, a quote that's as shown is accepted just when it's complete and has nothing to confirm, unless its tradesperson is disabled (src/agreements.stet). | That a disabled tradesperson is refused. |
 | **Writing an order.** A price counts only for its exact wording, and a line with its agreed wording has its agreed price. A fully priced order lists every line that it changes, and the total moves by just its difference (share/order.stet). Rewording a line of an open order changes no price and no other line. A price is saved as it was sent, only on an added or reworded line that's as shown, and changes no other (src/orders.stet). | Adding, dropping, undoing, canceling, and the edit that starts an order. The order of the lines. That a valid price isn't refused. |
 | **Signing and approving.** The hired tradesperson can sign just when the order is as shown, changes something and is fully priced. The homeowner can approve just when it's as shown and signed. Neither can while either account is disabled. What's approved has the changes, difference and total as shown (src/approvals.stet). | Whom an open order is said to be waiting for. |
@@ -75,6 +77,7 @@ Besides the page, and the table's last column:
 - That the other allowed things work, such as posting a job, editing its lines and sending a message. A plain model checks generated histories of edits, prices and confirmations, and who is emailed about each. Another checks histories of change orders. Both check each list's time after every step.
 - That no route gives away anything about a rival, even as lines are reworded, added, removed and moved. Scenes are played with and without a secret, and every reply is compared. One more scene checks that a rival causes no email. How long a reply takes isn't compared, and nor is what someone watching a homeowner's network could learn from the size of a compressed reply.
 - That rank shows staff and admins no job, price, message, agreement or change order on any route, whichever side they're on, and that a visitor sees none.
+- That a rewording stops one press of "Save price", whatever else the page is doing.
 - The limits on lines, searches and repeated emails.
 - Races, lost replies, crashes, emails and disabled accounts.
 
@@ -93,7 +96,7 @@ A business can't take another's name, but look-alike names and second accounts a
 ## Putting it online
 Stet's pages are experimental, and `stet doc KNOWN.pages` lists their known bugs.
 
-For a hosting service, run `stet release --verify --target x86_64-linux-gnu` and then `stet deploy docker`, which adds a Dockerfile and out/backup. Ship everything in out/, and give it these settings. `stet doc DEPLOY BACKUPS` has the rest. Take a backup before an upgrade, since a release from before there were confirmations, change orders or times of activity can't open data that has them.
+For a hosting service, run `stet release --verify --target x86_64-linux-gnu` and then `stet deploy docker`, which adds a Dockerfile and out/backup. Ship everything in out/, and give it these settings. `stet doc DEPLOY BACKUPS` has the rest. Take a backup before an upgrade, since a release from before there were confirmations, change orders, times of activity or prices that are set aside can't open data that has them.
 - HOST=0.0.0.0 serves other machines, and PORT is 8080 by default. HOSTS lists the names that people call it by, separated by commas, such as notes.example.com or a router's nas.lan or nas.fritz.box. The server refuses any other, apart from an address or a local name such as localhost.
 - STET_BEHIND_PROXY=https says that a proxy in front of it handles TLS. With no proxy, as on a local network, set it to `none`. Passwords and cookies then travel unencrypted.
 - DATA is the folder that it saves in, which has to be on a disk that lasts. After the first start, set DATA_THERE=1, so that it won't start empty if that disk is missing. Back it up with `out/backup --from FOLDER --to NEW_FOLDER`, and never with cp.

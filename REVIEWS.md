@@ -1,4 +1,5 @@
 # Reviews
+Each describes the commit that it names. Of the bugs below, only the second review's 2 and 4 are still open, and NOTES.md has today's answers to the questions.
 
 ## 2027-01-08, at e0883de
 Tried in scenes, and on the built server with Chromium: strangers and rivals, a repeated call, six acceptances at once, restarts, and data from the release before activity times. Also the largest agreement (25 orders that each reword all 60 lines, with no call over 50 ms), the printout, odd prices and wordings, and edits that arrive during typing or behind a dialog. There were two bugs. Neither is in the lists' activity, and nothing lost data, gave a rival away or failed to add up.
