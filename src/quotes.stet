@@ -113,9 +113,15 @@ export mutation set_price(
     }
   }
 
-  // Giving or changing one sets aside each price that's outdated.
+  // Giving or changing one sets aside each price that's outdated. Saving it as it is sets none.
   claim if succeeds and shown.answer != :current(Price { wording: shown.wording, amount, note }) {
     db.is_set_aside_where_outdated(id, user.id)
+  }
+
+  claim if succeeds and shown.answer == :current(Price { wording: shown.wording, amount, note }) {
+    (old db).saved_quote(id, user.id) is some(was)
+      and db.saved_quote(id, user.id) is some(saved)
+      and was.differs_only_in_times(saved)
   }
 
   // It's activity just when the price isn't as it already was.
@@ -144,26 +150,25 @@ export mutation set_price(
   seen.check_unchanged(QuotedLine(line, quote.prices), message: why)
   if quote.prices.get(line.id)?.note != note { plain_text.check(note, "note") }
 
-  was_complete = pricing.covers(job.lines, quote.prices)
   price = Price { wording: line.wording, amount, note }
   if quote.prices.get(line.id) == price {
-    // An older quote goes by `updated_at`, so its time is kept before that moves.
-    quote.changed_at = quote.active_at()
-  } else {
-    // A price that has come back stays set aside, since saving one confirms nothing.
-    restored = quote.restored_ids(job)
-    quote.prices[line.id] = price
-    quote.set_aside = restored + quote.outdated_ids(job)
-    quote.changed_at = tx.now
+    // An older quote goes by `updated_at`, so its time is kept as that moves.
+    renewed = Quote { ..quote, updated_at: tx.now, changed_at: quote.active_at() }
 
-    // This spares the claim above a long search.
-    prove every it in job.lines { not quote.is_outdated(it) or quote.set_aside.has(it.id) }
+    // These steps, and those below, spare the proofs a long search.
+    prove shown.answer == :current(price)
+    prove db.saved_quote(id, user.id)?.differs_only_in_times(renewed) == true
+    db.quotes.put((id, user.id), Private(user.id, renewed))
+    return
   }
 
+  // A price that has come back stays set aside, since saving one confirms nothing.
+  (was_complete, restored) = (pricing.covers(job.lines, quote.prices), quote.restored_ids(job))
+  quote.prices[line.id] = price
+  quote.set_aside = restored + quote.outdated_ids(job)
   quote.updated_at = tx.now
-  prove db.saved_quote(id, user.id)?.differs_only_in_times(quote) == true
-    or quote.has_set_aside_outdated(job)
-
+  quote.changed_at = tx.now
+  prove quote.has_set_aside_outdated(job)
   if not was_complete and quote.readiness(job) is :ready {
     news.tell(edit tx, job.owner_id, :quote_complete, id)
   }

@@ -465,9 +465,9 @@ pub spec fn State.is_unconfirmed(self, job_id: Str, tradesperson_id: Str) -> Boo
 }
 
 pub spec fn State.is_set_aside_where_outdated(self, job_id: Str, tradesperson_id: Str) -> Bool {
-  @saved_quote(job_id, tradesperson_id) is some(quote) and every line in @saved_lines(job_id) {
-    @saved_answer(job_id, tradesperson_id, line) is not :outdated(_) or quote.set_aside.has(line.id)
-  }
+  @jobs.row(job_id) is some(job)
+    and @saved_quote(job_id, tradesperson_id) is some(quote)
+    and quote.has_set_aside_outdated(job)
 }
 
 pub spec fn State.saved_price(self, job_id: Str, tradesperson_id: Str, line_id: Str) -> Price? {
