@@ -1,5 +1,4 @@
 import calls { Edit, Seen }
-import tasks
 import test_tabs { css }
 import time
 import server/backend { fake_user }
@@ -8,7 +7,7 @@ import server/saved_state { fake_tx }
 import server/scenarios { TestClient, checkpoint, kill, start, wait }
 import ../share/job { Heading }
 import ./agreements { accept_quote }
-import ./approvals { approve_order, priced_niche, sign_order }
+import ./approvals { approve_order, sign_order }
 import ./jobs { drafted, posted, seen_job }
 import ./lines { line_at, remove_line, reword_line }
 import ./main { play }
@@ -16,6 +15,7 @@ import ./messages { first_conversation, read_all, say }
 import ./people { disable }
 import ./profiles { business_of, homeowner, tradesperson }
 import ./quotes { confirm_quote, price_line, price_lines, seen_line, withdraw_quote }
+import ./scenes { priced_niche, race }
 import ./state { Message, Quote, Thread }
 import ./orders { add_work, cancel_order, drop_work, price_work, reword_work, undo_edit }
 import ./overview { Overview }
@@ -329,14 +329,7 @@ test "a withdrawal takes away no activity that comes at the same time" with scen
     withdrawal = Server.quotes.withdraw(fence, Seen.of(cy.send(Server.quotes.sheet(fence)).lines))
     moving = Server.lines.move(fence, line_at(ann, fence, 3).id, none)
     wait_until("10:00")
-    replies = simulate(only: [], () => {
-      tasks.map_index(3, i => match i {
-        0 => bo.post_call(pricing_call)
-        1 => cy.post_call(withdrawal)
-        else => ann.post_call(moving)
-      })
-    })
-
+    replies = race([bo.new_call(pricing_call), cy.new_call(withdrawal), ann.new_call(moving)])
     expect replies.all(reply => reply.status() == 200)
     expect list_of(ann) == "Fence 10:00, Roof 09:20, Shower 09:10"
     expect (list_of(bo), list_of(cy)) == ("Fence 10:00", "")

@@ -1,5 +1,4 @@
 import calls { Edit }
-import tasks
 import test_tabs { css }
 import server/scenarios { TestClient, becomes_true, kill, start, wait }
 import ../share/money { dollars }
@@ -13,6 +12,7 @@ import ./profiles { business_of, homeowner, tradesperson }
 import ./quotes {
   confirm_quote, price_line, price_lines, seen_line, seen_shorter_job, withdraw_quote,
 }
+import ./scenes { quoted_job, race }
 
 pub fn seen_offer(owner: TestClient, id: Str, name: Str) -> Seen<Offer> {
   received = owner.send(Server.offers.received(id))
@@ -24,14 +24,6 @@ pub fn seen_offer(owner: TestClient, id: Str, name: Str) -> Seen<Offer> {
 
 pub fn accept_quote(owner: TestClient, id: Str, name: Str, contact: Str = "12 Elm Street") {
   owner.send(Server.agreements.accept(id, seen_offer(owner, id, name), contact))
-}
-
-// Returns Ann, Bo and the id of Ann's job, for which Bo has quoted $1,950.
-pub fn quoted_job() -> (TestClient, TestClient, Text) {
-  (ann, bo) = (homeowner("Ann"), tradesperson("Bo"))
-  id = posted(ann)
-  price_lines(bo, id, [400, 650, 900])
-  (ann, bo, id)
 }
 
 test "a quote can't be accepted until each reworded or added line is answered" with scenarios {
@@ -126,10 +118,7 @@ test "when an acceptance races a new price, exactly one of them wins" with scena
     (ann, bo, id) = quoted_job()
     accepting = Server.agreements.accept(id, seen_offer(ann, id, "Bo"), "12 Elm Street")
     raising = Server.quotes.set_price(id, seen_line(bo, id, 1), 0, 4000, "")
-    replies = simulate(only: [], () => {
-      tasks.map_index(2, i => if i == 0 { ann.post_call(accepting) } else { bo.post_call(raising) })
-    })
-
+    replies = race([ann.new_call(accepting), bo.new_call(raising)])
     expect replies.count(reply => reply.status() == 200) == 1
     if replies[0].status() == 200 {
       expect ann.send(Server.agreements.one(id)).total == 1950
@@ -145,14 +134,7 @@ test "a price that races a rewording never counts for the new words" with scenar
     line = line_at(ann, id, 1)
     rewording = Server.lines.reword(id, line.id, Edit.of(line.wording, "Remove the wall"))
     repricing = Server.quotes.set_price(id, seen_line(bo, id, 1), 0, 450, "")
-    _ = simulate(only: [], () => {
-      tasks.map_index(2, i => if i == 0 {
-        ann.post_call(rewording)
-      } else {
-        bo.post_call(repricing)
-      })
-    })
-
+    _ = race([ann.new_call(rewording), bo.new_call(repricing)])
     expect wordings_of(ann, id)[0] == "Remove the wall"
     expect seen_line(bo, id, 1).value.answer is :outdated(_)
   })
@@ -164,14 +146,7 @@ test "a confirmation that races a removal never covers it" with scenarios {
     remove_line(ann, id, 3)
     removing = Server.lines.remove(id, Seen.of(line_at(ann, id, 2)))
     confirming = Server.quotes.confirm(id, seen_shorter_job(bo, id))
-    _ = simulate(only: [], () => {
-      tasks.map_index(2, i => if i == 0 {
-        ann.post_call(removing)
-      } else {
-        bo.post_call(confirming)
-      })
-    })
-
+    _ = race([ann.new_call(removing), bo.new_call(confirming)])
     expect wordings_of(ann, id) == ["Remove the tile"]
     expect accept_quote(ann, id, "Bo") fails e and e.message.contains("has been confirmed")
   })

@@ -1,14 +1,13 @@
-import tasks
 import test_tabs { css }
 import server/scenarios { TestClient, kill, start, wait }
 import ../share/money { Usd }
 import ../share/pricing
 import ./main { play }
 import ./orders {
-  add_work, agreed_job, cancel_order, drop_work, order_of, price_work, reword_work, seen_work,
-  undo_edit,
+  add_work, cancel_order, drop_work, order_of, price_work, reword_work, seen_work, undo_edit,
 }
 import ./people { disable }
+import ./scenes { agreed_job, approve_two_orders, priced_niche, race }
 
 pub fn seen_terms(party: TestClient, id: Str) -> Seen<Terms> {
   Seen.of(order_of(party, id).terms())
@@ -24,14 +23,6 @@ pub fn approve_order(owner: TestClient, id: Str) {
 
 pub fn work_of(party: TestClient, id: Str) -> Work { party.send(Server.approvals.work(id)) }
 pub fn total_for(party: TestClient, id: Str) -> Usd { pricing.total_of(work_of(party, id).prices) }
-
-// Returns Ann, Bo and their job's id, once Bo has added a niche at $300.
-pub fn priced_niche() -> (TestClient, TestClient, Text) {
-  (ann, bo, id) = agreed_job()
-  add_work(bo, id, "Fit a niche")
-  price_work(bo, id, 4, 300)
-  (ann, bo, id)
-}
 
 test "the tradesperson signs once an order changes something and is priced" with scenarios {
   play(() => {
@@ -151,14 +142,7 @@ test "when an approval races a new price or a cancellation, exactly one wins" wi
       Server.orders.cancel(id, Seen.of(order_of(bo, id).revision))
     }
 
-    replies = simulate(only: [], () => {
-      tasks.map_index(2, i => if i == 0 {
-        ann.post_call(approving)
-      } else {
-        bo.post_call(rival_call)
-      })
-    })
-
+    replies = race([ann.new_call(approving), bo.new_call(rival_call)])
     expect replies.count(reply => reply.status() == 200) == 1
     expect total_for(bo, id) == if replies[0].status() == 200 { 2820 } else { 2520 }
   })
@@ -178,22 +162,6 @@ test "an approval is saved whole and once, even if the server crashes" with scen
 }
 
 // ## Through the page
-
-// Order 1 adds a subfloor at $850.50. Order 2 rewords it, at $1,100, and drops the drain.
-pub fn approve_two_orders(ann: TestClient, bo: TestClient, id: Str) {
-  add_work(bo, id, "Replace the rotten subfloor")
-  price_work(bo, id, 4, 850.5, "In plywood")
-  expect approve_order(ann, id) fails e and e.message.contains("has signed it")
-  sign_order(bo, id)
-  approve_order(ann, id)
-
-  reword_work(ann, id, 4, "Replace the rotten subfloor and one joist")
-  drop_work(ann, id, 2)
-  expect sign_order(bo, id) fails e and e.message.contains("needs a fresh price")
-  price_work(bo, id, 4, 1100)
-  sign_order(bo, id)
-  approve_order(ann, id)
-}
 
 const document = "article :is(h2, .label, .wording, .note, .amount, .total, dt)"
 

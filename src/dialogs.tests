@@ -1,13 +1,13 @@
 // A dialog that's taller than the window opens at its top, since that says what it's for.
 import test_tabs { BrowserTab, css }
 import server/scenarios
-import ./agreements { quoted_job }
 import ./approvals { sign_order }
 import ./jobs { drafted }
 import ./lines { reword_line }
 import ./main { play }
-import ./orders { add_work, agreed_job, price_work }
+import ./orders { add_work, price_work }
 import ./quotes { price_line }
+import ./scenes { agreed_job, quoted_job }
 
 // These are the dialogs that have a form, or what people have written.
 table Opening | button: Str {

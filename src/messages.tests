@@ -1,9 +1,10 @@
 import test_tabs { css }
 import server/scenarios { TestClient, becomes_true, count_writes_containing }
-import ./agreements { accept_quote, quoted_job }
+import ./agreements { accept_quote }
 import ./jobs { drafted, posted }
 import ./main { play }
 import ./profiles { homeowner, tradesperson }
+import ./scenes { quoted_job }
 
 pub fn first_conversation(person: TestClient, id: Str) -> Conversation {
   copy person.send(Server.messages.for_job(id))[0]

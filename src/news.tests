@@ -1,16 +1,15 @@
 import server/scenarios { Checkpoint, TestClient, checkpoint, kill, last_as_reply, start, wait }
 import ../share/money { Amount }
-import ./agreements { accept_quote, quoted_job }
-import ./approvals { approve_order, priced_niche, sign_order }
+import ./agreements { accept_quote }
+import ./approvals { approve_order, sign_order }
 import ./jobs { posted }
 import ./lines { remove_line, reword_line }
 import ./main { play }
 import ./messages { read_all, say }
-import ./orders {
-  add_work, agreed_job, cancel_order, drop_work, order_of, price_work, reword_work, undo_edit,
-}
+import ./orders { add_work, cancel_order, drop_work, order_of, price_work, reword_work, undo_edit }
 import ./profiles { homeowner, tradesperson }
 import ./quotes { confirm_quote, price_line, price_lines, withdraw_quote }
+import ./scenes { agreed_job, priced_niche, quoted_job }
 
 // The lines of all the mail that someone has been sent.
 pub fn mail_to(name: Str, since: Checkpoint) -> List<Text> {

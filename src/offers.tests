@@ -1,6 +1,6 @@
 import test_tabs { BrowserTab, css }
 import server/scenarios { TestClient, becomes_true }
-import ./agreements { accept_quote, quoted_job }
+import ./agreements { accept_quote }
 import ./jobs { posted, seen_job }
 import ../share/job { Stage }
 import ../share/money { Amount }
@@ -9,6 +9,7 @@ import ./main { play }
 import ./people { disable, enable }
 import ./profiles { homeowner, tradesperson }
 import ./quotes { confirm_quote, price_line, price_lines, withdraw_quote }
+import ./scenes { quoted_job }
 
 const cards = ".offers h2, .figure > span"
 

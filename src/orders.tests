@@ -1,25 +1,10 @@
 import test_tabs { css }
 import server/scenarios { TestClient, becomes_true, wait }
-import ./agreements { accept_quote }
 import ./jobs { posted, seen_job }
 import ./main { play }
 import ./profiles { homeowner, tradesperson }
 import ./quotes { price_lines }
-
-// Returns the id of a job of the owner's, for which they've hired Bo at $2,520.
-pub fn hire_bo(owner: TestClient, bo: TestClient) -> Text {
-  id = posted(owner, wordings: ["Remove the old tile", "Move the drain", "Lay new tile"])
-  price_lines(bo, id, [640, 480, 1400])
-  accept_quote(owner, id, "Bo")
-  id
-}
-
-// Returns Ann, Bo and the id of the job that they've agreed on.
-pub fn agreed_job() -> (TestClient, TestClient, Text) {
-  (ann, bo) = (homeowner("Ann"), tradesperson("Bo"))
-  id = hire_bo(ann, bo)
-  (ann, bo, id)
-}
+import ./scenes { agreed_job, hire_bo }
 
 pub fn order_of(party: TestClient, id: Str) -> Order { party.send(Server.orders.next(id)).order }
 

@@ -5,9 +5,10 @@ import ./approvals { approve_order, sign_order }
 import ./jobs { drafted, posted, seen_job }
 import ./lines { remove_line, reword_line }
 import ./main { play }
-import ./orders { add_work, agreed_job, drop_work, price_work, undo_edit }
+import ./orders { add_work, drop_work, price_work, undo_edit }
 import ./profiles { homeowner, tradesperson }
 import ./quotes { price_line, price_lines }
+import ./scenes { agreed_job }
 
 const summaries = "main h2, .job-name a, .standing > span"
 

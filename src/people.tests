@@ -1,7 +1,7 @@
 import test_tabs { css, open_tab }
 import server/scenarios { TestClient, anonymous, becomes_true, checkpoint }
 import ./account { mailed_code, signed_in }
-import ./agreements { accept_quote, quoted_job }
+import ./agreements { accept_quote }
 import ./jobs { posted }
 import ./lines
 import ./main { play }
@@ -9,6 +9,7 @@ import ./people
 import ./quotes
 import ./reset
 import ./roles { Role }
+import ./scenes { quoted_job }
 
 // Returns someone whom the admin has invited, and their account's id.
 pub fn invited(name: Str, role: Role = :member) -> (TestClient, Text) {

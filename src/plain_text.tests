@@ -10,13 +10,14 @@ import ../share/pricing { Line, Price }
 import ../share/profile { Business }
 import ./approvals
 import ./offers
+import ./scenes { hire_bo, quoted_job }
 import ./state { Job, Quote, State }
-import ./agreements { quoted_job }
 import ./jobs { drafted }
 import ./lines { reword_line }
 import ./main { play }
-import ./orders { add_work, hire_bo, price_work, reword_work }
+import ./orders { add_work, price_work, reword_work }
 import ./quotes { price_line }
+import ./agreements
 
 test "the characters that aren't plain are the two overrides, and Unicode's controls but for three" {
   var refused = 0

@@ -1,9 +1,9 @@
 // Scenes get their people from `homeowner` and `tradesperson`.
-import tasks
 import test_tabs { css, open_tab }
 import server/scenarios { TestClient }
 import ./account { join_by_form, joined }
 import ./main { play }
+import ./scenes { race }
 
 pub fn homeowner(name: Str) -> TestClient {
   person = joined(name)
@@ -99,7 +99,7 @@ test "when two people choose one name at once, one of them gets it" with scenari
   play(() => {
     people = [joined("Bo"), joined("Cy")]
     choosing = Server.profiles.choose(:tradesperson(business_of("Alder")))
-    replies = simulate(only: [], () => tasks.map_index(2, i => people[i].post_call(choosing)))
+    replies = race(people.map(person => person.new_call(choosing)))
     expect replies.map(reply => reply.status()).sorted() == [200, 400]
   })
 }

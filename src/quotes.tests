@@ -1,11 +1,12 @@
 import test_tabs { css }
 import server/scenarios { TestClient, becomes_true, wait }
-import ./agreements { accept_quote, quoted_job }
+import ./agreements { accept_quote }
 import ./jobs { drafted, posted, seen_job }
 import ./lines { line_at, remove_line, reword_line }
 import ./main { play }
 import ./messages { say }
 import ./profiles { homeowner, tradesperson }
+import ./scenes { quoted_job }
 
 pub fn seen_line(trade: TestClient, id: Str, number: Int) -> Seen<QuotedLine> {
   Seen.of(trade.send(Server.quotes.sheet(id)).lines[number - 1])

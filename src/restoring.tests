@@ -1,6 +1,5 @@
 // Putting a wording back, for a quote whose tradesperson had gone on without its price.
 import calls { Edit }
-import tasks
 import test_tabs { css }
 import server/scenarios { TestClient, checkpoint, kill, start, wait }
 import ./agreements { accept_quote }
@@ -10,6 +9,7 @@ import ./main { play }
 import ./news { mail_to }
 import ./profiles { homeowner, tradesperson }
 import ./quotes { confirm_quote, price_line, price_lines, seen_line, seen_shorter_job }
+import ./scenes { race }
 
 // Bo has thrown in the ceiling with the roof. Returns Ann, Bo and the job's id.
 fn roof_job() -> (TestClient, TestClient, Text) {
@@ -122,14 +122,7 @@ test "a confirmation that races a wording's return never covers it" with scenari
     line = line_at(ann, id, 1)
     restoring = Server.lines.reword(id, line.id, Edit.of(line.wording, "Patch the ceiling"))
     confirming = Server.quotes.confirm(id, seen_shorter_job(bo, id))
-    _ = simulate(only: [], () => {
-      tasks.map_index(2, i => if i == 0 {
-        ann.post_call(restoring)
-      } else {
-        bo.post_call(confirming)
-      })
-    })
-
+    _ = race([ann.new_call(restoring), bo.new_call(confirming)])
     expect seen_line(bo, id, 1).value.answer is :current(_)
     expect accept_quote(ann, id, "Bo") fails e and e.message.contains("has been confirmed")
   })

@@ -4,12 +4,12 @@ import test_tabs { BrowserTab, css }
 import server/scenarios { TestClient, wait }
 import ../share/money { Amount }
 import ../share/pricing { Price, Wording }
-import ./agreements { quoted_job }
 import ./lines { reword_line }
 import ./main { play }
 import ./messages { say }
-import ./orders { agreed_job, order_of, price_work, reword_work }
+import ./orders { order_of, price_work, reword_work }
 import ./quotes { price_line, seen_line }
+import ./scenes { agreed_job, quoted_job }
 
 // Bo has a quote or an order on his screen, and its first line is waiting for a price.
 data Pricing { ann: TestClient, bo: TestClient, id: Text, is_order: Bool }

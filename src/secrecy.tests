@@ -6,8 +6,8 @@ import server/two_worlds
 import ../share/job { Heading }
 import ../share/order { OrderLine, Terms }
 import ./account { signed_in }
-import ./agreements { accept_quote, quoted_job, seen_offer }
-import ./approvals { approve_two_orders, seen_terms, sign_order }
+import ./agreements { accept_quote, seen_offer }
+import ./approvals { seen_terms, sign_order }
 import ./jobs { drafted, posted }
 import ./lines { line_at, remove_line, reword_line }
 import ./main { play }
@@ -20,6 +20,7 @@ import ./quotes {
   confirm_quote, price_line, price_lines, seen_line, seen_shorter_job, withdraw_quote,
 }
 import ./offers
+import ./scenes { approve_two_orders, quoted_job }
 
 test "only the homeowner can tell that a tradesperson has quoted" with scenarios {
   set_time_limit(5m)
