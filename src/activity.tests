@@ -15,6 +15,7 @@ import ./messages { first_conversation, read_all, say }
 import ./people { disable }
 import ./profiles { business_of, homeowner, tradesperson }
 import ./quotes { confirm_quote, price_line, price_lines, seen_line, withdraw_quote }
+import ./samples { sample_agreement, sample_job, sample_people, sample_quote, tile_price }
 import ./scenes { priced_niche, race }
 import ./state { Message, Quote, Thread }
 import ./orders { add_work, cancel_order, drop_work, price_work, reword_work, undo_edit }
@@ -402,26 +403,17 @@ test "saving or signing an order as it already is isn't activity, but undoing an
 
 // ## What was saved before there was activity
 
-const paint = Price { wording: "Paint", amount: 100 }
-const bos_business = Business { name: "Bo & Co", phone: "", about: "" }
-
 // Bo priced the fence at 10:00, and wrote about the shower at 10:30. No row has a newer field.
-fn older_state() -> State {
-  var db = State {}, prices = Map<Text, Price>()
-  db.profiles.insert("ann", :homeowner)
-  db.profiles.insert("bo", :tradesperson(bos_business))
+fn older_morning() -> State {
+  var db = sample_people()
   for (title, clock) in [("Fence", "09:00"), ("Shower", "09:10"), ("Roof", "09:20")] {
-    db.jobs.insert(title, Job {
-      owner_id: "ann",
-      heading: Heading { title, area: "Maplewood" },
-      lines: [Line { id: "paint", wording: "Paint" }],
-      stage: :open,
-      since: today_at(clock),
-    })
+    var job = Job { ..sample_job(:open), since: today_at(clock) }
+    job.heading.title = title
+    db.jobs.insert(title, job)
   }
 
-  prices["paint"] = paint
-  db.quotes.insert(("Fence", "bo"), Private("bo", Quote { prices, updated_at: today_at("10:00") }))
+  quote = Quote { ..sample_quote(), updated_at: today_at("10:00") }
+  db.quotes.insert(("Fence", "bo"), Private("bo", quote))
   asked = Message { author: :tradesperson, text: "Which floor?", sent_at: today_at("10:30") }
   db.threads.insert(("Shower", "bo"), Private("bo", Thread { messages: [asked] }))
   db
@@ -432,10 +424,10 @@ fn list_in(db: State, user_id: Str) -> Text {
 }
 
 test "older rows go by the times that they have, even once a price is saved again as it was" {
-  var db = older_state(), tx = fake_tx("bo", today_at("15:00"))
+  var db = older_morning(), tx = fake_tx("bo", today_at("15:00"))
   if each(false, true) {
-    seen = Seen.of(QuotedLine { id: "paint", wording: "Paint", answer: :current(paint) })
-    quotes.set_price(fake_user("bo"), edit db, edit tx, "Fence", seen, 0, 100, "")
+    seen = Seen.of(QuotedLine { id: "tile", wording: "Remove tile", answer: :current(tile_price) })
+    quotes.set_price(fake_user("bo"), edit db, edit tx, "Fence", seen, 0, 400, "")
   }
 
   expect list_in(db, "ann") == "Shower 10:30, Fence 10:00, Roof 09:20"
@@ -443,30 +435,22 @@ test "older rows go by the times that they have, even once a price is saved agai
 }
 
 test "an older change order goes by its approval" {
-  var db = older_state()
+  var db = older_morning()
   _ = db.jobs.update("Fence", job => {
     job.stage = :accepted
     job.since = today_at("10:10")
   })
 
-  db.agreements.insert("Fence", Private("bo", Agreement {
-    heading: Heading { title: "Fence", area: "Maplewood" },
-    homeowner: "Ann",
-    contact: "12 Elm Street",
-    business: bos_business,
-    prices: [paint],
-    total: 100,
-    accepted_at: today_at("10:10"),
-  }))
-
+  agreed = Agreement { ..sample_agreement(), accepted_at: today_at("10:10") }
+  db.agreements.insert("Fence", Private("bo", agreed))
   db.orders.insert("Fence", Private("bo", Order { revision: 3 }))
   expect list_in(db, "bo") == "Shower 10:30, Fence 10:10"
 
   orders = ["11:00", "11:30"].map(clock => {
-    ApprovedOrder { changes: [], difference: 0, total: 100, approved_at: today_at(clock) }
+    ApprovedOrder { changes: [], difference: 0, total: 1050, approved_at: today_at(clock) }
   })
 
-  db.work.insert("Fence", Private("bo", Work { orders, prices: [paint] }))
+  db.work.insert("Fence", Private("bo", Work { orders, prices: agreed.prices }))
   expect list_in(db, "ann") == "Fence 11:30, Shower 10:30, Roof 09:20"
   expect list_in(db, "bo") == "Fence 11:30, Shower 10:30"
 }

@@ -8,8 +8,10 @@ import server/scenarios { TestClient }
 import ../share/job { Heading }
 import ../share/pricing { Line, Price }
 import ../share/profile { Business }
+import ./agreements
 import ./approvals
 import ./offers
+import ./samples { sample_job, sample_people, sample_quote }
 import ./scenes { hire_bo, quoted_job }
 import ./state { Job, Quote, State }
 import ./jobs { drafted }
@@ -17,7 +19,6 @@ import ./lines { reword_line }
 import ./main { play }
 import ./orders { add_work, price_work, reword_work }
 import ./quotes { price_line }
-import ./agreements
 
 test "the characters that aren't plain are the two overrides, and Unicode's controls but for three" {
   var refused = 0
@@ -102,20 +103,12 @@ test "the page says why, and keeps what was typed" with scenarios, test_tabs {
 const misleading = "Lay \u{202e}21\u{202c} tiles"
 
 // The first line and Bo's note on it each have an override.
-fn older_state() -> State {
-  var db = State {}, prices = Map<Text, Price>()
-  db.profiles.insert("ann", :homeowner)
-  db.profiles.insert("bo", :tradesperson(Business { name: "Bo", phone: "", about: "" }))
-  db.jobs.insert("job", Job {
-    owner_id: "ann",
-    heading: Heading { title: "Bathroom", area: "Maplewood" },
-    lines: [Line { id: "tile", wording: misleading }, Line { id: "paint", wording: "Paint" }],
-    stage: :open,
-    since: Moment.epoch(),
-  })
-
-  prices["tile"] = Price { wording: misleading, amount: 400, note: misleading }
-  db.quotes.insert(("job", "bo"), Private("bo", Quote { prices, updated_at: Moment.epoch() }))
+fn state_with_overrides() -> State {
+  var db = sample_people(), job = sample_job(:open)
+  job.lines[0].wording = misleading
+  db.jobs.insert("job", job)
+  tile = Price { wording: misleading, amount: 400, note: misleading }
+  db.quotes.insert(("job", "bo"), Private("bo", sample_quote(tile, drain: none)))
   db
 }
 
@@ -129,10 +122,10 @@ fn change(edit db: State, user_id: Str, make: fn(backend.User, edit State, edit 
 }
 
 test "older text stays, and can be priced, accepted and left as it is by an order" {
-  var db = older_state()
+  var db = state_with_overrides()
   change(edit db, "ann", (ann, it, tx) => {
     _ = lines.reword(ann, edit it, edit tx, "job", "tile", Edit.of(misleading, misleading))
-    _ = lines.reword(ann, edit it, edit tx, "job", "paint", Edit.of("Paint", "Paint it"))
+    _ = lines.reword(ann, edit it, edit tx, "job", "drain", Edit.of("Move drain", "Cap drain"))
   })
 
   change(edit db, "bo", (bo, it, tx) => {

@@ -2,20 +2,9 @@
 // would notice if a rule were weakened or removed.
 import ../share/money { Usd }
 import ../share/order { OrderLine, Status }
-
-fn tradesperson(name: Str) -> Profile { :tradesperson(Business { name, phone: "", about: "" }) }
-
-fn bathroom(stage: Stage, owner_id: Str = "ann") -> Job {
-  Job {
-    owner_id,
-    heading: Heading { title: "Bathroom", area: "Maplewood" },
-    lines: [
-      Line { id: "tile", wording: "Remove tile" },
-      Line { id: "drain", wording: "Move drain" },
-    ],
-    stage,
-    since: Moment.epoch(),
-  }
+import ./samples {
+  bos_business, drain_price, sample_agreement, sample_job, sample_people, sample_quote, tile_price,
+  trading_as,
 }
 
 fn edit_job(edit db: State, make_edit: fn(edit Job)) { _ = db.jobs.update("job", make_edit) }
@@ -27,9 +16,6 @@ fn remove_drain(edit db: State) {
   })
 }
 
-const tile_price = Price { wording: "Remove tile", amount: 400 }
-const drain_price = Price { wording: "Move drain", amount: 650 }
-
 fn put_quote(
   edit db: State,
   id: Str,
@@ -37,22 +23,14 @@ fn put_quote(
   owner: Str? = none,
   agreed_removals: Int? = 0,
 ) {
-  var prices = Map<Text, Price>()
-  prices["tile"] = tile_price
-  if drain is some(price) { prices["drain"] = price }
-  db.quotes.put(("job", id), Private(owner else id, Quote {
-    prices,
-    updated_at: Moment.epoch(),
-    agreed_removals,
-  }))
+  quote = Quote { ..sample_quote(drain: drain), agreed_removals }
+  db.quotes.put(("job", id), Private(owner else id, quote))
 }
 
-// Ann and Di are homeowners, and Bo and Cy are tradespeople. Bo has priced all of Ann's job.
+// Bo has priced all of Ann's job.
 fn sample_state(stage: Stage = :open) -> State {
-  var db = State {}
-  for id in ["ann", "di"] { db.profiles.insert(id, :homeowner) }
-  for id in ["bo", "cy"] { db.profiles.insert(id, tradesperson(id)) }
-  db.jobs.insert("job", bathroom(stage))
+  var db = sample_people()
+  db.jobs.insert("job", sample_job(stage))
   put_quote(edit db, "bo")
   db
 }
@@ -80,7 +58,7 @@ test "only staff can set someone else's name" {
 test "each person chooses their own side, once" {
   rule = "each person chooses their own side, once"
   expect broken_rule("ed", db => db.profiles.put("ed", :homeowner)) is none
-  expect broken_rule("bo", db => db.profiles.put("bo", tradesperson("Bo & Sons"))) is none
+  expect broken_rule("bo", db => db.profiles.put("bo", trading_as("Bo & Sons"))) is none
   expect broken_rule("ann", db => db.profiles.put("ed", :homeowner)) == rule
   expect broken_rule("bo", db => db.profiles.put("bo", :homeowner)) == rule
   expect broken_rule("bo", db => db.profiles.remove("bo")) == rule
@@ -89,13 +67,13 @@ test "each person chooses their own side, once" {
 test "nobody takes another business's name, but older duplicates stay" {
   rule = "nobody takes another business's name"
   id = each("cy", "ed")
-  expect broken_rule(id, db => db.profiles.put(id, tradesperson("B.O."))) == rule
+  expect broken_rule(id, db => db.profiles.put(id, trading_as("B.O."))) == rule
 
   var before = sample_state()
-  before.profiles.put(id, tradesperson("B.O."))
+  before.profiles.put(id, trading_as("B.O."))
   edited = Business { name: "B.O.", phone: "555-0100", about: "" }
   expect broken_rule(id, before: before, db => db.profiles.put(id, :tradesperson(edited))) is none
-  expect broken_rule(id, before: before, db => db.profiles.put(id, tradesperson("bo"))) == rule
+  expect broken_rule(id, before: before, db => db.profiles.put(id, trading_as("bo"))) == rule
 }
 
 test "business names are compared without case, spaces or punctuation, in any script" {
@@ -111,17 +89,17 @@ test "business names are compared without case, spaces or punctuation, in any sc
 
 test "only its homeowner can write or change a job" {
   rule = "only its homeowner can write or change a job"
-  expect broken_rule("di", db => db.jobs.put("new", bathroom(:draft, "di"))) is none
-  expect broken_rule("bo", db => db.jobs.put("new", bathroom(:draft, "bo"))) == rule
-  expect broken_rule("di", db => db.jobs.put("new", bathroom(:draft, "ann"))) == rule
-  expect broken_rule("di", db => db.jobs.put("job", bathroom(:open, "di"))) == rule
-  expect broken_rule("di", db => db.jobs.put("job", bathroom(:closed))) == rule
+  expect broken_rule("di", db => db.jobs.put("new", sample_job(:draft, "di"))) is none
+  expect broken_rule("bo", db => db.jobs.put("new", sample_job(:draft, "bo"))) == rule
+  expect broken_rule("di", db => db.jobs.put("new", sample_job(:draft, "ann"))) == rule
+  expect broken_rule("di", db => db.jobs.put("job", sample_job(:open, "di"))) == rule
+  expect broken_rule("di", db => db.jobs.put("job", sample_job(:closed))) == rule
 }
 
 test "staff can close someone's job, and do nothing else to it" {
   rule = "only its homeowner can write or change a job"
-  expect broken_rule("ed", role: :staff, db => db.jobs.put("job", bathroom(:closed))) is none
-  emptied = Job { ..bathroom(each(Stage.open, Stage.closed)), lines: [] }
+  expect broken_rule("ed", role: :staff, db => db.jobs.put("job", sample_job(:closed))) is none
+  emptied = Job { ..sample_job(each(Stage.open, Stage.closed)), lines: [] }
   expect broken_rule("ed", role: :admin, db => db.jobs.put("job", emptied)) == rule
   expect broken_rule("ed", role: :admin, db => force_agreement(edit db)) == rule
 
@@ -130,7 +108,7 @@ test "staff can close someone's job, and do nothing else to it" {
     "ed",
     :admin,
     sample_state(:draft),
-    db => db.jobs.put("job", bathroom(:closed)),
+    db => db.jobs.put("job", sample_job(:closed)),
   ) == rule
 }
 
@@ -138,28 +116,28 @@ test "no account gains a job past its limits, but one that's over keeps its jobs
   rule = "no account gains a job past its limits"
   var before = sample_state()
   for i in 0..1000 {
-    before.jobs.put("{i}", bathroom(if i < 100 { :open } else { :draft }))
+    before.jobs.put("{i}", sample_job(if i < 100 { :open } else { :draft }))
   }
 
-  expect broken_rule("ann", before: before, db => db.jobs.put("new", bathroom(:draft))) == rule
-  expect broken_rule("ann", before: before, db => db.jobs.put("999", bathroom(:open))) == rule
+  expect broken_rule("ann", before: before, db => db.jobs.put("new", sample_job(:draft))) == rule
+  expect broken_rule("ann", before: before, db => db.jobs.put("999", sample_job(:open))) == rule
   expect broken_rule("ann", before: before, db => remove_drain(edit db)) is none
   expect broken_rule("ann", before: before, db => force_agreement(edit db)) is none
 }
 
 test "a draft is only posted or deleted" {
   (rule, before) = ("a draft is only posted or deleted", sample_state(:draft))
-  expect broken_rule("ann", before: before, db => db.jobs.put("job", bathroom(:open))) is none
+  expect broken_rule("ann", before: before, db => db.jobs.put("job", sample_job(:open))) is none
   expect broken_rule("ann", before: before, db => db.jobs.remove("job")) is none
   id = each("job", "new")
-  expect broken_rule("ann", before: before, db => db.jobs.put(id, bathroom(:closed))) == rule
+  expect broken_rule("ann", before: before, db => db.jobs.put(id, sample_job(:closed))) == rule
 }
 
 test "a posted job keeps its heading" {
   rule = "a posted job keeps its heading"
   expect broken_rule("ann", db => edit_job(edit db, job => job.lines[0].wording = "Other")) is none
   expect broken_rule("ann", db => edit_job(edit db, job => job.heading.area = "Far away")) == rule
-  expect broken_rule("ann", db => db.jobs.put("job", bathroom(:draft))) == rule
+  expect broken_rule("ann", db => db.jobs.put("job", sample_job(:draft))) == rule
   expect broken_rule("ann", db => db.jobs.remove("job")) == rule
 }
 
@@ -179,7 +157,7 @@ test "an open job counts each removal" {
 test "an accepted or closed job never changes" {
   rule = "an accepted or closed job never changes"
   before = sample_state(each(Stage.accepted, Stage.closed))
-  expect broken_rule("ann", before: before, db => db.jobs.put("job", bathroom(:open))) == rule
+  expect broken_rule("ann", before: before, db => db.jobs.put("job", sample_job(:open))) == rule
   expect rule == broken_rule("ann", before: before, db => {
     edit_job(edit db, job => job.lines[0].wording = "Other")
   })
@@ -190,7 +168,7 @@ test "each of a job's lines has its own id" {
   expect broken_rule("ann", db => edit_job(edit db, job => job.lines.reverse())) is none
   paint = Line { id: "tile", wording: "Paint" }
   expect broken_rule("ann", db => edit_job(edit db, job => job.lines.push(paint))) == rule
-  twice = Job { ..bathroom(:draft), lines: bathroom(:draft).lines + bathroom(:draft).lines }
+  twice = Job { ..sample_job(:draft), lines: sample_job(:draft).lines + sample_job(:draft).lines }
   expect broken_rule("ann", db => db.jobs.put("new", twice)) == rule
 }
 
@@ -281,22 +259,18 @@ test "pricing or confirming sets aside each outdated price, and it stays that wa
 
 test "an older quote needs confirming if its job was open, and had lost a line that it priced" {
   (stage, line_count) = (each(Stage.open, Stage.accepted, Stage.closed), each(1, 2))
-  Job { owner_id, heading, lines, since, .. } = bathroom(stage)
+  Job { owner_id, heading, lines, since, .. } = sample_job(stage)
   job = Job.upgrade(JobV1 { owner_id, heading, lines: lines[..line_count], stage, since })
-  var quote = Quote { prices: Map(), updated_at: since }
-  quote.prices["tile"] = tile_price
+  quote = sample_quote(drain: none)
   expect not quote.needs_confirming(job)
   expect if stage is :open {
     quote.needs_confirming(Job { ..job, removals: job.removals + 1 })
   }
 
-  quote.prices["drain"] = drain_price
-  expect quote.needs_confirming(job) == (stage is :open and line_count == 1)
+  expect sample_quote().needs_confirming(job) == (stage is :open and line_count == 1)
 }
 
 // ## Agreements
-
-const bos_business = Business { name: "bo", phone: "", about: "" }
 
 // Accepts a quote without any of the mutation's checks.
 fn force_agreement(
@@ -306,16 +280,7 @@ fn force_agreement(
   total: Usd = 1050,
   business: Business = bos_business,
 ) {
-  agreed = Agreement {
-    heading: bathroom(:open).heading,
-    homeowner: "Ann",
-    contact: "12 Elm Street",
-    business,
-    prices,
-    total,
-    accepted_at: Moment.epoch(),
-  }
-
+  agreed = Agreement { ..sample_agreement(), business, prices, total }
   db.agreements.put("job", Private(hired_id, agreed))
   edit_job(edit db, job => job.stage = :accepted)
 }
@@ -393,7 +358,7 @@ test "an accepted job has the same lines and heading as its agreement" {
 test "a job is accepted by its homeowner, together with its agreement" {
   expect broken_rule("bo", db => force_agreement(edit db))
     == "only its homeowner can write or change a job"
-  expect broken_rule("ann", db => db.jobs.put("job", bathroom(:accepted)))
+  expect broken_rule("ann", db => db.jobs.put("job", sample_job(:accepted)))
     == "an accepted job has an agreement"
   expect matches_quote == broken_rule("ann", db => {
     force_agreement(edit db)
@@ -679,7 +644,12 @@ test "nobody writes in an ended conversation, though it can be marked as read" {
   (rule, is_awarded) = ("nobody writes in an ended conversation", each(true, false))
   var before = sample_state()
   put_thread(edit before, "cy", [reply])
-  if is_awarded { force_agreement(edit before) } else { before.jobs.put("job", bathroom(:closed)) }
+  if is_awarded {
+    force_agreement(edit before)
+  } else {
+    before.jobs.put("job", sample_job(:closed))
+  }
+
   expect broken_rule("cy", before: before, db => put_thread(edit db, "cy", [reply, question]))
     == rule
   expect broken_rule("ann", before: before, db => put_thread(edit db, "cy", [reply, reply])) == rule
