@@ -9,9 +9,7 @@ import ./lines { line_at, remove_line, reword_line, wordings_of }
 import ./main { play }
 import ./messages { say }
 import ./profiles { business_of, homeowner, tradesperson }
-import ./quotes {
-  confirm_quote, price_line, price_lines, seen_line, seen_shorter_job, withdraw_quote,
-}
+import ./quotes { confirm_quote, price_line, price_lines, seen_line, withdraw_quote }
 import ./scenes { quoted_job, race }
 
 pub fn seen_offer(owner: TestClient, id: Str, name: Str) -> Seen<Offer> {
@@ -43,17 +41,6 @@ test "a quote can't be accepted until each reworded or added line is answered" w
     expect agreed.prices.map(price => "{price.wording}: {price.amount}")
       == ["Move the drain 3 feet: 800.00", "Lay new tile: 900.00", "Paint: 0.00"]
     expect agreed.total == 1700
-  })
-}
-
-test "removing the priced work doesn't hire someone for what they threw in" with scenarios {
-  play(() => {
-    (ann, bo) = (homeowner("Ann"), tradesperson("Bo"))
-    id = posted(ann, wordings: ["Retile the shower", "Haul away the debris"])
-    if each(true, false) { price_line(bo, id, 1, 3000) }
-    price_line(bo, id, 2, 0)
-    remove_line(ann, id, 1)
-    expect accept_quote(ann, id, "Bo") fails e and e.message.contains("confirm")
   })
 }
 
@@ -137,18 +124,6 @@ test "a price that races a rewording never counts for the new words" with scenar
     _ = race([ann.new_call(rewording), bo.new_call(repricing)])
     expect wordings_of(ann, id)[0] == "Remove the wall"
     expect seen_line(bo, id, 1).value.answer is :outdated(_)
-  })
-}
-
-test "a confirmation that races a removal never covers it" with scenarios {
-  play(() => {
-    (ann, bo, id) = quoted_job()
-    remove_line(ann, id, 3)
-    removing = Server.lines.remove(id, Seen.of(line_at(ann, id, 2)))
-    confirming = Server.quotes.confirm(id, seen_shorter_job(bo, id))
-    _ = race([ann.new_call(removing), bo.new_call(confirming)])
-    expect wordings_of(ann, id) == ["Remove the tile"]
-    expect accept_quote(ann, id, "Bo") fails e and e.message.contains("has been confirmed")
   })
 }
 

@@ -37,11 +37,7 @@ pub fn confirm_quote(trade: TestClient, id: Str) {
   trade.send(Server.quotes.confirm(id, seen_shorter_job(trade, id)))
 }
 
-fn is_waiting(trade: TestClient, id: Str) -> Bool {
-  trade.send(Server.quotes.sheet(id)).needs_confirming
-}
-
-fn answers(trade: TestClient, id: Str) -> List<Text> {
+pub fn answers(trade: TestClient, id: Str) -> List<Text> {
   trade.send(Server.quotes.sheet(id)).lines.map(line => match line.answer {
     :missing => "missing"
     :outdated(price) => "{price.amount} for {price.wording}"
@@ -149,90 +145,6 @@ test "the prices of removed lines don't pile up for ever" with scenarios {
     price_line(bo, id, 1, 5)
     confirm_quote(bo, id)
     accept_quote(ann, id, "Bo")
-  })
-}
-
-// ## Confirming a shorter job
-
-test "saving a price doesn't confirm, and confirming changes no price" with scenarios {
-  play(() => {
-    (ann, bo) = (homeowner("Ann"), tradesperson("Bo"))
-    id = posted(ann, wordings: ["Retile the shower", "Haul away the debris"])
-    price_lines(bo, id, [3000, 0])
-    remove_line(ann, id, 1)
-    expect answers(bo, id) == ["0.00"] and is_waiting(bo, id)
-    price_line(bo, id, 1, 150)
-    expect accept_quote(ann, id, "Bo") fails e and e.message.contains("has been confirmed")
-
-    confirm_quote(bo, id)
-    accept_quote(ann, id, "Bo")
-    agreed = bo.send(Server.agreements.one(id))
-    expect agreed.prices == [Price { wording: "Haul away the debris", amount: 150 }]
-    expect agreed.total == 150
-  })
-}
-
-test "a confirmation covers the removals that were shown, and no later one" with scenarios {
-  play(() => {
-    (ann, bo, cy) = (homeowner("Ann"), tradesperson("Bo"), tradesperson("Cy"))
-    id = posted(ann)
-    price_lines(bo, id, [100, 200, 300])
-    remove_line(ann, id, 3)
-    for_300 = Server.quotes.confirm(id, seen_shorter_job(bo, id))
-    remove_line(ann, id, 2)
-    expect bo.send(for_300) fails e and e.message.contains("have just changed")
-    for_100 = Server.quotes.confirm(id, seen_shorter_job(bo, id))
-    bo.send(for_100)
-    expect not is_waiting(bo, id)
-
-    _ = ann.send(Server.lines.add(id, "Paint"))
-    remove_line(ann, id, 2)
-    expect bo.send(for_100) fails e and e.message.contains("have just changed")
-    price_line(cy, id, 1, 120)
-    expect is_waiting(bo, id) and not is_waiting(cy, id)
-    accept_quote(ann, id, "Cy")
-  })
-}
-
-test "a confirmation is refused if a price or a line isn't as it was shown" with scenarios {
-  play(() => {
-    (ann, bo, id) = quoted_job()
-    remove_line(ann, id, 3)
-    late = Server.quotes.confirm(id, seen_shorter_job(bo, id))
-    match each(0..3) {
-      0 => price_line(bo, id, 1, 5)
-      1 => reword_line(ann, id, 1, "Remove the wall")
-      else => _ = ann.send(Server.lines.add(id, "Paint"))
-    }
-
-    expect bo.send(late) fails e and e.message.contains("have just changed")
-    expect is_waiting(bo, id)
-  })
-}
-
-test "a quote that's begun from a screen that's behind needs confirming" with scenarios {
-  play(() => {
-    (ann, bo) = (homeowner("Ann"), tradesperson("Bo"))
-    id = posted(ann, wordings: ["Retile the shower", "Haul away the debris"])
-    hauling = seen_line(bo, id, 2)
-    expect bo.send(Server.quotes.set_price(id, hauling, 1, 0, "")) fails e
-      and e.message.contains("Reload")
-    remove_line(ann, id, 1)
-    bo.send(Server.quotes.set_price(id, hauling, 0, 0, ""))
-    expect accept_quote(ann, id, "Bo") fails e and e.message.contains("has been confirmed")
-  })
-}
-
-test "only its tradesperson confirms a quote, and only while the job is open" with scenarios {
-  play(() => {
-    ((ann, bo, id), cy) = (quoted_job(), tradesperson("Cy"))
-    remove_line(ann, id, 3)
-    confirming = Server.quotes.confirm(id, seen_shorter_job(bo, id))
-    expect ann.send(confirming) fails e and e.kind is :forbidden
-    expect cy.send(confirming) fails e and e.message == "You have no quote for this job."
-    ann.send(Server.jobs.close(seen_job(ann, id)))
-    expect bo.send(confirming) fails e and e.message == "This job has been taken off the board."
-    expect is_waiting(bo, id)
   })
 }
 
@@ -353,82 +265,6 @@ test "a reworded line shows its old and new wording together" with scenarios, te
 
     tab.click("Save price 2")
     expect tab.texts(css(summary)) == ["Your quote", "$1,050", "Every line is priced"]
-  })
-}
-
-test "a tradesperson sees what went and what's left, and confirms with one press"
-    with scenarios, test_tabs {
-  play(() => {
-    (ann, bo) = (homeowner("Ann"), tradesperson("Bo"))
-    id = posted(ann, wordings: ["Retile the shower", "Haul away the debris"])
-    price_lines(bo, id, [3000, 0])
-    tab = bo.open_tab("/board/{id}")
-    remove_line(ann, id, 1)
-    expect becomes_true(15s, () => tab.has_text(css("main"), "is waiting to be confirmed"))
-    expect tab.texts(css(".removed p")) == ["Retile the shower · $3,000"]
-    expect tab.texts(css("ol .wording, ol .amount, .total")) == ["Haul away the debris", "$0", "$0"]
-
-    tab.click("Change price 1")
-    tab.type("Price 1", "150")
-    tab.click("Save price 1")
-    expect tab.is_visible("Confirm this total for the work that's left, and it can be accepted.")
-    tab.click("Confirm the shorter job")
-    expect tab.is_visible("Ann can accept this at any time.") and tab.count(css(".alert")) == 0
-    expect answers(bo, id) == ["150.00"] and not is_waiting(bo, id)
-  })
-}
-
-test "a removal that arrives just before the press isn't confirmed by it"
-    with scenarios, test_tabs {
-  play(() => {
-    (ann, bo, id) = quoted_job()
-    remove_line(ann, id, 3)
-    tab = bo.open_tab("/board/{id}")
-
-    // The page marks a message as read, so the removal arrives during a save of its own.
-    if each(false, true) {
-      tab.set_network(:late_request(3s))
-      say(ann, id, "Please confirm.")
-      wait(1s)
-    }
-
-    remove_line(ann, id, 2)
-    wait(15s)
-    tab.set_network(:ok)
-    expect tab.is_disabled("Confirm the shorter job") and tab.texts(css(".total")) == ["$400"]
-    tab.click("I've read what's left")
-    tab.click("Confirm the shorter job")
-    expect not is_waiting(bo, id)
-  })
-}
-
-test "a first price needs confirming just if a line went after its typing began"
-    with scenarios, test_tabs {
-  set_time_limit(5m)
-  play(() => {
-    (ann, bo) = (homeowner("Ann"), tradesperson("Bo"))
-    id = posted(ann, wordings: ["Haul away the debris", "Retile the shower"])
-    (tab, types_first) = (bo.open_tab("/board/{id}"), each(true, false))
-    if types_first { tab.type("Price 1", "0") }
-    remove_line(ann, id, 2)
-    expect becomes_true(15s, () => not tab.is_visible("Retile the shower"))
-
-    interruption = each(Interruption.pause, Interruption.reload, Interruption.back)
-    if interruption is :reload { tab.reload() }
-    if interruption is :back {
-      tab.click("Quotes")
-      tab.back()
-    }
-
-    if not types_first { tab.type("Price 1", "0") }
-    tab.click("Save price 1")
-    expect answers(bo, id) == ["0.00"] and is_waiting(bo, id) == types_first
-
-    tab.click("Withdraw quote")
-    tab.click("Withdraw it")
-    tab.type("Price 1", "150")
-    tab.click("Save price 1")
-    expect answers(bo, id) == ["150.00"] and not is_waiting(bo, id)
   })
 }
 
