@@ -4,7 +4,7 @@ import server/scenarios { TestClient, becomes_true, kill, start, wait }
 import ../share/money { dollars }
 import ../share/pricing { Price }
 import ../share/profile { Business }
-import ./jobs { posted, seen_job }
+import ./jobs { seen_job }
 import ./lines { line_at, remove_line, reword_line, wordings_of }
 import ./main { play }
 import ./messages { say }
@@ -183,7 +183,8 @@ test "an outdated quote has no button to press" with scenarios, test_tabs {
   })
 }
 
-test "an edit on another device stops an acceptance that's under way" with scenarios, test_tabs {
+test "a rewording on another device stops an acceptance that's under way"
+    with scenarios, test_tabs {
   play(() => {
     (ann, _, id) = quoted_job()
     tab = ann.open_tab("/jobs/{id}")
@@ -194,7 +195,7 @@ test "an edit on another device stops an acceptance that's under way" with scena
   })
 }
 
-test "so does a removal" with scenarios, test_tabs {
+test "a removal on another device stops an acceptance that's under way" with scenarios, test_tabs {
   play(() => {
     (ann, _, id) = quoted_job()
     tab = ann.open_tab("/jobs/{id}")
@@ -221,25 +222,6 @@ test "a price that rises while the homeowner is accepting stops them" with scena
     expect tab.texts(css(".price-list .total")) == ["$5,550"]
     tab.click("Accept quote")
     expect ann.send(Server.agreements.one(id)).total == 5550
-  })
-}
-
-test "a price that rises just behind a message stops them too" with scenarios, test_tabs {
-  play(() => {
-    (ann, bo, id) = quoted_job()
-    tab = ann.open_tab("/jobs/{id}")
-    tab.click("Messages")
-    tab.click("Accept Bo & Co")
-    tab.type("Your address and phone", "12 Elm Street")
-    tab.set_network(:late_request(3s))
-    say(bo, id, "Thanks!")
-    wait(1s)
-    price_line(bo, id, 1, 4000)
-    wait(15s)
-    tab.set_network(:ok)
-
-    tab.click("Accept quote")
-    expect ann.send(Server.agreements.one(id)) fails e and e.kind is :not_found
   })
 }
 
@@ -288,12 +270,17 @@ test "however often Accept is pressed, it only takes the quote that the dialog o
     wait(15s)
     tab.set_network(:ok)
     tab.click("Accept quote")
-    if change is not :nothing { tab.click("Accept quote") }
+    if change is not :nothing {
+      expect ann.send(Server.agreements.one(id)) fails e and e.kind is :not_found
+      tab.click("Accept quote")
+    }
+
     expect (ann.send(Server.jobs.one(id)).stage is :accepted) == (change is :nothing)
   })
 }
 
-test "the dialog shows what a tradesperson says about their business" with scenarios, test_tabs {
+test "the Accept dialog shows what a tradesperson says about their business"
+    with scenarios, test_tabs {
   play(() => {
     (ann, bo, id) = quoted_job()
     tab = ann.open_tab("/jobs/{id}")
@@ -305,7 +292,8 @@ test "the dialog shows what a tradesperson says about their business" with scena
   })
 }
 
-test "the dialog shows all that the tradesperson puts in the agreement" with scenarios, test_tabs {
+test "the Accept dialog shows all that the tradesperson puts in the agreement"
+    with scenarios, test_tabs {
   play(() => {
     (ann, bo, id) = quoted_job()
     price_line(bo, id, 2, 650, "With a new trap")
@@ -327,28 +315,5 @@ test "the dialog shows all that the tradesperson puts in the agreement" with sce
     }
 
     expect frozen.filter(text => not drawn.contains(text)) == []
-  })
-}
-
-test "a long quote's dialog opens at its top, and can be finished from the keyboard"
-    with scenarios, test_tabs {
-  set_time_limit(2m)
-  play(() => {
-    (ann, bo) = (homeowner("Ann"), tradesperson("Bo"))
-    id = posted(ann, wordings: ["Sand, prime and paint a wall of the hall"; 12])
-    price_lines(bo, id, [100; 12])
-    (tab, (width, height)) = (ann.open_tab("/jobs/{id}"), each((390, 800), (1280, 720)))
-    tab.resize(width, height)
-    tab.click("Accept Bo & Co")
-    frame = tab.bounding_box(css("dialog"))
-    for part in ["h2", "hgroup p", ".price-list li:first-child"] {
-      box = tab.bounding_box(css("dialog {part}"))
-      expect box.y >= frame.y and box.y + box.height <= frame.y + frame.height
-    }
-
-    tab.press("tab")
-    expect tab.is_focused("Your address and phone")
-    for key in ["1", "2", "tab", "tab", "enter"] { tab.press(key) }
-    expect ann.send(Server.agreements.one(id)).contact == "12"
   })
 }

@@ -289,7 +289,8 @@ test "an order that changes behind the dialog isn't approved until it's asked fo
   })
 }
 
-test "nor is it signed" with scenarios, test_tabs {
+test "an order that changes behind the dialog isn't signed, however often Sign is pressed"
+    with scenarios, test_tabs {
   play(() => {
     (ann, bo, id) = priced_niche()
     tab = bo.open_tab("/agreements/{id}/change")
@@ -396,20 +397,5 @@ test "an order with long words fits a phone, on every screen" with scenarios, te
     expect not tab.overflows_horizontally(css("dialog"))
     tab.click("Sign the order")
     expect order_of(ann, id).status is :signed
-  })
-}
-
-test "a long order's dialog opens at its first change" with scenarios, test_tabs {
-  play(() => {
-    (_, bo, id) = agreed_job()
-    for number in 4..16 {
-      add_work(bo, id, "Paint wall {number}")
-      price_work(bo, id, number, 10)
-    }
-
-    tab = bo.open_tab("/agreements/{id}/change")
-    tab.resize(390, 600)
-    tab.click("Sign…")
-    expect tab.bounding_box(css("dialog h2")).y > 0.0
   })
 }

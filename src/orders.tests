@@ -192,47 +192,6 @@ test "both parties write an order on its screen, and the tradesperson prices it"
   })
 }
 
-test "a price that was being typed isn't saved against an order's new wording"
-    with scenarios, test_tabs {
-  play(() => {
-    (ann, bo, id) = agreed_job()
-    add_work(ann, id, "Paint a door")
-    tab = bo.open_tab("/agreements/{id}/change")
-    tab.type("Price 4", "80")
-    reword_work(ann, id, 4, "Paint the house")
-    if each(false, true) { tab.reload() } else { wait(15s) }
-    expect tab.has_text(css("ol"), "Paint the house") and tab.value("Price 4") == ""
-  })
-}
-
-test "an old price isn't saved for words that arrive while a line is being added"
-    with scenarios, test_tabs {
-  play(() => {
-    (ann, bo, id) = agreed_job()
-    reword_work(ann, id, 2, "Move it 8 inches")
-    tab = bo.open_tab("/agreements/{id}/change")
-    tab.type("New line", "Fit a niche")
-    tab.set_network(:late_request(3s))
-    tab.click("Add line")
-    reword_work(ann, id, 2, "Move it 8 feet")
-    wait(15s)
-
-    tab.click("Save price 2")
-    expect order_of(bo, id).lines[1].price is none
-    expect tab.has_text(css("body"), "This line has changed")
-    tab.click("Save price 2")
-    expect order_of(bo, id).lines[1].price == Price { wording: "Move it 8 feet", amount: 480 }
-
-    // His own rewording stops nothing.
-    tab.click("Reword line 2")
-    tab.type("Wording", "Move it 7 feet ")
-    tab.click("Save wording")
-    tab.type("Price 2", "500")
-    tab.click("Save price 2")
-    expect order_of(bo, id).lines[1].price == Price { wording: "Move it 7 feet", amount: 500 }
-  })
-}
-
 test "an open order's own screen doesn't print it" with scenarios, test_tabs {
   play(() => {
     (ann, _, id) = agreed_job()

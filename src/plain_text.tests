@@ -5,9 +5,7 @@ import server/backend { fake_user }
 import server/private_rows { Private }
 import server/saved_state { fake_tx }
 import server/scenarios { TestClient }
-import ../share/job { Heading }
 import ../share/pricing { Line, Price }
-import ../share/profile { Business }
 import ./agreements
 import ./approvals
 import ./offers
@@ -81,7 +79,8 @@ test "line breaks, tabs, Hebrew and emoji are saved" with scenarios {
   })
 }
 
-test "the page says why, and keeps what was typed" with scenarios, test_tabs {
+test "the page says why text that isn't plain is refused, and keeps what was typed"
+    with scenarios, test_tabs {
   play(() => {
     (ann, bo, id) = quoted_job()
     (home, trade) = (ann.open_tab("/jobs/{id}"), bo.open_tab("/board/{id}"))

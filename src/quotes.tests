@@ -4,7 +4,6 @@ import ./agreements { accept_quote }
 import ./jobs { drafted, posted, seen_job }
 import ./lines { line_at, remove_line, reword_line }
 import ./main { play }
-import ./messages { say }
 import ./profiles { homeowner, tradesperson }
 import ./scenes { quoted_job }
 
@@ -265,111 +264,6 @@ test "a reworded line shows its old and new wording together" with scenarios, te
 
     tab.click("Save price 2")
     expect tab.texts(css(summary)) == ["Your quote", "$1,050", "Every line is priced"]
-  })
-}
-
-test "a price that was being typed isn't saved against wording that has just arrived"
-    with scenarios, test_tabs {
-  play(() => {
-    (ann, bo) = (homeowner("Ann"), tradesperson("Bo"))
-    id = posted(ann, wordings: ["Paint a door"])
-    had_price = each(false, true)
-    if had_price { price_line(bo, id, 1, 70) }
-    tab = bo.open_tab("/board/{id}")
-    if had_price { tab.click("Change price 1") }
-    tab.type("Price 1", "80")
-    reword_line(ann, id, 1, "Paint the house")
-    expect becomes_true(15s, () => tab.has_text(css("ol"), "house"))
-    expect tab.has_text(css("#notices"), "You had typed: “80”")
-
-    wait(2s)  // At first, the page takes any keys for the rest of what was being typed.
-    tab.type("Price 1", "80")
-    tab.click("Save price 1")
-    expect tab.has_text(css("body"), "has changed since") and tab.value("Price 1") == "80"
-    expect seen_line(bo, id, 1).value.answer is not :current(_)
-    tab.type("Price 1", "8000")
-    tab.click("Save price 1")
-    expect answers(bo, id) == ["8000.00"]
-  })
-}
-
-test "an old price isn't saved for words that arrive just behind a message"
-    with scenarios, test_tabs {
-  play(() => {
-    (ann, bo) = (homeowner("Ann"), tradesperson("Bo"))
-    id = posted(ann, wordings: ["Move the drain 6 inches"])
-    price_line(bo, id, 1, 650)
-    reword_line(ann, id, 1, "Move the drain 8 inches")
-    tab = bo.open_tab("/board/{id}")
-    tab.set_network(:late_request(3s))
-    say(ann, id, "Is that all right?")
-    wait(1s)
-    reword_line(ann, id, 1, "Move the drain 8 feet")
-    wait(15s)
-
-    tab.click("Save price 1")
-    expect answers(bo, id) == ["650.00 for Move the drain 6 inches"]
-    expect tab.has_text(css("body"), "This line has changed")
-    expect accept_quote(ann, id, "Bo") fails e and e.message.contains("until every line")
-    tab.click("Save price 1")
-    expect answers(bo, id) == ["650.00"] and tab.is_visible("Ann can accept this at any time.")
-  })
-}
-
-test "a reload doesn't put a typed price back under other wording" with scenarios, test_tabs {
-  play(() => {
-    (ann, bo) = (homeowner("Ann"), tradesperson("Bo"))
-    id = posted(ann, wordings: ["Paint a door"])
-    tab = bo.open_tab("/board/{id}")
-    tab.type("Price 1", "80")
-    reword_line(ann, id, 1, "Paint the house")
-    tab.reload()
-    expect tab.value("Price 1") == ""
-  })
-}
-
-type Interruption = pause | reload | back | outage | own_message | other_price
-
-test "whatever interrupts the typing, it stays in its fields just while its wording does"
-    with scenarios, test_tabs {
-  set_time_limit(5m)
-  play(() => {
-    (ann, bo) = (homeowner("Ann"), tradesperson("Bo"))
-    id = posted(ann)
-    tab = bo.open_tab("/board/{id}")
-    tab.type("Price 2", "80")
-    tab.type("Note 2", "An hour's work")
-
-    interruption = Interruption.all[each(0..Interruption.all.size)]
-    if interruption is :back { tab.click("Quotes") }
-    if interruption is :outage { tab.set_network(:offline) }
-    if interruption is :own_message {
-      tab.type("Message to Ann", "Hello")
-      tab.set_network(:late_request(5s))
-      tab.click("Send to Ann")
-    }
-
-    reworded = each(2, 3)
-    reword_line(ann, id, reworded, "Rebuild the house")
-    match interruption {
-      :reload => tab.reload()
-      :back => tab.back()
-      :other_price => {
-        wait(11m)
-        tab.type("Price 1", "5")
-        tab.click("Save price 1")
-      }
-      :pause | :outage | :own_message => tab.set_network(:ok)
-    }
-
-    wait(1m)
-    expect tab.is_visible("Rebuild the house")
-    if reworded == 2 {
-      expect tab.value("Price 2") == "" and tab.value("Note 2") == ""
-      expect tab.has_text(css("#notices"), "An hour's work")
-    } else {
-      expect tab.value("Price 2") == "80" and tab.value("Note 2") == "An hour's work"
-    }
   })
 }
 

@@ -41,7 +41,7 @@ test "only the homeowner can tell that a tradesperson has quoted" with scenarios
   })
 }
 
-test "nor can anyone else tell once that tradesperson is disabled" with scenarios {
+test "only the homeowner can tell that a tradesperson who quoted is disabled" with scenarios {
   play(() => {
     ((ann, _, id), cy) = (quoted_job(), tradesperson("Cy"))
     price_line(cy, id, 1, 700)
@@ -191,7 +191,7 @@ test "nobody but its parties can tell that a job has change orders" with scenari
   })
 }
 
-test "nor can anyone else change a signed order, or get an email about one" with scenarios {
+test "nobody but its parties can change a signed order, or get an email about one" with scenarios {
   play(() => {
     (ann, bo, id, outsiders) = agreement_with_outsiders()
     since = checkpoint()

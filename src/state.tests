@@ -337,7 +337,7 @@ test "nobody is hired for a shorter job until they confirm it" {
     is none
 }
 
-test "nor at a price that they had set aside" {
+test "nobody is hired at a price that they had set aside" {
   var before = sample_state()
   set_drain_aside(edit before)
   expect broken_rule("ann", before: before, db => force_agreement(edit db))
