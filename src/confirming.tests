@@ -10,7 +10,9 @@ import ./main { play }
 import ./messages { say }
 import ./news { mail_to }
 import ./profiles { homeowner, tradesperson }
-import ./quotes { answers, confirm_quote, price_line, price_lines, seen_line, seen_shorter_job }
+import ./quotes {
+  answers, confirm_quote, price_line, price_lines, seen_line, seen_shorter_job, withdraw_quote,
+}
 import ./scenes { quoted_job, race }
 
 fn is_waiting(trade: TestClient, id: Str) -> Bool {
@@ -281,6 +283,53 @@ test "a confirmation doesn't cover a price that was outdated when it was given" 
   })
 }
 
+// Bo's quote is waiting, since he changed the roof to $8,000 while the ceiling was reworded.
+fn roof_job_put_back() -> (TestClient, TestClient, Text) {
+  (ann, bo, id) = roof_job()
+  reword_line(ann, id, 1, "Paint the ceiling")
+  price_line(bo, id, 2, 8000)
+  reword_line(ann, id, 1, "Patch the ceiling")
+  expect is_waiting(bo, id)
+  (ann, bo, id)
+}
+
+test "a wording that's put back and reworded again needs an answer, and no confirming"
+    with scenarios, test_tabs {
+  play(() => {
+    (ann, bo, id) = roof_job_put_back()
+    reword_line(ann, id, 1, "Plaster the ceiling")
+    tab = bo.open_tab("/board/{id}")
+    expect tab.is_visible("Answer 1 more line, and it can be accepted.")
+    expect tab.texts(css(".summary button")) == ["Withdraw quote"]
+    price_line(bo, id, 1, 200)
+    accept_quote(ann, id, "Bo")
+    expect bo.send(Server.agreements.one(id)).total == 8200
+  })
+}
+
+test "a waiting quote that's withdrawn and priced afresh needs no confirming" with scenarios {
+  play(() => {
+    (ann, bo, id) = roof_job_put_back()
+    withdraw_quote(bo, id)
+    price_lines(bo, id, [100, 8000])
+    accept_quote(ann, id, "Bo")
+    expect bo.send(Server.agreements.one(id)).total == 8100
+  })
+}
+
+test "a waiting quote stays unconfirmed once its job is closed, and nobody is asked to confirm it"
+    with scenarios, test_tabs {
+  play(() => {
+    (ann, bo, id) = roof_job_put_back()
+    ann.send(Server.jobs.close(seen_job(ann, id)))
+    expect ann.open_tab("/jobs/{id}").texts(css(".figure > span")) == ["$8,000", "Not confirmed"]
+    tab = bo.open_tab("/board/{id}")
+    expect not tab.screen().lower_ascii().contains("confirm")
+    tab.click("Quotes")
+    expect tab.texts(css("main h2, .job-name a")) == ["No longer open", "House"]
+  })
+}
+
 test "a wording that's put back just before the press isn't confirmed by it"
     with scenarios, test_tabs {
   play(() => {
@@ -318,5 +367,35 @@ test "a confirmation that races a wording's return never covers it" with scenari
     _ = race([ann.new_call(restoring), bo.new_call(confirming)])
     expect seen_line(bo, id, 1).value.answer is :current(_)
     expect accept_quote(ann, id, "Bo") fails e and e.message.contains("has been confirmed")
+  })
+}
+
+// ## After both
+
+test "a removal and a wording that's put back send one email, and one press confirms both"
+    with scenarios, test_tabs {
+  play(() => {
+    (ann, bo) = (homeowner("Ann"), tradesperson("Bo"))
+    id = posted(ann, "House", ["Patch the ceiling", "Replace the roof", "Clean a gutter"])
+    price_lines(bo, id, [0, 9000, 50])
+    reword_line(ann, id, 1, "Paint the ceiling")
+    price_line(bo, id, 3, 60)
+    wait(1m)
+    since = checkpoint()
+    remove_line(ann, id, 2)
+    reword_line(ann, id, 1, "Patch the ceiling")
+    expect mail_to("Bo", since) == [
+      "Your quote is waiting for you to confirm a shorter job: House",
+      "https://app.example/board/{id}",
+    ]
+
+    tab = bo.open_tab("/board/{id}")
+    expect tab.has_text(
+      css(".alert"),
+      "Ann has removed work from this job and put back the wording that you priced for line 1",
+    )
+    tab.click("Confirm the shorter job")
+    accept_quote(ann, id, "Bo")
+    expect bo.send(Server.agreements.one(id)).total == 60
   })
 }

@@ -1,5 +1,5 @@
 import test_tabs { BrowserTab, css }
-import server/scenarios { TestClient, becomes_true }
+import server/scenarios { TestClient, becomes_true, wait }
 import ./agreements { accept_quote }
 import ./jobs { posted, seen_job }
 import ../share/job { Stage }
@@ -211,6 +211,48 @@ test "an unconfirmed quote says so, and neither it nor its price is called the l
     tab.reload()
     expect tab.texts(css(".figure > .badge")) == ["Accepted", "Lowest", "Not confirmed"]
     expect tab.count(css(".lowest")) == 1
+  })
+}
+
+test "a disabled tradesperson is out of the list and the range, but a rewording reopens their price"
+    with scenarios, test_tabs {
+  play(() => {
+    ann = homeowner("Ann")
+    id = posted(ann, wordings: ["Retile the shower"])
+    price_line(tradesperson("Bo"), id, 1, 400)
+    price_line(tradesperson("Cy"), id, 1, 450)
+    price_line(tradesperson("Ed"), id, 1, 300)
+    disable("Ed")
+    (list, tab) = (ann.open_tab("/"), ann.open_tab("/jobs/{id}"))
+    expect list.texts(css(".standing > span")) == ["2 ready to accept", "from $400"]
+    tab.click("Edit the work")
+    expect tab.texts(css(".price-range > *")) == ["2 prices · $400 to $450"]
+    tab.click("Reword line 1")
+    expect tab.has_text(css(".lines"), "New wording reopens 3 prices for this line.")
+    tab.click("Cancel")
+
+    enable("Ed")
+    wait(15s)
+    expect tab.texts(css(".price-range > *")) == ["3 prices · $300 to $450"]
+    expect list.texts(css(".standing > span")) == ["3 ready to accept", "from $300"]
+  })
+}
+
+test "an unconfirmed quote's price is in its line's range, though it isn't marked as the lowest"
+    with scenarios, test_tabs {
+  play(() => {
+    (ann, bo, cy) = (homeowner("Ann"), tradesperson("Bo"), tradesperson("Cy"))
+    id = posted(ann, wordings: ["Retile the shower", "Haul away the debris"])
+    price_lines(bo, id, [400, 10])
+    price_lines(cy, id, [450, 10])
+    price_lines(tradesperson("Ed"), id, [300, 10])
+    remove_line(ann, id, 2)
+    for trade in [bo, cy] { confirm_quote(trade, id) }
+    tab = ann.open_tab("/jobs/{id}")
+    expect tab.texts(css(".figure > .badge")) == ["Lowest", "$50 more", "Waiting to be confirmed"]
+    expect tab.texts(css(".answer:has(.lowest)")) == ["lowest $400"]
+    tab.click("Edit the work")
+    expect tab.texts(css(".price-range > *")) == ["3 prices · $300 to $450"]
   })
 }
 

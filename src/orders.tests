@@ -192,6 +192,40 @@ test "both parties write an order on its screen, and the tradesperson prices it"
   })
 }
 
+test "a line that's reworded on the screen stops one press of its Drop" with scenarios, test_tabs {
+  play(() => {
+    (ann, bo, id) = agreed_job()
+    tab = ann.open_tab("/agreements/{id}/change")
+    reword_work(bo, id, 2, "Cap the drain")
+    expect becomes_true(15s, () => tab.has_text(css("ol"), "Cap the drain"))
+    tab.click("Drop line 2")
+    expect tab.has_text(css("body"), "has changed") and not order_of(bo, id).lines[1].is_dropped
+    tab.click("Drop line 2")
+    expect tab.texts(css("aside :is(dt, dd)")) == ["Takes off", "$480", "New total", "$2,040"]
+  })
+}
+
+test "an order's price is read as a quote's is, and Cancel leaves it as it was"
+    with scenarios, test_tabs {
+  play(() => {
+    (_, bo, id) = agreed_job()
+    add_work(bo, id, "Fit a niche")
+    tab = bo.open_tab("/agreements/{id}/change")
+    tab.type("Price 4", "12,50")
+    tab.click("Save price 4")
+    expect tab.is_visible("Enter a price such as 450 or 1,250.50, up to $1,000,000.")
+    expect tab.value("Price 4") == "12,50"
+    tab.type("Price 4", "$1,250.5")
+    tab.click("Save price 4")
+    tab.click("Change price 4")
+    expect tab.value("Price 4") == "1,250.50"
+    tab.type("Price 4", "9")
+    tab.click("Cancel")
+    expect tab.texts(css(".price-now")).last() == "$1,250.50"
+    expect order_of(bo, id).lines[3].price?.amount == 1250.5
+  })
+}
+
 test "an open order's own screen doesn't print it" with scenarios, test_tabs {
   play(() => {
     (ann, _, id) = agreed_job()

@@ -6,13 +6,15 @@ import server/private_rows { Private }
 import server/saved_state { fake_tx }
 import server/scenarios { TestClient }
 import ../share/pricing { Line, Price }
-import ./agreements
+import ./agreements { accept_quote }
 import ./approvals
+import ./messages { first_conversation, say }
 import ./offers
+import ./profiles { homeowner, tradesperson }
 import ./samples { sample_job, sample_people, sample_quote }
 import ./scenes { hire_bo, quoted_job }
 import ./state { Job, Quote, State }
-import ./jobs { drafted }
+import ./jobs { drafted, posted }
 import ./lines { reword_line }
 import ./main { play }
 import ./orders { add_work, price_work, reword_work }
@@ -76,6 +78,22 @@ test "line breaks, tabs, Hebrew and emoji are saved" with scenarios {
     text: Str = each("Lay tiles\nand grout", "Tiles:\t21\r\nGrout: 1", "להניח 21 אריחים", "Call 👩‍🔧")
     for place in Place.all { places.save(place, text) }
     expect places.bo.send(Server.quotes.sheet(places.open)).lines[0].wording == text
+  })
+}
+
+test "a title or a message may have an override, and a wording may have marks and isolates"
+    with scenarios {
+  play(() => {
+    (ann, bo) = (homeowner("Ann"), tradesperson("Bo"))
+    marked = "Lay \u{200f}\u{2067}21\u{2069} tiles"
+    id = posted(ann, misleading, [marked])
+    say(bo, id, misleading)
+    expect first_conversation(ann, id).messages[0].text == misleading
+    price_line(bo, id, 1, 400)
+    accept_quote(ann, id, "Bo")
+    agreed = bo.send(Server.agreements.one(id))
+    expect agreed.heading.title == misleading
+    expect agreed.prices == [Price { wording: marked, amount: 400 }]
   })
 }
 
