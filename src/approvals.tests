@@ -302,7 +302,7 @@ test "an order that changes behind the dialog isn't signed, however often Sign i
   })
 }
 
-test "rewording reopens one line, and putting it back revives the price but not the signature"
+test "rewording reopens one line, and once it's put back the price counts but the signature doesn't"
     with scenarios, test_tabs {
   play(() => {
     (ann, bo, id) = agreed_job()

@@ -11,7 +11,7 @@ import ./messages { say }
 import ./news { mail_to }
 import ./profiles { homeowner, tradesperson }
 import ./quotes {
-  answers, confirm_quote, price_line, price_lines, seen_line, seen_shorter_job, withdraw_quote,
+  answers, confirm_quote, price_line, price_lines, seen_line, seen_confirmation, withdraw_quote,
 }
 import ./scenes { quoted_job, race }
 
@@ -56,10 +56,10 @@ test "a confirmation covers the removals that were shown, and no later one" with
     id = posted(ann)
     price_lines(bo, id, [100, 200, 300])
     remove_line(ann, id, 3)
-    for_300 = Server.quotes.confirm(id, seen_shorter_job(bo, id))
+    for_300 = Server.quotes.confirm(id, seen_confirmation(bo, id))
     remove_line(ann, id, 2)
     expect bo.send(for_300) fails e and e.message.contains("have just changed")
-    for_100 = Server.quotes.confirm(id, seen_shorter_job(bo, id))
+    for_100 = Server.quotes.confirm(id, seen_confirmation(bo, id))
     bo.send(for_100)
     expect not is_waiting(bo, id)
 
@@ -76,7 +76,7 @@ test "a confirmation is refused if a price or a line isn't as it was shown" with
   play(() => {
     (ann, bo, id) = quoted_job()
     remove_line(ann, id, 3)
-    late = Server.quotes.confirm(id, seen_shorter_job(bo, id))
+    late = Server.quotes.confirm(id, seen_confirmation(bo, id))
     match each(0..3) {
       0 => price_line(bo, id, 1, 5)
       1 => reword_line(ann, id, 1, "Remove the wall")
@@ -105,7 +105,7 @@ test "only its tradesperson confirms a quote, and only while the job is open" wi
   play(() => {
     ((ann, bo, id), cy) = (quoted_job(), tradesperson("Cy"))
     remove_line(ann, id, 3)
-    confirming = Server.quotes.confirm(id, seen_shorter_job(bo, id))
+    confirming = Server.quotes.confirm(id, seen_confirmation(bo, id))
     expect ann.send(confirming) fails e and e.kind is :forbidden
     expect cy.send(confirming) fails e and e.message == "You have no quote for this job."
     ann.send(Server.jobs.close(seen_job(ann, id)))
@@ -119,7 +119,7 @@ test "a confirmation that races a removal never covers it" with scenarios {
     (ann, bo, id) = quoted_job()
     remove_line(ann, id, 3)
     removing = Server.lines.remove(id, Seen.of(line_at(ann, id, 2)))
-    confirming = Server.quotes.confirm(id, seen_shorter_job(bo, id))
+    confirming = Server.quotes.confirm(id, seen_confirmation(bo, id))
     _ = race([ann.new_call(removing), bo.new_call(confirming)])
     expect wordings_of(ann, id) == ["Remove the tile"]
     expect accept_quote(ann, id, "Bo") fails e and e.message.contains("has been confirmed")
@@ -341,7 +341,7 @@ test "a wording that's put back just before the press isn't confirmed by it"
     tab = bo.open_tab("/board/{id}")
     expect tab.is_visible("Answer 1 more line and confirm, and it can be accepted.")
 
-    // He's stopped again if the same wording goes and comes back.
+    // He's stopped again if the same wording goes and is put back.
     for _ in 0..2 {
       reword_line(ann, id, 1, "Paint the ceiling")
       wait(15s)
@@ -356,17 +356,24 @@ test "a wording that's put back just before the press isn't confirmed by it"
   })
 }
 
-test "a confirmation that races a wording's return never covers it" with scenarios {
+test "a confirmation that races a wording that's put back never covers it" with scenarios {
   play(() => {
     (ann, bo, id) = roof_job()
     reword_line(ann, id, 1, "Paint the ceiling")
     remove_line(ann, id, 2)
     line = line_at(ann, id, 1)
-    restoring = Server.lines.reword(id, line.id, Edit.of(line.wording, "Patch the ceiling"))
-    confirming = Server.quotes.confirm(id, seen_shorter_job(bo, id))
-    _ = race([ann.new_call(restoring), bo.new_call(confirming)])
+    putting_back = Server.lines.reword(id, line.id, Edit.of(line.wording, "Patch the ceiling"))
+    confirming = Server.quotes.confirm(id, seen_confirmation(bo, id))
+    _ = race([ann.new_call(putting_back), bo.new_call(confirming)])
     expect seen_line(bo, id, 1).value.answer is :current(_)
     expect accept_quote(ann, id, "Bo") fails e and e.message.contains("has been confirmed")
+  })
+}
+
+test "a sheet's reply names the lines that were put back as it always has" with scenarios {
+  play(() => {
+    (ann, bo, id) = roof_job_put_back()
+    expect bo.post_call(Server.quotes.sheet(id)).text_at("restored.0") == line_at(ann, id, 1).id
   })
 }
 

@@ -118,9 +118,9 @@ fn has_full_quote(db: State, user: User, id: Str, job: Job) -> Bool {
 // What a tradesperson is told of an edit. It goes by their quote, so a run of edits sends one
 // email.
 table news_of_edit(before: Readiness, after: Readiness) -> News? {
-  :shortened or :restored or :ready | :incomplete => :line_reopened
-  :incomplete or :ready             | :shortened  => :job_shortened
-  :incomplete                       | :restored   => :wording_restored
+  :lost_line or :put_back or :ready | :incomplete => :line_reopened
+  :incomplete or :ready             | :lost_line  => :job_shortened
+  :incomplete                       | :put_back   => :wording_restored
   :incomplete                       | :ready      => :quote_revived
   _                                 | _           => none
 }

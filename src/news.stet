@@ -10,6 +10,8 @@ import server/rate
 import ./mail_settings { Mailer }
 import ./state { database }
 
+// A queued letter has its case's name, and so does its key, so these can't be renamed. Both
+// `wording_restored` and `quote_revived` tell of a wording that's put back.
 pub table News     | subject: Str {
   quote_complete   | "A quote is ready to accept"
   line_reopened    | "A line of your quote needs a fresh answer"

@@ -1,5 +1,6 @@
 // A tradesperson's side of a job: reading its lines and pricing them.
 import calls { Seen }
+import json { Json }
 import server/backend { Tx, User }
 import server/private_rows { Private }
 import ../share/job { Heading, Stage }
@@ -13,7 +14,7 @@ import ./plain_text
 import ./state { Job, Quote, State }
 
 // A job with the user's own answers. `removed` has their prices for lines that are no longer in it.
-// It `needs_confirming` if it `has_lost_line`, or if any line's id is in `restored`.
+// It `needs_confirming` if it `has_lost_line`, or if any line's id is in `put_back`.
 pub data Sheet {
   id: Text,
   heading: Heading,
@@ -25,9 +26,12 @@ pub data Sheet {
   removals: Int,
   needs_confirming: Bool,
   has_lost_line: Bool,
-  restored: List<Text>,
+  put_back: List<Text>,
   is_hired: Bool,
 }
+
+// A page that was loaded before the field was renamed can still read it.
+pub Sheet is Json { put_back as "restored" }
 
 pub fn own_prices(db: State, user: User, id: Str) -> Map<Text, Price> {
   access.quote(db, user, id, user.id)?.prices else Map()
@@ -57,7 +61,7 @@ export query sheet(user: User, db: State, id: Text) -> Sheet {
     removals: job.removals,
     needs_confirming: quote?.needs_confirming(job) == true,
     has_lost_line: quote?.has_lost_line(job) == true,
-    restored: quote?.restored_ids(job) else [],
+    put_back: quote?.put_back_ids(job) else [],
     is_hired: db.is_hired(id, user.id),
   }
 }
@@ -106,10 +110,10 @@ export mutation set_price(
       }
   }
 
-  // That goes for a price that has come back, too.
+  // That goes for a wording that's put back, too.
   claim if succeeds and (old db).saved_quote(id, user.id) is some(was) {
     every it in db.saved_lines(id) {
-      not was.is_restored(it) or db.saved_quote(id, user.id)?.set_aside.has(it.id) == true
+      not was.is_put_back(it) or db.saved_quote(id, user.id)?.set_aside.has(it.id) == true
     }
   }
 
@@ -162,10 +166,10 @@ export mutation set_price(
     return
   }
 
-  // A price that has come back stays set aside, since saving one confirms nothing.
-  (was_complete, restored) = (pricing.covers(job.lines, quote.prices), quote.restored_ids(job))
+  // A price whose wording is put back stays set aside, since saving one confirms nothing.
+  (was_complete, put_back) = (pricing.covers(job.lines, quote.prices), quote.put_back_ids(job))
   quote.prices[line.id] = price
-  quote.set_aside = restored + quote.outdated_ids(job)
+  quote.set_aside = put_back + quote.outdated_ids(job)
   quote.updated_at = tx.now
   quote.changed_at = tx.now
   prove quote.has_set_aside_outdated(job)
@@ -188,14 +192,20 @@ spec fn may_price(user: User, db: State, id: Str, shown: QuotedLine, seen_remova
     and shown.answer == db.saved_answer(id, user.id, line)
 }
 
-// A job as it stands, with the user's prices. The count keeps a late confirmation from covering a
-// line that has been added and removed since.
-pub data ShorterJob { lines: List<QuotedLine>, removals: Int }
+// What a tradesperson confirms, which is the job as it stands, with their prices. The count keeps a
+// late confirmation from covering a line that has been added and removed since.
+pub data Confirmation { lines: List<QuotedLine>, removals: Int }
 
 // Agrees to every removal so far, and to the prices that count. The quote may still have lines to
 // answer.
 // allow(mass-assignment): what was seen is only compared.
-export mutation confirm(user: User, edit db: State, edit tx: Tx, id: Text, seen: Seen<ShorterJob>) {
+export mutation confirm(
+  user: User,
+  edit db: State,
+  edit tx: Tx,
+  id: Text,
+  seen: Seen<Confirmation>,
+) {
   spec shown = seen.value
   spec is_up_to_date = (old db).is_sheet(shown.lines, id, user.id)
     and (old db).jobs.row(id)?.removals == shown.removals
@@ -223,7 +233,7 @@ export mutation confirm(user: User, edit db: State, edit tx: Tx, id: Text, seen:
   quote =
     access.quote(db, user, id, user.id) else fail calls.invalid("You have no quote for this job.")
   seen.check_unchanged(
-    ShorterJob { lines: pricing.quoted_lines(job.lines, quote.prices), removals: job.removals },
+    Confirmation { lines: pricing.quoted_lines(job.lines, quote.prices), removals: job.removals },
     message: "The job or your prices have just changed. Check them before you confirm.",
   )
 

@@ -27,13 +27,13 @@ pub fn withdraw_quote(trade: TestClient, id: Str) {
   trade.send(Server.quotes.withdraw(id, Seen.of(trade.send(Server.quotes.sheet(id)).lines)))
 }
 
-pub fn seen_shorter_job(trade: TestClient, id: Str) -> Seen<ShorterJob> {
+pub fn seen_confirmation(trade: TestClient, id: Str) -> Seen<Confirmation> {
   shown = trade.send(Server.quotes.sheet(id))
-  Seen.of(ShorterJob { lines: shown.lines, removals: shown.removals })
+  Seen.of(Confirmation { lines: shown.lines, removals: shown.removals })
 }
 
 pub fn confirm_quote(trade: TestClient, id: Str) {
-  trade.send(Server.quotes.confirm(id, seen_shorter_job(trade, id)))
+  trade.send(Server.quotes.confirm(id, seen_confirmation(trade, id)))
 }
 
 pub fn answers(trade: TestClient, id: Str) -> List<Text> {
@@ -72,7 +72,8 @@ test "moving a line, removing another or adding a stray space reopens nothing" w
   })
 }
 
-test "wording that's put back revives a price, unless that has been replaced" with scenarios {
+test "a price counts again when its wording is put back, unless it has been replaced"
+    with scenarios {
   play(() => {
     (ann, bo, cy) = (homeowner("Ann"), tradesperson("Bo"), tradesperson("Cy"))
     id = posted(ann, wordings: ["Two coats"])

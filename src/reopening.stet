@@ -9,7 +9,7 @@ import ../share/pricing { Answer, Line, Note, QuotedLine, Wording }
 import ./agreements
 import ./lines
 import ./offers { Offer }
-import ./quotes { ShorterJob }
+import ./quotes { Confirmation }
 import ./state { Job, State }
 
 pub type LineEdit =
@@ -127,7 +127,7 @@ pub fn a_removal_stops_every_hire(
 
 pub type QuoteStep =
   | price(seen: Seen<QuotedLine>, removals: Int, amount: Amount, note: Note)
-  | confirm(Seen<ShorterJob>)
+  | confirm(Seen<Confirmation>)
 
 // Returns whether it changed anything that the tradesperson had said.
 fn QuoteStep.make(self, user: User, edit db: State, edit tx: Tx, id: Text) -> Bool {

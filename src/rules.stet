@@ -166,33 +166,13 @@ fn only_past_removals_are_agreed(before: State, after: State) -> Bool {
   })
 }
 
-// Saving a price just as it already is says nothing new, so it needn't set any aside.
+// confirming.stet says why.
 fn outdated_prices_are_set_aside(before: State, after: State) -> Bool {
   after.quotes.all_changes(before.quotes, (key, old_row, new_row) => {
     quote = contents(new_row) else return true
     job = after.jobs.get(key.0) else return false
     contents(old_row)?.differs_only_in_times(quote) == true or quote.has_set_aside_outdated(job)
   })
-}
-
-pub fn Quote.differs_only_in_times(self, other: Quote) -> Bool {
-  claim if identical(other, Quote {
-    ..self,
-    updated_at: other.updated_at,
-    changed_at: other.changed_at,
-  }) {
-    result
-  }
-
-  @prices == other.prices
-    and @agreed_removals == other.agreed_removals
-    and @set_aside == other.set_aside
-}
-
-pub fn Quote.has_set_aside_outdated(self, job: Job) -> Bool {
-  claim result == every line in job.lines { not @is_outdated(line) or @set_aside.has(line.id) }
-
-  job.lines.all(line => not @is_outdated(line) or @set_aside.has(line.id))
 }
 
 // ## Agreements

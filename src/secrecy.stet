@@ -212,7 +212,7 @@ pub fn rival_changes_no_confirming(
   edit other_tx: Tx,
   user: User,
   id: Text,
-  seen: Seen<quotes.ShorterJob>,
+  seen: Seen<quotes.Confirmation>,
 ) -> ProofOnly<Bool> fails nothing {
   proved require differ_only_in_rivals(db, other_db, user) and tx.now == other_tx.now
   claim result

@@ -17,7 +17,7 @@ import ./orders { add_work, cancel_order, order_of, price_work, seen_work }
 import ./people { disable, invited }
 import ./profiles { business_of, homeowner, tradesperson }
 import ./quotes {
-  confirm_quote, price_line, price_lines, seen_line, seen_shorter_job, withdraw_quote,
+  confirm_quote, price_line, price_lines, seen_line, seen_confirmation, withdraw_quote,
 }
 import ./offers
 import ./scenes { approve_two_orders, quoted_job }
@@ -129,7 +129,7 @@ test "a tradesperson can't tell that a rival has confirmed" with scenarios {
     ((ann, bo, id), cy) = (quoted_job(), tradesperson("Cy"))
     price_line(cy, id, 1, 200)
     for number in [3, 2] { remove_line(ann, id, number) }
-    confirming = Server.quotes.confirm(id, seen_shorter_job(bo, id))
+    confirming = Server.quotes.confirm(id, seen_confirmation(bo, id))
     _ = worlds.secretly(owner: bo, outsiders: [cy], () => bo.post_call(confirming))
     confirm_quote(cy, id)
     withdraw_quote(cy, id)

@@ -1,6 +1,6 @@
 // What the server saves, and the rules that it follows. Rows are held in memory, and each change is
 // synced to a log on disk before the reply is sent.
-part rules
+part confirming, rules
 
 import unicode
 import server/members
@@ -109,65 +109,12 @@ pub data Quote {
   // When a price last changed, or it was last confirmed. It's none for an older quote.
   changed_at: Moment? = none,
 
-  // The ids of the lines whose prices were outdated when they priced or confirmed the rest. If one
-  // of those counts again, it's part of a whole that they never offered.
+  // The ids of the lines whose prices were outdated when they priced or confirmed the rest.
+  // confirming.stet says what this and `agreed_removals` are for.
   set_aside: List<Text> = [],
 }
 
 pub fn Quote.active_at(self) -> Moment { @changed_at else @updated_at }
-
-// How many of the job's removals its tradesperson has agreed to. A quote with no count has agreed
-// to the one that `Job.upgrade` gives, unless it has a price for a removed line.
-fn Quote.removals_covered(self, job: Job) -> Int {
-  @agreed_removals else if pricing.removed_prices(job.lines, @prices).is_empty() { 1 } else { 0 }
-}
-
-// Nothing marks a quote when a line is removed, so no edit can forget to.
-pub fn Quote.has_lost_line(self, job: Job) -> Bool {
-  claim if @agreed_removals is some(count) { result == (count < job.removals) }
-
-  @removals_covered(job) < job.removals
-}
-
-pub fn Quote.is_outdated(self, line: Line) -> Bool {
-  @prices.get(line.id) is some(price) and price.wording != line.wording
-}
-
-// Nor does anything mark it when a wording is put back.
-pub fn Quote.is_restored(self, line: Line) -> Bool {
-  @set_aside.has(line.id) and @prices.get(line.id)?.wording == line.wording
-}
-
-pub fn Quote.outdated_ids(self, job: Job) -> List<Text> {
-  claim every id: Text {
-    result.has(id) == any line in job.lines { line.id == id and @is_outdated(line) }
-  }
-
-  job.lines.filter(line => @is_outdated(line)).map(line => copy line.id)
-}
-
-pub fn Quote.restored_ids(self, job: Job) -> List<Text> {
-  claim every id: Text {
-    result.has(id) == any line in job.lines { line.id == id and @is_restored(line) }
-  }
-
-  job.lines.filter(line => @is_restored(line)).map(line => copy line.id)
-}
-
-pub fn Quote.needs_confirming(self, job: Job) -> Bool {
-  claim result == (@has_lost_line(job) or any line in job.lines { @is_restored(line) })
-
-  @has_lost_line(job) or job.lines.any(line => @is_restored(line))
-}
-
-// A complete quote that needs confirming is `shortened` or, if it has lost no line, `restored`.
-pub type Readiness = incomplete | shortened | restored | ready
-
-pub fn Quote.readiness(self, job: Job) -> Readiness {
-  if not pricing.covers(job.lines, @prices) { return :incomplete }
-  if @has_lost_line(job) { return :shortened }
-  if @needs_confirming(job) { :restored } else { :ready }
-}
 
 // A quote keeps the prices of removed lines, and is saved whole, so it can't grow forever.
 pub const max_prices = 200
@@ -456,18 +403,6 @@ pub spec fn State.saved_lines(self, job_id: Str) -> List<Line> { @jobs.row(job_i
 
 pub spec fn State.saved_quote(self, job_id: Str, tradesperson_id: Str) -> Quote? {
   contents(@quotes.row((job_id, tradesperson_id)))
-}
-
-pub spec fn State.is_unconfirmed(self, job_id: Str, tradesperson_id: Str) -> Bool {
-  @jobs.row(job_id) is some(job)
-    and @saved_quote(job_id, tradesperson_id) is some(quote)
-    and quote.needs_confirming(job)
-}
-
-pub spec fn State.is_set_aside_where_outdated(self, job_id: Str, tradesperson_id: Str) -> Bool {
-  @jobs.row(job_id) is some(job)
-    and @saved_quote(job_id, tradesperson_id) is some(quote)
-    and quote.has_set_aside_outdated(job)
 }
 
 pub spec fn State.saved_price(self, job_id: Str, tradesperson_id: Str, line_id: Str) -> Price? {

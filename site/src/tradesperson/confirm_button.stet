@@ -1,29 +1,29 @@
 // Agreeing to a job that has lost a line, or had a wording put back.
 import calls { Seen }
-import /src/quotes { Sheet, ShorterJob }
+import /src/quotes { Sheet, Confirmation }
 
 pub view ConfirmButton(sheet: Sheet) {
   // Either could happen again just before the press. `calls.deciding_on` wouldn't do, since it
   // overlooks a change that arrives while the page is marking a message as read.
   var noticed_removals = sheet.removals
-  var noticed_restored = sheet.restored
+  var noticed_put_back = sheet.put_back
   live has_lost_more = @noticed_removals != sheet.removals
-  live is_behind = @has_lost_more or sheet.restored.any(id => not @noticed_restored.has(id))
+  live is_behind = @has_lost_more or sheet.put_back.any(id => not @noticed_put_back.has(id))
 
   // A line that's reworded can be put back once more.
   task forget_reworded {
-    restart on sheet.restored
+    restart on sheet.put_back
 
-    @noticed_restored.retain(id => sheet.restored.has(id))
+    @noticed_put_back.retain(id => sheet.put_back.has(id))
   }
 
   fn catch_up() {
     @noticed_removals = sheet.removals
-    @noticed_restored = sheet.restored
+    @noticed_put_back = sheet.put_back
   }
 
   fn confirm() {
-    shown = ShorterJob { lines: sheet.lines, removals: @noticed_removals }
+    shown = Confirmation { lines: sheet.lines, removals: @noticed_removals }
 
     // allow(unchecked-edit): the button is disabled while there's more to agree to than was noticed.
     await Server.quotes.confirm(sheet.id, Seen.of(shown))

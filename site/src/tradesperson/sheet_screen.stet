@@ -100,7 +100,7 @@ fn what_to_confirm(sheet: Sheet) -> Text {
   var reasons = List<Text>(), numbers = List<Text>()
   if sheet.has_lost_line { reasons.push("removed work from this job") }
   for i, line in sheet.lines {
-    if sheet.restored.has(line.id) { numbers.push("{i + 1}") }
+    if sheet.put_back.has(line.id) { numbers.push("{i + 1}") }
   }
 
   if not numbers.is_empty() {
@@ -160,7 +160,7 @@ view Summary(sheet: Sheet) {
       <small class="muted">
         <Icon name={icons.lock}/>
         " Only the homeowner sees your prices."
-        if sheet.restored.is_empty() { " If a line is removed, you're asked to confirm the rest." }
+        if sheet.put_back.is_empty() { " If a line is removed, you're asked to confirm the rest." }
       </small>
       if @tally.is_started() or not sheet.removed.is_empty() {
         <button class="small" on.click={await withdraw()}>"Withdraw quote"</button>
