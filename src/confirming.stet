@@ -55,13 +55,38 @@ pub fn Quote.readiness(self, job: Job) -> Readiness {
   if @needs_confirming(job) { :put_back } else { :ready }
 }
 
-// ## Setting prices aside
+// ## What a tradesperson's steps do
 
-fn Quote.is_outdated(self, line: Line) -> Bool {
-  @prices.get(line.id) is some(price) and price.wording != line.wording
+// Gives a line a new price. That confirms nothing, so a wording that's put back stays set aside.
+pub fn Quote.give_price(edit self, job: Job, line_id: Str, price: Price, now: Moment) {
+  claim @has_set_aside_outdated(job)
+
+  put_back = @put_back_ids(job)
+  @prices[line_id] = price
+  @set_aside = put_back + @outdated_ids(job)
+  @updated_at = now
+  @changed_at = now
 }
 
-pub fn Quote.outdated_ids(self, job: Job) -> List<Text> {
+// Saves a price just as it already is, which sets none aside and isn't activity.
+pub fn Quote.renew(edit self, now: Moment) {
+  claim (old self).differs_only_in_times(self)
+  claim @updated_at == now and @active_at() == (old self).active_at()
+
+  @changed_at = @active_at()  // An older quote goes by `updated_at`, which is about to move.
+  @updated_at = now
+}
+
+// Agrees to every removal so far, and to every price that counts.
+pub fn Quote.confirm(edit self, job: Job, now: Moment) {
+  claim @has_set_aside_outdated(job)
+
+  @agreed_removals = job.removals
+  @set_aside = @outdated_ids(job)
+  @changed_at = now
+}
+
+fn Quote.outdated_ids(self, job: Job) -> List<Text> {
   claim every id: Text {
     result.has(id) == any line in job.lines { line.id == id and @is_outdated(line) }
   }
@@ -69,8 +94,12 @@ pub fn Quote.outdated_ids(self, job: Job) -> List<Text> {
   job.lines.filter(line => @is_outdated(line)).map(line => copy line.id)
 }
 
+fn Quote.is_outdated(self, line: Line) -> Bool {
+  @prices.get(line.id) is some(price) and price.wording != line.wording
+}
+
 // ## For the store's rules and for claims
-// These check the code above, so don't use them in it.
+// These check the code above, so only its claims use them.
 
 pub fn Quote.has_set_aside_outdated(self, job: Job) -> Bool {
   claim result == every line in job.lines { not @is_outdated(line) or @set_aside.has(line.id) }

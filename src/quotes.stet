@@ -14,7 +14,8 @@ import ./plain_text
 import ./state { Job, Quote, State }
 
 // A job with the user's own answers. `removed` has their prices for lines that are no longer in it.
-// It `needs_confirming` if it `has_lost_line`, or if any line's id is in `put_back`.
+// It `needs_confirming` if it `has_lost_line`, or if any line's id is in `put_back`, as
+// confirming.stet explains.
 pub data Sheet {
   id: Text,
   heading: Heading,
@@ -81,15 +82,14 @@ export mutation set_price(
   note: Note,
 ) {
   spec shown = seen.value
+  spec sent = Price { wording: shown.wording, amount, note }
 
   // Nobody prices wording that they haven't been shown, and what's saved is what they sent.
   claim if succeeds {
     db.saved_lines(id).has(Line { id: shown.id, wording: shown.wording })
   }
 
-  claim if succeeds {
-    db.saved_price(id, user.id, shown.id) == Price { wording: shown.wording, amount, note }
-  }
+  claim if succeeds { db.saved_price(id, user.id, shown.id) == sent }
 
   // No other price changes, and nor does anything else.
   claim every other: Text {
@@ -118,11 +118,11 @@ export mutation set_price(
   }
 
   // Giving or changing one sets aside each price that's outdated. Saving it as it is sets none.
-  claim if succeeds and shown.answer != :current(Price { wording: shown.wording, amount, note }) {
+  claim if succeeds and shown.answer != :current(sent) {
     db.is_set_aside_where_outdated(id, user.id)
   }
 
-  claim if succeeds and shown.answer == :current(Price { wording: shown.wording, amount, note }) {
+  claim if succeeds and shown.answer == :current(sent) {
     (old db).saved_quote(id, user.id) is some(was)
       and db.saved_quote(id, user.id) is some(saved)
       and was.differs_only_in_times(saved)
@@ -131,7 +131,7 @@ export mutation set_price(
   // It's activity just when the price isn't as it already was.
   claim if succeeds {
     was = (old db).saved_quote(id, user.id)
-    is_same = was?.prices.get(shown.id) == Price { wording: shown.wording, amount, note }
+    is_same = was?.prices.get(shown.id) == sent
     db.saved_quote(id, user.id)?.active_at()
       == if is_same { was?.active_at() } else { some(tx.now) }
   }
@@ -142,9 +142,27 @@ export mutation set_price(
   job = access.job_to_quote(db, user, id)
   if seen_removals > job.removals { fail calls.invalid("Reload this job before you price it.") }
 
-  line = job.lines[lines.position_of(job, seen.value.id)]
   var quote = access.quote(db, user, id, user.id)
     else Quote { prices: Map(), updated_at: tx.now, agreed_removals: seen_removals }
+  line = line_as_seen(job, quote, seen)
+  if quote.prices.get(line.id)?.note != note { plain_text.check(note, "note") }
+
+  price = Price { wording: line.wording, amount, note }
+  if quote.prices.get(line.id) == price {
+    quote.renew(tx.now)
+  } else {
+    was_complete = pricing.covers(job.lines, quote.prices)
+    quote.give_price(job, line.id, price, tx.now)
+    if not was_complete { tell_if_ready(edit tx, id, job, quote) }
+  }
+
+  db.quotes.put((id, user.id), Private(user.id, quote))
+}
+
+// Returns the line that the user is pricing, unless it or their price for it has changed.
+// allow(mass-assignment): what was seen is only compared.
+fn line_as_seen(job: Job, quote: Quote, seen: Seen<QuotedLine>) -> Line {
+  line = job.lines[lines.position_of(job, seen.value.id)]
   why: Str = if seen.value.wording == line.wording {
     "Your price for this line was changed somewhere else. Check it, and try again."
   } else {
@@ -152,32 +170,11 @@ export mutation set_price(
   }
 
   seen.check_unchanged(QuotedLine(line, quote.prices), message: why)
-  if quote.prices.get(line.id)?.note != note { plain_text.check(note, "note") }
+  line
+}
 
-  price = Price { wording: line.wording, amount, note }
-  if quote.prices.get(line.id) == price {
-    // An older quote goes by `updated_at`, so its time is kept as that moves.
-    renewed = Quote { ..quote, updated_at: tx.now, changed_at: quote.active_at() }
-
-    // These steps, and those below, spare the proofs a long search.
-    prove shown.answer == :current(price)
-    prove db.saved_quote(id, user.id)?.differs_only_in_times(renewed) == true
-    db.quotes.put((id, user.id), Private(user.id, renewed))
-    return
-  }
-
-  // A price whose wording is put back stays set aside, since saving one confirms nothing.
-  (was_complete, put_back) = (pricing.covers(job.lines, quote.prices), quote.put_back_ids(job))
-  quote.prices[line.id] = price
-  quote.set_aside = put_back + quote.outdated_ids(job)
-  quote.updated_at = tx.now
-  quote.changed_at = tx.now
-  prove quote.has_set_aside_outdated(job)
-  if not was_complete and quote.readiness(job) is :ready {
-    news.tell(edit tx, job.owner_id, :quote_complete, id)
-  }
-
-  db.quotes.put((id, user.id), Private(user.id, quote))
+fn tell_if_ready(edit tx: Tx, id: Str, job: Job, quote: Quote) {
+  if quote.readiness(job) is :ready { news.tell(edit tx, job.owner_id, :quote_complete, id) }
 }
 
 // Whether a tradesperson has an up-to-date line of an open job. `State.invariants` sees to the ids.
@@ -196,8 +193,7 @@ spec fn may_price(user: User, db: State, id: Str, shown: QuotedLine, seen_remova
 // late confirmation from covering a line that has been added and removed since.
 pub data Confirmation { lines: List<QuotedLine>, removals: Int }
 
-// Agrees to every removal so far, and to the prices that count. The quote may still have lines to
-// answer.
+// The quote may still have lines to answer.
 // allow(mass-assignment): what was seen is only compared.
 export mutation confirm(
   user: User,
@@ -230,7 +226,7 @@ export mutation confirm(
   claim identical(db, State { ..old db, quotes: db.quotes })
 
   job = access.job_to_quote(db, user, id)
-  quote =
+  var quote =
     access.quote(db, user, id, user.id) else fail calls.invalid("You have no quote for this job.")
   seen.check_unchanged(
     Confirmation { lines: pricing.quoted_lines(job.lines, quote.prices), removals: job.removals },
@@ -238,14 +234,9 @@ export mutation confirm(
   )
 
   if not quote.needs_confirming(job) { return }
-  if pricing.covers(job.lines, quote.prices) {
-    news.tell(edit tx, job.owner_id, :quote_complete, id)
-  }
-
-  set_aside = quote.outdated_ids(job)
-  confirmed = Quote { ..quote, agreed_removals: job.removals, changed_at: tx.now, set_aside }
-  prove confirmed.has_set_aside_outdated(job)
-  db.quotes.put((id, user.id), Private(user.id, confirmed))
+  quote.confirm(job, tx.now)
+  tell_if_ready(edit tx, id, job, quote)
+  db.quotes.put((id, user.id), Private(user.id, quote))
 }
 
 spec fn has_open_quote(user: User, db: State, id: Str) -> Bool {
