@@ -3,7 +3,8 @@ import calls { Edit }
 import server/backend { User }
 import ../share/profile { Business, Profile }
 import ./access
-import ./state { State, business_key }
+import ./business_names { business_key }
+import ./state { State }
 
 // Returns none until the user has chosen a side.
 export query mine(user: User, db: State) -> Profile? { db.profiles.get(user.id) }

@@ -1,6 +1,8 @@
-// The tests that `State.rules` puts every change to. Each compares the State before the change with
-// the State after it.
+// How each rule in rule_list.stet is checked. Each compares the State before a change with the
+// State after it.
 part of state
+
+// ## Accounts
 
 fn sides_are_chosen_once(before: State, after: State, user_id: Str) -> Bool {
   after.profiles.all_changes(before.profiles, (id, old_profile, new_profile) => {
@@ -156,7 +158,10 @@ fn quotes_stay_small(before: State, after: State) -> Bool {
   )
 }
 
-// Nor can a new quote pass for one from before removals were counted.
+// ## Confirming
+// confirming.stet says what these are for.
+
+// A new quote can't pass for one from before removals were counted, either.
 fn only_past_removals_are_agreed(before: State, after: State) -> Bool {
   after.quotes.all_changes(before.quotes, (key, old_row, new_row) => {
     quote = contents(new_row) else return true
@@ -166,7 +171,6 @@ fn only_past_removals_are_agreed(before: State, after: State) -> Bool {
   })
 }
 
-// confirming.stet says why.
 fn outdated_prices_are_set_aside(before: State, after: State) -> Bool {
   after.quotes.all_changes(before.quotes, (key, old_row, new_row) => {
     quote = contents(new_row) else return true

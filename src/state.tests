@@ -48,6 +48,8 @@ fn broken_rule(
   tx.broken_rule.map(broken => "{broken.text()}")
 }
 
+// ## Accounts
+
 test "only staff can set someone else's name" {
   rule = "only staff can set someone else's name"
   expect broken_rule("ann", db => db.names.put("ann", "Ann")) is none
@@ -74,15 +76,6 @@ test "nobody takes another business's name, but older duplicates stay" {
   edited = Business { name: "B.O.", phone: "555-0100", about: "" }
   expect broken_rule(id, before: before, db => db.profiles.put(id, :tradesperson(edited))) is none
   expect broken_rule(id, before: before, db => db.profiles.put(id, trading_as("bo"))) == rule
-}
-
-test "business names are compared without case, spaces or punctuation, in any script" {
-  same = each("josés tile", " JOSÉ’S—TILE!", "Jose\u{301}s\u{a0}Ti\u{200b}le")
-  expect business_key(same) == business_key("José's Tile")
-  expect business_key(each("Jose's Tile", "José's Tile 2")) != business_key("José's Tile")
-  expect business_key("A+ Plumbing") != business_key("A Plumbing")
-  expect business_key("山田・工務店") == business_key("山田工務店")
-  expect business_key("山田工務店") != business_key("田中工務店")
 }
 
 // ## Jobs
@@ -216,6 +209,8 @@ test "a quote doesn't grow past its limit" {
     broken_rule("bo", before: before, db => db.quotes.put(("job", "bo"), Private("bo", quote)))
   expect if count == 199 { broken is none } else { broken == rule }
 }
+
+// ## Confirming
 
 test "nobody agrees to a removal in advance, or for someone else" {
   rule = "nobody agrees to a removal in advance"
