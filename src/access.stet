@@ -63,14 +63,29 @@ pub fn job_to_quote(db: State, user: User, id: Str) -> Job {
   job
 }
 
-// ## What's between a homeowner and one tradesperson
+// ## Private rows
 
-// The store's rules save no such row. If one were taken for missing, a save would replace it.
-const misfiled = "a row's owner isn't the tradesperson in its key"
+// This is the only way into a job's quote, conversation, agreement or order. It lets in the
+// tradesperson who owns the row, and the job's homeowner.
+pub fn opened<T>(db: State, user: User, job_id: Str, stored: Private<T>) -> read T? {
+  from stored
+
+  claim if result is not none {
+    stored.owner == user.id or db.jobs.row(job_id)?.owner_id == user.id
+  }
+
+  if not is_party(db, user, job_id, stored.owner) { return none }
+  stored.read(private_rows.read_as(stored.owner))
+}
 
 fn is_party(db: State, user: User, job_id: Str, tradesperson_id: Str) -> Bool {
   user.id == tradesperson_id or db.jobs.read(job_id, job => job.owner_id == user.id) == true
 }
+
+// ## Quotes and conversations
+
+// The store's rules save no such row. If one were taken for missing, a save would replace it.
+const misfiled = "a row's owner isn't the tradesperson in its key"
 
 // Returns none if there's no such quote, or if the user may not see it.
 pub fn quote(db: State, user: User, job_id: Str, tradesperson_id: Str) -> Quote? {
@@ -78,20 +93,9 @@ pub fn quote(db: State, user: User, job_id: Str, tradesperson_id: Str) -> Quote?
     user.id == tradesperson_id or db.jobs.row(job_id)?.owner_id == user.id
   }
 
-  if not is_party(db, user, job_id, tradesperson_id) { return none }
   stored = try db.quotes.get((job_id, tradesperson_id))
-  stored.read(private_rows.read_as(tradesperson_id)) else panic(misfiled)
-}
-
-// Returns none if the job has no agreement, or if the user may not see it.
-pub fn agreement_for(db: State, user: User, job_id: Str) -> Agreement? {
-  claim if result is not none {
-    db.agreements.row(job_id)?.owner == user.id or db.jobs.row(job_id)?.owner_id == user.id
-  }
-
-  stored = try db.agreements.get(job_id)
-  if not is_party(db, user, job_id, stored.owner) { return none }
-  stored.read(private_rows.read_as(stored.owner))
+  if stored.owner != tradesperson_id { panic(misfiled) }
+  opened(db, user, job_id, stored)
 }
 
 // Returns none if nothing has been written, or if the user may not see it.
@@ -100,9 +104,9 @@ pub fn thread(db: State, user: User, job_id: Str, tradesperson_id: Str) -> Threa
     user.id == tradesperson_id or db.jobs.row(job_id)?.owner_id == user.id
   }
 
-  if not is_party(db, user, job_id, tradesperson_id) { return none }
   stored = try db.threads.get((job_id, tradesperson_id))
-  stored.read(private_rows.read_as(tradesperson_id)) else panic(misfiled)
+  if stored.owner != tradesperson_id { panic(misfiled) }
+  opened(db, user, job_id, stored)
 }
 
 // The tradesperson's id for each of the user's conversations about a job.
@@ -127,9 +131,19 @@ pub fn seat(db: State, user: User, job_id: Str, tradesperson_id: Str) -> (Job, S
   (job, :homeowner)
 }
 
-// ## Change orders
+// ## Agreements
 
 const no_such_agreement = "We can't find that agreement."
+
+// Returns none if the job has no agreement, or if the user may not see it.
+pub fn agreement_for(db: State, user: User, job_id: Str) -> Agreement? {
+  claim if result is not none {
+    db.agreements.row(job_id)?.owner == user.id or db.jobs.row(job_id)?.owner_id == user.id
+  }
+
+  stored = try db.agreements.get(job_id)
+  opened(db, user, job_id, stored)
+}
 
 pub fn own_agreement(db: State, user: User, job_id: Str) -> Agreement {
   agreement_for(db, user, job_id) else fail calls.not_found(no_such_agreement)
@@ -160,17 +174,7 @@ pub fn parties_as(db: State, user: User, job_id: Str, side: Side) -> Parties {
   found
 }
 
-// Looks inside one of a job's rows, unless the user may not see it.
-pub fn opened<T>(db: State, user: User, job_id: Str, stored: Private<T>) -> read T? {
-  from stored
-
-  claim if result is not none {
-    stored.owner == user.id or db.jobs.row(job_id)?.owner_id == user.id
-  }
-
-  if not is_party(db, user, job_id, stored.owner) { return none }
-  stored.read(private_rows.read_as(stored.owner))
-}
+// ## Change orders
 
 // Returns none if the job has never had an order, or if the user may not see it.
 pub fn saved_order(db: State, user: User, job_id: Str) -> Order? {
@@ -179,26 +183,26 @@ pub fn saved_order(db: State, user: User, job_id: Str) -> Order? {
   opened(db, user, job_id, stored)
 }
 
-// Refuses anyone but the two parties.
-pub fn work(db: State, user: User, job_id: Str) -> Work {
+// The current work with every approved order. It refuses anyone but the two parties.
+pub fn full_work_or_fail(db: State, user: User, job_id: Str) -> Work {
   stored = db.work.get(job_id) else return Work { prices: own_agreement(db, user, job_id).prices }
   opened(db, user, job_id, stored) else fail calls.not_found(no_such_agreement)
 }
 
-pub data CurrentWork { prices: List<Price>, order_count: Int }
+// The current work without a copy of its orders, which can be large.
+pub data WorkSummary { prices: List<Price>, order_count: Int }
 
-// This is `work` without a copy of its orders, which can be large. It returns none if the job has
-// no agreement, or if the user may not see it.
-pub fn current_work(db: State, user: User, job_id: Str) -> CurrentWork? {
+// Returns none if the job has no agreement, or if the user may not see it.
+pub fn work_summary(db: State, user: User, job_id: Str) -> WorkSummary? {
   found = db.work.read(job_id, stored => {
     opened(db, user, job_id, stored)
-      .map(it => CurrentWork { prices: it.prices, order_count: it.orders.size })
+      .map(it => WorkSummary { prices: it.prices, order_count: it.orders.size })
   })
 
   if found is some(changed) { return changed }
-  agreement_for(db, user, job_id).map(it => CurrentWork { prices: it.prices, order_count: 0 })
+  agreement_for(db, user, job_id).map(it => WorkSummary { prices: it.prices, order_count: 0 })
 }
 
-pub fn own_current_work(db: State, user: User, job_id: Str) -> CurrentWork {
-  current_work(db, user, job_id) else fail calls.not_found(no_such_agreement)
+pub fn work_summary_or_fail(db: State, user: User, job_id: Str) -> WorkSummary {
+  work_summary(db, user, job_id) else fail calls.not_found(no_such_agreement)
 }

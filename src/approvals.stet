@@ -12,7 +12,7 @@ export query work(user: User, db: State, id: Text) -> Work {
   claim if succeeds { db.saved_prices(id) == result.prices }
   claim if succeeds { result.orders == (db.saved_work(id)?.orders else []) }
 
-  access.work(db, user, id)
+  access.full_work_or_fail(db, user, id)
 }
 
 // `seen` is the order as the user was shown it.
@@ -100,7 +100,7 @@ export mutation approve(user: User, edit db: State, edit tx: Tx, id: Text, seen:
     fail calls.invalid("This order can't be approved until the tradesperson has signed it.")
   }
 
-  var saved = access.work(db, user, id)
+  var saved = access.full_work_or_fail(db, user, id)
   if not order.is_ready() or order.old_prices() != saved.prices {
     panic("a signed order is ready, and was written against the current work")
   }

@@ -19,15 +19,8 @@ import ./routes
 import ./secrecy  // and these
 import ./state { database }
 
-// Only these can look inside a private row, and those in access.stet each claim whom they do it
-// for.
-claim never uses private_rows.read_as except [
-  access.quote,
-  access.thread,
-  access.agreement_for,
-  access.opened,
-  state.State.rules,
-]
+// Only these can look inside a private row, and `opened` claims whom it does that for.
+claim never uses private_rows.read_as except [access.opened, state.State.rules]
 
 fn main() {
   system.private_file_modes()  // so that this machine's other users can't read what it saves

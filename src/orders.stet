@@ -6,7 +6,7 @@ import ../share/money { Amount, Usd }
 import ../share/order { Order, OrderLine, Turn, max_orders, max_work_lines }
 import ../share/pricing { Note, Price, Wording }
 import ../share/profile { Side }
-import ./access { CurrentWork }
+import ./access { WorkSummary }
 import ./lines { to_save }
 import ./news { News }
 import ./plain_text
@@ -18,7 +18,7 @@ pub data NextOrder { side: Side, number: Int, order: Order }
 // Gives the open order, or else the current work as an order that hasn't been started.
 export query next(user: User, db: State, id: Text) -> NextOrder {
   side = access.parties(db, user, id).side
-  number = access.own_current_work(db, user, id).order_count + 1
+  number = access.work_summary_or_fail(db, user, id).order_count + 1
   NextOrder { side, number, order: next_order(db, user, id) }
 }
 
@@ -28,7 +28,7 @@ fn next_order(db: State, user: User, id: Str) -> Order {
   if saved.status is not :unstarted { return saved }
 
   // An approval can move the lines, so their ids change with it.
-  CurrentWork { prices, order_count } = access.own_current_work(db, user, id)
+  WorkSummary { prices, order_count } = access.work_summary_or_fail(db, user, id)
   Order {
     ..saved,
     lines: List.filled_by(prices.size, i => {
@@ -49,7 +49,7 @@ pub fn standing_of(db: State, user: User, id: Str) -> Standing? {
       and it.total.units == prices.sum(price => price.amount.units)
   }
 
-  current = try access.current_work(db, user, id)
+  current = try access.work_summary(db, user, id)
   Standing {
     side: try db.side_of(user.id),
     total: pricing.total_of(current.prices),
@@ -225,7 +225,8 @@ fn save_lines(
 
   parties = access.parties(db, user, id)
   if edited == was.lines { return }
-  if was.status is :unstarted and access.own_current_work(db, user, id).order_count >= max_orders {
+  if was.status is :unstarted
+      and access.work_summary_or_fail(db, user, id).order_count >= max_orders {
     fail calls.invalid("A job can have up to {max_orders} approved change orders.")
   }
 
