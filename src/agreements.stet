@@ -3,11 +3,12 @@ import calls { Seen }
 import server/backend { Tx, User }
 import server/private_rows { Private }
 import ../share/agreement { Agreement, Contact }
+import ../share/offer { Offer }
 import ../share/pricing { Tally }
 import ./access
 import ./account
 import ./news
-import ./offers { Offer }
+import ./offers
 import ./state { Job, State }
 
 export query one(user: User, db: State, id: Text) -> Agreement {
@@ -61,7 +62,7 @@ export mutation accept(
     fail calls.invalid("That quote can't be accepted until it has been confirmed.")
   }
 
-  offer = Offer(db, job, tradesperson_id, quote)
+  offer = offers.offer_from(db, job, tradesperson_id, quote)
   seen.check_unchanged(offer, message: "That quote has just changed. Check it before you accept.")
 
   prove pricing.are_as_shown(prices, offer.lines)
@@ -94,7 +95,7 @@ spec fn may_hire(user: User, db: State, id: Str) -> Bool {
 }
 
 spec fn is_up_to_date(shown: Offer, db: State, id: Str) -> Bool {
-  shown.is_saved_quote(db, id)
+  offers.is_saved_quote(shown, db, id)
     and db.profiles.row(shown.tradesperson_id) == :tradesperson(shown.business)
 }
 

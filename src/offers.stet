@@ -1,28 +1,20 @@
 // The quotes that a homeowner has received for a job.
 import server/backend { User }
-import ../share/pricing { QuotedLine, Tally }
-import ../share/profile { Business }
+import ../share/offer { Offer }
+import ../share/pricing
 import ./access
 import ./state { database, Job, Quote, State }
 
-// All that a homeowner goes by when they accept a quote.
-pub data Offer {
-  key tradesperson_id: Text,
-  business: Business,
-  lines: List<QuotedLine>,
-  needs_confirming: Bool,
-}
-
-pub fn Offer.new(db: State, job: Job, tradesperson_id: Str, quote: Quote) -> Offer {
+pub fn offer_from(db: State, job: Job, tradesperson_id: Str, quote: Quote) -> Offer {
   lines = pricing.quoted_lines(job.lines, quote.prices)
   business = db.business_of(tradesperson_id) else panic("only a tradesperson can write a quote")
   Offer { tradesperson_id, business, lines, needs_confirming: quote.needs_confirming(job) }
 }
 
 // Whether an offer has its tradesperson's saved prices, and says rightly if they have to confirm.
-pub spec fn Offer.is_saved_quote(self, db: State, id: Str) -> Bool {
-  db.is_sheet(@lines, id, @tradesperson_id)
-    and @needs_confirming == db.is_unconfirmed(id, @tradesperson_id)
+pub spec fn is_saved_quote(shown: Offer, db: State, id: Str) -> Bool {
+  db.is_sheet(shown.lines, id, shown.tradesperson_id)
+    and shown.needs_confirming == db.is_unconfirmed(id, shown.tradesperson_id)
 }
 
 pub data Received { offer: Offer, updated_at: Moment, is_accepted: Bool }
@@ -32,7 +24,7 @@ pub data Received { offer: Offer, updated_at: Moment, is_accepted: Bool }
 export query received(user: User, db: State, id: Text) -> List<Received> {
   claim if succeeds { db.jobs.row(id)?.owner_id == user.id }
   claim if succeeds {
-    every it in result { it.offer.is_saved_quote(db, id) }
+    every it in result { is_saved_quote(it.offer, db, id) }
   }
 
   // No quote is left out.
@@ -49,7 +41,7 @@ export query received(user: User, db: State, id: Text) -> List<Received> {
   }
 
   found = keys.filter_map(key => received_from(db, user, id, job, key.1))
-  prove every it in found { it.offer.is_saved_quote(db, id) }
+  prove every it in found { is_saved_quote(it.offer, db, id) }
   prove every key in keys {
     db.quotes.row((id, key.1)) is none or any it in found { it.offer.tradesperson_id == key.1 }
   }
@@ -59,7 +51,7 @@ export query received(user: User, db: State, id: Text) -> List<Received> {
   }
 
   found.sorted_by(it => {
-    tally = Tally(it.offer.lines, it.offer.needs_confirming)
+    tally = it.offer.tally()
     (not it.is_accepted, tally.unanswered(), tally.needs_confirming, tally.total)
   })
 }
@@ -68,12 +60,12 @@ fn received_from(db: State, user: User, id: Str, job: Job, tradesperson_id: Str)
   proved require identical(db.jobs.row(id), some(job)) and job.owner_id == user.id
   claim (result is none) == (db.quotes.row((id, tradesperson_id)) is none)
   claim if result is some(it) {
-    it.offer.tradesperson_id == tradesperson_id and it.offer.is_saved_quote(db, id)
+    it.offer.tradesperson_id == tradesperson_id and is_saved_quote(it.offer, db, id)
   }
 
   quote = try access.quote(db, user, id, tradesperson_id)
   Received {
-    offer: Offer(db, job, tradesperson_id, quote),
+    offer: offer_from(db, job, tradesperson_id, quote),
     updated_at: quote.updated_at,
     is_accepted: db.is_hired(id, tradesperson_id),
   }

@@ -61,10 +61,7 @@ fn summarize_job(db: State, user: User, id: Str, job: Job) -> JobSummary {
     active_at: activity.with_anyone(db, user, id, job),
     line_count: job.lines.size,
     quotes: offers.received(user, db, id).map(it => {
-      QuoteSummary {
-        tradesperson_id: it.offer.tradesperson_id,
-        tally: Tally(it.offer.lines, it.offer.needs_confirming),
-      }
+      QuoteSummary { tradesperson_id: it.offer.tradesperson_id, tally: it.offer.tally() }
     }),
     hire: hire_for(db, user, id),
     unread: messages.for_job(user, db, id).sum(conversation => conversation.unread),

@@ -5,10 +5,10 @@ import unicode
 import server/backend { Tx, User }
 import ../share/agreement { Contact }
 import ../share/money { Amount }
+import ../share/offer { Offer }
 import ../share/pricing { Answer, Line, Note, QuotedLine, Wording }
 import ./agreements
 import ./lines
-import ./offers { Offer }
 import ./quotes { Confirmation }
 import ./state { Job, State }
 

@@ -2,17 +2,16 @@
 import calls { Seen }
 import router
 import widgets/dialog
-import /share/pricing { Tally }
+import /share/offer { Offer }
 import /share/profile { Business }
 import /src/agreements
-import /src/offers { Offer }
 import ../price_list { PriceList }
 
 pub view AcceptDialog(job_id: Text, offer: Offer, on.close) {
   // This is both drawn and sent, and only the homeowner replaces it. `calls.deciding_on` wouldn't
   // do, since it overlooks a change that arrives while the page is marking a message as read.
   var shown = offer
-  live tally = Tally(offer.lines, offer.needs_confirming)
+  live tally = offer.tally()
 
   <dialog.AlertDialog aria-label="Accept this quote" style.width="36rem" on.close={on.close()}>
     <form
@@ -30,7 +29,7 @@ pub view AcceptDialog(job_id: Text, offer: Offer, on.close) {
       <p>{describe(@shown.business)}</p>
       <PriceList
         prices={@shown.lines.filter_map(line => line.answer.counted())}
-        total={Tally(@shown.lines, @shown.needs_confirming).total}
+        total={@shown.tally().total}
       />
       if not @tally.is_complete() {
         <p class="alert warning">

@@ -3,8 +3,8 @@ import fields
 import extra/data_table
 import /share/job { max_lines }
 import /share/money { Usd, dollars }
+import /share/offer { Offer }
 import /share/pricing { Answer, Line, Tally }
-import /src/offers { Offer }
 import ../progress { UnconfirmedBadge }
 
 // The last row is for the totals, and has no line.
@@ -26,12 +26,12 @@ pub view Comparison(lines: [Line], is_open: Bool, offers: [Offer], disabled_ids:
         if row.line_id is some(line_id) {
           is_ranked = @ranked.any(it => it.tradesperson_id == field)
           <AnswerCell
-            answer={answer_of(offer, line_id)}
+            answer={offer.answer_to(line_id)}
             lowest={if is_ranked { lowest_price(@ranked, line_id) } else { none }}
             is_open={is_open}
           />
         } else {
-          <TotalCell tally={Tally(offer.lines, offer.needs_confirming)} is_open={is_open}/>
+          <TotalCell tally={offer.tally()} is_open={is_open}/>
         }
       } else if row.line_id is none {
         <strong class="sum">{row.work}</strong>
@@ -71,13 +71,9 @@ fn rows_for(lines: [Line], offers: [Offer]) -> List<TableRow> {
   rows
 }
 
-pub fn answer_of(offer: Offer, line_id: Str) -> Answer {
-  offer.lines.first_where(line => line.id == line_id)?.answer else :missing
-}
-
 // The amounts that count for a line.
 pub fn amounts_for(offers: [Offer], line_id: Str) -> List<Usd> {
-  offers.filter_map(offer => answer_of(offer, line_id).counted()).map(price => Usd(price.amount))
+  offers.filter_map(offer => offer.answer_to(line_id).counted()).map(price => Usd(price.amount))
 }
 
 pub fn enabled(offers: [Offer], disabled_ids: [Text]) -> List<Offer> {

@@ -4,10 +4,10 @@ import icons { Icon }
 import extra/sortable { Sortable }
 import widgets/dialog
 import /share/money { dollars }
+import /share/offer { Offer }
 import /share/pricing { Line }
 import /src/jobs { OwnJob }
 import /src/lines
-import /src/offers { Offer }
 import ./comparison { amounts_for, enabled }
 import ./line_forms { NewLineForm, RewordForm }
 

@@ -1,10 +1,10 @@
 // Adding a line and rewording one.
 import editing { Draft }
+import /share/offer { Offer }
 import /share/pricing { Line, Wording }
 import /src/jobs { OwnJob }
 import /src/lines
-import /src/offers { Offer }
-import ./comparison { amounts_for, answer_of }
+import ./comparison { amounts_for }
 
 pub view NewLineForm(job: OwnJob) {
   <form
@@ -64,7 +64,7 @@ pub view RewordForm(job: OwnJob, offers: [Offer], line: Line, on.close) {
 fn priced_wordings(offers: [Offer], line_id: Str) -> List<Wording> {
   var wordings = List<Wording>()
   for offer in offers {
-    if answer_of(offer, line_id) is :outdated(price) and not wordings.has(price.wording) {
+    if offer.answer_to(line_id) is :outdated(price) and not wordings.has(price.wording) {
       wordings.push(price.wording)
     }
   }

@@ -10,8 +10,7 @@ import ./accept_dialog { AcceptDialog }
 
 pub view OfferCards(job: OwnJob, received: [Received], disabled_ids: [Text]) {
   live enabled = received.filter(it => not disabled_ids.has(it.offer.tradesperson_id))
-  live totals =
-    pricing.ready_totals(@enabled.map(it => Tally(it.offer.lines, it.offer.needs_confirming)))
+  live totals = pricing.ready_totals(@enabled.map(it => it.offer.tally()))
 
   // With only one quote ready, there's nothing to compare.
   live lowest = if @totals.size > 1 { @totals.min() } else { none }
@@ -31,7 +30,7 @@ pub view OfferCards(job: OwnJob, received: [Received], disabled_ids: [Text]) {
 
 view OfferCard(job: OwnJob, received: Received, lowest: Usd?, is_disabled: Bool) {
   live business = received.offer.business
-  live tally = Tally(received.offer.lines, received.offer.needs_confirming)
+  live tally = received.offer.tally()
   live is_ready = @tally.is_ready() and not is_disabled
   var is_accepting = false
 
