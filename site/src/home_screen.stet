@@ -3,6 +3,7 @@ import ../../src/offers
 import ../../src/overview
 import ./choose_side { ChooseSide }
 import ./homeowner/job_list { JobList }
+import ./homeowner/ranking { with_counted_quotes }
 import ./layout { Shell }
 import ./tradesperson/quote_list { QuoteList }
 
@@ -12,7 +13,7 @@ view HomeScreen() at "/" in Shell {
 
   match @mine {
     :newcomer => <ChooseSide/>
-    :homeowner(jobs) => <JobList jobs={jobs} disabled_ids={@disabled_ids}/>
+    :homeowner(jobs) => <JobList jobs={with_counted_quotes(jobs, @disabled_ids)}/>
     :tradesperson(listings) => <QuoteList listings={listings}/>
   }
 }

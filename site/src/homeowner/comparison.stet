@@ -3,9 +3,9 @@ import fields
 import extra/data_table
 import /share/job { max_lines }
 import /share/money { Usd, dollars }
-import /share/offer { Offer }
 import /share/pricing { Answer, Line, Tally }
 import ../progress { UnconfirmedBadge }
+import ./ranking { ShownQuote, lowest_price }
 
 // The last row is for the totals, and has no line.
 data TableRow { number: Int, line_id: Text?, work: Text }
@@ -14,24 +14,21 @@ TableRow is fields.Fields
 
 const one_page = data_table.Query { page_size: max_lines + 1 }
 
-pub view Comparison(lines: [Line], is_open: Bool, offers: [Offer], disabled_ids: [Text]) {
-  // An unconfirmed price was given for another job, and a disabled tradesperson can't be hired.
-  live ranked = enabled(offers, disabled_ids).filter(offer => not offer.needs_confirming)
-  live columns = columns_for(offers)
-  live table = data_table.table(rows_for(lines, offers), row => "{row.number}", @columns, one_page)
+pub view Comparison(lines: [Line], is_open: Bool, quotes: [ShownQuote]) {
+  live columns = columns_for(quotes)
+  live table = data_table.table(rows_for(lines, quotes), row => "{row.number}", @columns, one_page)
 
   <data_table.Table table={@table} label="Prices by line" class="comparison pin-first">
     view cell(row, field) {
-      if offers.first_where(it => it.tradesperson_id == field) is some(offer) {
+      if quotes.first_where(it => it.offer.tradesperson_id == field) is some(quote) {
         if row.line_id is some(line_id) {
-          is_ranked = @ranked.any(it => it.tradesperson_id == field)
           <AnswerCell
-            answer={offer.answer_to(line_id)}
-            lowest={if is_ranked { lowest_price(@ranked, line_id) } else { none }}
+            answer={quote.offer.answer_to(line_id)}
+            lowest={if quote.counts_in(:ranking) { lowest_price(quotes, line_id) } else { none }}
             is_open={is_open}
           />
         } else {
-          <TotalCell tally={offer.tally()} is_open={is_open}/>
+          <TotalCell tally={quote.offer.tally()} is_open={is_open}/>
         }
       } else if row.line_id is none {
         <strong class="sum">{row.work}</strong>
@@ -46,44 +43,29 @@ pub view Comparison(lines: [Line], is_open: Bool, offers: [Offer], disabled_ids:
 }
 
 // A quote's column is named by its tradesperson's id.
-fn columns_for(offers: [Offer]) -> List<data_table.Column> {
+fn columns_for(quotes: [ShownQuote]) -> List<data_table.Column> {
   var columns: List<data_table.Column> = [
     data_table.column("work", "The work", sortable: false, cell_class: "wrap"),
   ]
-  for offer in offers {
-    (id, name) = (offer.tradesperson_id, offer.business.name)
+  for quote in quotes {
+    (id, name) = (quote.offer.tradesperson_id, quote.offer.business.name)
     columns.push(data_table.column(id, name, numeric: true, cell_class: "wrap", has_data: false))
   }
 
   columns
 }
 
-fn rows_for(lines: [Line], offers: [Offer]) -> List<TableRow> {
+fn rows_for(lines: [Line], quotes: [ShownQuote]) -> List<TableRow> {
   var rows = List<TableRow>()
   for i, line in lines {
     rows.push(TableRow { number: i + 1, line_id: line.id, work: line.wording })
   }
 
-  if not offers.is_empty() {
+  if not quotes.is_empty() {
     rows.push(TableRow { number: 0, line_id: none, work: "Total" })
   }
 
   rows
-}
-
-// The amounts that count for a line.
-pub fn amounts_for(offers: [Offer], line_id: Str) -> List<Usd> {
-  offers.filter_map(offer => offer.answer_to(line_id).counted()).map(price => Usd(price.amount))
-}
-
-pub fn enabled(offers: [Offer], disabled_ids: [Text]) -> List<Offer> {
-  offers.filter(offer => not disabled_ids.has(offer.tradesperson_id))
-}
-
-// Returns none unless the line's prices differ.
-fn lowest_price(offers: [Offer], line_id: Str) -> Usd? {
-  amounts = amounts_for(offers, line_id)
-  if amounts.min() == amounts.max() { none } else { amounts.min() }
 }
 
 view AnswerCell(answer: Answer, lowest: Usd?, is_open: Bool) {

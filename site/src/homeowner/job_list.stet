@@ -7,11 +7,7 @@ import ../conversation { UnreadBadge }
 import ../job_parts { JobRow }
 import ../orders/standing { TurnBadge }
 
-pub view JobList(jobs: [JobSummary], disabled_ids: [Text]) {
-  live shown = jobs.map(job => {
-    JobSummary { ..job, quotes: job.quotes.filter(it => not disabled_ids.has(it.tradesperson_id)) }
-  })
-
+pub view JobList(jobs: [JobSummary]) {
   <title>"Your jobs"</title>
   <header>
     <h1>"Your jobs"</h1>
@@ -24,9 +20,9 @@ pub view JobList(jobs: [JobSummary], disabled_ids: [Text]) {
       <p>"Describe the job as separate lines, and tradespeople will put a price on each."</p>
     </div>
   }
-  <Group title="Getting quotes" jobs={@shown.filter(job => job.stage is :open)}/>
-  <Group title="Drafts" jobs={@shown.filter(job => job.stage is :draft)}/>
-  <Group title="Settled" jobs={@shown.filter(job => job.stage.is_over())}/>
+  <Group title="Getting quotes" jobs={jobs.filter(job => job.stage is :open)}/>
+  <Group title="Drafts" jobs={jobs.filter(job => job.stage is :draft)}/>
+  <Group title="Settled" jobs={jobs.filter(job => job.stage.is_over())}/>
 }
 
 view Group(title: Str, jobs: [JobSummary]) {

@@ -2,7 +2,7 @@
 import widgets/tabs
 import /src/jobs { OwnJob }
 import /src/messages { Conversation }
-import /src/offers { Received }
+import /src/offers
 import /src/orders
 import ../conversation { ConversationCard }
 import ../job_parts { JobHeader }
@@ -12,6 +12,7 @@ import ./comparison { Comparison }
 import ./job_buttons { JobButtons }
 import ./line_editor { LineEditor }
 import ./offer_cards { OfferCards }
+import ./ranking { ShownQuote }
 
 view JobScreen(id: Text) at "/jobs/{id}" in Shell {
   live job = await Server.jobs.one(id)
@@ -19,22 +20,18 @@ view JobScreen(id: Text) at "/jobs/{id}" in Shell {
   live disabled_ids = await Server.offers.disabled_ids()
   live conversations = await Server.messages.for_job(id)
   live standing = await Server.orders.standing(id)
+  live quotes = ranking.shown_quotes(@received, @disabled_ids)
 
   <JobHeader heading={@job.heading} stage={@job.stage} since={@job.since}>
     <JobButtons job={@job}/>
   </JobHeader>
-  <StageNotice job={@job} has_quotes={not @received.is_empty()}/>
+  <StageNotice job={@job} has_quotes={not @quotes.is_empty()}/>
   if @standing is some(standing) { <StandingCard job_id={id} standing={standing}/> }
   if @job.stage is :draft {
-    <LineEditor job={@job} offers={[]} disabled_ids={[]}/>
+    <LineEditor job={@job} quotes={[]}/>
   } else {
-    <OfferCards job={@job} received={@received} disabled_ids={@disabled_ids}/>
-    <Sections
-      job={@job}
-      received={@received}
-      disabled_ids={@disabled_ids}
-      conversations={@conversations}
-    />
+    <OfferCards job={@job} quotes={@quotes}/>
+    <Sections job={@job} quotes={@quotes} conversations={@conversations}/>
   }
 }
 
@@ -60,16 +57,10 @@ table Section | title: Str {
   messages    | "Messages"
 }
 
-view Sections(
-  job: OwnJob,
-  received: [Received],
-  disabled_ids: [Text],
-  conversations: [Conversation],
-) {
-  var chosen = if received.is_empty() { Section.lines } else { Section.prices }
+view Sections(job: OwnJob, quotes: [ShownQuote], conversations: [Conversation]) {
+  var chosen = if quotes.is_empty() { Section.lines } else { Section.prices }
   live offered = Section.all.filter(section => section is not :lines or job.stage is :open)
   live shown = if @offered.has(@chosen) { @chosen } else { Section.prices }
-  live all_offers = received.map(it => copy it.offer)
   live unread = conversations.sum(it => it.unread)
 
   <tabs.Tabs
@@ -87,25 +78,20 @@ view Sections(
   <tabs.Panel id="job">
     if @shown is :prices {
       <div class="card" style.padding-block=".5rem">
-        <Comparison
-          lines={job.lines}
-          is_open={job.stage is :open}
-          offers={@all_offers}
-          disabled_ids={disabled_ids}
-        />
+        <Comparison lines={job.lines} is_open={job.stage is :open} quotes={quotes}/>
       </div>
     }
 
     // These are only hidden, so that they keep what's been typed.
     if @offered.has(:lines) {
       <div hidden={@shown is not :lines}>
-        <LineEditor job={job} offers={@all_offers} disabled_ids={disabled_ids}/>
+        <LineEditor job={job} quotes={quotes}/>
       </div>
     }
     <div hidden={@shown is not :messages}>
       <Conversations
         job_id={job.id}
-        received={received}
+        quotes={quotes}
         conversations={conversations}
         is_shown={@shown is :messages}
       />
@@ -115,14 +101,14 @@ view Sections(
 
 view Conversations(
   job_id: Text,
-  received: [Received],
+  quotes: [ShownQuote],
   conversations: [Conversation],
   is_shown: Bool,
 ) {
   // Each goes under its tradesperson's quote, so that a price isn't sent to a rival by mistake.
   live in_order = conversations.sorted_by(conversation => {
-    received.find_where(it => it.offer.tradesperson_id == conversation.tradesperson_id)
-      else received.size
+    quotes.find_where(it => it.offer.tradesperson_id == conversation.tradesperson_id)
+      else quotes.size
   })
 
   if conversations.all(it => it.messages.is_empty() and not it.is_open) {

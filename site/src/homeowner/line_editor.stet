@@ -4,14 +4,13 @@ import icons { Icon }
 import extra/sortable { Sortable }
 import widgets/dialog
 import /share/money { dollars }
-import /share/offer { Offer }
 import /share/pricing { Line }
 import /src/jobs { OwnJob }
 import /src/lines
-import ./comparison { amounts_for, enabled }
 import ./line_forms { NewLineForm, RewordForm }
+import ./ranking { ShownQuote, amounts_for }
 
-pub view LineEditor(job: OwnJob, offers: [Offer], disabled_ids: [Text]) {
+pub view LineEditor(job: OwnJob, quotes: [ShownQuote]) {
   // A dragged line stays where it was dropped while the server is being told.
   live moving = Server.lines.move.pending_for(job.id)
   live shown = if @moving is some(move) {
@@ -32,13 +31,7 @@ pub view LineEditor(job: OwnJob, offers: [Offer], disabled_ids: [Text]) {
         on.move={Server.lines.move(job.id, value.id, value.before)}
       >
         view row(line) {
-          <LineRow
-            job={job}
-            offers={offers}
-            disabled_ids={disabled_ids}
-            line={line}
-            number={(@shown.find(line) else 0) + 1}
-          />
+          <LineRow job={job} quotes={quotes} line={line} number={(@shown.find(line) else 0) + 1}/>
         }
       </Sortable>
     }
@@ -53,7 +46,7 @@ fn moved(saved: [Line], line_id: Str, before_id: Text?) -> List<Line> {
   others
 }
 
-view LineRow(job: OwnJob, offers: [Offer], disabled_ids: [Text], line: Line, number: Int) {
+view LineRow(job: OwnJob, quotes: [ShownQuote], line: Line, number: Int) {
   live decision = calls.deciding_on(line)
   var is_rewording = false
 
@@ -71,12 +64,12 @@ view LineRow(job: OwnJob, offers: [Offer], disabled_ids: [Text], line: Line, num
     <span class="line-number">"{number}"</span>
     if @is_rewording {
       <div class="text">
-        <RewordForm job={job} offers={offers} line={line} on.close={@is_rewording = false}/>
+        <RewordForm job={job} quotes={quotes} line={line} on.close={@is_rewording = false}/>
       </div>
     } else {
       <div class="text">
         <p class="wording">{line.wording}</p>
-        <PriceRange line={line} offers={offers} disabled_ids={disabled_ids}/>
+        <PriceRange line={line} quotes={quotes}/>
       </div>
       <div class="buttons">
         <button
@@ -98,11 +91,11 @@ view LineRow(job: OwnJob, offers: [Offer], disabled_ids: [Text], line: Line, num
   </div>
 }
 
-view PriceRange(line: Line, offers: [Offer], disabled_ids: [Text]) {
-  amounts = amounts_for(enabled(offers, disabled_ids), line.id)
-  waiting = offers.size - amounts_for(offers, line.id).size
+view PriceRange(line: Line, quotes: [ShownQuote]) {
+  amounts = amounts_for(quotes, line.id, :summarizing)
+  waiting = quotes.size - amounts_for(quotes, line.id, :editing).size
 
-  if offers.is_empty() { return }
+  if quotes.is_empty() { return }
   <div class="row price-range">
     if amounts.min() is some(low) and amounts.max() is some(high) {
       <small class="muted">

@@ -1,10 +1,9 @@
 // Adding a line and rewording one.
 import editing { Draft }
-import /share/offer { Offer }
 import /share/pricing { Line, Wording }
 import /src/jobs { OwnJob }
 import /src/lines
-import ./comparison { amounts_for }
+import ./ranking { ShownQuote, amounts_for }
 
 pub view NewLineForm(job: OwnJob) {
   <form
@@ -28,9 +27,9 @@ pub view NewLineForm(job: OwnJob) {
   </form>
 }
 
-pub view RewordForm(job: OwnJob, offers: [Offer], line: Line, on.close) {
+pub view RewordForm(job: OwnJob, quotes: [ShownQuote], line: Line, on.close) {
   var draft = Draft.of(line.wording)
-  live price_count = amounts_for(offers, line.id).size
+  live price_count = amounts_for(quotes, line.id, :editing).size
 
   <form
     edits={edit @draft}
@@ -46,7 +45,7 @@ pub view RewordForm(job: OwnJob, offers: [Offer], line: Line, on.close) {
         "New wording reopens {@price_count.with_noun("price", "prices")} for this line. The other lines keep theirs."
       </small>
     }
-    for earlier in priced_wordings(offers, line.id) {
+    for earlier in priced_wordings(quotes, line.id) {
       <small class="muted">
         "There's still a price for “{earlier}”. "
         <button type="button" class="link" on.click={@draft.set(earlier)}>"Use those words"</button>
@@ -61,10 +60,10 @@ pub view RewordForm(job: OwnJob, offers: [Offer], line: Line, on.close) {
 
 // The line's earlier wordings that still have a price, which would count again if one were put
 // back.
-fn priced_wordings(offers: [Offer], line_id: Str) -> List<Wording> {
+fn priced_wordings(quotes: [ShownQuote], line_id: Str) -> List<Wording> {
   var wordings = List<Wording>()
-  for offer in offers {
-    if offer.answer_to(line_id) is :outdated(price) and not wordings.has(price.wording) {
+  for quote in quotes {
+    if quote.offer.answer_to(line_id) is :outdated(price) and not wordings.has(price.wording) {
       wordings.push(price.wording)
     }
   }

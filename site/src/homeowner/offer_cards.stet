@@ -4,37 +4,28 @@ import widgets/relative_time { RelativeTime }
 import /share/money { Usd, dollars }
 import /share/pricing { Tally }
 import /src/jobs { OwnJob }
-import /src/offers { Received }
 import ../progress { Progress, UnconfirmedBadge }
 import ./accept_dialog { AcceptDialog }
+import ./ranking { ShownQuote }
 
-pub view OfferCards(job: OwnJob, received: [Received], disabled_ids: [Text]) {
-  live enabled = received.filter(it => not disabled_ids.has(it.offer.tradesperson_id))
-  live totals = pricing.ready_totals(@enabled.map(it => it.offer.tally()))
+pub view OfferCards(job: OwnJob, quotes: [ShownQuote]) {
+  live lowest = ranking.lowest_total(quotes)
 
-  // With only one quote ready, there's nothing to compare.
-  live lowest = if @totals.size > 1 { @totals.min() } else { none }
-
-  if received.is_empty() { return }
+  if quotes.is_empty() { return }
   <ul class="offers" aria-label="Quotes">
-    for it in received key it.offer.tradesperson_id {
-      <OfferCard
-        job={job}
-        received={it}
-        lowest={@lowest}
-        is_disabled={disabled_ids.has(it.offer.tradesperson_id)}
-      />
+    for quote in quotes key quote.offer.tradesperson_id {
+      <OfferCard job={job} quote={quote} lowest={@lowest}/>
     }
   </ul>
 }
 
-view OfferCard(job: OwnJob, received: Received, lowest: Usd?, is_disabled: Bool) {
-  live business = received.offer.business
-  live tally = received.offer.tally()
-  live is_ready = @tally.is_ready() and not is_disabled
+view OfferCard(job: OwnJob, quote: ShownQuote, lowest: Usd?) {
+  live business = quote.offer.business
+  live tally = quote.offer.tally()
+  live is_ready = @tally.is_ready() and not quote.is_disabled
   var is_accepting = false
 
-  <li class="card" class.accepted={received.is_accepted}>
+  <li class="card" class.accepted={quote.is_accepted}>
     <div class="business">
       <Avatar name={@business.name}/>
       <div>
@@ -51,15 +42,15 @@ view OfferCard(job: OwnJob, received: Received, lowest: Usd?, is_disabled: Bool)
         tally={@tally}
         lowest={lowest}
         is_open={job.stage is :open}
-        is_accepted={received.is_accepted}
-        is_disabled={is_disabled}
+        is_accepted={quote.is_accepted}
+        is_disabled={quote.is_disabled}
       />
     </div>
-    <Progress lines={received.offer.lines} tally={@tally}/>
+    <Progress lines={quote.offer.lines} tally={@tally}/>
     <p class="about">{@business.about}</p>
     <footer>
-      <small class="muted">"Priced " <RelativeTime at={received.updated_at} is_past={true}/></small>
-      if received.is_accepted {
+      <small class="muted">"Priced " <RelativeTime at={quote.updated_at} is_past={true}/></small>
+      if quote.is_accepted {
         <a class="button primary" href="/agreements/{job.id}">"See the agreement"</a>
       } else if job.stage is :open {
         <button
@@ -74,9 +65,9 @@ view OfferCard(job: OwnJob, received: Received, lowest: Usd?, is_disabled: Bool)
     </footer>
     if @is_accepting {
       <AcceptDialog
-        key={received.offer.tradesperson_id}
+        key={quote.offer.tradesperson_id}
         job_id={job.id}
-        offer={received.offer}
+        offer={quote.offer}
         on.close={@is_accepting = false}
       />
     }
