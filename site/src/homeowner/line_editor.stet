@@ -4,10 +4,10 @@ import icons { Icon }
 import extra/sortable { Sortable }
 import widgets/dialog
 import /share/money { dollars }
-import /share/pricing { Line }
+import /share/pricing { Line, Wording }
 import /src/jobs { OwnJob }
 import /src/lines
-import ./line_forms { NewLineForm, RewordForm }
+import ../line_forms { NewLineForm, RewordForm }
 import ./ranking { ShownQuote, amounts_for }
 
 pub view LineEditor(job: OwnJob, quotes: [ShownQuote]) {
@@ -35,7 +35,11 @@ pub view LineEditor(job: OwnJob, quotes: [ShownQuote]) {
         }
       </Sortable>
     }
-    <div class="new-line"><NewLineForm job={job}/></div>
+    <NewLineForm
+      placeholder="One piece of work, such as “Haul away the old tub”"
+      autofocus={job.lines.is_empty()}
+      on.add={_ = await Server.lines.add(job.id, value)}
+    />
   </div>
 }
 
@@ -64,7 +68,15 @@ view LineRow(job: OwnJob, quotes: [ShownQuote], line: Line, number: Int) {
     <span class="line-number">"{number}"</span>
     if @is_rewording {
       <div class="text">
-        <RewordForm job={job} quotes={quotes} line={line} on.close={@is_rewording = false}/>
+        <RewordForm
+          line_id={line.id}
+          wording={line.wording}
+          priced_wordings={priced_wordings(quotes, line.id)}
+          on.save={await Server.lines.reword(job.id, line.id, value)}
+          on.close={@is_rewording = false}
+        >
+          <ReopeningWarning count={amounts_for(quotes, line.id, :editing).size}/>
+        </RewordForm>
       </div>
     } else {
       <div class="text">
@@ -89,6 +101,24 @@ view LineRow(job: OwnJob, quotes: [ShownQuote], line: Line, number: Int) {
       </div>
     }
   </div>
+}
+
+fn priced_wordings(quotes: [ShownQuote], line_id: Str) -> List<Wording> {
+  var wordings = List<Wording>()
+  for quote in quotes {
+    if quote.offer.answer_to(line_id) is :outdated(price) and not wordings.has(price.wording) {
+      wordings.push(price.wording)
+    }
+  }
+
+  wordings
+}
+
+view ReopeningWarning(count: Int) {
+  if count == 0 { return }
+  <small class="warning">
+    "New wording reopens {count.with_noun("price", "prices")} for this line. The other lines keep theirs."
+  </small>
 }
 
 view PriceRange(line: Line, quotes: [ShownQuote]) {

@@ -5,5 +5,3 @@ li.unpriced { background: var(--warning-soft); box-shadow: inset 3px 0 var(--war
 .body > p { margin: 0 }
 .price-now { display: flex; flex-wrap: wrap; gap: 0 .75rem; align-items: baseline }
 .buttons { display: flex; flex-wrap: wrap; margin-inline-start: -.5rem }
-
-.reword { gap: .5rem }

@@ -1,6 +1,6 @@
 // One line of a change order, with what either party can do to it.
-import calls
-import editing { Draft }
+import calls { Edit }
+import form_state
 import icons { Icon }
 import unicode
 import widgets/dialog
@@ -9,6 +9,7 @@ import /share/order { OrderLine }
 import /share/pricing { Price }
 import /share/profile { Side }
 import /src/orders
+import ../line_forms { RewordForm }
 import ../price_form { Entry, PriceForm }
 import ../rewordings { WatchWording }
 import ../wording_change { WordingChange }
@@ -24,6 +25,11 @@ pub view OrderRow(job_id: Text, line: OrderLine, number: Int, side: Side) {
   fn save_price(entry: Entry<OrderLine>) {
     await Server.orders.set_price(job_id, entry.seen, entry.amount, entry.note)
     @is_changing = false
+  }
+
+  fn reword(change: Edit<pricing.Wording>) {
+    await Server.orders.reword(job_id, line.id, change)
+    rewordings.user_knows(line.id, unicode.trim(form_state.typed(change)))
   }
 
   fn undo() {
@@ -43,7 +49,13 @@ pub view OrderRow(job_id: Text, line: OrderLine, number: Int, side: Side) {
       <WatchWording line_id={line.id} wording={line.wording}/>
       <Wording line={line}/>
       if @is_rewording and not line.is_dropped {
-        <RewordForm job_id={job_id} line={line} on.close={@is_rewording = false}/>
+        <RewordForm
+          line_id={line.id}
+          wording={line.wording}
+          priced_wordings={priced_wordings(line)}
+          on.save={await reword(value)}
+          on.close={@is_rewording = false}
+        />
       }
       if @is_asking {
         <PriceForm
@@ -119,6 +131,10 @@ fn outdated_price(line: OrderLine) -> Price? {
   if line.needs_price() { line.price } else { none }
 }
 
+fn priced_wordings(line: OrderLine) -> List<pricing.Wording> {
+  if line.price is some(price) and price.wording != line.wording { [price.wording] } else { [] }
+}
+
 view Wording(line: OrderLine) {
   if edit_of(line) is some(made) { <div><span class="badge primary">{made.label}</span></div> }
   if line.is_dropped and line.agreed is some(agreed) {
@@ -156,34 +172,4 @@ view PriceNow(line: OrderLine) {
       </strong>
     }
   </p>
-}
-
-view RewordForm(job_id: Text, line: OrderLine, on.close) {
-  var draft = Draft.of(line.wording)
-
-  <form
-    class="reword"
-    edits={edit @draft}
-    key={line.id}
-    on.submit={
-      typed = @draft.text()
-      await Server.orders.reword(job_id, line.id, form)
-      rewordings.user_knows(line.id, unicode.trim(typed))
-      on.close()
-    }
-  >
-    <div><textarea aria-label="Wording" value={edit @draft} required autofocus></textarea></div>
-    if line.price is some(price) and price.wording != line.wording {
-      <small class="muted">
-        "There's still a price for “{price.wording}”. "
-        <button type="button" class="link" on.click={@draft.set(price.wording)}>
-          "Use those words"
-        </button>
-      </small>
-    }
-    <div class="row">
-      <button class="primary">"Save wording"</button>
-      <button type="button" on.click={on.close()}>"Cancel"</button>
-    </div>
-  </form>
 }

@@ -2,7 +2,6 @@
 @media (min-width: 56rem) { .order { grid-template-columns: minmax(0, 1fr) 20rem } }
 
 ol { margin: 0; padding: 0; list-style: none }
-.new-line { padding: 1rem 1.25rem }
 aside { --gap: .625rem }
 
 @media screen { .print-only { display: none } }

@@ -8,6 +8,7 @@ import /share/profile { Side }
 import /src/agreements
 import /src/orders
 import ../layout { Shell }
+import ../line_forms { NewLineForm }
 import ./change_list { Figures }
 import ./decision { DecisionButton }
 import ./order_row { OrderRow }
@@ -45,7 +46,7 @@ view OrderScreen(id: Text) at "/agreements/{id}/change" in Shell {
             <OrderRow job_id={id} line={line} number={i + 1} side={@next.side}/>
           }
         </ol>
-        <NewLineForm job_id={id}/>
+        <NewLineForm placeholder="More work to add" on.add={await Server.orders.add(id, value)}/>
       </div>
       <aside class="card stack">
         <h2>"Current total"</h2>
@@ -60,27 +61,6 @@ view OrderScreen(id: Text) at "/agreements/{id}/change" in Shell {
       </aside>
     </div>
   }
-}
-
-view NewLineForm(job_id: Text) {
-  <form
-    class="row new-line"
-    on.submit={
-      await Server.orders.add(job_id, form)
-      form.reset()
-    }
-  >
-    <div>
-      <input
-        name="wording"
-        aria-label="New line"
-        placeholder="More work to add"
-        autocomplete="off"
-        required
-      />
-    </div>
-    <button>"Add line"</button>
-  </form>
 }
 
 fn what_is_left(order: Order) -> Text {

@@ -1,0 +1,2 @@
+.new-line { padding: 1rem 1.25rem }
+.reword { gap: .5rem }
