@@ -1,6 +1,5 @@
-// Which lines have been reworded in front of the user, who hasn't been told yet.
-// `calls.deciding_on` wouldn't do, since it takes whatever arrives during a save of the page's own
-// for the user's own change.
+// Which lines have been reworded in front of the user, who hasn't been told yet. noticing.stet
+// says when to use this.
 import calls
 import router
 

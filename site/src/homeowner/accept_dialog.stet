@@ -1,35 +1,32 @@
 // A last look at a quote, before it's accepted.
-import calls { Seen }
 import router
 import widgets/dialog
 import /share/offer { Offer }
 import /share/profile { Business }
 import /src/agreements
+import ../noticing { ChangeAlert, last_look }
 import ../price_list { PriceList }
 
 pub view AcceptDialog(job_id: Text, offer: Offer, on.close) {
-  // This is both drawn and sent, and only the homeowner replaces it. `calls.deciding_on` wouldn't
-  // do, since it overlooks a change that arrives while the page is marking a message as read.
-  var shown = offer
+  live look = last_look(offer)
   live tally = offer.tally()
 
   <dialog.AlertDialog aria-label="Accept this quote" style.width="36rem" on.close={on.close()}>
     <form
       on.submit={
-        // allow(unchecked-edit): no refresh changes `shown`.
-        await Server.agreements.accept(job_id, Seen.of(@shown), form)
+        await Server.agreements.accept(job_id, @look.seen, form)
         router.push("/agreements/{job_id}")
       }
     >
       <hgroup>
         // If the address field took the focus, a long quote would open at its end.
-        <h2 tabindex="-1" autofocus style.outline="none">"Hire {@shown.business.name}?"</h2>
+        <h2 tabindex="-1" autofocus style.outline="none">"Hire {@look.shown.business.name}?"</h2>
         <p>"Accepting freezes this wording and this total, and can't be undone."</p>
       </hgroup>
-      <p>{describe(@shown.business)}</p>
+      <p>{describe(@look.shown.business)}</p>
       <PriceList
-        prices={@shown.lines.filter_map(line => line.answer.counted())}
-        total={@shown.tally().total}
+        prices={@look.shown.lines.filter_map(line => line.answer.counted())}
+        total={@look.shown.tally().total}
       />
       if not @tally.is_complete() {
         <p class="alert warning">
@@ -39,22 +36,19 @@ pub view AcceptDialog(job_id: Text, offer: Offer, on.close) {
         <p class="alert warning">
           "The job has just changed, and this quote is waiting to be confirmed."
         </p>
-      } else if offer != @shown {
-        <p class="alert warning" role="alert">
-          <span>
-            "This quote has changed since you opened it. "
-            <button type="button" class="link" on.click={@shown = offer}>
-              "Show the new quote"
-            </button>
-          </span>
-        </p>
+      } else if @look.is_behind {
+        <ChangeAlert
+          message="This quote has changed since you opened it."
+          button="Show the new quote"
+          on.catch_up={@look.catch_up()}
+        />
       }
       <div>
         <label>
           "Your address and phone"
           <textarea name="contact" required></textarea>
         </label>
-        <small class="muted">"Only {@shown.business.name} will see these."</small>
+        <small class="muted">"Only {@look.shown.business.name} will see these."</small>
       </div>
       <footer>
         <button type="button" on.click={on.close()}>"Not yet"</button>

@@ -1,10 +1,10 @@
 // A last look at a change order, before it's signed or approved.
-import calls { Seen }
 import router
 import widgets/dialog
 import /share/order { Order }
 import /share/profile { Side }
 import /src/approvals
+import ../noticing { ChangeAlert, last_look }
 import ./change_list { ChangeList }
 
 table verb(side: Side) -> Str {
@@ -33,17 +33,14 @@ pub view DecisionButton(job_id: Text, order: Order, side: Side) {
 }
 
 view DecisionDialog(job_id: Text, order: Order, side: Side, on.close) {
-  // This is both drawn and sent, and only the user replaces it.
-  var shown = order.terms()
+  live look = last_look(order.terms())
 
   fn decide() {
     if side is :homeowner {
-      // allow(unchecked-edit): no refresh changes `shown`.
-      await Server.approvals.approve(job_id, Seen.of(@shown))
+      await Server.approvals.approve(job_id, @look.seen)
       router.push("/agreements/{job_id}")
     } else {
-      // allow(unchecked-edit): no refresh changes `shown`.
-      await Server.approvals.sign(job_id, Seen.of(@shown))
+      await Server.approvals.sign(job_id, @look.seen)
       await on.close()
     }
   }
@@ -65,18 +62,17 @@ view DecisionDialog(job_id: Text, order: Order, side: Side, on.close) {
           }
         </p>
       </hgroup>
-      <ChangeList changes={@shown.changes} difference={@shown.difference} total={@shown.total}/>
-      if order.terms() != @shown {
-        <p class="alert warning" role="alert">
-          <span>
-            "This order has changed since you opened it. "
-            if may_decide(order, side) {
-              <button type="button" class="link" on.click={@shown = order.terms()}>
-                "Show the new order"
-              </button>
-            }
-          </span>
-        </p>
+      <ChangeList
+        changes={@look.shown.changes}
+        difference={@look.shown.difference}
+        total={@look.shown.total}
+      />
+      if @look.is_behind {
+        <ChangeAlert
+          message="This order has changed since you opened it."
+          button={if may_decide(order, side) { "Show the new order" } else { none }}
+          on.catch_up={@look.catch_up()}
+        />
       }
       <footer>
         <button type="button" on.click={on.close()}>"Not yet"</button>

@@ -1,10 +1,10 @@
 // Agreeing to a job that has lost a line, or had a wording put back.
 import calls { Seen }
-import /src/quotes { Sheet, Confirmation }
+import /src/quotes { Confirmation, Sheet }
+import ../noticing { ChangeAlert }
 
 pub view ConfirmButton(sheet: Sheet) {
-  // Either could happen again just before the press. `calls.deciding_on` wouldn't do, since it
-  // overlooks a change that arrives while the page is marking a message as read.
+  // Either could happen again just before the press (noticing.stet).
   var noticed_removals = sheet.removals
   var noticed_put_back = sheet.put_back
   live has_lost_more = @noticed_removals != sheet.removals
@@ -30,18 +30,17 @@ pub view ConfirmButton(sheet: Sheet) {
   }
 
   if @is_behind {
-    <p class="alert warning" role="alert">
-      <span>
+    <ChangeAlert
+      message={
         if @has_lost_more {
-          "Another line has just been removed. "
+          "Another line has just been removed."
         } else {
-          "A line's wording has just been put back. "
+          "A line's wording has just been put back."
         }
-        <button class="link" on.click={catch_up()}>
-          if @has_lost_more { "I've read what's left" } else { "I've read it" }
-        </button>
-      </span>
-    </p>
+      }
+      button={if @has_lost_more { "I've read what's left" } else { "I've read it" }}
+      on.catch_up={catch_up()}
+    />
   }
   <button class="primary" disabled={@is_behind} on.click={await confirm()}>
     if sheet.has_lost_line { "Confirm the shorter job" } else { "Confirm your quote" }
