@@ -1,7 +1,6 @@
 // A job as a tradesperson prices it.
 import calls
 import icons { Icon }
-import storage
 import widgets/dialog
 import /share/money { dollars }
 import /share/pricing { Price, Tally }
@@ -15,24 +14,14 @@ import ../orders/standing { StandingCard }
 import ../price_form { go_to_price }
 import ../progress { Progress }
 import ./confirm_button { ConfirmButton }
+import ./first_keystroke { first_keystroke }
 import ./price_row { PriceRow }
 
 view SheetScreen(id: Text) at "/board/{id}" in Shell {
   live sheet = await Server.quotes.sheet(id)
   live conversations = await Server.messages.for_job(id)
   live standing = await Server.orders.standing(id)
-
-  // A quote begins with its first keystroke, so this has the job's `removals` from then until it's
-  // saved. It's kept on the device because the typing is.
-  live first_typed = storage.slot<Int?>("first typed {id}", none)
-  var has_typed = false
-
-  // If the field's own handler saved this, its typing wouldn't come back after a reload.
-  task remember_first_typing {
-    run while @has_typed
-
-    if @first_typed.value is none { @first_typed.set(@sheet.removals) }
-  }
+  live beginning = first_keystroke(id, @sheet.removals)
 
   // This lets someone price a whole job from the keyboard.
   fn focus_next_after(line_id: Str) {
@@ -49,18 +38,17 @@ view SheetScreen(id: Text) at "/board/{id}" in Shell {
   if @standing is some(standing) { <StandingCard job_id={id} standing={standing}/> }
   <div class="sheet">
     <div class="stack">
-      <ol class="panel" on.input={@has_typed = true}>
+      <ol class="panel" on.input={@beginning.note_typing()}>
         for i, line in @sheet.lines {
           // allow(old-index): the number is only drawn, and no handler uses it.
           <PriceRow
             job_id={id}
             line={line}
             number={i + 1}
-            seen_removals={@first_typed.value else @sheet.removals}
+            seen_removals={@beginning.seen_removals}
             is_open={@sheet.stage is :open}
             on.save={
-              @has_typed = false
-              @first_typed.set(none)
+              @beginning.note_save()
               await focus_next_after(line.id)
             }
           />
