@@ -219,6 +219,8 @@ pub fn rival_changes_no_confirming(
 
   reply = outcome(() => quotes.confirm(user, edit db, edit tx, id, seen))
   other_reply = outcome(() => quotes.confirm(user, edit other_db, edit other_tx, id, seen))
+  prove identical(reply, other_reply)
+  prove identical(db.quotes.row((id, user.id)), other_db.quotes.row((id, user.id)))
   proof_only(identical(reply, other_reply) and differ_only_in_rivals(db, other_db, user))
 }
 
@@ -271,6 +273,8 @@ pub fn rival_changes_no_marking(
 
   reply = outcome(() => messages.mark_read(user, edit db, id, tradesperson_id, shown))
   other_reply = outcome(() => messages.mark_read(user, edit other_db, id, tradesperson_id, shown))
+  prove identical(reply, other_reply)
+  prove identical(db.threads.row((id, user.id)), other_db.threads.row((id, user.id)))
   proof_only(identical(reply, other_reply) and differ_only_in_rivals(db, other_db, user))
 }
 
